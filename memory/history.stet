@@ -9,8 +9,11 @@ pub type Day = i32
 
 pub data Review { card: CardId, day: Day, recalled: Bool }
 
-// A review that isn't a card's first. The gap is the number of days since the one before.
-pub data Step { gap: F32, recalled: Bool }
+// The number of days between two different Days.
+pub type Gap = F32 where 1.0 <= it <= 4_294_967_296.0
+
+// A review that isn't a card's first, with the gap since the one before.
+pub data Step { gap: Gap, recalled: Bool }
 
 pub data Trail { card: CardId, first_recalled: Bool, steps: List<Step>, last_day: Day }
 

@@ -1,0 +1,46 @@
+// Times the two replays on a log of a million reviews, and checks that they pick the same model.
+
+import random
+
+import ../memory/candidates { standard_candidates }
+import ../memory/history { Review, trails_of }
+import ../memory/lanes
+import ../memory/model { Model, chances, interval }
+import ../memory/plain
+
+// The log of a learner whose memory follows the model. She's sometimes early and often late.
+fn made_up_log(learner: Model, cards: Int, reviews_each: Int) -> List<Review> {
+  var rng = random.new(1), log = List<Review>()
+  for card in 0..cards {
+    var day = 0, recalled = rng.chance(0.5), stability = learner.first_stability(recalled)
+    log.push(Review { card, day: i32(day), recalled })
+    for _ in 1..reviews_each {
+      gap = rng.between(1, min(3 * interval(stability), 365))
+      recalled = rng.chance(F64(chances(stability, F32(gap)).recall))
+      stability = learner.next_stability(stability, F32(gap), recalled)
+      day += gap
+      log.push(Review { card, day: i32(day), recalled })
+    }
+  }
+
+  log
+}
+
+fn main() -> u8 {
+  learner = Model { known_stability: 12.0, unknown_stability: 0.5, growth: 0.7, lapse_factor: 1.4 }
+  log = made_up_log(learner, 50_000, 20)
+  trails = trails_of(log)
+  candidates = standard_candidates()
+
+  start = Clock.monotonic()
+  fast = lanes.best_fit(trails, candidates)
+  middle = Clock.monotonic()
+  slow = plain.best_fit(trails, candidates)
+  end = Clock.monotonic()
+
+  Console.print("{log.size} reviews, {candidates.size} models")
+  Console.print("lanes: {middle - start}, plain: {end - middle}")
+  if fast == slow and fast is some(best) and candidates[best].model == learner { return 0 }
+  Log.line("the replays didn't both find the learner's own model")
+  1
+}
