@@ -1,0 +1,80 @@
+// Fits a day's cards into its rides. Today's list and every simulated day are made here.
+
+import ../memory/history { CardId }
+
+const seconds_in_a_day = 86_400
+
+pub type Seconds = Int where 0 <= it <= seconds_in_a_day
+
+pub data Card {
+  id: CardId,
+  // How long a review of it takes.
+  review_seconds: Seconds = 10,
+  // How long it takes on the day that it's new.
+  learning_seconds: Seconds = 30,
+}
+
+// The cards for one ride.
+pub type Session {
+  pub readonly ride_seconds: Seconds,
+  // How long the cards take, in all.
+  pub readonly seconds: Seconds,
+  pub readonly reviews: List<Card>,
+  pub readonly new_cards: List<Card>,
+}
+  claim @seconds <= @ride_seconds
+  claim @seconds
+    == @reviews.sum(card => card.review_seconds) + @new_cards.sum(card => card.learning_seconds)
+
+Session is Equal
+
+fn Session.has_room(self, seconds: Seconds) -> Bool { @seconds + seconds <= @ride_seconds }
+
+// A session for each of a day's rides, and the due cards that had no place in any.
+pub data Agenda { sessions: List<Session>, waiting: List<Card> }
+
+// Puts each card in the first ride that has room for it. A due card that fits nowhere waits, and
+// shorter ones may still go ahead. New cards are taken strictly in order, since a course's later
+// cards often build on its earlier ones.
+pub fn fill(rides: [Seconds], due: [Card], offered: [Card]) -> Agenda {
+  var sessions =
+    rides.map(ride_seconds => Session { ride_seconds, seconds: 0, reviews: [], new_cards: [] })
+  var waiting = List<Card>()
+  for card in due {
+    if not place_review(edit sessions, card) { waiting.push(card) }
+  }
+
+  if waiting.is_empty() {
+    for card in offered {
+      if not place_new(edit sessions, card) { break }
+    }
+  }
+
+  Agenda { sessions, waiting }
+}
+
+fn place_review(edit sessions: List<Session>, card: Card) -> Bool {
+  at = sessions.find_where(session => session.has_room(card.review_seconds)) else return false
+  sessions[at].add_review(card)
+  true
+}
+
+fn place_new(edit sessions: List<Session>, card: Card) -> Bool {
+  at = sessions.find_where(session => session.has_room(card.learning_seconds)) else return false
+  sessions[at].add_new(card)
+  true
+}
+
+fn Session.add_review(edit self, card: Card) {
+  require @has_room(card.review_seconds)
+
+  @reviews.push(card)
+  @seconds += card.review_seconds
+}
+
+fn Session.add_new(edit self, card: Card) {
+  require @has_room(card.learning_seconds)
+
+  @new_cards.push(card)
+  @seconds += card.learning_seconds
+}
