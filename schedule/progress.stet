@@ -1,0 +1,57 @@
+// Where the learner stands with each card of her deck.
+
+import ../memory/history { CardId, Day, Trail }
+import ../memory/model { Model, Stability, interval }
+import ./session { Card }
+
+pub data Memory { stability: Stability, last_day: Int, due_day: Int }
+
+pub fn Memory.new(stability: Stability, last_day: Int) -> Memory {
+  Memory { stability, last_day, due_day: last_day + interval(stability) }
+}
+
+// A card that she has never seen has no memory.
+pub data Standing { card: Card, memory: Memory? }
+
+pub fn Standing.is_due(self, today: Day) -> Bool {
+  @memory is some(memory) and memory.due_day <= today
+}
+
+pub data Progress {
+  today: Day,
+  model: Model,
+  // In the deck's order.
+  standings: List<Standing>,
+  // The cards that she first saw today, which count against today's pace.
+  started_today: Size,
+  // The chance that she gets a card right the first time that she sees it.
+  first_recall: F64,
+}
+
+pub fn Progress.new(deck: [Card], trails: [Trail], model: Model, today: Day) -> Progress {
+  memories: Map<CardId, Memory> =
+    Map.of(trails, trail => (trail.card, Memory(trail.stability(model), trail.last_day)))
+
+  Progress {
+    today,
+    model,
+    standings: deck.map(card => Standing { card, memory: memories.get(card.id) }),
+    started_today: trails.count(trail => trail.steps.is_empty() and trail.last_day == today),
+    // One made-up success and one made-up lapse keep a short history from giving 0 or 1.
+    first_recall: F64(trails.count(trail => trail.first_recalled) + 1) / F64(trails.size + 2),
+  }
+}
+
+// The longest overdue come first, so that no card waits forever. Ties go in the deck's order.
+pub fn Progress.due(self) -> List<Card> {
+  var due = @standings.filter(standing => standing.is_due(@today))
+  due.sort_by(standing => standing.memory?.due_day else panic("a due card has a memory"))
+  due.map(standing => standing.card)
+}
+
+pub fn Progress.unseen(self) -> List<Card> {
+  @standings.filter(standing => standing.memory is none).map(standing => standing.card)
+}
+
+// How many more new cards a pace allows today.
+pub fn Progress.quota_today(self, pace: Size) -> Size { max(0, pace - @started_today) }
