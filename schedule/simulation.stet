@@ -20,10 +20,12 @@ pub fn Rides.on(self, days_ahead: Size) -> [Seconds] {
 
 pub data Future {
   // The due cards that are left at the end of each day, from tomorrow on, as seconds of work.
-  backlog_seconds: List<Int>,
-  new_cards: Int,
-  // New cards that the pace allowed, and that found no room on a day when no due card waited.
-  crowded_out: Int,
+  backlog_seconds: List<Int> = [],
+  new_cards: Int = 0,
+  // Days from tomorrow on when she starts new cards, and has room for all that the pace allows.
+  full_days: Int = 0,
+  // Days from tomorrow on when she has room for only some of them.
+  short_days: Int = 0,
 }
 
 // The start that all futures share. Here a card's id is its position in the deck, and today is 0.
@@ -71,7 +73,7 @@ fn State.remember(edit self, card: Int, memory: Memory) {
 // Each trial is a different run of luck.
 pub fn Simulation.run(self, rides: Rides, pace: Size, trial: Int) -> Future {
   var state = copy @start, due = copy @due
-  var future = Future { backlog_seconds: [], new_cards: 0, crowded_out: 0 }
+  var future = Future {}
   for day in 0..state.calendar.size {
     // Whatever is still waiting fell due before these, so the list stays in order.
     state.calendar[day].sort()
@@ -90,7 +92,11 @@ pub fn Simulation.run(self, rides: Rides, pace: Size, trial: Int) -> Future {
     due = agenda.waiting
     if day > 0 {
       future.backlog_seconds.push(due.sum(card => card.review_seconds))
-      if due.is_empty() and rides.on(day).sum() > 0 { future.crowded_out += offered.size - added }
+      if 0 < added < offered.size {
+        future.short_days += 1
+      } else if added > 0 {
+        future.full_days += 1
+      }
     }
   }
 

@@ -9,7 +9,7 @@ fn deck_of(size: Size) -> List<Card> {
 // The slow way to a future: keep a log, and work everything out from it again each day.
 fn slow_future(deck: [Card], past: [Review], today: Day, rides: Rides, pace: Size) -> Future {
   first_recall = Progress(deck, trails_of(past), Model {}, today).first_recall
-  var log = copy past, future = Future { backlog_seconds: [], new_cards: 0, crowded_out: 0 }
+  var log = copy past, future = Future {}
   for ahead in 0..=20 {
     day = i32(Int(today) + ahead)
     progress = Progress(deck, trails_of(log), Model {}, day)
@@ -31,9 +31,8 @@ fn slow_future(deck: [Card], past: [Review], today: Day, rides: Rides, pace: Siz
     future.new_cards += added
     if ahead == 0 { continue }
     future.backlog_seconds.push(agenda.waiting.sum(card => card.review_seconds))
-    if agenda.waiting.is_empty() and rides.on(ahead).any(ride => ride > 0) {
-      future.crowded_out += offered.size - added
-    }
+    if added == 0 { continue }
+    if added == offered.size { future.full_days += 1 } else { future.short_days += 1 }
   }
 
   future

@@ -1,0 +1,100 @@
+// Forecasts each rate of adding new cards, and picks the fastest that she can manage.
+
+import ./progress { Progress }
+import ./simulation { Rides, Simulation }
+
+pub type Positive = Size where it >= 1
+
+pub data Options {
+  // How many days after today a forecast covers.
+  days: Positive = 120,
+  // How many runs of luck a forecast averages.
+  trials: Positive = 8,
+  // The fastest pace to consider, in new cards a day.
+  max_pace: Size = 50,
+  // The largest backlog that's manageable. By default it's half of her longest day's riding.
+  backlog_limit_seconds: Size? = none,
+}
+
+// What to expect at one pace. Each number is a mean over the trials, rounded up.
+pub data Forecast {
+  // The most new cards that she adds in a day.
+  pace: Size,
+  // The new cards that she starts, in all.
+  new_cards: Int,
+  // Days when she starts new cards, and has room for all that the pace allows.
+  full_days: Int,
+  // Days when she has room for only some of them.
+  short_days: Int,
+  // The due cards that are left at the end of each day, from tomorrow on, as seconds of work.
+  backlog_seconds: List<Int>,
+  // The largest of those on a day with a ride. Cards pile up over a weekend at any pace.
+  peak_backlog_seconds: Int,
+}
+
+pub data Outlook {
+  // The most new cards to add in a day.
+  pace: Size,
+  backlog_limit_seconds: Size,
+  // One for each pace that was tried, from 0 up.
+  forecasts: List<Forecast>,
+}
+
+// Tries faster and faster paces, and stops at the first that's too fast. If her backlog is over the
+// limit even with no new cards, the pace is 0.
+pub fn outlook(progress: Progress, rides: Rides, options: Options) -> Outlook {
+  limit = options.backlog_limit_seconds else { longest_day(rides) / 2 }
+  fastest = min(options.max_pace, progress.unseen().size + progress.started_today)
+  simulation = Simulation(progress, options.days)
+
+  var forecasts = List<Forecast>(), pace: Size = 0
+  for tried in 0..fastest + 1 {
+    forecast = forecast_at(simulation, rides, tried, options)
+    forecasts.push(forecast)
+    if not forecast.is_manageable(limit) { break }
+    pace = tried
+  }
+
+  Outlook { pace, backlog_limit_seconds: limit, forecasts }
+}
+
+fn longest_day(rides: Rides) -> Size {
+  rides.timetable.map(day => day.sum()).max() else panic("a timetable has a day")
+}
+
+// New cards stop whenever she's behind, so someone who rides every day has a small backlog at any
+// pace. A pace is therefore also too fast if she'd fall short of it more often than she'd reach it.
+fn Forecast.is_manageable(self, backlog_limit_seconds: Size) -> Bool {
+  @peak_backlog_seconds <= backlog_limit_seconds
+    and (@pace == 0 or (@new_cards > 0 and @short_days <= @full_days))
+}
+
+fn forecast_at(simulation: Simulation, rides: Rides, pace: Size, options: Options) -> Forecast {
+  var new_cards = 0, full_days = 0, short_days = 0, backlog = List.filled(options.days, 0)
+  for trial in 0..options.trials {
+    future = simulation.run(rides, pace, trial)
+    new_cards += future.new_cards
+    full_days += future.full_days
+    short_days += future.short_days
+    for day, seconds in future.backlog_seconds { backlog[day] += seconds }
+  }
+
+  backlog_seconds = backlog.map(total => total.ceil_div(options.trials))
+  Forecast {
+    pace,
+    new_cards: new_cards.ceil_div(options.trials),
+    full_days: full_days.ceil_div(options.trials),
+    short_days: short_days.ceil_div(options.trials),
+    peak_backlog_seconds: peak_on_riding_days(backlog_seconds, rides),
+    backlog_seconds,
+  }
+}
+
+fn peak_on_riding_days(backlog_seconds: [Int], rides: Rides) -> Int {
+  var peak = 0
+  for day, seconds in backlog_seconds {
+    if rides.on(day + 1).any(ride => ride > 0) { peak = max(peak, seconds) }
+  }
+
+  peak
+}

@@ -1,0 +1,69 @@
+import ../memory/history { Review, trails_of }
+import ../memory/model { Model }
+import ./session { Card }
+import ./simulation { Timetable }
+
+const brief = Options { days: 40, trials: 2 }
+const weekdays: Timetable = [[300], [300], [300], [300], [], [], [300]]
+
+fn outlook_for(
+  deck_size: Size,
+  timetable: Timetable,
+  options: Options,
+  log: [Review] = [],
+) -> Outlook {
+  deck = List.filled_by(deck_size, id => Card { id })
+  outlook(Progress(deck, trails_of(log), Model {}, 100), Rides { today: [300], timetable }, options)
+}
+
+test "a tighter backlog limit gives a slower pace, and the next pace up would break it" {
+  usual = outlook_for(500, weekdays, brief)
+  tight = outlook_for(500, weekdays, Options { ..brief, backlog_limit_seconds: 0 })
+  expect usual.backlog_limit_seconds == 150
+  expect 0 < tight.pace < usual.pace
+  expect tight.forecasts[tight.pace].peak_backlog_seconds == 0
+  expect tight.forecasts[tight.pace + 1].peak_backlog_seconds > 0
+
+  // The weekend's pile is in the forecast, though it isn't held against the pace.
+  expect tight.forecasts[tight.pace].backlog_seconds.any(seconds => seconds > 0)
+}
+
+test "a daily rider isn't given a pace that she has no time for" {
+  result = outlook_for(500, [[300]], brief)
+  expect 0 < result.pace < 10  // Ten new cards would fill the ride, with no time for reviews.
+  too_fast = result.forecasts[result.pace + 1]
+  expect too_fast.short_days > too_fast.full_days
+}
+
+test "one very short ride in the week doesn't hold back the other days" {
+  expect outlook_for(500, [[300], [60], [300], [300], [300]], brief).pace >= 4
+}
+
+expect outlook_for(500, [[60]], brief).pace == 1
+
+test "the pace stops at the deck's end, and at the caller's maximum" {
+  expect outlook_for(0, [[3_000]], brief).pace == 0
+  expect outlook_for(3, [[3_000]], brief).pace == 3
+  expect outlook_for(500, [[3_000]], Options { ..brief, max_pace: 2 }).pace == 2
+}
+
+test "after a long holiday the pace is 0, and the forecast shows the backlog draining" {
+  log = List.filled_by(100, card => Review { card, day: 0, recalled: true })
+  result = outlook_for(500, [[300]], brief, log)
+  expect result.pace == 0 and result.forecasts.size == 1
+  expect result.forecasts[0].peak_backlog_seconds >= 400
+  expect result.forecasts[0].backlog_seconds.last() == 0
+}
+
+test "a forecast is the mean of its trials" {
+  rides = Rides { today: [300], timetable: weekdays }
+  simulation = Simulation(Progress(List.filled_by(500, id => Card { id }), [], Model {}, 0), 40)
+  (a, b) = (simulation.run(rides, 8, 0), simulation.run(rides, 8, 1))
+  forecast = forecast_at(simulation, rides, 8, brief)
+  expect a != b
+  expect forecast.new_cards == (a.new_cards + b.new_cards + 1) / 2
+  expect forecast.full_days == (a.full_days + b.full_days + 1) / 2
+  expect forecast.short_days == (a.short_days + b.short_days + 1) / 2
+  expect forecast.backlog_seconds
+    == List.filled_by(40, day => (a.backlog_seconds[day] + b.backlog_seconds[day] + 1) / 2)
+}
