@@ -1,0 +1,88 @@
+import ./memory/learners { made_up_log }
+
+const brief = Options { days: 10, trials: 1, max_pace: 3 }
+
+fn deck_of(size: Size) -> List<Card> { List.filled_by(size, id => Card { id }) }
+fn daily(take lengths: List<Seconds>) -> Rides { Rides { today: lengths, timetable: [lengths] } }
+fn ids(cards: [Card]) -> List<CardId> { cards.map(card => card.id) }
+
+test "a fit finds the learner's own model" {
+  set_time_limit(120s)
+  learner = Model { known_stability: 12.0, unknown_stability: 0.5, growth: 0.7, lapse_factor: 1.5 }
+  var choices = List<Candidate>()
+  for a in [F32(0.5), 1.0, 2.0] {
+    for b in [F32(0.5), 1.0, 2.0] {
+      for c in [F32(0.5), 1.0, 2.0] {
+        for d in [F32(0.5), 1.0, 2.0] {
+          choices.push(Candidate {
+            model: Model {
+              known_stability: 12.0 * a,
+              unknown_stability: 0.5 * b,
+              growth: 0.7 * c,
+              lapse_factor: 1.5 * d,
+            },
+          })
+        }
+      }
+    }
+  }
+
+  expect fit_among(made_up_log(learner, 500, 8, 1), choices) == learner
+}
+
+expect fit([]) == Model {}
+expect fit_among([], []) is none
+
+test "a beginner's first day has only new cards, up to the pace" {
+  first = plan(deck_of(50), [], 0, daily([70, 600]), brief)
+  expect first.outlook.pace == 3 and first.model == Model {} and first.waiting == []
+  expect first.sessions.map(ride => ids(ride.new_cards)) == [[0, 1], [2]]
+}
+
+test "planning again after the morning ride repeats nothing, and keeps to the pace" {
+  log = [
+    Review { card: 0, day: 0, recalled: false },
+    Review { card: 1, day: 0, recalled: false },
+    Review { card: 0, day: 1, recalled: false },
+    Review { card: 2, day: 1, recalled: false },
+  ]
+
+  evening = plan(deck_of(50), log, 1, Rides { today: [600], timetable: [[600, 600]] }, brief)
+  expect ids(evening.sessions[0].reviews) == [1] and ids(evening.sessions[0].new_cards) == [3, 4]
+}
+
+test "on a holiday the due cards wait" {
+  away = plan(deck_of(5), [Review { card: 3, day: 0, recalled: true }], 9, daily([]), brief)
+  expect away.sessions == [] and ids(away.waiting) == [3] and away.outlook.pace == 0
+}
+
+expect plan([], [], 0, daily([60]), brief).sessions.map(ride => ride.seconds) == [0]
+
+test "the first and last days of the calendar work" {
+  log = [
+    Review { card: 0, day: i32.min_value(), recalled: true },
+    Review { card: 1, day: i32.max_value(), recalled: true },
+  ]
+
+  expect ids(plan(deck_of(2), log, i32.max_value(), daily([60]), brief).sessions[0].reviews) == [0]
+}
+
+test "input that can't be planned for is refused" {
+  rides = daily([60])
+  expect plan(deck_of(3) + [Card { id: 1 }], [], 0, rides) fails :duplicate_card(1)
+  expect plan([], [Review { card: 7, day: 1, recalled: true }], 0, rides) fails :review_after_today(
+    7
+  )
+  expect plan([Card { id: 4, review_seconds: 61 }], [], 0, rides) fails :card_too_long(4)
+
+  // The time to learn a card only matters while it's new.
+  slow = [Card { id: 4, review_seconds: 60, learning_seconds: 61 }]
+  expect plan(slow, [], 0, rides) fails :card_too_long(4)
+  expect plan(slow, [Review { card: 4, day: 0, recalled: true }], 0, rides) succeeds
+}
+
+test "a problem names its card" {
+  problem =
+    each(Problem.duplicate_card(42), Problem.review_after_today(42), Problem.card_too_long(42))
+  expect "{problem}".starts_with("card 42 ")
+}
