@@ -1,4 +1,5 @@
-// Times the two replays on a log of a million reviews, and checks that they pick the same model.
+// Times the two replays on a made-up log, and checks that they pick the same model. The argument
+// is the number of cards, each of which has 20 reviews.
 
 import random
 
@@ -27,8 +28,13 @@ fn made_up_log(learner: Model, cards: Int, reviews_each: Int) -> List<Review> {
 }
 
 fn main() -> u8 {
+  cards = Env.args().first()?.to_int() else {
+    Log.line("usage: fit CARDS")
+    return 2
+  }
+
   learner = Model { known_stability: 12.0, unknown_stability: 0.5, growth: 0.7, lapse_factor: 1.4 }
-  log = made_up_log(learner, 50_000, 20)
+  log = made_up_log(learner, cards, 20)
   trails = trails_of(log)
   candidates = standard_candidates()
 

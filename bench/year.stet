@@ -1,0 +1,107 @@
+// Lives through a year of plans with a learner whose true memory the package isn't told, and then
+// plans for a very large history. The formulas here are written from README.md.
+
+import forecaster { Card, Day, Model, Plan, Review, Rides, Seconds }
+import random
+
+const learner = Model {
+  known_stability: 7.0,
+  unknown_stability: 0.5,
+  growth: 1.1,
+  lapse_factor: 0.5,
+}
+
+data Memory { stability: F64, last_day: Int }
+data Broken { rule: Text }
+
+Broken is Shown {
+  fn text(self) -> Text { @rule }
+}
+
+fn check(holds: Bool, rule: Str) {
+  if not holds { fail Broken { rule } }
+}
+
+type Student { rng: random.Rng, memories: Map<Int, Memory> = Map(), log: List<Review> = [] }
+
+fn Student.study(edit self, card: Int, day: Day) {
+  var recalled = @rng.chance(0.4)
+  var stability = F64(if recalled { learner.known_stability } else { learner.unknown_stability })
+  if @memories.get(card) is some(memory) {
+    recall = 1.0 / (1.0 + F64(day - memory.last_day) / (9.0 * memory.stability))
+    recalled = @rng.chance(recall)
+    stability = if recalled {
+      memory.stability * (1.0 + 10.0 * F64(learner.growth) * (1.0 - recall))
+    } else {
+      min(memory.stability, F64(learner.lapse_factor) * memory.stability.sqrt())
+    }
+  }
+
+  @memories[card] = Memory { stability: stability.clamp(0.125, 36_500.0), last_day: day }
+  @log.push(Review { card, day, recalled })
+}
+
+fn check_rules(plan: Plan, rides: [Seconds]) {
+  check(plan.sessions.size == rides.size, "each ride has a session")
+  var ids = plan.waiting.map(card => card.id)
+  for at, session in plan.sessions {
+    seconds = session.reviews.sum(card => card.review_seconds)
+      + session.new_cards.sum(card => card.learning_seconds)
+    check(seconds <= rides[at], "a session fits its ride")
+    check(plan.waiting.is_empty() or session.new_cards.is_empty(), "due cards come first")
+    ids.extend((session.reviews + session.new_cards).map(card => card.id))
+  }
+
+  check(Set.of(ids).size == ids.size, "no card is listed twice")
+}
+
+fn weekday_rides(day: Int) -> List<Seconds> {
+  if day % 7 < 5 { [900, 900] } else { [] }
+}
+
+fn live_a_year() {
+  deck = List.filled_by(10_000, id => Card { id })
+  var student = Student { rng: random.new(1) }, worst_backlog = 0, busy = 0, riding = 0
+  for day in Day(0)..365 {
+    timetable = List.filled_by(7, ahead => weekday_rides(day + 1 + ahead))
+    rides = Rides { today: weekday_rides(day), timetable }
+    if rides.today.is_empty() { continue }
+    plan = forecaster.plan(deck, student.log, day, rides)
+    check_rules(plan, rides.today)
+    worst_backlog = max(worst_backlog, plan.waiting.sum(card => card.review_seconds))
+    for session in plan.sessions {
+      for card in session.reviews + session.new_cards { student.study(card.id, day) }
+      busy += session.seconds
+      riding += session.ride_seconds
+    }
+  }
+
+  Console.print("a year: {student.memories.size} cards, {student.log.size} reviews")
+  Console.print("worst backlog {worst_backlog} s, {100 * busy / riding}% of the ride time used")
+  check(forecaster.fit(student.log) == learner, "the fit finds her true model")
+  check(worst_backlog <= 1_800, "she's never more than a day's riding behind")
+  check(2 * busy > riding, "the pace isn't so timid that most of her time goes unused")
+}
+
+fn plan_a_large_history() {
+  deck = List.filled_by(100_000, id => Card { id, review_seconds: 3 })
+  var student = Student { rng: random.new(2) }
+  for card in 0..50_000 {
+    for turn in 0..20 { student.study(card, Day(9 * turn * turn + card % 300)) }
+  }
+
+  // The rides are long enough to clear the backlog, so that many paces are simulated.
+  rides = Rides { today: [40_000, 40_000], timetable: [[40_000, 40_000]] }
+  start = Clock.monotonic()
+  plan = forecaster.plan(deck, student.log, 3_550, rides)
+  Console.print(
+    "{student.log.size} reviews: pace {plan.outlook.pace} in {Clock.monotonic() - start}"
+  )
+  check_rules(plan, rides.today)
+  check(plan.model == learner, "the fit finds her true model")
+}
+
+fn main() {
+  live_a_year()
+  plan_a_large_history()
+}
