@@ -37,15 +37,39 @@ pub data Agenda { sessions: List<Session>, waiting: List<Card> }
 // shorter ones may still go ahead. New cards are taken strictly in order, since a course's later
 // cards often build on its earlier ones.
 pub fn fill(rides: [Seconds], due: [Card], offered: [Card]) -> Agenda {
+  claim fits_rides(result.sessions, rides)
+  claim every id: CardId {
+    times_reviewed(result.sessions, id) + times_in(result.waiting, id) == times_in(due, id)
+  }
+
+  claim every id: CardId { times_new(result.sessions, id) <= times_in(offered, id) }
+  claim new_count(result.sessions) <= offered.size
+  claim result.waiting.is_empty() or new_count(result.sessions) == 0
+
+  // A card only waits if there's no room for it.
+  claim every card in result.waiting { has_no_room(result.sessions, card.review_seconds) }
+
   var sessions =
     rides.map(ride_seconds => Session { ride_seconds, seconds: 0, reviews: [], new_cards: [] })
   var waiting = List<Card>()
-  for card in due {
+  for at, card in due {
+    invariant fits_rides(sessions, rides) and new_count(sessions) == 0
+    invariant every id: CardId { times_new(sessions, id) == 0 }
+    invariant every id: CardId {
+      times_reviewed(sessions, id) + times_in(waiting, id) == times_in(due[..at], id)
+    }
+
+    invariant every left in waiting { has_no_room(sessions, left.review_seconds) }
+
     if not place_review(edit sessions, card) { waiting.push(card) }
   }
 
   if waiting.is_empty() {
-    for card in offered {
+    for at, card in offered {
+      invariant fits_rides(sessions, rides) and new_count(sessions) == at
+      invariant every id: CardId { times_new(sessions, id) == times_in(offered[..at], id) }
+      invariant every id: CardId { times_reviewed(sessions, id) == times_in(due, id) }
+
       if not place_new(edit sessions, card) { break }
     }
   }
@@ -77,4 +101,31 @@ fn Session.add_new(edit self, card: Card) {
 
   @new_cards.push(card)
   @seconds += card.learning_seconds
+}
+
+// The terms that the claims use.
+
+pub spec fn times_in(cards: [Card], id: CardId) -> Int { cards.count(card => card.id == id) }
+
+pub spec fn times_reviewed(sessions: [Session], id: CardId) -> Int {
+  sessions.sum(session => times_in(session.reviews, id))
+}
+
+pub spec fn times_new(sessions: [Session], id: CardId) -> Int {
+  sessions.sum(session => times_in(session.new_cards, id))
+}
+
+pub spec fn new_count(sessions: [Session]) -> Int {
+  sessions.sum(session => session.new_cards.size)
+}
+
+// Each ride has its session, whose cards' times add up to no more than the ride, by Session's
+// claims.
+pub spec fn fits_rides(sessions: [Session], rides: [Seconds]) -> Bool {
+  sessions.size == rides.size
+    and every at, session in sessions { session.ride_seconds == rides[at] }
+}
+
+pub spec fn has_no_room(sessions: [Session], seconds: Int) -> Bool {
+  every session in sessions { session.seconds + seconds > session.ride_seconds }
 }
