@@ -9,7 +9,9 @@ import ./memory/lanes
 import ./memory/model
 import ./schedule/pace { outlook }
 import ./schedule/progress { Progress }
-import ./schedule/session { fill }
+import ./schedule/session {
+  fill, fits_rides, has_no_room, new_count, times_in, times_new, times_reviewed,
+}
 import ./schedule/simulation
 
 pub type Positive = pace.Positive
@@ -65,6 +67,14 @@ pub fn plan(
   rides: Rides,
   options: Options = Options {},
 ) -> Plan fails Problem {
+  claim if succeeds {
+    result.keeps_the_rules(deck, rides) and result.outlook.keeps_to(options)
+  }
+
+  claim if succeeds {
+    result.has_the_due_cards(Progress(deck, trails_of(reviews), result.model, today))
+  }
+
   plan_with(fit(reviews), deck, reviews, today, rides, options)
 }
 
@@ -77,6 +87,16 @@ pub fn plan_with(
   rides: Rides,
   options: Options = Options {},
 ) -> Plan fails Problem {
+  claim if succeeds {
+    result.keeps_the_rules(deck, rides) and result.outlook.keeps_to(options)
+  }
+
+  claim if succeeds {
+    result.has_the_due_cards(Progress(deck, trails_of(reviews), result.model, today))
+  }
+
+  claim if succeeds { identical(result.model, fitted) }
+
   if first_duplicate(deck) is some(id) { fail :duplicate_card(id) }
 
   // A wrong clock could otherwise hide a card for years.
@@ -90,8 +110,7 @@ pub fn plan_with(
   if first_too_long(current, rides.timetable) is some(id) { fail :card_too_long(id) }
 
   ahead = outlook(current, rides, options)
-  unseen = current.unseen()
-  agenda = fill(rides.today, current.due(), unseen.first_items(current.quota_today(ahead.pace)))
+  agenda = fill(rides.today, current.due(), current.offered(ahead.pace))
   Plan { sessions: agenda.sessions, waiting: agenda.waiting, outlook: ahead, model: fitted }
 }
 
@@ -109,8 +128,18 @@ pub fn fit_among(reviews: [Review], choices: [Candidate]) -> Model? {
 pub fn standard_candidates() -> List<Candidate> { candidates.standard_candidates() }
 
 fn first_duplicate(deck: [Card]) -> CardId? {
+  claim if result is some(id) {
+    times_in(deck, id) > 1
+  } else {
+    every id: CardId { times_in(deck, id) <= 1 }
+  }
+
   var ids = Set<CardId>()
-  for card in deck {
+  for at, card in deck {
+    invariant every id: CardId {
+      times_in(deck[..at], id) == if ids.has(id) { 1 } else { 0 }
+    }
+
     if ids.has(card.id) { return card.id }
     ids.add(card.id)
   }
@@ -125,4 +154,26 @@ fn first_too_long(current: Progress, timetable: Timetable) -> CardId? {
     standing => standing.card.review_seconds > longest
       or (standing.memory is none and standing.card.learning_seconds > longest)
   )?.card.id
+}
+
+// The terms that the claims use.
+
+spec fn Plan.keeps_the_rules(self, deck: [Card], rides: Rides) -> Bool {
+  fits_rides(@sessions, rides.today)
+    and (every id: CardId { @times_listed(id) <= min(1, times_in(deck, id)) })
+    and (@waiting.is_empty() or new_count(@sessions) == 0)
+    and (every card in @waiting { has_no_room(@sessions, card.review_seconds) })
+    and new_count(@sessions) <= @outlook.pace
+}
+
+spec fn Plan.times_listed(self, id: CardId) -> Int {
+  times_reviewed(@sessions, id) + times_new(@sessions, id) + times_in(@waiting, id)
+}
+
+// The cards that are reviewed or waiting are just the due ones, and the new cards are unseen ones.
+spec fn Plan.has_the_due_cards(self, current: Progress) -> Bool {
+  every id: CardId {
+    times_reviewed(@sessions, id) + times_in(@waiting, id) == current.times_due(id)
+      and times_new(@sessions, id) <= current.times_unseen(id)
+  }
 }

@@ -86,3 +86,34 @@ test "a problem names its card" {
     each(Problem.duplicate_card(42), Problem.review_after_today(42), Problem.card_too_long(42))
   expect "{problem}".starts_with("card 42 ")
 }
+
+type FewIds = Int where 0 <= it < 12
+type Recent = Int where -30 <= it <= 0
+
+test "any valid input gets a plan" (
+  model: Model,
+  times: List<(u8, u8)>,
+  past: List<(FewIds, Recent, Bool)>,
+  today: List<Seconds>,
+  other_days: List<List<Seconds>>,
+) {
+  deck = List.filled_by(times.size, id => Card {
+    id,
+    review_seconds: times[id].0,
+    learning_seconds: times[id].1,
+  })
+
+  log = past.map(((card, day, recalled)) => Review { card, day: i32(day), recalled })
+  var timetable = copy other_days
+  timetable.push([255])
+  made = plan_with(model, deck, log, 0, Rides { today, timetable }, brief)
+
+  // A card is new exactly if the log doesn't have it, and none comes back on the day it was seen.
+  for ride in made.sessions {
+    expect ride.new_cards.all(card => not log.any(review => review.card == card.id))
+    expect ride.reviews.all(card => log.any(review => review.card == card.id))
+    expect ride.reviews.all(
+      card => not log.any(review => review.card == card.id and review.day == 0)
+    )
+  }
+}

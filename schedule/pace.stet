@@ -43,12 +43,19 @@ pub data Outlook {
 // Tries faster and faster paces, and stops at the first that's too fast. If her backlog is over the
 // limit even with no new cards, the pace is 0.
 pub fn outlook(progress: Progress, rides: Rides, options: Options) -> Outlook {
+  claim result.keeps_to(options)
+
   limit = options.backlog_limit_seconds else { longest_day(rides) / 2 }
   fastest = min(options.max_pace, progress.unseen().size + progress.started_today)
   simulation = Simulation(progress, options.days)
 
   var forecasts = List<Forecast>(), pace: Size = 0
   for tried in 0..fastest + 1 {
+    invariant forecasts.size == tried and pace == max(0, tried - 1)
+    invariant every at, earlier in forecasts {
+      earlier.pace == at and earlier.peak_backlog_seconds <= limit
+    }
+
     forecast = forecast_at(simulation, rides, tried, options)
     forecasts.push(forecast)
     if not forecast.is_manageable(limit) { break }
@@ -97,4 +104,17 @@ fn peak_on_riding_days(backlog_seconds: [Int], rides: Rides) -> Int {
   }
 
   peak
+}
+
+// The chosen pace and each slower one has a forecast, and unless the pace is 0, none of their peaks
+// is over the limit.
+pub spec fn Outlook.keeps_to(self, options: Options) -> Bool {
+  @pace <= options.max_pace
+    and @pace < @forecasts.size
+    and (options.backlog_limit_seconds is none
+      or options.backlog_limit_seconds == @backlog_limit_seconds)
+    and every at in 0..@pace + 1 {
+      @forecasts[at].pace == at
+        and (@pace == 0 or @forecasts[at].peak_backlog_seconds <= @backlog_limit_seconds)
+    }
 }

@@ -2,7 +2,7 @@
 
 import ../memory/history { CardId, Day, Trail }
 import ../memory/model { Model, Stability, interval }
-import ./session { Card }
+import ./session { Card, times_in }
 
 pub data Memory { stability: Stability, last_day: Int, due_day: Int }
 
@@ -29,6 +29,10 @@ pub data Progress {
 }
 
 pub fn Progress.new(deck: [Card], trails: [Trail], model: Model, today: Day) -> Progress {
+  claim every id: CardId {
+    result.times_due(id) + result.times_unseen(id) <= times_in(deck, id)
+  }
+
   memories: Map<CardId, Memory> =
     Map.of(trails, trail => (trail.card, Memory(trail.stability(model), trail.last_day)))
 
@@ -44,14 +48,42 @@ pub fn Progress.new(deck: [Card], trails: [Trail], model: Model, today: Day) -> 
 
 // The longest overdue come first, so that no card waits forever. Ties go in the deck's order.
 pub fn Progress.due(self) -> List<Card> {
+  claim every id: CardId { times_in(result, id) == @times_due(id) }
+
   var due = @standings.filter(standing => standing.is_due(@today))
   due.sort_by(standing => standing.memory?.due_day else panic("a due card has a memory"))
   due.map(standing => standing.card)
 }
 
 pub fn Progress.unseen(self) -> List<Card> {
+  claim every id: CardId { times_in(result, id) == @times_unseen(id) }
+
   @standings.filter(standing => standing.memory is none).map(standing => standing.card)
+}
+
+// The next unseen cards, as many as a pace still allows today.
+pub fn Progress.offered(self, pace: Size) -> List<Card> {
+  claim result.size <= pace
+  claim every id: CardId { times_in(result, id) <= @times_unseen(id) }
+
+  var cards = @unseen()
+  cards.truncate(@quota_today(pace))
+  cards
 }
 
 // How many more new cards a pace allows today.
 pub fn Progress.quota_today(self, pace: Size) -> Size { max(0, pace - @started_today) }
+
+// The terms that the claims use.
+
+pub spec fn Progress.times_due(self, id: CardId) -> Int {
+  @standings.count(
+    standing => standing.card.id == id
+      and standing.memory is some(memory)
+      and memory.due_day <= @today
+  )
+}
+
+pub spec fn Progress.times_unseen(self, id: CardId) -> Int {
+  @standings.count(standing => standing.card.id == id and standing.memory is none)
+}
