@@ -77,9 +77,9 @@ its forecast shows how the backlog drains.
 **Today's list** takes due cards first, longest overdue first, and puts each in the first ride with
 room. If they all have a place, new cards follow in the deck's order.
 
-On one core of a Xeon with AVX-512, fitting 4,096 models to a million reviews takes 1.3 s, where the
-plain replay takes 44 s. A whole plan for a half-hour commute takes about 0.1 s. The programs in
-bench/ measure those.
+On one core of a Xeon with AVX-512, fitting 4,096 models to a million reviews takes about 1.5 s, where
+the plain replay takes about 45 s. A whole plan for a half-hour commute takes about 0.1 s. The
+programs in bench/ run those loads.
 
 ## What's proved
 
