@@ -1,7 +1,8 @@
 // Forecasts each rate of adding new cards, and picks the fastest that she can manage.
 
+import ./fast { Runner, Start }
 import ./progress { Progress }
-import ./simulation { Rides, Simulation }
+import ./simulation { Future, Rides, Simulation }
 
 pub type Positive = Size where it >= 1
 
@@ -43,26 +44,70 @@ pub data Outlook {
 // Tries faster and faster paces, and stops at the first that's too fast. If her backlog is over the
 // limit even with no new cards, the pace is 0.
 pub fn outlook(progress: Progress, rides: Rides, options: Options) -> Outlook {
-  claim result.keeps_to(options)
+  tested claim result.keeps_to(options)
 
   limit = options.backlog_limit_seconds else { longest_day(rides) / 2 }
   fastest = min(options.max_pace, progress.unseen().size + progress.started_today)
-  simulation = Simulation(progress, options.days)
+  forecasts = forecasts_up_to(fastest, limit, progress, rides, options)
 
-  var forecasts = List<Forecast>(), pace: Size = 0
-  for tried in 0..fastest + 1 {
-    invariant forecasts.size == tried and pace == max(0, tried - 1)
-    invariant every at, earlier in forecasts {
-      earlier.pace == at and earlier.peak_backlog_seconds <= limit
-    }
+  var pace: Size = 0
+  for tried, forecast in forecasts {
+    invariant pace == max(0, tried - 1)
+    invariant every earlier in forecasts[..tried] { earlier.peak_backlog_seconds <= limit }
 
-    forecast = forecast_at(simulation, rides, tried, options)
-    forecasts.push(forecast)
     if not forecast.is_manageable(limit) { break }
     pace = tried
   }
 
   Outlook { pace, backlog_limit_seconds: limit, forecasts }
+}
+
+// Returns a forecast for each pace from 0, up to the first that isn't manageable.
+fn forecasts_up_to(
+  fastest: Size,
+  limit: Size,
+  progress: Progress,
+  rides: Rides,
+  options: Options,
+) -> List<Forecast> {
+  tested claim 1 <= result.size <= fastest + 1
+  tested claim every pace, forecast in result { forecast.pace == pace }
+  tested claim same as plain_forecasts_up_to
+
+  start = Start.of(progress, options.days)
+    else return plain_forecasts_up_to(fastest, limit, progress, rides, options)
+
+  var forecasts = List<Forecast>()
+  for pace in 0..fastest + 1 {
+    var runner = Runner(start, rides)
+    forecasts.push(forecast_at(pace, rides, options, trial => runner.run(pace, trial)))
+    if not forecasts[pace].is_manageable(limit) { break }
+  }
+
+  forecasts
+}
+
+fn plain_forecasts_up_to(
+  fastest: Size,
+  limit: Size,
+  progress: Progress,
+  rides: Rides,
+  options: Options,
+) -> List<Forecast> {
+  claim 1 <= result.size <= fastest + 1
+  claim every pace, forecast in result { forecast.pace == pace }
+
+  simulation = Simulation(progress, options.days)
+  var forecasts = List<Forecast>()
+  for pace in 0..fastest + 1 {
+    invariant forecasts.size == pace
+    invariant every at, earlier in forecasts { earlier.pace == at }
+
+    forecasts.push(forecast_at(pace, rides, options, trial => simulation.run(rides, pace, trial)))
+    if not forecasts[pace].is_manageable(limit) { break }
+  }
+
+  forecasts
 }
 
 fn longest_day(rides: Rides) -> Size {
@@ -76,10 +121,10 @@ fn Forecast.is_manageable(self, backlog_limit_seconds: Size) -> Bool {
     and (@pace == 0 or (@new_cards > 0 and @short_days <= @full_days))
 }
 
-fn forecast_at(simulation: Simulation, rides: Rides, pace: Size, options: Options) -> Forecast {
+fn forecast_at(pace: Size, rides: Rides, options: Options, run: fn(Int) -> Future) -> Forecast {
   var new_cards = 0, full_days = 0, short_days = 0, backlog = List.filled(options.days, 0)
   for trial in 0..options.trials {
-    future = simulation.run(rides, pace, trial)
+    future = run(trial)
     new_cards += future.new_cards
     full_days += future.full_days
     short_days += future.short_days

@@ -2,6 +2,7 @@ import ../memory/history { Review, trails_of }
 import ../memory/model { Model }
 import ./session { Card }
 import ./simulation { Timetable }
+import ./situations { any_progress, any_rides }
 
 const brief = Options { days: 40, trials: 2 }
 const weekdays: Timetable = [[300], [300], [300], [300], [], [], [300]]
@@ -59,11 +60,26 @@ test "a forecast is the mean of its trials" {
   rides = Rides { today: [300], timetable: weekdays }
   simulation = Simulation(Progress(List.filled_by(500, id => Card { id }), [], Model {}, 0), 40)
   (a, b) = (simulation.run(rides, 8, 0), simulation.run(rides, 8, 1))
-  forecast = forecast_at(simulation, rides, 8, brief)
+  forecast = forecast_at(8, rides, brief, trial => simulation.run(rides, 8, trial))
   expect a != b
   expect forecast.new_cards == (a.new_cards + b.new_cards + 1) / 2
   expect forecast.full_days == (a.full_days + b.full_days + 1) / 2
   expect forecast.short_days == (a.short_days + b.short_days + 1) / 2
   expect forecast.backlog_seconds
     == List.filled_by(40, day => (a.backlog_seconds[day] + b.backlog_seconds[day] + 1) / 2)
+}
+
+test "the fast forecasts are the plain ones" (deck_size: u8, limit: u8, seed: u16) {
+  progress = any_progress(Model {}, deck_size / 2, seed)
+  options = Options { days: 12, trials: 1 + seed % 3 }
+  expect forecasts_up_to(6, limit, progress, any_rides(seed), options)
+    == plain_forecasts_up_to(6, limit, progress, any_rides(seed), options)
+}
+
+test "a deck that's too large for the fast simulation still gets its forecasts" {
+  deck = List.filled_by(1_100, id => Card { id, review_seconds: if id == 0 { 86_400 } else { 10 } })
+  progress = Progress(deck, trails_of([]), Model {}, 0)
+  options = Options { days: 20, trials: 1, max_pace: 2 }
+  expect Start.of(progress, options.days) is none
+  expect outlook(progress, Rides { today: [], timetable: [[86_400, 600]] }, options).pace == 2
 }

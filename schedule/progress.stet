@@ -4,17 +4,16 @@ import ../memory/history { CardId, Day, Trail }
 import ../memory/model { Model, Stability, interval }
 import ./session { Card, times_in }
 
-pub data Memory { stability: Stability, last_day: Int, due_day: Int }
+pub data Memory { stability: Stability, last_day: Int }
 
-pub fn Memory.new(stability: Stability, last_day: Int) -> Memory {
-  Memory { stability, last_day, due_day: last_day + interval(stability) }
-}
+pub fn Memory.new(stability: Stability, last_day: Int) -> Memory { Memory { stability, last_day } }
+pub fn Memory.due_day(self) -> Int { @last_day + interval(@stability) }
 
 // A card that she has never seen has no memory.
 pub data Standing { card: Card, memory: Memory? }
 
 pub fn Standing.is_due(self, today: Day) -> Bool {
-  @memory is some(memory) and memory.due_day <= today
+  @memory is some(memory) and memory.due_day() <= today
 }
 
 pub data Progress {
@@ -51,7 +50,7 @@ pub fn Progress.due(self) -> List<Card> {
   claim every id: CardId { times_in(result, id) == @times_due(id) }
 
   var due = @standings.filter(standing => standing.is_due(@today))
-  due.sort_by(standing => standing.memory?.due_day else panic("a due card has a memory"))
+  due.sort_by(standing => standing.memory?.due_day() else panic("a due card has a memory"))
   due.map(standing => standing.card)
 }
 
@@ -80,7 +79,7 @@ pub spec fn Progress.times_due(self, id: CardId) -> Int {
   @standings.count(
     standing => standing.card.id == id
       and standing.memory is some(memory)
-      and memory.due_day <= @today
+      and memory.due_day() <= @today
   )
 }
 

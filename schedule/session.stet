@@ -2,7 +2,7 @@
 
 import ../memory/history { CardId }
 
-const seconds_in_a_day = 86_400
+pub const seconds_in_a_day = 86_400
 
 pub type Seconds = Int where 0 <= it <= seconds_in_a_day
 

@@ -67,7 +67,8 @@ pub fn Simulation.new(take progress: Progress, days: Size) -> Simulation {
 
 fn State.remember(edit self, card: Int, memory: Memory) {
   @memories[card] = memory
-  if 0 < memory.due_day < @calendar.size { @calendar[memory.due_day].push(card) }
+  due_day = memory.due_day()
+  if 0 < due_day < @calendar.size { @calendar[due_day].push(card) }
 }
 
 // Each trial is a different run of luck.
