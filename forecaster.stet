@@ -4,7 +4,8 @@
 pub module
 
 import ./memory/candidates
-import ./memory/history { trails_of }
+import ./memory/grouping { history_of }
+import ./memory/history { History }
 import ./memory/lanes
 import ./memory/model
 import ./schedule/pace { outlook }
@@ -72,10 +73,12 @@ pub fn plan(
   }
 
   claim if succeeds {
-    result.has_the_due_cards(Progress(deck, trails_of(reviews), result.model, today))
+    result.has_the_due_cards(Progress(deck, history_of(reviews), result.model, today))
   }
 
-  plan_with(fit(reviews), deck, reviews, today, rides, options)
+  check(deck, reviews, today)
+  past = history_of(reviews)
+  plan_from(best_standard(past), deck, past, today, rides, options)
 }
 
 // Does the same with a model that you already have, such as yesterday's.
@@ -92,10 +95,19 @@ pub fn plan_with(
   }
 
   claim if succeeds {
-    result.has_the_due_cards(Progress(deck, trails_of(reviews), result.model, today))
+    result.has_the_due_cards(Progress(deck, history_of(reviews), result.model, today))
   }
 
   claim if succeeds { identical(result.model, fitted) }
+
+  check(deck, reviews, today)
+  plan_from(fitted, deck, history_of(reviews), today, rides, options)
+}
+
+fn check(deck: [Card], reviews: [Review], today: Day) fails Problem {
+  claim if succeeds {
+    every id: CardId { times_in(deck, id) <= 1 }
+  }
 
   if first_duplicate(deck) is some(id) { fail :duplicate_card(id) }
 
@@ -103,8 +115,28 @@ pub fn plan_with(
   if reviews.first_where(review => review.day > today) is some(review) {
     fail :review_after_today(review.card)
   }
+}
 
-  current = Progress(deck, trails_of(reviews), fitted, today)
+fn plan_from(
+  fitted: Model,
+  deck: [Card],
+  past: History,
+  today: Day,
+  rides: Rides,
+  options: Options,
+) -> Plan fails Problem {
+  proved require every id: CardId { times_in(deck, id) <= 1 }
+  claim if succeeds {
+    result.keeps_the_rules(deck, rides) and result.outlook.keeps_to(options)
+  }
+
+  claim if succeeds {
+    result.has_the_due_cards(Progress(deck, past, fitted, today))
+  }
+
+  claim if succeeds { identical(result.model, fitted) }
+
+  current = Progress(deck, past, fitted, today)
 
   // A card that never gets a place would hold back the new cards for good.
   if first_too_long(current, rides.timetable) is some(id) { fail :card_too_long(id) }
@@ -115,14 +147,17 @@ pub fn plan_with(
 }
 
 // Returns the best of the 4,096 standard models.
-pub fn fit(reviews: [Review]) -> Model {
-  fit_among(reviews, standard_candidates()) else panic("there are standard candidates")
+pub fn fit(reviews: [Review]) -> Model { best_standard(history_of(reviews)) }
+
+fn best_standard(past: History) -> Model {
+  choices = standard_candidates()
+  choices[lanes.best_fit(past, choices) else panic("there are standard candidates")].model
 }
 
 // Returns the model whose weight times its likelihood is highest, and the first of them if there's
 // a tie. It returns none only if there are no candidates.
 pub fn fit_among(reviews: [Review], choices: [Candidate]) -> Model? {
-  choices[try lanes.best_fit(trails_of(reviews), choices)].model
+  choices[try lanes.best_fit(history_of(reviews), choices)].model
 }
 
 pub fn standard_candidates() -> List<Candidate> { candidates.standard_candidates() }

@@ -4,7 +4,8 @@
 import random
 
 import ../memory/candidates { standard_candidates }
-import ../memory/history { Review, trails_of }
+import ../memory/grouping { history_of }
+import ../memory/history { Review }
 import ../memory/lanes
 import ../memory/model { Model, chances, interval }
 import ../memory/plain
@@ -35,13 +36,13 @@ fn main() -> u8 {
 
   learner = Model { known_stability: 12.0, unknown_stability: 0.5, growth: 0.7, lapse_factor: 1.4 }
   log = made_up_log(learner, cards, 20)
-  trails = trails_of(log)
+  past = history_of(log)
   candidates = standard_candidates()
 
   start = Clock.monotonic()
-  fast = lanes.best_fit(trails, candidates)
+  fast = lanes.best_fit(past, candidates)
   middle = Clock.monotonic()
-  slow = plain.best_fit(trails, candidates)
+  slow = plain.best_fit(past, candidates)
   end = Clock.monotonic()
 
   Console.print("{log.size} reviews, {candidates.size} models")

@@ -9,51 +9,62 @@ pub type Day = i32
 
 pub data Review { card: CardId, day: Day, recalled: Bool }
 
-// The number of days between two different Days.
-pub type Gap = F32 where 1.0 <= it <= 4_294_967_296.0
+// A review that isn't a card's first. It's kept as the number of days since the one before, which
+// is negated for a lapse.
+pub type Step { signed_gap: F32 } where 1.0 <= signed_gap.abs() <= 4_294_967_296.0
 
-// A review that isn't a card's first, with the gap since the one before.
-pub data Step { gap: Gap, recalled: Bool }
+Step is Equal
 
-pub data Trail { card: CardId, first_recalled: Bool, steps: List<Step>, last_day: Day }
+pub inline fn Step.new(gap: Int, recalled: Bool) -> Step {
+  Step { signed_gap: F32(if recalled { gap } else { -gap }) }
+}
 
-// Returns the trails in order of card, so that how the log interleaves cards can't change a fit.
-pub fn trails_of(reviews: [Review]) -> List<Trail> {
+pub inline fn Step.gap(self) -> F32 { @signed_gap.abs() }
+pub inline fn Step.recalled(self) -> Bool { @signed_gap > 0.0 }
+
+// A card's steps run from `start` up to `end` in the history's list.
+pub data Trail { card: CardId, start: Size, end: Size, last_day: Day, first_recalled: Bool }
+
+// The trails are in order of card, so that how the log interleaves cards can't change a fit.
+pub data History { trails: List<Trail> = [], steps: List<Step> = [] }
+
+pub inline fn History.steps_of(self, trail: Trail) -> [Step] { @steps[trail.start..trail.end] }
+
+// The card's stability after its last review.
+pub fn History.stability(self, trail: Trail, model: Model) -> Stability {
+  var stability = model.first_stability(trail.first_recalled)
+  for step in @steps_of(trail) {
+    stability = model.next_stability(stability, step.gap(), step.recalled())
+  }
+
+  stability
+}
+
+// The plain way, by sorting. grouping.stet has the fast one.
+pub fn plain_history_of(reviews: [Review]) -> History {
   // The sorts are stable, so a card's reviews on one day stay in the order that they were given.
   var sorted = copy reviews
   sorted.sort_by_int(review => Int(review.day))
   sorted.sort_by_int(review => review.card)
 
-  var trails = List<Trail>()
+  var trails = List<Trail>(), steps = List<Step>()
   for review in sorted {
     if edit trails.last() is some(trail) and trail.card == review.card {
-      trail.add(review)
+      // A second try on the same day says little about what she'll remember tomorrow.
+      if review.day == trail.last_day { continue }
+      steps.push(Step(Int(review.day) - Int(trail.last_day), review.recalled))
+      trail.end = steps.size
+      trail.last_day = review.day
     } else {
       trails.push(Trail {
         card: review.card,
-        first_recalled: review.recalled,
-        steps: [],
+        start: steps.size,
+        end: steps.size,
         last_day: review.day,
+        first_recalled: review.recalled,
       })
     }
   }
 
-  trails
-}
-
-fn Trail.add(edit self, review: Review) {
-  // A second try on the same day says little about what she'll remember tomorrow.
-  if review.day == @last_day { return }
-  @steps.push(Step { gap: F32(Int(review.day) - Int(@last_day)), recalled: review.recalled })
-  @last_day = review.day
-}
-
-// The card's stability after its last review.
-pub fn Trail.stability(self, model: Model) -> Stability {
-  var stability = model.first_stability(@first_recalled)
-  for step in @steps {
-    stability = model.next_stability(stability, step.gap, step.recalled)
-  }
-
-  stability
+  History { trails, steps }
 }

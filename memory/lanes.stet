@@ -5,7 +5,7 @@
 // formulas are written out again on purpose: a slip in either copy makes the two disagree.
 
 import ./candidates { Candidate }
-import ./history { Trail }
+import ./history { History }
 import ./model { max_stability, min_stability }
 import ./plain { Likelihood, rescale_below, rescale_by }
 
@@ -17,17 +17,17 @@ const block_size = rows * lanes
 type Block = [[F32; lanes]; rows]
 
 // Returns the position of the likeliest candidate, and the first of them if there's a tie.
-pub fn best_fit(trails: [Trail], candidates: [Candidate]) -> Size? {
+pub fn best_fit(history: History, candidates: [Candidate]) -> Size? {
   tested claim same as plain.best_fit
 
-  likelihoods(trails, candidates).find_min_by(score => (score.rescales, -score.fraction))
+  likelihoods(history, candidates).find_min_by(score => (score.rescales, -score.fraction))
 }
 
-fn likelihoods(trails: [Trail], candidates: [Candidate]) -> List<Likelihood> {
+fn likelihoods(history: History, candidates: [Candidate]) -> List<Likelihood> {
   tested claim same as plain.likelihoods
 
   var scores = List<Likelihood>()
-  for block in candidates.chunks(block_size) { replay_block(trails, block, edit scores) }
+  for block in candidates.chunks(block_size) { replay_block(history, block, edit scores) }
   scores
 }
 
@@ -41,7 +41,7 @@ inline fn spread(candidates: [Candidate], field: fn(Candidate) -> F32) -> Block 
 }
 
 // Adds a score for each candidate.
-simd fn replay_block(trails: [Trail], candidates: [Candidate], edit scores: List<Likelihood>) {
+simd fn replay_block(history: History, candidates: [Candidate], edit scores: List<Likelihood>) {
   require candidates.size <= block_size
 
   known = spread(candidates, candidate => candidate.model.known_stability)
@@ -51,11 +51,11 @@ simd fn replay_block(trails: [Trail], candidates: [Candidate], edit scores: List
   var fraction = spread(candidates, candidate => candidate.weight)
   var rescales = [[u32(0); lanes]; rows]
 
-  for trail in trails {
+  for trail in history.trails {
     var stability = if trail.first_recalled { copy known } else { copy unknown }
-    for step in trail.steps {
-      gap = step.gap
-      if step.recalled {
+    for step in history.steps_of(trail) {
+      gap = step.gap()
+      if step.recalled() {
         for row in 0..rows {
           for k in 0..lanes {
             half_life = 9.0 * stability[row][k]

@@ -1,12 +1,13 @@
 import ./candidates { standard_candidates }
-import ./history { Day, Review, trails_of }
+import ./grouping { history_of }
+import ./history { Day, Review }
 import ./learners { made_up_log }
 import ./model { Model }
 
 fn expect_agreement(log: [Review], candidates: [Candidate]) {
-  trails = trails_of(log)
-  expect likelihoods(trails, candidates) == plain.likelihoods(trails, candidates)
-  expect best_fit(trails, candidates) == plain.best_fit(trails, candidates)
+  past = history_of(log)
+  expect likelihoods(past, candidates) == plain.likelihoods(past, candidates)
+  expect best_fit(past, candidates) == plain.best_fit(past, candidates)
 }
 
 test "every lane gets the plain replay's bits, however full the last block is" {
@@ -33,12 +34,12 @@ test "they agree on long runs of the least likely outcomes" {
 
   candidates = [Candidate { model: strong, weight: 1e-12 }, Candidate { model: weak }]
   expect_agreement(log, candidates)
-  expect likelihoods(trails_of(log), candidates).all(score => score.fraction >= rescale_below)
+  expect likelihoods(history_of(log), candidates).all(score => score.fraction >= rescale_below)
 }
 
 test "a tie between blocks goes to the first" {
   var candidates = List.filled(3 * block_size, Candidate { model: Model {}, weight: 0.5 })
   candidates[block_size + 5].weight = 1.0
   candidates[2 * block_size].weight = 1.0
-  expect best_fit(trails_of(made_up_log(Model {}, 5, 5, 1)), candidates) == block_size + 5
+  expect best_fit(history_of(made_up_log(Model {}, 5, 5, 1)), candidates) == block_size + 5
 }

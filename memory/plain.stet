@@ -1,7 +1,7 @@
 // The plain replay, which tries one model at a time. It defines which model fits best.
 
 import ./candidates { Candidate }
-import ./history { Trail }
+import ./history { History }
 import ./model { chances }
 
 // A likelihood is a product of so many chances that it would underflow. So whenever it falls below
@@ -18,33 +18,33 @@ pub fn Likelihood.is_above(self, other: Likelihood) -> Bool {
 }
 
 // The candidate's weight, times the chance that its model gave to each outcome.
-pub fn likelihood(trails: [Trail], candidate: Candidate) -> Likelihood {
+pub fn likelihood(history: History, candidate: Candidate) -> Likelihood {
   var rescales = 0, fraction: F32 = candidate.weight
-  for trail in trails {
+  for trail in history.trails {
     var stability = candidate.model.first_stability(trail.first_recalled)
-    for step in trail.steps {
-      odds = chances(stability, step.gap)
-      fraction *= if step.recalled { odds.recall } else { odds.lapse }
+    for step in history.steps_of(trail) {
+      odds = chances(stability, step.gap())
+      fraction *= if step.recalled() { odds.recall } else { odds.lapse }
       if fraction < rescale_below {
         fraction *= rescale_by
         rescales += 1
       }
 
-      stability = candidate.model.next_stability(stability, step.gap, step.recalled)
+      stability = candidate.model.next_stability(stability, step.gap(), step.recalled())
     }
   }
 
   Likelihood { rescales, fraction }
 }
 
-pub fn likelihoods(trails: [Trail], candidates: [Candidate]) -> List<Likelihood> {
-  candidates.map(candidate => likelihood(trails, candidate))
+pub fn likelihoods(history: History, candidates: [Candidate]) -> List<Likelihood> {
+  candidates.map(candidate => likelihood(history, candidate))
 }
 
 // Returns the position of the likeliest candidate, and the first of them if there's a tie.
-pub fn best_fit(trails: [Trail], candidates: [Candidate]) -> Size? {
+pub fn best_fit(history: History, candidates: [Candidate]) -> Size? {
   if candidates.is_empty() { return none }
-  scores = likelihoods(trails, candidates)
+  scores = likelihoods(history, candidates)
   var best: Size = 0
   for at, score in scores {
     if score.is_above(scores[best]) { best = at }

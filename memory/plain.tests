@@ -1,5 +1,6 @@
 import ./candidates { standard_candidates }
-import ./history { Review, trails_of }
+import ./grouping { history_of }
+import ./history { Review }
 import ./learners { exact_first, exact_next, exact_recall, made_up_log }
 import ./model { Model }
 
@@ -25,7 +26,7 @@ fn Likelihood.ln(self) -> F64 { F64(@fraction).ln() - F64(40 * @rescales) * F64(
 
 test "a likelihood agrees with a sum of logarithms" (candidate: Candidate, seed: u16) {
   log = made_up_log(Model {}, 40, 10, seed)
-  score = likelihood(trails_of(log), candidate)
+  score = likelihood(history_of(log), candidate)
   expect (score.ln() - log_likelihood(log, candidate)).abs() < 0.001
   expect rescale_below <= score.fraction <= 1.0
 }
@@ -35,7 +36,7 @@ test "no candidate explains the log better than the chosen one" (
   seed: u16,
 ) {
   log = made_up_log(Model {}, 10, 8, seed)
-  if best_fit(trails_of(log), candidates) is some(best) {
+  if best_fit(history_of(log), candidates) is some(best) {
     chosen = log_likelihood(log, candidates[best])
     expect candidates.all(other => log_likelihood(log, other) < chosen + 0.001)
   } else {
@@ -46,7 +47,7 @@ test "no candidate explains the log better than the chosen one" (
 test "the first of equal candidates wins" {
   half = Candidate { model: Model {}, weight: 0.5 }
   whole = Candidate { model: Model {} }
-  expect best_fit(trails_of(made_up_log(Model {}, 5, 5, 1)), [half, whole, whole]) == 1
+  expect best_fit(history_of(made_up_log(Model {}, 5, 5, 1)), [half, whole, whole]) == 1
 }
 
 test "a beginner is taken to be typical, even after a few successes" {
@@ -57,5 +58,5 @@ test "a beginner is taken to be typical, even after a few successes" {
   }
 
   candidates = standard_candidates()
-  expect best_fit(trails_of(log), candidates) is some(best) and candidates[best].model == Model {}
+  expect best_fit(history_of(log), candidates) is some(best) and candidates[best].model == Model {}
 }

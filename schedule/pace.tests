@@ -1,4 +1,5 @@
-import ../memory/history { Review, trails_of }
+import ../memory/grouping { history_of }
+import ../memory/history { Review }
 import ../memory/model { Model }
 import ./session { Card }
 import ./simulation { Timetable }
@@ -14,7 +15,11 @@ fn outlook_for(
   log: [Review] = [],
 ) -> Outlook {
   deck = List.filled_by(deck_size, id => Card { id })
-  outlook(Progress(deck, trails_of(log), Model {}, 100), Rides { today: [300], timetable }, options)
+  outlook(
+    Progress(deck, history_of(log), Model {}, 100),
+    Rides { today: [300], timetable },
+    options,
+  )
 }
 
 test "a tighter backlog limit gives a slower pace, and the next pace up would break it" {
@@ -58,7 +63,8 @@ test "after a long holiday the pace is 0, and the forecast shows the backlog dra
 
 test "a forecast is the mean of its trials" {
   rides = Rides { today: [300], timetable: weekdays }
-  simulation = Simulation(Progress(List.filled_by(500, id => Card { id }), [], Model {}, 0), 40)
+  simulation =
+    Simulation(Progress(List.filled_by(500, id => Card { id }), history_of([]), Model {}, 0), 40)
   (a, b) = (simulation.run(rides, 8, 0), simulation.run(rides, 8, 1))
   forecast = forecast_at(8, rides, brief, trial => simulation.run(rides, 8, trial))
   expect a != b
@@ -78,7 +84,7 @@ test "the fast forecasts are the plain ones" (deck_size: u8, limit: u8, seed: u1
 
 test "a deck that's too large for the fast simulation still gets its forecasts" {
   deck = List.filled_by(1_100, id => Card { id, review_seconds: if id == 0 { 86_400 } else { 10 } })
-  progress = Progress(deck, trails_of([]), Model {}, 0)
+  progress = Progress(deck, history_of([]), Model {}, 0)
   options = Options { days: 20, trials: 1, max_pace: 2 }
   expect Start.of(progress, options.days) is none
   expect outlook(progress, Rides { today: [], timetable: [[86_400, 600]] }, options).pace == 2

@@ -1,6 +1,6 @@
 // Where the learner stands with each card of her deck.
 
-import ../memory/history { CardId, Day, Trail }
+import ../memory/history { CardId, Day, History }
 import ../memory/model { Model, Stability, interval }
 import ./session { Card, times_in }
 
@@ -27,19 +27,20 @@ pub data Progress {
   first_recall: F64,
 }
 
-pub fn Progress.new(deck: [Card], trails: [Trail], model: Model, today: Day) -> Progress {
+pub fn Progress.new(deck: [Card], history: History, model: Model, today: Day) -> Progress {
   claim every id: CardId {
     result.times_due(id) + result.times_unseen(id) <= times_in(deck, id)
   }
 
+  trails = history.trails
   memories: Map<CardId, Memory> =
-    Map.of(trails, trail => (trail.card, Memory(trail.stability(model), trail.last_day)))
+    Map.of(trails, trail => (trail.card, Memory(history.stability(trail, model), trail.last_day)))
 
   Progress {
     today,
     model,
     standings: deck.map(card => Standing { card, memory: memories.get(card.id) }),
-    started_today: trails.count(trail => trail.steps.is_empty() and trail.last_day == today),
+    started_today: trails.count(trail => trail.start == trail.end and trail.last_day == today),
     // One made-up success and one made-up lapse keep a short history from giving 0 or 1.
     first_recall: F64(trails.count(trail => trail.first_recalled) + 1) / F64(trails.size + 2),
   }

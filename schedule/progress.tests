@@ -1,4 +1,5 @@
-import ../memory/history { Review, trails_of }
+import ../memory/grouping { history_of }
+import ../memory/history { Review }
 
 // To a typical learner, a new card is due after 4 days if she knew it, and after 1 if she didn't.
 fn progress_on(today: Day) -> Progress {
@@ -9,7 +10,7 @@ fn progress_on(today: Day) -> Progress {
     Review { card: 99, day: 2, recalled: false },  // This one has left the deck.
   ]
 
-  Progress([5, 3, 2, 1, 4].map(id => Card { id }), trails_of(log), Model {}, today)
+  Progress([5, 3, 2, 1, 4].map(id => Card { id }), history_of(log), Model {}, today)
 }
 
 fn due_on(today: Day) -> List<CardId> { progress_on(today).due().map(card => card.id) }

@@ -1,4 +1,5 @@
-import ../memory/history { Day, Review, trails_of }
+import ../memory/grouping { history_of }
+import ../memory/history { Day, Review }
 import ../memory/learners { made_up_log }
 import ../memory/model { Model }
 
@@ -8,11 +9,11 @@ fn deck_of(size: Size) -> List<Card> {
 
 // The slow way to a future: keep a log, and work everything out from it again each day.
 fn slow_future(deck: [Card], past: [Review], today: Day, rides: Rides, pace: Size) -> Future {
-  first_recall = Progress(deck, trails_of(past), Model {}, today).first_recall
+  first_recall = Progress(deck, history_of(past), Model {}, today).first_recall
   var log = copy past, future = Future {}
   for ahead in 0..=20 {
     day = i32(Int(today) + ahead)
-    progress = Progress(deck, trails_of(log), Model {}, day)
+    progress = Progress(deck, history_of(log), Model {}, day)
     unseen = progress.unseen()
     offered = unseen.first_items(progress.quota_today(pace))
     agenda = fill(rides.on(ahead), progress.due(), offered)
@@ -46,7 +47,7 @@ test "a simulation matches living through the days" (pace: Pace, a: u8, b: u8, s
     + [Review { card: 30, day: today, recalled: false }]
   rides = Rides { today: [b], timetable: [[a, 60], [], [b], [a, b, 15]] }
   deck = deck_of(70)
-  simulation = Simulation(Progress(deck, trails_of(past), Model {}, today), 20)
+  simulation = Simulation(Progress(deck, history_of(past), Model {}, today), 20)
   expect simulation.run(rides, pace, 7) == slow_future(deck, past, today, rides, pace)
 }
 
