@@ -8,6 +8,7 @@ import ./memory/grouping { history_of }
 import ./memory/history { History }
 import ./memory/lanes
 import ./memory/model
+import ./memory/standard { best_standard }
 import ./schedule/pace { outlook }
 import ./schedule/progress { Progress }
 import ./schedule/session {
@@ -148,11 +149,6 @@ fn plan_from(
 
 // Returns the best of the 4,096 standard models.
 pub fn fit(reviews: [Review]) -> Model { best_standard(history_of(reviews)) }
-
-fn best_standard(past: History) -> Model {
-  choices = standard_candidates()
-  choices[lanes.best_fit(past, choices) else panic("there are standard candidates")].model
-}
 
 // Returns the model whose weight times its likelihood is highest, and the first of them if there's
 // a tie. It returns none only if there are no candidates.

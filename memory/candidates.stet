@@ -11,10 +11,10 @@ pub data Candidate { model: Model, weight: Weight = 1.0 }
 
 // Each list has the typical learner's value at this position.
 const typical = 3
-const known_stabilities: [Stability; 8] = [0.5, 1.0, 2.0, 4.0, 7.0, 12.0, 20.0, 40.0]
-const unknown_stabilities: [Stability; 8] = [0.125, 0.25, 0.5, 1.0, 1.5, 2.5, 4.0, 7.0]
-const growths: [Factor; 8] = [0.4, 0.7, 1.1, 1.5, 2.0, 2.7, 3.6, 5.0]
-const lapse_factors: [Factor; 8] = [0.15, 0.3, 0.5, 0.7, 1.0, 1.4, 2.0, 3.0]
+pub const known_stabilities: [Stability; 8] = [0.5, 1.0, 2.0, 4.0, 7.0, 12.0, 20.0, 40.0]
+pub const unknown_stabilities: [Stability; 8] = [0.125, 0.25, 0.5, 1.0, 1.5, 2.5, 4.0, 7.0]
+pub const growths: [Factor; 8] = [0.4, 0.7, 1.1, 1.5, 2.0, 2.7, 3.6, 5.0]
+pub const lapse_factors: [Factor; 8] = [0.15, 0.3, 0.5, 0.7, 1.0, 1.4, 2.0, 3.0]
 
 // Returns 4,096 models, whose weights fall off like a bell curve around the typical learner's.
 pub fn standard_candidates() -> List<Candidate> {

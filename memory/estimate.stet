@@ -1,0 +1,193 @@
+// Estimates the likelihood of every standard model, one to a vector lane, with far less work than
+// replaying each in full.
+//
+// A card uses only one of a model's two first stabilities, so 512 lanes cover the 4,096 models. Up
+// to its first lapse it doesn't use the lapse factor either, and 64 lanes do. The arithmetic is
+// rearranged for speed, so it rounds differently from the plain replay. `max_error` says how much.
+
+import parallel
+import cpu/simd512
+
+import ./candidates { growths, known_stabilities, lapse_factors, unknown_stabilities }
+import ./history { History, Step, Trail }
+import ./model { max_stability, min_stability }
+import ./products { Product, lanes }
+
+// Lane k has growth k % 8, first stability k / 8 % 8 and lapse factor k / 64.
+const narrow = 64
+const wide = 512
+
+// A lane holds a card's half-life, which is 9 times its stability. Times are in units of 4 days, so
+// that four of them can be multiplied without overflow.
+const one_day: F32 = 0.25
+const half_life_per_stability: F32 = 9.0 * one_day
+const min_half_life = min_stability * half_life_per_stability
+const max_half_life = max_stability * half_life_per_stability
+
+// The base-2 logarithm of each lane's likelihood, for the cards that she knew at first and for
+// those that she didn't.
+pub type Estimates { known: [F64; wide], unknown: [F64; wide] }
+
+// `at` is a position in the standard candidates. The candidate's weight isn't included.
+pub fn Estimates.log2_likelihood(self, at: Size) -> F64 {
+  (known, unknown, growth, lapse_factor) = (at / 512, at / 64 % 8, at / 8 % 8, at % 8)
+  lane = narrow * lapse_factor + growth
+  @known[lane + 8 * known] + @unknown[lane + 8 * unknown]
+}
+
+pub fn estimates(history: History) -> Estimates {
+  // Enough work in each part to be worth a thread.
+  parts = parallel.map(
+    history.trails.chunks(512).list(),
+    trails => (replay(history, trails, true), replay(history, trails, false)),
+  )
+
+  var known = Product<wide>.one(), unknown = Product<wide>.one()
+  for part in parts {
+    known.include(part.0)
+    unknown.include(part.1)
+  }
+
+  Estimates { known: known.log2(), unknown: unknown.log2() }
+}
+
+// The most that an estimate can differ from the logarithm of the plain replay's likelihood.
+//
+// Both approximate the same real number, and a rounding changes a natural logarithm by at most
+// 2^-24. An error in the logarithm of a stability isn't enlarged by either update, nor in the
+// logarithm of a chance. So a card's nth chance is out by no more than the roundings of n steps.
+// A step has at most 8 in the plain replay, and 11 here. This allows 32 in all, and as many
+// again for each card, to cover the joining of products.
+pub fn max_error(history: History) -> F64 {
+  var steps = F64(history.trails.size + 1)
+  for trail in history.trails {
+    n = F64(trail.end - trail.start)
+    steps += n * (n + 1.0) / 2.0
+  }
+
+  32.0 * steps / F64(1 << 24) / F64(2).ln()
+}
+
+// Replays those of the trails that began with the given outcome.
+fn replay(history: History, trails: [Trail], first_recalled: Bool) -> Product<wide> {
+  var tally = Tally {}
+  start = Memory.at_first(first_recalled)
+  var memory = copy start
+  for trail in trails {
+    if trail.first_recalled != first_recalled { continue }
+    memory.has_lapsed = false
+    memory.half_lives[..narrow].copy_from(start.half_lives[..narrow])
+    tally.follow(edit memory, history.steps_of(trail))
+  }
+
+  tally.late.include(tally.early)
+  tally.late
+}
+
+// Each lane's idea of one card. Until it has lapsed, only the narrow lanes are in use.
+type Memory { half_lives: [F32; wide], has_lapsed: Bool = false }
+
+fn Memory.at_first(recalled: Bool) -> Memory {
+  stabilities = if recalled { known_stabilities } else { unknown_stabilities }
+  var half_lives = [F32(0); wide]
+  for k in 0..narrow { half_lives[k] = half_life_per_stability * stabilities[k / 8] }
+  Memory { half_lives }
+}
+
+// The chances of the steps up to each card's first lapse, and of those after it.
+type Tally {
+  early: Product<narrow> = Product<narrow>.one(),
+  late: Product<wide> = Product<wide>.one(),
+  chances: [F32; wide] = [F32(0); wide],
+}
+
+simd fn Tally.follow(edit self, edit memory: Memory, steps: [Step]) {
+  simd512.enable()
+  for step in steps {
+    gap = one_day * step.gap()
+    worst_odds = 1.0
+      + if step.recalled() { gap * (1.0 / min_half_life) } else { max_half_life / one_day }
+    if memory.has_lapsed {
+      if step.recalled() {
+        succeed<wide>(edit memory.half_lives, edit @chances, gap)
+      } else {
+        lapse_chances<wide>(memory.half_lives, edit @chances, gap)
+        lapse<wide>(edit memory.half_lives)
+      }
+
+      @late.multiply(@chances, worst_odds)
+    } else {
+      if step.recalled() {
+        succeed<narrow>(edit memory.half_lives, edit @chances, gap)
+      } else {
+        lapse_chances<narrow>(memory.half_lives, edit @chances, gap)
+        lapse<narrow>(edit memory.half_lives)
+        memory.has_lapsed = true
+      }
+
+      @early.multiply(@chances, worst_odds)
+    }
+  }
+}
+
+// The model's success, rearranged: the half-life grows by 10 × growth × gap × recall.
+inline fn succeed<n>(edit half_lives: [F32; wide], edit chances: [F32; wide], gap: F32) {
+  var gains = [F32(0); lanes]
+  for k in 0..lanes { gains[k] = 10.0 * growths[k % 8] * gap }
+  for start in 0..n by narrow {
+    scales = scales_of(half_lives[start..start + narrow], gap)
+    for row in 0..4 {
+      for k in 0..lanes {
+        at = start + lanes * row + k
+        chances[at] = half_lives[at] * scales[row][k]
+        grown = gains[k].mul_add(chances[at], half_lives[at])
+        half_lives[at] = if grown < max_half_life { grown } else { max_half_life }
+      }
+    }
+  }
+}
+
+inline fn lapse_chances<n>(half_lives: [F32; wide], edit chances: [F32; wide], gap: F32) {
+  for start in 0..n by narrow {
+    scales = scales_of(half_lives[start..start + narrow], gap)
+    for row in 0..4 {
+      for k in 0..lanes { chances[start + lanes * row + k] = gap * scales[row][k] }
+    }
+  }
+}
+
+// Reads n lanes, and writes them all. It goes backward, so that the narrow ones are changed last.
+inline fn lapse<n>(edit half_lives: [F32; wide]) {
+  for factor in reverse 0..8 {
+    scaled_factor = half_life_per_stability.sqrt() * lapse_factors[factor]
+    for row in 0..4 {
+      for k in 0..lanes {
+        before = half_lives[narrow * factor % n + lanes * row + k]
+        left = scaled_factor * before.sqrt()
+        floored = if left > min_half_life { left } else { min_half_life }
+        half_lives[narrow * factor + lanes * row + k] = if floored < before {
+          floored
+        } else {
+          before
+        }
+      }
+    }
+  }
+}
+
+// Returns 1 / (half-life + gap) for four rows. Division is slow, so they share one.
+inline fn scales_of(half_lives: [F32], gap: F32) -> [[F32; lanes]; 4] {
+  require half_lives.size == 4 * lanes
+
+  var scales = [[F32(0); lanes]; 4]
+  for k in 0..lanes {
+    (a, b) = (half_lives[k] + gap, half_lives[lanes + k] + gap)
+    (c, d) = (half_lives[2 * lanes + k] + gap, half_lives[3 * lanes + k] + gap)
+    all = 1.0 / ((a * b) * (c * d))
+    (first, second) = (all * (c * d), all * (a * b))
+    (scales[0][k], scales[1][k]) = (first * b, first * a)
+    (scales[2][k], scales[3][k]) = (second * d, second * c)
+  }
+
+  scales
+}
