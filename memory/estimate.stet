@@ -2,8 +2,9 @@
 // replaying each in full.
 //
 // A card uses only one of a model's two first stabilities, so 512 lanes cover the 4,096 models. Up
-// to its first lapse it doesn't use the lapse factor either, and 64 lanes do. The arithmetic is
-// rearranged for speed, so it rounds differently from the plain replay. `max_error` says how much.
+// to its first lapse it doesn't use the lapse factor either, and 64 lanes do. Steps that cards have
+// in common are replayed once. The arithmetic is rearranged for speed, so it rounds differently
+// from the plain replay. `max_error` says how much.
 
 import parallel
 import cpu/simd512
@@ -11,7 +12,8 @@ import cpu/simd512
 import ./candidates { growths, known_stabilities, lapse_factors, unknown_stabilities }
 import ./history { History, Step, Trail }
 import ./model { max_stability, min_stability }
-import ./products { Product, lanes }
+import ./products { Powers, Product, lanes }
+import ./tree { branches_of }
 
 // Lane k has growth k % 8, first stability k / 8 % 8 and lapse factor k / 64.
 const narrow = 64
@@ -36,19 +38,34 @@ pub fn Estimates.log2_likelihood(self, at: Size) -> F64 {
 }
 
 pub fn estimates(history: History) -> Estimates {
-  // Enough work in each part to be worth a thread.
-  parts = parallel.map(
-    history.trails.chunks(512).list(),
-    trails => (replay(history, trails, true), replay(history, trails, false)),
-  )
-
+  parts = parts_of(history)
+  products = parallel.map(parts, trails => replay(history, trails))
   var known = Product<wide>.one(), unknown = Product<wide>.one()
-  for part in parts {
-    known.include(part.0)
-    unknown.include(part.1)
+  for at, product in products {
+    if parts[at][0].first_recalled { known.include(product) } else { unknown.include(product) }
   }
 
   Estimates { known: known.log2(), unknown: unknown.log2() }
+}
+
+// Shares the trails out among threads, keeping together those that begin alike. No part is empty,
+// and a part's trails all have the same first outcome.
+fn parts_of(history: History) -> List<List<Trail>> {
+  var parts = List.filled(32, List<Trail>())
+  is_large = history.steps.size > 2_000
+  for trail in history.trails {
+    if trail.start == trail.end { continue }
+    var hash: u32 = 0
+    if is_large {
+      for step in history.steps_of(trail).first_items(4) {
+        hash = (hash ^ step.key()).rotate_left(13) *% 0x9e37_79b1
+      }
+    }
+
+    parts[2 * Int(hash >> 28) + Int(trail.first_recalled)].push(trail)
+  }
+
+  parts.into_filtered(trails => not trails.is_empty())
 }
 
 // The most that an estimate can differ from the logarithm of the plain replay's likelihood.
@@ -68,20 +85,22 @@ pub fn max_error(history: History) -> F64 {
   32.0 * steps / F64(1 << 24) / F64(2).ln()
 }
 
-// Replays those of the trails that began with the given outcome.
-fn replay(history: History, trails: [Trail], first_recalled: Bool) -> Product<wide> {
-  var tally = Tally {}
-  start = Memory.at_first(first_recalled)
-  var memory = copy start
-  for trail in trails {
-    if trail.first_recalled != first_recalled { continue }
-    memory.has_lapsed = false
-    memory.half_lives[..narrow].copy_from(start.half_lives[..narrow])
-    tally.follow(edit memory, history.steps_of(trail))
+fn replay(history: History, trails: [Trail]) -> Product<wide> {
+  var tally = Tally { early: Powers.new(trails.size), late: Powers.new(trails.size) }
+  var memories: List<Memory> = [Memory.at_first(trails[0].first_recalled)]
+  for branch in branches_of(history, trails) {
+    if branch.to == memories.size {
+      memories.push(memories[branch.from])
+    } else if branch.to != branch.from {
+      memories[branch.to] = memories[branch.from]
+    }
+
+    tally.follow(edit memories[branch.to], branch.steps, branch.cards)
   }
 
-  tally.late.include(tally.early)
-  tally.late
+  var product = tally.late.product()
+  product.include(tally.early.product())
+  product
 }
 
 // Each lane's idea of one card. Until it has lapsed, only the narrow lanes are in use.
@@ -95,13 +114,9 @@ fn Memory.at_first(recalled: Bool) -> Memory {
 }
 
 // The chances of the steps up to each card's first lapse, and of those after it.
-type Tally {
-  early: Product<narrow> = Product<narrow>.one(),
-  late: Product<wide> = Product<wide>.one(),
-  chances: [F32; wide] = [F32(0); wide],
-}
+type Tally { early: Powers<narrow>, late: Powers<wide>, chances: [F32; wide] = [F32(0); wide] }
 
-simd fn Tally.follow(edit self, edit memory: Memory, steps: [Step]) {
+simd fn Tally.follow(edit self, edit memory: Memory, steps: [Step], cards: Size) {
   simd512.enable()
   for step in steps {
     gap = one_day * step.gap()
@@ -115,7 +130,7 @@ simd fn Tally.follow(edit self, edit memory: Memory, steps: [Step]) {
         lapse<wide>(edit memory.half_lives)
       }
 
-      @late.multiply(@chances, worst_odds)
+      @late.multiply(@chances, cards, worst_odds)
     } else {
       if step.recalled() {
         succeed<narrow>(edit memory.half_lives, edit @chances, gap)
@@ -125,7 +140,7 @@ simd fn Tally.follow(edit self, edit memory: Memory, steps: [Step]) {
         memory.has_lapsed = true
       }
 
-      @early.multiply(@chances, worst_odds)
+      @early.multiply(@chances, cards, worst_odds)
     }
   }
 }

@@ -51,3 +51,17 @@ test "they are on the widest gaps" {
 
   expect_close(log, 0)
 }
+
+test "they are on a log that's shared out in parts, and whose cards have much in common" {
+  set_time_limit(120s)
+  var log = List<Review>()
+  for card in 0..700 {
+    for turn in 0..3 + card % 4 {
+      day = i32(turn * turn + turn * (card % 3))
+      log.push(Review { card, day, recalled: (card / 12 + turn) % 7 > 1 })
+    }
+  }
+
+  expect parts_of(history_of(log)).size > 8
+  expect_close(log, 0)
+}

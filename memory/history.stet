@@ -22,6 +22,9 @@ pub inline fn Step.new(gap: Int, recalled: Bool) -> Step {
 pub inline fn Step.gap(self) -> F32 { @signed_gap.abs() }
 pub inline fn Step.recalled(self) -> Bool { @signed_gap > 0.0 }
 
+// Steps have the same key only if they're equal, and no key is 0.
+pub inline fn Step.key(self) -> u32 { @signed_gap.bits() }
+
 // A card's steps run from `start` up to `end` in the history's list.
 pub data Trail { card: CardId, start: Size, end: Size, last_day: Day, first_recalled: Bool }
 

@@ -1,5 +1,6 @@
 // Long products of chances, one in each of n lanes, that can't underflow.
 
+import masks
 import cpu/simd512
 
 pub const lanes = 16
@@ -15,7 +16,7 @@ pub type Product<n> {
 pub fn Product.one() -> Product<n> { Product { fractions: [F32(1); n], exponents: [0; n] } }
 
 // No chance may be under 1 / worst_odds, or under 2^-33.
-pub inline fn Product.multiply(edit self, chances: [F32], worst_odds: F32) {
+inline fn Product.multiply(edit self, chances: [F32], worst_odds: F32) {
   require chances.size >= n
 
   for row in 0..n / lanes {
@@ -59,4 +60,33 @@ simd fn Product.normalize(edit self) {
   }
 
   @worst_odds = 1.0
+}
+
+// A product whose chances can each count many times. It stands for by_bit[0] × by_bit[1]² ×
+// by_bit[2]⁴ and so on, so a chance goes in once for each set bit of its count.
+pub type Powers<n> { by_bit: List<Product<n>> }
+
+pub fn Powers.new(max_count: Size) -> Powers<n> {
+  Powers { by_bit: List.filled(u64(max_count).bit_width(), Product<n>.one()) }
+}
+
+pub inline fn Powers.multiply(edit self, chances: [F32], count: Size, worst_odds: F32) {
+  require chances.size >= n
+
+  var bits = u64(count)
+  while bits != 0 {
+    @by_bit[masks.first_set_bit(bits)].multiply(chances, worst_odds)
+    bits = masks.clear_first_set_bit(bits)
+  }
+}
+
+pub fn Powers.product(self) -> Product<n> {
+  var product = Product<n>.one()
+  for factor in reverse @by_bit {
+    product.normalize()
+    product.include(copy product)
+    product.include(factor)
+  }
+
+  product
 }
