@@ -104,21 +104,21 @@ inline fn review_row(row: [Entry], learner: Learner, seed: u64, late: F32) -> [F
   after
 }
 
-// Starts new cards, and files them.
-pub fn Calendar.learn(edit self, tags: [Tag], learner: Learner, trial: Int, today: Size) {
-  edit ahead = @piles[today..]
+// Returns whether she knows each card when she first sees it.
+pub simd fn first_outcomes(tags: [Tag], learner: Learner, trial: Int) -> List<Bool> {
+  simd512.enable()
   seed = seed_of(trial)
-  for tag in tags {
+  tags.map(tag => {
     var hash = [seed ^ u64(learner.layout.card(tag))]
     mix(edit hash)
     mix(edit hash)
-    draw = F64(hash[0] >> 11) / F64(1 << 53)
-    stability = learner.model.first_stability(draw < learner.first_recall)
-    entry = entry_of(tag + learner.layout.one_review(), stability)
-    ahead[interval_up_to(stability, ahead.size - 1)].push(entry)
-  }
+    F64(hash[0] >> 11) / F64(1 << 53) < learner.first_recall
+  })
+}
 
-  ahead[ahead.size - 1].clear()
+// Files new cards that all have the same first interval.
+pub fn Calendar.add(edit self, entries: [Entry], today: Size, interval: Int) {
+  if today + interval < @piles.size - 1 { @piles[today + interval].extend(entries) }
 }
 
 inline fn interval_up_to(stability: F32, limit: Int) -> u32 {
@@ -127,7 +127,7 @@ inline fn interval_up_to(stability: F32, limit: Int) -> u32 {
 }
 
 inline fn seed_of(trial: Int) -> u64 {
-  var seed = [u64(trial)]
+  var seed = [u64.wrap(trial)]
   mix(edit seed)
   seed[0]
 }

@@ -24,17 +24,26 @@ pub fn Cut.new(layout: Layout, deck_size: u32, shortest: u32) -> Cut {
   Cut { layout, deck_size, shortest }
 }
 
-// Starts on a pile in which no card has a place yet.
-pub simd fn Cut.start(edit self, pile: [Entry]) {
+// Starts on a pile that's in two parts. `dropped` marks the cards of the second to leave out.
+pub simd fn Cut.start(edit self, first: [Entry], second: [Entry], dropped: [u8]) {
+  require dropped.size == second.size
+
   simd512.enable()
   layout = @layout
   @tags.clear()
   @seconds.clear()
-  for entry in pile { @tags.push(tag_of(entry)) }
+  for entry in first { @tags.push(tag_of(entry)) }
+  for entry in second { @tags.push(tag_of(entry)) }
   for tag in @tags { @seconds.push(layout.seconds(tag)) }
+  for at, edit seconds in @seconds[first.size..first.size + dropped.size] {
+    seconds = if dropped[at] != 0 { placed } else { seconds }
+  }
+
   @tags.extend([Tag(0); lanes])
   @seconds.extend([placed; lanes])
 }
+
+pub inline fn Cut.is_placed(self, at: Int) -> Bool { @seconds[at] == placed }
 
 // Gives a place to each card in turn that still fits, and returns the room that's left.
 pub simd fn Cut.fill(edit self, ride_room: u32) -> u32 {
@@ -70,7 +79,7 @@ pub simd fn Cut.fill(edit self, ride_room: u32) -> u32 {
   room
 }
 
-// Moves the cards that have a place from the pile to `done`.
+// Moves the cards that have a place from the pile's first part to `done`.
 pub fn Cut.split(self, edit pile: List<Entry>, edit done: List<Entry>) {
   done.grow_to(pile.size, 0)
   var done_size: Size = 0

@@ -1,82 +1,17 @@
 // The fast simulation, which has the same futures as the plain one in simulation.stet.
 //
 // It keeps cards in a pile for each day that they fall due, and never sorts one. On most days there
-// is room for whole piles, and then the order makes no difference.
+// is room for whole piles, and then the order makes no difference. A pile has two parts: the
+// cards that still follow the trial's baseline, which need no work, and those in the calendar.
 
 import cpu/simd512
 
-import ./calendar { Calendar, Learner, max_days }
+import ./baseline { Baseline, Remainder }
+import ./calendar { Calendar }
 import ./cut { Cut }
-import ./entry { Entry, Layout, Tag, entry_of, tag_of }
-import ./progress { Progress }
-import ./session { seconds_in_a_day }
+import ./entry { Entry, Layout, tag_of }
 import ./simulation { Future, Rides }
-
-// What all futures start from. Today is day 0.
-pub type Start {
-  learner: Learner,
-  deck_size: u32,
-  shortest_review: u32,
-  // A pile for each past day that has overdue cards, and then one for each simulated day.
-  piles: List<List<Entry>>,
-  due_days: List<Int>,
-  todays_pile: Size,
-  unseen: List<Tag>,
-  // How long it takes to learn the first n unseen cards, for each n.
-  learning_totals: List<Int>,
-  longest_card: Int,
-  started_today: Size,
-}
-
-// Returns none if the numbers are too large for an entry.
-pub fn Start.of(progress: Progress, days: Size) -> Start? {
-  if days > max_days { return none }
-  var shortest_review = seconds_in_a_day, longest_review = 0, longest_card = 0
-  for standing in progress.standings {
-    shortest_review = min(shortest_review, standing.card.review_seconds)
-    longest_review = max(longest_review, standing.card.review_seconds)
-    longest_card = max(longest_card, max(longest_review, standing.card.learning_seconds))
-  }
-
-  layout = try Layout.of(progress.standings.size, days + 1, longest_review)
-  var overdue = List<(Int, Entry)>(), upcoming = List.filled(days + 1, List<Entry>())
-  var unseen = List<Tag>(), learning_totals: List<Int> = [0]
-  for at, standing in progress.standings {
-    tag = layout.tag(at, standing.card.review_seconds)
-    if standing.memory is some(memory) {
-      due_day = memory.due_day() - progress.today
-      if due_day < days - max_days { return none }
-      entry = entry_of(tag, memory.stability)
-      if due_day < 0 {
-        overdue.push((due_day, entry))
-      } else if due_day <= days {
-        upcoming[due_day].push(entry)
-      }
-    } else {
-      learning_totals.push(learning_totals[unseen.size] + standing.card.learning_seconds)
-      unseen.push(tag)
-    }
-  }
-
-  overdue.sort_by_int(((due_day, _)) => due_day)
-  past = overdue.chunks_by(((due_day, _)) => due_day)
-  Start {
-    learner: Learner { model: progress.model, first_recall: progress.first_recall, layout },
-    deck_size: u32(progress.standings.size),
-    shortest_review: u32(shortest_review),
-    piles: past.map(pile => pile.map(((_, entry)) => entry)) + upcoming,
-    due_days: past.map(pile => pile[0].0) + List.filled_by(days + 1, day => day),
-    todays_pile: past.size,
-    unseen,
-    learning_totals,
-    longest_card,
-    started_today: progress.started_today,
-  }
-}
-
-fn Start.learning_seconds(self, first: Int, count: Int) -> Int {
-  @learning_totals[first + count] - @learning_totals[first]
-}
+import ./start { Start }
 
 // A pile that has fallen due and isn't empty, and how long its cards take.
 data Due { pile: Size, seconds: Int }
@@ -87,7 +22,7 @@ pub type Runner {
   rides: read Rides,
   calendar: Calendar,
   cut: Cut,
-  trial: Int = 0,
+  remainder: Remainder = Remainder(),
   day: Size = 0,
   // Longest overdue first.
   due: List<Due> = [],
@@ -102,10 +37,11 @@ pub fn Runner.new(start: Start, rides: Rides) -> Runner {
   Runner { start, rides, calendar: Calendar(start.piles.size), cut }
 }
 
-pub fn Runner.run(edit self, pace: Size, trial: Int) -> Future {
+pub fn Runner.run(edit self, pace: Size, baseline: Baseline) -> Future {
   start = @start
-  days = start.piles.size - start.todays_pile
-  (@trial, @due_seconds) = (trial, 0)
+  days = start.days()
+  @remainder.reset(baseline)
+  @due_seconds = 0
   for pile in 0..start.todays_pile { @fall_due(pile) }
 
   var future = Future {}
@@ -117,13 +53,8 @@ pub fn Runner.run(edit self, pace: Size, trial: Int) -> Future {
     first = future.new_cards
     quota = if day == 0 { max(0, pace - start.started_today) } else { pace }
     offered = min(quota, start.unseen.size - first)
-    added = @ride(first, offered)
-    @calendar.learn(
-      start.unseen[first..first + added],
-      start.learner,
-      trial,
-      start.todays_pile + day,
-    )
+    added = @ride(first, offered, baseline)
+    baseline.new_cards.learn(first, added, edit @calendar, start.todays_pile + day)
 
     future.new_cards += added
     if day > 0 {
@@ -138,10 +69,9 @@ pub fn Runner.run(edit self, pace: Size, trial: Int) -> Future {
 }
 
 fn Runner.fall_due(edit self, pile: Size) {
-  edit entries = @calendar.piles[pile]
-  entries.extend(@start.piles[pile])
-  if entries.is_empty() { return }
-  seconds = total_seconds(entries, @start.learner.layout)
+  entries = @calendar.piles[pile]
+  if entries.is_empty() and @remainder.loads[pile].cards == 0 { return }
+  seconds = total_seconds(entries, @start.learner.layout) + @remainder.loads[pile].seconds
   @due.push(Due { pile, seconds })
   @due_seconds += seconds
 }
@@ -152,7 +82,7 @@ simd fn total_seconds(entries: [Entry], layout: Layout) -> Int {
 }
 
 // Does the day's reviews, and returns how many of the offered new cards there's room for.
-fn Runner.ride(edit self, first: Int, offered: Int) -> Int {
+fn Runner.ride(edit self, first: Int, offered: Int, baseline: Baseline) -> Int {
   rides = @rides.on(@day)
   if rides.is_empty() { return 0 }
 
@@ -160,7 +90,7 @@ fn Runner.ride(edit self, first: Int, offered: Int) -> Int {
   // fall, no more than this is lost at the ends of the rides.
   most_lost = (rides.size - 1) * @start.longest_card
   if @due_seconds + @start.learning_seconds(first, offered) + most_lost <= rides.sum() {
-    for at in 0..@due.size { @review_pile(@due[at].pile) }
+    for at in 0..@due.size { @review_pile(@due[at].pile, baseline.trial) }
     @due.clear()
     @due_seconds = 0
     return offered
@@ -169,7 +99,7 @@ fn Runner.ride(edit self, first: Int, offered: Int) -> Int {
   @rooms.clear()
   for ride in rides { @rooms.push(ride) }
   for at in 0..@due.size {
-    seconds = @place_pile(@due[at])
+    seconds = @place_pile(@due[at], baseline)
     @due_seconds -= @due[at].seconds - seconds
     @due[at].seconds = seconds
   }
@@ -187,38 +117,60 @@ fn Runner.ride(edit self, first: Int, offered: Int) -> Int {
 
 // Reviews those of a pile's cards that there's room for, and returns the seconds of the rest.
 // Offering each ride the whole pile places the same cards as offering each card every ride.
-fn Runner.place_pile(edit self, due: Due) -> Int {
+fn Runner.place_pile(edit self, due: Due, baseline: Baseline) -> Int {
+  pile = due.pile
   var seconds = due.seconds, is_cut = false
   for ride in 0..@rooms.size {
     room = @rooms[ride]
     if seconds <= room {
       @rooms[ride] -= seconds
-      @review_pile(due.pile)
+      @review_pile(pile, baseline.trial)
       return 0
     }
 
     if room < @cut.shortest { continue }
-    if not is_cut { @cut.start(@calendar.piles[due.pile]) }
+    if not is_cut { @start_cut(pile, baseline) }
     is_cut = true
     @rooms[ride] = @cut.fill(u32(room))
     seconds -= room - @rooms[ride]
   }
 
+  own = @calendar.piles[pile].size
   if is_cut {
-    @cut.split(edit @calendar.piles[due.pile], edit @placed)
-    @review_placed(due.pile)
+    @cut.split(edit @calendar.piles[pile], edit @placed)
+    @review_placed(pile, baseline.trial)
   }
 
+  @remainder.hold_back(
+    baseline,
+    pile,
+    edit @calendar.piles[pile],
+    at => is_cut and @cut.is_placed(own + at),
+  )
   seconds
 }
 
-fn Runner.review_pile(edit self, pile: Size) {
+fn Runner.start_cut(edit self, pile: Size, baseline: Baseline) {
+  if @remainder.loads[pile].cards == 0 {
+    @cut.start(@calendar.piles[pile], [], [])
+  } else {
+    @cut.start(
+      @calendar.piles[pile],
+      baseline.entries_of(pile),
+      @remainder.dropped_of(baseline, pile),
+    )
+  }
+}
+
+fn Runner.review_pile(edit self, pile: Size, trial: Int) {
+  @remainder.finish(pile)
+  if @calendar.piles[pile].is_empty() { return }
   swap(edit @placed, edit @calendar.piles[pile])
-  @review_placed(pile)
+  @review_placed(pile, trial)
   swap(edit @placed, edit @calendar.piles[pile])
 }
 
-fn Runner.review_placed(edit self, pile: Size) {
+fn Runner.review_placed(edit self, pile: Size, trial: Int) {
   late = @day - @start.due_days[pile]
-  @calendar.review(edit @placed, @start.learner, @trial, @start.todays_pile + @day, late)
+  @calendar.review(edit @placed, @start.learner, trial, @start.todays_pile + @day, late)
 }

@@ -1,5 +1,6 @@
 import ../memory/model { Model, max_stability }
-import ./progress { Memory, Standing }
+import ./calendar { max_days }
+import ./progress { Memory, Progress, Standing }
 import ./session { Card }
 import ./simulation { Simulation }
 import ./situations { any_progress, any_rides }
@@ -9,8 +10,11 @@ fn expect_plain_futures(progress: Progress, rides: Rides, days: Size, paces: [Si
   start = Start.of(progress, days) else panic("the fast simulation should take this")
   plain = Simulation(progress, days)
   var runner = Runner(start, rides)
-  for trial, pace in paces {
-    expect runner.run(pace, trial) == plain.run(rides, pace, trial)
+  for trial in 0..2 {
+    baseline = Baseline(start, rides, trial, paces.max() else 0)
+    for pace in paces {
+      expect runner.run(pace, baseline) == plain.run(rides, pace, trial)
+    }
   }
 }
 

@@ -1,8 +1,10 @@
 // Forecasts each rate of adding new cards, and picks the fastest that she can manage.
 
-import ./fast { Runner, Start }
+import ./baseline { Baseline }
+import ./fast { Runner }
 import ./progress { Progress }
 import ./simulation { Future, Rides, Simulation }
+import ./start { Start }
 
 pub type Positive = Size where it >= 1
 
@@ -77,10 +79,11 @@ fn forecasts_up_to(
   start = Start.of(progress, options.days)
     else return plain_forecasts_up_to(fastest, limit, progress, rides, options)
 
+  baselines = List.filled_by(options.trials, trial => Baseline(start, rides, trial, fastest))
   var forecasts = List<Forecast>()
   for pace in 0..fastest + 1 {
     var runner = Runner(start, rides)
-    forecasts.push(forecast_at(pace, rides, options, trial => runner.run(pace, trial)))
+    forecasts.push(forecast_at(pace, rides, options, trial => runner.run(pace, baselines[trial])))
     if not forecasts[pace].is_manageable(limit) { break }
   }
 
