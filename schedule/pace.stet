@@ -1,10 +1,9 @@
 // Forecasts each rate of adding new cards, and picks the fastest that she can manage.
 
-import ./baseline { Baseline }
-import ./fast { Runner }
 import ./progress { Progress }
 import ./simulation { Future, Rides, Simulation }
 import ./start { Start }
+import ./trials { Trials }
 
 pub type Positive = Size where it >= 1
 
@@ -79,15 +78,45 @@ fn forecasts_up_to(
   start = Start.of(progress, options.days)
     else return plain_forecasts_up_to(fastest, limit, progress, rides, options)
 
-  baselines = List.filled_by(options.trials, trial => Baseline(start, rides, trial, fastest))
+  trials = Trials(start, rides, options.trials, fastest)
   var forecasts = List<Forecast>()
-  for pace in 0..fastest + 1 {
-    var runner = Runner(start, rides)
-    forecasts.push(forecast_at(pace, rides, options, trial => runner.run(pace, baselines[trial])))
-    if not forecasts[pace].is_manageable(limit) { break }
+  while forecasts.size <= fastest {
+    // However bad a guess is, it wastes no more than this range.
+    slowest = forecasts.size
+    last = guess_last_pace(trials, slowest, min(fastest, slowest + 63), limit, rides)
+    for total in trials.totals(slowest, last - slowest + 1) {
+      forecast = mean_of(total, options.trials, forecasts.size, rides)
+      forecasts.push(forecast)
+      if not forecast.is_manageable(limit) { return forecasts }
+    }
   }
 
   forecasts
+}
+
+// Paces are simulated together, so any beyond the first that's too fast are wasted. This guesses
+// which that is from one trial. A bad guess only costs time.
+fn guess_last_pace(
+  trials: Trials,
+  slowest: Size,
+  fastest: Size,
+  limit: Size,
+  rides: Rides,
+) -> Size {
+  // After an earlier guess that fell short, the answer is usually one of the next two.
+  var low = min(slowest + 1, fastest), high = fastest, pace = low
+  var runner = trials.runner()
+  while low < high {
+    if mean_of(trials.sample(edit runner, pace), 1, pace, rides).is_manageable(limit) {
+      low = pace + 1
+    } else {
+      high = pace
+    }
+
+    pace = (low + high) / 2
+  }
+
+  low
 }
 
 fn plain_forecasts_up_to(
@@ -106,7 +135,7 @@ fn plain_forecasts_up_to(
     invariant forecasts.size == pace
     invariant every at, earlier in forecasts { earlier.pace == at }
 
-    forecasts.push(forecast_at(pace, rides, options, trial => simulation.run(rides, pace, trial)))
+    forecasts.push(forecast_at(simulation, rides, pace, options))
     if not forecasts[pace].is_manageable(limit) { break }
   }
 
@@ -124,22 +153,19 @@ fn Forecast.is_manageable(self, backlog_limit_seconds: Size) -> Bool {
     and (@pace == 0 or (@new_cards > 0 and @short_days <= @full_days))
 }
 
-fn forecast_at(pace: Size, rides: Rides, options: Options, run: fn(Int) -> Future) -> Forecast {
-  var new_cards = 0, full_days = 0, short_days = 0, backlog = List.filled(options.days, 0)
-  for trial in 0..options.trials {
-    future = run(trial)
-    new_cards += future.new_cards
-    full_days += future.full_days
-    short_days += future.short_days
-    for day, seconds in future.backlog_seconds { backlog[day] += seconds }
-  }
+fn forecast_at(simulation: Simulation, rides: Rides, pace: Size, options: Options) -> Forecast {
+  var total = Future.zero(options.days)
+  for trial in 0..options.trials { total.add(simulation.run(rides, pace, trial)) }
+  mean_of(total, options.trials, pace, rides)
+}
 
-  backlog_seconds = backlog.map(total => total.ceil_div(options.trials))
+fn mean_of(total: Future, trials: Positive, pace: Size, rides: Rides) -> Forecast {
+  backlog_seconds = total.backlog_seconds.map(seconds => seconds.ceil_div(trials))
   Forecast {
     pace,
-    new_cards: new_cards.ceil_div(options.trials),
-    full_days: full_days.ceil_div(options.trials),
-    short_days: short_days.ceil_div(options.trials),
+    new_cards: total.new_cards.ceil_div(trials),
+    full_days: total.full_days.ceil_div(trials),
+    short_days: total.short_days.ceil_div(trials),
     peak_backlog_seconds: peak_on_riding_days(backlog_seconds, rides),
     backlog_seconds,
   }

@@ -66,7 +66,7 @@ test "a forecast is the mean of its trials" {
   simulation =
     Simulation(Progress(List.filled_by(500, id => Card { id }), history_of([]), Model {}, 0), 40)
   (a, b) = (simulation.run(rides, 8, 0), simulation.run(rides, 8, 1))
-  forecast = forecast_at(8, rides, brief, trial => simulation.run(rides, 8, trial))
+  forecast = forecast_at(simulation, rides, 8, brief)
   expect a != b
   expect forecast.new_cards == (a.new_cards + b.new_cards + 1) / 2
   expect forecast.full_days == (a.full_days + b.full_days + 1) / 2
@@ -88,4 +88,16 @@ test "a deck that's too large for the fast simulation still gets its forecasts" 
   options = Options { days: 20, trials: 1, max_pace: 2 }
   expect Start.of(progress, options.days) is none
   expect outlook(progress, Rides { today: [], timetable: [[86_400, 600]] }, options).pace == 2
+}
+
+test "they are with more trials, or more paces, than are run at once" {
+  set_time_limit(120s)
+  (trials, fastest) = each((19, 3), (1, 70))
+  deck = List.filled_by(150, id => Card { id, review_seconds: 1 + id % 3, learning_seconds: 1 })
+  progress = Progress(deck, history_of([]), Model {}, 0)
+  rides = Rides { today: [200], timetable: [[200], []] }
+  options = Options { days: 3, trials }
+  forecasts = forecasts_up_to(fastest, 500, progress, rides, options)
+  expect forecasts.size == fastest + 1
+  expect forecasts == plain_forecasts_up_to(fastest, 500, progress, rides, options)
 }

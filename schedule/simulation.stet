@@ -28,6 +28,16 @@ pub data Future {
   short_days: Int = 0,
 }
 
+// What a sum of futures starts from.
+pub fn Future.zero(days: Size) -> Future { Future { backlog_seconds: List.filled(days, 0) } }
+
+pub fn Future.add(edit self, other: Future) {
+  @new_cards += other.new_cards
+  @full_days += other.full_days
+  @short_days += other.short_days
+  for day, seconds in other.backlog_seconds { @backlog_seconds[day] += seconds }
+}
+
 // The start that all futures share. Here a card's id is its position in the deck, and today is 0.
 pub type Simulation {
   progress: Progress,
