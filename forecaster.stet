@@ -77,8 +77,8 @@ pub fn plan(
     result.has_the_due_cards(Progress(deck, history_of(reviews), result.model, today))
   }
 
-  check(deck, reviews, today)
   past = history_of(reviews)
+  check(deck, reviews, past, today)
   plan_from(best_standard(past), deck, past, today, rides, options)
 }
 
@@ -101,11 +101,12 @@ pub fn plan_with(
 
   claim if succeeds { identical(result.model, fitted) }
 
-  check(deck, reviews, today)
-  plan_from(fitted, deck, history_of(reviews), today, rides, options)
+  past = history_of(reviews)
+  check(deck, reviews, past, today)
+  plan_from(fitted, deck, past, today, rides, options)
 }
 
-fn check(deck: [Card], reviews: [Review], today: Day) fails Problem {
+fn check(deck: [Card], reviews: [Review], past: History, today: Day) fails Problem {
   claim if succeeds {
     every id: CardId { times_in(deck, id) <= 1 }
   }
@@ -113,7 +114,8 @@ fn check(deck: [Card], reviews: [Review], today: Day) fails Problem {
   if first_duplicate(deck) is some(id) { fail :duplicate_card(id) }
 
   // A wrong clock could otherwise hide a card for years.
-  if reviews.first_where(review => review.day > today) is some(review) {
+  if past.trails.any(trail => trail.last_day > today) {
+    review = reviews.first_where(review => review.day > today) else panic("its trail has one")
     fail :review_after_today(review.card)
   }
 }
@@ -165,6 +167,7 @@ fn first_duplicate(deck: [Card]) -> CardId? {
     every id: CardId { times_in(deck, id) <= 1 }
   }
 
+  if has_rising_ids(deck) { return none }
   var ids = Set<CardId>()
   for at, card in deck {
     invariant every id: CardId {
@@ -176,6 +179,22 @@ fn first_duplicate(deck: [Card]) -> CardId? {
   }
 
   none
+}
+
+fn has_rising_ids(deck: [Card]) -> Bool {
+  claim if result {
+    every id: CardId { times_in(deck, id) <= 1 }
+  }
+
+  for at in 1..deck.size {
+    invariant every id: CardId {
+      times_in(deck[..at], id) <= if id <= deck[at - 1].id { 1 } else { 0 }
+    }
+
+    if deck[at].id <= deck[at - 1].id { return false }
+  }
+
+  true
 }
 
 // A timetable with no rides is a holiday, and says nothing about what could fit.

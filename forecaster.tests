@@ -81,6 +81,15 @@ test "input that can't be planned for is refused" {
   expect plan(slow, [Review { card: 4, day: 0, recalled: true }], 0, rides) succeeds
 }
 
+test "the first duplicate and the first late review are the ones that are named" {
+  rides = daily([60])
+  expect plan([5, 2, 9, 2, 5].map(id => Card { id }), [], 0, rides) fails :duplicate_card(2)
+  expect plan([1, 2, 2, 3].map(id => Card { id }), [], 0, rides) fails :duplicate_card(2)
+  expect plan([3, 2, 1].map(id => Card { id }), [], 0, rides, brief) succeeds
+  late = [8, 3].map(card => Review { card, day: 1, recalled: true })
+  expect plan([], late, 0, rides) fails :review_after_today(8)
+}
+
 test "a problem names its card" {
   problem =
     each(Problem.duplicate_card(42), Problem.review_after_today(42), Problem.card_too_long(42))

@@ -33,6 +33,20 @@ pub data History { trails: List<Trail> = [], steps: List<Step> = [] }
 
 pub inline fn History.steps_of(self, trail: Trail) -> [Step] { @steps[trail.start..trail.end] }
 
+pub fn History.trail_of(self, card: CardId) -> Trail? {
+  // If she has seen a run of ids with no gaps, the card is this far along.
+  first = try @trails.first()
+  if card.checked_sub(first.card) is some(at)
+      and @trails.get(at) is some(trail)
+      and trail.card == card {
+    return trail
+  }
+
+  if card > @trails[@trails.size - 1].card { return none }
+  found = @trails[@trails.partition_point(other => other.card < card)]
+  if found.card == card { found } else { none }
+}
+
 // The card's stability after its last review.
 pub fn History.stability(self, trail: Trail, model: Model) -> Stability {
   var stability = model.first_stability(trail.first_recalled)

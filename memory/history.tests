@@ -31,3 +31,12 @@ test "a trail's stability follows its reviews" {
   // It goes from 4 to 10, 25 and 3.5.
   expect past.stability(past.trails[0], Model {}).is_near(3.5, 1e-4)
 }
+
+test "a card's trail is found, whatever the other ids are" (cards: List<i8>, far: Int, wanted: i8) {
+  ids = cards.map(card => Int(card)) + [far]
+  past = plain_history_of(ids.map(card => right(card, 0)))
+  card = each(Int(wanted), far, Int.min_value(), Int.max_value())
+  expect past.trail_of(card) == past.trails.first_where(trail => trail.card == card)
+}
+
+expect History {}.trail_of(0) is none

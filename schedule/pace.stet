@@ -48,7 +48,7 @@ pub fn outlook(progress: Progress, rides: Rides, options: Options) -> Outlook {
   tested claim result.keeps_to(options)
 
   limit = options.backlog_limit_seconds else { longest_day(rides) / 2 }
-  fastest = min(options.max_pace, progress.unseen().size + progress.started_today)
+  fastest = min(options.max_pace, progress.unseen_count() + progress.started_today)
   forecasts = forecasts_up_to(fastest, limit, progress, rides, options)
 
   var pace: Size = 0

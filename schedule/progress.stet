@@ -1,5 +1,7 @@
 // Where the learner stands with each card of her deck.
 
+import parallel
+
 import ../memory/history { CardId, Day, History }
 import ../memory/model { Model, Stability, interval }
 import ./session { Card, times_in }
@@ -33,17 +35,22 @@ pub fn Progress.new(deck: [Card], history: History, model: Model, today: Day) ->
   }
 
   trails = history.trails
-  memories: Map<CardId, Memory> =
-    Map.of(trails, trail => (trail.card, Memory(history.stability(trail, model), trail.last_day)))
-
   Progress {
     today,
     model,
-    standings: deck.map(card => Standing { card, memory: memories.get(card.id) }),
+    standings: parallel.map(deck, card => Standing {
+      card,
+      memory: memory_of(card.id, history, model),
+    }),
     started_today: trails.count(trail => trail.start == trail.end and trail.last_day == today),
     // One made-up success and one made-up lapse keep a short history from giving 0 or 1.
     first_recall: F64(trails.count(trail => trail.first_recalled) + 1) / F64(trails.size + 2),
   }
+}
+
+fn memory_of(card: CardId, history: History, model: Model) -> Memory? {
+  trail = try history.trail_of(card)
+  Memory(history.stability(trail, model), trail.last_day)
 }
 
 // The longest overdue come first, so that no card waits forever. Ties go in the deck's order.
@@ -60,6 +67,8 @@ pub fn Progress.unseen(self) -> List<Card> {
 
   @standings.filter(standing => standing.memory is none).map(standing => standing.card)
 }
+
+pub fn Progress.unseen_count(self) -> Size { @standings.count(standing => standing.memory is none) }
 
 // The next unseen cards, as many as a pace still allows today.
 pub fn Progress.offered(self, pace: Size) -> List<Card> {
