@@ -31,7 +31,10 @@ pub type Baseline {
 pub fn Baseline.new(start: Start, rides: Rides, trial: Int, fastest: Size) -> Baseline {
   new_cards = NewCards(start, trial, fastest)
   var baseline = Baseline { trial, new_cards, layout: start.learner.layout }
-  var calendar = Calendar(start.piles.size), reviewed: Size = 0
+  first_reviews = start.piles.sum(pile => pile.size)
+  baseline.entries.reserve_exact(2 * first_reviews)
+  baseline.links.reserve_exact(2 * first_reviews)
+  var calendar = Calendar(start.piles.size, first_reviews / start.piles.size), reviewed: Size = 0
 
   // One more than the position of each card's latest entry.
   var latest = List.filled(start.deck_size, u32(0))

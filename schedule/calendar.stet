@@ -25,7 +25,11 @@ pub type Calendar {
   intervals: List<u32> = [],
 }
 
-pub fn Calendar.new(piles: Size) -> Calendar { Calendar { piles: List.filled(piles + 1, []) } }
+pub fn Calendar.new(count: Size, usual_size: Size) -> Calendar {
+  var piles = List.filled(count + 1, List<Entry>())
+  for edit pile in piles { pile.reserve_exact(usual_size + lanes) }
+  Calendar { piles }
+}
 
 // Reviews cards that fell due `late` days ago, and moves them to their next piles. `today` is the
 // position of today's pile.

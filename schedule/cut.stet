@@ -15,7 +15,8 @@ pub type Cut {
   deck_size: u32,
   // The seconds of the deck's shortest review.
   pub readonly shortest: u32,
-  // These are padded to whole rows, with cards that have their place.
+  // How much of the lists is in use. It's padded to whole rows, with cards that have their place.
+  size: Size = 0,
   tags: List<Tag> = [],
   seconds: List<u32> = [],
 }
@@ -29,18 +30,49 @@ pub simd fn Cut.start(edit self, first: [Entry], second: [Entry], dropped: [u8])
   require dropped.size == second.size
 
   simd512.enable()
-  layout = @layout
-  @tags.clear()
-  @seconds.clear()
-  for entry in first { @tags.push(tag_of(entry)) }
-  for entry in second { @tags.push(tag_of(entry)) }
-  for tag in @tags { @seconds.push(layout.seconds(tag)) }
-  for at, edit seconds in @seconds[first.size..first.size + dropped.size] {
-    seconds = if dropped[at] != 0 { placed } else { seconds }
+  count = first.size + second.size
+  @size = count.round_up(lanes)
+  @tags.grow_to(count + lanes, 0)
+  @seconds.grow_to(count + lanes, placed)
+  unpack(first, @layout, edit @tags[..first.size], edit @seconds[..first.size], _ => false)
+  unpack(
+    second,
+    @layout,
+    edit @tags[first.size..count],
+    edit @seconds[first.size..count],
+    at => dropped[at] != 0,
+  )
+  @seconds[count..count + lanes].copy_from([placed; lanes])
+}
+
+inline fn unpack(
+  entries: [Entry],
+  layout: Layout,
+  edit tags: [Tag],
+  edit seconds: [u32],
+  is_dropped: fn(Int) -> Bool,
+) {
+  require tags.size == entries.size, seconds.size == entries.size
+
+  if entries.size < lanes {
+    for at, entry in entries {
+      tags[at] = tag_of(entry)
+      seconds[at] = if is_dropped(at) { placed } else { layout.seconds(tag_of(entry)) }
+    }
+
+    return
   }
 
-  @tags.extend([Tag(0); lanes])
-  @seconds.extend([placed; lanes])
+  // The last row overlaps the one before.
+  for step in 0..entries.size by lanes {
+    at = min(step, entries.size - lanes)
+    var row = [Tag(0); lanes]
+    for k in 0..lanes { row[k] = tag_of(entries[at + k]) }
+    for k in 0..lanes { tags[at + k] = row[k] }
+    for k in 0..lanes {
+      seconds[at + k] = if is_dropped(at + k) { placed } else { layout.seconds(row[k]) }
+    }
+  }
 }
 
 pub inline fn Cut.is_placed(self, at: Int) -> Bool { @seconds[at] == placed }
@@ -48,13 +80,12 @@ pub inline fn Cut.is_placed(self, at: Int) -> Bool { @seconds[at] == placed }
 // Gives a place to each card in turn that still fits, and returns the room that's left.
 pub simd fn Cut.fill(edit self, ride_room: u32) -> u32 {
   simd512.enable()
-  size = @tags.size / lanes * lanes
-  tags = @tags[..size]
-  edit seconds = @seconds[..size]
+  tags = @tags[..@size]
+  edit seconds = @seconds[..@size]
   var room = ride_room
 
   // Each pass places at least one card.
-  for _ in 0..size {
+  for _ in 0..tags.size {
     if room < @shortest { break }
 
     // All the cards before `low` fit together. The last few are quicker to find one at a time.

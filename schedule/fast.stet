@@ -32,9 +32,12 @@ pub type Runner {
   placed: List<Entry> = [],
 }
 
-pub fn Runner.new(start: Start, rides: Rides) -> Runner {
+// `pace` is only a hint of how much memory to set aside.
+pub fn Runner.new(start: Start, rides: Rides, pace: Size) -> Runner {
+  // A new card has about six reviews in its first months.
+  pile_size = 6 * min(pace, start.unseen.size / start.days())
   cut = Cut(start.learner.layout, start.deck_size, start.shortest_review)
-  Runner { start, rides, calendar: Calendar(start.piles.size), cut }
+  Runner { start, rides, calendar: Calendar(start.piles.size, pile_size), cut }
 }
 
 pub fn Runner.run(edit self, pace: Size, baseline: Baseline) -> Future {
@@ -78,7 +81,23 @@ fn Runner.fall_due(edit self, pile: Size) {
 
 simd fn total_seconds(entries: [Entry], layout: Layout) -> Int {
   simd512.enable()
-  entries.sum(entry => Int(layout.seconds(tag_of(entry))))
+  if entries.size < 16 {
+    return entries.sum(entry => Int(layout.seconds(tag_of(entry))))
+  }
+
+  // The last row overlaps the one before, so some of its lanes are left out.
+  var sums = [u32(0); 16]
+  for step in 0..entries.size by 16 {
+    at = min(step, entries.size - 16)
+    repeated = u32(step - at)
+    for k in 0..16 {
+      sums[k] += if u32(k) < repeated { 0 } else { layout.seconds(tag_of(entries[at + k])) }
+    }
+  }
+
+  var total = 0
+  for k in 0..16 { total += sums[k] }
+  total
 }
 
 // Does the day's reviews, and returns how many of the offered new cards there's room for.

@@ -9,7 +9,7 @@ import ./situations { any_progress, any_rides }
 fn expect_plain_futures(progress: Progress, rides: Rides, days: Size, paces: [Size]) {
   start = Start.of(progress, days) else panic("the fast simulation should take this")
   plain = Simulation(progress, days)
-  var runner = Runner(start, rides)
+  var runner = Runner(start, rides, 1)
   for trial in 0..2 {
     baseline = Baseline(start, rides, trial, paces.max() else 0)
     for pace in paces {

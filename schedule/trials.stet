@@ -34,7 +34,7 @@ fn Trials.baselines_from(self, first: Size) -> List<Baseline> {
   )
 }
 
-pub fn Trials.runner(self) -> Runner { Runner(@start, @rides) }
+pub fn Trials.runner(self, pace: Size) -> Runner { Runner(@start, @rides, pace) }
 
 // The first trial's future.
 pub fn Trials.sample(self, edit runner: Runner, pace: Size) -> Future {
@@ -65,7 +65,7 @@ fn Trials.add_futures(self, baselines: [Baseline], slowest: Size, edit totals: [
   }
 
   results = parallel.map(jobs, job => {
-    var runner = @runner()
+    var runner = @runner(slowest + job.end - 1)
     List.filled_by(
       job.end - job.first,
       back => runner.run(slowest + job.end - 1 - back, baselines[job.baseline]),
