@@ -5,7 +5,7 @@ pub module
 
 import ./memory/candidates
 import ./memory/grouping { history_of }
-import ./memory/history { History }
+import ./memory/history
 import ./memory/lanes
 import ./memory/model
 import ./memory/standard { best_standard }
@@ -77,9 +77,7 @@ pub fn plan(
     result.has_the_due_cards(Progress(deck, history_of(reviews), result.model, today))
   }
 
-  past = history_of(reviews)
-  check(deck, reviews, past, today)
-  plan_from(best_standard(past), deck, past, today, rides, options)
+  plan_from(progress_of(none, deck, reviews, today), deck, rides, options)
 }
 
 // Does the same with a model that you already have, such as yesterday's.
@@ -101,52 +99,48 @@ pub fn plan_with(
 
   claim if succeeds { identical(result.model, fitted) }
 
-  past = history_of(reviews)
-  check(deck, reviews, past, today)
-  plan_from(fitted, deck, past, today, rides, options)
+  plan_from(progress_of(fitted, deck, reviews, today), deck, rides, options)
 }
 
-fn check(deck: [Card], reviews: [Review], past: History, today: Day) fails Problem {
+// Fits a model if none is given. The history is freed here, before the simulation needs memory.
+fn progress_of(fitted: Model?, deck: [Card], reviews: [Review], today: Day) -> Progress
+    fails Problem {
+  claim if succeeds { has_no_repeats(result, deck) }
   claim if succeeds {
-    every id: CardId { times_in(deck, id) <= 1 }
+    identical(result, Progress(deck, history_of(reviews), result.model, today))
   }
+
+  claim if succeeds and fitted is some(given) { identical(result.model, given) }
 
   if first_duplicate(deck) is some(id) { fail :duplicate_card(id) }
 
   // A wrong clock could otherwise hide a card for years.
+  past = history_of(reviews)
   if past.trails.any(trail => trail.last_day > today) {
     review = reviews.first_where(review => review.day > today) else panic("its trail has one")
     fail :review_after_today(review.card)
   }
+
+  Progress(deck, past, fitted else best_standard(past), today)
 }
 
-fn plan_from(
-  fitted: Model,
-  deck: [Card],
-  past: History,
-  today: Day,
-  rides: Rides,
-  options: Options,
-) -> Plan fails Problem {
-  proved require every id: CardId { times_in(deck, id) <= 1 }
+fn plan_from(current: Progress, deck: [Card], rides: Rides, options: Options) -> Plan
+    fails Problem {
+  proved require has_no_repeats(current, deck)
   claim if succeeds {
     result.keeps_the_rules(deck, rides) and result.outlook.keeps_to(options)
   }
 
   claim if succeeds {
-    result.has_the_due_cards(Progress(deck, past, fitted, today))
+    result.has_the_due_cards(current) and identical(result.model, current.model)
   }
-
-  claim if succeeds { identical(result.model, fitted) }
-
-  current = Progress(deck, past, fitted, today)
 
   // A card that never gets a place would hold back the new cards for good.
   if first_too_long(current, rides.timetable) is some(id) { fail :card_too_long(id) }
 
   ahead = outlook(current, rides, options)
   agenda = fill(rides.today, current.due(), current.offered(ahead.pace))
-  Plan { sessions: agenda.sessions, waiting: agenda.waiting, outlook: ahead, model: fitted }
+  Plan { sessions: agenda.sessions, waiting: agenda.waiting, outlook: ahead, model: current.model }
 }
 
 // Returns the best of the 4,096 standard models.
@@ -225,5 +219,11 @@ spec fn Plan.has_the_due_cards(self, current: Progress) -> Bool {
   every id: CardId {
     times_reviewed(@sessions, id) + times_in(@waiting, id) == current.times_due(id)
       and times_new(@sessions, id) <= current.times_unseen(id)
+  }
+}
+
+spec fn has_no_repeats(current: Progress, deck: [Card]) -> Bool {
+  every id: CardId {
+    current.times_due(id) + current.times_unseen(id) <= min(1, times_in(deck, id))
   }
 }

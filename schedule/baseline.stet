@@ -20,6 +20,8 @@ data Link { at: u32 = 0, pile: u32 = 0 }
 pub type Baseline {
   pub readonly trial: Int,
   pub readonly new_cards: NewCards,
+  // It supposes nothing about the cards in later piles.
+  pub readonly reviewed_piles: Size = 0,
   layout: Layout,
   // The card as it falls due, for each review. Pile p is from bounds[p] up to bounds[p + 1].
   entries: List<Entry> = [],
@@ -28,31 +30,50 @@ pub type Baseline {
   loads: List<Load> = [],
 }
 
-pub fn Baseline.new(start: Start, rides: Rides, trial: Int, fastest: Size) -> Baseline {
-  new_cards = NewCards(start, trial, fastest)
-  var baseline = Baseline { trial, new_cards, layout: start.learner.layout }
-  first_reviews = start.piles.sum(pile => pile.size)
-  baseline.entries.reserve_exact(2 * first_reviews)
-  baseline.links.reserve_exact(2 * first_reviews)
-  var calendar = Calendar(start.piles.size, first_reviews / start.piles.size), reviewed: Size = 0
+// Returns the baselines of `count` trials, for paces up to `fastest`.
+pub fn baselines_of(
+  start: Start,
+  rides: Rides,
+  first: Int,
+  count: Size,
+  fastest: Size,
+) -> List<Baseline> {
+  var riding_days = 0
+  for day in 0..start.days() { riding_days += Int(not rides.on(day).is_empty()) }
+  most_new_cards = min(fastest, start.unseen.size) * riding_days
+
+  // The large lists are made here, since each thread would keep its own once they were freed.
+  size = 2 * start.piles.sum(pile => pile.size)
+  var baselines = List.filled_by(count, at => {
+    new_cards = NewCards(start, first + at, most_new_cards)
+    var baseline = Baseline { trial: first + at, new_cards, layout: start.learner.layout }
+    baseline.entries.reserve_exact(size)
+    baseline.links.reserve_exact(size)
+    baseline
+  })
+
+  baselines.parallel_each((_, edit baseline) => baseline.play(start, rides))
+  baselines
+}
+
+fn Baseline.play(edit self, start: Start, rides: Rides) {
+  var calendar = Calendar(start.todays_pile, start.days(), 0)
 
   // One more than the position of each card's latest entry.
   var latest = List.filled(start.deck_size, u32(0))
   for pile, first_due in start.piles {
     calendar.piles[pile].extend(first_due)
-    baseline.add_pile(calendar.piles[pile], edit latest)
+    @add_pile(calendar.piles[pile], edit latest)
 
     day = start.due_days[pile]
-    if day < 0 or rides.on(day).is_empty() { continue }
-    for due in reviewed..=pile {
+    if day < 0 or rides.on(day).is_empty() or @entries.size > start.baseline_reviews { continue }
+    for due in @reviewed_piles..=pile {
       var entries = calendar.piles[due].take()
-      calendar.review(edit entries, start.learner, trial, pile, day - start.due_days[due])
+      calendar.review(edit entries, start.learner, @trial, pile, day - start.due_days[due])
     }
 
-    reviewed = pile + 1
+    @reviewed_piles = pile + 1
   }
-
-  baseline
 }
 
 fn Baseline.add_pile(edit self, entries: [Entry], edit latest: [u32]) {

@@ -25,9 +25,9 @@ pub type Calendar {
   intervals: List<u32> = [],
 }
 
-pub fn Calendar.new(count: Size, usual_size: Size) -> Calendar {
-  var piles = List.filled(count + 1, List<Entry>())
-  for edit pile in piles { pile.reserve_exact(usual_size + lanes) }
+pub fn Calendar.new(past_piles: Size, days: Size, usual_size: Size) -> Calendar {
+  var piles = List.filled(past_piles + days + 1, List<Entry>())
+  for edit pile in piles[past_piles..] { pile.reserve_exact(usual_size + lanes) }
   Calendar { piles }
 }
 

@@ -37,7 +37,7 @@ pub fn Runner.new(start: Start, rides: Rides, pace: Size) -> Runner {
   // A new card has about six reviews in its first months.
   pile_size = 6 * min(pace, start.unseen.size / start.days())
   cut = Cut(start.learner.layout, start.deck_size, start.shortest_review)
-  Runner { start, rides, calendar: Calendar(start.piles.size, pile_size), cut }
+  Runner { start, rides, calendar: Calendar(start.todays_pile, start.days(), pile_size), cut }
 }
 
 pub fn Runner.run(edit self, pace: Size, baseline: Baseline) -> Future {
@@ -45,13 +45,13 @@ pub fn Runner.run(edit self, pace: Size, baseline: Baseline) -> Future {
   days = start.days()
   @remainder.reset(baseline)
   @due_seconds = 0
-  for pile in 0..start.todays_pile { @fall_due(pile) }
+  for pile in 0..start.todays_pile { @fall_due(pile, baseline) }
 
   var future = Future {}
   future.backlog_seconds.reserve(days)
   for day in 0..days {
     @day = day
-    @fall_due(start.todays_pile + day)
+    @fall_due(start.todays_pile + day, baseline)
 
     first = future.new_cards
     quota = if day == 0 { max(0, pace - start.started_today) } else { pace }
@@ -71,7 +71,11 @@ pub fn Runner.run(edit self, pace: Size, baseline: Baseline) -> Future {
   future
 }
 
-fn Runner.fall_due(edit self, pile: Size) {
+fn Runner.fall_due(edit self, pile: Size, baseline: Baseline) {
+  if pile >= baseline.reviewed_piles {
+    @remainder.hold_back(baseline, pile, edit @calendar.piles[pile], _ => false)
+  }
+
   entries = @calendar.piles[pile]
   if entries.is_empty() and @remainder.loads[pile].cards == 0 { return }
   seconds = total_seconds(entries, @start.learner.layout) + @remainder.loads[pile].seconds

@@ -1,4 +1,5 @@
 import ../memory/model { Model, max_stability }
+import ./baseline { baselines_of }
 import ./calendar { max_days }
 import ./progress { Memory, Progress, Standing }
 import ./session { Card }
@@ -6,12 +7,18 @@ import ./simulation { Simulation }
 import ./situations { any_progress, any_rides }
 
 // One runner plays them all, so that a future can't leave anything behind for the next.
-fn expect_plain_futures(progress: Progress, rides: Rides, days: Size, paces: [Size]) {
-  start = Start.of(progress, days) else panic("the fast simulation should take this")
+fn expect_plain_futures(
+  progress: Progress,
+  rides: Rides,
+  days: Size,
+  paces: [Size],
+  baseline_reviews: Size? = none,
+) {
+  var start = Start.of(progress, days) else panic("the fast simulation should take this")
+  start.baseline_reviews = baseline_reviews else start.baseline_reviews
   plain = Simulation(progress, days)
   var runner = Runner(start, rides, 1)
-  for trial in 0..2 {
-    baseline = Baseline(start, rides, trial, paces.max() else 0)
+  for trial, baseline in baselines_of(start, rides, 0, 2, paces.max() else 0) {
     for pace in paces {
       expect runner.run(pace, baseline) == plain.run(rides, pace, trial)
     }
@@ -25,6 +32,11 @@ test "any future is the plain simulation's" (deck_size: u8, days: u8, pace: u8, 
 
 test "so is one with any model" (model: Model, seed: u16) {
   expect_plain_futures(any_progress(model, 60, seed), any_rides(seed), 15, [5])
+}
+
+test "so is one whose baseline stops early" (baseline_reviews: u8, seed: u16) {
+  progress = any_progress(Model {}, 80, seed)
+  expect_plain_futures(progress, any_rides(seed), 20, [3], Size(baseline_reviews))
 }
 
 fn one_card(seconds: Int, memory: Memory) -> Progress {

@@ -5,38 +5,34 @@ import ./calendar { Calendar, first_outcomes }
 import ./entry { Entry, entry_of }
 import ./start { Start }
 
-// The cards that she'll know at first sight and those that she won't, each in the deck's order. So
-// a day's new cards are one stretch of each list.
 pub type NewCards {
-  known: List<Entry>,
-  unknown: List<Entry>,
+  // The cards that she'll know at first sight go from the front, and the others from the back. So
+  // a day's new cards are two stretches of the list.
+  entries: List<Entry>,
   // How many of the first n cards are known, for each n.
   known_counts: List<u32>,
   known_interval: Int,
   unknown_interval: Int,
 }
 
-// Has as many cards as the fastest pace can reach.
-pub fn NewCards.new(start: Start, trial: Int, fastest: Size) -> NewCards {
-  tags = start.unseen.first_items(min(fastest, start.unseen.size) * start.days())
+// Has no more than the first `most` cards.
+pub fn NewCards.new(start: Start, trial: Int, most: Size) -> NewCards {
+  tags = start.unseen.first_items(most)
   model = start.learner.model
-  one_review = start.learner.layout.one_review()
-
-  // Each card is written to both lists, and only kept by one, since a branch would be a coin toss.
-  var known = List.filled(tags.size, Entry(0)), unknown = List.filled(tags.size, Entry(0))
+  var entries = List.filled(tags.size, Entry(0))
   var known_counts = List.filled(tags.size + 1, u32(0)), count: u32 = 0
   for at, is_known in first_outcomes(tags, start.learner, trial) {
-    known[count] = entry_of(tags[at] + one_review, model.known_stability)
-    unknown[at - count] = entry_of(tags[at] + one_review, model.unknown_stability)
+    // Each card is written at both ends, and only kept at one, since a branch would be a coin toss.
+    tag = tags[at] + start.learner.layout.one_review()
+    (front, back) = (count, tags.size - 1 - (at - count))
+    entry = entry_of(tag, [model.unknown_stability, model.known_stability][Int(is_known)])
+    (entries[front], entries[back]) = (entry, entry)
     count += u32(is_known)
     known_counts[at + 1] = count
   }
 
-  known.truncate(count)
-  unknown.truncate(tags.size - count)
   NewCards {
-    known,
-    unknown,
+    entries,
     known_counts,
     known_interval: interval(model.known_stability),
     unknown_interval: interval(model.unknown_stability),
@@ -48,6 +44,7 @@ pub fn NewCards.learn(self, first: Int, count: Int, edit calendar: Calendar, tod
   if count == 0 { return }
   end = first + count
   (known_first, known_end) = (@known_counts[first], @known_counts[end])
-  calendar.add(@known[known_first..known_end], today, @known_interval)
-  calendar.add(@unknown[first - known_first..end - known_end], today, @unknown_interval)
+  calendar.add(@entries[known_first..known_end], today, @known_interval)
+  unknown = @entries[@entries.size - (end - known_end)..@entries.size - (first - known_first)]
+  calendar.add(unknown, today, @unknown_interval)
 }

@@ -105,7 +105,7 @@ fn guess_last_pace(
 ) -> Size {
   // After an earlier guess that fell short, the answer is usually one of the next two.
   var low = min(slowest + 1, fastest), high = fastest, pace = low
-  var runner = trials.runner(fastest)
+  var runner = trials.runner()
   while low < high {
     if mean_of(trials.sample(edit runner, pace), 1, pace, rides).is_manageable(limit) {
       low = pace + 1

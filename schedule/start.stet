@@ -19,6 +19,8 @@ pub data Start {
   learning_totals: List<Int>,
   longest_card: Int,
   started_today: Size,
+  // The most reviews that a baseline follows. This bounds its memory, and changes no answer.
+  baseline_reviews: Size,
 }
 
 // Returns none if the numbers are too large for an entry.
@@ -53,17 +55,20 @@ pub fn Start.of(progress: Progress, days: Size) -> Start? {
 
   overdue.sort_by_int(((due_day, _)) => due_day)
   past = overdue.chunks_by(((due_day, _)) => due_day)
+  piles = past.map(pile => pile.map(((_, entry)) => entry)) + upcoming
+  baseline_reviews = 2 * piles.sum(pile => pile.size) + 4_000
   Start {
     learner: Learner { model: progress.model, first_recall: progress.first_recall, layout },
     deck_size: u32(progress.standings.size),
     shortest_review: u32(shortest_review),
-    piles: past.map(pile => pile.map(((_, entry)) => entry)) + upcoming,
+    piles,
     due_days: past.map(pile => pile[0].0) + List.filled_by(days + 1, day => day),
     todays_pile: past.size,
     unseen,
     learning_totals,
     longest_card,
     started_today: progress.started_today,
+    baseline_reviews,
   }
 }
 

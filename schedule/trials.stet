@@ -2,7 +2,7 @@
 
 import parallel
 
-import ./baseline { Baseline }
+import ./baseline { Baseline, baselines_of }
 import ./fast { Runner }
 import ./simulation { Future, Rides }
 import ./start { Start }
@@ -28,13 +28,10 @@ pub fn Trials.new(start: Start, rides: Rides, count: Size, fastest: Size) -> Tri
 }
 
 fn Trials.baselines_from(self, first: Size) -> List<Baseline> {
-  parallel.filled_by(
-    min(trials_at_once, @count - first),
-    at => Baseline(@start, @rides, first + at, @fastest),
-  )
+  baselines_of(@start, @rides, first, min(trials_at_once, @count - first), @fastest)
 }
 
-pub fn Trials.runner(self, pace: Size) -> Runner { Runner(@start, @rides, pace) }
+pub fn Trials.runner(self) -> Runner { Runner(@start, @rides, @fastest) }
 
 // The first trial's future.
 pub fn Trials.sample(self, edit runner: Runner, pace: Size) -> Future {
@@ -65,7 +62,7 @@ fn Trials.add_futures(self, baselines: [Baseline], slowest: Size, edit totals: [
   }
 
   results = parallel.map(jobs, job => {
-    var runner = @runner(slowest + job.end - 1)
+    var runner = @runner()
     List.filled_by(
       job.end - job.first,
       back => runner.run(slowest + job.end - 1 - back, baselines[job.baseline]),
