@@ -180,6 +180,7 @@ fn has_rising_ids(deck: [Card]) -> Bool {
     every id: CardId { times_in(deck, id) <= 1 }
   }
 
+  if deck.is_empty() { return true }
   for at in 1..deck.size {
     invariant every id: CardId {
       times_in(deck[..at], id) <= if id <= deck[at - 1].id { 1 } else { 0 }

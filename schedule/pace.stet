@@ -45,7 +45,7 @@ pub data Outlook {
 // Tries faster and faster paces, and stops at the first that's too fast. If her backlog is over the
 // limit even with no new cards, the pace is 0.
 pub fn outlook(progress: Progress, rides: Rides, options: Options) -> Outlook {
-  tested claim result.keeps_to(options)
+  claim result.keeps_to(options)
 
   limit = options.backlog_limit_seconds else { longest_day(rides) / 2 }
   fastest = min(options.max_pace, progress.unseen_count() + progress.started_today)
@@ -71,8 +71,8 @@ fn forecasts_up_to(
   rides: Rides,
   options: Options,
 ) -> List<Forecast> {
-  tested claim 1 <= result.size <= fastest + 1
-  tested claim every pace, forecast in result { forecast.pace == pace }
+  claim 1 <= result.size <= fastest + 1
+  claim every pace, forecast in result { forecast.pace == pace }
   tested claim same as plain_forecasts_up_to
 
   start = Start.of(progress, options.days)
@@ -81,11 +81,16 @@ fn forecasts_up_to(
   trials = Trials(start, rides, options.trials, fastest)
   var forecasts = List<Forecast>()
   while forecasts.size <= fastest {
+    invariant forecasts.size <= fastest + 1
+
     // However bad a guess is, it wastes no more than this range.
     slowest = forecasts.size
     last = guess_last_pace(trials, slowest, min(fastest, slowest + 63), limit, rides)
-    for total in trials.totals(slowest, last - slowest + 1) {
-      forecast = mean_of(total, options.trials, forecasts.size, rides)
+    totals = trials.totals(slowest, last - slowest + 1)
+    for pace in slowest..=last {
+      invariant forecasts.size == pace
+
+      forecast = mean_of(totals[pace - slowest], options.trials, pace, rides)
       forecasts.push(forecast)
       if not forecast.is_manageable(limit) { return forecasts }
     }
@@ -103,10 +108,16 @@ fn guess_last_pace(
   limit: Size,
   rides: Rides,
 ) -> Size {
+  require slowest <= fastest
+  claim slowest <= result <= fastest
+
   // After an earlier guess that fell short, the answer is usually one of the next two.
   var low = min(slowest + 1, fastest), high = fastest, pace = low
   var runner = trials.runner()
   while low < high {
+    invariant slowest <= low <= pace <= high <= fastest and (pace < high or low == high)
+    decreases high - low
+
     if mean_of(trials.sample(edit runner, pace), 1, pace, rides).is_manageable(limit) {
       low = pace + 1
     } else {
