@@ -1,4 +1,4 @@
-// Times the two replays on a made-up log, and checks that they pick the same model. The argument
+// Times the three fits on a made-up log, and checks that they pick the same model. The argument
 // is the number of cards, each of which has 20 reviews.
 
 import random
@@ -9,6 +9,7 @@ import ../memory/history { Review }
 import ../memory/lanes
 import ../memory/model { Model, chances, interval }
 import ../memory/plain
+import ../memory/standard { best_standard }
 
 // The log of a learner whose memory follows the model. She's sometimes early and often late.
 fn made_up_log(learner: Model, cards: Int, reviews_each: Int) -> List<Review> {
@@ -44,10 +45,13 @@ fn main() -> u8 {
   middle = Clock.monotonic()
   slow = plain.best_fit(past, candidates)
   end = Clock.monotonic()
+  shortlisted = best_standard(past)
+  last = Clock.monotonic()
 
   Console.print("{log.size} reviews, {candidates.size} models")
-  Console.print("lanes: {middle - start}, plain: {end - middle}")
-  if fast == slow and fast is some(best) and candidates[best].model == learner { return 0 }
-  Log.line("the replays didn't both find the learner's own model")
+  Console.print("shortlist: {last - end}, lanes: {middle - start}, plain: {end - middle}")
+  is_right = fast is some(best) and candidates[best].model == learner
+  if is_right and fast == slow and shortlisted == learner { return 0 }
+  Log.line("the fits didn't all find the learner's own model")
   1
 }

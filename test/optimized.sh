@@ -10,3 +10,13 @@ stet build bench/fit.stet -o "$out/fit"
 
 stet build bench/year.stet -o "$out/year"
 "$out/year"
+
+stet build bench/agree.stet -o "$out/agree"
+"$out/agree" 200
+stet build bench/agree.stet --no-avx512 -o "$out/agree"
+"$out/agree" 50
+
+# The package gave these plans before it was tuned. The number of cores mustn't change them.
+stet build bench/mornings.stet -o "$out/mornings"
+"$out/mornings" 20 | grep 'digest db0eecf1c7637769$'
+STET_CORES=1 "$out/mornings" 20 | grep 'digest db0eecf1c7637769$'
