@@ -17,6 +17,7 @@ pub const growths: [Factor; 8] = [0.4, 0.7, 1.1, 1.5, 2.0, 2.7, 3.6, 5.0]
 pub const lapse_factors: [Factor; 8] = [0.15, 0.3, 0.5, 0.7, 1.0, 1.4, 2.0, 3.0]
 
 // Returns 4,096 models, whose weights fall off like a bell curve around the typical learner's.
+// estimate.stet relies on their order.
 pub fn standard_candidates() -> List<Candidate> {
   var candidates = List<Candidate>()
   for a, known_stability in known_stabilities {

@@ -1,4 +1,4 @@
-// Fits a day's cards into its rides. Today's list and every simulated day are made here.
+// Fits a day's cards into its rides. Today's list and the plain simulation's days are made here.
 
 import ../memory/history { CardId }
 

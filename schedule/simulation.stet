@@ -1,4 +1,6 @@
 // Plays out one possible future, a day at a time, with the same rules that make today's list.
+// This is the plain simulation, which defines the forecasts. fast.stet has the one that usually
+// runs.
 
 import ../memory/model { chances }
 import ./progress { Memory, Progress }
