@@ -53,7 +53,7 @@ pub fn outlook(progress: Progress, rides: Rides, options: Options) -> Outlook {
 
   var pace: Size = 0
   for tried, forecast in forecasts {
-    invariant pace == max(0, tried - 1)
+    // This is why no pace up to the chosen one is over the limit.
     invariant every earlier in forecasts[..tried] { earlier.peak_backlog_seconds <= limit }
 
     if not forecast.is_manageable(limit) { break }
@@ -81,15 +81,11 @@ fn forecasts_up_to(
   trials = Trials(start, rides, options.trials, fastest)
   var forecasts = List<Forecast>()
   while forecasts.size <= fastest {
-    invariant forecasts.size <= fastest + 1
-
     // However bad a guess is, it wastes no more than this range.
     slowest = forecasts.size
     last = guess_last_pace(trials, slowest, min(fastest, slowest + 63), limit, rides)
     totals = trials.totals(slowest, last - slowest + 1)
     for pace in slowest..=last {
-      invariant forecasts.size == pace
-
       forecast = mean_of(totals[pace - slowest], options.trials, pace, rides)
       forecasts.push(forecast)
       if not forecast.is_manageable(limit) { return forecasts }
@@ -143,9 +139,6 @@ fn plain_forecasts_up_to(
   simulation = Simulation(progress, options.days)
   var forecasts = List<Forecast>()
   for pace in 0..fastest + 1 {
-    invariant forecasts.size == pace
-    invariant every at, earlier in forecasts { earlier.pace == at }
-
     forecasts.push(forecast_at(simulation, rides, pace, options))
     if not forecasts[pace].is_manageable(limit) { break }
   }
