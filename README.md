@@ -65,9 +65,9 @@ R = 1 / (1 + t / 9S). It's due after S days, when R is 90%. Four numbers describ
 
 S stays between an eighth of a day and a century.
 
-**The fit** replays every card under every candidate, one to a SIMD lane and 128 at a time. It picks
-the one that made her actual successes and lapses likeliest. Candidates are weighted toward a typical
-learner, which matters only while the history is short.
+**The fit** replays every card under every candidate, one to a SIMD lane. It picks the one that made
+her actual successes and lapses likeliest. Candidates are weighted toward a typical learner, which
+matters only while the history is short.
 
 **The pace** is the most new cards to add in a day. Paces are tried from 0 up, until the expected
 backlog after some day's rides is over the limit, or she'd fall short of the pace on most days that
@@ -77,9 +77,31 @@ its forecast shows how the backlog drains.
 **Today's list** takes due cards first, longest overdue first, and puts each in the first ride with
 room. If they all have a place, new cards follow in the deck's order.
 
-On one core of a Xeon with AVX-512, fitting 4,096 models to a million reviews takes about 1.5 s, where
-the plain replay takes about 45 s. A whole plan for a half-hour commute takes about 0.1 s. The
-programs in bench/ run those loads.
+## Speed
+
+These are typical times on a Xeon with AVX-512 and four cores. The programs in bench/ run the loads.
+
+| Load | Time |
+|-|-|
+| `plan` for a keen learner: 20,000 cards, 175,000 reviews, 80 minutes a day | 20 ms, or 55 ms on one core |
+| `plan` for 100,000 cards, a million reviews and 22 hours a day | 0.4 s |
+| `fit` on a million reviews, once they're grouped by card | 30 ms, where the plain replay takes 45 s |
+| `fit_among` with 4,096 candidates, on the same | 1.5 s, on one core |
+
+The keen learner's whole process peaks at 16 MB, or 11 MB on one core. The package uses the cores
+that are free, `STET_CORES` limits them, and their number never changes an answer.
+
+Each fast part has a plain version beside it, which defines its answers.
+
+| Job | Plain | Fast |
+|-|-|-|
+| Group the log by card | memory/history.stet sorts it | memory/grouping.stet counts, and then places each review |
+| Find the best standard model | memory/plain.stet | memory/standard.stet. It estimates every likelihood, sharing the work that models and cards have in common. Any that rounding leaves in doubt are replayed exactly, by memory/lanes.stet |
+| Forecast the paces | schedule/simulation.stet | schedule/trials.stet and fast.stet. A trial's old cards are simulated once for all paces, and other reviews go one to a SIMD lane |
+
+The fast simulation packs a card's position, count of reviews and seconds into 32 bits. At 120 days,
+that's enough for 131,072 cards of up to 255 seconds, or half as many of twice the length. Beyond
+that the plain simulation runs, and gives the same plan in about 20 times as long.
 
 ## What's proved
 
@@ -95,9 +117,12 @@ Of every plan that `plan` or `plan_with` returns:
 
 ## What's only tested
 
-- The SIMD replay gives the plain replay's likelihoods bit for bit, and picks the same model, ties
+- The exact SIMD replay gives the plain replay's likelihoods bit for bit, and picks the same model, ties
   included. The plain replay is in turn compared with a sum of logarithms in F64.
-- The simulation matches a slow one that rebuilds everything from the log each day.
+- `fit` and `plan` pick the plain replay's model too. That rests on a bound on the estimates'
+  rounding, which is argued in memory/estimate.stet and tested, and isn't proved.
+- The fast grouping and the fast forecasts are exactly the plain ones.
+- The plain simulation matches a slow one that rebuilds everything from the log each day.
 - A made-up learner who follows her plans for a year has her true model found, uses most of her
   ride time, and is never more than a day's riding behind. No real learner's data has been tried.
 - Which inputs are refused, and that the others get a plan.
