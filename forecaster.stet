@@ -12,7 +12,8 @@ import ./memory/standard { best_standard }
 import ./schedule/pace { outlook }
 import ./schedule/progress { Progress }
 import ./schedule/session {
-  fill, fits_rides, has_no_room, new_count, times_in, times_new, times_reviewed,
+  are_among, fill, fits_rides, has_no_room, new_count, takes_from, times_in, times_new,
+  times_reviewed,
 }
 import ./schedule/simulation
 
@@ -105,7 +106,7 @@ pub fn plan_with(
 // Fits a model if none is given. The history is freed here, before the simulation needs memory.
 fn progress_of(fitted: Model?, deck: [Card], reviews: [Review], today: Day) -> Progress
     fails Problem {
-  claim if succeeds { has_no_repeats(result, deck) }
+  claim if succeeds { result.cards() == deck and has_no_repeats(result, deck) }
   claim if succeeds {
     identical(result, Progress(deck, history_of(reviews), result.model, today))
   }
@@ -126,7 +127,7 @@ fn progress_of(fitted: Model?, deck: [Card], reviews: [Review], today: Day) -> P
 
 fn plan_from(current: Progress, deck: [Card], rides: Rides, options: Options) -> Plan
     fails Problem {
-  proved require has_no_repeats(current, deck)
+  proved require current.cards() == deck and has_no_repeats(current, deck)
   claim if succeeds {
     result.keeps_the_rules(deck, rides) and result.outlook.keeps_to(options)
   }
@@ -205,6 +206,8 @@ fn first_too_long(current: Progress, timetable: Timetable) -> CardId? {
 
 spec fn Plan.keeps_the_rules(self, deck: [Card], rides: Rides) -> Bool {
   fits_rides(@sessions, rides.today)
+    and takes_from(@sessions, deck, deck)
+    and are_among(@waiting, deck)
     and (every id: CardId { @times_listed(id) <= min(1, times_in(deck, id)) })
     and (@waiting.is_empty() or new_count(@sessions) == 0)
     and (every card in @waiting { has_no_room(@sessions, card.review_seconds) })

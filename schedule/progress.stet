@@ -4,7 +4,7 @@ import parallel
 
 import ../memory/history { CardId, Day, History }
 import ../memory/model { Model, Stability, interval }
-import ./session { Card, times_in }
+import ./session { Card, are_among, times_in }
 
 pub data Memory { stability: Stability, last_day: Int }
 
@@ -30,6 +30,7 @@ pub data Progress {
 }
 
 pub fn Progress.new(deck: [Card], history: History, model: Model, today: Day) -> Progress {
+  claim result.cards() == deck
   claim every id: CardId {
     result.times_due(id) + result.times_unseen(id) <= times_in(deck, id)
   }
@@ -56,6 +57,7 @@ fn memory_of(card: CardId, history: History, model: Model) -> Memory? {
 // The longest overdue come first, so that no card waits forever. Ties go in the deck's order.
 pub fn Progress.due(self) -> List<Card> {
   claim every id: CardId { times_in(result, id) == @times_due(id) }
+  claim are_among(result, @cards())
 
   var due = @standings.filter(standing => standing.is_due(@today))
   due.sort_by(standing => standing.memory?.due_day() else panic("a due card has a memory"))
@@ -74,6 +76,7 @@ pub fn Progress.unseen_count(self) -> Size { @standings.count(standing => standi
 pub fn Progress.offered(self, pace: Size) -> List<Card> {
   claim result.size <= pace
   claim every id: CardId { times_in(result, id) <= @times_unseen(id) }
+  claim are_among(result, @cards())
 
   var cards = @unseen()
   cards.truncate(@quota_today(pace))
@@ -84,6 +87,8 @@ pub fn Progress.offered(self, pace: Size) -> List<Card> {
 pub fn Progress.quota_today(self, pace: Size) -> Size { max(0, pace - @started_today) }
 
 // The terms that the claims use.
+
+pub spec fn Progress.cards(self) -> [Card] { @standings.map(standing => standing.card) }
 
 pub spec fn Progress.times_due(self, id: CardId) -> Int {
   @standings.count(

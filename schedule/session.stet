@@ -43,6 +43,7 @@ pub fn fill(rides: [Seconds], due: [Card], offered: [Card]) -> Agenda {
   }
 
   claim every id: CardId { times_new(result.sessions, id) <= times_in(offered, id) }
+  claim takes_from(result.sessions, due, offered) and are_among(result.waiting, due)
   claim new_count(result.sessions) <= offered.size
   claim result.waiting.is_empty() or new_count(result.sessions) == 0
 
@@ -59,6 +60,7 @@ pub fn fill(rides: [Seconds], due: [Card], offered: [Card]) -> Agenda {
       times_reviewed(sessions, id) + times_in(waiting, id) == times_in(due[..at], id)
     }
 
+    invariant takes_from(sessions, due, offered) and are_among(waiting, due)
     invariant every left in waiting { has_no_room(sessions, left.review_seconds) }
 
     if not place_review(edit sessions, card) { waiting.push(card) }
@@ -67,6 +69,7 @@ pub fn fill(rides: [Seconds], due: [Card], offered: [Card]) -> Agenda {
   if waiting.is_empty() {
     for at, card in offered {
       invariant fits_rides(sessions, rides) and new_count(sessions) == at
+      invariant takes_from(sessions, due, offered)
       invariant every id: CardId { times_new(sessions, id) == times_in(offered[..at], id) }
       invariant every id: CardId { times_reviewed(sessions, id) == times_in(due, id) }
 
@@ -117,6 +120,17 @@ pub spec fn times_new(sessions: [Session], id: CardId) -> Int {
 
 pub spec fn new_count(sessions: [Session]) -> Int {
   sessions.sum(session => session.new_cards.size)
+}
+
+// Whole cards are compared, so their times are too.
+pub spec fn are_among(cards: [Card], source: [Card]) -> Bool {
+  every card in cards { source.has(card) }
+}
+
+pub spec fn takes_from(sessions: [Session], due: [Card], offered: [Card]) -> Bool {
+  every session in sessions {
+    are_among(session.reviews, due) and are_among(session.new_cards, offered)
+  }
 }
 
 // Each ride has its session, whose cards' times add up to no more than the ride, by Session's
