@@ -12,8 +12,8 @@ import ./memory/standard { best_standard }
 import ./schedule/pace { outlook }
 import ./schedule/progress { Progress }
 import ./schedule/session {
-  are_among, fill, fits_rides, has_no_room, new_count, takes_from, times_in, times_new,
-  times_reviewed,
+  are_among, fill, fits_rides, has_no_room, has_no_room_for_next, new_count, starts_the_first,
+  takes_from, times_in, times_new, times_reviewed,
 }
 import ./schedule/simulation
 
@@ -75,7 +75,8 @@ pub fn plan(
   }
 
   claim if succeeds {
-    result.has_the_due_cards(Progress(deck, history_of(reviews), result.model, today))
+    current = Progress(deck, history_of(reviews), result.model, today)
+    result.has_the_due_cards(current) and result.has_the_next_new_cards(current)
   }
 
   plan_from(progress_of(none, deck, reviews, today), deck, rides, options)
@@ -95,7 +96,8 @@ pub fn plan_with(
   }
 
   claim if succeeds {
-    result.has_the_due_cards(Progress(deck, history_of(reviews), result.model, today))
+    current = Progress(deck, history_of(reviews), result.model, today)
+    result.has_the_due_cards(current) and result.has_the_next_new_cards(current)
   }
 
   claim if succeeds { identical(result.model, fitted) }
@@ -133,7 +135,9 @@ fn plan_from(current: Progress, deck: [Card], rides: Rides, options: Options) ->
   }
 
   claim if succeeds {
-    result.has_the_due_cards(current) and identical(result.model, current.model)
+    result.has_the_due_cards(current)
+      and result.has_the_next_new_cards(current)
+      and identical(result.model, current.model)
   }
 
   // A card that never gets a place would hold back the new cards for good.
@@ -224,6 +228,13 @@ spec fn Plan.has_the_due_cards(self, current: Progress) -> Bool {
     times_reviewed(@sessions, id) + times_in(@waiting, id) == current.times_due(id)
       and times_new(@sessions, id) <= current.times_unseen(id)
   }
+}
+
+// Once the due cards all have a place, she gets new cards until the pace or the rides are used up.
+spec fn Plan.has_the_next_new_cards(self, current: Progress) -> Bool {
+  allowed = current.next_unseen(@outlook.pace)
+  starts_the_first(@sessions, allowed)
+    and if @waiting.is_empty() { has_no_room_for_next(@sessions, allowed) }
 }
 
 spec fn has_no_repeats(current: Progress, deck: [Card]) -> Bool {

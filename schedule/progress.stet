@@ -65,6 +65,7 @@ pub fn Progress.due(self) -> List<Card> {
 }
 
 pub fn Progress.unseen(self) -> List<Card> {
+  claim result == @unseen_cards()
   claim every id: CardId { times_in(result, id) == @times_unseen(id) }
 
   @standings.filter(standing => standing.memory is none).map(standing => standing.card)
@@ -74,7 +75,7 @@ pub fn Progress.unseen_count(self) -> Size { @standings.count(standing => standi
 
 // The next unseen cards, as many as a pace still allows today.
 pub fn Progress.offered(self, pace: Size) -> List<Card> {
-  claim result.size <= pace
+  claim result == @next_unseen(pace)
   claim every id: CardId { times_in(result, id) <= @times_unseen(id) }
   claim are_among(result, @cards())
 
@@ -89,6 +90,16 @@ pub fn Progress.quota_today(self, pace: Size) -> Size { max(0, pace - @started_t
 // The terms that the claims use.
 
 pub spec fn Progress.cards(self) -> [Card] { @standings.map(standing => standing.card) }
+
+pub spec fn Progress.unseen_cards(self) -> [Card] {
+  @standings.filter(standing => standing.memory is none).map(standing => standing.card)
+}
+
+// As many of the first unseen cards as make up the pace, with those that she has started today.
+pub spec fn Progress.next_unseen(self, pace: Size) -> [Card] {
+  unseen = @unseen_cards()
+  unseen[..(pace - @started_today).clamp(0, unseen.size)]
+}
 
 pub spec fn Progress.times_due(self, id: CardId) -> Int {
   @standings.count(

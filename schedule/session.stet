@@ -42,13 +42,13 @@ pub fn fill(rides: [Seconds], due: [Card], offered: [Card]) -> Agenda {
     times_reviewed(result.sessions, id) + times_in(result.waiting, id) == times_in(due, id)
   }
 
-  claim every id: CardId { times_new(result.sessions, id) <= times_in(offered, id) }
   claim takes_from(result.sessions, due, offered) and are_among(result.waiting, due)
-  claim new_count(result.sessions) <= offered.size
+  claim starts_the_first(result.sessions, offered)
   claim result.waiting.is_empty() or new_count(result.sessions) == 0
 
-  // A card only waits if there's no room for it.
+  // A card is only left out if there's no room for it.
   claim every card in result.waiting { has_no_room(result.sessions, card.review_seconds) }
+  claim if result.waiting.is_empty() { has_no_room_for_next(result.sessions, offered) }
 
   var sessions =
     rides.map(ride_seconds => Session { ride_seconds, seconds: 0, reviews: [], new_cards: [] })
@@ -142,4 +142,17 @@ pub spec fn fits_rides(sessions: [Session], rides: [Seconds]) -> Bool {
 
 pub spec fn has_no_room(sessions: [Session], seconds: Int) -> Bool {
   every session in sessions { session.seconds + seconds > session.ride_seconds }
+}
+
+// The new cards are the first few of these, with none skipped.
+pub spec fn starts_the_first(sessions: [Session], cards: [Card]) -> Bool {
+  count = new_count(sessions)
+  0 <= count <= cards.size
+    and every id: CardId { times_new(sessions, id) == times_in(cards[..count], id) }
+}
+
+// Either all of these cards were started, or the next one fits in no ride.
+pub spec fn has_no_room_for_next(sessions: [Session], cards: [Card]) -> Bool {
+  next = cards.get(new_count(sessions)) else return true
+  has_no_room(sessions, next.learning_seconds)
 }
