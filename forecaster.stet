@@ -10,12 +10,24 @@ import ./memory/lanes
 import ./memory/model
 import ./memory/standard { best_standard }
 import ./schedule/pace { outlook }
-import ./schedule/progress { Progress }
+import ./schedule/progress
 import ./schedule/session {
   are_among, fill, fits_rides, has_no_room, has_no_room_for_next, new_count, starts_the_first,
   takes_from, times_in, times_new, times_reviewed,
 }
 import ./schedule/simulation
+
+pub type Step = history.Step
+
+pub type Trail = history.Trail
+
+pub type History = history.History
+
+pub type Memory = progress.Memory
+
+pub type Standing = progress.Standing
+
+pub type Progress = progress.Progress
 
 pub type Positive = pace.Positive
 
@@ -71,12 +83,14 @@ pub fn plan(
   options: Options = Options {},
 ) -> Plan fails Problem {
   claim if succeeds {
-    result.keeps_the_rules(deck, rides) and result.outlook.keeps_to(options)
+    result.keeps_the_rules(deck, rides) and result.outlook.keeps_to(options, rides)
   }
 
   claim if succeeds {
     current = Progress(deck, history_of(reviews), result.model, today)
-    result.has_the_due_cards(current) and result.has_the_next_new_cards(current)
+    result.has_the_due_cards(current)
+      and result.has_the_next_new_cards(current)
+      and result.outlook.is_the_fastest(options, current)
   }
 
   plan_from(progress_of(none, deck, reviews, today), deck, rides, options)
@@ -92,12 +106,14 @@ pub fn plan_with(
   options: Options = Options {},
 ) -> Plan fails Problem {
   claim if succeeds {
-    result.keeps_the_rules(deck, rides) and result.outlook.keeps_to(options)
+    result.keeps_the_rules(deck, rides) and result.outlook.keeps_to(options, rides)
   }
 
   claim if succeeds {
     current = Progress(deck, history_of(reviews), result.model, today)
-    result.has_the_due_cards(current) and result.has_the_next_new_cards(current)
+    result.has_the_due_cards(current)
+      and result.has_the_next_new_cards(current)
+      and result.outlook.is_the_fastest(options, current)
   }
 
   claim if succeeds { identical(result.model, fitted) }
@@ -131,12 +147,13 @@ fn plan_from(current: Progress, deck: [Card], rides: Rides, options: Options) ->
     fails Problem {
   proved require current.cards() == deck and has_no_repeats(current, deck)
   claim if succeeds {
-    result.keeps_the_rules(deck, rides) and result.outlook.keeps_to(options)
+    result.keeps_the_rules(deck, rides) and result.outlook.keeps_to(options, rides)
   }
 
   claim if succeeds {
     result.has_the_due_cards(current)
       and result.has_the_next_new_cards(current)
+      and result.outlook.is_the_fastest(options, current)
       and identical(result.model, current.model)
   }
 

@@ -45,7 +45,7 @@ pub data Outlook {
 // Tries faster and faster paces, and stops at the first that's too fast. If her backlog is over the
 // limit even with no new cards, the pace is 0.
 pub fn outlook(progress: Progress, rides: Rides, options: Options) -> Outlook {
-  claim result.keeps_to(options)
+  claim result.keeps_to(options, rides) and result.is_the_fastest(options, progress)
 
   limit = options.backlog_limit_seconds else { longest_day(rides) / 2 }
   fastest = min(options.max_pace, progress.unseen_count() + progress.started_today)
@@ -54,7 +54,8 @@ pub fn outlook(progress: Progress, rides: Rides, options: Options) -> Outlook {
   var pace: Size = 0
   for tried, forecast in forecasts {
     // This is why no pace up to the chosen one is over the limit.
-    invariant every earlier in forecasts[..tried] { earlier.peak_backlog_seconds <= limit }
+    invariant every earlier in forecasts[..tried] { earlier.can_be_kept(limit) }
+    invariant pace == max(0, tried - 1)
 
     if not forecast.is_manageable(limit) { break }
     pace = tried
@@ -71,8 +72,8 @@ fn forecasts_up_to(
   rides: Rides,
   options: Options,
 ) -> List<Forecast> {
-  claim 1 <= result.size <= fastest + 1
-  claim every pace, forecast in result { forecast.pace == pace }
+  claim go_up_to(result, fastest, limit)
+  claim every forecast in result { forecast.has_its_peak(rides) }
   tested claim same as plain_forecasts_up_to
 
   start = Start.of(progress, options.days)
@@ -133,8 +134,8 @@ fn plain_forecasts_up_to(
   rides: Rides,
   options: Options,
 ) -> List<Forecast> {
-  claim 1 <= result.size <= fastest + 1
-  claim every pace, forecast in result { forecast.pace == pace }
+  claim go_up_to(result, fastest, limit)
+  claim every forecast in result { forecast.has_its_peak(rides) }
 
   simulation = Simulation(progress, options.days)
   var forecasts = List<Forecast>()
@@ -147,12 +148,16 @@ fn plain_forecasts_up_to(
 }
 
 fn longest_day(rides: Rides) -> Size {
+  claim is_longest_day(result, rides)
+
   rides.timetable.map(day => day.sum()).max() else panic("a timetable has a day")
 }
 
 // New cards stop whenever she's behind, so someone who rides every day has a small backlog at any
 // pace. A pace is therefore also too fast if she'd fall short of it more often than she'd reach it.
 fn Forecast.is_manageable(self, backlog_limit_seconds: Size) -> Bool {
+  claim result == @can_be_kept(backlog_limit_seconds)
+
   @peak_backlog_seconds <= backlog_limit_seconds
     and (@pace == 0 or (@new_cards > 0 and @short_days <= @full_days))
 }
@@ -164,6 +169,8 @@ fn forecast_at(simulation: Simulation, rides: Rides, pace: Size, options: Option
 }
 
 fn mean_of(total: Future, trials: Positive, pace: Size, rides: Rides) -> Forecast {
+  claim result.pace == pace and result.has_its_peak(rides)
+
   backlog_seconds = total.backlog_seconds.map(seconds => seconds.ceil_div(trials))
   Forecast {
     pace,
@@ -176,23 +183,83 @@ fn mean_of(total: Future, trials: Positive, pace: Size, rides: Rides) -> Forecas
 }
 
 fn peak_on_riding_days(backlog_seconds: [Int], rides: Rides) -> Int {
+  claim is_peak(result, backlog_seconds, rides)
+
   var peak = 0
   for day, seconds in backlog_seconds {
+    invariant is_peak(peak, backlog_seconds[..day], rides)
+
     if rides.on(day + 1).any(ride => ride > 0) { peak = max(peak, seconds) }
   }
 
   peak
 }
 
-// The chosen pace and each slower one has a forecast, and unless the pace is 0, none of their peaks
-// is over the limit.
-pub spec fn Outlook.keeps_to(self, options: Options) -> Bool {
-  @pace <= options.max_pace
+// The terms that the claims use.
+
+// The chosen pace and each slower one has a forecast. Unless the pace is 0, they can all be kept,
+// and none leaves more than the limit after any day's rides.
+pub spec fn Outlook.keeps_to(self, options: Options, rides: Rides) -> Bool {
+  is_limit(@backlog_limit_seconds, options, rides)
+    and @pace <= options.max_pace
     and @pace < @forecasts.size
-    and (options.backlog_limit_seconds is none
-      or options.backlog_limit_seconds == @backlog_limit_seconds)
-    and every at in 0..@pace + 1 {
-      @forecasts[at].pace == at
-        and (@pace == 0 or @forecasts[at].peak_backlog_seconds <= @backlog_limit_seconds)
+    and (every at, forecast in @forecasts { forecast.pace == at and forecast.has_its_peak(rides) })
+    and if @pace > 0 {
+      every forecast in @forecasts[..@pace + 1] {
+        forecast.can_be_kept(@backlog_limit_seconds)
+          and stays_within(@backlog_limit_seconds, forecast.backlog_seconds, rides)
+      }
     }
+}
+
+// She's only held to this pace by the caller's maximum, the deck's end, or a forecast that can't be
+// kept, at this pace or the next.
+pub spec fn Outlook.is_the_fastest(self, options: Options, progress: Progress) -> Bool {
+  unseen_this_morning = progress.unseen_cards().size + progress.started_today
+  @pace <= unseen_this_morning
+    and (@pace == min(options.max_pace, unseen_this_morning) or any forecast in @forecasts {
+      forecast.pace <= @pace + 1 and not forecast.can_be_kept(@backlog_limit_seconds)
+    })
+}
+
+spec fn is_limit(limit: Int, options: Options, rides: Rides) -> Bool {
+  if options.backlog_limit_seconds is some(given) { return limit == given }
+  (every day in rides.timetable { day.sum() / 2 <= limit })
+    and any day in rides.timetable { day.sum() / 2 == limit }
+}
+
+spec fn is_longest_day(seconds: Int, rides: Rides) -> Bool {
+  (every day in rides.timetable { day.sum() <= seconds })
+    and any day in rides.timetable { day.sum() == seconds }
+}
+
+spec fn Forecast.can_be_kept(self, limit: Int) -> Bool {
+  @peak_backlog_seconds <= limit and if @pace > 0 { @new_cards > 0 and @full_days >= @short_days }
+}
+
+// There's one for each pace from 0, and they only stop short of `fastest` at one that's too fast.
+spec fn go_up_to(forecasts: [Forecast], fastest: Int, limit: Int) -> Bool {
+  1 <= forecasts.size <= fastest + 1
+    and (every pace, forecast in forecasts { forecast.pace == pace })
+    and (forecasts.size == fastest + 1 or not forecasts[forecasts.size - 1].can_be_kept(limit))
+}
+
+spec fn Forecast.has_its_peak(self, rides: Rides) -> Bool {
+  is_peak(@peak_backlog_seconds, @backlog_seconds, rides)
+}
+
+// A backlog starts tomorrow, as the timetable does.
+spec fn is_peak(peak: Int, backlog: [Int], rides: Rides) -> Bool {
+  stays_within(peak, backlog, rides)
+    and (peak == 0 or any day, seconds in backlog { is_riding_day(day, rides) and seconds == peak })
+}
+
+spec fn stays_within(limit: Int, backlog: [Int], rides: Rides) -> Bool {
+  every day, seconds in backlog {
+    if is_riding_day(day, rides) { seconds <= limit }
+  }
+}
+
+spec fn is_riding_day(day: Int, rides: Rides) -> Bool {
+  any seconds in rides.timetable[day.floor_mod(rides.timetable.size)] { seconds > 0 }
 }
