@@ -1,37 +1,126 @@
 // Groups a log by card without sorting it: one pass counts each card's steps, and a second puts
 // them in place.
 
-import ./history { CardId, Day, History, Review, Step, Trail, plain_history_of }
+part proofs/grouping
+
+import ./history {
+  CardId, Day, History, Review, Step, Track, Trail, after_review, are_laid_out, has_trail,
+  have_same_firsts, histories_agree, hold_walks, holds, is_in_order, plain_history_of, walk,
+  walk_grows, walk_on, walks_are_tracks,
+}
 
 pub fn history_of(reviews: [Review]) -> History {
-  tested claim same as plain_history_of
+  claim result.follows(reviews)
+  claim same as plain_history_of
 
   if reviews.is_empty() or reviews.size > u32.max_value() { return plain_history_of(reviews) }
-  if group(reviews) is some(history) { return history }
+  if group(reviews) is some(history) {
+    proof walks_are_tracks(reviews, reviews)
+    proof histories_agree(history, plain_history_of(reviews), reviews)
+    return history
+  }
 
   var sorted = copy reviews
   sorted.sort_by_int(review => Int(review.day))
-  group(sorted) else panic("each card's reviews are now in order")
+  history = group(sorted) else panic("each card's reviews are now in order")
+  proof walks_are_tracks(sorted, reviews)
+  proof histories_agree(history, plain_history_of(reviews), reviews)
+  history
 }
 
 // Returns none if some card's reviews aren't in order of day.
 fn group(reviews: [Review]) -> History? {
+  require 0 < reviews.size <= u32.max_value()
+  claim (result is not none) == is_in_order(reviews)
+  claim if result is some(history) { hold_walks(history.trails, history.steps, reviews) }
+
+  slots = slots_for(reviews)
+  tallies = try tally_up(reviews, slots)
+  (trails, cursors, total) = lay_out(tallies, slots)
+  steps = place_steps(reviews, slots, cursors, total, proof_only(tallies))
+  prove every slot, tally in tallies { tally.is_of(walk(reviews, slots.id(slot))) }
+  prove every trail in trails { holds(trail, steps, walk(reviews, trail.card)) }
+  prove every at, review in reviews {
+    tallies[slots.of_review(at, review)].is_seen and has_trail(trails, review.card)
+  }
+
+  History(trails, steps)
+}
+
+// Each card has its own slot, and the slots are in order of card. Ids that are close together can
+// be their own slots, in no more memory than the log takes. Others have to be listed.
+type Slots = by_id(CardId, Size) | listed(List<CardId>, List<u32>)
+
+inline fn Slots.size(self) -> Size {
+  match self {
+    :by_id(_, size) => size
+    :listed(ids, _) => ids.size
+  }
+}
+
+inline fn Slots.card(self, slot: Int) -> CardId {
+  match self {
+    :by_id(lowest, _) => lowest + slot
+    :listed(ids, _) => ids[slot]
+  }
+}
+
+inline fn Slots.of_review(self, at: Int, review: Review) -> Int {
+  match self {
+    :by_id(lowest, _) => review.card - lowest
+    :listed(_, of_reviews) => of_reviews[at]
+  }
+}
+
+fn slots_for(reviews: [Review]) -> Slots {
+  require 0 < reviews.size <= u32.max_value()
+  claim result.are_in_order() and result.cover(reviews) and result.size() <= reviews.size
+
   var lowest = Int.max_value(), highest = Int.min_value()
-  for review in reviews {
+  for at, review in reviews {
+    invariant every earlier in reviews[..at] { lowest <= earlier.card <= highest }
+
     (lowest, highest) = (min(lowest, review.card), max(highest, review.card))
   }
 
-  // Ids that are close together can be their own slots, in no more memory than the log takes.
+  prove lowest <= reviews[0].card <= highest
   if highest.checked_sub(lowest) is some(span) and span < reviews.size {
-    return group_in_slots(reviews, span + 1, at => reviews[at].card - lowest, slot => lowest + slot)
+    return :by_id(lowest, span + 1)
   }
 
-  var numbers = Map<CardId, u32>()
-  numbered = reviews.map(review => numbers.get_or_insert(review.card, u32(numbers.size)))
+  // The cards are numbered as they're met, and then again in order.
+  var numbers = Map<CardId, u32>(), numbered = List.filled(reviews.size, u32(0))
+  for at, review in reviews {
+    invariant numbers.size <= at and numbered.size == reviews.size
+    invariant every number, entry in numbers.entry_list() { entry.value == number }
+    invariant every i in 0..at { numbers.get(reviews[i].card) == numbered[i] }
+
+    numbered[at] = numbers.get_or_insert(review.card, u32(numbers.size))
+  }
+
   var ids = numbers.keys(), slots = List.filled(numbers.size, u32(0))
   ids.sort()
-  for slot, id in ids { slots[numbers.get(id) else panic("it's a key")] = u32(slot) }
-  group_in_slots(reviews, ids.size, at => slots[numbered[at]], slot => ids[slot])
+  prove every j in 0..ids.size {
+    every i in 0..j { ids[i] < ids[j] }
+  }
+
+  prove every id in ids { numbers.has(id) }
+  prove every id, _ in numbers { ids.has(id) }
+  for slot, id in ids {
+    invariant slots.size == ids.size
+    invariant every done in 0..slot {
+      numbers.get(ids[done]) is some(number) and number < slots.size and slots[number] == done
+    }
+
+    slots[numbers.get(id) else panic("it's a key")] = u32(slot)
+  }
+
+  prove every at, number in numbered {
+    number < slots.size and slots[number] < ids.size and ids[slots[number]] == reviews[at].card
+  }
+
+  for edit number in numbered { number = slots[number] }
+  :listed(ids, numbered)
 }
 
 data Tally {
@@ -42,19 +131,31 @@ data Tally {
   first_recalled: Bool = false,
 }
 
-// Where a card's next step goes.
-data Cursor { last_day: Day, at: u32 }
+// Returns none if some card's reviews aren't in order of day.
+fn tally_up(reviews: [Review], slots: Slots) -> List<Tally>? {
+  require reviews.size <= u32.max_value()
+  proved require slots.are_in_order() and slots.cover(reviews)
+  claim (result is not none) == is_in_order(reviews)
+  claim if result is some(tallies) { are_tallies(tallies, reviews, slots) }
 
-// Each card has its own slot, and the slots are in order of card.
-inline fn group_in_slots(
-  reviews: [Review],
-  slots: Size,
-  slot_of_review: fn(Int) -> Int,
-  card_in_slot: fn(Int) -> CardId,
-) -> History? {
-  var tallies = List.filled(slots, Tally {}), cards = 0
+  var tallies = List.filled(slots.size(), Tally {})
   for at, review in reviews {
-    edit tally = tallies[slot_of_review(at)]
+    invariant is_in_order(reviews[..at]) and are_tallies(tallies, reviews[..at], slots)
+
+    prove every slot in 0..slots.size() {
+      identical(
+        walk(reviews[..at + 1], slots.id(slot)),
+        if slots.id(slot) == review.card {
+          after_review(walk(reviews[..at], review.card), review)
+        } else {
+          walk(reviews[..at], slots.id(slot))
+        },
+      )
+    } by {
+      walk_on(reviews, at, slots.id(slot))
+    }
+
+    edit tally = tallies[slots.of_review(at, review)]
     if not tally.is_seen {
       day = review.day
       tally = Tally {
@@ -63,8 +164,6 @@ inline fn group_in_slots(
         is_seen: true,
         first_recalled: review.recalled,
       }
-
-      cards += 1
     } else {
       if review.day < tally.last_day { return none }
       tally.steps += u32(review.day > tally.last_day)
@@ -72,24 +171,91 @@ inline fn group_in_slots(
     }
   }
 
+  tallies
+}
+
+// Where a card's next step goes.
+data Cursor { last_day: Day, at: u32 }
+
+// Returns a trail for each card, a cursor for each slot, and the number of steps.
+fn lay_out(tallies: [Tally], slots: Slots) -> (List<Trail>, List<Cursor>, Size) {
+  proved require slots.are_in_order()
+    and tallies.size == slots.size()
+    and steps_in(tallies) <= u32.max_value()
+  proved require every tally in tallies { tally.is_seen or tally.steps == 0 }
+  claim are_laid_out(result.0, result.2) and make_room(result.1, tallies, result.2)
+  claim are_trails(result.0, result.1, tallies, slots)
+
   var trails = List<Trail>(), cursors = List<Cursor>(), total: Size = 0
-  trails.reserve_exact(cards)
-  cursors.reserve_exact(slots)
-  for slot, Tally { first_day, last_day, steps, is_seen, first_recalled } in take tallies {
+  trails.reserve_exact(tallies.count(tally => tally.is_seen))
+  cursors.reserve_exact(tallies.size)
+  for slot, Tally { first_day, last_day, steps, is_seen, first_recalled } in tallies {
+    invariant total == steps_in(tallies[..slot]) and trails.size <= slot and cursors.size == slot
+    invariant are_laid_out(trails, total) and make_room(cursors, tallies[..slot], total)
+    invariant are_trails(trails, cursors, tallies[..slot], slots)
+
+    prove steps_in(tallies[..slot + 1]) <= steps_in(tallies)
     cursors.push(Cursor { last_day: first_day, at: u32(total) })
     if not is_seen { continue }
-    card = card_in_slot(slot)
+    card = slots.card(slot)
     trails.push(Trail { card, start: total, end: total + steps, last_day, first_recalled })
     total += steps
   }
 
+  (trails, cursors, total)
+}
+
+fn place_steps(
+  reviews: [Review],
+  slots: Slots,
+  take cursors: List<Cursor>,
+  total: Size,
+  tallies: ProofOnly<List<Tally>>,
+) -> List<Step> {
+  proved require slots.are_in_order() and slots.cover(reviews) and is_in_order(reviews)
+  proved require are_tallies(tallies, reviews, slots) and make_room(cursors, tallies, total)
+  claim result.size == total
+  claim every slot, cursor in old cursors {
+    has_steps(result, cursor.at, walk(reviews, slots.id(slot)))
+  }
+
+  spec firsts = cursors
   var steps = List.filled(total, Step(1, true))
   for at, review in reviews {
-    edit cursor = cursors[slot_of_review(at)]
+    invariant steps.size == total and cursors.size == firsts.size
+    invariant every slot, first in firsts {
+      cursors[slot].is_after(first, walk(reviews[..at], slots.id(slot)))
+    }
+
+    invariant every slot, first in firsts {
+      has_steps(steps, first.at, walk(reviews[..at], slots.id(slot)))
+    }
+
+    prove every slot in 0..slots.size() {
+      identical(
+        walk(reviews[..at + 1], slots.id(slot)),
+        if slots.id(slot) == review.card {
+          after_review(walk(reviews[..at], review.card), review)
+        } else {
+          walk(reviews[..at], slots.id(slot))
+        },
+      )
+    } by {
+      walk_on(reviews, at, slots.id(slot))
+    }
+
+    prove every slot in 0..slots.size() {
+      size_of(walk(reviews[..at], slots.id(slot))) <= tallies[slot].steps
+    } by {
+      walk_grows(reviews, at, slots.id(slot))
+    }
+
+    proof walk_grows(reviews, at + 1, review.card)
+    edit cursor = cursors[slots.of_review(at, review)]
     if review.day == cursor.last_day { continue }
     steps[cursor.at] = Step(Int(review.day) - Int(cursor.last_day), review.recalled)
     cursor = Cursor { last_day: review.day, at: cursor.at + 1 }
   }
 
-  History { trails, steps }
+  steps
 }

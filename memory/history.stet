@@ -1,5 +1,7 @@
 // Turns a log of reviews into one trail for each card, which is what a replay reads.
 
+part proofs/history
+
 import ./model { Model, Stability }
 
 pub type CardId = Int
@@ -16,7 +18,10 @@ pub type Step { signed_gap: F32 } where 1.0 <= signed_gap.abs() <= 4_294_967_296
 Step is Equal
 
 pub inline fn Step.new(gap: Int, recalled: Bool) -> Step {
-  Step { signed_gap: F32(if recalled { gap } else { -gap }) }
+  require 1 <= gap < 1 << 32
+  claim result.recalled() == recalled and result.gap() == F32(gap)
+
+  Step { signed_gap: if recalled { F32(gap) } else { -F32(gap) } }
 }
 
 pub inline fn Step.gap(self) -> F32 { @signed_gap.abs() }
@@ -29,11 +34,26 @@ pub inline fn Step.key(self) -> u32 { @signed_gap.bits() }
 pub data Trail { card: CardId, start: Size, end: Size, last_day: Day, first_recalled: Bool }
 
 // The trails are in order of card, so that how the log interleaves cards can't change a fit.
-pub data History { trails: List<Trail> = [], steps: List<Step> = [] }
+pub type History { pub readonly trails: List<Trail> = [], pub readonly steps: List<Step> = [] }
+  claim are_laid_out(@trails, @steps.size)
+
+History is Equal
+
+pub fn History.new(take trails: List<Trail>, take steps: List<Step>) -> History {
+  proved require are_laid_out(trails, steps.size)
+
+  History { trails, steps }
+}
 
 pub inline fn History.steps_of(self, trail: Trail) -> [Step] { @steps[trail.start..trail.end] }
 
 pub fn History.trail_of(self, card: CardId) -> Trail? {
+  claim if result is some(trail) {
+    trail.card == card and @trails.has(trail)
+  } else {
+    every trail in @trails { trail.card != card }
+  }
+
   // If she has seen a run of ids with no gaps, the card is this far along.
   first = try @trails.first()
   if card.checked_sub(first.card) is some(at)
@@ -59,13 +79,44 @@ pub fn History.stability(self, trail: Trail, model: Model) -> Stability {
 
 // The plain way, by sorting. grouping.stet has the fast one.
 pub fn plain_history_of(reviews: [Review]) -> History {
+  claim result.follows(reviews)
+
   // The sorts are stable, so a card's reviews on one day stay in the order that they were given.
   var sorted = copy reviews
   sorted.sort_by_int(review => Int(review.day))
+  spec by_day = sorted
+  prove have_same_firsts(by_day, reviews)
   sorted.sort_by_int(review => review.card)
+  prove have_same_firsts(sorted, by_day)
+  prove every j in 0..sorted.size {
+    every i in 0..j { sorted[i].card <= sorted[j].card }
+  }
+
+  prove is_in_order(sorted)
 
   var trails = List<Trail>(), steps = List<Step>()
-  for review in sorted {
+  for at, review in sorted {
+    invariant are_laid_out(trails, steps.size) and trails.size <= at and steps.size <= at
+    invariant hold_walks(trails, steps, sorted[..at])
+    invariant if at > 0 {
+      trails.size > 0
+        and trails[trails.size - 1].card == sorted[at - 1].card
+        and trails[trails.size - 1].last_day == sorted[at - 1].day
+    }
+
+    prove every card: CardId {
+      identical(
+        walk(sorted[..at + 1], card),
+        if card == review.card {
+          after_review(walk(sorted[..at], card), review)
+        } else {
+          walk(sorted[..at], card)
+        },
+      )
+    } by {
+      walk_on(sorted, at, card)
+    }
+
     if edit trails.last() is some(trail) and trail.card == review.card {
       // A second try on the same day says little about what she'll remember tomorrow.
       if review.day == trail.last_day { continue }
@@ -83,5 +134,75 @@ pub fn plain_history_of(reviews: [Review]) -> History {
     }
   }
 
+  proof walks_are_tracks(sorted, reviews)
   History { trails, steps }
+}
+
+// The terms that the claims use.
+
+// What a log says about one card.
+pub spec data Track { first_day: Day, last_day: Day, first_recalled: Bool, steps: List<Step> }
+
+// Goes through the calendar a day at a time, and takes the card's first review on each. So this
+// doesn't depend on any sorting or grouping. A card that she has never seen has no track.
+pub spec fn track_of(reviews: [Review], card: CardId) -> Track? {
+  opaque
+  track_before(reviews, card, Day.max_value() + 1)
+}
+
+spec fn track_before(reviews: [Review], card: CardId, day: Int) -> Track? {
+  decreases day - Day.min_value()
+
+  if day <= Day.min_value() { return none }
+  earlier = track_before(reviews, card, day - 1)
+  if first_on(reviews, card, day - 1) is some(review) {
+    after_review(earlier, review)
+  } else {
+    earlier
+  }
+}
+
+pub spec fn first_on(reviews: [Review], card: CardId, day: Int) -> Review? {
+  reviews.first_where(review => review.card == card and review.day == day)
+}
+
+pub spec fn after_review(track: Track?, review: Review) -> Track? {
+  Review { day, recalled, .. } = review
+  before = track
+    else return Track { first_day: day, last_day: day, first_recalled: recalled, steps: [] }
+  if day <= before.last_day { return before }
+  Track { ..before, last_day: day, steps: before.steps + [Step(day - before.last_day, recalled)] }
+}
+
+// Each card that has a track has a trail that holds it, and no other card has a trail.
+pub spec fn History.follows(self, reviews: [Review]) -> Bool {
+  (every trail in @trails { holds(trail, @steps, track_of(reviews, trail.card)) })
+    and every card: CardId { track_of(reviews, card) is none or has_trail(@trails, card) }
+}
+
+pub spec fn has_trail(trails: [Trail], card: CardId) -> Bool {
+  any trail in trails { trail.card == card }
+}
+
+pub spec fn holds(trail: Trail, steps: [Step], track: Track?) -> Bool {
+  track is some(own)
+    and trail.first_recalled == own.first_recalled
+    and trail.last_day == own.last_day
+    and trail.start <= trail.end <= steps.size
+    and identical(steps[trail.start..trail.end], own.steps)
+}
+
+// The trails are in order of card, and their steps follow each other with no gaps.
+pub spec fn are_laid_out(trails: [Trail], steps: Int) -> Bool {
+  (every j in 0..trails.size {
+    every i in 0..j { trails[i].card < trails[j].card }
+  })
+    and (every at, trail in trails {
+      trail.start == start_of(trails, at) and trail.start <= trail.end <= steps
+    })
+    and steps == start_of(trails, trails.size)
+}
+
+pub spec fn start_of(trails: [Trail], at: Int) -> Int {
+  if 0 < at <= trails.size { trails[at - 1].end } else { 0 }
 }

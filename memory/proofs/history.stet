@@ -1,0 +1,145 @@
+// Why walking along a log finds each card's track, if the card's reviews are in order of day.
+
+part of history
+
+// Takes a card's reviews in the order that they're listed.
+pub spec fn walk(reviews: [Review], card: CardId) -> Track? {
+  claim (result is none) == every review in reviews { review.card != card }
+  claim if result is some(track) {
+    (every review in reviews { review.card != card or review.day <= track.last_day })
+      and (any review in reviews { review.card == card and review.day == track.last_day })
+      and track.steps.size < reviews.size
+  }
+
+  last = reviews.last() else return none
+  earlier = walk(reviews[..reviews.size - 1], card)
+  if last.card == card { after_review(earlier, last) } else { earlier }
+}
+
+pub proof fn walk_on(reviews: [Review], at: Int, card: CardId) {
+  require 0 <= at < reviews.size
+  claim identical(
+    walk(reviews[..at + 1], card),
+    if card == reviews[at].card {
+      after_review(walk(reviews[..at], card), reviews[at])
+    } else {
+      walk(reviews[..at], card)
+    },
+  )
+}
+
+pub spec fn hold_walks(trails: [Trail], steps: [Step], reviews: [Review]) -> Bool {
+  (every trail in trails { holds(trail, steps, walk(reviews, trail.card)) })
+    and every card: CardId { walk(reviews, card) is none or has_trail(trails, card) }
+}
+
+// Each card's reviews are in order of day.
+pub spec fn is_in_order(reviews: [Review]) -> Bool {
+  every j in 0..reviews.size {
+    every i in 0..j {
+      reviews[i].card != reviews[j].card or reviews[i].day <= reviews[j].day
+    }
+  }
+}
+
+pub spec fn have_same_firsts(a: [Review], b: [Review]) -> Bool {
+  every card: CardId {
+    every day: Day { first_on(a, card, day) == first_on(b, card, day) }
+  }
+}
+
+pub proof fn walks_are_tracks(sorted: [Review], reviews: [Review]) {
+  require is_in_order(sorted), have_same_firsts(sorted, reviews)
+  claim every card: CardId { identical(walk(sorted, card), track_of(reviews, card)) } by {
+    walk_is_track(sorted, card, Day.max_value() + 1)
+    tracks_agree(sorted, reviews, card, Day.max_value() + 1)
+    unfold track_of(reviews, card)
+  }
+}
+
+// Only the first review of each day matters.
+proof fn tracks_agree(a: [Review], b: [Review], card: CardId, end: Int) {
+  require every day in Day.min_value()..end { first_on(a, card, day) == first_on(b, card, day) }
+  decreases end - Day.min_value()
+  claim identical(track_before(a, card, end), track_before(b, card, end))
+
+  if end > Day.min_value() { tracks_agree(a, b, card, end - 1) }
+}
+
+// Days with no review change nothing.
+proof fn quiet_days(reviews: [Review], card: CardId, from: Int, end: Int) {
+  require Day.min_value() <= from <= end
+  require every review in reviews { review.card != card or not (from <= review.day < end) }
+  decreases end - from
+  claim identical(track_before(reviews, card, end), track_before(reviews, card, from))
+
+  if from < end { quiet_days(reviews, card, from, end - 1) }
+}
+
+proof fn walk_is_track(reviews: [Review], card: CardId, end: Int) {
+  require is_in_order(reviews), Day.min_value() <= end
+  require every review in reviews { review.card != card or review.day < end }
+  decreases reviews.size
+  claim identical(walk(reviews, card), track_before(reviews, card, end))
+
+  if reviews.size == 0 {
+    quiet_days(reviews, card, Day.min_value(), end)
+    return
+  }
+
+  rest = reviews[..reviews.size - 1]
+  last = reviews[reviews.size - 1]
+  if last.card == card and first_on(rest, card, last.day) is none {
+    walk_is_track(rest, card, last.day)
+    tracks_agree(reviews, rest, card, last.day)
+    prove first_on(reviews, card, last.day) == last
+    quiet_days(reviews, card, last.day + 1, end)
+  } else {
+    walk_is_track(rest, card, end)
+    tracks_agree(reviews, rest, card, end)
+  }
+}
+
+// A log has only one history.
+pub proof fn histories_agree(a: History, b: History, reviews: [Review]) {
+  require a.follows(reviews), b.follows(reviews)
+  claim identical(a, b)
+
+  first_trails_agree(a, b, reviews, min(a.trails.size, b.trails.size))
+  if a.trails.size < b.trails.size { prove has_trail(a.trails, b.trails[a.trails.size].card) }
+  if b.trails.size < a.trails.size { prove has_trail(b.trails, a.trails[b.trails.size].card) }
+  prove a.trails == b.trails
+  prove identical(a.steps, b.steps)
+}
+
+proof fn first_trails_agree(a: History, b: History, reviews: [Review], count: Int) {
+  require a.follows(reviews), b.follows(reviews), 0 <= count <= min(a.trails.size, b.trails.size)
+  decreases count
+  claim every at in 0..count { a.trails[at] == b.trails[at] }
+  claim identical(a.steps[..start_of(a.trails, count)], b.steps[..start_of(b.trails, count)])
+
+  if count == 0 { return }
+  first_trails_agree(a, b, reviews, count - 1)
+  (mine, theirs) = (a.trails[count - 1], b.trails[count - 1])
+  prove has_trail(b.trails, mine.card) and has_trail(a.trails, theirs.card)
+  prove mine.card == theirs.card
+  prove mine == theirs
+  prove identical(a.steps[..mine.end], a.steps[..mine.start] + a.steps[mine.start..mine.end])
+  prove identical(b.steps[..mine.end], b.steps[..mine.start] + b.steps[mine.start..mine.end])
+}
+
+// A track only grows.
+pub proof fn walk_grows(reviews: [Review], at: Int, card: CardId) {
+  require 0 <= at <= reviews.size
+  decreases reviews.size - at
+  claim if walk(reviews[..at], card) is some(part) {
+    walk(reviews, card) is some(whole)
+      and part.steps.size <= whole.steps.size
+      and part.first_day == whole.first_day
+  }
+
+  if at < reviews.size {
+    walk_on(reviews, at, card)
+    walk_grows(reviews, at + 1, card)
+  }
+}
