@@ -10,24 +10,14 @@ import ./memory/lanes
 import ./memory/model
 import ./memory/standard { best_standard }
 import ./schedule/pace { outlook }
-import ./schedule/progress
+import ./schedule/progress { Progress, memory_in, memory_is_the_logs }
 import ./schedule/session {
   are_among, fill, fits_rides, has_no_room, has_no_room_for_next, new_count, starts_the_first,
   takes_from, times_in, times_new, times_reviewed,
 }
 import ./schedule/simulation
 
-pub type Step = history.Step
-
-pub type Trail = history.Trail
-
-pub type History = history.History
-
-pub type Memory = progress.Memory
-
-pub type Standing = progress.Standing
-
-pub type Progress = progress.Progress
+pub type Gap = model.Gap
 
 pub type Positive = pace.Positive
 
@@ -86,12 +76,8 @@ pub fn plan(
     result.keeps_the_rules(deck, rides) and result.outlook.keeps_to(options, rides)
   }
 
-  claim if succeeds {
-    current = Progress(deck, history_of(reviews), result.model, today)
-    result.has_the_due_cards(current)
-      and result.has_the_next_new_cards(current)
-      and result.outlook.is_the_fastest(options, current)
-  }
+  claim if succeeds { result.follows_the_log(deck, reviews, today, options) }
+  claim if succeeds { identical(result.model, fit(reviews)) }
 
   plan_from(progress_of(none, deck, reviews, today), deck, rides, options)
 }
@@ -109,12 +95,7 @@ pub fn plan_with(
     result.keeps_the_rules(deck, rides) and result.outlook.keeps_to(options, rides)
   }
 
-  claim if succeeds {
-    current = Progress(deck, history_of(reviews), result.model, today)
-    result.has_the_due_cards(current)
-      and result.has_the_next_new_cards(current)
-      and result.outlook.is_the_fastest(options, current)
-  }
+  claim if succeeds { result.follows_the_log(deck, reviews, today, options) }
 
   claim if succeeds { identical(result.model, fitted) }
 
@@ -125,11 +106,13 @@ pub fn plan_with(
 fn progress_of(fitted: Model?, deck: [Card], reviews: [Review], today: Day) -> Progress
     fails Problem {
   claim if succeeds { result.cards() == deck and has_no_repeats(result, deck) }
+  claim if succeeds { reads_the_log(result, deck, reviews, today) }
+  claim if succeeds { result.started_today == started_on(today, reviews) }
   claim if succeeds {
-    identical(result, Progress(deck, history_of(reviews), result.model, today))
+    every review in reviews { review.day <= today }
   }
 
-  claim if succeeds and fitted is some(given) { identical(result.model, given) }
+  claim if succeeds { identical(result.model, fitted else fit(reviews)) }
 
   if first_duplicate(deck) is some(id) { fail :duplicate_card(id) }
 
@@ -140,7 +123,14 @@ fn progress_of(fitted: Model?, deck: [Card], reviews: [Review], today: Day) -> P
     fail :review_after_today(review.card)
   }
 
-  Progress(deck, past, fitted else best_standard(past), today)
+  prove every review in reviews {
+    history.track_of(reviews, review.card) is some(track) and review.day <= track.last_day <= today
+  }
+
+  current = Progress(deck, past, fitted else best_standard(past), today)
+  proof memory_is_the_logs(past, reviews, current.model)
+  proof standings_decide(current, deck, reviews)
+  current
 }
 
 fn plan_from(current: Progress, deck: [Card], rides: Rides, options: Options) -> Plan
@@ -152,8 +142,11 @@ fn plan_from(current: Progress, deck: [Card], rides: Rides, options: Options) ->
 
   claim if succeeds {
     result.has_the_due_cards(current)
-      and result.has_the_next_new_cards(current)
-      and result.outlook.is_the_fastest(options, current)
+      and result.has_the_next_new_cards(current.unseen_cards(), current.started_today)
+      and result.outlook.is_the_fastest(
+        options,
+        current.unseen_cards().size + current.started_today,
+      )
       and identical(result.model, current.model)
   }
 
@@ -235,6 +228,49 @@ spec fn Plan.keeps_the_rules(self, deck: [Card], rides: Rides) -> Bool {
     and new_count(@sessions) <= @outlook.pace
 }
 
+// Which cards are due and which are new is worked out here from the log itself.
+spec fn Plan.follows_the_log(
+  self,
+  deck: [Card],
+  reviews: [Review],
+  today: Day,
+  options: Options,
+) -> Bool {
+  unseen = deck.filter(card => not is_seen(card.id, reviews))
+  started = started_on(today, reviews)
+  (every card in deck {
+    @times_due(card.id) == Int(is_due(card.id, reviews, @model, today))
+  })
+    and (every card in deck {
+      if is_seen_on(today, card.id, reviews) { @times_listed(card.id) == 0 }
+    })
+    and @has_the_next_new_cards(unseen, started)
+    and @outlook.is_the_fastest(options, unseen.size + started)
+}
+
+spec fn is_seen(id: CardId, reviews: [Review]) -> Bool {
+  any review in reviews { review.card == id }
+}
+
+spec fn is_seen_on(day: Day, id: CardId, reviews: [Review]) -> Bool {
+  any review in reviews { review.card == id and review.day == day }
+}
+
+spec fn is_due(id: CardId, reviews: [Review], fitted: Model, today: Day) -> Bool {
+  memory_in(reviews, id, fitted) is some(memory)
+    and memory.last_day + model.interval(memory.stability) <= today
+}
+
+// The number of cards whose reviews are all on this day. The history has one trail for each card.
+spec fn started_on(day: Day, reviews: [Review]) -> Int {
+  history_of(reviews).trails
+    .count(trail => every review in reviews { review.card != trail.card or review.day == day })
+}
+
+spec fn Plan.times_due(self, id: CardId) -> Int {
+  times_reviewed(@sessions, id) + times_in(@waiting, id)
+}
+
 spec fn Plan.times_listed(self, id: CardId) -> Int {
   times_reviewed(@sessions, id) + times_new(@sessions, id) + times_in(@waiting, id)
 }
@@ -248,8 +284,8 @@ spec fn Plan.has_the_due_cards(self, current: Progress) -> Bool {
 }
 
 // Once the due cards all have a place, she gets new cards until the pace or the rides are used up.
-spec fn Plan.has_the_next_new_cards(self, current: Progress) -> Bool {
-  allowed = current.next_unseen(@outlook.pace)
+spec fn Plan.has_the_next_new_cards(self, unseen: [Card], started_today: Int) -> Bool {
+  allowed = unseen[..(@outlook.pace - started_today).clamp(0, unseen.size)]
   starts_the_first(@sessions, allowed)
     and if @waiting.is_empty() { has_no_room_for_next(@sessions, allowed) }
 }
@@ -257,5 +293,37 @@ spec fn Plan.has_the_next_new_cards(self, current: Progress) -> Bool {
 spec fn has_no_repeats(current: Progress, deck: [Card]) -> Bool {
   every id: CardId {
     current.times_due(id) + current.times_unseen(id) <= min(1, times_in(deck, id))
+  }
+}
+
+spec fn reads_the_log(current: Progress, deck: [Card], reviews: [Review], today: Day) -> Bool {
+  current.unseen_cards() == deck.filter(card => not is_seen(card.id, reviews))
+    and (every card in deck {
+      current.times_due(card.id) == Int(is_due(card.id, reviews, current.model, today))
+    })
+    and every card in deck {
+      if is_seen_on(today, card.id, reviews) {
+        current.times_due(card.id) + current.times_unseen(card.id) == 0
+      }
+    }
+}
+
+proof fn standings_decide(current: Progress, deck: [Card], reviews: [Review]) {
+  require current.cards() == deck, has_no_repeats(current, deck), current.follows(reviews)
+  claim reads_the_log(current, deck, reviews, current.today)
+
+  prove every standing in current.standings {
+    (standing.memory is none) == not is_seen(standing.card.id, reviews)
+  }
+
+  prove every standing in current.standings {
+    if is_seen_on(current.today, standing.card.id, reviews) {
+      standing.memory is some(memory) and memory.last_day >= current.today
+    }
+  }
+
+  prove every at, card in deck {
+    current.standings[at].card == card
+      and current.times_due(card.id) == Int(is_due(card.id, reviews, current.model, current.today))
   }
 }

@@ -2,7 +2,7 @@
 
 part proofs/history
 
-import ./model { Model, Stability }
+import ./model { Gap, Model, Stability }
 
 pub type CardId = Int
 
@@ -24,7 +24,7 @@ pub inline fn Step.new(gap: Int, recalled: Bool) -> Step {
   Step { signed_gap: if recalled { F32(gap) } else { -F32(gap) } }
 }
 
-pub inline fn Step.gap(self) -> F32 { @signed_gap.abs() }
+pub inline fn Step.gap(self) -> Gap { @signed_gap.abs() }
 pub inline fn Step.recalled(self) -> Bool { @signed_gap > 0.0 }
 
 // Steps have the same key only if they're equal, and no key is 0.
@@ -69,8 +69,14 @@ pub fn History.trail_of(self, card: CardId) -> Trail? {
 
 // The card's stability after its last review.
 pub fn History.stability(self, trail: Trail, model: Model) -> Stability {
+  require trail.start <= trail.end <= @steps.size
+  claim identical(result, stability_after(@steps_of(trail), trail.first_recalled, model))
+
   var stability = model.first_stability(trail.first_recalled)
-  for step in @steps_of(trail) {
+  steps = @steps_of(trail)
+  for at, step in steps {
+    invariant identical(stability, stability_after(steps[..at], trail.first_recalled, model))
+
     stability = model.next_stability(stability, step.gap(), step.recalled())
   }
 
@@ -147,11 +153,15 @@ pub spec data Track { first_day: Day, last_day: Day, first_recalled: Bool, steps
 // doesn't depend on any sorting or grouping. A card that she has never seen has no track.
 pub spec fn track_of(reviews: [Review], card: CardId) -> Track? {
   opaque
+
+  claim is_span_of(result, reviews, card, Day.max_value() + 1)
+
   track_before(reviews, card, Day.max_value() + 1)
 }
 
 spec fn track_before(reviews: [Review], card: CardId, day: Int) -> Track? {
   decreases day - Day.min_value()
+  claim is_span_of(result, reviews, card, day)
 
   if day <= Day.min_value() { return none }
   earlier = track_before(reviews, card, day - 1)
@@ -160,6 +170,24 @@ spec fn track_before(reviews: [Review], card: CardId, day: Int) -> Track? {
   } else {
     earlier
   }
+}
+
+// A track runs from the card's first day to its last, of those before `end`.
+pub spec fn is_span_of(track: Track?, reviews: [Review], card: CardId, end: Int) -> Bool {
+  own = track else return every review in reviews { review.card != card or review.day >= end }
+  own.first_day <= own.last_day < end
+    and (own.steps.size == 0) == (own.first_day == own.last_day)
+    and (any review in reviews { review.card == card and review.day == own.last_day })
+    and (any review in reviews { review.card == card and review.day == own.first_day })
+    and every review in reviews {
+      if review.card == card and review.day < end { own.first_day <= review.day <= own.last_day }
+    }
+}
+
+pub spec fn stability_after(steps: [Step], first_recalled: Bool, model: Model) -> Stability {
+  last = steps.last() else return model.first_stability(first_recalled)
+  before = stability_after(steps[..steps.size - 1], first_recalled, model)
+  model.next_stability(before, last.gap(), last.recalled())
 }
 
 pub spec fn first_on(reviews: [Review], card: CardId, day: Int) -> Review? {

@@ -45,7 +45,8 @@ pub data Outlook {
 // Tries faster and faster paces, and stops at the first that's too fast. If her backlog is over the
 // limit even with no new cards, the pace is 0.
 pub fn outlook(progress: Progress, rides: Rides, options: Options) -> Outlook {
-  claim result.keeps_to(options, rides) and result.is_the_fastest(options, progress)
+  claim result.keeps_to(options, rides)
+    and result.is_the_fastest(options, progress.unseen_cards().size + progress.started_today)
 
   limit = options.backlog_limit_seconds else { longest_day(rides) / 2 }
   fastest = min(options.max_pace, progress.unseen_count() + progress.started_today)
@@ -214,8 +215,7 @@ pub spec fn Outlook.keeps_to(self, options: Options, rides: Rides) -> Bool {
 
 // She's only held to this pace by the caller's maximum, the deck's end, or a forecast that can't be
 // kept, at this pace or the next.
-pub spec fn Outlook.is_the_fastest(self, options: Options, progress: Progress) -> Bool {
-  unseen_this_morning = progress.unseen_cards().size + progress.started_today
+pub spec fn Outlook.is_the_fastest(self, options: Options, unseen_this_morning: Int) -> Bool {
   @pace <= unseen_this_morning
     and (@pace == min(options.max_pace, unseen_this_morning) or any forecast in @forecasts {
       forecast.pace <= @pace + 1 and not forecast.can_be_kept(@backlog_limit_seconds)

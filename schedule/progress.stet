@@ -2,13 +2,19 @@
 
 import parallel
 
-import ../memory/history { CardId, Day, History }
+import ../memory/history { CardId, Day, History, Review, stability_after, track_of }
 import ../memory/model { Model, Stability, interval }
 import ./session { Card, are_among, times_in }
 
-pub data Memory { stability: Stability, last_day: Int }
+// A day of the calendar, or of a forecast, which may run past the calendar's end.
+pub type AnyDay = Int where -(1 << 33) <= it <= 1 << 57
 
-pub fn Memory.new(stability: Stability, last_day: Int) -> Memory { Memory { stability, last_day } }
+pub data Memory { stability: Stability, last_day: AnyDay }
+
+pub fn Memory.new(stability: Stability, last_day: AnyDay) -> Memory {
+  Memory { stability, last_day }
+}
+
 pub fn Memory.due_day(self) -> Int { @last_day + interval(@stability) }
 
 // A card that she has never seen has no memory.
@@ -30,7 +36,13 @@ pub data Progress {
 }
 
 pub fn Progress.new(deck: [Card], history: History, model: Model, today: Day) -> Progress {
-  claim result.cards() == deck
+  claim result.cards() == deck and result.today == today and identical(result.model, model)
+  claim every standing in result.standings {
+    identical(standing.memory, memory_of(standing.card.id, history, model))
+  }
+
+  claim result.started_today
+    == history.trails.count(trail => trail.start == trail.end and trail.last_day == today)
   claim every id: CardId {
     result.times_due(id) + result.times_unseen(id) <= times_in(deck, id)
   }
@@ -50,6 +62,9 @@ pub fn Progress.new(deck: [Card], history: History, model: Model, today: Day) ->
 }
 
 fn memory_of(card: CardId, history: History, model: Model) -> Memory? {
+  claim never panics
+  claim terminates
+
   trail = try history.trail_of(card)
   Memory(history.stability(trail, model), trail.last_day)
 }
@@ -88,6 +103,28 @@ pub fn Progress.offered(self, pace: Size) -> List<Card> {
 pub fn Progress.quota_today(self, pace: Size) -> Size { max(0, pace - @started_today) }
 
 // The terms that the claims use.
+
+// Where the log says that she stands with a card.
+pub spec fn memory_in(reviews: [Review], card: CardId, model: Model) -> Memory? {
+  track = try track_of(reviews, card)
+  Memory {
+    stability: stability_after(track.steps, track.first_recalled, model),
+    last_day: track.last_day,
+  }
+}
+
+pub spec fn Progress.follows(self, reviews: [Review]) -> Bool {
+  every standing in @standings {
+    identical(standing.memory, memory_in(reviews, standing.card.id, @model))
+  }
+}
+
+pub proof fn memory_is_the_logs(history: History, reviews: [Review], model: Model) {
+  require history.follows(reviews)
+  claim every card: CardId {
+    identical(memory_of(card, history, model), memory_in(reviews, card, model))
+  }
+}
 
 pub spec fn Progress.cards(self) -> [Card] { @standings.map(standing => standing.card) }
 
