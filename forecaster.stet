@@ -79,6 +79,12 @@ pub fn plan(
   claim if succeeds { result.follows_the_log(deck, reviews, today, options) }
   claim if succeeds { identical(result.model, fit(reviews)) }
 
+  // It refuses an input exactly if it has one of the problems, and names a card that has it.
+  claim if fails problem { problem.is_in(deck, reviews, today, rides) }
+  claim if succeeds {
+    every problem: Problem { not problem.is_in(deck, reviews, today, rides) }
+  }
+
   plan_from(progress_of(none, deck, reviews, today), deck, rides, options)
 }
 
@@ -98,6 +104,10 @@ pub fn plan_with(
   claim if succeeds { result.follows_the_log(deck, reviews, today, options) }
 
   claim if succeeds { identical(result.model, fitted) }
+  claim if fails problem { problem.is_in(deck, reviews, today, rides) }
+  claim if succeeds {
+    every problem: Problem { not problem.is_in(deck, reviews, today, rides) }
+  }
 
   plan_from(progress_of(fitted, deck, reviews, today), deck, rides, options)
 }
@@ -110,6 +120,21 @@ fn progress_of(fitted: Model?, deck: [Card], reviews: [Review], today: Day) -> P
   claim if succeeds { result.started_today == started_on(today, reviews) }
   claim if succeeds {
     every review in reviews { review.day <= today }
+  }
+
+  claim if succeeds {
+    every id: CardId { times_in(deck, id) <= 1 }
+  }
+
+  claim if succeeds {
+    every standing in result.standings {
+      (standing.memory is none) == not is_seen(standing.card.id, reviews)
+    }
+  }
+
+  claim if fails problem {
+    problem is not :card_too_long(_)
+      and every rides: Rides { problem.is_in(deck, reviews, today, rides) }
   }
 
   claim if succeeds { identical(result.model, fitted else fit(reviews)) }
@@ -148,6 +173,17 @@ fn plan_from(current: Progress, deck: [Card], rides: Rides, options: Options) ->
         current.unseen_cards().size + current.started_today,
       )
       and identical(result.model, current.model)
+  }
+
+  claim fails == any standing in current.standings {
+    is_too_long(standing.card, standing.memory is none, rides.timetable)
+  }
+
+  claim if fails problem {
+    any standing in current.standings {
+      problem == :card_too_long(standing.card.id)
+        and is_too_long(standing.card, standing.memory is none, rides.timetable)
+    }
   }
 
   // A card that never gets a place would hold back the new cards for good.
@@ -209,6 +245,16 @@ fn has_rising_ids(deck: [Card]) -> Bool {
 
 // A timetable with no rides is a holiday, and says nothing about what could fit.
 fn first_too_long(current: Progress, timetable: Timetable) -> CardId? {
+  claim if result is some(id) {
+    any standing in current.standings {
+      standing.card.id == id and is_too_long(standing.card, standing.memory is none, timetable)
+    }
+  } else {
+    every standing in current.standings {
+      not is_too_long(standing.card, standing.memory is none, timetable)
+    }
+  }
+
   longest = try timetable.flat_map(day => day.filter(ride => ride > 0)).max()
   current.standings.first_where(
     standing => standing.card.review_seconds > longest
@@ -246,6 +292,30 @@ spec fn Plan.follows_the_log(
     })
     and @has_the_next_new_cards(unseen, started)
     and @outlook.is_the_fastest(options, unseen.size + started)
+}
+
+spec fn Problem.is_in(self, deck: [Card], reviews: [Review], today: Day, rides: Rides) -> Bool {
+  match self {
+    :duplicate_card(id) => times_in(deck, id) > 1
+    :review_after_today(id) => any review in reviews { review.card == id and review.day > today }
+    :card_too_long(id) => any card in deck {
+      card.id == id and is_too_long(card, not is_seen(id, reviews), rides.timetable)
+    }
+  }
+}
+
+spec fn is_too_long(card: Card, is_new: Bool, timetable: Timetable) -> Bool {
+  has_ride_of(1, timetable)
+    and not has_ride_of(
+      if is_new { max(card.review_seconds, card.learning_seconds) } else { card.review_seconds },
+      timetable,
+    )
+}
+
+spec fn has_ride_of(seconds: Int, timetable: Timetable) -> Bool {
+  any day in timetable {
+    any ride in day { ride >= seconds }
+  }
 }
 
 spec fn is_seen(id: CardId, reviews: [Review]) -> Bool {
