@@ -1,5 +1,7 @@
 // The models that a fit chooses among.
 
+must only panic explicitly
+
 import ./model { Factor, Model, Stability }
 
 // A replay starts its likelihood at the weight, and needs that to be at least 2^-40.
@@ -27,7 +29,8 @@ pub fn standard_candidates() -> List<Candidate> {
           distance_squared = [a, b, c, d].sum(at => (at - typical) * (at - typical))
           candidates.push(Candidate {
             model: Model { known_stability, unknown_stability, growth, lapse_factor },
-            weight: F32(1).ldexp(-distance_squared.ceil_div(2)),
+            weight: Weight.of(F32(1).ldexp(-distance_squared.ceil_div(2)))
+              else panic("it's at least 2^-32"),
           })
         }
       }

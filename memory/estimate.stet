@@ -6,6 +6,8 @@
 // in common are replayed once. The arithmetic is rearranged for speed, so it rounds differently
 // from the plain replay. `max_error` says how much.
 
+must only panic explicitly
+
 import parallel
 import cpu/simd512
 
@@ -13,7 +15,7 @@ import ./candidates { growths, known_stabilities, lapse_factors, unknown_stabili
 import ./history { History, Step, Trail }
 import ./model { max_stability, min_stability }
 import ./products { Powers, Product, lanes }
-import ./tree { branches_of }
+import ./tree { are_within, branches_of, level_before }
 
 // Lane k has growth k % 8, first stability k / 8 % 8 and lapse factor k / 64.
 const narrow = 64
@@ -32,12 +34,16 @@ pub type Estimates { known: [F64; wide], unknown: [F64; wide] }
 
 // `at` is a position in the standard candidates. The candidate's weight isn't included.
 pub fn Estimates.log2_likelihood(self, at: Size) -> F64 {
+  require at < 4_096
+
   (known, unknown, growth, lapse_factor) = (at / 512, at / 64 % 8, at / 8 % 8, at % 8)
   lane = narrow * lapse_factor + growth
   @known[lane + 8 * known] + @unknown[lane + 8 * unknown]
 }
 
 pub fn estimates(history: History) -> Estimates {
+  proved require history.trails.size <= u32.max_value()
+
   parts = parts_of(history)
   products = parallel.map(parts, trails => replay(history, trails))
   var known = Product<wide>.one(), unknown = Product<wide>.one()
@@ -51,9 +57,16 @@ pub fn estimates(history: History) -> Estimates {
 // Shares the trails out among threads, keeping together those that begin alike. No part is empty,
 // and a part's trails all have the same first outcome.
 fn parts_of(history: History) -> List<List<Trail>> {
+  claim every part in result {
+    0 < part.size <= history.trails.size and are_within(part, history)
+  }
+
   var parts = List.filled(32, List<Trail>())
   is_large = history.steps.size > 2_000
-  for trail in history.trails {
+  for at, trail in history.trails {
+    invariant parts.size == 32
+      and every part in parts { part.size <= at and are_within(part, history) }
+
     if trail.start == trail.end { continue }
     var hash: u32 = 0
     if is_large {
@@ -86,9 +99,14 @@ pub fn max_error(history: History) -> F64 {
 }
 
 fn replay(history: History, trails: [Trail]) -> Product<wide> {
+  proved require 0 < trails.size <= u32.max_value() and are_within(trails, history)
+
   var tally = Tally { early: Powers.new(trails.size), late: Powers.new(trails.size) }
   var memories: List<Memory> = [Memory.at_first(trails[0].first_recalled)]
-  for branch in branches_of(history, trails) {
+  branches = branches_of(history, trails)
+  for at, branch in branches {
+    invariant level_before(at, branches) < memories.size and tally.can_count(trails.size)
+
     if branch.to == memories.size {
       memories.push(memories[branch.from])
     } else if branch.to != branch.from {
@@ -116,7 +134,14 @@ fn Memory.at_first(recalled: Bool) -> Memory {
 // The chances of the steps up to each card's first lapse, and of those after it.
 type Tally { early: Powers<narrow>, late: Powers<wide>, chances: [F32; wide] = [F32(0); wide] }
 
+spec fn Tally.can_count(self, cards: Size) -> Bool {
+  cards <= @early.max_count and cards <= @late.max_count
+}
+
 simd fn Tally.follow(edit self, edit memory: Memory, steps: [Step], cards: Size) {
+  proved require @can_count(cards)
+  claim @early.max_count == old @early.max_count and @late.max_count == old @late.max_count
+
   simd512.enable()
   for step in steps {
     gap = one_day * step.gap()

@@ -2,6 +2,8 @@
 
 part proofs/history
 
+must only panic explicitly
+
 import ./model { Gap, Model, Stability }
 
 pub type CardId = Int
@@ -45,7 +47,11 @@ pub fn History.new(take trails: List<Trail>, take steps: List<Step>) -> History 
   History { trails, steps }
 }
 
-pub inline fn History.steps_of(self, trail: Trail) -> [Step] { @steps[trail.start..trail.end] }
+pub inline fn History.steps_of(self, trail: Trail) -> [Step] {
+  proved require trail.start <= trail.end <= @steps.size
+
+  @steps[trail.start..trail.end]
+}
 
 pub fn History.trail_of(self, card: CardId) -> Trail? {
   claim if result is some(trail) {

@@ -4,6 +4,8 @@
 // lane does the plain replay's operations in the same order, and so gets the same bits. The
 // formulas are written out again on purpose: a slip in either copy makes the two disagree.
 
+must only panic explicitly
+
 import ./candidates { Candidate }
 import ./history { History, Step, stability_after, start_of }
 import ./model { Model, Stability, max_stability, min_stability }
@@ -197,6 +199,10 @@ inline fn lapse(edit stability: Block, edit fraction: Block, lapse_factor: Block
 }
 
 inline fn rescale(edit fraction: Block, edit rescales: [[u32; lanes]; rows]) {
+  proved require every row in 0..rows {
+    every k in 0..lanes { rescales[row][k] < u32.max_value() }
+  }
+
   claim every row in 0..rows {
     every k in 0..lanes {
       before = (old fraction)[row][k]

@@ -1,6 +1,8 @@
 // Merges trails that begin with the same steps, so that those steps are replayed only once. A
 // learner who keeps to a schedule has many such cards.
 
+must only panic explicitly
+
 import ./history { History, Step, Trail }
 
 // Steps that some cards have in common. The cards' memory before them is the one that was last
@@ -14,17 +16,52 @@ data Fork { end: Size, depth: Size }
 // Returns each branch before those that grow from it. Level 0 starts as the memory of a card that
 // has had no steps.
 pub fn branches_of(history: History, trails: [Trail]) -> List<Branch> {
+  require trails.size <= u32.max_value()
+  proved require are_within(trails, history)
+  claim every at, branch in result {
+    branch.cards <= trails.size
+      and branch.from <= level_before(at, result)
+      and branch.to <= branch.from + 1
+  }
+
+  claim terminates
+
   var cards = List.filled_by(trails.size, trail => card_of(0, trail))
   sort_by_step(edit cards, 0, history, trails)
 
   var branches = List<Branch>(), forks: List<Fork> = [Fork { end: cards.size, depth: 0 }]
   var at: Size = 0
   while at < cards.size {
+    invariant cards.size == trails.size and at <= cards.size
+    invariant if at < cards.size {
+      forks.size > 0 and forks[0].end == cards.size and at < forks[forks.size - 1].end
+    }
+
+    invariant are_nested(forks)
+      and every fork in forks { fork.end <= cards.size and fork.depth <= history.steps.size }
+    invariant every fork in forks {
+      every i in at..fork.end { is_keyed_at(fork.depth, cards[i], trails) }
+    }
+
+    invariant forks.size <= level_before(branches.size, branches) + 1
+    invariant every i, branch in branches {
+      branch.cards <= trails.size
+        and branch.from <= level_before(i, branches)
+        and branch.to <= branch.from + 1
+    }
+
+    decreases (cards.size - at, history.steps.size - (forks.last()?.depth else 0))
+
     from = forks.size - 1
     fork = forks[from]
     key = key_of(cards[at])
     var end = at + 1
-    while end < fork.end and key_of(cards[end]) == key { end += 1 }
+    while end < fork.end and key_of(cards[end]) == key {
+      invariant at < end <= fork.end and every i in at..end { key_of(cards[i]) == key }
+
+      end += 1
+    }
+
     if end == fork.end { _ = forks.pop() }
 
     steps = history.steps_of(trails[trail_of(cards[at])])[fork.depth..]
@@ -37,6 +74,7 @@ pub fn branches_of(history: History, trails: [Trail]) -> List<Branch> {
       branches.push(Branch { steps: steps[..1], cards: end - at, from, to: forks.size })
       forks.push(Fork { end, depth: fork.depth + 1 })
       sort_by_step(edit cards[at..end], fork.depth + 1, history, trails)
+      prove every i in at..end { is_keyed_at(fork.depth + 1, cards[i], trails) }
     }
   }
 
@@ -48,16 +86,61 @@ type Card = u64
 
 const no_step: u32 = 0
 
-inline fn card_of(key: u32, trail: Int) -> Card { (u64(key) << 32) | u64(u32(trail)) }
+inline fn card_of(key: u32, trail: Int) -> Card {
+  claim key_of(result) == key and trail_of(result) == trail
+
+  (u64(key) << 32) | u64(u32(trail))
+}
+
 inline fn key_of(card: Card) -> u32 { u32(card >> 32) }
 inline fn trail_of(card: Card) -> Size { Size(card & 0xffff_ffff) }
 
 fn sort_by_step(edit cards: [Card], depth: Size, history: History, trails: [Trail]) {
-  for edit card in cards {
+  proved require are_within(trails, history)
+    and every card in cards { has_steps(depth, card, trails) }
+  claim cards.size == old cards.size and every card in cards { is_keyed_at(depth, card, trails) }
+
+  for done, edit card in cards {
+    invariant cards.size == old cards.size
+    invariant every i in 0..cards.size {
+      if i < done {
+        is_keyed_at(depth, cards[i], trails)
+      } else {
+        has_steps(depth, cards[i], trails)
+      }
+    }
+
     trail = trails[trail_of(card)]
     at = trail.start + depth
     card = card_of(if at < trail.end { history.steps[at].key() } else { no_step }, trail_of(card))
   }
 
   cards.sort()
+}
+
+// The terms that the claims use.
+
+pub spec fn are_within(trails: [Trail], history: History) -> Bool {
+  every trail in trails { trail.start <= trail.end <= history.steps.size }
+}
+
+// The highest level that a branch can grow from.
+pub spec fn level_before(at: Int, branches: [Branch]) -> Int {
+  if branches.get(at - 1) is some(branch) { branch.to } else { 0 }
+}
+
+spec fn are_nested(forks: [Fork]) -> Bool {
+  every j in 0..forks.size {
+    every i in 0..j {
+      forks[i].end > forks[j].end and forks[i].depth < forks[j].depth
+    }
+  }
+}
+
+spec fn has_steps(count: Int, card: Card, trails: [Trail]) -> Bool {
+  trails.get(trail_of(card)) is some(trail) and trail.start + count <= trail.end
+}
+
+spec fn is_keyed_at(depth: Int, card: Card, trails: [Trail]) -> Bool {
+  has_steps(depth + Int(key_of(card) != no_step), card, trails)
 }
