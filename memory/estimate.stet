@@ -6,6 +6,8 @@
 // in common are replayed once. The arithmetic is rearranged for speed, so it rounds differently
 // from the plain replay. `max_error` says how much.
 
+part proofs/estimate
+
 must only panic explicitly
 
 import parallel
@@ -15,6 +17,7 @@ import ./candidates { growths, known_stabilities, lapse_factors, unknown_stabili
 import ./history { History, Step, Trail }
 import ./model { max_stability, min_stability }
 import ./products { Powers, Product, lanes }
+import ./rounding { is_within, one_rounding, true_gain, true_lapse, true_recall }
 import ./tree { are_within, branches_of, level_before }
 
 // Lane k has growth k % 8, first stability k / 8 % 8 and lapse factor k / 64.
@@ -25,6 +28,7 @@ const wide = 512
 // that four of them can be multiplied without overflow.
 const one_day: F32 = 0.25
 const half_life_per_stability: F32 = 9.0 * one_day
+const root_of_half_life_per_stability = half_life_per_stability.sqrt()
 const min_half_life = min_stability * half_life_per_stability
 const max_half_life = max_stability * half_life_per_stability
 
@@ -84,10 +88,11 @@ fn parts_of(history: History) -> List<List<Trail>> {
 // The most that an estimate can differ from the logarithm of the plain replay's likelihood.
 //
 // Both approximate the same real number, and a rounding changes a natural logarithm by at most
-// 2^-24. An error in the logarithm of a stability isn't enlarged by either update, nor in the
-// logarithm of a chance. So a card's nth chance is out by no more than the roundings of n steps.
-// A step has at most 8 in the plain replay, and 11 here. This allows 32 in all, and as many
-// again for each card, to cover the joining of products.
+// 2^-24. It's proved that a step adds at most 9 of those in the plain replay (rounding.stet) and 11
+// here (`succeed` and `lapse`), and that it doesn't enlarge an earlier step's error. So a card's
+// nth chance is out by no more than the roundings of n steps. This allows 32 for each, which covers
+// multiplying it in, and as many again for each card, for the joining of products. That last part,
+// the adding up, is only tested.
 pub fn max_error(history: History) -> F64 {
   var steps = F64(history.trails.size + 1)
   for trail in history.trails {
@@ -95,7 +100,7 @@ pub fn max_error(history: History) -> F64 {
     steps += n * (n + 1.0) / 2.0
   }
 
-  32.0 * steps / F64(1 << 24) / F64(2).ln()
+  32.0 * steps * one_rounding / F64(2).ln()
 }
 
 fn replay(history: History, trails: [Trail]) -> Product<wide> {
@@ -106,6 +111,7 @@ fn replay(history: History, trails: [Trail]) -> Product<wide> {
   branches = branches_of(history, trails)
   for at, branch in branches {
     invariant level_before(at, branches) < memories.size and tally.can_count(trails.size)
+    invariant every memory in memories { memory.is_valid() }
 
     if branch.to == memories.size {
       memories.push(memories[branch.from])
@@ -125,9 +131,16 @@ fn replay(history: History, trails: [Trail]) -> Product<wide> {
 type Memory { half_lives: [F32; wide], has_lapsed: Bool = false }
 
 fn Memory.at_first(recalled: Bool) -> Memory {
+  claim result.is_valid()
+
   stabilities = if recalled { known_stabilities } else { unknown_stabilities }
   var half_lives = [F32(0); wide]
-  for k in 0..narrow { half_lives[k] = half_life_per_stability * stabilities[k / 8] }
+  for k in 0..narrow {
+    invariant every done in 0..k { is_half_life(half_lives[done]) }
+
+    half_lives[k] = half_life_per_stability * stabilities[k / 8]
+  }
+
   Memory { half_lives }
 }
 
@@ -139,11 +152,14 @@ spec fn Tally.can_count(self, cards: Size) -> Bool {
 }
 
 simd fn Tally.follow(edit self, edit memory: Memory, steps: [Step], cards: Size) {
-  proved require @can_count(cards)
+  proved require @can_count(cards) and memory.is_valid()
+  claim memory.is_valid()
   claim @early.max_count == old @early.max_count and @late.max_count == old @late.max_count
 
   simd512.enable()
   for step in steps {
+    invariant memory.is_valid()
+
     gap = one_day * step.gap()
     worst_odds = 1.0
       + if step.recalled() { gap * (1.0 / min_half_life) } else { max_half_life / one_day }
@@ -172,13 +188,37 @@ simd fn Tally.follow(edit self, edit memory: Memory, steps: [Step], cards: Size)
 
 // The model's success, rearranged: the half-life grows by 10 × growth × gap × recall.
 inline fn succeed<n>(edit half_lives: [F32; wide], edit chances: [F32; wide], gap: F32) {
+  proved require are_half_lives(half_lives[..n]) and is_gap(gap)
+  claim are_half_lives(half_lives[..n])
+  claim every at in 0..n {
+    is_success(chances[at], half_lives[at], (old half_lives)[at], growths[at % 8], gap)
+  }
+
   var gains = [F32(0); lanes]
   for k in 0..lanes { gains[k] = 10.0 * growths[k % 8] * gap }
   for start in 0..n by narrow {
+    invariant have_succeeded(start, n, chances, half_lives, old half_lives, gap)
+
     scales = scales_of(half_lives[start..start + narrow], gap)
+    prove every i in 0..narrow {
+      is_scale(scales[i / lanes][i % lanes], (old half_lives)[start + i], gap)
+    }
+
     for row in 0..4 {
+      invariant have_succeeded(start + lanes * row, n, chances, half_lives, old half_lives, gap)
+
       for k in 0..lanes {
+        invariant have_succeeded(
+          start + lanes * row + k,
+          n,
+          chances,
+          half_lives,
+          old half_lives,
+          gap,
+        )
+
         at = start + lanes * row + k
+        proof success_rounds_little(half_lives[at], growths[at % 8], gap, scales[row][k])
         chances[at] = half_lives[at] * scales[row][k]
         grown = gains[k].mul_add(chances[at], half_lives[at])
         half_lives[at] = if grown < max_half_life { grown } else { max_half_life }
@@ -188,21 +228,49 @@ inline fn succeed<n>(edit half_lives: [F32; wide], edit chances: [F32; wide], ga
 }
 
 inline fn lapse_chances<n>(half_lives: [F32; wide], edit chances: [F32; wide], gap: F32) {
+  proved require are_half_lives(half_lives[..n]) and is_gap(gap)
+  claim every at in 0..n { is_lapse_chance(chances[at], half_lives[at], gap) }
+
   for start in 0..n by narrow {
+    invariant every at in 0..start { is_lapse_chance(chances[at], half_lives[at], gap) }
+
     scales = scales_of(half_lives[start..start + narrow], gap)
     for row in 0..4 {
-      for k in 0..lanes { chances[start + lanes * row + k] = gap * scales[row][k] }
+      invariant every at in 0..start + lanes * row {
+        is_lapse_chance(chances[at], half_lives[at], gap)
+      }
+
+      for k in 0..lanes {
+        invariant every at in 0..start + lanes * row + k {
+          is_lapse_chance(chances[at], half_lives[at], gap)
+        }
+
+        proof lapse_chance_rounds_little(half_lives[start + lanes * row + k], gap, scales[row][k])
+        chances[start + lanes * row + k] = gap * scales[row][k]
+      }
     }
   }
 }
 
 // Reads n lanes, and writes them all. It goes backward, so that the narrow ones are changed last.
 inline fn lapse<n>(edit half_lives: [F32; wide]) {
+  proved require are_half_lives(half_lives[..n])
+  claim have_lapsed(0, wide, n, half_lives, old half_lives)
+
   for factor in reverse 0..8 {
-    scaled_factor = half_life_per_stability.sqrt() * lapse_factors[factor]
+    invariant have_lapsed(narrow * factor, wide, n, half_lives, old half_lives)
+    invariant every at in 0..narrow * factor { identical(half_lives[at], (old half_lives)[at]) }
+
+    scaled_factor = root_of_half_life_per_stability * lapse_factors[factor]
     for row in 0..4 {
+      invariant are_lapsing(factor, lanes * row, n, half_lives, old half_lives)
+
       for k in 0..lanes {
+        invariant are_lapsing(factor, lanes * row + k, n, half_lives, old half_lives)
+
         before = half_lives[narrow * factor % n + lanes * row + k]
+        prove identical(before, (old half_lives)[(narrow * factor + lanes * row + k) % n])
+        proof lapse_rounds_little(before, lapse_factors[factor])
         left = scaled_factor * before.sqrt()
         floored = if left > min_half_life { left } else { min_half_life }
         half_lives[narrow * factor + lanes * row + k] = if floored < before {
@@ -218,9 +286,26 @@ inline fn lapse<n>(edit half_lives: [F32; wide]) {
 // Returns 1 / (half-life + gap) for four rows. Division is slow, so they share one.
 inline fn scales_of(half_lives: [F32], gap: F32) -> [[F32; lanes]; 4] {
   require half_lives.size == 4 * lanes
+  proved require are_half_lives(half_lives) and is_gap(gap)
+  claim every row in 0..4 {
+    every k in 0..lanes { is_scale(result[row][k], half_lives[lanes * row + k], gap) }
+  }
 
   var scales = [[F32(0); lanes]; 4]
   for k in 0..lanes {
+    invariant every row in 0..4 {
+      every done in 0..k {
+        is_scale(scales[row][done], half_lives[lanes * row + done], gap)
+      }
+    }
+
+    proof shared_division(
+      half_lives[k],
+      half_lives[lanes + k],
+      half_lives[2 * lanes + k],
+      half_lives[3 * lanes + k],
+      gap,
+    )
     (a, b) = (half_lives[k] + gap, half_lives[lanes + k] + gap)
     (c, d) = (half_lives[2 * lanes + k] + gap, half_lives[3 * lanes + k] + gap)
     all = 1.0 / ((a * b) * (c * d))
