@@ -4,8 +4,9 @@
 import random
 
 import ../memory/candidates { standard_candidates }
+import ../memory/estimate { estimates, max_error }
 import ../memory/grouping { history_of }
-import ../memory/history { CardId, Day, Review, plain_history_of }
+import ../memory/history { CardId, Day, History, Review, plain_history_of }
 import ../memory/lanes
 import ../memory/model { Model, chances, interval }
 import ../memory/standard { best_standard }
@@ -39,6 +40,18 @@ fn any_log(edit rng: random.Rng, ids: [CardId]) -> List<Review> {
   log
 }
 
+// The shortlist rests on this holding for every model.
+fn are_estimates_close(past: History) -> Bool {
+  if past.trails.size > u32.max_value() { return false }
+  (estimated, all, error) = (estimates(past), standard_candidates(), max_error(past))
+  for at, exact in lanes.likelihoods(past, all) {
+    log2 = F64(exact.fraction).log2() - F64(40 * exact.rescales) - F64(all[at].weight).log2()
+    if not ((estimated.log2_likelihood(at) - log2).abs() <= error) { return false }
+  }
+
+  true
+}
+
 fn check(seed: Int) {
   var rng = random.new(seed)
   spacing = [1, 3, 1_000_000][rng.below(3)]
@@ -55,7 +68,8 @@ fn check(seed: Int) {
   past = history_of(log)
   if past != plain_history_of(log) { fail Differs { seed, part: "the history" } }
 
-  // bench/fit.stet compares this exact replay with the plain one, which is too slow to use here.
+  // The exact replay is proved to give the plain one's answers, and is far quicker.
+  if not are_estimates_close(past) { fail Differs { seed, part: "an estimate" } }
   (fitted, all) = (best_standard(past), standard_candidates())
   if lanes.best_fit(past, all).map(at => all[at].model) != fitted {
     fail Differs { seed, part: "the model" }

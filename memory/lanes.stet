@@ -33,7 +33,7 @@ pub fn best_fit(history: History, candidates: [Candidate]) -> Size? {
   likelihoods(history, candidates).find_min_by(score => (score.rescales, -score.fraction))
 }
 
-fn likelihoods(history: History, candidates: [Candidate]) -> List<Likelihood> {
+pub fn likelihoods(history: History, candidates: [Candidate]) -> List<Likelihood> {
   claim result.size == candidates.size
   claim every at, score in result { is_final(score, history, candidates[at]) }
   claim same as plain.likelihoods
