@@ -1,6 +1,7 @@
 // Fits a day's cards into its rides. Today's list and the plain simulation's days are made here.
 
 import ../memory/history { CardId }
+import ./rooms { after_fit, count_fitting, first_fit, fits, rooms_after }
 
 pub const seconds_in_a_day = 86_400
 
@@ -50,6 +51,15 @@ pub fn fill(rides: [Seconds], due: [Card], offered: [Card]) -> Agenda {
   claim every card in result.waiting { has_no_room(result.sessions, card.review_seconds) }
   claim if result.waiting.is_empty() { has_no_room_for_next(result.sessions, offered) }
 
+  // Each card goes in the first ride with room, in the order given.
+  spec review_times = due.map(card => Int(card.review_seconds))
+  spec learning_times = offered.map(card => Int(card.learning_seconds))
+  spec spare = rooms_after(rides, review_times, due.size)
+  claim result.waiting == left_out(rides, due, due.size)
+  claim if result.waiting.is_empty() {
+    new_count(result.sessions) == count_fitting(spare, learning_times)
+  }
+
   var sessions =
     rides.map(ride_seconds => Session { ride_seconds, seconds: 0, reviews: [], new_cards: [] })
   var waiting = List<Card>()
@@ -62,6 +72,8 @@ pub fn fill(rides: [Seconds], due: [Card], offered: [Card]) -> Agenda {
 
     invariant takes_from(sessions, due, offered) and are_among(waiting, due)
     invariant every left in waiting { has_no_room(sessions, left.review_seconds) }
+    invariant have_rooms(sessions, rooms_after(rides, review_times, at))
+    invariant waiting == left_out(rides, due, at)
 
     if not place_review(edit sessions, card) { waiting.push(card) }
   }
@@ -72,6 +84,8 @@ pub fn fill(rides: [Seconds], due: [Card], offered: [Card]) -> Agenda {
       invariant takes_from(sessions, due, offered)
       invariant every id: CardId { times_new(sessions, id) == times_in(offered[..at], id) }
       invariant every id: CardId { times_reviewed(sessions, id) == times_in(due, id) }
+      invariant have_rooms(sessions, rooms_after(spare, learning_times, at))
+        and at <= count_fitting(spare, learning_times)
 
       if not place_new(edit sessions, card) { break }
     }
@@ -155,4 +169,19 @@ pub spec fn starts_the_first(sessions: [Session], cards: [Card]) -> Bool {
 pub spec fn has_no_room_for_next(sessions: [Session], cards: [Card]) -> Bool {
   next = cards.get(new_count(sessions)) else return true
   has_no_room(sessions, next.learning_seconds)
+}
+
+// Those of the first `count` due cards that fit in no ride when their turn comes.
+pub spec fn left_out(rides: [Int], due: [Card], count: Int) -> [Card] {
+  decreases count
+
+  if not (0 < count <= due.size) { return [] }
+  card = due[count - 1]
+  rooms = rooms_after(rides, due.map(each => Int(each.review_seconds)), count - 1)
+  left_out(rides, due, count - 1) + if fits(rooms, card.review_seconds) { [] } else { [card] }
+}
+
+spec fn have_rooms(sessions: [Session], rooms: [Int]) -> Bool {
+  sessions.size == rooms.size
+    and every at, session in sessions { rooms[at] == session.ride_seconds - session.seconds }
 }

@@ -1,0 +1,75 @@
+// What it means to put each card in the first ride that has room for it. This is only for proofs.
+
+// The position of that ride, or the number of rides if there's none.
+pub spec fn first_fit(rooms: [Int], seconds: Int) -> Int {
+  opaque
+
+  claim 0 <= result <= rooms.size
+  claim every ride in 0..result { rooms[ride] < seconds }
+  claim result == rooms.size or rooms[result] >= seconds
+
+  rooms.find_where(room => room >= seconds) else rooms.size
+}
+
+pub spec fn fits(rooms: [Int], seconds: Int) -> Bool { first_fit(rooms, seconds) < rooms.size }
+
+pub spec fn after_fit(rooms: [Int], seconds: Int) -> [Int] {
+  opaque
+
+  claim result.size == rooms.size
+  claim every ride, room in rooms {
+    result[ride] == if ride == first_fit(rooms, seconds) { room - seconds } else { room }
+  }
+
+  claim result.sum() == rooms.sum() - if fits(rooms, seconds) { seconds } else { 0 }
+
+  ride = first_fit(rooms, seconds)
+  if ride < rooms.size { rooms.with_item_at(ride, rooms[ride] - seconds) } else { rooms }
+}
+
+// The rooms once the first `count` of these cards have been offered a place.
+pub spec fn rooms_after(rooms: [Int], times: [Int], count: Int) -> [Int] {
+  decreases count
+  claim result.size == rooms.size
+
+  if not (0 < count <= times.size) { return rooms }
+  after_fit(rooms_after(rooms, times, count - 1), times[count - 1])
+}
+
+// How many of these cards fit, before the first that doesn't.
+pub spec fn count_fitting(rooms: [Int], times: [Int]) -> Int {
+  opaque
+
+  claim 0 <= result <= times.size
+  claim every at in 0..result { fits(rooms_after(rooms, times, at), times[at]) }
+  claim result == times.size or not fits(rooms_after(rooms, times, result), times[result])
+
+  range_list(0, times.size).find_where(at => not fits(rooms_after(rooms, times, at), times[at]))
+    else times.size
+}
+
+// A sum over some cards, in any order, is the same as one over the deck. `amounts` has one for each
+// card of the deck, which is 0 if it's not among the items.
+pub proof fn sum_by_card<T: Exact>(
+  items: [T],
+  card_of: fn(T) -> Int,
+  amount_of: fn(T) -> Int,
+  amounts: [Int],
+) {
+  require every item in items { amount_of(item) == (amounts.get(card_of(item)) else 0) }
+  require every card, amount in amounts {
+    amount == 0 or items.count(item => card_of(item) == card) == 1
+  }
+
+  decreases items.size
+  claim items.sum(amount_of) == amounts.sum()
+
+  if items.size == 0 { return }
+  (rest, last) = (items[..items.size - 1], items[items.size - 1])
+  if amount_of(last) == 0 {
+    sum_by_card(rest, card_of, amount_of, amounts)
+  } else {
+    prove every item in rest { card_of(item) != card_of(last) }
+    sum_by_card(rest, card_of, amount_of, amounts.with_item_at(card_of(last), 0))
+  }
+}
