@@ -19,6 +19,7 @@ pub fn Memory.due_day(self) -> Int { @last_day + interval(@stability) }
 
 // A card that she has never seen has no memory.
 pub data Standing { card: Card, memory: Memory? }
+  where Day.min_value() <= (memory?.last_day else 0) <= Day.max_value()
 
 pub fn Standing.is_due(self, today: Day) -> Bool {
   @memory is some(memory) and memory.due_day() <= today
@@ -72,10 +73,17 @@ fn memory_of(card: CardId, history: History, model: Model) -> Memory? {
 // The longest overdue come first, so that no card waits forever. Ties go in the deck's order.
 pub fn Progress.due(self) -> List<Card> {
   claim every id: CardId { times_in(result, id) == @times_due(id) }
+  claim if @is_numbered() { @are_in_turn(result) }
   claim are_among(result, @cards())
 
   var due = @standings.filter(standing => standing.is_due(@today))
   due.sort_by(standing => standing.memory?.due_day() else panic("a due card has a memory"))
+  prove if @is_numbered() {
+    every standing in due {
+      0 <= standing.card.id < @standings.size and identical(@standings[standing.card.id], standing)
+    }
+  }
+
   due.map(standing => standing.card)
 }
 
@@ -148,4 +156,27 @@ pub spec fn Progress.times_due(self, id: CardId) -> Int {
 
 pub spec fn Progress.times_unseen(self, id: CardId) -> Int {
   @standings.count(standing => standing.card.id == id and standing.memory is none)
+}
+
+// Each card's id is its position in the deck.
+pub spec fn Progress.is_numbered(self) -> Bool {
+  every at, standing in @standings { standing.card.id == at }
+}
+
+pub spec fn Progress.due_day_of(self, id: CardId) -> Int {
+  if @standings.get(id)?.memory is some(memory) {
+    memory.last_day + interval(memory.stability)
+  } else {
+    0
+  }
+}
+
+// The longest overdue are first, and ties are in the deck's order.
+pub spec fn Progress.are_in_turn(self, cards: [Card]) -> Bool {
+  every j in 0..cards.size {
+    every i in 0..j {
+      (first, second) = (@due_day_of(cards[i].id), @due_day_of(cards[j].id))
+      first < second or (first == second and cards[i].id < cards[j].id)
+    }
+  }
 }

@@ -2,9 +2,18 @@
 // This is the plain simulation, which defines the forecasts. fast.stet has the one that usually
 // runs.
 
-import ../memory/model { chances }
-import ./progress { Memory, Progress }
-import ./session { Card, Seconds, fill }
+part proofs/simulation
+
+import ../memory/model { chances, interval }
+import ./meaning {
+  Course, Mark, Run, World, all_have_places, backlog, course_of, has_place, is_before, long_ago,
+  not_yet, rides_on, rooms_at, skip_turns, unseen_among,
+}
+import ./progress { Memory, Progress, Standing }
+import ./rooms { count_fitting, rooms_after, sum_by_card }
+import ./session {
+  Agenda, Card, Seconds, Session, fill, left_out, new_count, times_in, times_new, times_reviewed,
+}
 
 // The lengths of her rides.
 pub data Rides {
@@ -17,6 +26,8 @@ pub data Rides {
 pub type Timetable = List<List<Seconds>> where it.size > 0
 
 pub fn Rides.on(self, days_ahead: Size) -> [Seconds] {
+  claim result == rides_on(self, days_ahead)
+
   if days_ahead == 0 { @today } else { @timetable[(days_ahead - 1) % @timetable.size] }
 }
 
@@ -47,7 +58,14 @@ pub type Simulation {
   due: List<Card>,
   unseen: List<Card>,
   start: State,
+  pub readonly course: ProofOnly<Course>,
+  pub readonly days: Size,
 }
+  claim @course.is_valid() and has_learner(@progress, @course) and are_cards(@cards, @course.marks)
+  claim is_queue(@due, @course.marks, 0) and are_unseen(@unseen, @course)
+  claim @start.calendar.size == @days + 1
+    and @start.calendar[0].is_empty()
+    and @start.mirrors(@course.marks, 0)
 
 type State {
   memories: List<Memory?>,
@@ -57,6 +75,10 @@ type State {
 }
 
 pub fn Simulation.new(take progress: Progress, days: Size) -> Simulation {
+  claim identical(result.course, course_of(old progress)) and result.days == days
+
+  spec given = progress
+  spec course = course_of(given)
   var numbered = progress
   var start = State {
     memories: [],
@@ -66,6 +88,13 @@ pub fn Simulation.new(take progress: Progress, days: Size) -> Simulation {
 
   today = Int(numbered.today)
   for at, edit standing in numbered.standings {
+    invariant is_numbered_up_to(at, numbered.standings, given.standings)
+    invariant start.calendar.size == days + 1 and start.calendar[0].is_empty()
+    invariant start.review_counts.size == course.marks.size
+      and every count in start.review_counts { count == 0 }
+    invariant are_memories(start.memories, course.marks[..at])
+      and is_calendar(start.calendar, course.marks[..at], 0)
+
     standing.card.id = at
     start.memories.push(none)
     if standing.memory is some(memory) {
@@ -74,35 +103,55 @@ pub fn Simulation.new(take progress: Progress, days: Size) -> Simulation {
   }
 
   cards = numbered.standings.map(standing => standing.card)
-  Simulation { cards, due: numbered.due(), unseen: numbered.unseen(), start, progress: numbered }
+  (due, unseen) = (numbered.due(), numbered.unseen())
+  proof first_queue(numbered, given, due)
+  proof first_unseen(numbered.standings, given.standings, given.standings.size)
+  Simulation { cards, due, unseen, start, progress: numbered, course: proof_only(course), days }
 }
 
 fn State.remember(edit self, card: Int, memory: Memory) {
+  proved require 0 <= card < @memories.size
+
   @memories[card] = memory
   due_day = memory.due_day()
   if 0 < due_day < @calendar.size { @calendar[due_day].push(card) }
 }
 
 // Each trial is a different run of luck.
-pub fn Simulation.run(self, rides: Rides, pace: Size, trial: Int) -> Future {
+pub fn Simulation.run(self, rides: Rides, pace: Size, trial: Size) -> Future {
+  spec run = Run { course: @course, rides, pace, trial }
+  claim run.world(@days + 1).outcome.matches(result)
+
   var state = copy @start, due = copy @due
   var future = Future {}
+  proof run.starts_valid()
   for day in 0..state.calendar.size {
-    // Whatever is still waiting fell due before these, so the list stays in order.
-    state.calendar[day].sort()
-    for card in state.calendar[day] { due.push(@cards[card]) }
+    spec world = run.world(day)
 
+    invariant world.is_valid(@course, day) and world.outcome.matches(future)
+    invariant state.calendar.size == @days + 1 and state.mirrors(world.marks, max(0, day - 1))
+    invariant is_queue(due, world.marks, max(0, day - 1))
+      and (day > 0 or state.calendar[0].is_empty())
+
+    @fall_due(edit state, edit due, day, proof_only(world.marks))
     quota = if day == 0 { @progress.quota_today(pace) } else { pace }
     offered = @unseen[future.new_cards..].first_items(quota)
     agenda = fill(rides.on(day), due, offered)
-    for session in agenda.sessions {
-      for card in session.reviews { @review(edit state, card.id, day, trial) }
-      for card in session.new_cards { @review(edit state, card.id, day, trial) }
-    }
+    proof fill_follows(run, world, day, due, @unseen, offered, agenda)
+    @follow(
+      agenda.sessions,
+      edit state,
+      day,
+      trial,
+      proof_only(world.marks),
+      proof_only(run.marks_after(world, day)),
+    )
 
     added = agenda.sessions.sum(session => session.new_cards.size)
     future.new_cards += added
     due = agenda.waiting
+    proof queue_is_backlog(due, run.marks_after(world, day), day)
+    proof run.stays_valid(day)
     if day > 0 {
       future.backlog_seconds.push(due.sum(card => card.review_seconds))
       if 0 < added < offered.size {
@@ -116,7 +165,137 @@ pub fn Simulation.run(self, rides: Rides, pace: Size, trial: Int) -> Future {
   future
 }
 
-fn Simulation.review(self, edit state: State, card: Int, day: Int, trial: Int) {
+// Whatever is still waiting fell due before the day's own cards, so the list stays in order.
+fn Simulation.fall_due(
+  self,
+  edit state: State,
+  edit due: List<Card>,
+  day: Size,
+  marks: ProofOnly<List<Mark>>,
+) {
+  proved require day < state.calendar.size
+    and are_cards(@cards, marks)
+    and state.mirrors(marks, max(0, day - 1))
+  proved require is_queue(due, marks, max(0, day - 1)) and (day > 0 or state.calendar[0].is_empty())
+  claim is_queue(due, marks, day)
+    and state.mirrors(marks, day)
+    and state.calendar.size == old state.calendar.size
+
+  state.calendar[day].sort()
+  spec fresh = state.calendar[day]
+  prove every card: Int {
+    fresh.count_of(card) == Int(day > 0 and is_due_on(day, card, marks))
+  }
+
+  prove every card in fresh { is_due_on(day, card, marks) and day > 0 }
+
+  for at, card in state.calendar[day] {
+    invariant are_in_turn(due, marks, day)
+    invariant every listed in due {
+      marks[listed.id].due_day < day or at == fresh.size or listed.id < fresh[at]
+    }
+
+    invariant every id: Int {
+      times_in(due, id) == times_in(old due, id) + fresh[..at].count_of(id)
+    }
+
+    due.push(@cards[card])
+  }
+}
+
+// Has her see each card of the sessions, which takes the marks from `before` to `after`.
+fn Simulation.follow(
+  self,
+  sessions: [Session],
+  edit state: State,
+  day: Size,
+  trial: Size,
+  before: ProofOnly<List<Mark>>,
+  after: ProofOnly<List<Mark>>,
+) {
+  proved require state.mirrors(before, day)
+    and are_seen(sessions, before, after, @course, day, trial)
+  claim state.mirrors(after, day) and state.calendar.size == old state.calendar.size
+
+  spec var marks: List<Mark> = before
+  for at, session in sessions {
+    invariant state.mirrors(marks, day)
+      and state.calendar.size == old state.calendar.size
+      and marks.size == before.size
+    invariant every card, mark in marks {
+      identical(mark, if times_seen(sessions[..at], card) > 0 { after[card] } else { before[card] })
+    }
+
+    prove every id: Int {
+      times_seen(sessions[..at + 1], id)
+        == times_seen(sessions[..at], id)
+          + times_in(session.reviews, id)
+          + times_in(session.new_cards, id)
+    }
+
+    prove every id: Int {
+      0 <= times_seen(sessions[..at], id)
+        and times_seen(sessions[..at + 1], id) <= times_seen(sessions, id)
+    }
+
+    @review_all(session.reviews, edit state, day, trial, proof_only(marks))
+    spec marks = all_seen(session.reviews, marks, @course, day, trial)
+    @review_all(session.new_cards, edit state, day, trial, proof_only(marks))
+    spec marks = all_seen(session.new_cards, marks, @course, day, trial)
+  }
+
+  prove identical(marks, after)
+}
+
+fn Simulation.review_all(
+  self,
+  cards: [Card],
+  edit state: State,
+  day: Size,
+  trial: Size,
+  before: ProofOnly<List<Mark>>,
+) {
+  proved require state.mirrors(before, day)
+  proved require every id: Int { times_in(cards, id) <= Int(can_see(id, before, day)) }
+  claim state.mirrors(all_seen(cards, before, @course, day, trial), day)
+    and state.calendar.size == old state.calendar.size
+
+  spec var marks: List<Mark> = before
+  for at, card in cards {
+    invariant state.mirrors(marks, day)
+      and state.calendar.size == old state.calendar.size
+      and marks.size == before.size
+    invariant every id, mark in marks {
+      identical(
+        mark,
+        if times_in(cards[..at], id) > 0 {
+          @course.seen_on(day, trial, id, before[id])
+        } else {
+          before[id]
+        },
+      )
+    }
+
+    prove times_in(cards[..at], card.id) + 1 <= times_in(cards, card.id)
+    @review(edit state, card.id, day, trial, proof_only(marks))
+    spec marks = marks.with_item_at(card.id, @course.seen_on(day, trial, card.id, marks[card.id]))
+  }
+
+  prove identical(marks, all_seen(cards, before, @course, day, trial))
+}
+
+fn Simulation.review(
+  self,
+  edit state: State,
+  card: Int,
+  day: Size,
+  trial: Size,
+  marks: ProofOnly<List<Mark>>,
+) {
+  proved require state.mirrors(marks, day) and can_see(card, marks, day)
+  claim state.mirrors(marks.with_item_at(card, @course.seen_on(day, trial, card, marks[card])), day)
+  claim state.calendar.size == old state.calendar.size
+
   draw = luck(trial, card, state.review_counts[card])
   state.review_counts[card] += 1
   stability = if state.memories[card] is some(memory) {
@@ -127,12 +306,16 @@ fn Simulation.review(self, edit state: State, card: Int, day: Int, trial: Int) {
     @progress.model.first_stability(draw < @progress.first_recall)
   }
 
+  prove identical(stability, @course.seen_on(day, trial, card, marks[card]).stability) by {
+    unfold @course.seen_on(day, trial, card, marks[card])
+  }
+
   state.remember(card, Memory(stability, day))
 }
 
 // A number from 0 up to 1. It's a hash and not a stream, so a card has the same luck at every pace,
 // and two paces' futures differ by the pace and not by chance.
-fn luck(trial: Int, card: Int, review: Int) -> F64 {
+pub fn luck(trial: Int, card: Int, review: Int) -> F64 {
   hash = mix(mix(mix(u64.wrap(trial)) ^ u64.wrap(card)) ^ u64.wrap(review))
   F64(hash >> 11) / F64(1 << 53)
 }

@@ -1,0 +1,311 @@
+// How the plain simulation's lists stand for meaning.stet's marks.
+
+part of simulation
+
+spec fn has_learner(progress: Progress, course: Course) -> Bool {
+  identical(progress.model, course.model)
+    and identical(progress.first_recall, course.first_recall)
+    and progress.started_today == course.started_today
+}
+
+spec fn are_cards(cards: [Card], marks: [Mark]) -> Bool {
+  cards.size == marks.size
+    and every at, card in cards { card.id == at and card.review_seconds == marks[at].seconds }
+}
+
+spec fn are_unseen(cards: [Card], course: Course) -> Bool {
+  cards.size == course.unseen.size
+    and cards.size == course.learning_times.size
+    and every rank, card in cards {
+      card.id == course.unseen[rank] and card.learning_seconds == course.learning_times[rank]
+    }
+}
+
+spec fn is_due_on(day: Int, card: Int, marks: [Mark]) -> Bool {
+  0 <= card < marks.size and marks[card].due_day == day
+}
+
+spec fn is_due_by(day: Int, card: Int, marks: [Mark]) -> Bool {
+  0 <= card < marks.size and marks[card].due_day <= day
+}
+
+spec fn can_see(card: Int, marks: [Mark], day: Int) -> Bool {
+  (is_due_by(day, card, marks) or is_due_on(not_yet, card, marks))
+    and 0 <= marks[card].reviews <= day
+}
+
+// The list has each card that's due by the day, once, in the order of their turns.
+spec fn is_queue(due: [Card], marks: [Mark], day: Int) -> Bool {
+  are_in_turn(due, marks, day)
+    and every id: Int { times_in(due, id) == Int(is_due_by(day, id, marks)) }
+}
+
+spec fn are_in_turn(due: [Card], marks: [Mark], day: Int) -> Bool {
+  (every card in due {
+    is_due_by(day, card.id, marks) and card.review_seconds == marks[card.id].seconds
+  })
+    and every j in 0..due.size {
+      every i in 0..j {
+        is_before(marks[due[i].id].due_day, due[i].id, marks[due[j].id].due_day, due[j].id)
+      }
+    }
+}
+
+spec fn are_memories(memories: [Memory?], marks: [Mark]) -> Bool {
+  memories.size == marks.size and every card, mark in marks {
+    if memories[card] is some(memory) {
+      identical(memory.stability, mark.stability)
+        and memory.last_day + interval(memory.stability) == mark.due_day
+    } else {
+      mark.due_day == not_yet
+    }
+  }
+}
+
+// Each day after this one lists the cards that fall due on it, once.
+spec fn is_calendar(calendar: [List<Int>], marks: [Mark], day: Size) -> Bool {
+  every later in day + 1..calendar.size {
+    every card: Int {
+      calendar[later].count_of(card) == Int(is_due_on(later, card, marks))
+    }
+  }
+}
+
+spec fn State.mirrors(self, marks: [Mark], day: Size) -> Bool {
+  are_memories(@memories, marks)
+    and is_calendar(@calendar, marks, day)
+    and @calendar.size <= (1 << 56) + 1
+    and @review_counts.size == marks.size
+    and every card, mark in marks { @review_counts[card] == mark.reviews }
+}
+
+spec fn is_numbered_up_to(count: Int, numbered: [Standing], given: [Standing]) -> Bool {
+  numbered.size == given.size and every at, standing in numbered {
+    identical(standing.memory, given[at].memory)
+      and (at >= count or standing.card.id == at)
+      and standing.card.review_seconds == given[at].card.review_seconds
+      and standing.card.learning_seconds == given[at].card.learning_seconds
+  }
+}
+
+proof fn first_queue(numbered: Progress, given: Progress, due: [Card]) {
+  require is_numbered_up_to(given.standings.size, numbered.standings, given.standings),
+    numbered.today == given.today
+  require numbered.are_in_turn(due), every card in due { numbered.cards().has(card) }
+  require every id: Int { times_in(due, id) == numbered.times_due(id) }
+  claim is_queue(due, course_of(given).marks, 0)
+
+  marks = course_of(given).marks
+  prove every id: Int { numbered.times_due(id) == Int(is_due_by(0, id, marks)) }
+  prove every card in due { times_in(due, card.id) > 0 and is_due_by(0, card.id, marks) }
+  prove every card in due {
+    numbered.standings[card.id].card == card
+      and numbered.due_day_of(card.id) == marks[card.id].due_day + given.today
+  }
+}
+
+proof fn first_unseen(numbered: [Standing], given: [Standing], count: Int) {
+  require is_numbered_up_to(given.size, numbered, given), 0 <= count <= given.size
+  decreases count
+
+  spec found = numbered[..count].filter(standing => standing.memory is none)
+  claim found.size == unseen_among(given, count).size
+  claim every rank, card in unseen_among(given, count) {
+    0 <= card < count and identical(found[rank], numbered[card])
+  }
+
+  if count > 0 { first_unseen(numbered, given, count - 1) }
+}
+
+spec fn times_seen(sessions: [Session], id: Int) -> Int {
+  times_reviewed(sessions, id) + times_new(sessions, id)
+}
+
+spec fn all_seen(cards: [Card], marks: [Mark], course: Course, day: Int, trial: Size) -> [Mark] {
+  opaque
+
+  claim result.size == marks.size
+  claim every id, mark in marks {
+    identical(
+      result[id],
+      if times_in(cards, id) > 0 { course.seen_on(day, trial, id, mark) } else { mark },
+    )
+  }
+
+  range_list(0, marks.size).map(id => if times_in(cards, id) > 0 {
+    course.seen_on(day, trial, id, marks[id])
+  } else {
+    marks[id]
+  })
+}
+
+// The sessions have each card at most once, and `after` is what seeing them does.
+spec fn are_seen(
+  sessions: [Session],
+  before: [Mark],
+  after: [Mark],
+  course: Course,
+  day: Int,
+  trial: Size,
+) -> Bool {
+  after.size == before.size
+    and (every id: Int { times_seen(sessions, id) <= Int(can_see(id, before, day)) })
+    and every id, mark in before {
+      identical(
+        after[id],
+        if times_seen(sessions, id) > 0 { course.seen_on(day, trial, id, mark) } else { mark },
+      )
+    }
+}
+
+// Going along the queue gives each card the turn that `rooms_at` does.
+proof fn turns_follow(due: [Card], marks: [Mark], rides: [Int], day: Int, count: Int) {
+  require is_queue(due, marks, day),
+    0 <= day,
+    0 <= count <= due.size,
+    marks.size <= 1 << 56,
+    every mark in marks { mark.due_day >= long_ago }
+  decreases count
+
+  spec rooms = rooms_after(rides, due.map(card => Int(card.review_seconds)), count)
+  claim rooms
+    == if count < due.size {
+      rooms_at(marks, rides, marks[due[count].id].due_day, due[count].id)
+    } else {
+      rooms_at(marks, rides, day + 1, 0)
+    }
+
+  prove every id, mark in marks {
+    mark.due_day > day or any card in due { card.id == id }
+  } by {
+    prove mark.due_day > day or times_in(due, id) == 1
+  }
+
+  (to_day, to) = if count < due.size {
+    (marks[due[count].id].due_day, Int(due[count].id))
+  } else {
+    (day + 1, 0)
+  }
+
+  if count == 0 {
+    skip_turns(marks, rides, long_ago, 0, to_day, to)
+  } else {
+    last = due[count - 1].id
+    turns_follow(due, marks, rides, day, count - 1)
+    skip_turns(marks, rides, marks[last].due_day, last + 1, to_day, to)
+  }
+}
+
+proof fn waiting_follows(due: [Card], marks: [Mark], rides: [Int], day: Int, count: Int) {
+  require is_queue(due, marks, day),
+    0 <= day,
+    0 <= count <= due.size,
+    marks.size <= 1 << 56,
+    every mark in marks { mark.due_day >= long_ago }
+  decreases count
+
+  spec waiting = left_out(rides, due, count)
+  claim are_in_turn(waiting, marks, day)
+  claim every card in waiting {
+    any at in 0..count { due[at] == card }
+  }
+
+  claim every id: Int {
+    times_in(waiting, id)
+      == if has_place(marks, rides, id) { 0 } else { times_in(due[..count], id) }
+  }
+
+  if count > 0 {
+    waiting_follows(due, marks, rides, day, count - 1)
+    turns_follow(due, marks, rides, day, count - 1)
+  }
+}
+
+proof fn started_by_rank(unseen: [Card], course: Course, from: Int, to: Int) {
+  require course.is_valid(), are_unseen(unseen, course), 0 <= from <= to <= unseen.size
+  decreases to
+  claim every id: Int {
+    times_in(unseen[from..to], id) == Int(from <= (course.ranks.get(id) else -1) < to)
+  }
+
+  if from < to { started_by_rank(unseen, course, from, to - 1) }
+}
+
+// What `fill` claims is what the day means.
+proof fn fill_follows(
+  run: Run,
+  world: World,
+  day: Size,
+  due: [Card],
+  unseen: [Card],
+  offered: [Card],
+  agenda: Agenda,
+) {
+  spec rides = rides_on(run.rides, day)
+  spec started = world.outcome.new_cards
+  spec added = new_count(agenda.sessions)
+
+  require run.course.is_valid(), world.is_valid(run.course, day), world.marks.size <= 1 << 56
+  require is_queue(due, world.marks, day), are_unseen(unseen, run.course)
+  require offered == unseen[started..started + run.offered(started, day).size]
+  require agenda.waiting == left_out(rides, due, due.size), 0 <= added <= offered.size
+  require every id: Int {
+    times_reviewed(agenda.sessions, id) + times_in(agenda.waiting, id) == times_in(due, id)
+  }
+
+  require every id: Int {
+    times_new(agenda.sessions, id) == times_in(offered[..added], id)
+  }
+
+  require added
+    == if agenda.waiting.is_empty() {
+      count_fitting(
+        rooms_after(rides, due.map(card => Int(card.review_seconds)), due.size),
+        offered.map(card => Int(card.learning_seconds)),
+      )
+    } else {
+      0
+    }
+
+  claim added == run.added(world, day)
+  claim are_seen(
+    agenda.sessions,
+    world.marks,
+    run.marks_after(world, day),
+    run.course,
+    day,
+    run.trial,
+  )
+  claim is_queue(agenda.waiting, run.marks_after(world, day), day)
+
+  turns_follow(due, world.marks, rides, day, due.size)
+  waiting_follows(due, world.marks, rides, day, due.size)
+  prove every id, mark in world.marks {
+    times_in(agenda.waiting, id)
+      == Int(mark.due_day <= day and not has_place(world.marks, rides, id))
+  }
+
+  prove every card in agenda.waiting {
+    times_in(agenda.waiting, card.id) > 0 and not has_place(world.marks, rides, card.id)
+  }
+
+  prove agenda.waiting.is_empty() == all_have_places(world.marks, rides, day)
+  prove offered.map(card => Int(card.learning_seconds)) == run.offered(started, day)
+  prove added == run.added(world, day)
+  started_by_rank(unseen, run.course, started, started + added)
+  prove offered[..added] == unseen[started..started + added]
+  prove every id: Int {
+    times_seen(agenda.sessions, id) == Int(run.is_seen(world, day, id))
+  }
+
+  prove every card in agenda.waiting { not run.is_seen(world, day, card.id) }
+}
+
+proof fn queue_is_backlog(due: [Card], marks: [Mark], day: Int) {
+  require is_queue(due, marks, day), marks.size <= 1 << 56
+  claim due.sum(card => card.review_seconds) == backlog(marks, day)
+
+  amounts = marks.map(mark => if mark.due_day <= day { Int(mark.seconds) } else { 0 })
+  prove every id, amount in amounts { amount == 0 or times_in(due, id) == 1 }
+  sum_by_card(due, card => card.id, card => Int(card.review_seconds), amounts)
+}
