@@ -5,7 +5,7 @@
 // first day with a ride after it falls due. A future only has to work out its new cards, and the
 // few old ones that it holds back.
 
-import ./calendar { Calendar }
+import ./calendar { Calendar, Change }
 import ./entry { Entry, Layout, tag_of }
 import ./new_cards { NewCards }
 import ./simulation { Rides }
@@ -18,7 +18,7 @@ pub data Load { cards: Int = 0, seconds: Int = 0 }
 data Link { at: u32 = 0, pile: u32 = 0 }
 
 pub type Baseline {
-  pub readonly trial: Int,
+  pub readonly trial: Size,
   pub readonly new_cards: NewCards,
   // It supposes nothing about the cards in later piles.
   pub readonly reviewed_piles: Size = 0,
@@ -34,7 +34,7 @@ pub type Baseline {
 pub fn baselines_of(
   start: Start,
   rides: Rides,
-  first: Int,
+  first: Size,
   count: Size,
   fastest: Size,
 ) -> List<Baseline> {
@@ -61,18 +61,34 @@ fn Baseline.play(edit self, start: Start, rides: Rides) {
 
   // One more than the position of each card's latest entry.
   var latest = List.filled(start.deck_size, u32(0))
+  spec var marks = start.course.marks
   for pile, first_due in start.piles {
     calendar.piles[pile].extend(first_due)
     @add_pile(calendar.piles[pile], edit latest)
 
     day = start.due_days[pile]
     if day < 0 or rides.on(day).is_empty() or @entries.size > start.baseline_reviews { continue }
+    spec change = Change {
+      course: start.course,
+      day,
+      before: marks,
+      after: start.course.all_reviewed(day, @trial, marks),
+    }
+
     for due in @reviewed_piles..=pile {
       var entries = calendar.piles[due].take()
-      calendar.review(edit entries, start.learner, @trial, pile, day - start.due_days[due])
+      calendar.review(
+        edit entries,
+        start.learner,
+        @trial,
+        pile,
+        day - start.due_days[due],
+        proof_only(change),
+      )
     }
 
     @reviewed_piles = pile + 1
+    spec marks = change.after
   }
 }
 

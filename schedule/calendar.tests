@@ -11,6 +11,7 @@ test "each lane's new stability is the model's, bit for bit" (
   row = List.filled_by(lanes, card => entry_of(layout.tag(card, 0), before))
   gap = F32(interval(before) + late)
   outcomes = [model.next_stability(before, gap, true), model.next_stability(before, gap, false)]
-  after = review_row(row, Learner { model, first_recall: 0.5, layout }, seed_of(0), F32(late))
+  after =
+    review_row(row, Learner { model, first_recall: 0.5, layout }, seed_of(0), late, proof_only(0))
   expect after.all(lane => outcomes.has(lane))
 }

@@ -7,9 +7,10 @@
 import cpu/simd512
 
 import ./baseline { Baseline, Remainder }
-import ./calendar { Calendar }
+import ./calendar { Calendar, Change }
 import ./cut { Cut }
 import ./entry { Entry, Layout, tag_of }
+import ./meaning { Run }
 import ./simulation { Future, Rides }
 import ./start { Start }
 
@@ -23,6 +24,7 @@ pub type Runner {
   calendar: Calendar,
   cut: Cut,
   remainder: Remainder = Remainder(),
+  pace: Size = 0,
   day: Size = 0,
   // Longest overdue first.
   due: List<Due> = [],
@@ -44,7 +46,7 @@ pub fn Runner.run(edit self, pace: Size, baseline: Baseline) -> Future {
   start = @start
   days = start.days()
   @remainder.reset(baseline)
-  @due_seconds = 0
+  (@pace, @due_seconds) = (pace, 0)
   for pile in 0..start.todays_pile { @fall_due(pile, baseline) }
 
   var future = Future {}
@@ -185,7 +187,7 @@ fn Runner.start_cut(edit self, pile: Size, baseline: Baseline) {
   }
 }
 
-fn Runner.review_pile(edit self, pile: Size, trial: Int) {
+fn Runner.review_pile(edit self, pile: Size, trial: Size) {
   @remainder.finish(pile)
   if @calendar.piles[pile].is_empty() { return }
   swap(edit @placed, edit @calendar.piles[pile])
@@ -193,7 +195,22 @@ fn Runner.review_pile(edit self, pile: Size, trial: Int) {
   swap(edit @placed, edit @calendar.piles[pile])
 }
 
-fn Runner.review_placed(edit self, pile: Size, trial: Int) {
+fn Runner.review_placed(edit self, pile: Size, trial: Size) {
+  spec run = Run { course: @start.course, rides: @rides, pace: @pace, trial }
   late = @day - @start.due_days[pile]
-  @calendar.review(edit @placed, @start.learner, trial, @start.todays_pile + @day, late)
+  @calendar.review(
+    edit @placed,
+    @start.learner,
+    trial,
+    @start.todays_pile + @day,
+    late,
+    proof_only(
+      Change {
+        course: @start.course,
+        day: @day,
+        before: run.world(@day).marks,
+        after: run.world(@day + 1).marks,
+      }
+    ),
+  )
 }

@@ -94,6 +94,25 @@ pub spec fn Course.seen_on(self, day: Int, trial: Size, card: Int, mark: Mark) -
   Mark { ..mark, stability, due_day: day + interval(stability), reviews: mark.reviews + 1 }
 }
 
+// The marks after a day with room for all the cards that are due.
+pub spec fn Course.all_reviewed(self, day: Int, trial: Size, marks: [Mark]) -> [Mark] {
+  opaque
+
+  claim result.size == marks.size
+  claim every card, mark in marks {
+    identical(
+      result[card],
+      if mark.due_day <= day { @seen_on(day, trial, card, mark) } else { mark },
+    )
+  }
+
+  range_list(0, marks.size).map(card => if marks[card].due_day <= day {
+    @seen_on(day, trial, card, marks[card])
+  } else {
+    marks[card]
+  })
+}
+
 // A spec function needs a value for every number, even those that no simulation has.
 pub spec fn in_range(n: Int) -> Int { n.clamp(0, 1 << 58) }
 

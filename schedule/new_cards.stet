@@ -16,7 +16,7 @@ pub type NewCards {
 }
 
 // Has no more than the first `most` cards.
-pub fn NewCards.new(start: Start, trial: Int, most: Size) -> NewCards {
+pub fn NewCards.new(start: Start, trial: Size, most: Size) -> NewCards {
   tags = start.unseen.first_items(most)
   model = start.learner.model
   var entries = List.filled(tags.size, Entry(0))

@@ -321,7 +321,7 @@ pub fn luck(trial: Int, card: Int, review: Int) -> F64 {
 }
 
 // One step of SplitMix64.
-fn mix(seed: u64) -> u64 {
+pub fn mix(seed: u64) -> u64 {
   var bits = seed +% 0x9e37_79b9_7f4a_7c15
   bits = (bits ^ (bits >> 30)) *% 0xbf58_476d_1ce4_e5b9
   bits = (bits ^ (bits >> 27)) *% 0x94d0_49bb_1331_11eb
