@@ -24,7 +24,9 @@ test "a cut places the cards that going through them in order would" (
   lengths = rides.first_items(4).map(ride => Seconds(ride % 2_000))
   agenda = fill(lengths, cards, [])
   var cut = Cut(layout, 768, u32(least)), done = List<Entry>()
-  cut.start(pile, [], [])
+  times =
+    List.filled_by(768, id => cards.first_where(card => card.id == id)?.review_seconds else absent)
+  cut.start(pile, [], [], proof_only(times))
   for at, length in lengths {
     expect cut.fill(u32(length)) == length - agenda.sessions[at].seconds
   }
@@ -43,7 +45,12 @@ test "a pile's two parts take their turns together, without the cards that were 
   layout = Layout.of(6, 3, 10) else panic("these fit")
   cards = List.filled_by(6, card => entry_of(layout.tag(card, 10), 1.0))
   var cut = Cut(layout, 6, 10)
-  cut.start([cards[4], cards[1]], [cards[5], cards[0], cards[2], cards[3]], [0, 1, 0, 0])
+  cut.start(
+    [cards[4], cards[1]],
+    [cards[5], cards[0], cards[2], cards[3]],
+    [0, 1, 0, 0],
+    proof_only([absent, 10, 10, 10, 10, 10]),
+  )
   expect cut.fill(35) == 5
   expect [0, 1, 2, 4, 5].map(at => cut.is_placed(at)) == [false, true, false, true, true]
 }

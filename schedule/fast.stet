@@ -10,7 +10,7 @@ import ./baseline { Baseline, Remainder }
 import ./calendar { Calendar, Change }
 import ./cut { Cut }
 import ./entry { Entry, Layout, tag_of }
-import ./meaning { Run }
+import ./meaning { Run, times_due_on }
 import ./simulation { Future, Rides }
 import ./start { Start }
 
@@ -176,13 +176,16 @@ fn Runner.place_pile(edit self, due: Due, baseline: Baseline) -> Int {
 }
 
 fn Runner.start_cut(edit self, pile: Size, baseline: Baseline) {
+  spec run = Run { course: @start.course, rides: @rides, pace: @pace, trial: baseline.trial }
+  spec times = times_due_on(@start.due_days.get(pile) else 0, run.world(@day).marks)
   if @remainder.loads[pile].cards == 0 {
-    @cut.start(@calendar.piles[pile], [], [])
+    @cut.start(@calendar.piles[pile], [], [], proof_only(times))
   } else {
     @cut.start(
       @calendar.piles[pile],
       baseline.entries_of(pile),
       @remainder.dropped_of(baseline, pile),
+      proof_only(times),
     )
   }
 }

@@ -73,3 +73,40 @@ pub proof fn sum_by_card<T: Exact>(
     sum_by_card(rest, card_of, amount_of, amounts.with_item_at(card_of(last), 0))
   }
 }
+
+// The rest is about one ride going through a pile in the deck's order. `times` has the seconds of
+// each card of the deck, or `absent` if the card isn't in the pile.
+
+pub const absent = -1
+
+pub spec fn is_within(room: Int, times: [Int], card: Int) -> Bool {
+  0 <= card < times.size and 0 <= times[card] <= room
+}
+
+// What's left of the ride when a card has its turn.
+pub spec fn room_at(times: [Int], room: Int, card: Int) -> Int {
+  decreases card
+  claim result <= room and (room < 0 or result >= 0)
+
+  if card <= 0 { return room }
+  before = room_at(times, room, card - 1)
+  if is_within(before, times, card - 1) { before - times[card - 1] } else { before }
+}
+
+// The pile without the cards that the ride takes.
+pub spec fn left_by(times: [Int], room: Int) -> [Int] {
+  opaque
+
+  claim result.size == times.size
+  claim every card, time in times {
+    result[card] == if is_within(room_at(times, room, card), times, card) { absent } else { time }
+  }
+
+  range_list(0, times.size).map(card => if is_within(room_at(times, room, card), times, card) {
+    absent
+  } else {
+    times[card]
+  })
+}
+
+pub spec fn total_of(times: [Int]) -> Int { times.sum(time => max(0, time)) }
