@@ -59,7 +59,23 @@ pub fn Runner.run(edit self, pace: Size, baseline: Baseline) -> Future {
     quota = if day == 0 { max(0, pace - start.started_today) } else { pace }
     offered = min(quota, start.unseen.size - first)
     added = @ride(first, offered, baseline)
-    baseline.new_cards.learn(first, added, edit @calendar, start.todays_pile + day)
+    spec run = Run { course: start.course, rides: @rides, pace, trial: baseline.trial }
+    spec change = Change {
+      course: start.course,
+      day,
+      before: run.world(day).marks,
+      after: run.world(day + 1).marks,
+    }
+
+    baseline.new_cards.learn(
+      first,
+      added,
+      edit @calendar,
+      start.todays_pile + day,
+      proof_only(change),
+      proof_only(baseline.trial),
+      proof_only(start.learner.layout),
+    )
 
     future.new_cards += added
     if day > 0 {
