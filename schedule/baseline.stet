@@ -5,11 +5,15 @@
 // first day with a ride after it falls due. A future only has to work out its new cards, and the
 // few old ones that it holds back.
 
-import ./calendar { Calendar, Change }
-import ./entry { Entry, Layout, tag_of }
+part proofs/baseline
+
+import ./calendar { Calendar, Change, max_days }
+import ./entry { Entry, Layout, no_card_twice, tag_of }
+import ./meaning { Course, Mark, long_ago, not_yet, rides_on }
 import ./new_cards { NewCards }
+import ./rooms { sum_by_card }
 import ./simulation { Rides }
-import ./start { Start }
+import ./start { Start, card_count, have_piles, is_due_on, is_pile, no_gaps }
 
 pub data Load { cards: Int = 0, seconds: Int = 0 }
 
@@ -22,12 +26,15 @@ pub type Baseline {
   pub readonly new_cards: NewCards,
   // It supposes nothing about the cards in later piles.
   pub readonly reviewed_piles: Size = 0,
-  layout: Layout,
+  pub readonly layout: Layout,
   // The card as it falls due, for each review. Pile p is from bounds[p] up to bounds[p + 1].
   entries: List<Entry> = [],
   links: List<Link> = [],
   bounds: List<Size> = [0],
   loads: List<Load> = [],
+  // Each pile's entries, and the marks that it supposes as that pile falls due.
+  pub readonly piles: ProofOnly<List<List<Entry>>> = proof_only([]),
+  pub readonly supposed: ProofOnly<List<List<Mark>>>,
 }
 
 // Returns the baselines of `count` trials, for paces up to `fastest`.
@@ -38,77 +45,174 @@ pub fn baselines_of(
   count: Size,
   fastest: Size,
 ) -> List<Baseline> {
-  var riding_days = 0
-  for day in 0..start.days() { riding_days += Int(not rides.on(day).is_empty()) }
-  most_new_cards = min(fastest, start.unseen.size) * riding_days
+  proved require first + count <= 1 << 56
+  claim result.size == count
+  claim every at, baseline in result {
+    baseline.trial == first + at and baseline.suits(start, rides, fastest)
+  }
+
+  most_in_a_day = min(fastest, start.unseen.size)
+  var most_new_cards: Size = 0
+  for day in 0..start.days() {
+    invariant most_new_cards == most_started(day, most_in_a_day, rides)
+      and most_new_cards <= day << 31
+
+    if not rides.on(day).is_empty() { most_new_cards += most_in_a_day }
+  }
 
   // The large lists are made here, since each thread would keep its own once they were freed.
-  size = 2 * start.piles.sum(pile => pile.size)
-  var baselines = List.filled_by(count, at => {
-    new_cards = NewCards(start, first + at, most_new_cards)
-    var baseline = Baseline { trial: first + at, new_cards, layout: start.learner.layout }
-    baseline.entries.reserve_exact(size)
-    baseline.links.reserve_exact(size)
-    baseline
+  size = 2 * Int(card_count(start.piles))
+  var baselines =
+    List.filled_by(count, at => Baseline.blank(start, first + at, most_new_cards, size))
+  baselines.parallel_each((at, edit baseline) => {
+    invariant baselines.size == count
+    invariant every i, each in baselines {
+      each.trial == first + i
+        and each.has_new_cards(start, most_new_cards)
+        and if i < at { each.is_of(start, rides) } else { each.is_blank(start) }
+    }
+
+    baseline.play(start, rides)
   })
 
-  baselines.parallel_each((_, edit baseline) => baseline.play(start, rides))
   baselines
 }
 
+fn Baseline.blank(start: Start, trial: Size, new_cards: Size, size: Size) -> Baseline {
+  claim result.trial == trial and result.is_blank(start) and result.has_new_cards(start, new_cards)
+
+  var baseline = Baseline {
+    trial,
+    new_cards: NewCards(start, trial, new_cards),
+    layout: start.learner.layout,
+    supposed: proof_only([start.course.marks]),
+  }
+
+  baseline.entries.reserve_exact(size)
+  baseline.links.reserve_exact(size)
+  baseline
+}
+
 fn Baseline.play(edit self, start: Start, rides: Rides) {
+  proved require @is_blank(start)
+  claim @is_of(start, rides)
+
   var calendar = Calendar(start.todays_pile, start.days(), 0)
 
   // One more than the position of each card's latest entry.
   var latest = List.filled(start.deck_size, u32(0))
-  spec var marks = start.course.marks
   for pile, first_due in start.piles {
+    invariant @has_piles_up_to(pile, start) and @has_supposed_up_to(pile, start, rides)
+    invariant @is_linked(latest, @entries.size) and latest.size == start.deck_size
+
+    spec marks = @supposed[pile]
+
+    invariant is_supposed(marks, pile, @reviewed_piles, start)
+    invariant is_calendar(calendar.piles, @reviewed_piles, pile, marks, start)
+    invariant @entries.size
+      <= start.baseline_reviews + marks.count(mark => mark.due_day < start.day_of(pile))
+    invariant @entries.size > start.baseline_reviews
+      or every earlier in @reviewed_piles..pile { not is_riding(earlier, start, rides) }
+
+    proof no_gaps(start, marks, pile)
     calendar.piles[pile].extend(first_due)
+    prove is_calendar(calendar.piles, @reviewed_piles, pile + 1, marks, start)
+    proof pile_in_deck(calendar.piles[pile], pile, marks, start)
     @add_pile(calendar.piles[pile], edit latest)
 
     day = start.due_days[pile]
-    if day < 0 or rides.on(day).is_empty() or @entries.size > start.baseline_reviews { continue }
-    spec change = Change {
-      course: start.course,
-      day,
-      before: marks,
-      after: start.course.all_reviewed(day, @trial, marks),
+    if day < 0 or rides.on(day).is_empty() or @entries.size > start.baseline_reviews {
+      @supposed = proof_only(@supposed + [marks])
+      continue
     }
 
-    for due in @reviewed_piles..=pile {
-      var entries = calendar.piles[due].take()
-      calendar.review(
-        edit entries,
-        start.learner,
-        @trial,
-        pile,
-        day - start.due_days[due],
-        proof_only(change),
+    review_due(edit calendar, @reviewed_piles, pile, start, @trial, proof_only(marks))
+    @reviewed_piles = pile + 1
+    @supposed = proof_only(@supposed + [start.course.all_reviewed(day, @trial, marks)])
+  }
+}
+
+// Reviews the piles from `first` to today's.
+fn review_due(
+  edit calendar: Calendar,
+  first: Size,
+  today: Size,
+  start: Start,
+  trial: Size,
+  marks: ProofOnly<List<Mark>>,
+) {
+  spec change = Change {
+    course: start.course,
+    day: today - start.todays_pile,
+    before: marks,
+    after: start.course.all_reviewed(today - start.todays_pile, trial, marks),
+  }
+
+  proved require first <= today and start.todays_pile <= today < start.piles.size
+  proved require is_supposed(marks, today, first, start)
+    and is_calendar(calendar.piles, first, today + 1, marks, start)
+  claim is_supposed(change.after, today + 1, today + 1, start)
+  claim is_calendar(calendar.piles, today + 1, today + 1, change.after, start)
+
+  proof no_gaps(start, marks, today)
+  for due in first..today + 1 {
+    invariant calendar.piles.size == start.piles.size + 1
+    invariant every pile in due..today + 1 {
+      is_pile(calendar.piles[pile], start.due_days[pile], marks, start.learner.layout)
+    }
+
+    invariant every pile in today + 1..start.piles.size {
+      has_returned(
+        calendar.piles[pile],
+        start.due_days[pile],
+        start.day_of(due),
+        change,
+        start.learner.layout,
       )
     }
 
-    @reviewed_piles = pile + 1
-    spec marks = change.after
+    proof no_gaps(start, marks, due)
+    var entries = calendar.piles[due].take()
+    prove every entry in entries {
+      is_due_on(start.due_days[due], start.learner.layout.card_of(entry), marks)
+    }
+
+    late = start.due_days[today] - start.due_days[due]
+    calendar.review(edit entries, start.learner, trial, today, late, proof_only(change))
   }
 }
 
 fn Baseline.add_pile(edit self, entries: [Entry], edit latest: [u32]) {
+  proved require @is_laid_out() and @is_linked(latest, @entries.size)
+  proved require @entries.size + entries.size < u32.max_value() and @piles.size <= max_days + 1
+  proved require every entry in entries { @layout.card_of(entry) < latest.size }
+  claim @piles == old @piles + [entries] and @entries == old @entries + entries
+  claim @is_laid_out() and @is_linked(latest, @entries.size)
+
   first = @entries.size
   @entries.extend(entries)
   @links.grow_to(@entries.size, Link {})
+  @bounds.push(@entries.size)
+  @piles = proof_only(@piles + [entries])
   var seconds = 0
   for offset, entry in entries {
+    invariant @is_linked(latest, first + offset)
+    invariant seconds == entries[..offset].sum(each => Int(@layout.seconds_in(tag_of(each))))
+      and 0 <= seconds <= offset << 31
+
     seconds += @layout.seconds(tag_of(entry))
     at = u32(first + offset)
     before = replace(edit latest[@layout.card(tag_of(entry))], at + 1)
     if before > 0 { @links[before - 1] = Link { at, pile: u32(@loads.size) } }
   }
 
-  @bounds.push(@entries.size)
   @loads.push(Load { cards: entries.size, seconds })
 }
 
 pub fn Baseline.entries_of(self, pile: Size) -> [Entry] {
+  proved require @is_laid_out() and pile < @piles.size
+  claim result == @piles[pile]
+
   @entries[@bounds[pile]..@bounds[pile + 1]]
 }
 

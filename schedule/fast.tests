@@ -5,6 +5,7 @@ import ./progress { Memory, Progress, Standing }
 import ./session { Card }
 import ./simulation { Simulation }
 import ./situations { any_progress, any_rides }
+import ./start { ReviewLimit }
 
 // One runner plays them all, so that a future can't leave anything behind for the next.
 fn expect_plain_futures(
@@ -12,7 +13,7 @@ fn expect_plain_futures(
   rides: Rides,
   days: Size,
   paces: [Size],
-  baseline_reviews: Size? = none,
+  baseline_reviews: ReviewLimit? = none,
 ) {
   var start = Start.of(progress, days) else panic("the fast simulation should take this")
   start.baseline_reviews = baseline_reviews else start.baseline_reviews
@@ -36,7 +37,7 @@ test "so is one with any model" (model: Model, seed: u16) {
 
 test "so is one whose baseline stops early" (baseline_reviews: u8, seed: u16) {
   progress = any_progress(Model {}, 80, seed)
-  expect_plain_futures(progress, any_rides(seed), 20, [3], Size(baseline_reviews))
+  expect_plain_futures(progress, any_rides(seed), 20, [3], ReviewLimit(baseline_reviews))
 }
 
 fn one_card(seconds: Int, memory: Memory) -> Progress {

@@ -8,6 +8,11 @@ import ./meaning { Course, Mark, course_of, not_yet }
 import ./progress { Progress }
 import ./session { seconds_in_a_day }
 
+// With a deck's worth more, a baseline's positions still fit in 32 bits.
+pub const max_baseline_reviews = 1 << 30
+
+pub type ReviewLimit = Int where 0 <= it <= max_baseline_reviews
+
 // What all futures start from. Today is day 0.
 pub type Start {
   pub readonly course: ProofOnly<Course>,
@@ -24,7 +29,7 @@ pub type Start {
   pub readonly longest_card: Int,
   pub readonly started_today: Size,
   // The most reviews that a baseline follows. This bounds its memory, and changes no answer.
-  pub baseline_reviews: Size,
+  pub baseline_reviews: ReviewLimit,
 }
   claim @course.is_valid() and @learner.is_of(@course) and @started_today == @course.started_today
   claim @deck_size == @course.marks.size and are_bounds(@shortest_review, @longest_card, @course)
@@ -62,6 +67,7 @@ pub fn Start.of(progress: Progress, days: Size) -> Start? {
   (past, past_days) =
     piles_of(overdue, proof_only(course.marks), proof_only(layout), proof_only(days))
   (piles, due_days) = (past + upcoming, past_days + List.filled_by(days + 1, day => day))
+  prove every pile in 0..past.size + 1 { due_days[pile] >= days - max_days + pile }
   prove are_due_days(due_days, past.size)
   prove are_piles(piles, due_days, course.marks, layout)
   prove have_piles(course.marks, due_days)
@@ -70,7 +76,7 @@ pub fn Start.of(progress: Progress, days: Size) -> Start? {
     learner: Learner { model: progress.model, first_recall: progress.first_recall, layout },
     deck_size: u32(progress.standings.size),
     shortest_review: u32(shortest_review),
-    baseline_reviews: 2 * card_count(piles) + 4_000,
+    baseline_reviews: min(2 * Int(card_count(piles)) + 4_000, max_baseline_reviews),
     piles,
     due_days,
     todays_pile: past.size,

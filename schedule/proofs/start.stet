@@ -25,7 +25,7 @@ pub spec fn are_rising(days: [Int]) -> Bool {
 }
 
 pub spec fn are_due_days(due_days: [Int], todays_pile: Int) -> Bool {
-  are_rising(due_days) and every pile, day in due_days {
+  are_rising(due_days) and due_days.size <= max_days + 1 and every pile, day in due_days {
     if pile < todays_pile {
       due_days.size - todays_pile - 1 - max_days <= day < 0
     } else {
@@ -110,5 +110,20 @@ spec fn are_upcoming(upcoming: [List<Entry>], marks: [Mark], count: Int, layout:
     layout.are_entries(pile, marks) and every id: Int {
       layout.times_in(pile, id) == Int(id < count and is_due_on(day, id, marks))
     }
+  }
+}
+
+// The day of a pile, or of one past the last.
+pub spec fn Start.day_of(self, pile: Int) -> Int {
+  if 0 <= pile < @todays_pile { @due_days[pile] } else { pile - @todays_pile }
+}
+
+// No card is due between two piles' days.
+pub proof fn no_gaps(start: Start, marks: [Mark], pile: Int) {
+  require have_piles(marks, start.due_days), 0 <= pile < start.piles.size
+  claim start.day_of(pile) == start.due_days[pile] and start.day_of(pile) < start.day_of(pile + 1)
+  claim every mark in marks {
+    not (start.day_of(pile) < mark.due_day < start.day_of(pile + 1))
+      and start.day_of(0) <= mark.due_day
   }
 }
