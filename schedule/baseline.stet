@@ -8,6 +8,7 @@
 part proofs/baseline
 
 import ./calendar { Calendar, Change, max_days }
+import ./cut { Cut }
 import ./entry { Entry, Layout, no_card_twice, tag_of }
 import ./meaning { Course, Mark, long_ago, not_yet, rides_on }
 import ./new_cards { NewCards }
@@ -197,8 +198,7 @@ fn Baseline.add_pile(edit self, entries: [Entry], edit latest: [u32]) {
   var seconds = 0
   for offset, entry in entries {
     invariant @is_linked(latest, first + offset)
-    invariant seconds == entries[..offset].sum(each => Int(@layout.seconds_in(tag_of(each))))
-      and 0 <= seconds <= offset << 31
+    invariant seconds == @layout.seconds_of(entries[..offset]) and 0 <= seconds <= offset << 31
 
     seconds += @layout.seconds(tag_of(entry))
     at = u32(first + offset)
@@ -223,54 +223,178 @@ pub type Remainder {
   // For each entry, 1 if its card was held back earlier, so that this review won't happen.
   dropped: List<u8> = [],
   held: List<u32> = [],
+  // Whether each card has left the baseline, or was never in it, and the first unfinished pile.
+  pub readonly is_held: ProofOnly<List<Bool>> = proof_only([]),
+  pub readonly front: ProofOnly<Size> = proof_only(0),
 }
 
 pub fn Remainder.new() -> Remainder { Remainder {} }
 
-pub fn Remainder.reset(edit self, baseline: Baseline) {
+pub fn Remainder.reset(edit self, baseline: Baseline, marks: ProofOnly<List<Mark>>) {
+  proved require baseline.is_sound(marks)
+  claim @is_rest_of(baseline)
+    and @front == 0
+    and @is_held == marks.map(mark => mark.due_day == not_yet)
+
   @loads.clear()
   @loads.extend(baseline.loads)
   @dropped.clear()
   @dropped.grow_to(baseline.entries.size, 0)
+  (@is_held, @front) = (proof_only(marks.map(mark => mark.due_day == not_yet)), proof_only(0))
+  prove every entry in baseline.entries { @is_held.get(baseline.layout.card_of(entry)) == false }
+  prove every pile in baseline.piles { following(pile, @is_held, baseline.layout) == pile }
 }
 
 pub fn Remainder.dropped_of(self, baseline: Baseline, pile: Size) -> [u8] {
+  proved require baseline.is_laid_out()
+    and @is_rest_of(baseline)
+    and @front <= pile < baseline.piles.size
+  claim result.size == baseline.piles[pile].size
+  claim every at, entry in baseline.piles[pile] {
+    @is_held.get(baseline.layout.card_of(entry)) == (result[at] != 0)
+  }
+
   @dropped[baseline.bounds[pile]..baseline.bounds[pile + 1]]
 }
 
 // Says that the pile's cards were reviewed, as the baseline supposed.
-pub fn Remainder.finish(edit self, pile: Size) { @loads[pile] = Load {} }
+pub fn Remainder.finish(edit self, pile: Size, baseline: Baseline) {
+  proved require baseline.is_laid_out() and @is_rest_of(baseline) and @can_finish(pile, baseline)
+  claim @is_rest_of(baseline) and @front == max(old @front, pile + 1)
+
+  @loads[pile] = Load {}
+  @front = proof_only(max(@front, pile + 1))
+}
 
 // Finishes a pile, of which only some cards had a place. The rest go to `waiting`, and their later
-// reviews are dropped.
+// reviews are dropped. If the pile was cut, it's listed there from `cut_at` on.
 pub inline fn Remainder.hold_back(
   edit self,
   baseline: Baseline,
   pile: Size,
   edit waiting: List<Entry>,
-  is_placed: fn(Int) -> Bool,
+  cut: Cut,
+  cut_at: Size?,
+  marks: ProofOnly<List<Mark>>,
 ) {
-  if @loads[pile].cards == 0 { return }
-  @finish(pile)
+  spec layout = baseline.layout
+  spec leaving = left_waiting((old self).live(pile, baseline), cut, cut_at, layout)
+  proved require baseline.is_sound(marks)
+    and @is_rest_of(baseline)
+    and @can_finish(pile, baseline)
+    and @is_held.size == marks.size
+  proved require pile < @front
+    or @loads[pile].cards == 0
+    or is_in_cut(baseline.piles[pile], @is_held, cut, cut_at, layout)
+  claim @is_rest_of(baseline) and @front == max(old @front, pile + 1)
+  claim waiting == old waiting + leaving and have_left(leaving, old @is_held, @is_held, layout)
+
+  cards = @loads[pile].cards
+  count = if cards == 0 { 0 } else { @list_waiting(baseline, pile, cut, cut_at) }
+  @finish(pile, baseline)
+  prove every card: Int { layout.times_in(leaving, card) <= 1 }
+  proof no_card_twice(layout, leaving)
+  spec positions = @held[..count]
+  prove are_positions(positions, leaving, pile, baseline)
+  for k in 0..count {
+    invariant @is_rest_of(baseline)
+      and @front == max(old @front, pile + 1)
+      and @held[..count] == positions
+    invariant waiting == old waiting + leaving[..k]
+      and have_left(leaving[..k], old @is_held, @is_held, layout)
+
+    at = @held[k]
+    prove layout.times_in(leaving[..k], layout.card_of(leaving[k])) == 0
+    waiting.push(baseline.entries[at])
+    @drop_after(at, baseline, proof_only(pile), marks)
+  }
+}
+
+// Puts the positions of the pile's cards that have to wait in `held`, and returns how many.
+inline fn Remainder.list_waiting(
+  edit self,
+  baseline: Baseline,
+  pile: Size,
+  cut: Cut,
+  cut_at: Size?,
+) -> Size {
+  spec leaving = left_waiting((old self).live(pile, baseline), cut, cut_at, baseline.layout)
+  proved require baseline.is_laid_out()
+    and baseline.entries.size < u32.max_value()
+    and @is_rest_of(baseline)
+    and @front <= pile < baseline.piles.size
+  proved require is_in_cut(baseline.piles[pile], @is_held, cut, cut_at, baseline.layout)
+  claim result <= @held.size and are_positions(@held[..result], leaving, pile, baseline)
+
   first = baseline.bounds[pile]
   dropped = @dropped[first..baseline.bounds[pile + 1]]
   @held.grow_to(dropped.size, 0)
   var count: Size = 0
   for offset, is_dropped in dropped {
+    spec entries = baseline.piles[pile]
+
+    invariant count <= offset and @held.size >= dropped.size
+    invariant are_positions(
+      @held[..count],
+      left_waiting(
+        following(entries[..offset], @is_held, baseline.layout),
+        cut,
+        cut_at,
+        baseline.layout,
+      ),
+      pile,
+      baseline,
+    )
+
+    proof one_more_entry(entries, offset, @is_held, cut, cut_at, baseline.layout)
+    prove entries[offset] == baseline.entries[first + offset]
+    is_placed = cut_at is some(own) and cut.is_placed(own + offset)
     @held[count] = u32(first + offset)
-    count += Int((is_dropped == 0) & (not is_placed(offset)))
+    count += Int((is_dropped == 0) & (not is_placed))
   }
 
-  for at in @held[..count] {
-    entry = baseline.entries[at]
-    waiting.push(entry)
-    seconds = baseline.layout.seconds(tag_of(entry))
-    var link = baseline.links[at]
-    while link.at != 0 {
-      @dropped[link.at] = 1
-      edit load = @loads[link.pile]
-      load = Load { cards: load.cards - 1, seconds: load.seconds - seconds }
-      link = baseline.links[link.at]
-    }
+  count
+}
+
+// Drops the later reviews of the card at this position, which is in the pile that was just
+// finished.
+inline fn Remainder.drop_after(
+  edit self,
+  at: u32,
+  baseline: Baseline,
+  pile: ProofOnly<Size>,
+  marks: ProofOnly<List<Mark>>,
+) {
+  spec card = baseline.card_at(at)
+  spec after = (old @is_held).with_item_at(card, true)
+  proved require baseline.is_sound(marks)
+    and @is_rest_of(baseline)
+    and @front == pile + 1
+    and baseline.is_in(at, pile)
+  proved require @is_held.get(card) == false
+  claim @is_rest_of(baseline) and @is_held == after
+
+  seconds = baseline.layout.seconds(tag_of(baseline.entries[at]))
+  var link = baseline.links[at]
+  spec var last = Int(at)
+  spec var last_pile = Int(pile)
+  while link.at != 0 {
+    invariant pile <= last_pile
+      and baseline.is_in(last, last_pile)
+      and baseline.card_at(last) == card
+      and link == baseline.links[last]
+    invariant @is_dropping(after, last, last_pile, baseline)
+    decreases baseline.entries.size - last
+
+    proof follow_link(baseline, last, last_pile, @is_held, marks)
+    @dropped[link.at] = 1
+    edit load = @loads[link.pile]
+    load = Load { cards: load.cards - 1, seconds: load.seconds - seconds }
+    spec last = Int(link.at)
+    spec last_pile = Int(link.pile)
+    link = baseline.links[link.at]
   }
+
+  proof follow_link(baseline, last, last_pile, @is_held, marks)
+  @is_held = proof_only(after)
 }

@@ -42,6 +42,7 @@ pub simd fn Cut.start(
   require dropped.size == second.size
   proved require @can_take(times) and are_parts(first, second, dropped, times, @layout)
   claim @is_ready() and @times == times
+  claim every at in 0..first.size + second.size { @is_listed(at) }
   claim every at, entry in first { @has_at(at, @layout.card_of(entry)) }
   claim every at, entry in second {
     if dropped[at] == 0 { @has_at(first.size + at, @layout.card_of(entry)) }

@@ -45,7 +45,7 @@ pub fn Runner.new(start: Start, rides: Rides, pace: Size) -> Runner {
 pub fn Runner.run(edit self, pace: Size, baseline: Baseline) -> Future {
   start = @start
   days = start.days()
-  @remainder.reset(baseline)
+  @remainder.reset(baseline, proof_only(start.course.marks))
   (@pace, @due_seconds) = (pace, 0)
   for pile in 0..start.todays_pile { @fall_due(pile, baseline) }
 
@@ -91,7 +91,14 @@ pub fn Runner.run(edit self, pace: Size, baseline: Baseline) -> Future {
 
 fn Runner.fall_due(edit self, pile: Size, baseline: Baseline) {
   if pile >= baseline.reviewed_piles {
-    @remainder.hold_back(baseline, pile, edit @calendar.piles[pile], _ => false)
+    @remainder.hold_back(
+      baseline,
+      pile,
+      edit @calendar.piles[pile],
+      @cut,
+      none,
+      proof_only(@start.course.marks),
+    )
   }
 
   entries = @calendar.piles[pile]
@@ -131,7 +138,7 @@ fn Runner.ride(edit self, first: Int, offered: Int, baseline: Baseline) -> Int {
   // fall, no more than this is lost at the ends of the rides.
   most_lost = (rides.size - 1) * @start.longest_card
   if @due_seconds + @start.learning_seconds(first, offered) + most_lost <= rides.sum() {
-    for at in 0..@due.size { @review_pile(@due[at].pile, baseline.trial) }
+    for at in 0..@due.size { @review_pile(@due[at].pile, baseline) }
     @due.clear()
     @due_seconds = 0
     return offered
@@ -165,7 +172,7 @@ fn Runner.place_pile(edit self, due: Due, baseline: Baseline) -> Int {
     room = @rooms[ride]
     if seconds <= room {
       @rooms[ride] -= seconds
-      @review_pile(pile, baseline.trial)
+      @review_pile(pile, baseline)
       return 0
     }
 
@@ -186,7 +193,9 @@ fn Runner.place_pile(edit self, due: Due, baseline: Baseline) -> Int {
     baseline,
     pile,
     edit @calendar.piles[pile],
-    at => is_cut and @cut.is_placed(own + at),
+    @cut,
+    if is_cut { own } else { none },
+    proof_only(@start.course.marks),
   )
   seconds
 }
@@ -206,11 +215,11 @@ fn Runner.start_cut(edit self, pile: Size, baseline: Baseline) {
   }
 }
 
-fn Runner.review_pile(edit self, pile: Size, trial: Size) {
-  @remainder.finish(pile)
+fn Runner.review_pile(edit self, pile: Size, baseline: Baseline) {
+  @remainder.finish(pile, baseline)
   if @calendar.piles[pile].is_empty() { return }
   swap(edit @placed, edit @calendar.piles[pile])
-  @review_placed(pile, trial)
+  @review_placed(pile, baseline.trial)
   swap(edit @placed, edit @calendar.piles[pile])
 }
 

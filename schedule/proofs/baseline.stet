@@ -91,7 +91,7 @@ pub spec fn Baseline.is_laid_out(self) -> Bool {
       @bounds[at] <= @bounds[at + 1] <= @entries.size
         and @entries[@bounds[at]..@bounds[at + 1]] == pile
         and @loads[at].cards == pile.size
-        and @loads[at].seconds == pile.sum(entry => Int(@layout.seconds_in(tag_of(entry))))
+        and @loads[at].seconds == @layout.seconds_of(pile)
     }
 }
 
@@ -195,4 +195,222 @@ proof fn pile_in_deck(entries: [Entry], pile: Int, marks: [Mark], start: Start) 
     _ => 1,
     marks.map(mark => Int(mark.due_day == start.due_days[pile])),
   )
+}
+
+// The rest is about a remainder.
+
+// All that a remainder needs to know of its baseline. `marks` are the cards' first ones.
+pub spec fn Baseline.is_sound(self, marks: [Mark]) -> Bool {
+  @is_laid_out()
+    and @has_links(@entries.size)
+    and @entries.size < u32.max_value()
+    and (every entry in @entries { is_old(entry, marks, @layout) })
+    and every pile in @piles {
+      every card: Int { @layout.times_in(pile, card) <= 1 }
+    }
+}
+
+spec fn Baseline.is_in(self, at: Int, pile: Int) -> Bool {
+  0 <= pile < @bounds.size - 1 and @bounds[pile] <= at < @bounds[pile + 1] and at < @entries.size
+}
+
+// The entries whose cards haven't been held back.
+pub spec fn following(entries: [Entry], is_held: [Bool], layout: Layout) -> [Entry] {
+  claim every entry in result {
+    entries.has(entry) and is_held.get(layout.card_of(entry)) == false
+  }
+
+  claim every card: Int {
+    layout.times_in(result, card)
+      == if is_held.get(card) == false { layout.times_in(entries, card) } else { 0 }
+  }
+
+  entries.filter(entry => is_held.get(layout.card_of(entry)) == false)
+}
+
+// The entries whose cards the cut, if there was one, has left waiting.
+pub spec fn left_waiting(entries: [Entry], cut: Cut, cut_at: Size?, layout: Layout) -> [Entry] {
+  claim every entry in result { entries.has(entry) }
+  claim every card: Int {
+    layout.times_in(result, card)
+      == if cut_at is none or cut.is_waiting(card) { layout.times_in(entries, card) } else { 0 }
+  }
+
+  entries.filter(entry => cut_at is none or cut.is_waiting(layout.card_of(entry)))
+}
+
+pub spec fn Load.is_of(self, entries: [Entry], layout: Layout) -> Bool {
+  @cards == entries.size and @seconds == layout.seconds_of(entries)
+}
+
+// The cards of a pile that are still to be reviewed as the baseline supposes.
+pub spec fn Remainder.live(self, pile: Int, baseline: Baseline) -> [Entry] {
+  if @front <= pile < baseline.piles.size {
+    following(baseline.piles[pile], @is_held, baseline.layout)
+  } else {
+    []
+  }
+}
+
+pub spec fn Remainder.is_rest_of(self, baseline: Baseline) -> Bool {
+  @is_dropping(@is_held, -1, -1, baseline)
+}
+
+// The entries up to `last`, and the piles up to its own, already go by `after`.
+spec fn Remainder.is_dropping(
+  self,
+  after: [Bool],
+  last: Int,
+  last_pile: Int,
+  baseline: Baseline,
+) -> Bool {
+  @loads.size == baseline.piles.size
+    and @dropped.size == baseline.entries.size
+    and @front <= @loads.size
+    and @front < baseline.bounds.size
+    and (every pile, load in @loads {
+      load.is_of(
+        if pile < @front {
+          []
+        } else {
+          following(
+            baseline.piles[pile],
+            if pile <= last_pile { after } else { @is_held },
+            baseline.layout,
+          )
+        },
+        baseline.layout,
+      )
+    })
+    and every at in baseline.bounds[@front]..@dropped.size {
+      (if at <= last { after } else { @is_held }).get(baseline.card_at(at)) == (@dropped[at] != 0)
+    }
+}
+
+// Piles are finished in order, though one with no cards can be passed over.
+pub spec fn Remainder.can_finish(self, pile: Size, baseline: Baseline) -> Bool {
+  pile < baseline.piles.size
+    and every earlier in @front..pile { @live(earlier, baseline).size == 0 }
+}
+
+pub spec fn is_in_cut(
+  entries: [Entry],
+  is_held: [Bool],
+  cut: Cut,
+  cut_at: Size?,
+  layout: Layout,
+) -> Bool {
+  own = cut_at else return true
+  cut.is_ready() and every at, entry in entries {
+    cut.is_listed(own + at)
+      and (is_held.get(layout.card_of(entry)) != false
+        or cut.has_at(own + at, layout.card_of(entry)))
+  }
+}
+
+pub spec fn have_left(entries: [Entry], was: [Bool], now: [Bool], layout: Layout) -> Bool {
+  now.size == was.size
+    and every card, is_held in was { now[card] == (is_held or layout.times_in(entries, card) > 0) }
+}
+
+spec fn are_positions(positions: [u32], entries: [Entry], pile: Int, baseline: Baseline) -> Bool {
+  positions.size == entries.size and every k, at in positions {
+    baseline.is_in(at, pile) and baseline.entries[at] == entries[k]
+  }
+}
+
+proof fn one_more_entry(
+  entries: [Entry],
+  at: Int,
+  is_held: [Bool],
+  cut: Cut,
+  cut_at: Size?,
+  layout: Layout,
+) {
+  require 0 <= at < entries.size
+
+  spec card = layout.card_of(entries[at])
+  claim left_waiting(following(entries[..at + 1], is_held, layout), cut, cut_at, layout)
+    == left_waiting(following(entries[..at], is_held, layout), cut, cut_at, layout)
+      + if is_held.get(card) == false and (cut_at is none or cut.is_waiting(card)) {
+        [entries[at]]
+      } else {
+        []
+      }
+}
+
+// Holding a card back takes its entry out of a pile that has one.
+proof fn hold_one(entries: [Entry], is_held: [Bool], card: Int, seconds: Int, layout: Layout) {
+  spec was = following(entries, is_held, layout)
+  spec now = following(entries, is_held.with_item_at(card, true), layout)
+
+  require is_held.get(card) == false, layout.times_in(entries, card) <= 1
+  require every entry in entries {
+    layout.card_of(entry) != card or layout.seconds_in(tag_of(entry)) == seconds
+  }
+
+  decreases entries.size
+
+  claim if layout.times_in(entries, card) == 0 {
+    now == was
+  } else {
+    now.size == was.size - 1 and layout.seconds_of(now) == layout.seconds_of(was) - seconds
+  }
+
+  if entries.size > 0 {
+    hold_one(entries[..entries.size - 1], is_held, card, seconds, layout)
+  }
+}
+
+// A link goes to a later pile, and the card is in none of those that it passes over.
+proof fn follow_link(baseline: Baseline, at: Int, pile: Int, is_held: [Bool], marks: [Mark]) {
+  spec layout = baseline.layout
+  spec card = baseline.card_at(at)
+  spec link = baseline.links[at]
+  spec after = is_held.with_item_at(card, true)
+  spec next = if link.at == 0 { baseline.piles.size } else { Int(link.pile) }
+  spec seconds = layout.seconds_in(tag_of(baseline.entries[at]))
+
+  require baseline.is_sound(marks), baseline.is_in(at, pile), is_held.get(card) == false
+
+  claim pile < next and every between in pile + 1..next {
+    following(baseline.piles[between], after, layout)
+      == following(baseline.piles[between], is_held, layout)
+  }
+
+  claim if link.at != 0 {
+    (was, now) = (
+      following(baseline.piles[next], is_held, layout),
+      following(baseline.piles[next], after, layout),
+    )
+    baseline.is_in(link.at, next)
+      and now.size == was.size - 1
+      and layout.seconds_of(now) == layout.seconds_of(was) - seconds
+      and layout.seconds_of(now) >= 0
+  }
+
+  no_card_twice(layout, baseline.piles[pile])
+  prove every later in at + 1..baseline.bounds[pile + 1] { baseline.card_at(later) != card } by {
+    prove baseline.piles[pile][later - baseline.bounds[pile]] == baseline.entries[later]
+      and baseline.piles[pile][at - baseline.bounds[pile]] == baseline.entries[at]
+  }
+
+  prove pile < next
+  prove every between in pile + 1..next {
+    following(baseline.piles[between], after, layout)
+      == following(baseline.piles[between], is_held, layout)
+  } by {
+    prove every k, entry in baseline.piles[between] {
+      baseline.card_at(baseline.bounds[between] + k) == layout.card_of(entry)
+        and layout.card_of(entry) != card
+    }
+
+    hold_one(baseline.piles[between], is_held, card, seconds, layout)
+  }
+
+  if link.at != 0 {
+    prove baseline.piles[next][link.at - baseline.bounds[next]] == baseline.entries[link.at]
+    prove every entry in baseline.piles[next] { is_old(entry, marks, layout) }
+    hold_one(baseline.piles[next], is_held, card, seconds, layout)
+  }
 }

@@ -40,6 +40,10 @@ pub spec fn Layout.times_in(self, pile: [Entry], card: Int) -> Int {
   pile.count(entry => @card_of(entry) == card)
 }
 
+pub spec fn Layout.seconds_of(self, pile: [Entry]) -> Int {
+  pile.sum(entry => Int(@seconds_in(tag_of(entry))))
+}
+
 proof fn new_tag(layout: Layout, card: u32, seconds: u32) {
   require card < layout.max_cards(), seconds <= layout.max_seconds()
 
