@@ -5,7 +5,7 @@ part proofs/meaning
 
 import ../memory/model { Model, Stability, chances, interval, min_stability }
 import ./progress { Progress, Standing }
-import ./rooms { absent, after_fit, count_fitting, first_fit }
+import ./rooms { after_fit, count_fitting, first_fit }
 import ./session { Seconds }
 import ./simulation { Future, Rides, luck }
 
@@ -155,11 +155,6 @@ pub spec fn all_have_places(marks: [Mark], rides: [Int], day: Int) -> Bool {
 // The seconds of the cards that are due by a day.
 pub spec fn backlog(marks: [Mark], day: Int) -> Int {
   marks.sum(mark => if mark.due_day <= day { Int(mark.seconds) } else { 0 })
-}
-
-// The seconds of each card that fell due on a day.
-pub spec fn times_due_on(day: Int, marks: [Mark]) -> [Int] {
-  marks.map(mark => if mark.due_day == day { Int(mark.seconds) } else { absent })
 }
 
 // One future, at one pace and with one trial's luck.

@@ -110,3 +110,51 @@ pub spec fn left_by(times: [Int], room: Int) -> [Int] {
 }
 
 pub spec fn total_of(times: [Int]) -> Int { times.sum(time => max(0, time)) }
+
+// What a ride uses up is what it takes from the pile.
+pub proof fn ride_takes(times: [Int], room: Int, end: Int) {
+  require 0 <= end <= times.size
+  decreases end
+  claim total_of(left_by(times, room)[..end])
+    == total_of(times[..end]) - (room - room_at(times, room, end))
+
+  if end > 0 { ride_takes(times, room, end - 1) }
+}
+
+// A ride with room for the whole pile takes it all.
+pub proof fn ride_takes_all(times: [Int], room: Int) {
+  require total_of(times) <= room
+  claim room_at(times, room, times.size) == room - total_of(times)
+  claim every time in left_by(times, room) { time < 0 }
+
+  prove every end in 0..times.size + 1 { total_of(times[..end]) <= room }
+  prove every end in 0..times.size + 1 {
+    room_at(times, room, end) == room - total_of(times[..end])
+  }
+
+  prove every card in 0..times.size { left_by(times, room)[card] < 0 } by {
+    prove total_of(times[..card + 1]) <= room
+  }
+}
+
+// A ride with room for no card takes none.
+pub proof fn ride_takes_none(times: [Int], room: Int) {
+  require every time in times { not (0 <= time <= room) }
+  claim room_at(times, room, times.size) == room and left_by(times, room) == times
+
+  prove every end in 0..times.size + 1 { room_at(times, room, end) == room }
+}
+
+// A card is only turned away if every ride has less room than it needs.
+pub proof fn fits_somewhere(rooms: [Int], seconds: Int, longest: Int) {
+  require rooms.size > 0, seconds <= longest, seconds + (rooms.size - 1) * longest <= rooms.sum()
+  claim fits(rooms, seconds)
+
+  if not fits(rooms, seconds) {
+    prove every count in 1..rooms.size + 1 {
+      rooms[..count].sum() < seconds + (count - 1) * longest
+    }
+
+    prove rooms[..rooms.size] == rooms
+  }
+}

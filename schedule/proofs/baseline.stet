@@ -23,7 +23,7 @@ pub spec fn Baseline.suits(self, start: Start, rides: Rides, fastest: Size) -> B
 
 pub spec fn Baseline.has_new_cards(self, start: Start, count: Int) -> Bool {
   @new_cards.are_of(start.course, @trial, start.learner.layout)
-    and @new_cards.size() == min(count, start.unseen.size)
+    and @new_cards.size() >= min(count, start.unseen.size)
 }
 
 spec fn Baseline.is_blank(self, start: Start) -> Bool {
