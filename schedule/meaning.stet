@@ -177,6 +177,31 @@ pub spec fn Outcome.matches(self, future: Future) -> Bool {
     and @short_days == future.short_days
 }
 
+// The sum of the first few trials' futures, each of which covers `days` days after today.
+pub spec fn total_of(course: Course, rides: Rides, pace: Size, days: Size, trials: Int) -> Outcome {
+  opaque
+
+  decreases trials
+  claim result.backlog_seconds.size == days
+
+  if not (0 < trials <= 1 << 56) {
+    return Outcome { backlog_seconds: range_list(0, days).map(_ => 0) }
+  }
+
+  last = Run { course, rides, pace, trial: trials - 1 }.world(days + 1).outcome
+  total_of(course, rides, pace, days, trials - 1).plus(last)
+}
+
+pub spec fn Outcome.plus(self, other: Outcome) -> Outcome {
+  Outcome {
+    backlog_seconds: range_list(0, @backlog_seconds.size)
+      .map(day => @backlog_seconds[day] + (other.backlog_seconds.get(day) else 0)),
+    new_cards: @new_cards + other.new_cards,
+    full_days: @full_days + other.full_days,
+    short_days: @short_days + other.short_days,
+  }
+}
+
 pub spec fn rides_on(rides: Rides, day: Int) -> [Int] {
   if day <= 0 { rides.today } else { rides.timetable[(day - 1) % rides.timetable.size] }
 }

@@ -1,9 +1,10 @@
 // Forecasts each rate of adding new cards, and picks the fastest that she can manage.
 
+import ./meaning { Course, Outcome, Run, course_of, total_grows, total_of, total_starts }
 import ./progress { Progress }
 import ./simulation { Future, Rides, Simulation }
 import ./start { Start }
-import ./trials { Trials }
+import ./trials { Trials, max_trials }
 
 pub type Positive = Size where it >= 1
 
@@ -47,6 +48,13 @@ pub data Outlook {
 pub fn outlook(progress: Progress, rides: Rides, options: Options) -> Outlook {
   claim result.keeps_to(options, rides)
     and result.is_the_fastest(options, progress.unseen_cards().size + progress.started_today)
+  claim are_forecasts(
+    result.forecasts,
+    course_of(progress),
+    rides,
+    options,
+    result.backlog_limit_seconds,
+  )
 
   limit = options.backlog_limit_seconds else { longest_day(rides) / 2 }
   fastest = min(options.max_pace, progress.unseen_count() + progress.started_today)
@@ -74,21 +82,50 @@ fn forecasts_up_to(
   options: Options,
 ) -> List<Forecast> {
   claim go_up_to(result, fastest, limit)
-  claim every forecast in result { forecast.has_its_peak(rides) }
-  tested claim same as plain_forecasts_up_to
+    and are_forecasts(result, course_of(progress), rides, options, limit)
+  claim same as plain_forecasts_up_to
+
+  if options.trials > max_trials {
+    return plain_forecasts_up_to(fastest, limit, progress, rides, options)
+  }
 
   start = Start.of(progress, options.days)
     else return plain_forecasts_up_to(fastest, limit, progress, rides, options)
 
-  trials = Trials(start, rides, options.trials, fastest)
+  forecasts = fast_forecasts(Trials(start, rides, options.trials, fastest), limit, options)
+  proof forecasts_agree(
+    forecasts,
+    plain_forecasts_up_to(fastest, limit, progress, rides, options),
+    fastest,
+    limit,
+    course_of(progress),
+    rides,
+    options,
+  )
+  forecasts
+}
+
+fn fast_forecasts(trials: Trials, limit: Size, options: Options) -> List<Forecast> {
+  proved require trials.count == options.trials and trials.start.days() == options.days + 1
+  claim go_up_to(result, trials.fastest, limit)
+    and are_forecasts(result, trials.start.course, trials.rides, options, limit)
+
   var forecasts = List<Forecast>()
-  while forecasts.size <= fastest {
+  while forecasts.size <= trials.fastest {
+    invariant forecasts.size <= trials.fastest + 1
+      and are_forecasts(forecasts, trials.start.course, trials.rides, options, limit)
+    invariant every forecast in forecasts { forecast.can_be_kept(limit) }
+    decreases trials.fastest + 1 - forecasts.size
+
     // However bad a guess is, it wastes no more than this range.
     slowest = forecasts.size
-    last = guess_last_pace(trials, slowest, min(fastest, slowest + 63), limit, rides)
-    totals = trials.totals(slowest, last - slowest + 1)
-    for pace in slowest..=last {
-      forecast = mean_of(totals[pace - slowest], options.trials, pace, rides)
+    last = guess_last_pace(trials, slowest, min(trials.fastest, slowest + 63), limit)
+    for at, total in trials.totals(slowest, last - slowest + 1) {
+      invariant forecasts.size == slowest + at
+        and are_forecasts(forecasts, trials.start.course, trials.rides, options, limit)
+      invariant every forecast in forecasts { forecast.can_be_kept(limit) }
+
+      forecast = mean_of(total, options.trials, slowest + at, trials.rides)
       forecasts.push(forecast)
       if not forecast.is_manageable(limit) { return forecasts }
     }
@@ -99,14 +136,9 @@ fn forecasts_up_to(
 
 // Paces are simulated together, so any beyond the first that's too fast are wasted. This guesses
 // which that is from one trial. A bad guess only costs time.
-fn guess_last_pace(
-  trials: Trials,
-  slowest: Size,
-  fastest: Size,
-  limit: Size,
-  rides: Rides,
-) -> Size {
+fn guess_last_pace(trials: Trials, slowest: Size, fastest: Size, limit: Size) -> Size {
   require slowest <= fastest
+  proved require fastest <= trials.fastest
   claim slowest <= result <= fastest
 
   // After an earlier guess that fell short, the answer is usually one of the next two.
@@ -114,9 +146,10 @@ fn guess_last_pace(
   var runner = trials.runner()
   while low < high {
     invariant slowest <= low <= pace <= high <= fastest and (pace < high or low == high)
+    invariant runner.is_for(trials.start, trials.rides)
     decreases high - low
 
-    if mean_of(trials.sample(edit runner, pace), 1, pace, rides).is_manageable(limit) {
+    if mean_of(trials.sample(edit runner, pace), 1, pace, trials.rides).is_manageable(limit) {
       low = pace + 1
     } else {
       high = pace
@@ -136,11 +169,15 @@ fn plain_forecasts_up_to(
   options: Options,
 ) -> List<Forecast> {
   claim go_up_to(result, fastest, limit)
-  claim every forecast in result { forecast.has_its_peak(rides) }
+    and are_forecasts(result, course_of(progress), rides, options, limit)
 
   simulation = Simulation(progress, options.days)
   var forecasts = List<Forecast>()
   for pace in 0..fastest + 1 {
+    invariant forecasts.size == pace
+      and are_forecasts(forecasts, course_of(progress), rides, options, limit)
+    invariant every forecast in forecasts { forecast.can_be_kept(limit) }
+
     forecasts.push(forecast_at(simulation, rides, pace, options))
     if not forecasts[pace].is_manageable(limit) { break }
   }
@@ -164,13 +201,40 @@ fn Forecast.is_manageable(self, backlog_limit_seconds: Size) -> Bool {
 }
 
 fn forecast_at(simulation: Simulation, rides: Rides, pace: Size, options: Options) -> Forecast {
+  proved require simulation.days == options.days
+  claim result.is_at(pace, simulation.course, rides, options)
+
   var total = Future.zero(options.days)
-  for trial in 0..options.trials { total.add(simulation.run(rides, pace, trial)) }
+  proof total_starts(simulation.course, rides, pace, options.days, total)
+  for trial in 0..options.trials {
+    invariant total_of(simulation.course, rides, pace, options.days, trial).matches(total)
+
+    spec was = total
+    future = simulation.run(rides, pace, trial)
+    total.add(future)
+    proof total_grows(
+      Run { course: simulation.course, rides, pace, trial },
+      options.days,
+      was,
+      future,
+      total,
+    )
+  }
+
   mean_of(total, options.trials, pace, rides)
 }
 
 fn mean_of(total: Future, trials: Positive, pace: Size, rides: Rides) -> Forecast {
   claim result.pace == pace and result.has_its_peak(rides)
+  claim result.is_mean_of(
+    Outcome {
+      backlog_seconds: total.backlog_seconds,
+      new_cards: total.new_cards,
+      full_days: total.full_days,
+      short_days: total.short_days,
+    },
+    trials,
+  )
 
   backlog_seconds = total.backlog_seconds.map(seconds => seconds.ceil_div(trials))
   Forecast {
@@ -244,13 +308,58 @@ spec fn go_up_to(forecasts: [Forecast], fastest: Int, limit: Int) -> Bool {
     and (forecasts.size == fastest + 1 or not forecasts[forecasts.size - 1].can_be_kept(limit))
 }
 
+// Each is the one for its pace, and all but the last can be kept.
+spec fn are_forecasts(
+  forecasts: [Forecast],
+  course: Course,
+  rides: Rides,
+  options: Options,
+  limit: Int,
+) -> Bool {
+  every pace, forecast in forecasts {
+    forecast.is_at(pace, course, rides, options)
+      and (pace == forecasts.size - 1 or forecast.can_be_kept(limit))
+  }
+}
+
+// It's the mean of the futures that meaning.stet gives for this pace.
+spec fn Forecast.is_at(self, pace: Int, course: Course, rides: Rides, options: Options) -> Bool {
+  @pace == pace
+    and @has_its_peak(rides)
+    and @is_mean_of(total_of(course, rides, @pace, options.days, options.trials), options.trials)
+}
+
+spec fn Forecast.is_mean_of(self, total: Outcome, trials: Positive) -> Bool {
+  @new_cards == total.new_cards.ceil_div(trials)
+    and @full_days == total.full_days.ceil_div(trials)
+    and @short_days == total.short_days.ceil_div(trials)
+    and @backlog_seconds == total.backlog_seconds.map(seconds => seconds.ceil_div(trials))
+}
+
+proof fn forecasts_agree(
+  a: [Forecast],
+  b: [Forecast],
+  fastest: Size,
+  limit: Size,
+  course: Course,
+  rides: Rides,
+  options: Options,
+) {
+  require go_up_to(a, fastest, limit), are_forecasts(a, course, rides, options, limit)
+  require go_up_to(b, fastest, limit), are_forecasts(b, course, rides, options, limit)
+  claim a == b
+
+  prove every pace in 0..min(a.size, b.size) { a[pace] == b[pace] }
+}
+
 spec fn Forecast.has_its_peak(self, rides: Rides) -> Bool {
   is_peak(@peak_backlog_seconds, @backlog_seconds, rides)
 }
 
 // A backlog starts tomorrow, as the timetable does.
 spec fn is_peak(peak: Int, backlog: [Int], rides: Rides) -> Bool {
-  stays_within(peak, backlog, rides)
+  peak >= 0
+    and stays_within(peak, backlog, rides)
     and (peak == 0 or any day, seconds in backlog { is_riding_day(day, rides) and seconds == peak })
 }
 

@@ -45,10 +45,24 @@ pub data Future {
 pub fn Future.zero(days: Size) -> Future { Future { backlog_seconds: List.filled(days, 0) } }
 
 pub fn Future.add(edit self, other: Future) {
+  proved require @backlog_seconds.size == other.backlog_seconds.size
+  claim @is_sum_of(old self, other)
+
   @new_cards += other.new_cards
   @full_days += other.full_days
   @short_days += other.short_days
   for day, seconds in other.backlog_seconds { @backlog_seconds[day] += seconds }
+}
+
+pub spec fn Future.is_sum_of(self, a: Future, b: Future) -> Bool {
+  @new_cards == a.new_cards + b.new_cards
+    and @full_days == a.full_days + b.full_days
+    and @short_days == a.short_days + b.short_days
+    and @backlog_seconds.size == a.backlog_seconds.size
+    and @backlog_seconds.size == b.backlog_seconds.size
+    and every day, seconds in @backlog_seconds {
+      seconds == a.backlog_seconds[day] + b.backlog_seconds[day]
+    }
 }
 
 // The start that all futures share. Here a card's id is its position in the deck, and today is 0.
@@ -120,7 +134,7 @@ fn State.remember(edit self, card: Int, memory: Memory) {
 // Each trial is a different run of luck.
 pub fn Simulation.run(self, rides: Rides, pace: Size, trial: Size) -> Future {
   spec run = Run { course: @course, rides, pace, trial }
-  claim run.world(@days + 1).outcome.matches(result)
+  claim run.world(@days + 1).outcome.matches(result) and result.backlog_seconds.size == @days
 
   var state = copy @start, due = copy @due
   var future = Future {}

@@ -414,3 +414,20 @@ proof fn follow_link(baseline: Baseline, at: Int, pile: Int, is_held: [Bool], ma
     hold_one(baseline.piles[next], is_held, card, seconds, layout)
   }
 }
+
+// A baseline that's made for one pace does for any slower one.
+pub proof fn suits_slower(
+  baseline: Baseline,
+  start: Start,
+  rides: Rides,
+  fastest: Size,
+  pace: Size,
+) {
+  require baseline.suits(start, rides, fastest), pace <= fastest
+  claim baseline.suits(start, rides, pace)
+
+  prove every day in 0..start.days() + 1 {
+    most_started(day, min(pace, start.unseen.size), rides)
+      <= most_started(day, min(fastest, start.unseen.size), rides)
+  }
+}

@@ -116,3 +116,20 @@ pub proof fn skip_turns(
     skip_turns(marks, rides, from_day, from, to_day - 1, marks.size)
   }
 }
+
+pub proof fn total_starts(course: Course, rides: Rides, pace: Size, days: Size, zero: Future) {
+  require zero.backlog_seconds.size == days, every seconds in zero.backlog_seconds { seconds == 0 }
+  require zero.new_cards == 0, zero.full_days == 0, zero.short_days == 0
+  claim total_of(course, rides, pace, days, 0).matches(zero)
+
+  unfold total_of(course, rides, pace, days, 0)
+}
+
+pub proof fn total_grows(run: Run, days: Size, was: Future, added: Future, now: Future) {
+  require run.trial < 1 << 56,
+    total_of(run.course, run.rides, run.pace, days, run.trial).matches(was)
+  require run.world(days + 1).outcome.matches(added), now.is_sum_of(was, added)
+  claim total_of(run.course, run.rides, run.pace, days, run.trial + 1).matches(now)
+
+  unfold total_of(run.course, run.rides, run.pace, days, run.trial + 1)
+}
