@@ -3,12 +3,16 @@
 
 pub module
 
+// A panic would stop the caller's app, so each index and sum in the package has to be proved.
+must only panic explicitly
+
 import ./memory/candidates
 import ./memory/grouping { history_of }
-import ./memory/history
+import ./memory/history { plain_history_of }
 import ./memory/lanes
 import ./memory/model
-import ./memory/standard { best_standard }
+import ./memory/plain
+import ./memory/standard { best_standard, is_ranked_truly, plain_best_standard }
 import ./schedule/pace { outlook }
 import ./schedule/progress { Progress, memory_in, memory_is_the_logs }
 import ./schedule/session {
@@ -85,6 +89,9 @@ pub fn plan(
     every problem: Problem { not problem.is_in(deck, reviews, today, rides) }
   }
 
+  claim terminates
+  claim never panics except [simulation.sum_too_large]
+
   plan_from(progress_of(none, deck, reviews, today), deck, rides, options)
 }
 
@@ -108,6 +115,9 @@ pub fn plan_with(
   claim if succeeds {
     every problem: Problem { not problem.is_in(deck, reviews, today, rides) }
   }
+
+  claim terminates
+  claim never panics except [simulation.sum_too_large]
 
   plan_from(progress_of(fitted, deck, reviews, today), deck, rides, options)
 }
@@ -195,11 +205,28 @@ fn plan_from(current: Progress, deck: [Card], rides: Rides, options: Options) ->
 }
 
 // Returns the best of the 4,096 standard models.
-pub fn fit(reviews: [Review]) -> Model { best_standard(history_of(reviews)) }
+pub fn fit(reviews: [Review]) -> Model {
+  // It's the plain replay's model, if the estimates that shorten the search are close enough.
+  claim if is_ranked_truly(history_of(reviews)) {
+    identical(result, plain_best_standard(plain_history_of(reviews)))
+  }
+
+  claim terminates
+  claim never panics
+
+  best_standard(history_of(reviews))
+}
 
 // Returns the model whose weight times its likelihood is highest, and the first of them if there's
 // a tie. It returns none only if there are no candidates.
 pub fn fit_among(reviews: [Review], choices: [Candidate]) -> Model? {
+  claim identical(
+    result,
+    plain.best_fit(plain_history_of(reviews), choices).map(at => choices[at].model),
+  )
+  claim terminates
+  claim never panics
+
   choices[try lanes.best_fit(history_of(reviews), choices)].model
 }
 

@@ -1,7 +1,5 @@
 // The models that a fit chooses among.
 
-must only panic explicitly
-
 import ./model { Factor, Model, Stability }
 
 // A replay starts its likelihood at the weight, and needs that to be at least 2^-40.

@@ -8,8 +8,6 @@
 
 part proofs/estimate
 
-must only panic explicitly
-
 import parallel
 import cpu/simd512
 

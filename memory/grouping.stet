@@ -3,8 +3,6 @@
 
 part proofs/grouping
 
-must only panic explicitly
-
 import ./history {
   CardId, Day, History, Review, Step, Track, Trail, after_review, are_laid_out, has_trail,
   have_same_firsts, histories_agree, hold_walks, holds, is_in_order, plain_history_of, walk,

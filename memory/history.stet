@@ -2,8 +2,6 @@
 
 part proofs/history
 
-must only panic explicitly
-
 import ./model { Gap, Model, Stability }
 
 pub type CardId = Int

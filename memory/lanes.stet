@@ -4,8 +4,6 @@
 // lane does the plain replay's operations in the same order, and so gets the same bits. The
 // formulas are written out again on purpose: a slip in either copy makes the two disagree.
 
-must only panic explicitly
-
 import ./candidates { Candidate }
 import ./history { History, Step, stability_after, start_of }
 import ./model { Model, Stability, max_stability, min_stability }

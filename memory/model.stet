@@ -3,8 +3,6 @@
 // The formulas use only arithmetic and square roots, which round the same way in a vector lane as
 // in scalar code.
 
-must only panic explicitly
-
 pub const min_stability: F32 = 0.125
 
 // A century. Without a ceiling, a long run of successes would overflow.

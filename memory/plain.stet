@@ -1,7 +1,5 @@
 // The plain replay, which tries one model at a time. It defines which model fits best.
 
-must only panic explicitly
-
 import ./candidates { Candidate }
 import ./history { History, Step, stability_after, start_of }
 import ./model { Model, Stability, chances }

@@ -1,7 +1,5 @@
 // Long products of chances, one in each of n lanes, that can't underflow.
 
-must only panic explicitly
-
 import masks
 import cpu/simd512
 

@@ -1,8 +1,6 @@
 // Finds the best of the standard models. Estimates rule out all that can't be the best, which
 // usually leaves one, and an exact replay decides among any others.
 
-must only panic explicitly
-
 import ./candidates { Candidate, standard_candidates }
 import ./estimate { estimates, max_error }
 import ./history { History }
@@ -30,7 +28,7 @@ pub fn best_standard(history: History) -> Model {
   choices[best].model
 }
 
-fn plain_best_standard(history: History) -> Model {
+pub fn plain_best_standard(history: History) -> Model {
   standard[plain.best_fit(history, standard) else panic("there are standard candidates")].model
 }
 
@@ -38,6 +36,7 @@ fn plain_best_standard(history: History) -> Model {
 // still goes to the first.
 fn shortlist(history: History) -> List<Size> {
   require history.trails.size <= u32.max_value()
+  claim result.size > 0
   claim every j, at in result {
     at < standard.size and every i in 0..j { result[i] < at }
   }
@@ -47,8 +46,8 @@ fn shortlist(history: History) -> List<Size> {
   }
 
   scores = estimated_scores(history)
-  best = scores.max() else panic("there are standard candidates")
-  least = best - 2.0 * max_error(history)
+  best = scores.find_max_by(score => score) else panic("there are standard candidates")
+  least = scores[best] - 2.0 * max_error(history)
 
   var positions = List<Size>()
   for at, score in scores {
@@ -56,9 +55,11 @@ fn shortlist(history: History) -> List<Size> {
       kept < at and every i in 0..j { positions[i] < kept }
     }
 
-    invariant every done in 0..at { scores[done] < least or positions.has(done) }
+    invariant every done in 0..at {
+      (done != best and scores[done] < least) or positions.has(done)
+    }
 
-    if not (score < least) { positions.push(at) }
+    if at == best or not (score < least) { positions.push(at) }
   }
 
   positions

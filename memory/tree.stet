@@ -1,8 +1,6 @@
 // Merges trails that begin with the same steps, so that those steps are replayed only once. A
 // learner who keeps to a schedule has many such cards.
 
-must only panic explicitly
-
 import ./history { History, Step, Trail }
 
 // Steps that some cards have in common. The cards' memory before them is the one that was last

@@ -2,7 +2,7 @@
 
 import ./meaning { Course, Outcome, Run, course_of, total_grows, total_of, total_starts }
 import ./progress { Progress }
-import ./simulation { Future, Rides, Simulation }
+import ./simulation { Future, Rides, Simulation, sum_too_large }
 import ./start { Start }
 import ./trials { Trials, max_trials }
 
@@ -188,7 +188,8 @@ fn plain_forecasts_up_to(
 fn longest_day(rides: Rides) -> Size {
   claim is_longest_day(result, rides)
 
-  rides.timetable.map(day => day.sum()).max() else panic("a timetable has a day")
+  totals = rides.timetable.map(day => day.sum(ride => i128(ride)))
+  Size.of(totals.max() else panic("a timetable has a day")) else sum_too_large()
 }
 
 // New cards stop whenever she's behind, so someone who rides every day has a small backlog at any

@@ -48,10 +48,17 @@ pub fn Future.add(edit self, other: Future) {
   proved require @backlog_seconds.size == other.backlog_seconds.size
   claim @is_sum_of(old self, other)
 
-  @new_cards += other.new_cards
-  @full_days += other.full_days
-  @short_days += other.short_days
-  for day, seconds in other.backlog_seconds { @backlog_seconds[day] += seconds }
+  @new_cards = @new_cards.checked_add(other.new_cards) else sum_too_large()
+  @full_days = @full_days.checked_add(other.full_days) else sum_too_large()
+  @short_days = @short_days.checked_add(other.short_days) else sum_too_large()
+  for day, seconds in other.backlog_seconds {
+    @backlog_seconds[day] = @backlog_seconds[day].checked_add(seconds) else sum_too_large()
+  }
+}
+
+// It would take 800 billion rides in a day, or 100 trillion cards or days over all the trials.
+pub fn sum_too_large() -> never {
+  panic("no real deck, timetable or forecast has a sum this large")
 }
 
 pub spec fn Future.is_sum_of(self, a: Future, b: Future) -> Bool {
@@ -161,13 +168,14 @@ pub fn Simulation.run(self, rides: Rides, pace: Size, trial: Size) -> Future {
       proof_only(run.marks_after(world, day)),
     )
 
-    added = agenda.sessions.sum(session => session.new_cards.size)
+    added = Int(agenda.sessions.sum(session => i128(session.new_cards.size)))
     future.new_cards += added
     due = agenda.waiting
     proof queue_is_backlog(due, run.marks_after(world, day), day)
     proof run.stays_valid(day)
     if day > 0 {
-      future.backlog_seconds.push(due.sum(card => card.review_seconds))
+      seconds = due.sum(card => i128(card.review_seconds))
+      future.backlog_seconds.push(Int.of(seconds) else sum_too_large())
       if 0 < added < offered.size {
         future.short_days += 1
       } else if added > 0 {
