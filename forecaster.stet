@@ -13,7 +13,7 @@ import ./memory/lanes
 import ./memory/model
 import ./memory/plain
 import ./memory/standard { best_standard, is_ranked_truly, plain_best_standard }
-import ./schedule/pace { outlook }
+import ./schedule/pace { has_true_forecasts, outlook }
 import ./schedule/progress { Progress, memory_in, memory_is_the_logs }
 import ./schedule/session {
   are_among, fill, fits_rides, has_no_room, has_no_room_for_next, new_count, starts_the_first,
@@ -81,6 +81,15 @@ pub fn plan(
   }
 
   claim if succeeds { result.follows_the_log(deck, reviews, today, options) }
+  claim if succeeds {
+    has_true_forecasts(
+      result.outlook,
+      Progress(deck, history_of(reviews), result.model, today),
+      rides,
+      options,
+    )
+  }
+
   claim if succeeds { identical(result.model, fit(reviews)) }
 
   // It refuses an input exactly if it has one of the problems, and names a card that has it.
@@ -109,6 +118,14 @@ pub fn plan_with(
   }
 
   claim if succeeds { result.follows_the_log(deck, reviews, today, options) }
+  claim if succeeds {
+    has_true_forecasts(
+      result.outlook,
+      Progress(deck, history_of(reviews), result.model, today),
+      rides,
+      options,
+    )
+  }
 
   claim if succeeds { identical(result.model, fitted) }
   claim if fails problem { problem.is_in(deck, reviews, today, rides) }
@@ -126,6 +143,10 @@ pub fn plan_with(
 fn progress_of(fitted: Model?, deck: [Card], reviews: [Review], today: Day) -> Progress
     fails Problem {
   claim if succeeds { result.cards() == deck and has_no_repeats(result, deck) }
+  claim if succeeds {
+    identical(result, Progress(deck, history_of(reviews), result.model, today))
+  }
+
   claim if succeeds { reads_the_log(result, deck, reviews, today) }
   claim if succeeds { result.started_today == started_on(today, reviews) }
   claim if succeeds {
@@ -182,6 +203,7 @@ fn plan_from(current: Progress, deck: [Card], rides: Rides, options: Options) ->
         options,
         current.unseen_cards().size + current.started_today,
       )
+      and has_true_forecasts(result.outlook, current, rides, options)
       and identical(result.model, current.model)
   }
 

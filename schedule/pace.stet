@@ -48,13 +48,7 @@ pub data Outlook {
 pub fn outlook(progress: Progress, rides: Rides, options: Options) -> Outlook {
   claim result.keeps_to(options, rides)
     and result.is_the_fastest(options, progress.unseen_cards().size + progress.started_today)
-  claim are_forecasts(
-    result.forecasts,
-    course_of(progress),
-    rides,
-    options,
-    result.backlog_limit_seconds,
-  )
+  claim has_true_forecasts(result, progress, rides, options)
 
   limit = options.backlog_limit_seconds else { longest_day(rides) / 2 }
   fastest = min(options.max_pace, progress.unseen_count() + progress.started_today)
@@ -285,6 +279,16 @@ pub spec fn Outlook.is_the_fastest(self, options: Options, unseen_this_morning: 
     and (@pace == min(options.max_pace, unseen_this_morning) or any forecast in @forecasts {
       forecast.pace <= @pace + 1 and not forecast.can_be_kept(@backlog_limit_seconds)
     })
+}
+
+// Each forecast is the mean of the futures that meaning.stet describes.
+pub spec fn has_true_forecasts(
+  ahead: Outlook,
+  progress: Progress,
+  rides: Rides,
+  options: Options,
+) -> Bool {
+  are_forecasts(ahead.forecasts, course_of(progress), rides, options, ahead.backlog_limit_seconds)
 }
 
 spec fn is_limit(limit: Int, options: Options, rides: Rides) -> Bool {
