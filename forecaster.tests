@@ -126,3 +126,45 @@ test "any valid input gets a plan" (
     )
   }
 }
+
+// The day that a card is due, from its own reviews, a day at a time.
+fn slow_due_day(id: CardId, log: [Review], fitted: Model) -> Int? {
+  var last_day: Int? = none, stability: Stability = 1.0
+  for day in -30..=0 {
+    review = log.first_where(review => review.card == id and review.day == day) else continue
+    stability = if last_day is some(last) {
+      fitted.next_stability(stability, F32(day - last), review.recalled)
+    } else if review.recalled {
+      fitted.known_stability
+    } else {
+      fitted.unknown_stability
+    }
+
+    last_day = day
+  }
+
+  (try last_day) + max(1, stability.round().to_int() else panic("it's finite"))
+}
+
+test "the longest overdue cards get the first places, whatever the order of the ids and the log" (
+  past: List<(FewIds, Recent, Bool)>,
+  rooms: List<u8>,
+) {
+  deck = [7, 2, 11, 0, 5, 9, 3, 8].map(id => Card { id, review_seconds: 20 + 5 * (id % 4) })
+  log = past.map(((card, day, recalled)) => Review { card, day: i32(day), recalled })
+  today = rooms.first_items(3).map(seconds => Seconds(seconds / 2))
+  made = plan_with(Model {}, deck, log, 0, Rides { today, timetable: [[255]] }, brief)
+
+  due = deck.filter(card => (slow_due_day(card.id, log, Model {}) else 1) <= 0)
+  var left = copy today, reviews = today.map(_ => List<Card>()), waiting = List<Card>()
+  for card in due.sorted_by(card => slow_due_day(card.id, log, Model {}) else 1) {
+    if left.find_where(seconds => seconds >= card.review_seconds) is some(ride) {
+      left[ride] -= card.review_seconds
+      reviews[ride].push(card)
+    } else {
+      waiting.push(card)
+    }
+  }
+
+  expect made.sessions.map(ride => ride.reviews) == reviews and made.waiting == waiting
+}

@@ -29,3 +29,15 @@ test "cards that were started earlier today count against the pace" {
   expect progress_on(2).quota_today(6) == 2 and progress_on(2).quota_today(3) == 0
   expect progress_on(3).quota_today(6) == 6
 }
+
+test "her chance of knowing a new card goes by first reviews alone" {
+  log = [
+    Review { card: 1, day: 2, recalled: true },
+    Review { card: 2, day: 2, recalled: true },
+    Review { card: 3, day: 2, recalled: true },
+    Review { card: 3, day: 3, recalled: false },
+  ]
+
+  expect Progress([], history_of(log), Model {}, 3).first_recall == 0.8
+  expect Progress([], history_of([]), Model {}, 3).first_recall == 0.5
+}
