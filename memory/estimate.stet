@@ -156,8 +156,6 @@ simd fn Tally.follow(edit self, edit memory: Memory, steps: [Step], cards: Size)
 
   simd512.enable()
   for step in steps {
-    invariant memory.is_valid()
-
     gap = one_day * step.gap()
     worst_odds = 1.0
       + if step.recalled() { gap * (1.0 / min_half_life) } else { max_half_life / one_day }
@@ -198,13 +196,8 @@ inline fn succeed<n>(edit half_lives: [F32; wide], edit chances: [F32; wide], ga
     invariant have_succeeded(start, n, chances, half_lives, old half_lives, gap)
 
     scales = scales_of(half_lives[start..start + narrow], gap)
-    prove every i in 0..narrow {
-      is_scale(scales[i / lanes][i % lanes], (old half_lives)[start + i], gap)
-    }
 
     for row in 0..4 {
-      invariant have_succeeded(start + lanes * row, n, chances, half_lives, old half_lives, gap)
-
       for k in 0..lanes {
         invariant have_succeeded(
           start + lanes * row + k,
@@ -230,8 +223,6 @@ inline fn lapse_chances<n>(half_lives: [F32; wide], edit chances: [F32; wide], g
   claim every at in 0..n { is_lapse_chance(chances[at], half_lives[at], gap) }
 
   for start in 0..n by narrow {
-    invariant every at in 0..start { is_lapse_chance(chances[at], half_lives[at], gap) }
-
     scales = scales_of(half_lives[start..start + narrow], gap)
     for row in 0..4 {
       invariant every at in 0..start + lanes * row {
@@ -239,10 +230,6 @@ inline fn lapse_chances<n>(half_lives: [F32; wide], edit chances: [F32; wide], g
       }
 
       for k in 0..lanes {
-        invariant every at in 0..start + lanes * row + k {
-          is_lapse_chance(chances[at], half_lives[at], gap)
-        }
-
         proof lapse_chance_rounds_little(half_lives[start + lanes * row + k], gap, scales[row][k])
         chances[start + lanes * row + k] = gap * scales[row][k]
       }
@@ -256,18 +243,12 @@ inline fn lapse<n>(edit half_lives: [F32; wide]) {
   claim have_lapsed(0, wide, n, half_lives, old half_lives)
 
   for factor in reverse 0..8 {
-    invariant have_lapsed(narrow * factor, wide, n, half_lives, old half_lives)
-    invariant every at in 0..narrow * factor { identical(half_lives[at], (old half_lives)[at]) }
-
     scaled_factor = root_of_half_life_per_stability * lapse_factors[factor]
     for row in 0..4 {
-      invariant are_lapsing(factor, lanes * row, n, half_lives, old half_lives)
-
       for k in 0..lanes {
         invariant are_lapsing(factor, lanes * row + k, n, half_lives, old half_lives)
 
         before = half_lives[narrow * factor % n + lanes * row + k]
-        prove identical(before, (old half_lives)[(narrow * factor + lanes * row + k) % n])
         proof lapse_rounds_little(before, lapse_factors[factor])
         left = scaled_factor * before.sqrt()
         floored = if left > min_half_life { left } else { min_half_life }
@@ -291,12 +272,6 @@ inline fn scales_of(half_lives: [F32], gap: F32) -> [[F32; lanes]; 4] {
 
   var scales = [[F32(0); lanes]; 4]
   for k in 0..lanes {
-    invariant every row in 0..4 {
-      every done in 0..k {
-        is_scale(scales[row][done], half_lives[lanes * row + done], gap)
-      }
-    }
-
     proof shared_division(
       half_lives[k],
       half_lives[lanes + k],

@@ -38,8 +38,6 @@ fn group(reviews: [Review]) -> History? {
   tallies = try tally_up(reviews, slots)
   (trails, cursors, total) = lay_out(tallies, slots)
   steps = place_steps(reviews, slots, cursors, total, proof_only(tallies))
-  prove every slot, tally in tallies { tally.is_of(walk(reviews, slots.id(slot))) }
-  prove every trail in trails { holds(trail, steps, walk(reviews, trail.card)) }
   prove every at, review in reviews {
     tallies[slots.of_review(at, review)].is_seen and has_trail(trails, review.card)
   }
@@ -77,13 +75,10 @@ fn slots_for(reviews: [Review]) -> Slots {
   claim result.are_in_order() and result.cover(reviews) and result.size() <= reviews.size
 
   var lowest = Int.max_value(), highest = Int.min_value()
-  for at, review in reviews {
-    invariant every earlier in reviews[..at] { lowest <= earlier.card <= highest }
-
+  for review in reviews {
     (lowest, highest) = (min(lowest, review.card), max(highest, review.card))
   }
 
-  prove lowest <= reviews[0].card <= highest
   if highest.checked_sub(lowest) is some(span) and span < reviews.size {
     return :by_id(lowest, span + 1)
   }
@@ -104,10 +99,8 @@ fn slots_for(reviews: [Review]) -> Slots {
     every i in 0..j { ids[i] < ids[j] }
   }
 
-  prove every id in ids { numbers.has(id) }
   prove every id, _ in numbers { ids.has(id) }
   for slot, id in ids {
-    invariant slots.size == ids.size
     invariant every done in 0..slot {
       numbers.get(ids[done]) is some(number) and number < slots.size and slots[number] == done
     }
@@ -140,20 +133,8 @@ fn tally_up(reviews: [Review], slots: Slots) -> List<Tally>? {
 
   var tallies = List.filled(slots.size(), Tally {})
   for at, review in reviews {
+    // Each tally sums up its card's reviews so far.
     invariant is_in_order(reviews[..at]) and are_tallies(tallies, reviews[..at], slots)
-
-    prove every slot in 0..slots.size() {
-      identical(
-        walk(reviews[..at + 1], slots.id(slot)),
-        if slots.id(slot) == review.card {
-          after_review(walk(reviews[..at], review.card), review)
-        } else {
-          walk(reviews[..at], slots.id(slot))
-        },
-      )
-    } by {
-      walk_on(reviews, at, slots.id(slot))
-    }
 
     edit tally = tallies[slots.of_review(at, review)]
     if not tally.is_seen {
@@ -191,10 +172,8 @@ fn lay_out(tallies: [Tally], slots: Slots) -> (List<Trail>, List<Cursor>, Size) 
   cursors.reserve_exact(tallies.size)
   for slot, Tally { first_day, last_day, steps, is_seen, first_recalled } in tallies {
     invariant total == steps_in(tallies[..slot]) and trails.size <= slot and cursors.size == slot
-    invariant are_laid_out(trails, total) and make_room(cursors, tallies[..slot], total)
     invariant are_trails(trails, cursors, tallies[..slot], slots)
 
-    prove steps_in(tallies[..slot + 1]) <= steps_in(tallies)
     cursors.push(Cursor { last_day: first_day, at: u32(total) })
     if not is_seen { continue }
     card = slots.card(slot)

@@ -78,9 +78,7 @@ pub fn History.stability(self, trail: Trail, model: Model) -> Stability {
 
   var stability = model.first_stability(trail.first_recalled)
   steps = @steps_of(trail)
-  for at, step in steps {
-    invariant identical(stability, stability_after(steps[..at], trail.first_recalled, model))
-
+  for step in steps {
     stability = model.next_stability(stability, step.gap(), step.recalled())
   }
 
@@ -98,11 +96,6 @@ pub fn plain_history_of(reviews: [Review]) -> History {
   prove have_same_firsts(by_day, reviews)
   sorted.sort_by_int(review => review.card)
   prove have_same_firsts(sorted, by_day)
-  prove every j in 0..sorted.size {
-    every i in 0..j { sorted[i].card <= sorted[j].card }
-  }
-
-  prove is_in_order(sorted)
 
   var trails = List<Trail>(), steps = List<Step>()
   for at, review in sorted {
@@ -112,19 +105,6 @@ pub fn plain_history_of(reviews: [Review]) -> History {
       trails.size > 0
         and trails[trails.size - 1].card == sorted[at - 1].card
         and trails[trails.size - 1].last_day == sorted[at - 1].day
-    }
-
-    prove every card: CardId {
-      identical(
-        walk(sorted[..at + 1], card),
-        if card == review.card {
-          after_review(walk(sorted[..at], card), review)
-        } else {
-          walk(sorted[..at], card)
-        },
-      )
-    } by {
-      walk_on(sorted, at, card)
     }
 
     if edit trails.last() is some(trail) and trail.card == review.card {

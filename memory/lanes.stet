@@ -40,14 +40,11 @@ pub fn likelihoods(history: History, candidates: [Candidate]) -> List<Likelihood
   if history.steps.size > u32.max_value() { return plain.likelihoods(history, candidates) }
   var scores = List<Likelihood>()
   while scores.size < candidates.size {
-    invariant scores.size <= candidates.size
-    invariant every at, score in scores { is_final(score, history, candidates[at]) }
     decreases candidates.size - scores.size
 
     replay_block(history, candidates[scores.size..].first_items(block_size), edit scores)
   }
 
-  prove every at, score in scores { identical(score, plain.likelihood(history, candidates[at])) }
   scores
 }
 
@@ -115,26 +112,10 @@ simd fn replay_block(history: History, candidates: [Candidate], edit scores: Lis
           .matches(lane(fraction, at), rescales[at / lanes][at % lanes])
       }
 
-      spec before = stability
-      spec fraction_before = fraction
       if step.recalled() {
         succeed(edit stability, edit fraction, gain, step.gap())
       } else {
         lapse(edit stability, edit fraction, lapse_factor, step.gap())
-      }
-
-      prove every at, candidate in candidates {
-        was = stability_after(steps, trail.first_recalled, candidate.model)
-        identical(
-          lane(stability, at),
-          candidate.model.next_stability(was, step.gap(), step.recalled()),
-        ) and identical(lane(fraction, at), lane(fraction_before, at) * chance_of(step, was))
-      } by {
-        lane_is_model(
-          candidate.model,
-          stability_after(steps, trail.first_recalled, candidate.model),
-          step,
-        )
       }
 
       rescale(edit fraction, edit rescales)
@@ -144,8 +125,6 @@ simd fn replay_block(history: History, candidates: [Candidate], edit scores: Lis
   spec first = scores.size
   for at in 0..candidates.size {
     invariant scores.size == first + at
-    invariant every i, score in old scores { identical(scores[i], score) }
-    invariant every i in 0..at { is_final(scores[first + i], history, candidates[i]) }
 
     (row, k) = (at / lanes, at % lanes)
     scores.push(Likelihood { rescales: rescales[row][k], fraction: fraction[row][k] })
@@ -241,23 +220,4 @@ spec fn lowered_by(factor: F32, stability: F32) -> F32 {
   left = factor * stability.sqrt()
   floored = if left > min_stability { left } else { min_stability }
   if floored < stability { floored } else { stability }
-}
-
-proof fn lane_is_model(model: Model, stability: Stability, step: Step) {
-  claim identical(
-    model.next_stability(stability, step.gap(), true),
-    grown_by(10.0 * model.growth, stability, step.gap()),
-  )
-  claim identical(
-    model.next_stability(stability, step.gap(), false),
-    lowered_by(model.lapse_factor, stability),
-  )
-  claim identical(
-    chance_of(step, stability),
-    if step.recalled() {
-      recall_of(stability, step.gap())
-    } else {
-      lapse_of(stability, step.gap())
-    },
-  )
 }

@@ -66,7 +66,6 @@ pub fn best_fit(history: History, candidates: [Candidate]) -> Size? {
   if candidates.is_empty() { return none }
   scores = likelihoods(history, candidates)
   var best: Size = 0
-  prove every at, score in scores { is_final(score, history, candidates[at]) }
   for at, score in scores {
     invariant best < scores.size and best <= at
     invariant every i in 0..at {

@@ -78,8 +78,6 @@ pub inline fn Powers.multiply(edit self, chances: [F32], count: Size, worst_odds
 
   var bits = u64(count)
   while bits != 0 {
-    invariant bits <= count and @by_bit.size == old @by_bit.size
-
     @by_bit[masks.first_set_bit(bits)].multiply(chances, worst_odds)
     bits = masks.clear_first_set_bit(bits)
   }

@@ -21,6 +21,8 @@ pub fn best_standard(history: History) -> Model {
   if positions is [only] { return standard[only].model }
   choices = positions.map(at => standard[at])
   best = lanes.best_fit(history, choices) else panic("the best estimate is on the list")
+
+  // The best of all is on the list, and beats the rest of it.
   prove if is_ranked_truly(history) and plain.best_fit(history, standard) is some(at) {
     positions[best] == at
   }

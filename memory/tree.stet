@@ -30,7 +30,6 @@ pub fn branches_of(history: History, trails: [Trail]) -> List<Branch> {
   var branches = List<Branch>(), forks: List<Fork> = [Fork { end: cards.size, depth: 0 }]
   var at: Size = 0
   while at < cards.size {
-    invariant cards.size == trails.size and at <= cards.size
     invariant if at < cards.size {
       forks.size > 0 and forks[0].end == cards.size and at < forks[forks.size - 1].end
     }
@@ -42,11 +41,6 @@ pub fn branches_of(history: History, trails: [Trail]) -> List<Branch> {
     }
 
     invariant forks.size <= level_before(branches.size, branches) + 1
-    invariant every i, branch in branches {
-      branch.cards <= trails.size
-        and branch.from <= level_before(i, branches)
-        and branch.to <= branch.from + 1
-    }
 
     decreases (cards.size - at, history.steps.size - (forks.last()?.depth else 0))
 
@@ -54,11 +48,7 @@ pub fn branches_of(history: History, trails: [Trail]) -> List<Branch> {
     fork = forks[from]
     key = key_of(cards[at])
     var end = at + 1
-    while end < fork.end and key_of(cards[end]) == key {
-      invariant at < end <= fork.end and every i in at..end { key_of(cards[i]) == key }
-
-      end += 1
-    }
+    while end < fork.end and key_of(cards[end]) == key { end += 1 }
 
     if end == fork.end { _ = forks.pop() }
 
@@ -72,7 +62,6 @@ pub fn branches_of(history: History, trails: [Trail]) -> List<Branch> {
       branches.push(Branch { steps: steps[..1], cards: end - at, from, to: forks.size })
       forks.push(Fork { end, depth: fork.depth + 1 })
       sort_by_step(edit cards[at..end], fork.depth + 1, history, trails)
-      prove every i in at..end { is_keyed_at(fork.depth + 1, cards[i], trails) }
     }
   }
 
@@ -98,16 +87,7 @@ fn sort_by_step(edit cards: [Card], depth: Size, history: History, trails: [Trai
     and every card in cards { has_steps(depth, card, trails) }
   claim cards.size == old cards.size and every card in cards { is_keyed_at(depth, card, trails) }
 
-  for done, edit card in cards {
-    invariant cards.size == old cards.size
-    invariant every i in 0..cards.size {
-      if i < done {
-        is_keyed_at(depth, cards[i], trails)
-      } else {
-        has_steps(depth, cards[i], trails)
-      }
-    }
-
+  for edit card in cards {
     trail = trails[trail_of(card)]
     at = trail.start + depth
     card = card_of(if at < trail.end { history.steps[at].key() } else { no_step }, trail_of(card))

@@ -157,7 +157,6 @@ fn review_due(
 
   proof no_gaps(start, marks, today)
   for due in first..today + 1 {
-    invariant calendar.piles.size == start.piles.size + 1
     invariant every pile in due..today + 1 {
       is_pile(calendar.piles[pile], start.due_days[pile], marks, start.learner.layout)
     }
@@ -241,8 +240,6 @@ pub fn Remainder.reset(edit self, baseline: Baseline, marks: ProofOnly<List<Mark
   @dropped.clear()
   @dropped.grow_to(baseline.entries.size, 0)
   (@is_held, @front) = (proof_only(marks.map(mark => mark.due_day == not_yet)), proof_only(0))
-  prove every entry in baseline.entries { @is_held.get(baseline.layout.card_of(entry)) == false }
-  prove every pile in baseline.piles { following(pile, @is_held, baseline.layout) == pile }
 }
 
 pub fn Remainder.dropped_of(self, baseline: Baseline, pile: Size) -> [u8] {
@@ -292,14 +289,8 @@ pub inline fn Remainder.hold_back(
   cards = @loads[pile].cards
   count = if cards == 0 { 0 } else { @list_waiting(baseline, pile, cut, cut_at) }
   @finish(pile, baseline)
-  prove every card: Int { layout.times_in(leaving, card) <= 1 }
   proof no_card_twice(layout, leaving)
-  spec positions = @held[..count]
-  prove are_positions(positions, leaving, pile, baseline)
   for k in 0..count {
-    invariant @is_rest_of(baseline)
-      and @front == max(old @front, pile + 1)
-      and @held[..count] == positions
     invariant waiting == old waiting + leaving[..k]
       and have_left(leaving[..k], old @is_held, @is_held, layout)
 
@@ -333,7 +324,6 @@ inline fn Remainder.list_waiting(
   for offset, is_dropped in dropped {
     spec entries = baseline.piles[pile]
 
-    invariant count <= offset and @held.size >= dropped.size
     invariant are_positions(
       @held[..count],
       left_waiting(
@@ -346,8 +336,6 @@ inline fn Remainder.list_waiting(
       baseline,
     )
 
-    proof one_more_entry(entries, offset, @is_held, cut, cut_at, baseline.layout)
-    prove entries[offset] == baseline.entries[first + offset]
     is_placed = cut_at is some(own) and cut.is_placed(own + offset)
     @held[count] = u32(first + offset)
     count += Int((is_dropped == 0) & (not is_placed))

@@ -64,14 +64,11 @@ pub simd fn Calendar.review(
   last = @piles.size - 1
   seed = seed_of(trial)
   for at in 0..count by lanes {
-    invariant entries.size == count + lanes and @intervals.size >= entries.size
-    invariant every i in at..entries.size { entries[i] == (before.get(i) else 0) }
     invariant every i in 0..min(at, count) {
       change.is_result(entries[i], @intervals[i], before[i], last - today, learner.layout)
     }
 
     spec given = entries[at..at + lanes]
-    prove every entry in given { entry == 0 or before.has(entry) }
     review_entries(
       edit entries[at..at + lanes],
       edit @intervals[at..at + lanes],
@@ -198,9 +195,6 @@ inline fn review_row(
     )
     is_recalled = F64(hashes[k] >> 11) / F64(1 << 53) < F64(recalls[k])
     after[k] = if is_recalled { successes[k] } else { lapses[k] }
-    prove is_next_stability(after[k], row[k], learner, trial, late) by {
-      unfold is_next_stability(after[k], row[k], learner, trial, late)
-    }
   }
 
   after

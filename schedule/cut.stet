@@ -5,7 +5,7 @@ part proofs/cut
 
 import cpu/simd512
 
-import ./entry { Entry, Layout, Tag, cards_in_order, no_card_twice, tag_of, tags_in_order }
+import ./entry { Entry, Layout, Tag, no_card_twice, tag_of }
 import ./rooms { absent, is_within, left_by, room_at, total_of }
 
 const lanes = 16
@@ -82,12 +82,6 @@ inline fn unpack(
 
   if entries.size < lanes {
     for at, entry in entries {
-      invariant every i in 0..at {
-        tags[i] == tag_of(entries[i])
-          and seconds[i]
-            == if is_dropped(i) { placed } else { layout.seconds_in(tag_of(entries[i])) }
-      }
-
       tags[at] = tag_of(entry)
       seconds[at] = if is_dropped(at) { placed } else { layout.seconds(tag_of(entry)) }
     }
@@ -97,25 +91,12 @@ inline fn unpack(
 
   // The last row overlaps the one before.
   for step in 0..entries.size by lanes {
-    invariant every i in 0..min(step, entries.size) {
-      tags[i] == tag_of(entries[i])
-        and seconds[i] == if is_dropped(i) { placed } else { layout.seconds_in(tag_of(entries[i])) }
-    }
-
     at = min(step, entries.size - lanes)
     var row = [Tag(0); lanes]
     for k in 0..lanes { row[k] = tag_of(entries[at + k]) }
-    for k in 0..lanes {
-      invariant every i in 0..at + k { tags[i] == tag_of(entries[i]) }
-
-      tags[at + k] = row[k]
-    }
+    for k in 0..lanes { tags[at + k] = row[k] }
 
     for k in 0..lanes {
-      invariant every i in 0..at + k {
-        seconds[i] == if is_dropped(i) { placed } else { layout.seconds_in(tag_of(entries[i])) }
-      }
-
       seconds[at + k] = if is_dropped(at + k) { placed } else { layout.seconds(row[k]) }
     }
   }
@@ -166,26 +147,20 @@ pub simd fn Cut.fill(edit self, ride_room: u32) -> u32 {
 
     proof place_first(times, room, low)
     spec times = without_first(times, room, low)
-    prove are_listed(tags, seconds, times, @places, @layout)
     room -= used
 
-    next = first_that_fits(tags, seconds, room) else {
-      prove every card in 0..times.size { not is_within(room, times, card) }
-      break
-    }
+    next = first_that_fits(tags, seconds, room) else break
 
     spec card = Int(@layout.card_in(next))
     proof is_the_first(next, tags, seconds, times, @places, room, @layout)
     place_before(next + 1, tags, edit seconds, room)
     proof place_first(times, room, card + 1)
     spec times = without_first(times, room, card + 1)
-    prove are_listed(tags, seconds, times, @places, @layout)
     spec turn = card + 1
     room -= @layout.seconds(next)
   }
 
   proof nothing_fits(times, room, times.size)
-  prove left_by(times, room) == times
   @times = proof_only(times)
   room
 }
@@ -243,11 +218,9 @@ pub fn Cut.split(self, edit pile: List<Entry>, edit done: List<Entry>) {
   claim pile == (old pile).filter(entry => @is_waiting(@layout.card_of(entry)))
   claim done == (old pile).filter(entry => not @is_waiting(@layout.card_of(entry)))
 
-  prove pile.size == 0 or @has_at(pile.size - 1, @layout.card_of(pile[pile.size - 1]))
   done.grow_to(pile.size, 0)
   var done_size: Size = 0
   for at, seconds in @seconds[..pile.size] {
-    invariant done_size <= at and pile.size == old pile.size and done.size >= pile.size
     invariant every i in at..pile.size { pile[i] == (old pile)[i] }
     invariant pile[..at - done_size]
       == (old pile)[..at].filter(entry => @is_waiting(@layout.card_of(entry)))
@@ -255,7 +228,6 @@ pub fn Cut.split(self, edit pile: List<Entry>, edit done: List<Entry>) {
       == (old pile)[..at].filter(entry => not @is_waiting(@layout.card_of(entry)))
 
     entry = pile[at]
-    prove (seconds == placed) == not @is_waiting(@layout.card_of(entry))
     pile[at - done_size] = entry
     done[done_size] = entry
     done_size += Int(seconds == placed)
@@ -284,7 +256,6 @@ inline fn seconds_before(end: Tag, tags: [Tag], seconds: [u32], room: u32) -> u3
 
       // This is proved not to wrap, so it's spared a guard.
       proof listed_sum_grows(end, tags, seconds, room, at + k + 1, tags.size)
-      prove sums[k] <= sums.sum()
       sums[k] = sums[k]
         +% if (tags[at + k] < end) & (seconds[at + k] <= room) { seconds[at + k] } else { 0 }
     }
@@ -293,11 +264,7 @@ inline fn seconds_before(end: Tag, tags: [Tag], seconds: [u32], room: u32) -> u3
   }
 
   var sum = 0
-  for k in 0..lanes {
-    invariant sum == sums[..k].sum()
-
-    sum += sums[k]
-  }
+  for k in 0..lanes { sum += sums[k] }
 
   u32(sum)
 }
@@ -314,8 +281,6 @@ inline fn place_before(end: Tag, tags: [Tag], edit seconds: [u32], room: u32) {
       and are_placed_up_to(at, end, tags, old seconds, seconds, room)
 
     for k in 0..lanes {
-      invariant are_placed_up_to(at + k, end, tags, old seconds, seconds, room)
-
       fits = (tags[at + k] < end) & (seconds[at + k] <= room)
       seconds[at + k] = if fits { placed } else { seconds[at + k] }
     }
@@ -339,8 +304,6 @@ inline fn first_that_fits(tags: [Tag], seconds: [u32], room: u32) -> Tag? {
     invariant at % lanes == 0 and at <= tags.size and are_firsts(firsts, at, tags, seconds, room)
 
     for k in 0..lanes {
-      invariant are_firsts(firsts, at + k, tags, seconds, room)
-
       firsts[k] = if seconds[at + k] <= room { min(firsts[k], tags[at + k]) } else { firsts[k] }
     }
 

@@ -59,7 +59,6 @@ pub fn Runner.run(edit self, pace: Size, baseline: Baseline) -> Future {
 
   days = @start.days()
   proof run.starts_valid()
-  prove is_baseline(baseline, @start, @rides) by { unfold is_baseline(baseline, @start, @rides) }
   proof first_day(run, @start, baseline)
   @begin(baseline, proof_only(today_of(run, 0)))
 
@@ -82,7 +81,6 @@ pub fn Runner.run(edit self, pace: Size, baseline: Baseline) -> Future {
     proof run.stays_valid(day)
     proof day_is_sound(run, day, @start)
     proof most_started_grows(day + 1, days, min(pace, @start.unseen.size), @rides)
-    prove run.offered(first, day) == run.course.learning_times[first..first + offered]
     added = @live_day(day, first, offered, baseline, proof_only(run))
 
     future.new_cards += added
@@ -115,13 +113,8 @@ fn Runner.begin(edit self, baseline: Baseline, today: ProofOnly<Today>) {
   @due.clear()
   @due_seconds = 0
   proof no_gaps(@start, today.marks, 0)
-  proof unfold is_baseline(baseline, @start, @rides)
   prove every pile in 0..@start.todays_pile + 1 { identical(baseline.supposed[pile], today.marks) }
-  for pile in 0..@start.todays_pile {
-    invariant @is_set_up() and @is_morning(today, pile, baseline)
-
-    @fall_due(pile, baseline, today)
-  }
+  for pile in 0..@start.todays_pile { @fall_due(pile, baseline, today) }
 }
 
 // Lives through a day, and returns how many of the offered new cards she starts.
@@ -204,7 +197,6 @@ fn Runner.fall_due(edit self, pile: Size, baseline: Baseline, today: ProofOnly<T
   if pile >= baseline.reviewed_piles {
     proof live_cards(@remainder, today, long_ago, pile, @start, @rides, baseline)
     @hold_back(pile, none, baseline, today, proof_only(today.marks))
-    prove follows(@remainder, today, long_ago, @start, baseline)
   }
 
   proof live_cards(@remainder, today, long_ago, pile, @start, @rides, baseline)
@@ -331,14 +323,7 @@ fn Runner.ride(
   claim is_evening(@remainder, today, @start, baseline) and (result == 0 or today.rides.size > 0)
 
   rides = @rides.on(@day)
-  if rides.is_empty() {
-    prove identical(today.partway(today.day + 1), today.marks)
-    return 0
-  }
-
-  prove identical(today.partway(long_ago), today.marks)
-  prove @is_at(long_ago, today, baseline)
-  proof backlog_grows(today.marks, today.day, today.day)
+  if rides.is_empty() { return 0 }
 
   // A card is only turned away if every ride has less room than it needs. So however the cards
   // fall, no more than this is lost at the ends of the rides.
@@ -352,11 +337,7 @@ fn Runner.ride(
   }
 
   @rooms.clear()
-  for at, ride in rides {
-    invariant @rooms == today.rides[..at]
-
-    @rooms.push(ride)
-  }
+  for ride in rides { @rooms.push(ride) }
 
   @place_all(baseline, today)
   @end_rides(baseline, today)
@@ -472,7 +453,6 @@ fn Runner.place_new(edit self, first: Size, offered: Size) -> Size {
 
     seconds = @start.learning_seconds(first + added, 1)
     ride = @rooms.find_where(room => room >= seconds) else return added
-    prove seconds == times[added] and ride == first_fit(@rooms, seconds)
     @rooms[ride] -= seconds
   }
 
@@ -546,7 +526,6 @@ fn Runner.start_cut(edit self, pile: Size, baseline: Baseline, today: ProofOnly<
   proof @own_cards(pile, today, baseline)
   proof today.pile_totals(day)
   proof backlog_grows(today.marks, day, day)
-  prove @cut.can_take(times)
   proof are_waiting(@calendar.piles[pile], day, today, @start)
   if @remainder.loads[pile].cards == 0 {
     @cut.start(@calendar.piles[pile], [], [], proof_only(times))

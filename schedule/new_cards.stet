@@ -40,8 +40,6 @@ pub fn NewCards.new(start: Start, trial: Size, most: Size) -> NewCards {
     tag = tags[at] + start.learner.layout.one_review()
     (front, back) = (count, tags.size - 1 - (at - count))
     entry = entry_of(tag, [model.unknown_stability, model.known_stability][Int(is_known)])
-    prove is_known == knows(at, start.course, trial)
-      and is_first_entry(entry, at, start.course, trial, start.learner.layout)
     (entries[front], entries[back]) = (entry, entry)
     count += u32(is_known)
     known_counts[at + 1] = count

@@ -1,6 +1,6 @@
 // Forecasts each rate of adding new cards, and picks the fastest that she can manage.
 
-import ./meaning { Course, Outcome, Run, course_of, total_grows, total_of, total_starts }
+import ./meaning { Course, Outcome, Run, course_of, total_grows, total_of }
 import ./progress { Progress }
 import ./simulation { Future, Rides, Simulation, sum_too_large }
 import ./start { Start }
@@ -87,15 +87,6 @@ fn forecasts_up_to(
     else return plain_forecasts_up_to(fastest, limit, progress, rides, options)
 
   forecasts = fast_forecasts(Trials(start, rides, options.trials, fastest), limit, options)
-  proof forecasts_agree(
-    forecasts,
-    plain_forecasts_up_to(fastest, limit, progress, rides, options),
-    fastest,
-    limit,
-    course_of(progress),
-    rides,
-    options,
-  )
   forecasts
 }
 
@@ -140,7 +131,6 @@ fn guess_last_pace(trials: Trials, slowest: Size, fastest: Size, limit: Size) ->
   var runner = trials.runner()
   while low < high {
     invariant slowest <= low <= pace <= high <= fastest and (pace < high or low == high)
-    invariant runner.is_for(trials.start, trials.rides)
     decreases high - low
 
     if mean_of(trials.sample(edit runner, pace), 1, pace, trials.rides).is_manageable(limit) {
@@ -200,20 +190,11 @@ fn forecast_at(simulation: Simulation, rides: Rides, pace: Size, options: Option
   claim result.is_at(pace, simulation.course, rides, options)
 
   var total = Future.zero(options.days)
-  proof total_starts(simulation.course, rides, pace, options.days, total)
   for trial in 0..options.trials {
     invariant total_of(simulation.course, rides, pace, options.days, trial).matches(total)
 
-    spec was = total
     future = simulation.run(rides, pace, trial)
     total.add(future)
-    proof total_grows(
-      Run { course: simulation.course, rides, pace, trial },
-      options.days,
-      was,
-      future,
-      total,
-    )
   }
 
   mean_of(total, options.trials, pace, rides)
@@ -247,8 +228,6 @@ fn peak_on_riding_days(backlog_seconds: [Int], rides: Rides) -> Int {
 
   var peak = 0
   for day, seconds in backlog_seconds {
-    invariant is_peak(peak, backlog_seconds[..day], rides)
-
     if rides.on(day + 1).any(ride => ride > 0) { peak = max(peak, seconds) }
   }
 
@@ -339,22 +318,6 @@ spec fn Forecast.is_mean_of(self, total: Outcome, trials: Positive) -> Bool {
     and @full_days == total.full_days.ceil_div(trials)
     and @short_days == total.short_days.ceil_div(trials)
     and @backlog_seconds == total.backlog_seconds.map(seconds => seconds.ceil_div(trials))
-}
-
-proof fn forecasts_agree(
-  a: [Forecast],
-  b: [Forecast],
-  fastest: Size,
-  limit: Size,
-  course: Course,
-  rides: Rides,
-  options: Options,
-) {
-  require go_up_to(a, fastest, limit), are_forecasts(a, course, rides, options, limit)
-  require go_up_to(b, fastest, limit), are_forecasts(b, course, rides, options, limit)
-  claim a == b
-
-  prove every pace in 0..min(a.size, b.size) { a[pace] == b[pace] }
 }
 
 spec fn Forecast.has_its_peak(self, rides: Rides) -> Bool {

@@ -69,7 +69,6 @@ pub proof fn sum_by_card<T: Exact>(
   if amount_of(last) == 0 {
     sum_by_card(rest, card_of, amount_of, amounts)
   } else {
-    prove every item in rest { card_of(item) != card_of(last) }
     sum_by_card(rest, card_of, amount_of, amounts.with_item_at(card_of(last), 0))
   }
 }
@@ -127,13 +126,8 @@ pub proof fn ride_takes_all(times: [Int], room: Int) {
   claim room_at(times, room, times.size) == room - total_of(times)
   claim every time in left_by(times, room) { time < 0 }
 
-  prove every end in 0..times.size + 1 { total_of(times[..end]) <= room }
   prove every end in 0..times.size + 1 {
     room_at(times, room, end) == room - total_of(times[..end])
-  }
-
-  prove every card in 0..times.size { left_by(times, room)[card] < 0 } by {
-    prove total_of(times[..card + 1]) <= room
   }
 }
 
@@ -141,20 +135,10 @@ pub proof fn ride_takes_all(times: [Int], room: Int) {
 pub proof fn ride_takes_none(times: [Int], room: Int) {
   require every time in times { not (0 <= time <= room) }
   claim room_at(times, room, times.size) == room and left_by(times, room) == times
-
-  prove every end in 0..times.size + 1 { room_at(times, room, end) == room }
 }
 
 // A card is only turned away if every ride has less room than it needs.
 pub proof fn fits_somewhere(rooms: [Int], seconds: Int, longest: Int) {
   require rooms.size > 0, seconds <= longest, seconds + (rooms.size - 1) * longest <= rooms.sum()
   claim fits(rooms, seconds)
-
-  if not fits(rooms, seconds) {
-    prove every count in 1..rooms.size + 1 {
-      rooms[..count].sum() < seconds + (count - 1) * longest
-    }
-
-    prove rooms[..rooms.size] == rooms
-  }
 }

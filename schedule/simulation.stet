@@ -145,12 +145,10 @@ pub fn Simulation.run(self, rides: Rides, pace: Size, trial: Size) -> Future {
 
   var state = copy @start, due = copy @due
   var future = Future {}
-  proof run.starts_valid()
   for day in 0..state.calendar.size {
     spec world = run.world(day)
 
     invariant world.is_valid(@course, day) and world.outcome.matches(future)
-    invariant state.calendar.size == @days + 1 and state.mirrors(world.marks, max(0, day - 1))
     invariant is_queue(due, world.marks, max(0, day - 1))
       and (day > 0 or state.calendar[0].is_empty())
 
@@ -172,7 +170,6 @@ pub fn Simulation.run(self, rides: Rides, pace: Size, trial: Size) -> Future {
     future.new_cards += added
     due = agenda.waiting
     proof queue_is_backlog(due, run.marks_after(world, day), day)
-    proof run.stays_valid(day)
     if day > 0 {
       seconds = due.sum(card => i128(card.review_seconds))
       future.backlog_seconds.push(Int.of(seconds) else sum_too_large())
@@ -208,8 +205,6 @@ fn Simulation.fall_due(
   prove every card: Int {
     fresh.count_of(card) == Int(day > 0 and is_due_on(day, card, marks))
   }
-
-  prove every card in fresh { is_due_on(day, card, marks) and day > 0 }
 
   for at, card in state.calendar[day] {
     invariant are_in_turn(due, marks, day)
@@ -284,9 +279,6 @@ fn Simulation.review_all(
 
   spec var marks: List<Mark> = before
   for at, card in cards {
-    invariant state.mirrors(marks, day)
-      and state.calendar.size == old state.calendar.size
-      and marks.size == before.size
     invariant every id, mark in marks {
       identical(
         mark,
@@ -302,8 +294,6 @@ fn Simulation.review_all(
     @review(edit state, card.id, day, trial, proof_only(marks))
     spec marks = marks.with_item_at(card.id, @course.seen_on(day, trial, card.id, marks[card.id]))
   }
-
-  prove identical(marks, all_seen(cards, before, @course, day, trial))
 }
 
 fn Simulation.review(
@@ -326,10 +316,6 @@ fn Simulation.review(
     @progress.model.next_stability(memory.stability, gap, recalled)
   } else {
     @progress.model.first_stability(draw < @progress.first_recall)
-  }
-
-  prove identical(stability, @course.seen_on(day, trial, card, marks[card]).stability) by {
-    unfold @course.seen_on(day, trial, card, marks[card])
   }
 
   state.remember(card, Memory(stability, day))

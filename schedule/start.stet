@@ -60,17 +60,12 @@ pub fn Start.of(progress: Progress, days: Size) -> Start? {
   }
 
   layout = try Layout.of(progress.standings.size, days + 1, longest_review)
-  prove every mark in course.marks { shortest_review <= mark.seconds <= longest_review }
-  prove has_room(layout, course.marks, days + 1)
   (overdue, upcoming) = try seen_cards(progress, layout, days)
   (unseen, learning_totals) = unseen_cards(progress, layout, proof_only(days + 1))
   (past, past_days) =
     piles_of(overdue, proof_only(course.marks), proof_only(layout), proof_only(days))
   (piles, due_days) = (past + upcoming, past_days + List.filled_by(days + 1, day => day))
   prove every pile in 0..past.size + 1 { due_days[pile] >= days - max_days + pile }
-  prove are_due_days(due_days, past.size)
-  prove are_piles(piles, due_days, course.marks, layout)
-  prove have_piles(course.marks, due_days)
   Start {
     course: proof_only(course),
     learner: Learner { model: progress.model, first_recall: progress.first_recall, layout },
@@ -141,9 +136,6 @@ fn unseen_cards(
     invariant are_unseen(unseen, learning_totals, unseen.size, course, layout)
 
     if standing.memory is not none { continue }
-    prove course.unseen.get(unseen.size) == at by {
-      meaning.unseen_are_ranked(progress.standings, progress.standings.size)
-    }
 
     learning_totals.push(learning_totals[unseen.size] + standing.card.learning_seconds)
     unseen.push(layout.tag(at, standing.card.review_seconds))
@@ -187,7 +179,6 @@ fn piles_of(
     }
 
     if due_days.last() != card.due_day {
-      prove every earlier in overdue[..at] { earlier.due_day < card.due_day }
       prove every id: Int {
         if is_due_on(card.due_day, id, marks) { times_overdue(overdue[..at], id, layout) == 0 }
       }

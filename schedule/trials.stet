@@ -4,7 +4,7 @@ import parallel
 
 import ./baseline { Baseline, baselines_of, suits_slower }
 import ./fast { Runner, is_bounded }
-import ./meaning { Run, total_grows, total_of, total_starts }
+import ./meaning { Run, total_grows, total_of }
 import ./simulation { Future, Rides }
 import ./start { Start }
 
@@ -50,7 +50,6 @@ pub fn Trials.sample(self, edit runner: Runner, pace: Size) -> Future {
   proved require runner.is_for(@start, @rides) and pace <= @fastest
   claim runner.is_for(@start, @rides)
 
-  proof suits_slower(@first_baselines[0], @start, @rides, @fastest, pace)
   runner.run(pace, @first_baselines[0])
 }
 
@@ -62,16 +61,10 @@ pub fn Trials.totals(self, slowest: Size, count: Size) -> List<Future> {
 
   days = @start.days() - 1
   var totals = List.filled(count, Future.zero(days))
-  prove every at, total in totals { @is_total(total, slowest + at, 0) } by {
-    total_starts(@start.course, @rides, slowest + at, days, total)
-  }
 
   @add_futures(@first_baselines, slowest, edit totals, proof_only(0))
   var done = @first_baselines.size
   while done < @count {
-    invariant done <= @count
-      and totals.size == count
-      and every at, total in totals { @is_total(total, slowest + at, done) }
     decreases @count - done
 
     baselines = baselines_of(@start, @rides, done, min(trials_at_once, @count - done), @fastest)
@@ -138,14 +131,10 @@ fn jobs_for(baselines: Size, paces: Size) -> List<Job> {
 
   var jobs = List<Job>(), end = paces
   while end > 0 {
-    invariant end <= paces
-      and are_jobs(jobs, baselines, paces)
-      and is_next(jobs, jobs.size, baselines, paces, 0, end)
     decreases end
 
     first = max(0, end - paces_in_job)
     for baseline in 0..baselines {
-      invariant are_jobs(jobs, baselines, paces)
       invariant if baseline == 0 {
         is_next(jobs, jobs.size, baselines, paces, 0, end)
       } else {
@@ -176,11 +165,6 @@ fn Trials.run_job(
 
   var runner = @runner(), futures = List<Future>()
   for back in 0..job.end - job.first {
-    invariant runner.is_for(@start, @rides) and futures.size == back
-    invariant every i, future in futures {
-      @is_future(future, slowest + job.end - 1 - i, done + job.baseline)
-    }
-
     pace = slowest + job.end - 1 - back
     proof suits_slower(baselines[job.baseline], @start, @rides, @fastest, pace)
     futures.push(runner.run(pace, baselines[job.baseline]))

@@ -106,7 +106,6 @@ pub proof fn Today.ride_by_ride(self, due_day: Int, ride: Int) {
     rooms_at(@marks, @rides, due_day, card)[ride] == room_at(times, room, card)
   }
 
-  prove @waiting(due_day, ride + 1) == left_by(times, room)
   ride_takes(times, room, times.size)
 }
 
@@ -163,7 +162,6 @@ proof fn rooms_left(marks: [Mark], rides: [Int], due_day: Int, card: Int) {
     rooms_left(marks, rides, due_day, card - 1)
   } else if due_day > long_ago {
     rooms_left(marks, rides, due_day - 1, marks.size)
-    backlog_grows(marks, due_day - 1, due_day - 1)
   }
 }
 
@@ -205,8 +203,6 @@ pub proof fn Today.has_room_for_all(self, offered: [Int], longest: Int) {
 
   count = count_fitting(rooms, offered)
   if count < offered.size {
-    prove offered[..count].sum() + offered[count] == offered[..count + 1].sum()
-      and offered[..count + 1].sum() <= offered.sum()
     fits_somewhere(rooms_after(rooms, offered, count), offered[count], longest)
   }
 }

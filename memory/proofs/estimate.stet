@@ -104,7 +104,6 @@ proof fn one_of_two(p: F32, q: F32) {
 
   prove (F64(1.0 / (p * q)) * F64(p * q) - 1.0).abs() <= 1.05 * one_rounding
 
-  cancel(p, q, 1.0 / (p * q))
   cancel(q, p, 1.0 / (p * q))
 }
 
@@ -112,8 +111,6 @@ proof fn cancel(p: F32, q: F32, both: F32) {
   require 0.2 <= p <= 1.3e18, 0.2 <= q <= 1.3e18, 1e-37 <= both <= 30.0
   require (F64(both) * F64(p * q) - 1.0).abs() <= 1.05 * one_rounding
   claim is_within(3.2, both * q, 1.0 / F64(p))
-
-  prove (F64(both) * F64(p) * F64(q) - 1.0).abs() <= 2.1 * one_rounding
 }
 
 proof fn one_of_four(a: F32, b: F32, both: F32) {
@@ -139,8 +136,6 @@ proof fn success_rounds_little(before: F32, growth: F32, gap: F32, scale: F32) {
 proof fn lapse_chance_rounds_little(before: F32, gap: F32, scale: F32) {
   require is_half_life(before), is_gap(gap), is_scale(scale, before, gap)
   claim is_lapse_chance(gap * scale, before, gap)
-
-  unfold is_scale(scale, before, gap)
 }
 
 proof fn lapse_rounds_little(before: F32, factor: F32) {

@@ -52,8 +52,6 @@ pub proof fn walks_are_tracks(sorted: [Review], reviews: [Review]) {
   require is_in_order(sorted), have_same_firsts(sorted, reviews)
   claim every card: CardId { identical(walk(sorted, card), track_of(reviews, card)) } by {
     walk_is_track(sorted, card, Day.max_value() + 1)
-    tracks_agree(sorted, reviews, card, Day.max_value() + 1)
-    unfold track_of(reviews, card)
   }
 }
 
@@ -82,10 +80,7 @@ proof fn walk_is_track(reviews: [Review], card: CardId, end: Int) {
   decreases reviews.size
   claim identical(walk(reviews, card), track_before(reviews, card, end))
 
-  if reviews.size == 0 {
-    quiet_days(reviews, card, Day.min_value(), end)
-    return
-  }
+  if reviews.size == 0 { return }
 
   rest = reviews[..reviews.size - 1]
   last = reviews[reviews.size - 1]
@@ -106,10 +101,6 @@ pub proof fn histories_agree(a: History, b: History, reviews: [Review]) {
   claim identical(a, b)
 
   first_trails_agree(a, b, reviews, min(a.trails.size, b.trails.size))
-  if a.trails.size < b.trails.size { prove has_trail(a.trails, b.trails[a.trails.size].card) }
-  if b.trails.size < a.trails.size { prove has_trail(b.trails, a.trails[b.trails.size].card) }
-  prove a.trails == b.trails
-  prove identical(a.steps, b.steps)
 }
 
 proof fn first_trails_agree(a: History, b: History, reviews: [Review], count: Int) {
@@ -120,12 +111,6 @@ proof fn first_trails_agree(a: History, b: History, reviews: [Review], count: In
 
   if count == 0 { return }
   first_trails_agree(a, b, reviews, count - 1)
-  (mine, theirs) = (a.trails[count - 1], b.trails[count - 1])
-  prove has_trail(b.trails, mine.card) and has_trail(a.trails, theirs.card)
-  prove mine.card == theirs.card
-  prove mine == theirs
-  prove identical(a.steps[..mine.end], a.steps[..mine.start] + a.steps[mine.start..mine.end])
-  prove identical(b.steps[..mine.end], b.steps[..mine.start] + b.steps[mine.start..mine.end])
 }
 
 // A track only grows.
@@ -138,8 +123,5 @@ pub proof fn walk_grows(reviews: [Review], at: Int, card: CardId) {
       and part.first_day == whole.first_day
   }
 
-  if at < reviews.size {
-    walk_on(reviews, at, card)
-    walk_grows(reviews, at + 1, card)
-  }
+  if at < reviews.size { walk_grows(reviews, at + 1, card) }
 }

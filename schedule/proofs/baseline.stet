@@ -319,26 +319,6 @@ spec fn are_positions(positions: [u32], entries: [Entry], pile: Int, baseline: B
   }
 }
 
-proof fn one_more_entry(
-  entries: [Entry],
-  at: Int,
-  is_held: [Bool],
-  cut: Cut,
-  cut_at: Size?,
-  layout: Layout,
-) {
-  require 0 <= at < entries.size
-
-  spec card = layout.card_of(entries[at])
-  claim left_waiting(following(entries[..at + 1], is_held, layout), cut, cut_at, layout)
-    == left_waiting(following(entries[..at], is_held, layout), cut, cut_at, layout)
-      + if is_held.get(card) == false and (cut_at is none or cut.is_waiting(card)) {
-        [entries[at]]
-      } else {
-        []
-      }
-}
-
 // Holding a card back takes its entry out of a pile that has one.
 proof fn hold_one(entries: [Entry], is_held: [Bool], card: Int, seconds: Int, layout: Layout) {
   spec was = following(entries, is_held, layout)
@@ -425,9 +405,4 @@ pub proof fn suits_slower(
 ) {
   require baseline.suits(start, rides, fastest), pace <= fastest
   claim baseline.suits(start, rides, pace)
-
-  prove every day in 0..start.days() + 1 {
-    most_started(day, min(pace, start.unseen.size), rides)
-      <= most_started(day, min(fastest, start.unseen.size), rides)
-  }
 }

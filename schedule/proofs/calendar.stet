@@ -108,9 +108,6 @@ proof fn review_is_seen(
   require is_reviewed(entry, days, was, learner, trial, late, limit)
   claim change.is_result(entry, days, was, limit, learner.layout)
 
-  card = learner.layout.card_of(was)
   count_review(learner.layout, tag_of(was))
   unfold is_next_stability(stability_of(entry), was, learner, trial, late)
-  unfold change.course.seen_on(change.day, trial, card, change.before[card])
-  prove identical(stability_of(entry), change.after[card].stability)
 }

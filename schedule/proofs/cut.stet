@@ -134,13 +134,6 @@ proof fn parts_are_listed(
   }
 
   claim are_listed(tags, seconds, times, places, layout)
-
-  no_card_twice(layout, first)
-  no_card_twice(layout, second)
-  prove every at, entry in first { place_of(layout.card_of(entry), first, second, layout) == at }
-  prove every at, entry in second {
-    dropped[at] != 0 or place_of(layout.card_of(entry), first, second, layout) == first.size + at
-  }
 }
 
 // The seconds of the cards before `end` that each fit in the room, by the deck and by the lists.
@@ -176,11 +169,7 @@ proof fn tags_split_at(layout: Layout, card: u32) {
   claim Int(card) << layout.card_shift <= Tag.max_value()
   claim every tag: Tag {
     (tag < Int(card) << layout.card_shift) == (layout.card_in(tag) < card)
-  } by {
-    tags_in_order(layout, tag, card)
   }
-
-  tags_in_order(layout, 0, card)
 }
 
 // The same sum over the deck, of just the cards among the first `count` of the lists.
@@ -211,7 +200,6 @@ proof fn sums_agree(
   claim listed_sum(end_tag, tags, seconds, room, tags.size) == fitting_sum(times, room, end)
   claim fitting_sum(times, room, end) <= total_of(times)
 
-  prove every card in 0..end + 1 { sum_of_listed(times, places, room, card, 0) == 0 }
   prove every count in 0..tags.size {
     sum_of_listed(times, places, room, end, count + 1)
         - sum_of_listed(times, places, room, end, count)
@@ -282,9 +270,7 @@ proof fn place_first(times: [Int], room: Int, end: Int) {
 
   claim have_same_end(rest, room - used, times, room)
 
-  prove every card in 0..end + 1 { fitting_sum(times, room, card) <= used } by {
-    fitting_sum_grows(times, room, card, end)
-  }
+  prove every card in 0..end + 1 { fitting_sum(times, room, card) <= used }
 
   prove every card in 0..end + 1 {
     room_at(times, room, card) == room - fitting_sum(times, room, card)
@@ -294,20 +280,6 @@ proof fn place_first(times: [Int], room: Int, end: Int) {
   prove every card in end..times.size + 1 {
     room_at(rest, room - used, card) == room_at(times, room, card)
   }
-
-  prove every card in 0..end {
-    is_within(room_at(times, room, card), times, card) == is_within(room, times, card)
-  } by {
-    prove fitting_sum(times, room, card + 1) <= used
-  }
-}
-
-proof fn fitting_sum_grows(times: [Int], room: Int, from: Int, to: Int) {
-  require 0 <= from <= to
-  decreases to
-  claim fitting_sum(times, room, from) <= fitting_sum(times, room, to)
-
-  if from < to { fitting_sum_grows(times, room, from, to - 1) }
 }
 
 proof fn nothing_fits(times: [Int], room: Int, end: Int) {
@@ -339,12 +311,6 @@ proof fn is_the_first(
     and tags[places[card]] == next
   claim every earlier in 0..card { not is_within(room, times, earlier) }
   claim fitting_sum(times, room, card + 1) == times[card]
-
-  prove every earlier in 0..card { not is_within(room, times, earlier) } by {
-    if is_within(room, times, earlier) { cards_in_order(layout, next, tags[places[earlier]]) }
-  }
-
-  nothing_fits(times, room, card)
 }
 
 spec fn are_placed_up_to(

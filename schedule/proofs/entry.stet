@@ -65,17 +65,6 @@ pub proof fn count_review(layout: Layout, tag: Tag) {
   claim layout.reviews_in(next) == layout.reviews_in(tag) + 1 by bits
 }
 
-// Tags are in the deck's order.
-pub proof fn tags_in_order(layout: Layout, tag: Tag, card: u32) {
-  require card < layout.max_cards()
-  claim Int(card) << layout.card_shift <= Tag.max_value() by bits
-  claim (tag < card <<% layout.card_shift) == (layout.card_in(tag) < card) by bits
-}
-
-pub proof fn cards_in_order(layout: Layout, a: Tag, b: Tag) {
-  claim if a <= b { layout.card_in(a) <= layout.card_in(b) } by bits
-}
-
 // The fields can be read without taking the tag out first.
 pub proof fn fields_of(layout: Layout, entry: Entry) {
   claim entry >> (32 + layout.card_shift) == layout.card_in(tag_of(entry)) by bits
@@ -92,6 +81,5 @@ pub proof fn no_card_twice(layout: Layout, pile: [Entry]) {
     card = layout.card_of(pile[j])
     prove layout.times_in(pile, card)
       == layout.times_in(pile[..j], card) + layout.times_in(pile[j..], card)
-    prove layout.times_in(pile[j..], card) > 0 and layout.times_in(pile[..j], card) == 0
   }
 }

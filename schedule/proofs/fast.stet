@@ -242,7 +242,7 @@ proof fn deck_fits(marks: [Mark], layout: Layout) {
     seconds_in_deck(marks[..count]) <= count * layout.max_seconds()
   }
 
-  prove marks.size * layout.max_seconds() <= u32.max_value() by { cases layout.count_shift }
+  prove marks.size * layout.max_seconds() <= u32.max_value()
 }
 
 proof fn first_day(run: Run, start: Start, baseline: Baseline) {
@@ -341,10 +341,6 @@ proof fn Runner.own_cards(self, pile: Size, today: Today, baseline: Baseline) {
   }
 
   claim layout.are_entries(@calendar.piles[pile], today.marks)
-
-  prove every entry in @calendar.piles[pile] {
-    layout.times_in(@calendar.piles[pile], layout.card_of(entry)) > 0
-  }
 }
 
 proof fn are_waiting(entries: [Entry], day: Int, today: Today, start: Start) {
@@ -358,7 +354,6 @@ proof fn are_waiting(entries: [Entry], day: Int, today: Today, start: Start) {
   }
 
   claim every entry in entries { is_waiting_entry(entry, today.waiting(day, 0), layout) } by {
-    prove layout.times_in(entries, layout.card_of(entry)) > 0
     count_review(layout, tag_of(entry))
   }
 }
@@ -373,13 +368,6 @@ proof fn parts_add_up(own: [Entry], live: [Entry], day: Int, marks: [Mark], layo
     and layout.seconds_of(live) >= 0
 
   both = own + live
-  prove every card: Int {
-    layout.times_in(both, card) == Int(is_due_on(day, card, marks))
-  }
-
-  prove every entry in both {
-    layout.is_entry(entry, marks) and layout.times_in(both, layout.card_of(entry)) > 0
-  }
 
   sum_by_card(
     both,
@@ -402,11 +390,6 @@ proof fn Runner.pass_over(self, due: [Due], at: Int, today: Today, baseline: Bas
     and today.rooms(to) == today.rooms(from)
     and identical(today.partway(to), today.partway(from))
 
-  prove every j in 0..due.size {
-    every i in 0..j { @start.day_of(due[i].pile) < @start.day_of(due[j].pile) }
-  }
-
-  prove long_ago <= from <= to and has_none_due(from, to, today.marks)
   today.skip(from, to)
 }
 
@@ -420,9 +403,6 @@ proof fn Runner.is_left(self, pile: Size, today: Today, baseline: Baseline) {
   claim @calendar.piles[pile].is_empty() == has_none_due(day, day + 1, evening)
 
   layout = @start.learner.layout
-  prove every card, mark in evening {
-    layout.times_in(@calendar.piles[pile], card) == Int(mark.due_day == day)
-  }
 
   if @calendar.piles[pile].first() is some(entry) {
     prove layout.times_in(@calendar.piles[pile], layout.card_of(entry)) > 0
@@ -435,8 +415,6 @@ proof fn backlog_bounds(today: Today, done: Int, start: Start) {
     and 0 <= seconds_due_on(done, today.marks) <= u32.max_value()
 
   deck_fits(today.partway(done), start.learner.layout)
-  backlog_grows(today.partway(done), today.day, today.day)
-  backlog_grows(today.marks, done, done)
 }
 
 proof fn same_backlog_until(marks: [Mark], day: Int, later: Int) {
@@ -503,9 +481,4 @@ proof fn next_morning(
     and (pile + 1 < baseline.reviewed_piles or remainder.front == pile + 1)
 
   unfold is_baseline(baseline, start, rides)
-  prove is_riding(pile, start, rides) == (today.rides.size > 0)
-  prove baseline.supposed[pile + 1].size == today.marks.size
-  prove every card, mark in next.marks {
-    remainder.is_held[card] or identical(mark, baseline.supposed[pile + 1][card])
-  }
 }

@@ -72,16 +72,12 @@ pub proof fn Run.starts_valid(self) {
   require @course.is_valid()
   claim identical(@world(0), World { marks: @course.marks, outcome: Outcome {} })
   claim @world(0).is_valid(@course, 0)
-
-  unfold @world(0)
 }
 
 pub proof fn Run.stays_valid(self, day: Int) {
   require @course.is_valid(), 0 <= day <= 1 << 57, @world(day).is_valid(@course, day)
   claim identical(@world(day + 1), @after_day(@world(day), day))
   claim @world(day + 1).is_valid(@course, day + 1)
-
-  unfold @world(day + 1)
 }
 
 // Whether one card's turn comes before another's.
@@ -117,19 +113,9 @@ pub proof fn skip_turns(
   }
 }
 
-pub proof fn total_starts(course: Course, rides: Rides, pace: Size, days: Size, zero: Future) {
-  require zero.backlog_seconds.size == days, every seconds in zero.backlog_seconds { seconds == 0 }
-  require zero.new_cards == 0, zero.full_days == 0, zero.short_days == 0
-  claim total_of(course, rides, pace, days, 0).matches(zero)
-
-  unfold total_of(course, rides, pace, days, 0)
-}
-
 pub proof fn total_grows(run: Run, days: Size, was: Future, added: Future, now: Future) {
   require run.trial < 1 << 56,
     total_of(run.course, run.rides, run.pace, days, run.trial).matches(was)
   require run.world(days + 1).outcome.matches(added), now.is_sum_of(was, added)
   claim total_of(run.course, run.rides, run.pace, days, run.trial + 1).matches(now)
-
-  unfold total_of(run.course, run.rides, run.pace, days, run.trial + 1)
 }

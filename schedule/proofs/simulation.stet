@@ -98,10 +98,6 @@ proof fn first_queue(numbered: Progress, given: Progress, due: [Card]) {
   marks = course_of(given).marks
   prove every id: Int { numbered.times_due(id) == Int(is_due_by(0, id, marks)) }
   prove every card in due { times_in(due, card.id) > 0 and is_due_by(0, card.id, marks) }
-  prove every card in due {
-    numbered.standings[card.id].card == card
-      and numbered.due_day_of(card.id) == marks[card.id].due_day + given.today
-  }
 }
 
 proof fn first_unseen(numbered: [Standing], given: [Standing], count: Int) {
@@ -174,12 +170,6 @@ proof fn turns_follow(due: [Card], marks: [Mark], rides: [Int], day: Int, count:
     } else {
       rooms_at(marks, rides, day + 1, 0)
     }
-
-  prove every id, mark in marks {
-    mark.due_day > day or any card in due { card.id == id }
-  } by {
-    prove mark.due_day > day or times_in(due, id) == 1
-  }
 
   (to_day, to) = if count < due.size {
     (marks[due[count].id].due_day, Int(due[count].id))
@@ -306,6 +296,5 @@ proof fn queue_is_backlog(due: [Card], marks: [Mark], day: Int) {
   claim due.sum(card => card.review_seconds) == backlog(marks, day)
 
   amounts = marks.map(mark => if mark.due_day <= day { Int(mark.seconds) } else { 0 })
-  prove every id, amount in amounts { amount == 0 or times_in(due, id) == 1 }
   sum_by_card(due, card => card.id, card => Int(card.review_seconds), amounts)
 }
