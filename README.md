@@ -105,26 +105,59 @@ that the plain simulation runs, and gives the same plan in about 20 times as lon
 
 ## What's proved
 
-Of every plan that `plan` or `plan_with` returns:
+These hold for any input. The claims are in forecaster.stet, and NOTES.md has the rules that they keep.
 
-- No card is listed twice, in one session or across the sessions and the waiting list.
+**Today's list,** from `plan` or `plan_with`:
+
+- Every listed card is the deck's own, with its own times. None is listed twice, in one session or
+  across the sessions and the waiting list, and none that she has already seen today is listed.
 - Each ride has one session, and its cards' times add up to no more than the ride.
-- There are no new cards if any due card is waiting, and never more of them than the pace.
-- Each due card is in a session or is waiting, and it only waits if no ride has time left for it.
-  Working out which cards are due is only tested.
-- Unless the pace is 0, the peak backlog in its forecast, and in each slower pace's, is within the
-  limit. Making the forecasts and finding their peaks is only tested.
+- The cards that are reviewed or waiting are exactly those that her log and the model make due. A
+  card only waits if no ride has time left for it.
+- There are no new cards if any due card is waiting. Otherwise she gets the deck's next unseen cards,
+  until they run out, the next one fits no ride, or she reaches the pace with those she started today.
+
+**The pace:**
+
+- Unless it's 0, its forecast and each slower pace's stay within the backlog limit on every day with
+  a ride. The limit is the caller's, or else half of her longest day's riding.
+- It's only held back by `max_pace`, the deck's end, or a forecast that can't be kept, in the sense of
+  "How it decides".
+- Each forecast is the mean of the simulated futures for her deck, log and rides, as
+  schedule/meaning.stet defines them. That's so of both the plain simulation and the fast one.
+
+**The model:**
+
+- `fit_among` picks what the plain replay does: the likeliest candidate, and the first if there's a
+  tie. Each SIMD lane's likelihood is the plain one, bit for bit.
+- `fit` picks it too, **provided that** the estimates are close enough not to rule out the winner.
+  That's only tested (see below). `plan` uses `fit`'s model, and `plan_with` uses yours.
+- The fast grouping of the log gives exactly the plain one's history.
+- A success never weakens a card, and a lapse never strengthens it.
+
+**Failures:**
+
+- Planning fails exactly when the input has one of the three problems, and names a card that has it.
+- The four calls always end, with no index out of range and no overflow. They never panic, but for
+  one check at run time: planning stops if a sum is too large to hold, which would take 800 billion
+  rides in a day, or 100 trillion cards or days over all the trials.
+
+The proofs say nothing of time or memory, so a huge `days` or `trials` can still use up either.
 
 ## What's only tested
 
-- The exact SIMD replay gives the plain replay's likelihoods bit for bit, and picks the same model, ties
-  included. The plain replay is in turn compared with a sum of logarithms in F64.
-- `fit` and `plan` pick the plain replay's model too. That rests on a bound on the estimates'
-  rounding, which is argued in memory/estimate.stet and tested, and isn't proved.
-- The fast grouping and the fast forecasts are exactly the plain ones.
-- The plain simulation matches a slow one that rebuilds everything from the log each day.
-- A made-up learner who follows her plans for a year has her true model found, uses most of her
-  ride time, and is never more than a day's riding behind. No real learner's data has been tried.
-- Which inputs are refused, and that the others get a plan.
-
-Indexes, sums and the ranges of numbers are checked at run time where they aren't proved.
+- **That the estimates never rule out the best model.** It's proved how much one step of a replay can
+  round, and that a step doesn't enlarge an earlier error. Adding those up to `max_error`, over the
+  work that cards and models share, is argued in memory/estimate.stet. The tests compare the
+  estimates with exact replays, and include near ties that the estimates alone get wrong.
+- **The order of the due cards,** longest overdue first. It's proved of a forecast's days, but today's
+  list is only compared with a slow version.
+- **What the claims take as given,** since they share it with the code: the model's formulas, the
+  standard candidates and their weights, her chance of knowing a new card, and the simulation's luck.
+  These are tested on examples. The plain replay is also compared with a sum of logarithms in F64,
+  and the plain simulation with a slow one that rebuilds everything from the log each day.
+- **That forecasts come true.** A made-up learner who follows her plans for a year has her true model
+  found, uses most of her ride time, and is never more than a day's riding behind. No real learner's
+  data has been tried.
+- **The built code.** The proofs are about the source. test/optimized.sh compares the fast parts with
+  the plain ones again, with real vector instructions and threads.
