@@ -142,7 +142,8 @@ These hold for any input. The claims are in forecaster.stet, and NOTES.md has th
   one check at run time: planning stops if a sum is too large to hold, which would take 800 billion
   rides in a day, or 100 trillion cards or days over all the trials.
 
-The proofs say nothing of time or memory, so a huge `days` or `trials` can still use up either.
+The proofs trust Stet's standard library. They say nothing of time or memory, so a huge `days` or
+`trials` can still use up either.
 
 ## What's only tested
 
