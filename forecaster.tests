@@ -39,6 +39,12 @@ test "a beginner's first day has only new cards, up to the pace" {
   expect first.sessions.map(ride => ids(ride.new_cards)) == [[0, 1], [2]]
 }
 
+test "a new card doesn't go in an earlier ride than the one before it" {
+  deck = [Card { id: 0, learning_seconds: 50 }, Card { id: 1, learning_seconds: 30 }]
+  first = plan(deck, [], 0, daily([40, 600]), brief)
+  expect first.sessions.map(ride => ids(ride.new_cards)) == [[], [0, 1]]
+}
+
 test "planning again after the morning ride repeats nothing, and keeps to the pace" {
   log = [
     Review { card: 0, day: 0, recalled: false },
