@@ -158,10 +158,11 @@ pub spec fn has_no_room(sessions: [Session], seconds: Int) -> Bool {
   every session in sessions { session.seconds + seconds > session.ride_seconds }
 }
 
-// The new cards are the first few of these, with none skipped.
+// Ride after ride, she meets the first few of these, in order and with none skipped.
 pub spec fn starts_the_first(sessions: [Session], cards: [Card]) -> Bool {
   count = new_count(sessions)
   0 <= count <= cards.size
+    and sessions.flat_map(session => session.new_cards) == cards[..count]
     and every id: CardId { times_new(sessions, id) == times_in(cards[..count], id) }
 }
 

@@ -44,7 +44,7 @@ test "any day keeps the rules" (ride_lengths: List<u8>, due_times: List<u8>, new
   }
 
   expect (reviewed + agenda.waiting).sorted_by(card => card.id) == due
-  expect learned.sorted_by(card => card.id) == offered[..learned.size]
+  expect learned == offered[..learned.size]
   expect agenda.waiting.is_empty() or learned.is_empty()
 
   // No time is left that the next card could have used.
