@@ -24,7 +24,7 @@
 - Reviews of cards that have left the deck still inform the fit, but those cards aren't scheduled.
 - Cards that fell due on the same day go in the deck's order.
 - A due card that fits no ride today waits, and shorter due cards may go ahead of it. A new card that
-  doesn't fit holds back the new cards after it.
+  doesn't fit a ride holds back the new cards after it, even if they'd have fitted that ride.
 - Today's own backlog, and that of a day with no rides, isn't held against a pace.
 - The pace is never more than the number of cards that were unseen at the start of today.
 - A timetable needs at least one day. If it has no rides, no card is refused as too long.

@@ -75,7 +75,8 @@ she starts new cards. The one before that is chosen. If even 0 is over the limit
 its forecast shows how the backlog drains.
 
 **Today's list** takes due cards first, longest overdue first, and puts each in the first ride with
-room. If they all have a place, new cards follow in the deck's order.
+room. If they all have a place, new cards take the time that's left. She meets them in the deck's
+order, so each ride carries on where the one before it stopped.
 
 ## Speed
 
@@ -114,8 +115,9 @@ These hold for any input. The claims are in forecaster.stet, and NOTES.md has th
 - Each ride has one session, and its cards' times add up to no more than the ride.
 - The cards that are reviewed or waiting are exactly those that her log and the model make due. A
   card only waits if no ride has time left for it.
-- There are no new cards if any due card is waiting. Otherwise she gets the deck's next unseen cards,
-  until they run out, the next one fits no ride, or she reaches the pace with those she started today.
+- There are no new cards if any due card is waiting. Otherwise she meets the deck's next unseen cards
+  in order, ride after ride. A ride's new cards only stop when they run out, when the next one doesn't
+  fit in that ride, or when she reaches the pace with those she started today.
 
 **The pace:**
 

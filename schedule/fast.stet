@@ -16,7 +16,7 @@ import ./meaning {
   Mark, Run, World, all_have_places, backlog, has_place, long_ago, not_yet, rides_on,
 }
 import ./rooms {
-  count_fitting, first_fit, ride_takes_all, ride_takes_none, rooms_after, sum_by_card, total_of,
+  count_fitting, first_fit, ride_takes_all, ride_takes_none, stop_of, sum_by_card, total_of,
 }
 import ./simulation { Future, Rides }
 import ./start { Start, have_piles, is_due_on, no_gaps }
@@ -342,7 +342,7 @@ fn Runner.ride(
   @place_all(baseline, today)
   @end_rides(baseline, today)
   if not @due.is_empty() { return 0 }
-  @place_new(first, offered)
+  @count_new(first, offered)
 }
 
 // Reviews every card that's due.
@@ -442,21 +442,29 @@ inline fn Runner.end_rides(edit self, baseline: Baseline, today: ProofOnly<Today
 }
 
 // Returns how many of the offered new cards fit in what's left of the rides.
-fn Runner.place_new(edit self, first: Size, offered: Size) -> Size {
-  spec times = old @start.course.learning_times[first..first + offered]
+fn Runner.count_new(self, first: Size, offered: Size) -> Size {
+  spec times = @start.course.learning_times[first..first + offered]
   proved require first + offered <= @start.unseen.size
-  claim result == count_fitting(old @rooms, times)
+  claim result == count_fitting(@rooms, times)
 
-  for added in 0..offered {
-    invariant @rooms == rooms_after(old @rooms, times, added)
-      and added <= count_fitting(old @rooms, times)
+  var added: Size = 0
+  for ride, room in @rooms {
+    invariant added == count_fitting(@rooms[..ride], times)
 
-    seconds = @start.learning_seconds(first + added, 1)
-    ride = @rooms.find_where(room => room >= seconds) else return added
-    @rooms[ride] -= seconds
+    var left = room
+    while added < offered {
+      invariant added <= offered
+        and stop_of(left, times, added) == count_fitting(@rooms[..ride + 1], times)
+      decreases offered - added
+
+      seconds = @start.learning_seconds(first + added, 1)
+      if seconds > left { break }
+      left -= seconds
+      added += 1
+    }
   }
 
-  offered
+  added
 }
 
 // Reviews those of a pile's cards that there's room for, and returns the seconds of the rest.

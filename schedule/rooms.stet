@@ -1,4 +1,5 @@
-// What it means to put each card in the first ride that has room for it. This is only for proofs.
+// What it means to put each due card in the first ride that has room for it, and new cards in order
+// after them. This is only for proofs.
 
 // The position of that ride, or the number of rides if there's none.
 pub spec fn first_fit(rooms: [Int], seconds: Int) -> Int {
@@ -36,16 +37,21 @@ pub spec fn rooms_after(rooms: [Int], times: [Int], count: Int) -> [Int] {
   after_fit(rooms_after(rooms, times, count - 1), times[count - 1])
 }
 
-// How many of these cards fit, before the first that doesn't.
+// How many of these new cards fit, if each ride carries on where the one before it stopped.
 pub spec fn count_fitting(rooms: [Int], times: [Int]) -> Int {
-  opaque
-
   claim 0 <= result <= times.size
-  claim every at in 0..result { fits(rooms_after(rooms, times, at), times[at]) }
-  claim result == times.size or not fits(rooms_after(rooms, times, result), times[result])
 
-  range_list(0, times.size).find_where(at => not fits(rooms_after(rooms, times, at), times[at]))
-    else times.size
+  last = rooms.last() else return 0
+  stop_of(last, times, count_fitting(rooms[..rooms.size - 1], times))
+}
+
+// A ride takes cards from `first` on, and stops at the first that doesn't fit.
+pub spec fn stop_of(room: Int, times: [Int], first: Int) -> Int {
+  decreases times.size - first
+  claim first <= result <= max(first, times.size)
+
+  if not (0 <= first < times.size and times[first] <= room) { return first }
+  stop_of(room - times[first], times, first + 1)
 }
 
 // A sum over some cards, in any order, is the same as one over the deck. `amounts` has one for each
@@ -141,4 +147,29 @@ pub proof fn ride_takes_none(times: [Int], room: Int) {
 pub proof fn fits_somewhere(rooms: [Int], seconds: Int, longest: Int) {
   require rooms.size > 0, seconds <= longest, seconds + (rooms.size - 1) * longest <= rooms.sum()
   claim fits(rooms, seconds)
+}
+
+// Each ride that a new card passes by leaves less room unused than that card needs.
+pub proof fn little_is_lost(rooms: [Int], times: [Int], longest: Int) {
+  spec count = count_fitting(rooms, times)
+
+  require rooms.size > 0, count < times.size, every time in times { time <= longest }
+  decreases rooms.size
+
+  claim times[..count + 1].sum() + (rooms.size - 1) * longest > rooms.sum()
+
+  earlier = rooms[..rooms.size - 1]
+  if earlier.size > 0 { little_is_lost(earlier, times, longest) }
+  ride_fills_up(rooms[rooms.size - 1], times, count_fitting(earlier, times))
+}
+
+proof fn ride_fills_up(room: Int, times: [Int], first: Int) {
+  spec stop = stop_of(room, times, first)
+
+  require 0 <= first, stop < times.size
+  decreases times.size - first
+
+  claim times[..stop + 1].sum() - times[..first].sum() > room
+
+  if times[first] <= room { ride_fills_up(room - times[first], times, first + 1) }
 }

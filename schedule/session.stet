@@ -1,7 +1,7 @@
 // Fits a day's cards into its rides. Today's list and the plain simulation's days are made here.
 
 import ../memory/history { CardId }
-import ./rooms { after_fit, count_fitting, first_fit, fits, rooms_after }
+import ./rooms { after_fit, count_fitting, first_fit, fits, rooms_after, stop_of }
 
 pub const seconds_in_a_day = 86_400
 
@@ -34,9 +34,8 @@ fn Session.has_room(self, seconds: Seconds) -> Bool { @seconds + seconds <= @rid
 // A session for each of a day's rides, and the due cards that had no place in any.
 pub data Agenda { sessions: List<Session>, waiting: List<Card> }
 
-// Puts each card in the first ride that has room for it. A due card that fits nowhere waits, and
-// shorter ones may still go ahead. New cards are taken strictly in order, since a course's later
-// cards often build on its earlier ones.
+// Puts each due card in the first ride that has room for it. One that fits nowhere waits, and
+// shorter ones may still go ahead. If none waits, new cards take the time that's left.
 pub fn fill(rides: [Seconds], due: [Card], offered: [Card]) -> Agenda {
   claim fits_rides(result.sessions, rides)
   claim every id: CardId {
@@ -51,7 +50,7 @@ pub fn fill(rides: [Seconds], due: [Card], offered: [Card]) -> Agenda {
   claim every card in result.waiting { has_no_room(result.sessions, card.review_seconds) }
   claim if result.waiting.is_empty() { has_no_room_for_next(result.sessions, offered) }
 
-  // Each card goes in the first ride with room, in the order given.
+  // Due cards go in the first ride with room, in the order given.
   spec review_times = due.map(card => Int(card.review_seconds))
   spec learning_times = offered.map(card => Int(card.learning_seconds))
   spec spare = rooms_after(rides, review_times, due.size)
@@ -78,19 +77,7 @@ pub fn fill(rides: [Seconds], due: [Card], offered: [Card]) -> Agenda {
     if not place_review(edit sessions, card) { waiting.push(card) }
   }
 
-  if waiting.is_empty() {
-    for at, card in offered {
-      invariant fits_rides(sessions, rides) and new_count(sessions) == at
-      invariant takes_from(sessions, due, offered)
-      invariant every id: CardId { times_new(sessions, id) == times_in(offered[..at], id) }
-      invariant every id: CardId { times_reviewed(sessions, id) == times_in(due, id) }
-      invariant have_rooms(sessions, rooms_after(spare, learning_times, at))
-        and at <= count_fitting(spare, learning_times)
-
-      if not place_new(edit sessions, card) { break }
-    }
-  }
-
+  if waiting.is_empty() { start_new(edit sessions, offered, proof_only(spare)) }
   Agenda { sessions, waiting }
 }
 
@@ -100,10 +87,51 @@ fn place_review(edit sessions: List<Session>, card: Card) -> Bool {
   true
 }
 
-fn place_new(edit sessions: List<Session>, card: Card) -> Bool {
-  at = sessions.find_where(session => session.has_room(card.learning_seconds)) else return false
-  sessions[at].add_new(card)
-  true
+// Each ride carries on where the one before it stopped, since a course's later cards often build on
+// its earlier ones.
+fn start_new(edit sessions: List<Session>, offered: [Card], rooms: ProofOnly<List<Int>>) {
+  spec times = offered.map(card => Int(card.learning_seconds))
+  proved require have_rooms(sessions, rooms)
+    and every session in sessions { session.new_cards.is_empty() }
+  claim sessions.size == old sessions.size
+  claim every at, session in sessions { session.extends((old sessions)[at], offered) }
+  claim starts_the_first(sessions, offered) and has_no_room_for_next(sessions, offered)
+  claim new_count(sessions) == count_fitting(rooms, times)
+
+  var started: Size = 0
+  for ride in 0..sessions.size {
+    invariant sessions.size == old sessions.size and sessions[ride..] == (old sessions)[ride..]
+    invariant every at, session in sessions { session.extends((old sessions)[at], offered) }
+    invariant started == new_count(sessions[..ride]) == count_fitting(rooms[..ride], times)
+    invariant starts_the_first(sessions[..ride], offered)
+    invariant has_no_room_for_next(sessions[..ride], offered)
+
+    started = sessions[ride].start_from(started, offered)
+  }
+}
+
+// Adds cards from `first` on, and returns the position of the first that doesn't fit.
+fn Session.start_from(edit self, first: Size, offered: [Card]) -> Size {
+  spec times = offered.map(card => Int(card.learning_seconds))
+  proved require first <= offered.size and @new_cards.is_empty()
+  claim result == stop_of(old @ride_seconds - old @seconds, times, first)
+  claim @new_cards == offered[first..result] and @extends(old self, offered)
+  claim result == offered.size or not @has_room(offered[result].learning_seconds)
+
+  var next = first
+  while offered.get(next) is some(card) and @has_room(card.learning_seconds) {
+    invariant first <= next <= offered.size
+      and @new_cards == offered[first..next]
+      and @extends(old self, offered)
+    invariant stop_of(@ride_seconds - @seconds, times, next)
+      == stop_of(old @ride_seconds - old @seconds, times, first)
+    decreases offered.size - next
+
+    @add_new(card)
+    next += 1
+  }
+
+  next
 }
 
 fn Session.add_review(edit self, card: Card) {
@@ -166,10 +194,20 @@ pub spec fn starts_the_first(sessions: [Session], cards: [Card]) -> Bool {
     and every id: CardId { times_new(sessions, id) == times_in(cards[..count], id) }
 }
 
-// Either all of these cards were started, or the next one fits in no ride.
+// A ride's new cards only stop when these run out, or when the next one doesn't fit in it.
 pub spec fn has_no_room_for_next(sessions: [Session], cards: [Card]) -> Bool {
-  next = cards.get(new_count(sessions)) else return true
-  has_no_room(sessions, next.learning_seconds)
+  every at, session in sessions {
+    if cards.get(new_count(sessions[..at + 1])) is some(next) {
+      session.seconds + next.learning_seconds > session.ride_seconds
+    }
+  }
+}
+
+// It has the same ride and reviews as before, and its new cards are among these.
+spec fn Session.extends(self, before: Session, offered: [Card]) -> Bool {
+  @ride_seconds == before.ride_seconds
+    and @reviews == before.reviews
+    and are_among(@new_cards, offered)
 }
 
 // Those of the first `count` due cards that fit in no ride when their turn comes.

@@ -41,15 +41,17 @@ test "any day keeps the rules" (ride_lengths: List<u8>, due_times: List<u8>, new
     most_spare = max(most_spare, spare)
     reviewed.extend(session.reviews)
     learned.extend(session.new_cards)
+
+    // No time is left that the next new card could have used.
+    if agenda.waiting.is_empty() and offered.get(learned.size) is some(next) {
+      expect next.learning_seconds > spare
+    }
   }
 
   expect (reviewed + agenda.waiting).sorted_by(card => card.id) == due
   expect learned == offered[..learned.size]
   expect agenda.waiting.is_empty() or learned.is_empty()
 
-  // No time is left that the next card could have used.
+  // Nor is any that a waiting card could have.
   expect agenda.waiting.all(card => card.review_seconds > most_spare)
-  if agenda.waiting.is_empty() and offered.get(learned.size) is some(next) {
-    expect next.learning_seconds > most_spare
-  }
 }

@@ -5,7 +5,8 @@ import ./meaning {
   Course, Mark, all_have_places, backlog, has_place, long_ago, ride_of, rooms_at, skip_turns,
 }
 import ./rooms {
-  absent, count_fitting, fits, fits_somewhere, left_by, ride_takes, room_at, rooms_after, total_of,
+  absent, count_fitting, fits, fits_somewhere, left_by, ride_takes, little_is_lost, room_at,
+  total_of,
 }
 
 // One day of one future. The marks are the morning's.
@@ -197,12 +198,5 @@ pub proof fn Today.has_room_for_all(self, offered: [Int], longest: Int) {
 
   rooms = @rooms(@day + 1)
   rooms_left(@marks, @rides, @day + 1, 0)
-  prove every count in 0..offered.size + 1 {
-    rooms_after(rooms, offered, count).sum() >= rooms.sum() - offered[..count].sum()
-  }
-
-  count = count_fitting(rooms, offered)
-  if count < offered.size {
-    fits_somewhere(rooms_after(rooms, offered, count), offered[count], longest)
-  }
+  if count_fitting(rooms, offered) < offered.size { little_is_lost(rooms, offered, longest) }
 }
