@@ -62,6 +62,12 @@ test "on a holiday the due cards wait" {
   expect away.sessions == [] and ids(away.waiting) == [3] and away.outlook.pace == 0
 }
 
+test "the last ride before a holiday isn't filled with new cards that she can't review" {
+  week_off = Rides { today: [1_800], timetable: List.filled(7, List<Seconds>()) }
+  last = plan(deck_of(500), [], 0, week_off)
+  expect last.outlook.pace == 0 and last.sessions[0].new_cards == []
+}
+
 expect plan([], [], 0, daily([60]), brief).sessions.map(ride => ride.seconds) == [0]
 
 test "the first and last days of the calendar work" {
