@@ -237,12 +237,13 @@ fn peak_on_riding_days(backlog_seconds: [Int], rides: Rides) -> Int {
 // The terms that the claims use.
 
 // The chosen pace and each slower one has a forecast. Unless the pace is 0, they can all be kept,
-// and none leaves more than the limit after any day's rides.
+// and none leaves more than the limit after any day's rides, of which there's at least one.
 pub spec fn Outlook.keeps_to(self, options: Options, rides: Rides) -> Bool {
   is_limit(@backlog_limit_seconds, options, rides)
     and @pace <= options.max_pace
     and @pace < @forecasts.size
     and (every at, forecast in @forecasts { forecast.pace == at and forecast.has_its_peak(rides) })
+    and (@pace == 0 or has_riding_day(options.days, rides))
     and if @pace > 0 {
       every forecast in @forecasts[..@pace + 1] {
         forecast.can_be_kept(@backlog_limit_seconds)
@@ -335,6 +336,10 @@ spec fn stays_within(limit: Int, backlog: [Int], rides: Rides) -> Bool {
   every day, seconds in backlog {
     if is_riding_day(day, rides) { seconds <= limit }
   }
+}
+
+spec fn has_riding_day(days: Int, rides: Rides) -> Bool {
+  any day in 0..days { is_riding_day(day, rides) }
 }
 
 spec fn is_riding_day(day: Int, rides: Rides) -> Bool {

@@ -1,7 +1,7 @@
 import ../memory/grouping { history_of }
 import ../memory/history { Review }
 import ../memory/model { Model }
-import ./session { Card }
+import ./session { Card, Seconds }
 import ./simulation { Timetable }
 import ./situations { any_progress, any_rides }
 
@@ -59,6 +59,16 @@ test "after a long holiday the pace is 0, and the forecast shows the backlog dra
   expect result.pace == 0 and result.forecasts.size == 1
   expect result.forecasts[0].peak_backlog_seconds >= 400
   expect result.forecasts[0].backlog_seconds.last() == 0
+}
+
+test "she's only given a pace if its forecast has a day when she can review" (
+  long_rides: List<Bool>,
+  days: u8,
+) {
+  timetable = long_rides.map(is_long => List.filled(1, Seconds(if is_long { 600 } else { 0 })))
+  options = Options { days: 1 + days % 10, trials: 1, max_pace: 2 }
+  result = outlook_for(50, timetable + [[]], options)
+  expect (result.pace > 0) == long_rides.first_items(options.days).has(true)
 }
 
 test "a forecast is the mean of its trials" {
