@@ -72,7 +72,7 @@ matters only while the history is short.
 **The pace** is the most new cards to add in a day. Paces are tried from 0 up, until the expected
 backlog after some day's rides is over the limit, or she'd fall short of the pace on most days that
 she starts new cards. The one before that is chosen. If even 0 is over the limit, the pace is 0, and
-its forecast shows how the backlog drains.
+its forecast shows how the backlog drains. It's also 0 if she has no ride in the forecast's days.
 
 **Today's list** takes due cards first, longest overdue first, and puts each in the first ride with
 room. If they all have a place, new cards take the time that's left. She meets them in the deck's
@@ -122,9 +122,9 @@ These hold for any input. The claims are in forecaster.stet, and NOTES.md has th
 **The pace:**
 
 - Unless it's 0, its forecast and each slower pace's stay within the backlog limit on every day with
-  a ride. The limit is the caller's, or else half of her longest day's riding.
-- It's only held back by `max_pace`, the deck's end, or a forecast that can't be kept, in the sense of
-  "How it decides".
+  a ride, and there is such a day. The limit is the caller's, or else half of her longest day's riding.
+- It's only held back by `max_pace`, the deck's end, having no ride ahead, or a forecast that can't be
+  kept, in the sense of "How it decides".
 - Each forecast is the mean of the simulated futures for her deck, log and rides, as
   schedule/meaning.stet defines them. That's so of both the plain simulation and the fast one.
 

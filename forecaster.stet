@@ -80,7 +80,7 @@ pub fn plan(
     result.keeps_the_rules(deck, rides) and result.outlook.keeps_to(options, rides)
   }
 
-  claim if succeeds { result.follows_the_log(deck, reviews, today, options) }
+  claim if succeeds { result.follows_the_log(deck, reviews, today, rides, options) }
   claim if succeeds {
     has_true_forecasts(
       result.outlook,
@@ -117,7 +117,7 @@ pub fn plan_with(
     result.keeps_the_rules(deck, rides) and result.outlook.keeps_to(options, rides)
   }
 
-  claim if succeeds { result.follows_the_log(deck, reviews, today, options) }
+  claim if succeeds { result.follows_the_log(deck, reviews, today, rides, options) }
   claim if succeeds {
     has_true_forecasts(
       result.outlook,
@@ -201,6 +201,7 @@ fn plan_from(current: Progress, deck: [Card], rides: Rides, options: Options) ->
       and result.has_the_next_new_cards(current.unseen_cards(), current.started_today)
       and result.outlook.is_the_fastest(
         options,
+        rides,
         current.unseen_cards().size + current.started_today,
       )
       and has_true_forecasts(result.outlook, current, rides, options)
@@ -329,6 +330,7 @@ spec fn Plan.follows_the_log(
   deck: [Card],
   reviews: [Review],
   today: Day,
+  rides: Rides,
   options: Options,
 ) -> Bool {
   unseen = deck.filter(card => not is_seen(card.id, reviews))
@@ -340,7 +342,7 @@ spec fn Plan.follows_the_log(
       if is_seen_on(today, card.id, reviews) { @times_listed(card.id) == 0 }
     })
     and @has_the_next_new_cards(unseen, started)
-    and @outlook.is_the_fastest(options, unseen.size + started)
+    and @outlook.is_the_fastest(options, rides, unseen.size + started)
 }
 
 spec fn Problem.is_in(self, deck: [Card], reviews: [Review], today: Day, rides: Rides) -> Bool {

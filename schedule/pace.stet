@@ -44,14 +44,21 @@ pub data Outlook {
 }
 
 // Tries faster and faster paces, and stops at the first that's too fast. If her backlog is over the
-// limit even with no new cards, the pace is 0.
+// limit even with no new cards, or she has no ride in the days ahead, the pace is 0.
 pub fn outlook(progress: Progress, rides: Rides, options: Options) -> Outlook {
   claim result.keeps_to(options, rides)
-    and result.is_the_fastest(options, progress.unseen_cards().size + progress.started_today)
+    and result.is_the_fastest(options, rides, progress.unseen_cards().size + progress.started_today)
   claim has_true_forecasts(result, progress, rides, options)
 
   limit = options.backlog_limit_seconds else { longest_day(rides) / 2 }
-  fastest = min(options.max_pace, progress.unseen_count() + progress.started_today)
+
+  // A pace is judged on riding days, so without one, any pace would pass.
+  fastest = if rides_within(options.days, rides) {
+    min(options.max_pace, progress.unseen_count() + progress.started_today)
+  } else {
+    0
+  }
+
   forecasts = forecasts_up_to(fastest, limit, progress, rides, options)
 
   var pace: Size = 0
@@ -169,6 +176,18 @@ fn plain_forecasts_up_to(
   forecasts
 }
 
+fn rides_within(days: Size, rides: Rides) -> Bool {
+  claim result == has_riding_day(days, rides)
+
+  ahead = rides.timetable.first_items(days)
+  prove every day in 0..days { day.floor_mod(rides.timetable.size) < ahead.size }
+  prove every day in 0..ahead.size {
+    is_riding_day(day, rides) == ahead[day].any(ride => ride > 0)
+  }
+
+  ahead.any(day => day.any(ride => ride > 0))
+}
+
 fn longest_day(rides: Rides) -> Size {
   claim is_longest_day(result, rides)
 
@@ -252,11 +271,17 @@ pub spec fn Outlook.keeps_to(self, options: Options, rides: Rides) -> Bool {
     }
 }
 
-// She's only held to this pace by the caller's maximum, the deck's end, or a forecast that can't be
-// kept, at this pace or the next.
-pub spec fn Outlook.is_the_fastest(self, options: Options, unseen_this_morning: Int) -> Bool {
+// She's only held to this pace by the caller's maximum, the deck's end, having no ride ahead, or a
+// forecast that can't be kept, at this pace or the next.
+pub spec fn Outlook.is_the_fastest(
+  self,
+  options: Options,
+  rides: Rides,
+  unseen_this_morning: Int,
+) -> Bool {
+  most = if has_riding_day(options.days, rides) { options.max_pace } else { 0 }
   @pace <= unseen_this_morning
-    and (@pace == min(options.max_pace, unseen_this_morning) or any forecast in @forecasts {
+    and (@pace == min(most, unseen_this_morning) or any forecast in @forecasts {
       forecast.pace <= @pace + 1 and not forecast.can_be_kept(@backlog_limit_seconds)
     })
 }
