@@ -30,6 +30,15 @@ test "a fit finds the learner's own model" {
   expect fit_among(made_up_log(learner, 500, 8, 1), choices) == learner
 }
 
+test "someone who has known every card isn't taken to be worse than usual at those she doesn't" {
+  var log = List<Review>()
+  for card in 0..12 {
+    for day in [i32(0), 9] { log.push(Review { card, day, recalled: true }) }
+  }
+
+  expect fit(log) == Model { known_stability: 7.0 }
+}
+
 expect fit([]) == Model {}
 expect fit_among([], []) is none
 
