@@ -27,7 +27,7 @@ pub fn standard_candidates() -> List<Candidate> {
           distance_squared = [a, b, c, d].sum(at => (at - typical) * (at - typical))
           candidates.push(Candidate {
             model: Model { known_stability, unknown_stability, growth, lapse_factor },
-            weight: Weight.of(F32(1).ldexp(-distance_squared.ceil_div(2)))
+            weight: Weight.of(F32(1).ldexp(-distance_squared).sqrt())
               else panic("it's at least 2^-32"),
           })
         }

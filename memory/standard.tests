@@ -20,27 +20,22 @@ test "an exact replay decides among models that the estimates can't tell apart" 
   expect best_standard(history) == plain_best_standard(history)
 }
 
-// These are the only four of 1,600,000 made-up learners whose best estimate wasn't their best
+// These are the only five of 2,000,000 made-up learners whose best estimate wasn't their best
 // model.
 test "it decides a near tie on an ordinary history, which the estimates get wrong" {
   set_time_limit(120s)
-  history = history_of(made_up_log(Model {}, 20, 8, each(531_023, 647_123, 897_118, 959_187)))
+  seed = each(107_601, 150_720, 760_528, 971_403, 1_481_493)
+  history = history_of(made_up_log(Model {}, 20, 8, seed))
   best_estimate = estimated_scores(history).find_max_by(score => score) else panic("there are some")
   best = plain_best_standard(history)
   expect standard[best_estimate].model != best
   expect best_standard(history) == best
 }
 
+// This is the only exact tie among 14,000,000, and the estimates favor the second model.
 test "an exact tie on an ordinary history goes to the first" {
   set_time_limit(120s)
-
-  // She has never lapsed, so the lapse factor only changes a model's weight.
-  var log = List<Review>()
-  for card in 0..12 {
-    for day in [i32(0), 9] { log.push(Review { card, day, recalled: true }) }
-  }
-
-  history = history_of(log)
+  history = history_of(made_up_log(Model {}, 20, 8, 13_713_684))
   scores = plain.likelihoods(history, shortlist(history).map(at => standard[at]))
   expect scores.size > 1 and scores.all(score => score == scores[0])
   expect best_standard(history) == plain_best_standard(history)
