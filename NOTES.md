@@ -7,6 +7,23 @@
   card can fill a gap in the morning while some due cards have their place in the evening.
 - **How long does a card take?** The app says, for each card. It isn't learned from the reviews, and
   it has to allow for a second look after a lapse, since a session never lists a card twice.
+- **May a new model move cards that were already scheduled?** It does. Each plan works out every due
+  day again, so when the best model changes, three days' riding can fall due at once, and no forecast
+  foresees it. The alternative is to keep the due day that a card got at its last review, which the
+  app would have to store. An app can hold the model steady with `plan_with`.
+- **Should a beginner always get something to learn?** She doesn't if even one card a day would break
+  the backlog limit. With two minutes each weekday, and cards that take 30 seconds to review and 60 to
+  learn, her sessions stay empty for good. The alternative is a pace of less than one card a day.
+- **Should she get new cards when no ride is ahead?** We give her none, since no pace can be checked.
+  So an app that doesn't know her timetable has to guess one, and can't leave its days empty.
+- **Should the pace be a number that she can reach, near the deck's end?** It may not be. With 19
+  unseen cards and room for 10 a day, it's 19, because the day that finishes the deck counts as
+  reaching it. The backlog limit still holds. Counting that day as short would slow her last cards.
+- **Should one bad card or review stop the whole plan?** It does, so she gets no list until the app
+  mends its input. That includes a card that fits today's ride but none in the timetable, and a
+  review dated tomorrow after she has flown west. The alternative is to plan without it, and name it.
+- **Should `days` and `trials` have a limit?** They have none, and time grows with both. A century
+  takes seconds, and a trillion days ends the app's process for lack of memory.
 
 ## Rules that must always hold
 1. I never meet the same card twice in a session, or in two of a day's sessions.
@@ -25,7 +42,8 @@
 - Cards that fell due on the same day go in the deck's order.
 - A due card that fits no ride today waits, and shorter due cards may go ahead of it. A new card that
   doesn't fit a ride holds back the new cards after it, even if they'd have fitted that ride.
-- Today's own backlog, and that of a day with no rides, isn't held against a pace.
+- Today's own backlog, and that of a day with no rides, isn't held against a pace. Nor is falling
+  short of the pace today.
 - The pace is never more than the number of cards that were unseen at the start of today.
 - A timetable needs at least one day. If it has no rides, no card is refused as too long.
 - If models tie, the first candidate wins. With no reviews, that leaves the typical learner's.

@@ -70,9 +70,11 @@ her actual successes and lapses likeliest. Candidates are weighted toward a typi
 matters only while the history is short.
 
 **The pace** is the most new cards to add in a day. Paces are tried from 0 up, until the expected
-backlog after some day's rides is over the limit, or she'd fall short of the pace on most days that
-she starts new cards. The one before that is chosen. If even 0 is over the limit, the pace is 0, and
-its forecast shows how the backlog drains. It's also 0 if she has no ride in the forecast's days.
+backlog after some day's rides is over the limit, or she'd start no new card, or she'd fall short of
+the pace on most days that she starts some. The one before that is chosen. Days count from tomorrow,
+and one that finishes the deck isn't short, so near the deck's end the pace can be more than her rides
+hold. If even 0 is over the limit, the pace is 0, and its forecast shows how the backlog drains. It's
+also 0 if she has no ride in the forecast's days.
 
 **Today's list** takes due cards first, longest overdue first, and puts each in the first ride with
 room. If they all have a place, new cards take the time that's left. She meets them in the deck's
@@ -160,7 +162,8 @@ The proofs trust Stet's standard library. They say nothing of time or memory, so
   These are tested on examples. The plain replay is also compared with a sum of logarithms in F64,
   and the plain simulation with a slow one that rebuilds everything from the log each day.
 - **That forecasts come true.** A made-up learner who follows her plans for a year has her true model
-  found, uses most of her ride time, and is never more than a day's riding behind. No real learner's
-  data has been tried.
+  found, uses most of her ride time, and is never more than a day's riding behind. Her model is
+  one of the standard ones. A forecast supposes that the model stays the same, and learners who lie
+  between two have been three days behind when the fit changed. No real learner's data has been tried.
 - **The built code.** The proofs are about the source. test/optimized.sh compares the fast parts with
   the plain ones again, with real vector instructions and threads.
