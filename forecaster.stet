@@ -432,8 +432,7 @@ spec fn reads_the_log(current: Progress, deck: [Card], reviews: [Review], today:
 proof fn standings_decide(current: Progress, deck: [Card], reviews: [Review]) {
   require current.cards() == deck, has_no_repeats(current, deck), current.follows(reviews)
   claim reads_the_log(current, deck, reviews, current.today)
-
-  prove every standing in current.standings {
+  claim every standing in current.standings {
     (standing.memory is none) == not is_seen(standing.card.id, reviews)
   }
 
