@@ -101,6 +101,8 @@ pub fn plain_history_of(reviews: [Review]) -> History {
   for at, review in sorted {
     invariant are_laid_out(trails, steps.size) and trails.size <= at and steps.size <= at
     invariant hold_walks(trails, steps, sorted[..at])
+
+    // The last trail is the one that the review before this went into.
     invariant if at > 0 {
       trails.size > 0
         and trails[trails.size - 1].card == sorted[at - 1].card

@@ -179,13 +179,7 @@ fn plain_forecasts_up_to(
 fn rides_within(days: Size, rides: Rides) -> Bool {
   claim result == has_riding_day(days, rides)
 
-  ahead = rides.timetable.first_items(days)
-  prove every day in 0..days { day.floor_mod(rides.timetable.size) < ahead.size }
-  prove every day in 0..ahead.size {
-    is_riding_day(day, rides) == ahead[day].any(ride => ride > 0)
-  }
-
-  ahead.any(day => day.any(ride => ride > 0))
+  rides.timetable.first_items(days).any(day => day.any(ride => ride > 0))
 }
 
 fn longest_day(rides: Rides) -> Size {

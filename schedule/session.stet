@@ -120,11 +120,6 @@ fn Session.start_from(edit self, first: Size, offered: [Card]) -> Size {
 
   var next = first
   while offered.get(next) is some(card) and @has_room(card.learning_seconds) {
-    invariant first <= next <= offered.size
-      and @new_cards == offered[first..next]
-      and @extends(old self, offered)
-    invariant stop_of(@ride_seconds - @seconds, times, next)
-      == stop_of(old @ride_seconds - old @seconds, times, first)
     decreases offered.size - next
 
     @add_new(card)

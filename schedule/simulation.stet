@@ -149,6 +149,8 @@ pub fn Simulation.run(self, rides: Rides, pace: Size, trial: Size) -> Future {
     spec world = run.world(day)
 
     invariant world.is_valid(@course, day) and world.outcome.matches(future)
+
+    // Each morning, the list has just the cards that were left waiting.
     invariant is_queue(due, world.marks, max(0, day - 1))
       and (day > 0 or state.calendar[0].is_empty())
 

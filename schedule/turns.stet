@@ -189,9 +189,6 @@ pub proof fn Today.has_room_for_all(self, offered: [Int], longest: Int) {
     if mark.due_day <= @day {
       rooms_left(@marks, @rides, mark.due_day, card)
       backlog_grows(@marks, mark.due_day, @day)
-      prove seconds_due_on(mark.due_day, @marks[..card]) + mark.seconds
-          == seconds_due_on(mark.due_day, @marks[..card + 1])
-        and seconds_due_on(mark.due_day, @marks[..card + 1]) <= seconds_due_on(mark.due_day, @marks)
       fits_somewhere(rooms_at(@marks, @rides, mark.due_day, card), mark.seconds, longest)
     }
   }

@@ -270,8 +270,6 @@ proof fn place_first(times: [Int], room: Int, end: Int) {
 
   claim have_same_end(rest, room - used, times, room)
 
-  prove every card in 0..end + 1 { fitting_sum(times, room, card) <= used }
-
   prove every card in 0..end + 1 {
     room_at(times, room, card) == room - fitting_sum(times, room, card)
   }
