@@ -3,10 +3,6 @@
 ## Open questions about the spec
 - **What's a manageable backlog?** The spec doesn't say. We take it to be at most half of her longest
   day's riding, left over after a day's rides, and the caller can change that.
-- **Is "all due cards have a place" about one ride or the day?** We take it to be the day. So a new
-  card can fill a gap in the morning while some due cards have their place in the evening.
-- **How long does a card take?** The app says, for each card. It isn't learned from the reviews, and
-  it has to allow for a second look after a lapse, since a session never lists a card twice.
 - **May a new model move cards that were already scheduled?** It does. Each plan works out every due
   day again, so when the best model changes, three days' riding can fall due at once, and no forecast
   foresees it. The alternative is to keep the due day that a card got at its last review, which the
@@ -14,16 +10,6 @@
 - **Should a beginner always get something to learn?** She doesn't if even one card a day would break
   the backlog limit. With two minutes each weekday, and cards that take 30 seconds to review and 60 to
   learn, her sessions stay empty for good. The alternative is a pace of less than one card a day.
-- **Should she get new cards when no ride is ahead?** We give her none, since no pace can be checked.
-  So an app that doesn't know her timetable has to guess one, and can't leave its days empty.
-- **Should the pace be a number that she can reach, near the deck's end?** It may not be. With 19
-  unseen cards and room for 10 a day, it's 19, because the day that finishes the deck counts as
-  reaching it. The backlog limit still holds. Counting that day as short would slow her last cards.
-- **Should one bad card or review stop the whole plan?** It does, so she gets no list until the app
-  mends its input. That includes a card that fits today's ride but none in the timetable, and a
-  review dated tomorrow after she has flown west. The alternative is to plan without it, and name it.
-- **Should `days` and `trials` have a limit?** They have none, and time grows with both. A century
-  takes seconds, and a trillion days ends the app's process for lack of memory.
 
 ## Rules that must always hold
 1. I never meet the same card twice in a session, or in two of a day's sessions.
@@ -47,3 +33,16 @@
 - The pace is never more than the number of cards that were unseen at the start of today.
 - A timetable needs at least one day. If it has no rides, no card is refused as too long.
 - If models tie, the first candidate wins. With no reviews, that leaves the typical learner's.
+
+The owner has settled these:
+- "All due cards have a place" is about the whole day. So a new card can fill a gap in the morning
+  while some due cards have their place in the evening.
+- The app gives each card's time. It isn't learned from the reviews, and it has to allow for a second
+  look after a lapse, since a session never lists a card twice.
+- With no ride ahead, the pace is 0. So an app that doesn't know her timetable has to guess one.
+- Near the deck's end, the pace may be more than her rides hold. With 19 unseen cards and room for 10
+  a day, it's 19, because the day that finishes the deck counts as reaching it.
+- A bad card or review refuses the whole plan. That includes a card that fits today's ride but none
+  in the timetable, and a review dated tomorrow after she has flown west.
+- `days` and `trials` have no upper limit. A century takes seconds, and a trillion days ends the
+  app's process for lack of memory.
