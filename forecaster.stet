@@ -13,6 +13,7 @@ import ./memory/lanes
 import ./memory/model
 import ./memory/plain
 import ./memory/standard { best_standard, is_ranked_truly, plain_best_standard }
+import ./memory/timeline { carries_on, first_misdated, is_misdated }
 import ./schedule/pace { has_true_forecasts, outlook }
 import ./schedule/progress { Progress, memory_in, memory_is_the_logs }
 import ./schedule/session {
@@ -35,6 +36,7 @@ pub type CardId = history.CardId
 pub type Day = history.Day
 pub type Review = history.Review
 pub type Model = model.Model
+pub type DatedModel = timeline.DatedModel
 pub type Candidate = candidates.Candidate
 pub type Seconds = session.Seconds
 pub type Card = session.Card
@@ -52,10 +54,18 @@ pub data Plan {
   waiting: List<Card>,
   // The pace for new cards, and the forecasts behind it.
   outlook: Outlook,
+  // Today's model.
   model: Model,
+  // The models that have been in use, up to today's. Store this, and pass it to the next plan.
+  models: List<DatedModel>,
 }
 
-pub type Problem = duplicate_card(CardId) | review_after_today(CardId) | card_too_long(CardId)
+// A misdated model is named by its position in the list, from 0.
+pub type Problem =
+  | duplicate_card(CardId)
+  | review_after_today(CardId)
+  | card_too_long(CardId)
+  | misdated_model(Size)
 
 Problem is Shown {
   fn text(self) -> Text {
@@ -63,18 +73,21 @@ Problem is Shown {
       :duplicate_card(id) => "card {id} is in the deck twice"
       :review_after_today(id) => "card {id} has a review that's dated after today"
       :card_too_long(id) => "card {id} takes more seconds than the longest ride in the timetable"
+      :misdated_model(at) => "models[{at}] is dated after today, or earlier than the one before it"
     }
   }
 }
 
 // Fits a model to the reviews, picks a pace, and fills today's rides. New cards are taken in the
-// deck's order. The reviews can be in any order, apart from one card's on one day.
+// deck's order. The reviews can be in any order, apart from one card's on one day. `models` is
+// the list that her last plan returned.
 pub fn plan(
   deck: [Card],
   reviews: [Review],
   today: Day,
   rides: Rides,
   options: Options = Options {},
+  models: [DatedModel] = [],
 ) -> Plan fails Problem {
   claim if succeeds {
     result.keeps_the_rules(deck, rides) and result.outlook.keeps_to(options, rides)
@@ -84,24 +97,26 @@ pub fn plan(
   claim if succeeds {
     has_true_forecasts(
       result.outlook,
-      Progress(deck, history_of(reviews), result.model, today),
+      Progress(deck, history_of(reviews), result.model, today, models),
       rides,
       options,
     )
   }
 
   claim if succeeds { identical(result.model, fit(reviews)) }
+  claim if succeeds { carries_on(result.models, models, result.model, today) }
 
-  // It refuses an input exactly if it has one of the problems, and names a card that has it.
-  claim if fails problem { problem.is_in(deck, reviews, today, rides) }
+  // It refuses an input exactly if it has one of the problems, and names a card or model that has
+  // it.
+  claim if fails problem { problem.is_in(deck, reviews, today, rides, models) }
   claim if succeeds {
-    every problem: Problem { not problem.is_in(deck, reviews, today, rides) }
+    every problem: Problem { not problem.is_in(deck, reviews, today, rides, models) }
   }
 
   claim terminates
   claim never panics except [simulation.sum_too_large]
 
-  plan_from(progress_of(none, deck, reviews, today), deck, rides, options)
+  plan_from(progress_of(none, deck, reviews, today, models), deck, rides, options)
 }
 
 // Does the same with a model that you already have, such as yesterday's.
@@ -112,6 +127,7 @@ pub fn plan_with(
   today: Day,
   rides: Rides,
   options: Options = Options {},
+  models: [DatedModel] = [],
 ) -> Plan fails Problem {
   claim if succeeds {
     result.keeps_the_rules(deck, rides) and result.outlook.keeps_to(options, rides)
@@ -121,30 +137,36 @@ pub fn plan_with(
   claim if succeeds {
     has_true_forecasts(
       result.outlook,
-      Progress(deck, history_of(reviews), result.model, today),
+      Progress(deck, history_of(reviews), result.model, today, models),
       rides,
       options,
     )
   }
 
   claim if succeeds { identical(result.model, fitted) }
-  claim if fails problem { problem.is_in(deck, reviews, today, rides) }
+  claim if succeeds { carries_on(result.models, models, result.model, today) }
+  claim if fails problem { problem.is_in(deck, reviews, today, rides, models) }
   claim if succeeds {
-    every problem: Problem { not problem.is_in(deck, reviews, today, rides) }
+    every problem: Problem { not problem.is_in(deck, reviews, today, rides, models) }
   }
 
   claim terminates
   claim never panics except [simulation.sum_too_large]
 
-  plan_from(progress_of(fitted, deck, reviews, today), deck, rides, options)
+  plan_from(progress_of(fitted, deck, reviews, today, models), deck, rides, options)
 }
 
 // Fits a model if none is given. The history is freed here, before the simulation needs memory.
-fn progress_of(fitted: Model?, deck: [Card], reviews: [Review], today: Day) -> Progress
-    fails Problem {
+fn progress_of(
+  fitted: Model?,
+  deck: [Card],
+  reviews: [Review],
+  today: Day,
+  models: [DatedModel],
+) -> Progress fails Problem {
   claim if succeeds { result.cards() == deck and has_no_repeats(result, deck) }
   claim if succeeds {
-    identical(result, Progress(deck, history_of(reviews), result.model, today))
+    identical(result, Progress(deck, history_of(reviews), result.model, today, models))
   }
 
   claim if succeeds { reads_the_log(result, deck, reviews, today) }
@@ -165,10 +187,14 @@ fn progress_of(fitted: Model?, deck: [Card], reviews: [Review], today: Day) -> P
 
   claim if fails problem {
     problem is not :card_too_long(_)
-      and every rides: Rides { problem.is_in(deck, reviews, today, rides) }
+      and every rides: Rides { problem.is_in(deck, reviews, today, rides, models) }
   }
 
   claim if succeeds { identical(result.model, fitted else fit(reviews)) }
+  claim if succeeds { carries_on(result.models, models, result.model, today) }
+  claim if succeeds {
+    every at in 0..models.size { not is_misdated(at, models, today) }
+  }
 
   if first_duplicate(deck) is some(id) { fail :duplicate_card(id) }
 
@@ -183,7 +209,9 @@ fn progress_of(fitted: Model?, deck: [Card], reviews: [Review], today: Day) -> P
     history.track_of(reviews, review.card) is some(track) and review.day <= track.last_day <= today
   }
 
-  current = Progress(deck, past, fitted else best_standard(past), today)
+  if first_misdated(models, today) is some(at) { fail :misdated_model(at) }
+
+  current = Progress(deck, past, fitted else best_standard(past), today, models)
   proof memory_is_the_logs(past, reviews, current.model)
   proof standings_decide(current, deck, reviews)
   current
@@ -206,6 +234,7 @@ fn plan_from(current: Progress, deck: [Card], rides: Rides, options: Options) ->
       )
       and has_true_forecasts(result.outlook, current, rides, options)
       and identical(result.model, current.model)
+      and identical(result.models, current.models)
   }
 
   claim fails == any standing in current.standings {
@@ -224,7 +253,13 @@ fn plan_from(current: Progress, deck: [Card], rides: Rides, options: Options) ->
 
   ahead = outlook(current, rides, options)
   agenda = fill(rides.today, current.due(), current.offered(ahead.pace))
-  Plan { sessions: agenda.sessions, waiting: agenda.waiting, outlook: ahead, model: current.model }
+  Plan {
+    sessions: agenda.sessions,
+    waiting: agenda.waiting,
+    outlook: ahead,
+    model: current.model,
+    models: current.models,
+  }
 }
 
 // Returns the best of the 4,096 standard models.
@@ -345,13 +380,21 @@ spec fn Plan.follows_the_log(
     and @outlook.is_the_fastest(options, rides, unseen.size + started)
 }
 
-spec fn Problem.is_in(self, deck: [Card], reviews: [Review], today: Day, rides: Rides) -> Bool {
+spec fn Problem.is_in(
+  self,
+  deck: [Card],
+  reviews: [Review],
+  today: Day,
+  rides: Rides,
+  models: [DatedModel],
+) -> Bool {
   match self {
     :duplicate_card(id) => times_in(deck, id) > 1
     :review_after_today(id) => any review in reviews { review.card == id and review.day > today }
     :card_too_long(id) => any card in deck {
       card.id == id and is_too_long(card, not is_seen(id, reviews), rides.timetable)
     }
+    :misdated_model(at) => is_misdated(at, models, today)
   }
 }
 

@@ -189,3 +189,48 @@ test "the longest overdue cards get the first places, whatever the order of the 
 
   expect made.sessions.map(ride => ride.reviews) == reviews and made.waiting == waiting
 }
+
+const model_a = Model {
+  known_stability: 4.0,
+  unknown_stability: 1.0,
+  growth: 1.5,
+  lapse_factor: 0.7,
+}
+
+const model_b = Model { ..model_a, known_stability: 2.0 }
+
+fn a_from(from_day: Day) -> DatedModel { DatedModel { model: model_a, from_day } }
+fn b_from(from_day: Day) -> DatedModel { DatedModel { model: model_b, from_day } }
+
+// She knew cards 1, 2 and 3 when she first saw them, on days 10, 11 and 12. Today's model is B.
+fn three_cards(
+  today: Day,
+  models: [DatedModel],
+  later: [Review] = [],
+  rides: Rides = daily([600]),
+  options: Options = brief,
+) -> Plan {
+  log = [1, 2, 3].map(card => Review { card, day: Day(9 + card), recalled: true }) + later
+  plan_with(model_b, [1, 2, 3].map(id => Card { id }), log, today, rides, options, models)
+}
+
+test "today's model is added to the list, unless it's the last one there" {
+  expect three_cards(13, [a_from(0)]).model == model_b
+  expect three_cards(13, [a_from(0)]).models == [a_from(0), b_from(13)]
+  expect three_cards(13, []).models == [b_from(13)]
+  expect three_cards(14, [a_from(0), b_from(13)]).models == [a_from(0), b_from(13)]
+  expect three_cards(13, [a_from(12), b_from(12)]).models == [a_from(12), b_from(12)]
+  expect three_cards(13, [b_from(0), a_from(13)]).models == [b_from(0), a_from(13), b_from(13)]
+}
+
+test "a fitted model is added too" {
+  fitted = plan([], [], 13, daily([600]), models: [b_from(0)])
+  expect fitted.models == [b_from(0), DatedModel { model: fit([]), from_day: 13 }]
+}
+
+test "a model that's dated after today, or earlier than the one before it, is refused" {
+  expect three_cards(13, [a_from(14)]) fails :misdated_model(0)
+  expect three_cards(13, [a_from(12), b_from(11)]) fails :misdated_model(1)
+  expect plan([], [], 13, daily([600]), models: [a_from(0), b_from(14)]) fails :misdated_model(1)
+  expect "{Problem.misdated_model(1)}".starts_with("models[1] ")
+}

@@ -1,6 +1,7 @@
 import ../memory/model { Model, max_stability }
 import ./baseline { baselines_of }
 import ./calendar { max_days }
+import ../memory/timeline { up_to_date }
 import ./progress { Memory, Progress, Standing }
 import ./session { Card }
 import ./simulation { Simulation }
@@ -42,7 +43,14 @@ test "so is one whose baseline stops early" (baseline_reviews: u8, seed: u16) {
 
 fn one_card(seconds: Int, memory: Memory) -> Progress {
   standings: List<Standing> = [Standing { card: Card { id: 0, review_seconds: seconds }, memory }]
-  Progress { today: 0, model: Model {}, standings, started_today: 0, first_recall: 0.5 }
+  Progress {
+    today: 0,
+    model: Model {},
+    models: up_to_date([], Model {}, 0),
+    standings,
+    started_today: 0,
+    first_recall: 0.5,
+  }
 }
 
 test "a card can be reviewed every day, until its count is full" {

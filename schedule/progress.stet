@@ -4,6 +4,7 @@ import parallel
 
 import ../memory/history { CardId, Day, History, Review, stability_after, track_of }
 import ../memory/model { Model, Stability, interval }
+import ../memory/timeline { DatedModel, Timeline, carries_on, up_to_date }
 import ./session { Card, are_among, times_in }
 
 // A day of the calendar, or of a forecast, which may run past the calendar's end.
@@ -27,7 +28,9 @@ pub fn Standing.is_due(self, today: Day) -> Bool {
 
 pub data Progress {
   today: Day,
+  // Today's model, which forecasts use.
   model: Model,
+  models: Timeline,
   // In the deck's order.
   standings: List<Standing>,
   // The cards that she first saw today, which count against today's pace.
@@ -36,8 +39,15 @@ pub data Progress {
   first_recall: F64,
 }
 
-pub fn Progress.new(deck: [Card], history: History, model: Model, today: Day) -> Progress {
+pub fn Progress.new(
+  deck: [Card],
+  history: History,
+  model: Model,
+  today: Day,
+  earlier: [DatedModel] = [],
+) -> Progress {
   claim result.cards() == deck and result.today == today and identical(result.model, model)
+  claim carries_on(result.models, earlier, model, today)
   claim every standing in result.standings {
     identical(standing.memory, memory_of(standing.card.id, history, model))
   }
@@ -52,6 +62,7 @@ pub fn Progress.new(deck: [Card], history: History, model: Model, today: Day) ->
   Progress {
     today,
     model,
+    models: up_to_date(earlier, model, today),
     standings: parallel.map(deck, card => Standing {
       card,
       memory: memory_of(card.id, history, model),

@@ -3,6 +3,7 @@
 import random
 
 import ../memory/model { Model, Stability }
+import ../memory/timeline { up_to_date }
 import ./progress { Memory, Progress, Standing }
 import ./session { Card, Seconds }
 import ./simulation { Rides }
@@ -25,7 +26,14 @@ pub fn any_progress(model: Model, deck_size: Size, seed: Int) -> Progress {
     },
   })
 
-  Progress { today: -50, model, standings, started_today: rng.below(4), first_recall: rng.float() }
+  Progress {
+    today: -50,
+    model,
+    models: up_to_date([], model, -50),
+    standings,
+    started_today: rng.below(4),
+    first_recall: rng.float(),
+  }
 }
 
 // Some days have no ride, and some rides have no room.
