@@ -234,3 +234,35 @@ test "a model that's dated after today, or earlier than the one before it, is re
   expect plan([], [], 13, daily([600]), models: [a_from(0), b_from(14)]) fails :misdated_model(1)
   expect "{Problem.misdated_model(1)}".starts_with("models[1] ")
 }
+
+fn reviewed(made: Plan) -> List<CardId> { ids(made.sessions.flat_map(ride => ride.reviews)) }
+
+test "cards keep their due days when the model changes" {
+  expect reviewed(three_cards(13, [a_from(0)])) == []
+  expect reviewed(three_cards(13, [])) == [1, 2]
+}
+
+test "a card moves to the new model at its next review" {
+  models = [a_from(0), b_from(13)]
+  expect reviewed(three_cards(14, models)) == [1]
+
+  // Model B replays both of its reviews, to a stability of 7.45. Model A would have given 10.
+  later = [Review { card: 1, day: 14, recalled: true }]
+  expect reviewed(three_cards(20, models, later)) == [2, 3]
+  expect reviewed(three_cards(21, models, later)) == [2, 3, 1]
+}
+
+test "a card takes the last model that's dated by its last review, or else the first" {
+  expect reviewed(three_cards(15, [a_from(11), b_from(12)])) == [1, 3, 2]
+  expect reviewed(three_cards(15, [])) == [1, 2, 3]
+  expect reviewed(three_cards(13, [a_from(12), b_from(12)])) == []
+  expect reviewed(three_cards(14, [a_from(12), b_from(12)])) == [1, 3]
+}
+
+test "the waiting cards and the forecasts go by the due days that were kept" {
+  kept = three_cards(13, [a_from(0)], rides: daily([]), options: Options { days: 3 })
+  expect kept.waiting == [] and kept.outlook.forecasts[0].backlog_seconds == [10, 20, 30]
+
+  moved = three_cards(13, [], rides: daily([]), options: Options { days: 3 })
+  expect ids(moved.waiting) == [1, 2] and moved.outlook.forecasts[0].backlog_seconds == [30, 30, 30]
+}

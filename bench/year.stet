@@ -1,7 +1,7 @@
-// Lives through a year of plans with a learner whose true memory the package isn't told, and then
+// Lives through a year of plans with learners whose true memory the package isn't told, and then
 // plans for a very large history. The formulas here are written from README.md.
 
-import forecaster { Card, Day, Model, Plan, Review, Rides, Seconds }
+import forecaster { Card, DatedModel, Day, Model, Plan, Review, Rides, Seconds }
 import random
 
 const learner = Model {
@@ -22,18 +22,24 @@ fn check(holds: Bool, rule: Str) {
   if not holds { fail Broken { rule } }
 }
 
-type Student { rng: random.Rng, memories: Map<Int, Memory> = Map(), log: List<Review> = [] }
+type Student {
+  truth: Model,
+  rng: random.Rng,
+  memories: Map<Int, Memory> = Map(),
+  log: List<Review> = [],
+  models: List<DatedModel> = [],
+}
 
 fn Student.study(edit self, card: Int, day: Day) {
   var recalled = @rng.chance(0.4)
-  var stability = F64(if recalled { learner.known_stability } else { learner.unknown_stability })
+  var stability = F64(if recalled { @truth.known_stability } else { @truth.unknown_stability })
   if @memories.get(card) is some(memory) {
     recall = 1.0 / (1.0 + F64(day - memory.last_day) / (9.0 * memory.stability))
     recalled = @rng.chance(recall)
     stability = if recalled {
-      memory.stability * (1.0 + 10.0 * F64(learner.growth) * (1.0 - recall))
+      memory.stability * (1.0 + 10.0 * F64(@truth.growth) * (1.0 - recall))
     } else {
-      min(memory.stability, F64(learner.lapse_factor) * memory.stability.sqrt())
+      min(memory.stability, F64(@truth.lapse_factor) * memory.stability.sqrt())
     }
   }
 
@@ -55,18 +61,19 @@ fn check_rules(plan: Plan, rides: [Seconds]) {
   check(Set.of(ids).size == ids.size, "no card is listed twice")
 }
 
-fn weekday_rides(day: Int) -> List<Seconds> {
-  if day % 7 < 5 { [900, 900] } else { [] }
+fn weekday_rides(day: Int, ride: Seconds) -> List<Seconds> {
+  if day % 7 < 5 { [ride, ride] } else { [] }
 }
 
-fn live_a_year() {
+fn live_a_year(edit student: Student, ride: Seconds) {
   deck = List.filled_by(10_000, id => Card { id })
-  var student = Student { rng: random.new(1) }, worst_backlog = 0, busy = 0, riding = 0
+  var worst_backlog = 0, busy = 0, riding = 0
   for day in Day(0)..365 {
-    timetable = List.filled_by(7, ahead => weekday_rides(day + 1 + ahead))
-    rides = Rides { today: weekday_rides(day), timetable }
+    timetable = List.filled_by(7, ahead => weekday_rides(day + 1 + ahead, ride))
+    rides = Rides { today: weekday_rides(day, ride), timetable }
     if rides.today.is_empty() { continue }
-    plan = forecaster.plan(deck, student.log, day, rides)
+    plan = forecaster.plan(deck, student.log, day, rides, models: student.models)
+    student.models = plan.models
     check_rules(plan, rides.today)
     worst_backlog = max(worst_backlog, plan.waiting.sum(card => card.review_seconds))
     for session in plan.sessions {
@@ -78,14 +85,27 @@ fn live_a_year() {
 
   Console.print("a year: {student.memories.size} cards, {student.log.size} reviews")
   Console.print("worst backlog {worst_backlog} s, {100 * busy / riding}% of the ride time used")
-  check(forecaster.fit(student.log) == learner, "the fit finds her true model")
-  check(worst_backlog <= 1_800, "she's never more than a day's riding behind")
+  check(worst_backlog <= 2 * ride, "she's never more than a day's riding behind")
   check(2 * busy > riding, "the pace isn't so timid that most of her time goes unused")
+}
+
+fn follow_a_standard_learner() {
+  var student = Student { truth: learner, rng: random.new(1) }
+  live_a_year(edit student, 900)
+  check(forecaster.fit(student.log) == learner, "the fit finds her true model")
+}
+
+// No standard model is hers, so the fit goes on changing after she has thousands of cards.
+fn follow_a_learner_between_models() {
+  truth = Model { known_stability: 5.5, growth: 1.3, lapse_factor: 0.6 }
+  var student = Student { truth, rng: random.new(2) }
+  live_a_year(edit student, 1_200)
+  check(student.models.any(entry => entry.from_day > 180), "her model changes late in the year")
 }
 
 fn plan_a_large_history() {
   deck = List.filled_by(100_000, id => Card { id, review_seconds: 3 })
-  var student = Student { rng: random.new(2) }
+  var student = Student { truth: learner, rng: random.new(2) }
   for card in 0..50_000 {
     for turn in 0..20 { student.study(card, Day(9 * turn * turn + card % 300)) }
   }
@@ -102,6 +122,7 @@ fn plan_a_large_history() {
 }
 
 fn main() {
-  live_a_year()
+  follow_a_standard_learner()
+  follow_a_learner_between_models()
   plan_a_large_history()
 }
