@@ -105,6 +105,7 @@ pub fn plan(
 
   claim if succeeds { identical(result.model, fit(reviews)) }
   claim if succeeds { carries_on(result.models, models, result.model, today) }
+  claim if succeeds { result.keeps_the_due_days(deck, reviews, today, models) }
 
   // It refuses an input exactly if it has one of the problems, and names a card or model that has
   // it.
@@ -145,6 +146,7 @@ pub fn plan_with(
 
   claim if succeeds { identical(result.model, fitted) }
   claim if succeeds { carries_on(result.models, models, result.model, today) }
+  claim if succeeds { result.keeps_the_due_days(deck, reviews, today, models) }
   claim if fails problem { problem.is_in(deck, reviews, today, rides, models) }
   claim if succeeds {
     every problem: Problem { not problem.is_in(deck, reviews, today, rides, models) }
@@ -212,7 +214,7 @@ fn progress_of(
   if first_misdated(models, today) is some(at) { fail :misdated_model(at) }
 
   current = Progress(deck, past, fitted else best_standard(past), today, models)
-  proof memory_is_the_logs(past, reviews, current.model)
+  proof memory_is_the_logs(past, reviews, current.model, current.models)
   proof standings_decide(current, deck, reviews)
   current
 }
@@ -371,13 +373,30 @@ spec fn Plan.follows_the_log(
   unseen = deck.filter(card => not is_seen(card.id, reviews))
   started = started_on(today, reviews)
   (every card in deck {
-    @times_due(card.id) == Int(is_due(card.id, reviews, @model, today))
+    @times_due(card.id) == Int(is_due(card.id, reviews, @models, today))
   })
     and (every card in deck {
       if is_seen_on(today, card.id, reviews) { @times_listed(card.id) == 0 }
     })
     and @has_the_next_new_cards(unseen, started)
     and @outlook.is_the_fastest(options, rides, unseen.size + started)
+}
+
+// Whatever today's model is, a card that she hasn't seen today stays where the app's list had it,
+// both in this plan and under the list that it returns.
+spec fn Plan.keeps_the_due_days(
+  self,
+  deck: [Card],
+  reviews: [Review],
+  today: Day,
+  earlier: [DatedModel],
+) -> Bool {
+  earlier.is_empty() or every card in deck {
+    if not is_seen_on(today, card.id, reviews) {
+      @times_due(card.id) == Int(is_due(card.id, reviews, earlier, today))
+        and identical(memory_in(reviews, card.id, @models), memory_in(reviews, card.id, earlier))
+    }
+  }
 }
 
 spec fn Problem.is_in(
@@ -420,8 +439,8 @@ spec fn is_seen_on(day: Day, id: CardId, reviews: [Review]) -> Bool {
   any review in reviews { review.card == id and review.day == day }
 }
 
-spec fn is_due(id: CardId, reviews: [Review], fitted: Model, today: Day) -> Bool {
-  memory_in(reviews, id, fitted) is some(memory)
+spec fn is_due(id: CardId, reviews: [Review], models: [DatedModel], today: Day) -> Bool {
+  memory_in(reviews, id, models) is some(memory)
     and memory.last_day + model.interval(memory.stability) <= today
 }
 
@@ -463,7 +482,7 @@ spec fn has_no_repeats(current: Progress, deck: [Card]) -> Bool {
 spec fn reads_the_log(current: Progress, deck: [Card], reviews: [Review], today: Day) -> Bool {
   current.unseen_cards() == deck.filter(card => not is_seen(card.id, reviews))
     and (every card in deck {
-      current.times_due(card.id) == Int(is_due(card.id, reviews, current.model, today))
+      current.times_due(card.id) == Int(is_due(card.id, reviews, current.models, today))
     })
     and every card in deck {
       if is_seen_on(today, card.id, reviews) {
@@ -487,6 +506,6 @@ proof fn standings_decide(current: Progress, deck: [Card], reviews: [Review]) {
 
   prove every at, card in deck {
     current.standings[at].card == card
-      and current.times_due(card.id) == Int(is_due(card.id, reviews, current.model, current.today))
+      and current.times_due(card.id) == Int(is_due(card.id, reviews, current.models, current.today))
   }
 }

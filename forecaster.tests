@@ -148,8 +148,20 @@ test "any valid input gets a plan" (
   }
 }
 
+fn in_date_order(changes: [(Recent, Model)]) -> List<DatedModel> {
+  changes
+    .map(((day, model)) => DatedModel { model, from_day: Day(day) })
+    .sorted_by(entry => entry.from_day)
+}
+
 // The day that a card is due, from its own reviews, a day at a time.
-fn slow_due_day(id: CardId, log: [Review], fitted: Model) -> Int? {
+fn slow_due_day(id: CardId, log: [Review], models: [DatedModel]) -> Int? {
+  latest = try log.filter(review => review.card == id).map(review => review.day).max()
+  var fitted = models[0].model
+  for entry in models {
+    if entry.from_day <= latest { fitted = entry.model }
+  }
+
   var last_day: Int? = none, stability: Stability = 1.0
   for day in -30..=0 {
     review = log.first_where(review => review.card == id and review.day == day) else continue
@@ -170,15 +182,18 @@ fn slow_due_day(id: CardId, log: [Review], fitted: Model) -> Int? {
 test "the longest overdue cards get the first places, whatever the order of the ids and the log" (
   past: List<(FewIds, Recent, Bool)>,
   rooms: List<u8>,
+  changes: List<(Recent, Model)>,
 ) {
   deck = [7, 2, 11, 0, 5, 9, 3, 8].map(id => Card { id, review_seconds: 20 + 5 * (id % 4) })
   log = past.map(((card, day, recalled)) => Review { card, day: i32(day), recalled })
   today = rooms.first_items(3).map(seconds => Seconds(seconds / 2))
-  made = plan_with(Model {}, deck, log, 0, Rides { today, timetable: [[255]] }, brief)
+  earlier = in_date_order(changes)
+  made = plan_with(Model {}, deck, log, 0, Rides { today, timetable: [[255]] }, brief, earlier)
 
-  due = deck.filter(card => (slow_due_day(card.id, log, Model {}) else 1) <= 0)
+  models = earlier + [DatedModel { model: Model {}, from_day: 0 }]
+  due = deck.filter(card => (slow_due_day(card.id, log, models) else 1) <= 0)
   var left = copy today, reviews = today.map(_ => List<Card>()), waiting = List<Card>()
-  for card in due.sorted_by(card => slow_due_day(card.id, log, Model {}) else 1) {
+  for card in due.sorted_by(card => slow_due_day(card.id, log, models) else 1) {
     if left.find_where(seconds => seconds >= card.review_seconds) is some(ride) {
       left[ride] -= card.review_seconds
       reviews[ride].push(card)
@@ -265,4 +280,37 @@ test "the waiting cards and the forecasts go by the due days that were kept" {
 
   moved = three_cards(13, [], rides: daily([]), options: Options { days: 3 })
   expect ids(moved.waiting) == [1, 2] and moved.outlook.forecasts[0].backlog_seconds == [30, 30, 30]
+}
+
+// With no rides, a card joins the backlog on its due day, and here each has its own bit of the sum.
+test "no run of new models moves a card that she hasn't reviewed since" (
+  past: List<(FewIds, Recent, Bool)>,
+  changes: List<(Recent, Model)>,
+  later_models: List<Model>,
+) {
+  deck = List.filled_by(12, id => Card { id, review_seconds: 1 << id })
+  log = past.map(((card, day, recalled)) => Review { card, day: i32(day), recalled })
+  options = Options { days: 40, trials: 1 }
+  first = plan_with(Model {}, deck, log, 0, daily([]), options, in_date_order(changes))
+  promised = first.outlook.forecasts[0].backlog_seconds
+
+  var models = first.models
+  for at, model in later_models.first_items(5) {
+    next = plan_with(model, deck, log, Day(at + 1), daily([]), options, models)
+    expect next.waiting.sum(card => card.review_seconds) == promised[at]
+    expect next.outlook.forecasts[0].backlog_seconds[..39 - at] == promised[at + 1..]
+    models = next.models
+  }
+}
+
+test "a forecast starts from the old model's stabilities, and goes on with today's model" {
+  log = List.filled_by(60, card => Review { card, day: Day(card % 5), recalled: card % 3 > 0 })
+  (deck, rides, options) = (deck_of(60), daily([40]), Options { days: 30, trials: 2 })
+  todays = Model { ..model_b, growth: 0.4, lapse_factor: 0.15 }
+
+  // Each card has had one review, so only the first two numbers have mattered so far.
+  blend = Model { ..todays, known_stability: model_a.known_stability }
+  ahead = plan_with(todays, deck, log, 5, rides, options, [a_from(0)]).outlook
+  expect ahead == plan_with(blend, deck, log, 5, rides, options).outlook
+  expect ahead != plan_with(model_a, deck, log, 5, rides, options).outlook
 }

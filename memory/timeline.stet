@@ -52,3 +52,8 @@ pub spec fn carries_on(
     identical(after, before + [DatedModel { model, from_day: today }])
   }
 }
+
+// The last entry that's dated on or before the day, or else the first. An empty list has none.
+pub spec fn model_in_use(models: [DatedModel], day: Day) -> Model? {
+  models.get(models.find_last_where(entry => entry.from_day <= day) else 0)?.model
+}

@@ -4,7 +4,7 @@ import parallel
 
 import ../memory/history { CardId, Day, History, Review, stability_after, track_of }
 import ../memory/model { Model, Stability, interval }
-import ../memory/timeline { DatedModel, Timeline, carries_on, up_to_date }
+import ../memory/timeline { DatedModel, Timeline, carries_on, model_in_use, up_to_date }
 import ./session { Card, are_among, times_in }
 
 // A day of the calendar, or of a forecast, which may run past the calendar's end.
@@ -123,9 +123,10 @@ pub fn Progress.quota_today(self, pace: Size) -> Size { max(0, pace - @started_t
 
 // The terms that the claims use.
 
-// Where the log says that she stands with a card.
-pub spec fn memory_in(reviews: [Review], card: CardId, model: Model) -> Memory? {
+// Where the log says that she stands with a card, under the model of its last review's day.
+pub spec fn memory_in(reviews: [Review], card: CardId, models: [DatedModel]) -> Memory? {
   track = try track_of(reviews, card)
+  model = try model_in_use(models, track.last_day)
   Memory {
     stability: stability_after(track.steps, track.first_recalled, model),
     last_day: track.last_day,
@@ -134,14 +135,19 @@ pub spec fn memory_in(reviews: [Review], card: CardId, model: Model) -> Memory? 
 
 pub spec fn Progress.follows(self, reviews: [Review]) -> Bool {
   every standing in @standings {
-    identical(standing.memory, memory_in(reviews, standing.card.id, @model))
+    identical(standing.memory, memory_in(reviews, standing.card.id, @models))
   }
 }
 
-pub proof fn memory_is_the_logs(history: History, reviews: [Review], model: Model) {
+pub proof fn memory_is_the_logs(
+  history: History,
+  reviews: [Review],
+  model: Model,
+  models: Timeline,
+) {
   require history.follows(reviews)
   claim every card: CardId {
-    identical(memory_of(card, history, model), memory_in(reviews, card, model))
+    identical(memory_of(card, history, model), memory_in(reviews, card, models))
   }
 }
 
