@@ -3,10 +3,6 @@
 ## Open questions about the spec
 - **What's a manageable backlog?** The spec doesn't say. We take it to be at most half of her longest
   day's riding, left over after a day's rides, and the caller can change that.
-- **May a new model move cards that were already scheduled?** It does. Each plan works out every due
-  day again, so when the best model changes, three days' riding can fall due at once, and no forecast
-  foresees it. The alternative is to keep the due day that a card got at its last review, which the
-  app would have to store. An app can hold the model steady with `plan_with`.
 - **Should a beginner always get something to learn?** She doesn't if even one card a day would break
   the backlog limit. With two minutes each weekday, and cards that take 30 seconds to review and 60 to
   learn, her sessions stay empty for good. The alternative is a pace of less than one card a day.
@@ -18,6 +14,8 @@
 4. A card that's due is never lost: it's in a session, or I'm told that it's waiting.
 5. The model chosen for me is the one that a plain replay, one model at a time, would pick.
 6. I'm only told to add cards at a pace whose forecast keeps my backlog manageable.
+7. If my app passes on the list of models, a new model never moves the due day of a card that I last
+   reviewed before today.
 
 ## Other rules that a user would notice
 - Only a card's first review on each day counts, and "first" goes by the order of the list passed in.
@@ -32,6 +30,9 @@
   short of the pace today.
 - The pace is never more than the number of cards that were unseen at the start of today.
 - A timetable needs at least one day. If it has no rides, no card is refused as too long.
+- A card that she has reviewed today follows the last model that's dated today, so planning again
+  with another model can still move it.
+- An empty list of models is the same as none.
 - If models tie, the first candidate wins. With no reviews, that leaves the typical learner's.
 
 The owner has settled these:

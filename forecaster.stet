@@ -214,7 +214,7 @@ fn progress_of(
   if first_misdated(models, today) is some(at) { fail :misdated_model(at) }
 
   current = Progress(deck, past, fitted else best_standard(past), today, models)
-  proof memory_is_the_logs(past, reviews, current.model, current.models)
+  proof memory_is_the_logs(past, reviews, current.models)
   proof standings_decide(current, deck, reviews)
   current
 }

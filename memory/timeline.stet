@@ -13,10 +13,12 @@ pub fn first_misdated(models: [DatedModel], today: Day) -> Size? {
   claim if result is some(at) {
     is_misdated(at, models, today)
   } else {
-    every at in 0..models.size { not is_misdated(at, models, today) }
+    (every at in 0..models.size { not is_misdated(at, models, today) }) and are_in_order(models)
   }
 
   for at, entry in models {
+    invariant are_in_order(models[..at])
+
     if entry.from_day > today or (at > 0 and entry.from_day < models[at - 1].from_day) { return at }
   }
 
@@ -31,12 +33,25 @@ pub fn up_to_date(models: [DatedModel], model: Model, today: Day) -> Timeline {
   timeline
 }
 
+// Every card asks this, so it's a binary search.
+pub fn model_on(day: Day, models: Timeline) -> Model {
+  claim if are_in_order(models) { identical(model_in_use(models, day), result) }
+
+  models[max(0, models.partition_point(entry => entry.from_day <= day) - 1)].model
+}
+
 // The terms that the claims use.
 
 pub spec fn is_misdated(at: Int, models: [DatedModel], today: Day) -> Bool {
   entry = models.get(at) else return false
   entry.from_day > today
     or (models.get(at - 1) is some(before) and entry.from_day < before.from_day)
+}
+
+pub spec fn are_in_order(models: [DatedModel]) -> Bool {
+  every j in 0..models.size {
+    every i in 0..j { models[i].from_day <= models[j].from_day }
+  }
 }
 
 // No entry is lost or changed, and today's model is added unless it's the last one already.

@@ -4,7 +4,9 @@ import parallel
 
 import ../memory/history { CardId, Day, History, Review, stability_after, track_of }
 import ../memory/model { Model, Stability, interval }
-import ../memory/timeline { DatedModel, Timeline, carries_on, model_in_use, up_to_date }
+import ../memory/timeline {
+  DatedModel, Timeline, are_in_order, carries_on, model_in_use, model_on, up_to_date,
+}
 import ./session { Card, are_among, times_in }
 
 // A day of the calendar, or of a forecast, which may run past the calendar's end.
@@ -49,7 +51,7 @@ pub fn Progress.new(
   claim result.cards() == deck and result.today == today and identical(result.model, model)
   claim carries_on(result.models, earlier, model, today)
   claim every standing in result.standings {
-    identical(standing.memory, memory_of(standing.card.id, history, model))
+    identical(standing.memory, memory_of(standing.card.id, history, result.models))
   }
 
   claim result.started_today
@@ -59,26 +61,28 @@ pub fn Progress.new(
   }
 
   trails = history.trails
+  models = up_to_date(earlier, model, today)
   Progress {
     today,
     model,
-    models: up_to_date(earlier, model, today),
     standings: parallel.map(deck, card => Standing {
       card,
-      memory: memory_of(card.id, history, model),
+      memory: memory_of(card.id, history, models),
     }),
+    models,
     started_today: trails.count(trail => trail.start == trail.end and trail.last_day == today),
     // One made-up success and one made-up lapse keep a short history from giving 0 or 1.
     first_recall: F64(trails.count(trail => trail.first_recalled) + 1) / F64(trails.size + 2),
   }
 }
 
-fn memory_of(card: CardId, history: History, model: Model) -> Memory? {
+// A card keeps the model of its last review, so that a newer one can't move its due day.
+fn memory_of(card: CardId, history: History, models: Timeline) -> Memory? {
   claim never panics
   claim terminates
 
   trail = try history.trail_of(card)
-  Memory(history.stability(trail, model), trail.last_day)
+  Memory(history.stability(trail, model_on(trail.last_day, models)), trail.last_day)
 }
 
 // The longest overdue come first, so that no card waits forever. Ties go in the deck's order.
@@ -139,15 +143,10 @@ pub spec fn Progress.follows(self, reviews: [Review]) -> Bool {
   }
 }
 
-pub proof fn memory_is_the_logs(
-  history: History,
-  reviews: [Review],
-  model: Model,
-  models: Timeline,
-) {
-  require history.follows(reviews)
+pub proof fn memory_is_the_logs(history: History, reviews: [Review], models: Timeline) {
+  require history.follows(reviews), are_in_order(models)
   claim every card: CardId {
-    identical(memory_of(card, history, model), memory_in(reviews, card, models))
+    identical(memory_of(card, history, models), memory_in(reviews, card, models))
   }
 }
 
