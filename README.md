@@ -10,7 +10,7 @@ It has no state and reads no clock or file, so the same input always gives the s
 Add it with `stet add PATH/TO/THIS/FOLDER study/forecaster`.
 
 ```stet
-import study/forecaster { Card, Review, Rides }
+import study/forecaster { Card, DatedModel, Review, Rides }
 
 fn main() {
   // By default a review takes 10 seconds, and a new card 30.
@@ -25,7 +25,12 @@ fn main() {
   // Rides are in seconds. The timetable starts tomorrow and repeats, so today is a Thursday.
   rides = Rides { today: [300, 240], timetable: [[300, 240], [], [], [300], [300], [300], [300, 240]] }
 
-  plan = forecaster.plan(deck, reviews, 101, rides)
+  // Store this list with her reviews, and pass it to each plan. It's only empty the first time.
+  var models = List<DatedModel>()
+
+  plan = forecaster.plan(deck, reviews, 101, rides, models: models)
+  models = plan.models
+
   for session in plan.sessions {
     Console.print("review {session.reviews.map(card => card.id)}, learn {session.new_cards.size}")
   }
@@ -36,13 +41,17 @@ fn main() {
 
 | Call | What it does |
 |-|-|
-| `plan(deck, reviews, today, rides, options)` | Returns a session for each of today's rides, the due cards that have to wait, the pace with its forecasts, and the model. |
+| `plan(deck, reviews, today, rides, options, models)` | Returns a session for each of today's rides, the due cards that have to wait, the pace with its forecasts, today's model, and the list of models to pass next time. |
 | `plan_with(model, deck, …)` | The same, with a model that you already have. |
 | `fit(reviews)` | Returns the best of the 4,096 `standard_candidates()`. |
 | `fit_among(reviews, candidates)` | Returns the best of your own. |
 
-Planning fails with a `Problem` if a card is in the deck twice, a review is dated after today, or a
-card takes longer than every ride in the timetable.
+`options` and `models` can be left out. Without `models`, every card uses today's model, so a new fit
+can make days of work fall due at once.
+
+Planning fails with a `Problem` if a card is in the deck twice, a review is dated after today, a card
+takes longer than every ride in the timetable, or a date in `models` is after today or earlier than
+the one before it.
 
 | Option | Default | Meaning |
 |-|-|-|
@@ -68,6 +77,11 @@ S stays between an eighth of a day and a century.
 **The fit** replays every card under every candidate, one to a SIMD lane. It picks the one that made
 her actual successes and lapses likeliest. Candidates are weighted toward a typical learner, which
 matters only while the history is short.
+
+**The list of models** says from which day each was in use. Today's is added, dated today, unless it's
+the last one there. Each card's stability and due day come from all of its reviews, replayed under the
+model of its last review's day: the last entry dated on or before it, or else the first. A forecast
+starts from those, and uses today's model for each simulated review.
 
 **The pace** is the most new cards to add in a day. Paces are tried from 0 up, until the expected
 backlog after some day's rides is over the limit, or she'd start no new card, or she'd fall short of
@@ -115,8 +129,8 @@ These hold for any input. The claims are in forecaster.stet, and NOTES.md has th
 - Every listed card is the deck's own, with its own times. None is listed twice, in one session or
   across the sessions and the waiting list, and none that she has already seen today is listed.
 - Each ride has one session, and its cards' times add up to no more than the ride.
-- The cards that are reviewed or waiting are exactly those that her log and the model make due. A
-  card only waits if no ride has time left for it.
+- The cards that are reviewed or waiting are exactly those that her log and the list of models make
+  due. A card only waits if no ride has time left for it.
 - There are no new cards if any due card is waiting. Otherwise she meets the deck's next unseen cards
   in order, ride after ride. A ride's new cards only stop when they run out, when the next one doesn't
   fit in that ride, or when she reaches the pace with those she started today.
@@ -139,9 +153,17 @@ These hold for any input. The claims are in forecaster.stet, and NOTES.md has th
 - The fast grouping of the log gives exactly the plain one's history.
 - A success never weakens a card, and a lapse never strengthens it.
 
+**The list of models:**
+
+- It comes back as it was given, with today's model added unless that's the last one there.
+- Each card has the stability and due day that its reviews give, under the model of its last review.
+- If the app passes on the list, today's model changes neither for a card that she last reviewed
+  before today, in this plan or under the list that it returns.
+
 **Failures:**
 
-- Planning fails exactly when the input has one of the three problems, and names a card that has it.
+- Planning fails exactly when the input has one of the four problems, and names a card or an entry of
+  the list that has it.
 - The four calls always end, with no index out of range and no overflow. They never panic, but for
   one check at run time: planning stops if a sum is too large to hold, which would take 800 billion
   rides in a day, or 100 trillion cards or days over all the trials.
@@ -161,9 +183,10 @@ The proofs trust Stet's standard library. They say nothing of time or memory, so
   standard candidates and their weights, her chance of knowing a new card, and the simulation's luck.
   These are tested on examples. The plain replay is also compared with a sum of logarithms in F64,
   and the plain simulation with a slow one that rebuilds everything from the log each day.
-- **That forecasts come true.** A made-up learner who follows her plans for a year has her true model
-  found, uses most of her ride time, and is never more than a day's riding behind. Her model is
-  one of the standard ones. A forecast supposes that the model stays the same, and learners who lie
-  between two have been three days behind when the fit changed. No real learner's data has been tried.
+- **That forecasts come true.** Two made-up learners who follow their plans for a year use most of
+  their ride time, and are never more than a day's riding behind. One has a standard model, which is
+  found. The other lies between them, so her fit keeps changing. A forecast supposes that the model
+  stays the same, and doesn't foresee that a card's next real review has its whole past replayed under
+  the newer model. No real learner's data has been tried.
 - **The built code.** The proofs are about the source. test/optimized.sh compares the fast parts with
   the plain ones again, with real vector instructions and threads.

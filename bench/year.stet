@@ -119,6 +119,14 @@ fn plan_a_large_history() {
   )
   check_rules(plan, rides.today)
   check(plan.model == learner, "the fit finds her true model")
+
+  // The cards' last reviews are spread over these days. Every entry is the same model, so the plan
+  // takes the same work, but for finding each card's entry.
+  models = List.filled_by(100, at => DatedModel { model: learner, from_day: Day(3_250 + 3 * at) })
+  again = Clock.monotonic()
+  listed = forecaster.plan(deck, student.log, 3_550, rides, models: models)
+  Console.print("with {models.size} models: in {Clock.monotonic() - again}")
+  check(listed == Plan { ..plan, models }, "a list of one model changes nothing else")
 }
 
 fn main() {

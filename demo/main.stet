@@ -1,6 +1,6 @@
 // A made-up commuter follows her plan for ten weeks, and then we print the next day's.
 
-import forecaster { Card, Day, Plan, Review, Rides, Seconds }
+import forecaster { Card, DatedModel, Day, Plan, Review, Rides, Seconds }
 import random
 
 // Day 0 is a Monday. She rides 12 minutes to work and 8 back, and stays at home on weekends.
@@ -41,10 +41,13 @@ fn print_plan(plan: Plan) {
 
 fn main() {
   deck = List.filled_by(3_000, id => Card { id, review_seconds: 6 + id % 5, learning_seconds: 25 })
-  var reviews = List<Review>(), rng = random.new(1)
+  var reviews = List<Review>(), models = List<DatedModel>(), rng = random.new(1)
   today: Day = 72
   for day in 0..today {
-    plan = forecaster.plan(deck, reviews, day, rides_from(day))
+    plan = forecaster.plan(deck, reviews, day, rides_from(day), models: models)
+
+    // A real app would store this list with her reviews. It keeps each card's due day in place.
+    models = plan.models
 
     // A real app would show each card here, and record her answer.
     for session in plan.sessions {
@@ -58,7 +61,7 @@ fn main() {
     }
   }
 
-  plan = forecaster.plan(deck, reviews, today, rides_from(today))
+  plan = forecaster.plan(deck, reviews, today, rides_from(today), models: models)
   Console.print("After {reviews.size} reviews, the best fit is {plan.model}")
   print_plan(plan)
 }
