@@ -314,3 +314,33 @@ test "a forecast starts from the old model's stabilities, and goes on with today
   expect ahead == plan_with(blend, deck, log, 5, rides, options).outlook
   expect ahead != plan_with(model_a, deck, log, 5, rides, options).outlook
 }
+
+// Today is Monday, and the timetable starts tomorrow.
+fn commute(weekday: [Seconds], sunday: [Seconds] = []) -> Rides {
+  Rides { today: weekday, timetable: [weekday, weekday, weekday, weekday, [], sunday, weekday] }
+}
+
+// The forecast at the pace that a beginner gets, with 40 minutes each weekday.
+fn beginners_forecast(sunday: [Seconds]) -> Forecast {
+  ahead = plan(deck_of(6_000), [], 0, commute([1_200, 1_200], sunday)).outlook
+  ahead.forecasts[ahead.pace]
+}
+
+test "one more minute of riding doesn't halve her pace" {
+  set_time_limit(120s)
+  expect beginners_forecast([]).pace == 49
+  expect beginners_forecast([60])
+    is Forecast { pace: 48, new_cards: 2_733, peak_backlog_seconds: 722, .. }
+}
+
+test "a day counts once it's half of her usual day" {
+  set_time_limit(120s)
+  expect beginners_forecast([1_199]) is Forecast { pace: 42, peak_backlog_seconds: 270, .. }
+  expect beginners_forecast([1_200]) is Forecast { pace: 42, peak_backlog_seconds: 1_040, .. }
+}
+
+test "the pace is 0 if no day in the forecast counts" {
+  rides = Rides { today: [2_400], timetable: [[60], [2_400], [2_400]] }
+  expect plan(deck_of(100), [], 0, rides, Options { days: 1 }).outlook.pace == 0
+  expect plan(deck_of(100), [], 0, rides, Options { days: 2 }).outlook.pace == 50
+}
