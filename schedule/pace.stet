@@ -177,7 +177,7 @@ fn plain_forecasts_up_to(
 }
 
 fn rides_within(days: Size, rides: Rides) -> Bool {
-  claim result == has_riding_day(days, rides)
+  claim result == has_day_that_counts(days, rides)
 
   rides.timetable.first_items(days).any(day => day.any(ride => ride > 0))
 }
@@ -250,13 +250,13 @@ fn peak_on_riding_days(backlog_seconds: [Int], rides: Rides) -> Int {
 // The terms that the claims use.
 
 // The chosen pace and each slower one has a forecast. Unless the pace is 0, they can all be kept,
-// and none leaves more than the limit after any day's rides, of which there's at least one.
+// and none leaves more than the limit after any day that counts, of which there's at least one.
 pub spec fn Outlook.keeps_to(self, options: Options, rides: Rides) -> Bool {
   is_limit(@backlog_limit_seconds, options, rides)
     and @pace <= options.max_pace
     and @pace < @forecasts.size
     and (every at, forecast in @forecasts { forecast.pace == at and forecast.has_its_peak(rides) })
-    and (@pace == 0 or has_riding_day(options.days, rides))
+    and (@pace == 0 or has_day_that_counts(options.days, rides))
     and if @pace > 0 {
       every forecast in @forecasts[..@pace + 1] {
         forecast.can_be_kept(@backlog_limit_seconds)
@@ -265,15 +265,15 @@ pub spec fn Outlook.keeps_to(self, options: Options, rides: Rides) -> Bool {
     }
 }
 
-// She's only held to this pace by the caller's maximum, the deck's end, having no ride ahead, or a
-// forecast that can't be kept, at this pace or the next.
+// She's only held to this pace by the caller's maximum, the deck's end, having no day ahead
+// that counts, or a forecast that can't be kept, at this pace or the next.
 pub spec fn Outlook.is_the_fastest(
   self,
   options: Options,
   rides: Rides,
   unseen_this_morning: Int,
 ) -> Bool {
-  most = if has_riding_day(options.days, rides) { options.max_pace } else { 0 }
+  most = if has_day_that_counts(options.days, rides) { options.max_pace } else { 0 }
   @pace <= unseen_this_morning
     and (@pace == min(most, unseen_this_morning) or any forecast in @forecasts {
       forecast.pace <= @pace + 1 and not forecast.can_be_kept(@backlog_limit_seconds)
@@ -348,19 +348,32 @@ spec fn Forecast.has_its_peak(self, rides: Rides) -> Bool {
 spec fn is_peak(peak: Int, backlog: [Int], rides: Rides) -> Bool {
   peak >= 0
     and stays_within(peak, backlog, rides)
-    and (peak == 0 or any day, seconds in backlog { is_riding_day(day, rides) and seconds == peak })
+    and (peak == 0 or any day, seconds in backlog { counts(day, rides) and seconds == peak })
 }
 
 spec fn stays_within(limit: Int, backlog: [Int], rides: Rides) -> Bool {
   every day, seconds in backlog {
-    if is_riding_day(day, rides) { seconds <= limit }
+    if counts(day, rides) { seconds <= limit }
   }
 }
 
-spec fn has_riding_day(days: Int, rides: Rides) -> Bool {
-  any day in 0..days { is_riding_day(day, rides) }
+spec fn has_day_that_counts(days: Int, rides: Rides) -> Bool {
+  any day in 0..days { counts(day, rides) }
 }
 
-spec fn is_riding_day(day: Int, rides: Rides) -> Bool {
-  any seconds in rides.timetable[day.floor_mod(rides.timetable.size)] { seconds > 0 }
+// A day is at least half of her usual day exactly if most of her riding days are no more than twice
+// as long. So this needs no sorting, and no day counts if she never rides.
+spec fn counts(day: Int, rides: Rides) -> Bool {
+  seconds = rides.timetable[day.floor_mod(rides.timetable.size)].sum()
+  2 * rides.timetable.count(other => 0 < other.sum() <= 2 * seconds)
+    > rides.timetable.count(other => other.sum() > 0)
+}
+
+// The limit is never asked of a day off, and it's always asked of her longest day.
+proof fn the_right_days_count(day: Size, rides: Rides) {
+  require day < rides.timetable.size
+
+  spec seconds = rides.timetable[day].sum()
+  claim if seconds == 0 { not counts(day, rides) }
+  claim if seconds > 0 and is_longest_day(seconds, rides) { counts(day, rides) }
 }

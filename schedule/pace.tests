@@ -45,6 +45,50 @@ test "one very short ride in the week doesn't hold back the other days" {
   expect outlook_for(500, [[300], [60], [300], [300], [300]], brief).pace >= 4
 }
 
+type ShortRide = Int where 0 <= it < 300
+
+test "a short ride on a day off costs her little of her pace" (
+  seconds: ShortRide,
+  is_sunday: Bool,
+) {
+  usual: Timetable = [[600], [600], [600], [600], [], [], [600]]
+  var longer = usual
+  longer[if is_sunday { 5 } else { 4 }].push(seconds)
+  expect 4 * outlook_for(800, longer, brief).pace >= 3 * outlook_for(800, usual, brief).pace
+}
+
+// Whether a day counts, in the words of README.md. Tomorrow is day 0.
+fn slow_counts(day: Int, timetable: Timetable) -> Bool {
+  riding = timetable.map(rides => rides.sum()).filter(seconds => seconds > 0).sorted()
+  if riding.is_empty() { return false }
+  usual = max(riding[(riding.size - 1) / 2], riding[riding.size / 2])
+  F64(timetable[day % timetable.size].sum()) >= F64(usual) / 2.0
+}
+
+// With so few lengths, days often tie, or are within a second of half the usual one.
+type TinyRide = Int where 0 <= it <= 5
+
+test "only the days that count give a peak, and without one the pace is 0" (
+  week: List<List<TinyRide>>,
+  days: u8,
+) {
+  timetable: Timetable = week.map(rides => rides.first_items(2).map(ride => Seconds(ride))) + [[1]]
+  options = Options { days: 1 + days % 12, trials: 1, max_pace: 1, backlog_limit_seconds: 1_000 }
+
+  // No card fits a ride after today, and one more falls due each day.
+  log = List.filled_by(12, card => Review { card, day: i32(card + 88), recalled: true })
+  deck = List.filled_by(20, id => Card { id, review_seconds: 11 })
+  progress = Progress(deck, history_of(log), Model { known_stability: 13.0 }, 100)
+  result = outlook(progress, Rides { today: [300], timetable }, options)
+
+  counted = List.filled_by(options.days, day => day).filter(day => slow_counts(day, timetable))
+  expect (result.pace > 0) == not counted.is_empty()
+  for forecast in result.forecasts {
+    peak = counted.map(day => forecast.backlog_seconds[day]).max() else 0
+    expect forecast.peak_backlog_seconds == peak
+  }
+}
+
 expect outlook_for(500, [[60]], brief).pace == 1
 
 test "the pace stops at the deck's end, and at the caller's maximum" {
