@@ -13,7 +13,8 @@
 3. I get no new card while a card that's due has no place today.
 4. A card that's due is never lost: it's in a session, or I'm told that it's waiting.
 5. The model chosen for me is the one that a plain replay, one model at a time, would pick.
-6. I'm only told to add cards at a pace whose forecast keeps my backlog manageable.
+6. I'm only told to add cards at a pace whose forecast keeps within my backlog limit on every day
+   that counts.
 7. If my app passes on the list of models, a new model never moves the due day of a card that I last
    reviewed before today.
 
@@ -26,8 +27,9 @@
 - Cards that fell due on the same day go in the deck's order.
 - A due card that fits no ride today waits, and shorter due cards may go ahead of it. A new card that
   doesn't fit a ride holds back the new cards after it, even if they'd have fitted that ride.
-- Today's own backlog, and that of a day with no rides, isn't held against a pace. Nor is falling
-  short of the pace today.
+- Today's own backlog isn't held against a pace, and nor is falling short of the pace today. Today's
+  rides have no part in her usual day.
+- Half of her usual day isn't rounded: if that's 2,401 seconds, a day of 1,200 doesn't count.
 - The pace is never more than the number of cards that were unseen at the start of today.
 - A timetable needs at least one day. If it has no rides, no card is refused as too long.
 - A card that she has reviewed today follows the last model that's dated today, so planning again

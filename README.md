@@ -58,7 +58,7 @@ the one before it.
 | `days` | 120 | How far ahead to simulate |
 | `trials` | 8 | How many runs of luck to average |
 | `max_pace` | 50 | The most new cards a day to consider |
-| `backlog_limit_seconds` | Half of her longest day's riding | The most work that may be left over after a day's rides |
+| `backlog_limit_seconds` | Half of her longest day's riding | The most work that may be left over after a day that counts |
 
 [demo/main.stet](demo/main.stet) follows a commuter for ten weeks. Run it with
 `stet build demo/main.stet -o tmp/demo && tmp/demo`.
@@ -84,11 +84,16 @@ model of its last review's day: the last entry dated on or before it, or else th
 starts from those, and uses today's model for each simulated review.
 
 **The pace** is the most new cards to add in a day. Paces are tried from 0 up, until the expected
-backlog after some day's rides is over the limit, or she'd start no new card, or she'd fall short of
-the pace on most days that she starts some. The one before that is chosen. Days count from tomorrow,
-and one that finishes the deck isn't short, so near the deck's end the pace can be more than her rides
-hold. If even 0 is over the limit, the pace is 0, and its forecast shows how the backlog drains. It's
-also 0 if she has no ride in the forecast's days.
+backlog after a day that counts is over the limit, or she'd start no new card, or she'd fall short of
+the pace on most days that she starts some. The one before that is chosen. A forecast starts tomorrow,
+and a day that finishes the deck isn't short, so near the deck's end the pace can be more than her
+rides hold. If even 0 is over the limit, the pace is 0, and its forecast shows how the backlog drains.
+It's also 0 if no day in the forecast counts.
+
+**A day counts** if its rides add up to at least half of her usual day. That's the middle one when the
+timetable's riding days are sorted by total time, or the longer of the middle two. Only days that count
+are held to the limit, or give a forecast its peak. She still studies on the others, and can fall short
+of the pace on them.
 
 **Today's list** takes due cards first, longest overdue first, and puts each in the first ride with
 room. If they all have a place, new cards take the time that's left. She meets them in the deck's
@@ -137,10 +142,12 @@ These hold for any input. The claims are in forecaster.stet, and NOTES.md has th
 
 **The pace:**
 
-- Unless it's 0, its forecast and each slower pace's stay within the backlog limit on every day with
-  a ride, and there is such a day. The limit is the caller's, or else half of her longest day's riding.
-- It's only held back by `max_pace`, the deck's end, having no ride ahead, or a forecast that can't be
-  kept, in the sense of "How it decides".
+- Unless it's 0, its forecast and each slower pace's stay within the backlog limit on every day that
+  counts, and there is such a day. The limit is the caller's, or else half of her longest day's riding.
+- It's only held back by `max_pace`, the deck's end, having no day ahead that counts, or a forecast
+  that can't be kept, in the sense of "How it decides".
+- A forecast's peak is its largest backlog on a day that counts. A day off never counts, and if she
+  rides at all, her longest day does.
 - Each forecast is the mean of the simulated futures for her deck, log and rides, as
   schedule/meaning.stet defines them. That's so of both the plain simulation and the fast one.
 

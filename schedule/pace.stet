@@ -2,6 +2,7 @@
 
 import ./meaning { Course, Outcome, Run, course_of, total_grows, total_of }
 import ./progress { Progress }
+import ./session { Seconds }
 import ./simulation { Future, Rides, Simulation, sum_too_large }
 import ./start { Start }
 import ./trials { Trials, max_trials }
@@ -31,7 +32,8 @@ pub data Forecast {
   short_days: Int,
   // The due cards that are left at the end of each day, from tomorrow on, as seconds of work.
   backlog_seconds: List<Int>,
-  // The largest of those on a day with a ride. Cards pile up over a weekend at any pace.
+  // The largest of those on a day that counts, which is one with at least half of her usual riding.
+  // Cards pile up over a weekend at any pace.
   peak_backlog_seconds: Int,
 }
 
@@ -44,7 +46,7 @@ pub data Outlook {
 }
 
 // Tries faster and faster paces, and stops at the first that's too fast. If her backlog is over the
-// limit even with no new cards, or she has no ride in the days ahead, the pace is 0.
+// limit even with no new cards, or none of the days ahead counts, the pace is 0.
 pub fn outlook(progress: Progress, rides: Rides, options: Options) -> Outlook {
   claim result.keeps_to(options, rides)
     and result.is_the_fastest(options, rides, progress.unseen_cards().size + progress.started_today)
@@ -52,8 +54,8 @@ pub fn outlook(progress: Progress, rides: Rides, options: Options) -> Outlook {
 
   limit = options.backlog_limit_seconds else { longest_day(rides) / 2 }
 
-  // A pace is judged on riding days, so without one, any pace would pass.
-  fastest = if rides_within(options.days, rides) {
+  // A pace is judged on the days that count, so without one, any pace would pass.
+  fastest = if days_that_count(rides).first_items(options.days).has(true) {
     min(options.max_pace, progress.unseen_count() + progress.started_today)
   } else {
     0
@@ -102,6 +104,7 @@ fn fast_forecasts(trials: Trials, limit: Size, options: Options) -> List<Forecas
   claim go_up_to(result, trials.fastest, limit)
     and are_forecasts(result, trials.start.course, trials.rides, options, limit)
 
+  counted = days_that_count(trials.rides)
   var forecasts = List<Forecast>()
   while forecasts.size <= trials.fastest {
     invariant forecasts.size <= trials.fastest + 1
@@ -111,13 +114,13 @@ fn fast_forecasts(trials: Trials, limit: Size, options: Options) -> List<Forecas
 
     // However bad a guess is, it wastes no more than this range.
     slowest = forecasts.size
-    last = guess_last_pace(trials, slowest, min(trials.fastest, slowest + 63), limit)
+    last = guess_last_pace(trials, slowest, min(trials.fastest, slowest + 63), limit, counted)
     for at, total in trials.totals(slowest, last - slowest + 1) {
       invariant forecasts.size == slowest + at
         and are_forecasts(forecasts, trials.start.course, trials.rides, options, limit)
       invariant every forecast in forecasts { forecast.can_be_kept(limit) }
 
-      forecast = mean_of(total, options.trials, slowest + at, trials.rides)
+      forecast = mean_of(total, options.trials, slowest + at, counted)
       forecasts.push(forecast)
       if not forecast.is_manageable(limit) { return forecasts }
     }
@@ -128,7 +131,13 @@ fn fast_forecasts(trials: Trials, limit: Size, options: Options) -> List<Forecas
 
 // Paces are simulated together, so any beyond the first that's too fast are wasted. This guesses
 // which that is from one trial. A bad guess only costs time.
-fn guess_last_pace(trials: Trials, slowest: Size, fastest: Size, limit: Size) -> Size {
+fn guess_last_pace(
+  trials: Trials,
+  slowest: Size,
+  fastest: Size,
+  limit: Size,
+  counted: CountedDays,
+) -> Size {
   require slowest <= fastest
   proved require fastest <= trials.fastest
   claim slowest <= result <= fastest
@@ -140,7 +149,7 @@ fn guess_last_pace(trials: Trials, slowest: Size, fastest: Size, limit: Size) ->
     invariant slowest <= low <= pace <= high <= fastest and (pace < high or low == high)
     decreases high - low
 
-    if mean_of(trials.sample(edit runner, pace), 1, pace, trials.rides).is_manageable(limit) {
+    if mean_of(trials.sample(edit runner, pace), 1, pace, counted).is_manageable(limit) {
       low = pace + 1
     } else {
       high = pace
@@ -163,30 +172,50 @@ fn plain_forecasts_up_to(
     and are_forecasts(result, course_of(progress), rides, options, limit)
 
   simulation = Simulation(progress, options.days)
+  counted = days_that_count(rides)
   var forecasts = List<Forecast>()
   for pace in 0..fastest + 1 {
     invariant forecasts.size == pace
       and are_forecasts(forecasts, course_of(progress), rides, options, limit)
     invariant every forecast in forecasts { forecast.can_be_kept(limit) }
 
-    forecasts.push(forecast_at(simulation, rides, pace, options))
+    forecasts.push(forecast_at(simulation, rides, pace, options, counted))
     if not forecasts[pace].is_manageable(limit) { break }
   }
 
   forecasts
 }
 
-fn rides_within(days: Size, rides: Rides) -> Bool {
-  claim result == has_day_that_counts(days, rides)
+// Whether each day of the timetable is held to the backlog limit.
+type CountedDays = List<Bool> where it.size > 0
 
-  rides.timetable.first_items(days).any(day => day.any(ride => ride > 0))
+// A day counts if it's at least half of her usual one. A shorter day can't be expected to clear
+// what has piled up, any more than a day off can.
+fn days_that_count(rides: Rides) -> CountedDays {
+  claim are_counted(result, rides)
+
+  totals = daily_totals(rides)
+  riding = totals.filter(seconds => seconds > 0).sorted()
+  usual = riding.get(riding.size / 2) else return totals.map(_ => false)
+  prove every day, seconds in totals { (2 * seconds >= usual) == counts(day, rides) } by {
+    rank_in_sorted(riding, riding.size / 2, 2 * seconds)
+    prove riding.size == rides.timetable.count(other => other.sum() > 0)
+    prove riding.count(other => other <= 2 * seconds)
+      == totals.count(other => 0 < other <= 2 * seconds)
+    count_of_totals(totals, rides.timetable, 2 * seconds)
+  }
+
+  totals.map(seconds => 2 * seconds >= usual)
+}
+
+fn daily_totals(rides: Rides) -> List<i128> {
+  rides.timetable.map(day => day.sum(ride => i128(ride)))
 }
 
 fn longest_day(rides: Rides) -> Size {
   claim is_longest_day(result, rides)
 
-  totals = rides.timetable.map(day => day.sum(ride => i128(ride)))
-  Size.of(totals.max() else panic("a timetable has a day")) else sum_too_large()
+  Size.of(daily_totals(rides).max() else panic("a timetable has a day")) else sum_too_large()
 }
 
 // New cards stop whenever she's behind, so someone who rides every day has a small backlog at any
@@ -198,8 +227,14 @@ fn Forecast.is_manageable(self, backlog_limit_seconds: Size) -> Bool {
     and (@pace == 0 or (@new_cards > 0 and @short_days <= @full_days))
 }
 
-fn forecast_at(simulation: Simulation, rides: Rides, pace: Size, options: Options) -> Forecast {
-  proved require simulation.days == options.days
+fn forecast_at(
+  simulation: Simulation,
+  rides: Rides,
+  pace: Size,
+  options: Options,
+  counted: CountedDays,
+) -> Forecast {
+  proved require simulation.days == options.days and are_counted(counted, rides)
   claim result.is_at(pace, simulation.course, rides, options)
 
   var total = Future.zero(options.days)
@@ -210,11 +245,15 @@ fn forecast_at(simulation: Simulation, rides: Rides, pace: Size, options: Option
     total.add(future)
   }
 
-  mean_of(total, options.trials, pace, rides)
+  mean_of(total, options.trials, pace, counted)
 }
 
-fn mean_of(total: Future, trials: Positive, pace: Size, rides: Rides) -> Forecast {
-  claim result.pace == pace and result.has_its_peak(rides)
+fn mean_of(total: Future, trials: Positive, pace: Size, counted: CountedDays) -> Forecast {
+  claim result.pace == pace
+  claim every rides: Rides {
+    if are_counted(counted, rides) { result.has_its_peak(rides) }
+  }
+
   claim result.is_mean_of(
     Outcome {
       backlog_seconds: total.backlog_seconds,
@@ -231,17 +270,19 @@ fn mean_of(total: Future, trials: Positive, pace: Size, rides: Rides) -> Forecas
     new_cards: total.new_cards.ceil_div(trials),
     full_days: total.full_days.ceil_div(trials),
     short_days: total.short_days.ceil_div(trials),
-    peak_backlog_seconds: peak_on_riding_days(backlog_seconds, rides),
+    peak_backlog_seconds: peak_of(backlog_seconds, counted),
     backlog_seconds,
   }
 }
 
-fn peak_on_riding_days(backlog_seconds: [Int], rides: Rides) -> Int {
-  claim is_peak(result, backlog_seconds, rides)
+fn peak_of(backlog_seconds: [Int], counted: CountedDays) -> Int {
+  claim every rides: Rides {
+    if are_counted(counted, rides) { is_peak(result, backlog_seconds, rides) }
+  }
 
   var peak = 0
   for day, seconds in backlog_seconds {
-    if rides.on(day + 1).any(ride => ride > 0) { peak = max(peak, seconds) }
+    if counted[day % counted.size] { peak = max(peak, seconds) }
   }
 
   peak
@@ -361,6 +402,10 @@ spec fn has_day_that_counts(days: Int, rides: Rides) -> Bool {
   any day in 0..days { counts(day, rides) }
 }
 
+spec fn are_counted(counted: [Bool], rides: Rides) -> Bool {
+  counted.size == rides.timetable.size and every day, flag in counted { flag == counts(day, rides) }
+}
+
 // A day is at least half of her usual day exactly if most of her riding days are no more than twice
 // as long. So this needs no sorting, and no day counts if she never rides.
 spec fn counts(day: Int, rides: Rides) -> Bool {
@@ -370,10 +415,33 @@ spec fn counts(day: Int, rides: Rides) -> Bool {
 }
 
 // The limit is never asked of a day off, and it's always asked of her longest day.
-proof fn the_right_days_count(day: Size, rides: Rides) {
+pub proof fn the_right_days_count(day: Size, rides: Rides) {
   require day < rides.timetable.size
 
   spec seconds = rides.timetable[day].sum()
   claim if seconds == 0 { not counts(day, rides) }
   claim if seconds > 0 and is_longest_day(seconds, rides) { counts(day, rides) }
+}
+
+proof fn rank_in_sorted(sorted: [Int], at: Int, most: Int) {
+  require 0 <= at < sorted.size
+  require every j in 0..sorted.size {
+    every i in 0..j { sorted[i] <= sorted[j] }
+  }
+
+  claim (sorted[at] <= most) == (sorted.count(other => other <= most) > at)
+
+  prove if sorted[at] <= most { sorted[..at + 1].count(other => other <= most) == at + 1 }
+  prove if sorted[at] > most { sorted[at..].count(other => other <= most) == 0 }
+}
+
+proof fn count_of_totals(totals: [Int], timetable: [List<Seconds>], most: Int) {
+  require totals.size == timetable.size,
+    every day, seconds in totals { seconds == timetable[day].sum() }
+  claim totals.count(other => 0 < other <= most)
+    == timetable.count(other => 0 < other.sum() <= most)
+
+  if totals.size > 0 {
+    count_of_totals(totals[..totals.size - 1], timetable[..totals.size - 1], most)
+  }
 }

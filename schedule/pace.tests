@@ -47,14 +47,18 @@ test "one very short ride in the week doesn't hold back the other days" {
 
 type ShortRide = Int where 0 <= it < 300
 
-test "a short ride on a day off costs her little of her pace" (
+// It can still slow her, by being a day when she falls short of the pace.
+test "a short ride on a day off doesn't put her pace over the backlog limit" (
   seconds: ShortRide,
   is_sunday: Bool,
 ) {
   usual: Timetable = [[600], [600], [600], [600], [], [], [600]]
   var longer = usual
   longer[if is_sunday { 5 } else { 4 }].push(seconds)
-  expect 4 * outlook_for(800, longer, brief).pace >= 3 * outlook_for(800, usual, brief).pace
+  (before, after) = (outlook_for(800, usual, brief), outlook_for(800, longer, brief))
+  for forecast in after.forecasts.first_items(before.pace + 1) {
+    expect forecast.peak_backlog_seconds <= after.backlog_limit_seconds
+  }
 }
 
 // Whether a day counts, in the words of README.md. Tomorrow is day 0.
@@ -120,7 +124,7 @@ test "a forecast is the mean of its trials" {
   simulation =
     Simulation(Progress(List.filled_by(500, id => Card { id }), history_of([]), Model {}, 0), 40)
   (a, b) = (simulation.run(rides, 8, 0), simulation.run(rides, 8, 1))
-  forecast = forecast_at(simulation, rides, 8, brief)
+  forecast = forecast_at(simulation, rides, 8, brief, days_that_count(rides))
   expect a != b
   expect forecast.new_cards == (a.new_cards + b.new_cards + 1) / 2
   expect forecast.full_days == (a.full_days + b.full_days + 1) / 2
