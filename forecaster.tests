@@ -277,6 +277,7 @@ test "a card takes the last model that's dated by its last review, or else the f
 test "the waiting cards and the forecasts go by the due days that were kept" {
   kept = three_cards(13, [a_from(0)], rides: daily([]), options: Options { days: 3 })
   expect kept.waiting == [] and kept.outlook.forecasts[0].backlog_seconds == [10, 20, 30]
+  expect kept.outlook.backlog_limit_seconds == 300
 
   moved = three_cards(13, [], rides: daily([]), options: Options { days: 3 })
   expect ids(moved.waiting) == [1, 2] and moved.outlook.forecasts[0].backlog_seconds == [30, 30, 30]
@@ -343,4 +344,15 @@ test "the pace is 0 if no day in the forecast counts" {
   rides = Rides { today: [2_400], timetable: [[60], [2_400], [2_400]] }
   expect plan(deck_of(100), [], 0, rides, Options { days: 1 }).outlook.pace == 0
   expect plan(deck_of(100), [], 0, rides, Options { days: 2 }).outlook.pace == 50
+}
+
+test "a beginner with two minutes a day gets a card, unless the app's own limit rules it out" {
+  deck = List.filled_by(500, id => Card { id, review_seconds: 30, learning_seconds: 60 })
+  first = plan(deck, [], 0, commute([120]))
+  expect first.outlook.pace == 1 and ids(first.sessions[0].new_cards) == [0]
+  expect first.outlook.backlog_limit_seconds == 300
+
+  tight = plan(deck, [], 0, commute([120]), Options { backlog_limit_seconds: 60 })
+  expect tight.outlook.pace == 0 and tight.sessions[0].new_cards == []
+  expect tight.outlook.backlog_limit_seconds == 60
 }
