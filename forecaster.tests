@@ -356,3 +356,15 @@ test "a beginner with two minutes a day gets a card, unless the app's own limit 
   expect tight.outlook.pace == 0 and tight.sessions[0].new_cards == []
   expect tight.outlook.backlog_limit_seconds == 60
 }
+
+type UpToAMinute = Int where 1 <= it <= 60
+
+test "a beginner on any weekday ride that holds a new card gets one" (
+  learning_seconds: UpToAMinute,
+  to_spare: u8,
+) {
+  review_seconds = learning_seconds / 2
+  deck = List.filled_by(200, id => Card { id, review_seconds, learning_seconds })
+  first = plan(deck, [], 0, commute([learning_seconds + to_spare]), Options { max_pace: 1 })
+  expect ids(first.sessions[0].new_cards) == [0]
+}

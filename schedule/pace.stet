@@ -333,8 +333,9 @@ pub spec fn has_true_forecasts(
 
 spec fn is_limit(limit: Int, options: Options, rides: Rides) -> Bool {
   if options.backlog_limit_seconds is some(given) { return limit == given }
-  (every day in rides.timetable { day.sum() / 2 <= limit })
-    and any day in rides.timetable { day.sum() / 2 == limit }
+  limit >= 300
+    and (every day in rides.timetable { day.sum() / 2 <= limit })
+    and (limit == 300 or any day in rides.timetable { day.sum() / 2 == limit })
 }
 
 spec fn is_longest_day(seconds: Int, rides: Rides) -> Bool {
