@@ -1,11 +1,7 @@
 # Notes
 
 ## Open questions about the spec
-- **What's a manageable backlog?** The spec doesn't say. We take it to be at most half of her longest
-  day's riding, left over after a day's rides, and the caller can change that.
-- **Should a beginner always get something to learn?** She doesn't if even one card a day would break
-  the backlog limit. With two minutes each weekday, and cards that take 30 seconds to review and 60 to
-  learn, her sessions stay empty for good. The alternative is a pace of less than one card a day.
+None.
 
 ## Rules that must always hold
 1. I never meet the same card twice in a session, or in two of a day's sessions.

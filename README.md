@@ -58,7 +58,7 @@ the one before it.
 | `days` | 120 | How far ahead to simulate |
 | `trials` | 8 | How many runs of luck to average |
 | `max_pace` | 50 | The most new cards a day to consider |
-| `backlog_limit_seconds` | Half of her longest day's riding | The most work that may be left over after a day that counts |
+| `backlog_limit_seconds` | Half of her longest day's riding, or 300 if that's more | The most work that may be left over after a day that counts |
 
 [demo/main.stet](demo/main.stet) follows a commuter for ten weeks. Run it with
 `stet build demo/main.stet -o tmp/demo && tmp/demo`.
@@ -88,7 +88,8 @@ backlog after a day that counts is over the limit, or she'd start no new card, o
 the pace on most days that she starts some. The one before that is chosen. A forecast starts tomorrow,
 and a day that finishes the deck isn't short, so near the deck's end the pace can be more than her
 rides hold. If even 0 is over the limit, the pace is 0, and its forecast shows how the backlog drains.
-It's also 0 if no day in the forecast counts.
+It's also 0 if no day in the forecast counts. A tight limit or very long cards can still give a pace
+of 0, even to a beginner, who then gets no cards at all.
 
 **A day counts** if its rides add up to at least half of her usual day. That's the middle one when the
 timetable's riding days are sorted by total time, or the longer of the middle two. Only days that count
@@ -143,7 +144,8 @@ These hold for any input. The claims are in forecaster.stet, and NOTES.md has th
 **The pace:**
 
 - Unless it's 0, its forecast and each slower pace's stay within the backlog limit on every day that
-  counts, and there is such a day. The limit is the caller's, or else half of her longest day's riding.
+  counts, and there is such a day. The limit is the caller's, or else half of her longest day's riding
+  or 300 seconds, whichever is more.
 - It's only held back by `max_pace`, the deck's end, having no day ahead that counts, or a forecast
   that can't be kept, in the sense of "How it decides".
 - A forecast's peak is its largest backlog on a day that counts. A day off never counts, and if she
@@ -195,5 +197,7 @@ The proofs trust Stet's standard library. They say nothing of time or memory, so
   found. The other lies between them, so her fit keeps changing. A forecast supposes that the model
   stays the same, and doesn't foresee that a card's next real review has its whole past replayed under
   the newer model. No real learner's data has been tried.
+- **That a beginner with short rides gets a card.** It's tested for one ride each weekday, the default
+  limit, and cards that take up to a minute to learn and half as long to review.
 - **The built code.** The proofs are about the source. test/optimized.sh compares the fast parts with
   the plain ones again, with real vector instructions and threads.

@@ -9,6 +9,9 @@ import ./trials { Trials, max_trials }
 
 pub type Positive = Size where it >= 1
 
+// Half of a very short day is only a card or two, which a weekend leaves at any pace but 0.
+const min_default_limit = 300
+
 pub data Options {
   // How many days after today a forecast covers.
   days: Positive = 120,
@@ -16,7 +19,8 @@ pub data Options {
   trials: Positive = 8,
   // The fastest pace to consider, in new cards a day.
   max_pace: Size = 50,
-  // The largest backlog that's manageable. By default it's half of her longest day's riding.
+  // The largest backlog that's manageable. By default it's half of her longest day's riding, or
+  // 300 seconds if that's more.
   backlog_limit_seconds: Size? = none,
 }
 
@@ -52,7 +56,7 @@ pub fn outlook(progress: Progress, rides: Rides, options: Options) -> Outlook {
     and result.is_the_fastest(options, rides, progress.unseen_cards().size + progress.started_today)
   claim has_true_forecasts(result, progress, rides, options)
 
-  limit = options.backlog_limit_seconds else { longest_day(rides) / 2 }
+  limit = options.backlog_limit_seconds else max(longest_day(rides) / 2, min_default_limit)
 
   // A pace is judged on the days that count, so without one, any pace would pass.
   fastest = if days_that_count(rides).first_items(options.days).has(true) {

@@ -25,13 +25,24 @@ fn outlook_for(
 test "a tighter backlog limit gives a slower pace, and the next pace up would break it" {
   usual = outlook_for(500, weekdays, brief)
   tight = outlook_for(500, weekdays, Options { ..brief, backlog_limit_seconds: 0 })
-  expect usual.backlog_limit_seconds == 150
+  expect usual.backlog_limit_seconds == 300
   expect 0 < tight.pace < usual.pace
   expect tight.forecasts[tight.pace].peak_backlog_seconds == 0
   expect tight.forecasts[tight.pace + 1].peak_backlog_seconds > 0
 
   // The weekend's pile is in the forecast, though it isn't held against the pace.
   expect tight.forecasts[tight.pace].backlog_seconds.any(seconds => seconds > 0)
+}
+
+fn default_limit(rides: [Seconds]) -> Size {
+  outlook_for(0, [[60], rides], brief).backlog_limit_seconds
+}
+
+test default_limit {
+  []             => 300
+  [601]          => 300
+  [301, 301]     => 301
+  [1_200, 1_200] => 1_200
 }
 
 test "a daily rider isn't given a pace that she has no time for" {
