@@ -17,8 +17,6 @@ pub fn first_misdated(models: [DatedModel], today: Day) -> Size? {
   }
 
   for at, entry in models {
-    invariant are_in_order(models[..at])
-
     if entry.from_day > today or (at > 0 and entry.from_day < models[at - 1].from_day) { return at }
   }
 

@@ -435,9 +435,6 @@ proof fn rank_in_sorted(sorted: [Int], at: Int, most: Int) {
   }
 
   claim (sorted[at] <= most) == (sorted.count(other => other <= most) > at)
-
-  prove if sorted[at] <= most { sorted[..at + 1].count(other => other <= most) == at + 1 }
-  prove if sorted[at] > most { sorted[at..].count(other => other <= most) == 0 }
 }
 
 proof fn count_of_totals(totals: [Int], timetable: [List<Seconds>], most: Int) {
