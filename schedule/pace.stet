@@ -1,5 +1,7 @@
 // Forecasts each rate of adding new cards, and picks the fastest that she can manage.
 
+part proofs/pace
+
 import ./meaning { Course, Outcome, Run, course_of, total_grows, total_of }
 import ./progress { Progress }
 import ./session { Seconds }
@@ -426,24 +428,4 @@ pub proof fn the_right_days_count(day: Size, rides: Rides) {
   spec seconds = rides.timetable[day].sum()
   claim if seconds == 0 { not counts(day, rides) }
   claim if seconds > 0 and is_longest_day(seconds, rides) { counts(day, rides) }
-}
-
-proof fn rank_in_sorted(sorted: [Int], at: Int, most: Int) {
-  require 0 <= at < sorted.size
-  require every j in 0..sorted.size {
-    every i in 0..j { sorted[i] <= sorted[j] }
-  }
-
-  claim (sorted[at] <= most) == (sorted.count(other => other <= most) > at)
-}
-
-proof fn count_of_totals(totals: [Int], timetable: [List<Seconds>], most: Int) {
-  require totals.size == timetable.size,
-    every day, seconds in totals { seconds == timetable[day].sum() }
-  claim totals.count(other => 0 < other <= most)
-    == timetable.count(other => 0 < other.sum() <= most)
-
-  if totals.size > 0 {
-    count_of_totals(totals[..totals.size - 1], timetable[..totals.size - 1], most)
-  }
 }
