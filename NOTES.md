@@ -1,7 +1,14 @@
 # Notes
 
 ## Open questions about the spec
-None.
+- **What if most of her riding days are very short?** Then a short one is her usual day, and they all
+  count, so one more minute can still cut her pace. With 40 minutes on three days in a row and a minute
+  on three others, a beginner gets 50. With a minute on the seventh day too, she gets 13. The
+  alternative is to find the middle by riding time, and not by days.
+- **Should a day that doesn't count still be a short day?** It is, so a longer ride on it can lower her
+  pace. With 10 minutes each weekday and a forecast of 40 days, 270 seconds on Saturday takes it from 14
+  to 10, and she gets 7% fewer new cards. The alternative is to judge full and short days only on the
+  days that count.
 
 ## Rules that must always hold
 1. I never meet the same card twice in a session, or in two of a day's sessions.
@@ -30,7 +37,8 @@ None.
 - A timetable needs at least one day. If it has no rides, no card is refused as too long.
 - A card that she has reviewed today follows the last model that's dated today, so planning again
   with another model can still move it.
-- An empty list of models is the same as none.
+- An empty list of models is the same as none. Old entries are never dropped from it.
+- If she flies west after a plan has added a model, the list is refused until her calendar catches up.
 - If models tie, the first candidate wins. With no reviews, that leaves the typical learner's.
 
 The owner has settled these:

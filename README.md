@@ -111,6 +111,8 @@ These are typical times on a Xeon with AVX-512 and four cores. The programs in b
 | `fit` on a million reviews, once they're grouped by card | 30 ms, where the plain replay takes 45 s |
 | `fit_among` with 4,096 candidates, on the same | 1.5 s, on one core |
 
+A list of a hundred models adds no time that can be measured, since each card is still replayed once.
+
 The keen learner's whole process peaks at 16 MB, or 11 MB on one core. The package uses the cores
 that are free, `STET_CORES` limits them, and their number never changes an answer.
 
