@@ -1,14 +1,7 @@
 # Notes
 
 ## Open questions about the spec
-- **What if most of her riding days are very short?** Then a short one is her usual day, and they all
-  count, so one more minute can still cut her pace. With 40 minutes on three days in a row and a minute
-  on three others, a beginner gets 50. With a minute on the seventh day too, she gets 13. The
-  alternative is to find the middle by riding time, and not by days.
-- **Should a day that doesn't count still be a short day?** It is, so a longer ride on it can lower her
-  pace. With 10 minutes each weekday and a forecast of 40 days, 270 seconds on Saturday takes it from 14
-  to 10, and she gets 7% fewer new cards. The alternative is to judge full and short days only on the
-  days that count.
+None.
 
 ## Rules that must always hold
 1. I never meet the same card twice in a session, or in two of a day's sessions.
@@ -17,9 +10,12 @@
 4. A card that's due is never lost: it's in a session, or I'm told that it's waiting.
 5. The model chosen for me is the one that a plain replay, one model at a time, would pick.
 6. I'm only told to add cards at a pace whose forecast keeps within my backlog limit on every day
-   that counts.
+   that counts. That forecast goes by my timetable alone, and the one with my breaks may be over it.
 7. If my app passes on the list of models, a new model never moves the due day of a card that I last
    reviewed before today.
+8. An early review never takes a due card's place: with or without my breaks, today's rides have the
+   same due cards, and the same ones wait.
+9. I never get a card early before half of its interval has passed.
 
 ## Other rules that a user would notice
 - Only a card's first review on each day counts, and "first" goes by the order of the list passed in.
@@ -40,6 +36,10 @@
 - An empty list of models is the same as none. Old entries are never dropped from it.
 - If she flies west after a plan has added a model, the list is refused until her calendar catches up.
 - If models tie, the first candidate wins. With no reviews, that leaves the typical learner's.
+- Half of an interval isn't rounded: a card with an interval of 5 days can be early after 3, and one
+  with a stability of 4.4, whose interval is 4, after 2.
+- A break that ends before it starts is refused even if it's in the past.
+- A day whose rides are all of 0 seconds can be part of a time away.
 
 The owner has settled these:
 - "All due cards have a place" is about the whole day. So a new card can fill a gap in the morning
@@ -53,3 +53,6 @@ The owner has settled these:
   in the timetable, and a review dated tomorrow after she has flown west.
 - `days` and `trials` have no upper limit. A century takes seconds, and a trillion days ends the
   app's process for lack of memory.
+- Her usual day is the middle one by days, and not by riding time. So if most of her riding days are
+  very short, they all count, and one more minute can cut her pace.
+- A day that doesn't count can still be a short day, so a longer ride on it can lower her pace.
