@@ -1,0 +1,82 @@
+// Her breaks, and the times away that they make with the timetable's days off.
+
+import ../memory/history { Day }
+import ./simulation { Rides }
+
+// She has no rides from the first day to the last, inclusive. Today's rides are still as given.
+pub data Break { first_day: Day, last_day: Day }
+
+// The last day of a time away that never ends. No card falls due this late.
+pub const endless = 1 << 59
+
+// Tomorrow is day 1.
+pub type DayAhead = Int where 1 <= it <= endless
+
+// The days from the first to the last, inclusive.
+pub data Span { first: DayAhead, last: DayAhead }
+
+pub fn Span.has(self, day: Int) -> Bool { @first <= day <= @last }
+
+// By default, she has none.
+pub data Absences {
+  // What's left of each break after today.
+  breaks: List<Span> = [],
+  // Each unbroken run of days with no riding that includes a day of a break.
+  times_away: List<Span> = [],
+}
+
+pub fn Absences.new(breaks: [Break], today: Day, rides: Rides) -> Absences {
+  var ahead = List<Span>(), widened = List<Span>()
+  for given in breaks {
+    if given.last_day <= today { continue }
+    (first, last) = (max(1, Int(given.first_day) - today), Int(given.last_day) - today)
+    ahead.push(Span { first, last })
+    widened.push(Span { first: first_day_off(first, rides), last: last_day_off(last, rides) })
+  }
+
+  Absences { breaks: ahead, times_away: joined(widened) }
+}
+
+// Goes back from a break's first day, over the timetable's days off. The timetable repeats, so if
+// one turn of it has no riding, no day has.
+fn first_day_off(first: DayAhead, rides: Rides) -> DayAhead {
+  for day in reverse max(1, first - rides.timetable.size)..first {
+    if has_riding(day, rides) { return day + 1 }
+  }
+
+  1
+}
+
+// Goes on from a break's last day in the same way.
+fn last_day_off(last: DayAhead, rides: Rides) -> DayAhead {
+  for day in last..last + rides.timetable.size {
+    if has_riding(day + 1, rides) { return day }
+  }
+
+  endless
+}
+
+fn has_riding(day: Size, rides: Rides) -> Bool { rides.on(day).any(seconds => seconds > 0) }
+
+// Joins the spans that overlap or touch.
+fn joined(take spans: List<Span>) -> List<Span> {
+  spans.sort_by(span => span.first)
+  var runs = List<Span>()
+  for span in spans {
+    if runs.last() is some(run) and span.first <= run.last + 1 {
+      runs[runs.size - 1].last = max(run.last, span.last)
+    } else {
+      runs.push(span)
+    }
+  }
+
+  runs
+}
+
+pub fn Absences.is_break(self, day: Int) -> Bool { @breaks.any(span => span.has(day)) }
+
+// The times away whose run-ups include a day. Each starts more than twice as far off as the one
+// before it, so there are only ever a few.
+pub fn Absences.coming_up(self, day: Size) -> List<Span> {
+  @times_away.filter(span => 0 < span.first - day <= span.last - span.first + 1)
+}
