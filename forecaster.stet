@@ -254,7 +254,7 @@ fn plan_from(current: Progress, deck: [Card], rides: Rides, options: Options) ->
   if first_too_long(current, rides.timetable) is some(id) { fail :card_too_long(id) }
 
   ahead = outlook(current, rides, options)
-  agenda = fill(rides.today, current.due(), current.offered(ahead.pace))
+  agenda = fill(rides.today, current.due(), [], current.offered(ahead.pace))
   Plan {
     sessions: agenda.sessions,
     waiting: agenda.waiting,

@@ -22,7 +22,7 @@ test "a cut places the cards that going through them in order would" (
   rng.shuffle(edit pile)
 
   lengths = rides.first_items(4).map(ride => Seconds(ride % 2_000))
-  agenda = fill(lengths, cards, [])
+  agenda = fill(lengths, cards, [], [])
   var cut = Cut(layout, 768, u32(least)), done = List<Entry>()
   times =
     List.filled_by(768, id => cards.first_where(card => card.id == id)?.review_seconds else absent)

@@ -20,12 +20,17 @@ pub type Session {
   pub readonly ride_seconds: Seconds,
   // How long the cards take, in all.
   pub readonly seconds: Seconds,
+  // The cards that are due.
   pub readonly reviews: List<Card>,
+  // The cards that would have fallen due while she's away.
+  pub readonly early_reviews: List<Card>,
   pub readonly new_cards: List<Card>,
 }
   claim @seconds <= @ride_seconds
   claim @seconds
-    == @reviews.sum(card => card.review_seconds) + @new_cards.sum(card => card.learning_seconds)
+    == @reviews.sum(card => card.review_seconds)
+      + @early_reviews.sum(card => card.review_seconds)
+      + @new_cards.sum(card => card.learning_seconds)
 
 Session is Equal
 
@@ -35,8 +40,9 @@ fn Session.has_room(self, seconds: Seconds) -> Bool { @seconds + seconds <= @rid
 pub data Agenda { sessions: List<Session>, waiting: List<Card> }
 
 // Puts each due card in the first ride that has room for it. One that fits nowhere waits, and
-// shorter ones may still go ahead. If none waits, new cards take the time that's left.
-pub fn fill(rides: [Seconds], due: [Card], offered: [Card]) -> Agenda {
+// shorter ones may still go ahead. If none waits, the early cards go in the same way, and if none
+// of those is left out, new cards take the time that's left.
+pub fn fill(rides: [Seconds], due: [Card], early: [Card], offered: [Card]) -> Agenda {
   claim fits_rides(result.sessions, rides)
   claim every id: CardId {
     times_reviewed(result.sessions, id) + times_in(result.waiting, id) == times_in(due, id)
@@ -48,19 +54,30 @@ pub fn fill(rides: [Seconds], due: [Card], offered: [Card]) -> Agenda {
 
   // A card is only left out if there's no room for it.
   claim every card in result.waiting { has_no_room(result.sessions, card.review_seconds) }
-  claim if result.waiting.is_empty() { has_no_room_for_next(result.sessions, offered) }
 
   // Due cards go in the first ride with room, in the order given.
   spec review_times = due.map(card => Int(card.review_seconds))
   spec learning_times = offered.map(card => Int(card.learning_seconds))
   spec spare = rooms_after(rides, review_times, due.size)
   claim result.waiting == left_out(rides, due, due.size)
-  claim if result.waiting.is_empty() {
-    new_count(result.sessions) == count_fitting(spare, learning_times)
+
+  // New cards get what the early ones leave.
+  spec last_spare = rooms_after(spare, early.map(card => Int(card.review_seconds)), early.size)
+  claim if result.waiting.is_empty() and left_out(spare, early, early.size).is_empty() {
+    new_count(result.sessions) == count_fitting(last_spare, learning_times)
+      and has_no_room_for_next(result.sessions, offered)
+  } else {
+    new_count(result.sessions) == 0
   }
 
-  var sessions =
-    rides.map(ride_seconds => Session { ride_seconds, seconds: 0, reviews: [], new_cards: [] })
+  var sessions = rides.map(ride_seconds => Session {
+    ride_seconds,
+    seconds: 0,
+    reviews: [],
+    early_reviews: [],
+    new_cards: [],
+  })
+
   var waiting = List<Card>()
   for at, card in due {
     invariant fits_rides(sessions, rides) and new_count(sessions) == 0
@@ -77,7 +94,10 @@ pub fn fill(rides: [Seconds], due: [Card], offered: [Card]) -> Agenda {
     if not place_review(edit sessions, card) { waiting.push(card) }
   }
 
-  if waiting.is_empty() { start_new(edit sessions, offered, proof_only(spare)) }
+  if waiting.is_empty() and place_early(edit sessions, early) {
+    start_new(edit sessions, offered, proof_only(last_spare))
+  }
+
   Agenda { sessions, waiting }
 }
 
@@ -85,6 +105,20 @@ fn place_review(edit sessions: List<Session>, card: Card) -> Bool {
   at = sessions.find_where(session => session.has_room(card.review_seconds)) else return false
   sessions[at].add_review(card)
   true
+}
+
+// Returns whether every card found a place.
+fn place_early(edit sessions: List<Session>, early: [Card]) -> Bool {
+  var all_fit = true
+  for card in early {
+    if sessions.find_where(session => session.has_room(card.review_seconds)) is some(ride) {
+      sessions[ride].add_early(card)
+    } else {
+      all_fit = false
+    }
+  }
+
+  all_fit
 }
 
 // Each ride carries on where the one before it stopped, since a course's later cards often build on
@@ -133,6 +167,13 @@ fn Session.add_review(edit self, card: Card) {
   require @has_room(card.review_seconds)
 
   @reviews.push(card)
+  @seconds += card.review_seconds
+}
+
+fn Session.add_early(edit self, card: Card) {
+  require @has_room(card.review_seconds)
+
+  @early_reviews.push(card)
   @seconds += card.review_seconds
 }
 
@@ -202,6 +243,7 @@ pub spec fn has_no_room_for_next(sessions: [Session], cards: [Card]) -> Bool {
 spec fn Session.extends(self, before: Session, offered: [Card]) -> Bool {
   @ride_seconds == before.ride_seconds
     and @reviews == before.reviews
+    and @early_reviews == before.early_reviews
     and are_among(@new_cards, offered)
 }
 

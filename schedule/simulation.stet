@@ -157,7 +157,7 @@ pub fn Simulation.run(self, rides: Rides, pace: Size, trial: Size) -> Future {
     @fall_due(edit state, edit due, day, proof_only(world.marks))
     quota = if day == 0 { @progress.quota_today(pace) } else { pace }
     offered = @unseen[future.new_cards..].first_items(quota)
-    agenda = fill(rides.on(day), due, offered)
+    agenda = fill(rides.on(day), due, [], offered)
     proof fill_follows(run, world, day, due, @unseen, offered, agenda)
     @follow(
       agenda.sessions,

@@ -16,7 +16,7 @@ fn slow_future(deck: [Card], past: [Review], today: Day, rides: Rides, pace: Siz
     progress = Progress(deck, history_of(log), Model {}, day)
     unseen = progress.unseen()
     offered = unseen.first_items(progress.quota_today(pace))
-    agenda = fill(rides.on(ahead), progress.due(), offered)
+    agenda = fill(rides.on(ahead), progress.due(), [], offered)
     for card in agenda.sessions.flat_map(session => session.reviews + session.new_cards) {
       chance = if progress.standings[card.id].memory is some(memory) {
         F64(chances(memory.stability, F32(Int(day) - memory.last_day)).recall)
