@@ -14,11 +14,12 @@ import ./memory/model
 import ./memory/plain
 import ./memory/standard { best_standard, is_ranked_truly, plain_best_standard }
 import ./memory/timeline { carries_on, first_misdated, is_misdated }
+import ./schedule/absences { Absences }
 import ./schedule/pace { has_true_forecasts, outlook }
-import ./schedule/progress { Progress, memory_in, memory_is_the_logs }
+import ./schedule/progress { Progress, is_wanted_today, memory_in, memory_is_the_logs }
 import ./schedule/session {
-  are_among, fill, fits_rides, has_no_room, has_no_room_for_next, new_count, starts_the_first,
-  takes_from, times_in, times_new, times_reviewed,
+  are_all_early, are_among, fill, fits_rides, has_no_room, has_no_room_for_next, new_count,
+  starts_the_first, takes_from, times_early, times_in, times_new, times_reviewed,
 }
 import ./schedule/simulation
 
@@ -43,6 +44,7 @@ pub type Card = session.Card
 pub type Session = session.Session
 pub type Timetable = simulation.Timetable
 pub type Rides = simulation.Rides
+pub type Break = absences.Break
 pub type Options = pace.Options
 pub type Forecast = pace.Forecast
 pub type Outlook = pace.Outlook
@@ -60,12 +62,13 @@ pub data Plan {
   models: List<DatedModel>,
 }
 
-// A misdated model is named by its position in the list, from 0.
+// A model or a break is named by its position in its list, from 0.
 pub type Problem =
   | duplicate_card(CardId)
   | review_after_today(CardId)
   | card_too_long(CardId)
   | misdated_model(Size)
+  | backward_break(Size)
 
 Problem is Shown {
   fn text(self) -> Text {
@@ -74,13 +77,14 @@ Problem is Shown {
       :review_after_today(id) => "card {id} has a review that's dated after today"
       :card_too_long(id) => "card {id} takes more seconds than the longest ride in the timetable"
       :misdated_model(at) => "models[{at}] is dated after today, or earlier than the one before it"
+      :backward_break(at) => "breaks[{at}] ends before it starts"
     }
   }
 }
 
 // Fits a model to the reviews, picks a pace, and fills today's rides. New cards are taken in the
 // deck's order. The reviews can be in any order, apart from one card's on one day. `models` is
-// the list that her last plan returned.
+// the list that her last plan returned. `breaks` can be in any order, overlap, or be in the past.
 pub fn plan(
   deck: [Card],
   reviews: [Review],
@@ -88,12 +92,16 @@ pub fn plan(
   rides: Rides,
   options: Options = Options {},
   models: [DatedModel] = [],
+  breaks: [Break] = [],
 ) -> Plan fails Problem {
   claim if succeeds {
     result.keeps_the_rules(deck, rides) and result.outlook.keeps_to(options, rides)
   }
 
-  claim if succeeds { result.follows_the_log(deck, reviews, today, rides, options) }
+  claim if succeeds {
+    result.follows_the_log(deck, reviews, today, rides, options, Absences(breaks, today, rides))
+  }
+
   claim if succeeds {
     has_true_forecasts(
       result.outlook,
@@ -107,17 +115,19 @@ pub fn plan(
   claim if succeeds { carries_on(result.models, models, result.model, today) }
   claim if succeeds { result.keeps_the_due_days(deck, reviews, today, models) }
 
-  // It refuses an input exactly if it has one of the problems, and names a card or model that has
-  // it.
-  claim if fails problem { problem.is_in(deck, reviews, today, rides, models) }
+  // It refuses an input exactly if it has one of the problems, and names a card, model or break
+  // that has it.
+  claim if fails problem { problem.is_in(deck, reviews, today, rides, models, breaks) }
   claim if succeeds {
-    every problem: Problem { not problem.is_in(deck, reviews, today, rides, models) }
+    every problem: Problem {
+      not problem.is_in(deck, reviews, today, rides, models, breaks)
+    }
   }
 
   claim terminates
   claim never panics except [simulation.sum_too_large]
 
-  plan_from(progress_of(none, deck, reviews, today, models), deck, rides, options)
+  plan_from(progress_of(none, deck, reviews, today, models), deck, rides, options, breaks)
 }
 
 // Does the same with a model that you already have, such as yesterday's.
@@ -129,12 +139,16 @@ pub fn plan_with(
   rides: Rides,
   options: Options = Options {},
   models: [DatedModel] = [],
+  breaks: [Break] = [],
 ) -> Plan fails Problem {
   claim if succeeds {
     result.keeps_the_rules(deck, rides) and result.outlook.keeps_to(options, rides)
   }
 
-  claim if succeeds { result.follows_the_log(deck, reviews, today, rides, options) }
+  claim if succeeds {
+    result.follows_the_log(deck, reviews, today, rides, options, Absences(breaks, today, rides))
+  }
+
   claim if succeeds {
     has_true_forecasts(
       result.outlook,
@@ -147,15 +161,17 @@ pub fn plan_with(
   claim if succeeds { identical(result.model, fitted) }
   claim if succeeds { carries_on(result.models, models, result.model, today) }
   claim if succeeds { result.keeps_the_due_days(deck, reviews, today, models) }
-  claim if fails problem { problem.is_in(deck, reviews, today, rides, models) }
+  claim if fails problem { problem.is_in(deck, reviews, today, rides, models, breaks) }
   claim if succeeds {
-    every problem: Problem { not problem.is_in(deck, reviews, today, rides, models) }
+    every problem: Problem {
+      not problem.is_in(deck, reviews, today, rides, models, breaks)
+    }
   }
 
   claim terminates
   claim never panics except [simulation.sum_too_large]
 
-  plan_from(progress_of(fitted, deck, reviews, today, models), deck, rides, options)
+  plan_from(progress_of(fitted, deck, reviews, today, models), deck, rides, options, breaks)
 }
 
 // Fits a model if none is given. The history is freed here, before the simulation needs memory.
@@ -189,7 +205,7 @@ fn progress_of(
 
   claim if fails problem {
     problem is not :card_too_long(_)
-      and every rides: Rides { problem.is_in(deck, reviews, today, rides, models) }
+      and every rides: Rides { problem.is_in(deck, reviews, today, rides, models, []) }
   }
 
   claim if succeeds { identical(result.model, fitted else fit(reviews)) }
@@ -219,16 +235,23 @@ fn progress_of(
   current
 }
 
-fn plan_from(current: Progress, deck: [Card], rides: Rides, options: Options) -> Plan
-    fails Problem {
+fn plan_from(
+  current: Progress,
+  deck: [Card],
+  rides: Rides,
+  options: Options,
+  breaks: [Break],
+) -> Plan fails Problem {
   proved require current.cards() == deck and has_no_repeats(current, deck)
   claim if succeeds {
     result.keeps_the_rules(deck, rides) and result.outlook.keeps_to(options, rides)
   }
 
   claim if succeeds {
+    wanted = current.wanted_cards(Absences(breaks, current.today, rides))
     result.has_the_due_cards(current)
-      and result.has_the_next_new_cards(current.unseen_cards(), current.started_today)
+      and result.has_the_early_cards(wanted)
+      and result.has_the_next_new_cards(current.unseen_cards(), current.started_today, wanted)
       and result.outlook.is_the_fastest(
         options,
         rides,
@@ -239,22 +262,29 @@ fn plan_from(current: Progress, deck: [Card], rides: Rides, options: Options) ->
       and identical(result.models, current.models)
   }
 
-  claim fails == any standing in current.standings {
-    is_too_long(standing.card, standing.memory is none, rides.timetable)
-  }
+  claim fails
+    == ((any at in 0..breaks.size { is_backward(at, breaks) })
+      or any standing in current.standings {
+        is_too_long(standing.card, standing.memory is none, rides.timetable)
+      })
 
   claim if fails problem {
-    any standing in current.standings {
-      problem == :card_too_long(standing.card.id)
-        and is_too_long(standing.card, standing.memory is none, rides.timetable)
-    }
+    (problem is :backward_break(at) and is_backward(at, breaks))
+      or any standing in current.standings {
+        problem == :card_too_long(standing.card.id)
+          and is_too_long(standing.card, standing.memory is none, rides.timetable)
+      }
   }
 
   // A card that never gets a place would hold back the new cards for good.
   if first_too_long(current, rides.timetable) is some(id) { fail :card_too_long(id) }
+  if breaks.find_where(given => given.last_day < given.first_day) is some(at) {
+    fail :backward_break(at)
+  }
 
   ahead = outlook(current, rides, options)
-  agenda = fill(rides.today, current.due(), [], current.offered(ahead.pace))
+  away = Absences(breaks, current.today, rides)
+  agenda = fill(rides.today, current.due(), current.wanted_early(away), current.offered(ahead.pace))
   Plan {
     sessions: agenda.sessions,
     waiting: agenda.waiting,
@@ -353,7 +383,7 @@ fn first_too_long(current: Progress, timetable: Timetable) -> CardId? {
 
 spec fn Plan.keeps_the_rules(self, deck: [Card], rides: Rides) -> Bool {
   fits_rides(@sessions, rides.today)
-    and takes_from(@sessions, deck, deck)
+    and takes_from(@sessions, deck, deck, deck)
     and are_among(@waiting, deck)
     and (every id: CardId { @times_listed(id) <= min(1, times_in(deck, id)) })
     and (@waiting.is_empty() or new_count(@sessions) == 0)
@@ -369,7 +399,9 @@ spec fn Plan.follows_the_log(
   today: Day,
   rides: Rides,
   options: Options,
+  away: Absences,
 ) -> Bool {
+  wanted = wanted_in(deck, reviews, @models, today, away)
   unseen = deck.filter(card => not is_seen(card.id, reviews))
   started = started_on(today, reviews)
   (every card in deck {
@@ -378,7 +410,8 @@ spec fn Plan.follows_the_log(
     and (every card in deck {
       if is_seen_on(today, card.id, reviews) { @times_listed(card.id) == 0 }
     })
-    and @has_the_next_new_cards(unseen, started)
+    and @has_the_early_cards(wanted)
+    and @has_the_next_new_cards(unseen, started, wanted)
     and @outlook.is_the_fastest(options, rides, unseen.size + started)
 }
 
@@ -406,6 +439,7 @@ spec fn Problem.is_in(
   today: Day,
   rides: Rides,
   models: [DatedModel],
+  breaks: [Break],
 ) -> Bool {
   match self {
     :duplicate_card(id) => times_in(deck, id) > 1
@@ -414,7 +448,12 @@ spec fn Problem.is_in(
       card.id == id and is_too_long(card, not is_seen(id, reviews), rides.timetable)
     }
     :misdated_model(at) => is_misdated(at, models, today)
+    :backward_break(at) => is_backward(at, breaks)
   }
+}
+
+spec fn is_backward(at: Int, breaks: [Break]) -> Bool {
+  breaks.get(at) is some(given) and given.first_day > given.last_day
 }
 
 spec fn is_too_long(card: Card, is_new: Bool, timetable: Timetable) -> Bool {
@@ -444,6 +483,16 @@ spec fn is_due(id: CardId, reviews: [Review], models: [DatedModel], today: Day) 
     and memory.last_day + model.interval(memory.stability) <= today
 }
 
+spec fn wanted_in(
+  deck: [Card],
+  reviews: [Review],
+  models: [DatedModel],
+  today: Day,
+  away: Absences,
+) -> [Card] {
+  deck.filter(card => is_wanted_today(memory_in(reviews, card.id, models), today, away))
+}
+
 // The number of cards whose reviews are all on this day. The history has one trail for each card.
 spec fn started_on(day: Day, reviews: [Review]) -> Int {
   history_of(reviews).trails
@@ -455,7 +504,10 @@ spec fn Plan.times_due(self, id: CardId) -> Int {
 }
 
 spec fn Plan.times_listed(self, id: CardId) -> Int {
-  times_reviewed(@sessions, id) + times_new(@sessions, id) + times_in(@waiting, id)
+  times_reviewed(@sessions, id)
+    + times_early(@sessions, id)
+    + times_new(@sessions, id)
+    + times_in(@waiting, id)
 }
 
 // The cards that are reviewed or waiting are just the due ones, and the new cards are unseen ones.
@@ -466,11 +518,34 @@ spec fn Plan.has_the_due_cards(self, current: Progress) -> Bool {
   }
 }
 
-// Once the due cards all have a place, she gets new cards until the pace or the rides are used up.
-spec fn Plan.has_the_next_new_cards(self, unseen: [Card], started_today: Int) -> Bool {
+// Only wanted cards are early, and none is if a due card waits. Otherwise one is only left out if
+// no ride has time left for it.
+spec fn Plan.has_the_early_cards(self, wanted: [Card]) -> Bool {
+  (every id: CardId {
+    times_early(@sessions, id) <= if @waiting.is_empty() { times_in(wanted, id) } else { 0 }
+  })
+    and if @waiting.is_empty() {
+      every card in wanted {
+        times_early(@sessions, card.id) > 0 or has_no_room(@sessions, card.review_seconds)
+      }
+    }
+}
+
+// She only gets new cards once the due and the wanted cards all have a place, and then until the
+// pace or the rides are used up.
+spec fn Plan.has_the_next_new_cards(
+  self,
+  unseen: [Card],
+  started_today: Int,
+  wanted: [Card],
+) -> Bool {
   allowed = unseen[..(@outlook.pace - started_today).clamp(0, unseen.size)]
   starts_the_first(@sessions, allowed)
-    and if @waiting.is_empty() { has_no_room_for_next(@sessions, allowed) }
+    and if @waiting.is_empty() and are_all_early(@sessions, wanted) {
+      has_no_room_for_next(@sessions, allowed)
+    } else {
+      new_count(@sessions) == 0
+    }
 }
 
 spec fn has_no_repeats(current: Progress, deck: [Card]) -> Bool {

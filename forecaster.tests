@@ -368,3 +368,118 @@ test "a beginner on any weekday ride that holds a new card gets one" (
   first = plan(deck, [], 0, commute([learning_seconds + to_spare]), Options { max_pace: 1 })
   expect ids(first.sessions[0].new_cards) == [0]
 }
+
+fn away(first_day: Day, last_day: Day) -> Break { Break { first_day, last_day } }
+
+// Today is 10. Cards 1 to 4 are due on days 10, 12, 11 and 13, and cards 5 and 6 are unseen. `slow`
+// takes the place of the card with its id.
+fn six_cards(
+  breaks: [Break],
+  today: [Seconds] = [600],
+  timetable: Timetable = [[600]],
+  slow: Card? = none,
+  later: [Review] = [],
+  options: Options = Options {},
+) -> Plan {
+  var deck = List.filled_by(6, at => Card { id: at + 1 })
+  if slow is some(card) { deck[card.id - 1] = card }
+  log = [(1, 6), (2, 8), (3, 7), (4, 9)].map(((card, day)) => Review {
+    card,
+    day: Day(day),
+    recalled: true,
+  })
+
+  plan_with(model_a, deck, log + later, 10, Rides { today, timetable }, options, breaks: breaks)
+}
+
+// Each session's due, early and new cards, and its seconds.
+fn listed(made: Plan) -> Text {
+  made.sessions
+    .map(
+      ride => "{ids(ride.reviews)} {ids(ride.early_reviews)} {ids(ride.new_cards)} {ride.seconds}"
+    )
+    .join("; ")
+}
+
+test "a card that falls due in a break is early once half of its interval has passed" {
+  expect listed(six_cards([away(11, 13)])) == "[1] [3, 2] [5, 6] 90"
+  expect listed(six_cards([])) == "[1] [] [5, 6] 70"
+  expect six_cards([away(11, 13)]).outlook.pace == 2
+}
+
+test "early reviews come after the due cards, and before the new ones" {
+  breaks = [away(11, 13)]
+  expect listed(six_cards(breaks, [20, 40])) == "[1] [3] [] 20; [] [2] [5] 40"
+
+  left_out = six_cards(breaks, [55], slow: Card { id: 2, review_seconds: 50 })
+  expect listed(left_out) == "[1] [3] [] 20" and left_out.waiting == []
+
+  behind = six_cards(breaks, [55], slow: Card { id: 1, review_seconds: 60 })
+  expect listed(behind) == "[] [] [] 0" and ids(behind.waiting) == [1]
+}
+
+test "a run-up is as long as its time away" {
+  expect listed(six_cards([away(12, 12)])) == "[1] [] [5, 6] 70"
+  expect listed(six_cards([away(12, 13)])) == "[1] [2] [5, 6] 80"
+  expect six_cards([away(13, 13), away(12, 12)]) == six_cards([away(12, 13)])
+}
+
+test "a time away takes in the days off around a break" {
+  from_thursday: Timetable = [[600], [], [], [600], [600], [600], [600]]
+  expect ids(six_cards([away(14, 14)], timetable: from_thursday).sessions[0].early_reviews) == [2]
+  expect six_cards([], timetable: from_thursday).sessions[0].early_reviews == []
+
+  for_good = six_cards([away(20, 20)], timetable: [[]])
+  expect for_good.outlook.pace == 0 and listed(for_good) == "[1] [3, 2] [] 30"
+}
+
+test "a card that she has reviewed today doesn't come back early" {
+  later = [1, 3].map(card => Review { card, day: 10, recalled: true })
+  expect listed(six_cards([away(11, 30)], later: later)) == "[] [2] [5, 6] 70"
+}
+
+test "a break may be in the past or last for ages, but not end before it starts" {
+  expect six_cards([away(1, 10)]) == six_cards([])
+  expect six_cards([away(5, 2_000_000_000)]).sessions == six_cards([away(11, 13)]).sessions
+  expect six_cards([away(13, 12)]) fails :backward_break(0)
+  expect plan([], [], 10, daily([60]), breaks: [away(11, 11), away(3, 2)]) fails :backward_break(1)
+  expect "{Problem.backward_break(1)}".starts_with("breaks[1] ")
+}
+
+fn is_early(known_stability: Stability, days_since: Day) -> Bool {
+  log = [Review { card: 0, day: -days_since, recalled: true }]
+  made =
+    plan_with(Model { known_stability }, deck_of(1), log, 0, daily([60]), brief, [], [away(1, 9)])
+  not made.sessions[0].early_reviews.is_empty()
+}
+
+// The interval is a whole number of days, and its half isn't rounded.
+test is_early {
+  1.0, 0 => false
+  2.0, 1 => true
+  3.0, 1 => false
+  4.4, 2 => true
+  4.6, 2 => false
+  4.6, 3 => true
+}
+
+type Soon = Int where -3 <= it <= 12
+
+test "breaks change neither the due cards nor the pace" (
+  past: List<(FewIds, Soon, Bool)>,
+  rooms: List<u8>,
+  trips: List<(Soon, Soon)>,
+) {
+  deck = [7, 2, 11, 0, 5, 9, 3, 8].map(id => Card { id, review_seconds: 20 + 5 * (id % 4) })
+  log = past.map(((card, day, recalled)) => Review { card, day: Day(day - 12), recalled })
+  rides = Rides {
+    today: rooms.first_items(3).map(seconds => Seconds(seconds)),
+    timetable: [[90], []],
+  }
+
+  breaks = trips.map(((a, b)) => away(Day(min(a, b)), Day(max(a, b))))
+  usual = plan_with(Model {}, deck, log, 0, rides, brief)
+  made = plan_with(Model {}, deck, log, 0, rides, brief, breaks: breaks)
+  expect made.sessions.map(ride => ride.reviews) == usual.sessions.map(ride => ride.reviews)
+  expect made.waiting == usual.waiting and made.outlook == usual.outlook
+}

@@ -1,6 +1,8 @@
 // Her breaks, and the times away that they make with the timetable's days off.
 
 import ../memory/history { Day }
+import ../memory/model { Stability, interval }
+import ./progress { Memory }
 import ./simulation { Rides }
 
 // She has no rides from the first day to the last, inclusive. Today's rides are still as given.
@@ -79,4 +81,20 @@ pub fn Absences.is_break(self, day: Int) -> Bool { @breaks.any(span => span.has(
 // before it, so there are only ever a few.
 pub fn Absences.coming_up(self, day: Size) -> List<Span> {
   @times_away.filter(span => 0 < span.first - day <= span.last - span.first + 1)
+}
+
+// `coming_up` is the day's own. The memory's last day is counted from today, as the others are.
+pub fn is_wanted_early(memory: Memory, day: Size, coming_up: [Span]) -> Bool {
+  2 * (day - memory.last_day) >= interval(memory.stability)
+    and coming_up.any(span => span.has(memory.due_day()))
+}
+
+// The terms that the claims use.
+
+// The card falls due in a time away whose run-up has this day, and at most half its interval is
+// left.
+pub spec fn Absences.wants(self, day: Int, due_day: Int, stability: Stability) -> Bool {
+  2 * (due_day - day) <= interval(stability) and any span in @times_away {
+    day < span.first <= due_day <= span.last and span.first - day <= span.last - span.first + 1
+  }
 }

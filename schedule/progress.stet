@@ -7,6 +7,7 @@ import ../memory/model { Model, Stability, interval }
 import ../memory/timeline {
   DatedModel, Timeline, are_in_order, carries_on, model_in_use, model_on, up_to_date,
 }
+import ./absences { Absences, Span, is_wanted_early }
 import ./session { Card, are_among, times_in }
 
 // A day of the calendar, or of a forecast, which may run past the calendar's end.
@@ -26,6 +27,11 @@ pub data Standing { card: Card, memory: Memory? }
 
 pub fn Standing.is_due(self, today: Day) -> Bool {
   @memory is some(memory) and memory.due_day() <= today
+}
+
+fn Standing.is_wanted(self, today: Day, coming_up: [Span]) -> Bool {
+  @memory is some(memory)
+    and is_wanted_early(Memory(memory.stability, memory.last_day - today), 0, coming_up)
 }
 
 pub data Progress {
@@ -102,6 +108,18 @@ pub fn Progress.due(self) -> List<Card> {
   due.map(standing => standing.card)
 }
 
+// The cards to review ahead of a time away. The soonest due come first, and ties go in the deck's
+// order.
+pub fn Progress.wanted_early(self, away: Absences) -> List<Card> {
+  claim is_permutation(result, @wanted_cards(away))
+
+  coming_up = away.coming_up(0)
+  if coming_up.is_empty() { return [] }
+  var wanted = @standings.filter(standing => standing.is_wanted(@today, coming_up))
+  wanted.sort_by(standing => standing.memory?.due_day() else panic("a wanted card has a memory"))
+  wanted.map(standing => standing.card)
+}
+
 pub fn Progress.unseen(self) -> List<Card> {
   claim result == @unseen_cards()
   claim every id: CardId { times_in(result, id) == @times_unseen(id) }
@@ -154,6 +172,17 @@ pub spec fn Progress.cards(self) -> [Card] { @standings.map(standing => standing
 
 pub spec fn Progress.unseen_cards(self) -> [Card] {
   @standings.filter(standing => standing.memory is none).map(standing => standing.card)
+}
+
+pub spec fn Progress.wanted_cards(self, away: Absences) -> [Card] {
+  @standings
+    .filter(standing => is_wanted_today(standing.memory, @today, away))
+    .map(standing => standing.card)
+}
+
+pub spec fn is_wanted_today(memory: Memory?, today: Day, away: Absences) -> Bool {
+  memory is some(seen)
+    and away.wants(0, seen.last_day + interval(seen.stability) - today, seen.stability)
 }
 
 // As many of the first unseen cards as make up the pace, with those that she has started today.

@@ -48,7 +48,7 @@ pub fn fill(rides: [Seconds], due: [Card], early: [Card], offered: [Card]) -> Ag
     times_reviewed(result.sessions, id) + times_in(result.waiting, id) == times_in(due, id)
   }
 
-  claim takes_from(result.sessions, due, offered) and are_among(result.waiting, due)
+  claim takes_from(result.sessions, due, early, offered) and are_among(result.waiting, due)
   claim starts_the_first(result.sessions, offered)
   claim result.waiting.is_empty() or new_count(result.sessions) == 0
 
@@ -86,7 +86,7 @@ pub fn fill(rides: [Seconds], due: [Card], early: [Card], offered: [Card]) -> Ag
       times_reviewed(sessions, id) + times_in(waiting, id) == times_in(due[..at], id)
     }
 
-    invariant takes_from(sessions, due, offered) and are_among(waiting, due)
+    invariant takes_from(sessions, due, early, offered) and are_among(waiting, due)
     invariant every left in waiting { has_no_room(sessions, left.review_seconds) }
     invariant have_rooms(sessions, rooms_after(rides, review_times, at))
     invariant waiting == left_out(rides, due, at)
@@ -192,6 +192,10 @@ pub spec fn times_reviewed(sessions: [Session], id: CardId) -> Int {
   sessions.sum(session => times_in(session.reviews, id))
 }
 
+pub spec fn times_early(sessions: [Session], id: CardId) -> Int {
+  sessions.sum(session => times_in(session.early_reviews, id))
+}
+
 pub spec fn times_new(sessions: [Session], id: CardId) -> Int {
   sessions.sum(session => times_in(session.new_cards, id))
 }
@@ -205,9 +209,11 @@ pub spec fn are_among(cards: [Card], source: [Card]) -> Bool {
   every card in cards { source.has(card) }
 }
 
-pub spec fn takes_from(sessions: [Session], due: [Card], offered: [Card]) -> Bool {
+pub spec fn takes_from(sessions: [Session], due: [Card], early: [Card], offered: [Card]) -> Bool {
   every session in sessions {
-    are_among(session.reviews, due) and are_among(session.new_cards, offered)
+    are_among(session.reviews, due)
+      and are_among(session.early_reviews, early)
+      and are_among(session.new_cards, offered)
   }
 }
 
@@ -220,6 +226,10 @@ pub spec fn fits_rides(sessions: [Session], rides: [Seconds]) -> Bool {
 
 pub spec fn has_no_room(sessions: [Session], seconds: Int) -> Bool {
   every session in sessions { session.seconds + seconds > session.ride_seconds }
+}
+
+pub spec fn are_all_early(sessions: [Session], cards: [Card]) -> Bool {
+  every id: CardId { times_early(sessions, id) == times_in(cards, id) }
 }
 
 // Ride after ride, she meets the first few of these, in order and with none skipped.
