@@ -15,7 +15,7 @@ import ./memory/plain
 import ./memory/standard { best_standard, is_ranked_truly, plain_best_standard }
 import ./memory/timeline { carries_on, first_misdated, is_misdated }
 import ./schedule/absences { Absences }
-import ./schedule/pace { has_true_forecasts, outlook }
+import ./schedule/pace { forecast_with_breaks, has_true_forecasts, is_true_with_breaks, outlook }
 import ./schedule/progress { Progress, is_wanted_today, memory_in, memory_is_the_logs }
 import ./schedule/session {
   are_all_early, are_among, fill, fits_rides, has_no_room, has_no_room_for_next, new_count,
@@ -54,8 +54,10 @@ pub data Plan {
   sessions: List<Session>,
   // Cards that are due and have no place today, longest overdue first.
   waiting: List<Card>,
-  // The pace for new cards, and the forecasts behind it.
+  // The pace for new cards, and the forecasts behind it. These go by the timetable alone.
   outlook: Outlook,
+  // What to expect at that pace, with her breaks and the early reviews ahead of them.
+  forecast_with_breaks: Forecast,
   // Today's model.
   model: Model,
   // The models that have been in use, up to today's. Store this, and pass it to the next plan.
@@ -103,11 +105,11 @@ pub fn plan(
   }
 
   claim if succeeds {
-    has_true_forecasts(
-      result.outlook,
+    result.has_its_forecasts(
       Progress(deck, history_of(reviews), result.model, today, models),
       rides,
       options,
+      Absences(breaks, today, rides),
     )
   }
 
@@ -150,11 +152,11 @@ pub fn plan_with(
   }
 
   claim if succeeds {
-    has_true_forecasts(
-      result.outlook,
+    result.has_its_forecasts(
       Progress(deck, history_of(reviews), result.model, today, models),
       rides,
       options,
+      Absences(breaks, today, rides),
     )
   }
 
@@ -248,7 +250,8 @@ fn plan_from(
   }
 
   claim if succeeds {
-    wanted = current.wanted_cards(Absences(breaks, current.today, rides))
+    absent = Absences(breaks, current.today, rides)
+    wanted = current.wanted_cards(absent)
     result.has_the_due_cards(current)
       and result.has_the_early_cards(wanted)
       and result.has_the_next_new_cards(current.unseen_cards(), current.started_today, wanted)
@@ -257,7 +260,7 @@ fn plan_from(
         rides,
         current.unseen_cards().size + current.started_today,
       )
-      and has_true_forecasts(result.outlook, current, rides, options)
+      and result.has_its_forecasts(current, rides, options, absent)
       and identical(result.model, current.model)
       and identical(result.models, current.models)
   }
@@ -288,6 +291,7 @@ fn plan_from(
   Plan {
     sessions: agenda.sessions,
     waiting: agenda.waiting,
+    forecast_with_breaks: forecast_with_breaks(ahead, current, rides, options, away),
     outlook: ahead,
     model: current.model,
     models: current.models,
@@ -413,6 +417,17 @@ spec fn Plan.follows_the_log(
     and @has_the_early_cards(wanted)
     and @has_the_next_new_cards(unseen, started, wanted)
     and @outlook.is_the_fastest(options, rides, unseen.size + started)
+}
+
+spec fn Plan.has_its_forecasts(
+  self,
+  current: Progress,
+  rides: Rides,
+  options: Options,
+  away: Absences,
+) -> Bool {
+  has_true_forecasts(@outlook, current, rides, options)
+    and is_true_with_breaks(@forecast_with_breaks, @outlook, current, rides, options, away)
 }
 
 // Whatever today's model is, a card that she hasn't seen today stays where the app's list had it,

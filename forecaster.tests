@@ -483,3 +483,30 @@ test "breaks change neither the due cards nor the pace" (
   expect made.sessions.map(ride => ride.reviews) == usual.sessions.map(ride => ride.reviews)
   expect made.waiting == usual.waiting and made.outlook == usual.outlook
 }
+
+test "the forecast with her breaks has no rides in them, and no peak there" {
+  made = six_cards([away(11, 13)], [], options: Options { days: 4 })
+  expect ids(made.waiting) == [1]
+  expect made.forecast_with_breaks.backlog_seconds == [20, 30, 40, 0]
+  expect made.forecast_with_breaks
+    is Forecast { pace: 2, new_cards: 2, peak_backlog_seconds: 0, .. }
+  expect made.outlook.forecasts[2].backlog_seconds == [0, 0, 0, 0]
+}
+
+test "with no break ahead, or only one that's far off, it's the chosen pace's forecast" {
+  breaks = List.filled_by(100, at => away(Day(-at), 10)) + List.filled(each(0, 1), away(900, 901))
+  made = plan(deck_of(200), [], 10, commute([300]), Options { days: 20, trials: 11 }, [], breaks)
+  expect made.forecast_with_breaks == made.outlook.forecasts[made.outlook.pace]
+}
+
+test "a commuter who reviews ahead of two weeks off has caught up on her third day back" {
+  set_time_limit(120s)
+  made = plan(deck_of(6_000), [], 0, commute([1_200, 1_200]), breaks: [away(63, 74)])
+  expect made.outlook.pace == 49
+  expect made.outlook.forecasts[49] is Forecast { new_cards: 2_734, peak_backlog_seconds: 833, .. }
+
+  forecast = made.forecast_with_breaks
+  expect forecast is Forecast { pace: 49, new_cards: 2_426, full_days: 31, short_days: 27, .. }
+  expect forecast.backlog_seconds[75..79] == [3_874, 1_803, 218, 0]
+  expect forecast.peak_backlog_seconds == 1_803
+}

@@ -75,6 +75,8 @@ fn joined(take spans: List<Span>) -> List<Span> {
   runs
 }
 
+pub fn Absences.is_empty(self) -> Bool { @breaks.is_empty() and @times_away.is_empty() }
+
 pub fn Absences.is_break(self, day: Int) -> Bool { @breaks.any(span => span.has(day)) }
 
 // The times away whose run-ups include a day. Each starts more than twice as far off as the one
@@ -90,6 +92,10 @@ pub fn is_wanted_early(memory: Memory, day: Size, coming_up: [Span]) -> Bool {
 }
 
 // The terms that the claims use.
+
+pub spec fn covers(spans: [Span], day: Int) -> Bool {
+  any span in spans { span.first <= day <= span.last }
+}
 
 // The card falls due in a time away whose run-up has this day, and at most half its interval is
 // left.

@@ -4,6 +4,7 @@
 part proofs/meaning
 
 import ../memory/model { Model, Stability, chances, interval, min_stability }
+import ./absences { Absences, covers, endless }
 import ./progress { Progress, Standing }
 import ./rooms { after_fit, count_fitting, first_fit }
 import ./session { Seconds }
@@ -157,8 +158,14 @@ pub spec fn backlog(marks: [Mark], day: Int) -> Int {
   marks.sum(mark => if mark.due_day <= day { Int(mark.seconds) } else { 0 })
 }
 
-// One future, at one pace and with one trial's luck.
-pub spec data Run { course: Course, rides: Rides, pace: Size, trial: Size }
+// One future, at one pace and with one trial's luck. Only the plain simulation takes absences.
+pub spec data Run {
+  course: Course,
+  rides: Rides,
+  pace: Size,
+  trial: Size,
+  away: Absences = Absences {},
+}
 
 pub spec data World { marks: List<Mark>, outcome: Outcome }
 
@@ -178,7 +185,14 @@ pub spec fn Outcome.matches(self, future: Future) -> Bool {
 }
 
 // The sum of the first few trials' futures, each of which covers `days` days after today.
-pub spec fn total_of(course: Course, rides: Rides, pace: Size, days: Size, trials: Int) -> Outcome {
+pub spec fn total_of(
+  course: Course,
+  rides: Rides,
+  pace: Size,
+  days: Size,
+  trials: Int,
+  away: Absences,
+) -> Outcome {
   opaque
 
   decreases trials
@@ -188,8 +202,8 @@ pub spec fn total_of(course: Course, rides: Rides, pace: Size, days: Size, trial
     return Outcome { backlog_seconds: range_list(0, days).map(_ => 0) }
   }
 
-  last = Run { course, rides, pace, trial: trials - 1 }.world(days + 1).outcome
-  total_of(course, rides, pace, days, trials - 1).plus(last)
+  last = Run { course, rides, pace, trial: trials - 1, away }.world(days + 1).outcome
+  total_of(course, rides, pace, days, trials - 1, away).plus(last)
 }
 
 pub spec fn Outcome.plus(self, other: Outcome) -> Outcome {
@@ -206,6 +220,41 @@ pub spec fn rides_on(rides: Rides, day: Int) -> [Int] {
   if day <= 0 { rides.today } else { rides.timetable[(day - 1) % rides.timetable.size] }
 }
 
+pub spec fn Run.rides_of(self, day: Int) -> [Int] {
+  if covers(@away.breaks, day) { [] } else { rides_on(@rides, day) }
+}
+
+// What the due cards leave of each ride.
+pub spec fn Run.spare(self, world: World, day: Int) -> [Int] {
+  rooms_at(world.marks, @rides_of(day), day + 1, 0)
+}
+
+// The marks as if only the cards that are wanted early ever fell due. Those take their turns at the
+// spare time just as due cards do at the rides.
+pub spec fn only_wanted(marks: [Mark], day: Int, away: Absences) -> [Mark] {
+  opaque
+
+  claim result.size == marks.size
+  claim every card, mark in marks {
+    result[card].seconds == mark.seconds
+      and result[card].due_day
+        == if away.wants(day, mark.due_day, mark.stability) { mark.due_day } else { not_yet }
+  }
+
+  marks.map(mark => if away.wants(day, mark.due_day, mark.stability) {
+    mark
+  } else {
+    Mark { ..mark, due_day: not_yet }
+  })
+}
+
+pub spec fn Run.is_early(self, world: World, day: Int, card: Int) -> Bool {
+  mark = world.marks.get(card) else return false
+  @away.wants(day, mark.due_day, mark.stability)
+    and all_have_places(world.marks, @rides_of(day), day)
+    and has_place(only_wanted(world.marks, day, @away), @spare(world, day), card)
+}
+
 // How long each of the new cards that the pace allows on a day takes.
 pub spec fn Run.offered(self, started: Int, day: Int) -> [Int] {
   quota = if day == 0 { max(0, @pace - @course.started_today) } else { @pace }
@@ -217,14 +266,16 @@ pub spec fn Run.offered(self, started: Int, day: Int) -> [Int] {
 pub spec fn Run.added(self, world: World, day: Int) -> Int {
   claim 0 <= result <= @offered(world.outcome.new_cards, day).size
 
-  rides = rides_on(@rides, day)
-  if not all_have_places(world.marks, rides, day) { return 0 }
-  count_fitting(rooms_at(world.marks, rides, day + 1, 0), @offered(world.outcome.new_cards, day))
+  (wanted, spare) = (only_wanted(world.marks, day, @away), @spare(world, day))
+  if not all_have_places(world.marks, @rides_of(day), day) { return 0 }
+  if not all_have_places(wanted, spare, endless) { return 0 }
+  count_fitting(rooms_at(wanted, spare, endless + 1, 0), @offered(world.outcome.new_cards, day))
 }
 
 pub spec fn Run.is_seen(self, world: World, day: Int, card: Int) -> Bool {
   mark = world.marks.get(card) else return false
-  (mark.due_day <= day and has_place(world.marks, rides_on(@rides, day), card))
+  (mark.due_day <= day and has_place(world.marks, @rides_of(day), card))
+    or @is_early(world, day, card)
     or 0 <= (@course.ranks.get(card) else -1) - world.outcome.new_cards < @added(world, day)
 }
 

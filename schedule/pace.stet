@@ -2,6 +2,7 @@
 
 part proofs/pace
 
+import ./absences { Absences, covers }
 import ./meaning { Course, Outcome, Run, course_of, total_grows, total_of }
 import ./progress { Progress }
 import ./session { Seconds }
@@ -39,7 +40,7 @@ pub data Forecast {
   // The due cards that are left at the end of each day, from tomorrow on, as seconds of work.
   backlog_seconds: List<Int>,
   // The largest of those on a day that counts, which is one with at least half of her usual riding.
-  // Cards pile up over a weekend at any pace.
+  // Cards pile up over a weekend at any pace. A forecast with her breaks leaves out their days too.
   peak_backlog_seconds: Int,
 }
 
@@ -80,6 +81,23 @@ pub fn outlook(progress: Progress, rides: Rides, options: Options) -> Outlook {
   }
 
   Outlook { pace, backlog_limit_seconds: limit, forecasts }
+}
+
+// What to expect at the chosen pace, with no rides in her breaks and early reviews ahead of them.
+pub fn forecast_with_breaks(
+  ahead: Outlook,
+  progress: Progress,
+  rides: Rides,
+  options: Options,
+  away: Absences,
+) -> Forecast {
+  proved require ahead.pace < ahead.forecasts.size
+    and has_true_forecasts(ahead, progress, rides, options)
+  claim is_true_with_breaks(result, ahead, progress, rides, options, away)
+
+  if away.is_empty() { return ahead.forecasts[ahead.pace] }
+  simulation = Simulation(progress, options.days)
+  forecast_at(simulation, rides, ahead.pace, options, days_that_count(rides), away)
 }
 
 // Returns a forecast for each pace from 0, up to the first that isn't manageable.
@@ -239,25 +257,32 @@ fn forecast_at(
   pace: Size,
   options: Options,
   counted: CountedDays,
+  away: Absences = Absences {},
 ) -> Forecast {
   proved require simulation.days == options.days and are_counted(counted, rides)
-  claim result.is_at(pace, simulation.course, rides, options)
+  claim result.is_at(pace, simulation.course, rides, options, away)
 
   var total = Future.zero(options.days)
   for trial in 0..options.trials {
-    invariant total_of(simulation.course, rides, pace, options.days, trial).matches(total)
+    invariant total_of(simulation.course, rides, pace, options.days, trial, away).matches(total)
 
-    future = simulation.run(rides, pace, trial)
+    future = simulation.run(rides, pace, trial, away)
     total.add(future)
   }
 
-  mean_of(total, options.trials, pace, counted)
+  mean_of(total, options.trials, pace, counted, away)
 }
 
-fn mean_of(total: Future, trials: Positive, pace: Size, counted: CountedDays) -> Forecast {
+fn mean_of(
+  total: Future,
+  trials: Positive,
+  pace: Size,
+  counted: CountedDays,
+  away: Absences = Absences {},
+) -> Forecast {
   claim result.pace == pace
   claim every rides: Rides {
-    if are_counted(counted, rides) { result.has_its_peak(rides) }
+    if are_counted(counted, rides) { result.has_its_peak(rides, away) }
   }
 
   claim result.is_mean_of(
@@ -276,19 +301,19 @@ fn mean_of(total: Future, trials: Positive, pace: Size, counted: CountedDays) ->
     new_cards: total.new_cards.ceil_div(trials),
     full_days: total.full_days.ceil_div(trials),
     short_days: total.short_days.ceil_div(trials),
-    peak_backlog_seconds: peak_of(backlog_seconds, counted),
+    peak_backlog_seconds: peak_of(backlog_seconds, counted, away),
     backlog_seconds,
   }
 }
 
-fn peak_of(backlog_seconds: [Int], counted: CountedDays) -> Int {
+fn peak_of(backlog_seconds: [Int], counted: CountedDays, away: Absences) -> Int {
   claim every rides: Rides {
-    if are_counted(counted, rides) { is_peak(result, backlog_seconds, rides) }
+    if are_counted(counted, rides) { is_peak(result, backlog_seconds, rides, away) }
   }
 
   var peak = 0
   for day, seconds in backlog_seconds {
-    if counted[day % counted.size] { peak = max(peak, seconds) }
+    if counted[day % counted.size] and not away.is_break(day + 1) { peak = max(peak, seconds) }
   }
 
   peak
@@ -302,7 +327,9 @@ pub spec fn Outlook.keeps_to(self, options: Options, rides: Rides) -> Bool {
   is_limit(@backlog_limit_seconds, options, rides)
     and @pace <= options.max_pace
     and @pace < @forecasts.size
-    and (every at, forecast in @forecasts { forecast.pace == at and forecast.has_its_peak(rides) })
+    and (every at, forecast in @forecasts {
+      forecast.pace == at and forecast.has_its_peak(rides, Absences {})
+    })
     and (@pace == 0 or has_day_that_counts(options.days, rides))
     and if @pace > 0 {
       every forecast in @forecasts[..@pace + 1] {
@@ -337,6 +364,19 @@ pub spec fn has_true_forecasts(
   are_forecasts(ahead.forecasts, course_of(progress), rides, options, ahead.backlog_limit_seconds)
 }
 
+// So is the one with her breaks, which is at the chosen pace. With none, it's that pace's own.
+pub spec fn is_true_with_breaks(
+  forecast: Forecast,
+  ahead: Outlook,
+  progress: Progress,
+  rides: Rides,
+  options: Options,
+  away: Absences,
+) -> Bool {
+  forecast.is_at(ahead.pace, course_of(progress), rides, options, away)
+    and if away.is_empty() { ahead.forecasts.get(ahead.pace) == forecast }
+}
+
 spec fn is_limit(limit: Int, options: Options, rides: Rides) -> Bool {
   if options.backlog_limit_seconds is some(given) { return limit == given }
   limit >= 300
@@ -369,16 +409,26 @@ spec fn are_forecasts(
   limit: Int,
 ) -> Bool {
   every pace, forecast in forecasts {
-    forecast.is_at(pace, course, rides, options)
+    forecast.is_at(pace, course, rides, options, Absences {})
       and (pace == forecasts.size - 1 or forecast.can_be_kept(limit))
   }
 }
 
 // It's the mean of the futures that meaning.stet gives for this pace.
-spec fn Forecast.is_at(self, pace: Int, course: Course, rides: Rides, options: Options) -> Bool {
+spec fn Forecast.is_at(
+  self,
+  pace: Int,
+  course: Course,
+  rides: Rides,
+  options: Options,
+  away: Absences,
+) -> Bool {
   @pace == pace
-    and @has_its_peak(rides)
-    and @is_mean_of(total_of(course, rides, @pace, options.days, options.trials), options.trials)
+    and @has_its_peak(rides, away)
+    and @is_mean_of(
+      total_of(course, rides, @pace, options.days, options.trials, away),
+      options.trials,
+    )
 }
 
 spec fn Forecast.is_mean_of(self, total: Outcome, trials: Positive) -> Bool {
@@ -388,15 +438,20 @@ spec fn Forecast.is_mean_of(self, total: Outcome, trials: Positive) -> Bool {
     and @backlog_seconds == total.backlog_seconds.map(seconds => seconds.ceil_div(trials))
 }
 
-spec fn Forecast.has_its_peak(self, rides: Rides) -> Bool {
-  is_peak(@peak_backlog_seconds, @backlog_seconds, rides)
+spec fn Forecast.has_its_peak(self, rides: Rides, away: Absences) -> Bool {
+  is_peak(@peak_backlog_seconds, @backlog_seconds, rides, away)
 }
 
 // A backlog starts tomorrow, as the timetable does.
-spec fn is_peak(peak: Int, backlog: [Int], rides: Rides) -> Bool {
+spec fn is_peak(peak: Int, backlog: [Int], rides: Rides, away: Absences) -> Bool {
   peak >= 0
-    and stays_within(peak, backlog, rides)
-    and (peak == 0 or any day, seconds in backlog { counts(day, rides) and seconds == peak })
+    and (every day, seconds in backlog { seconds <= peak or not can_peak(day, rides, away) })
+    and (peak == 0
+      or any day, seconds in backlog { can_peak(day, rides, away) and seconds == peak })
+}
+
+spec fn can_peak(day: Int, rides: Rides, away: Absences) -> Bool {
+  counts(day, rides) and not covers(away.breaks, day + 1)
 }
 
 spec fn stays_within(limit: Int, backlog: [Int], rides: Rides) -> Bool {

@@ -1,18 +1,20 @@
 // Plays out one possible future, a day at a time, with the same rules that make today's list.
 // This is the plain simulation, which defines the forecasts. fast.stet has the one that usually
-// runs.
+// picks the pace, but only this one knows about breaks.
 
 part proofs/simulation
 
 import ../memory/model { chances, interval }
+import ./absences { Absences, endless, is_wanted_early }
 import ./meaning {
   Course, Mark, Run, World, all_have_places, backlog, course_of, has_place, is_before, long_ago,
-  not_yet, rides_on, rooms_at, skip_turns, unseen_among,
+  not_yet, only_wanted, rides_on, rooms_at, skip_turns, unseen_among,
 }
 import ./progress { Memory, Progress, Standing }
 import ./rooms { count_fitting, rooms_after, sum_by_card }
 import ./session {
-  Agenda, Card, Seconds, Session, fill, left_out, new_count, times_in, times_new, times_reviewed,
+  Agenda, Card, Seconds, Session, fill, left_out, new_count, times_early, times_in, times_new,
+  times_reviewed,
 }
 
 // The lengths of her rides.
@@ -91,7 +93,8 @@ pub type Simulation {
 type State {
   memories: List<Memory?>,
   review_counts: List<Int>,
-  // The cards that fall due on each simulated day, so that no day looks at the whole deck.
+  // The cards that fall due on each simulated day, so that only a run-up looks at the whole deck.
+  // A card that's reviewed early isn't taken off its old day.
   calendar: List<List<Int>>,
 }
 
@@ -139,8 +142,14 @@ fn State.remember(edit self, card: Int, memory: Memory) {
 }
 
 // Each trial is a different run of luck.
-pub fn Simulation.run(self, rides: Rides, pace: Size, trial: Size) -> Future {
-  spec run = Run { course: @course, rides, pace, trial }
+pub fn Simulation.run(
+  self,
+  rides: Rides,
+  pace: Size,
+  trial: Size,
+  away: Absences = Absences {},
+) -> Future {
+  spec run = Run { course: @course, rides, pace, trial, away }
   claim run.world(@days + 1).outcome.matches(result) and result.backlog_seconds.size == @days
 
   var state = copy @start, due = copy @due
@@ -157,7 +166,8 @@ pub fn Simulation.run(self, rides: Rides, pace: Size, trial: Size) -> Future {
     @fall_due(edit state, edit due, day, proof_only(world.marks))
     quota = if day == 0 { @progress.quota_today(pace) } else { pace }
     offered = @unseen[future.new_cards..].first_items(quota)
-    agenda = fill(rides.on(day), due, [], offered)
+    early = @wanted_early(state, day, away, proof_only(world.marks))
+    agenda = fill(if away.is_break(day) { [] } else { rides.on(day) }, due, early, offered)
     proof fill_follows(run, world, day, due, @unseen, offered, agenda)
     @follow(
       agenda.sessions,
@@ -202,7 +212,10 @@ fn Simulation.fall_due(
     and state.mirrors(marks, day)
     and state.calendar.size == old state.calendar.size
 
+  // A card that was early is now due on another day, or on this one for a second time.
+  state.calendar[day].retain(card => state.memories[card]?.due_day() == day)
   state.calendar[day].sort()
+  state.calendar[day].dedup()
   spec fresh = state.calendar[day]
   prove every card: Int {
     fresh.count_of(card) == Int(day > 0 and is_due_on(day, card, marks))
@@ -220,6 +233,28 @@ fn Simulation.fall_due(
 
     due.push(@cards[card])
   }
+}
+
+// The soonest due come first, and ties go in the deck's order.
+fn Simulation.wanted_early(
+  self,
+  state: State,
+  day: Size,
+  away: Absences,
+  marks: ProofOnly<List<Mark>>,
+) -> List<Card> {
+  proved require are_cards(@cards, marks) and are_memories(state.memories, marks)
+  claim is_queue(result, only_wanted(marks, day, away), endless)
+
+  coming_up = away.coming_up(day)
+  if coming_up.is_empty() { return [] }
+  var wanted = @cards.filter(
+    card => state.memories[card.id] is some(memory) and is_wanted_early(memory, day, coming_up)
+  )
+  wanted.sort_by_int(
+    card => state.memories[card.id]?.due_day() else panic("a wanted card has a memory")
+  )
+  wanted
 }
 
 // Has her see each card of the sessions, which takes the marks from `before` to `after`.
@@ -249,6 +284,7 @@ fn Simulation.follow(
       times_seen(sessions[..at + 1], id)
         == times_seen(sessions[..at], id)
           + times_in(session.reviews, id)
+          + times_in(session.early_reviews, id)
           + times_in(session.new_cards, id)
     }
 
@@ -259,6 +295,8 @@ fn Simulation.follow(
 
     @review_all(session.reviews, edit state, day, trial, proof_only(marks))
     spec marks = all_seen(session.reviews, marks, @course, day, trial)
+    @review_all(session.early_reviews, edit state, day, trial, proof_only(marks))
+    spec marks = all_seen(session.early_reviews, marks, @course, day, trial)
     @review_all(session.new_cards, edit state, day, trial, proof_only(marks))
     spec marks = all_seen(session.new_cards, marks, @course, day, trial)
   }

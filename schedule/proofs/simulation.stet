@@ -29,9 +29,11 @@ spec fn is_due_by(day: Int, card: Int, marks: [Mark]) -> Bool {
   0 <= card < marks.size and marks[card].due_day <= day
 }
 
+// It's unseen, or its last review wasn't after this day.
 spec fn can_see(card: Int, marks: [Mark], day: Int) -> Bool {
-  (is_due_by(day, card, marks) or is_due_on(not_yet, card, marks))
-    and 0 <= marks[card].reviews <= day
+  mark = marks.get(card) else return false
+  (mark.due_day == not_yet or mark.due_day - interval(mark.stability) <= day)
+    and 0 <= mark.reviews <= day
 }
 
 // The list has each card that's due by the day, once, in the order of their turns.
@@ -62,12 +64,11 @@ spec fn are_memories(memories: [Memory?], marks: [Mark]) -> Bool {
   }
 }
 
-// Each day after this one lists the cards that fall due on it, once.
+// Each day after this one lists the cards that fall due on it, and perhaps others of the deck.
 spec fn is_calendar(calendar: [List<Int>], marks: [Mark], day: Size) -> Bool {
   every later in day + 1..calendar.size {
-    every card: Int {
-      calendar[later].count_of(card) == Int(is_due_on(later, card, marks))
-    }
+    (every card in calendar[later] { 0 <= card < marks.size })
+      and every card, mark in marks { mark.due_day != later or calendar[later].has(card) }
   }
 }
 
@@ -114,7 +115,7 @@ proof fn first_unseen(numbered: [Standing], given: [Standing], count: Int) {
 }
 
 spec fn times_seen(sessions: [Session], id: Int) -> Int {
-  times_reviewed(sessions, id) + times_new(sessions, id)
+  times_reviewed(sessions, id) + times_early(sessions, id) + times_new(sessions, id)
 }
 
 spec fn all_seen(cards: [Card], marks: [Mark], course: Course, day: Int, trial: Size) -> [Mark] {
