@@ -1,7 +1,8 @@
 // Times a keen learner's plans, one for each riding day, with three years of reviews behind her.
-// The argument is the number of mornings. It prints a digest of the plans, to compare two builds.
+// The first argument is the number of mornings. Each pair after it is a break's first and last day,
+// counted from each morning. It prints a digest of the plans, to compare two builds.
 
-import forecaster { Card, Day, Model, Plan, Review, Rides, Seconds }
+import forecaster { Break, Card, Day, Model, Plan, Review, Rides, Seconds }
 import random
 
 const learner = Model {
@@ -73,7 +74,7 @@ fn Student.live_three_years(edit self, deck: [Card]) {
   }
 }
 
-fn digest(start: u64, plan: Plan) -> u64 {
+fn digest(start: u64, plan: Plan, has_breaks: Bool) -> u64 {
   model = plan.model
   var numbers: List<Int> = [plan.outlook.pace, plan.outlook.backlog_limit_seconds]
   for x in [model.known_stability, model.unknown_stability, model.growth, model.lapse_factor] {
@@ -81,12 +82,14 @@ fn digest(start: u64, plan: Plan) -> u64 {
   }
 
   for session in plan.sessions {
-    for card in session.reviews + session.new_cards { numbers.push(card.id) }
+    for card in session.reviews + session.early_reviews + session.new_cards { numbers.push(card.id) }
     numbers.push(session.seconds)
   }
 
   for card in plan.waiting { numbers.push(card.id) }
-  for forecast in plan.outlook.forecasts {
+  var forecasts = copy plan.outlook.forecasts
+  if has_breaks { forecasts.push(plan.forecast_with_breaks) }
+  for forecast in forecasts {
     numbers.extend([forecast.new_cards, forecast.full_days, forecast.short_days])
     numbers.extend(forecast.backlog_seconds)
     numbers.push(forecast.peak_backlog_seconds)
@@ -98,11 +101,13 @@ fn digest(start: u64, plan: Plan) -> u64 {
 }
 
 fn main() -> u8 {
-  mornings = Env.args().first()?.to_int() else {
-    Log.line("usage: mornings COUNT")
+  numbers = Env.args().filter_map(arg => arg.to_int())
+  if numbers.size != Env.args().size or numbers.size % 2 == 0 {
+    Log.line("usage: mornings COUNT [FIRST LAST]...")
     return 2
   }
 
+  mornings = numbers[0]
   var student = Student { rng: random.new(1) }
   deck = List.filled_by(20_000, id => Card {
     id,
@@ -118,14 +123,15 @@ fn main() -> u8 {
     timetable = List.filled_by(7, ahead => rides_on(day + 1 + ahead))
     rides = Rides { today: rides_on(day), timetable }
     if not rides.today.is_empty() {
+      breaks = numbers[1..].chunks(2).map(ends => Break { first_day: Day(day + ends[0]), last_day: Day(day + ends[1]) })
       start = Clock.monotonic()
-      plan = forecaster.plan(deck, student.log, day, rides)
+      plan = forecaster.plan(deck, student.log, day, rides, breaks: breaks)
       planning += Clock.monotonic() - start
 
-      hash = digest(hash, plan)
+      hash = digest(hash, plan, not breaks.is_empty())
       paces.push(plan.outlook.pace)
       for session in plan.sessions {
-        for card in session.reviews { student.review(card.id, day) }
+        for card in session.reviews + session.early_reviews { student.review(card.id, day) }
         for _ in session.new_cards { student.learn(day) }
       }
     }
