@@ -82,7 +82,10 @@ fn digest(start: u64, plan: Plan, has_breaks: Bool) -> u64 {
   }
 
   for session in plan.sessions {
-    for card in session.reviews + session.early_reviews + session.new_cards { numbers.push(card.id) }
+    for card in session.reviews + session.early_reviews + session.new_cards {
+      numbers.push(card.id)
+    }
+
     numbers.push(session.seconds)
   }
 
@@ -123,7 +126,8 @@ fn main() -> u8 {
     timetable = List.filled_by(7, ahead => rides_on(day + 1 + ahead))
     rides = Rides { today: rides_on(day), timetable }
     if not rides.today.is_empty() {
-      breaks = numbers[1..].chunks(2).map(ends => Break { first_day: Day(day + ends[0]), last_day: Day(day + ends[1]) })
+      breaks = numbers[1..].chunks(2)
+        .map(ends => Break { first_day: Day(day + ends[0]), last_day: Day(day + ends[1]) })
       start = Clock.monotonic()
       plan = forecaster.plan(deck, student.log, day, rides, breaks: breaks)
       planning += Clock.monotonic() - start

@@ -2,7 +2,6 @@
 
 import ../memory/history { Day }
 import ../memory/model { Stability, interval }
-import ./progress { Memory }
 import ./simulation { Rides }
 
 // She has no rides from the first day to the last, inclusive. Today's rides are still as given.
@@ -17,7 +16,7 @@ pub type DayAhead = Int where 1 <= it <= endless
 // The days from the first to the last, inclusive.
 pub data Span { first: DayAhead, last: DayAhead }
 
-pub fn Span.has(self, day: Int) -> Bool { @first <= day <= @last }
+pub fn Span.has(self, day: Int) -> Bool { (@first <= day) & (day <= @last) }
 
 // By default, she has none.
 pub data Absences {
@@ -85,10 +84,9 @@ pub fn Absences.coming_up(self, day: Size) -> List<Span> {
   @times_away.filter(span => 0 < span.first - day <= span.last - span.first + 1)
 }
 
-// `coming_up` is the day's own. The memory's last day is counted from today, as the others are.
-pub fn is_wanted_early(memory: Memory, day: Size, coming_up: [Span]) -> Bool {
-  2 * (day - memory.last_day) >= interval(memory.stability)
-    and coming_up.any(span => span.has(memory.due_day()))
+// All three days are counted from today, and `coming_up` is for `day`.
+pub fn is_wanted_early(halfway_day: Int, due_day: Int, day: Size, coming_up: [Span]) -> Bool {
+  (halfway_day <= day) & coming_up.any(span => span.has(due_day))
 }
 
 // The terms that the claims use.

@@ -90,8 +90,13 @@ pub type Simulation {
     and @start.calendar[0].is_empty()
     and @start.mirrors(@course.marks, 0)
 
+// An unseen card's are after every time away.
+data Dates { halfway_day: Int = not_yet, due_day: Int = not_yet }
+
 type State {
   memories: List<Memory?>,
+  // These follow from the memories, but a run-up asks for every card's on each of its days.
+  dates: List<Dates>,
   review_counts: List<Int>,
   // The cards that fall due on each simulated day, so that only a run-up looks at the whole deck.
   // A card that's reviewed early isn't taken off its old day.
@@ -106,6 +111,7 @@ pub fn Simulation.new(take progress: Progress, days: Size) -> Simulation {
   var numbered = progress
   var start = State {
     memories: [],
+    dates: [],
     review_counts: List.filled(numbered.standings.size, 0),
     calendar: List.filled(days + 1, []),
   }
@@ -117,10 +123,12 @@ pub fn Simulation.new(take progress: Progress, days: Size) -> Simulation {
     invariant start.review_counts.size == course.marks.size
       and every count in start.review_counts { count == 0 }
     invariant are_memories(start.memories, course.marks[..at])
+      and are_dates(start.dates, course.marks[..at])
       and is_calendar(start.calendar, course.marks[..at], 0)
 
     standing.card.id = at
     start.memories.push(none)
+    start.dates.push(Dates {})
     if standing.memory is some(memory) {
       start.remember(at, Memory(memory.stability, memory.last_day - today))
     }
@@ -138,6 +146,7 @@ fn State.remember(edit self, card: Int, memory: Memory) {
 
   @memories[card] = memory
   due_day = memory.due_day()
+  @dates[card] = Dates { halfway_day: memory.halfway_day(), due_day }
   if 0 < due_day < @calendar.size { @calendar[due_day].push(card) }
 }
 
@@ -213,7 +222,7 @@ fn Simulation.fall_due(
     and state.calendar.size == old state.calendar.size
 
   // A card that was early is now due on another day, or on this one for a second time.
-  state.calendar[day].retain(card => state.memories[card]?.due_day() == day)
+  state.calendar[day].retain(card => state.dates[card].due_day == day)
   state.calendar[day].sort()
   state.calendar[day].dedup()
   spec fresh = state.calendar[day]
@@ -243,17 +252,19 @@ fn Simulation.wanted_early(
   away: Absences,
   marks: ProofOnly<List<Mark>>,
 ) -> List<Card> {
-  proved require are_cards(@cards, marks) and are_memories(state.memories, marks)
+  proved require are_cards(@cards, marks) and are_dates(state.dates, marks)
   claim is_queue(result, only_wanted(marks, day, away), endless)
 
   coming_up = away.coming_up(day)
   if coming_up.is_empty() { return [] }
-  var wanted = @cards.filter(
-    card => state.memories[card.id] is some(memory) and is_wanted_early(memory, day, coming_up)
-  )
-  wanted.sort_by_int(
-    card => state.memories[card.id]?.due_day() else panic("a wanted card has a memory")
-  )
+  var wanted = List<Card>()
+  for card, dates in state.dates {
+    if is_wanted_early(dates.halfway_day, dates.due_day, day, coming_up) {
+      wanted.push(@cards[card])
+    }
+  }
+
+  wanted.sort_by_int(card => state.dates[card.id].due_day)
   wanted
 }
 

@@ -64,6 +64,14 @@ spec fn are_memories(memories: [Memory?], marks: [Mark]) -> Bool {
   }
 }
 
+spec fn are_dates(dates: [Dates], marks: [Mark]) -> Bool {
+  dates.size == marks.size and every card, mark in marks {
+    dates[card].due_day == mark.due_day
+      and (mark.due_day == not_yet
+        or dates[card].halfway_day == mark.due_day - interval(mark.stability) / 2)
+  }
+}
+
 // Each day after this one lists the cards that fall due on it, and perhaps others of the deck.
 spec fn is_calendar(calendar: [List<Int>], marks: [Mark], day: Size) -> Bool {
   every later in day + 1..calendar.size {
@@ -74,6 +82,7 @@ spec fn is_calendar(calendar: [List<Int>], marks: [Mark], day: Size) -> Bool {
 
 spec fn State.mirrors(self, marks: [Mark], day: Size) -> Bool {
   are_memories(@memories, marks)
+    and are_dates(@dates, marks)
     and is_calendar(@calendar, marks, day)
     and @calendar.size <= (1 << 56) + 1
     and @review_counts.size == marks.size
