@@ -2,13 +2,15 @@
 
 part proofs/pace
 
+import parallel
+
 import ./absences { Absences, covers }
 import ./meaning { Course, Outcome, Run, course_of, total_grows, total_of }
 import ./progress { Progress }
 import ./session { Seconds }
 import ./simulation { Future, Rides, Simulation, sum_too_large }
 import ./start { Start }
-import ./trials { Trials, max_trials }
+import ./trials { Trials, max_trials, trials_at_once }
 
 pub type Positive = Size where it >= 1
 
@@ -262,12 +264,22 @@ fn forecast_at(
   proved require simulation.days == options.days and are_counted(counted, rides)
   claim result.is_at(pace, simulation.course, rides, options, away)
 
-  var total = Future.zero(options.days)
-  for trial in 0..options.trials {
-    invariant total_of(simulation.course, rides, pace, options.days, trial, away).matches(total)
+  var total = Future.zero(options.days), done: Size = 0
+  while done < options.trials {
+    invariant done <= options.trials
+      and total_of(simulation.course, rides, pace, options.days, done, away).matches(total)
+    decreases options.trials - done
 
-    future = simulation.run(rides, pace, trial, away)
-    total.add(future)
+    count = min(trials_at_once, options.trials - done)
+    futures = parallel.filled_by(count, at => simulation.run(rides, pace, done + at, away))
+    for at, future in futures {
+      invariant total_of(simulation.course, rides, pace, options.days, done + at, away)
+        .matches(total)
+
+      total.add(future)
+    }
+
+    done += count
   }
 
   mean_of(total, options.trials, pace, counted, away)

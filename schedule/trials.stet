@@ -15,7 +15,7 @@ pub const max_trials = 1 << 30
 pub type TrialCount = Int where 1 <= it <= max_trials
 
 // Only the first few baselines are kept between calls, so that more trials take no more memory.
-const trials_at_once = 8
+pub const trials_at_once = 8
 
 // A job stays with one trial for several paces, so that its baseline stays in the cache.
 const paces_in_job = 12
