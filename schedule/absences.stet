@@ -84,9 +84,11 @@ pub fn Absences.coming_up(self, day: Size) -> List<Span> {
   @times_away.filter(span => 0 < span.first - day <= span.last - span.first + 1)
 }
 
-// All three days are counted from today, and `coming_up` is for `day`.
-pub fn is_wanted_early(halfway_day: Int, due_day: Int, day: Size, coming_up: [Span]) -> Bool {
-  (halfway_day <= day) & coming_up.any(span => span.has(due_day))
+// Both days are counted from today, and `coming_up` is for `day`. A simulation asks this of every
+// card, so it uses `&`, which needs no branch.
+pub fn is_wanted_early(due_day: Int, interval_days: u16, day: Size, coming_up: [Span]) -> Bool {
+  is_half_over = due_day <= day + interval_days / 2
+  is_half_over & coming_up.any(span => span.has(due_day))
 }
 
 // The terms that the claims use.

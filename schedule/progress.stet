@@ -21,9 +21,6 @@ pub fn Memory.new(stability: Stability, last_day: AnyDay) -> Memory {
 
 pub fn Memory.due_day(self) -> Int { @last_day + interval(@stability) }
 
-// The first day on which at least half of its interval has passed.
-pub fn Memory.halfway_day(self) -> Int { @last_day + interval(@stability).ceil_div(2) }
-
 // A card that she has never seen has no memory.
 pub data Standing { card: Card, memory: Memory? }
   where Day.min_value() <= (memory?.last_day else 0) <= Day.max_value()
@@ -34,7 +31,7 @@ pub fn Standing.is_due(self, today: Day) -> Bool {
 
 fn Standing.is_wanted(self, today: Day, coming_up: [Span]) -> Bool {
   @memory is some(memory)
-    and is_wanted_early(memory.halfway_day() - today, memory.due_day() - today, 0, coming_up)
+    and is_wanted_early(memory.due_day() - today, u16(interval(memory.stability)), 0, coming_up)
 }
 
 pub data Progress {

@@ -4,7 +4,7 @@
 
 part proofs/simulation
 
-import ../memory/model { chances, interval }
+import ../memory/model { Stability, chances, interval, min_stability }
 import ./absences { Absences, endless, is_wanted_early }
 import ./meaning {
   Course, Mark, Run, World, all_have_places, backlog, course_of, has_place, is_before, long_ago,
@@ -90,13 +90,12 @@ pub type Simulation {
     and @start.calendar[0].is_empty()
     and @start.mirrors(@course.marks, 0)
 
-// An unseen card's are after every time away.
-data Dates { halfway_day: Int = not_yet, due_day: Int = not_yet }
+// A memory with its due day worked out, since a run-up asks for every card's on each of its days.
+// The defaults are an unseen card's.
+data Scheduled { stability: Stability = min_stability, interval: u16 = 1, due_day: Int = not_yet }
 
 type State {
-  memories: List<Memory?>,
-  // These follow from the memories, but a run-up asks for every card's on each of its days.
-  dates: List<Dates>,
+  scheduled: List<Scheduled>,
   review_counts: List<Int>,
   // The cards that fall due on each simulated day, so that only a run-up looks at the whole deck.
   // A card that's reviewed early isn't taken off its old day.
@@ -110,8 +109,7 @@ pub fn Simulation.new(take progress: Progress, days: Size) -> Simulation {
   spec course = course_of(given)
   var numbered = progress
   var start = State {
-    memories: [],
-    dates: [],
+    scheduled: [],
     review_counts: List.filled(numbered.standings.size, 0),
     calendar: List.filled(days + 1, []),
   }
@@ -122,13 +120,11 @@ pub fn Simulation.new(take progress: Progress, days: Size) -> Simulation {
     invariant start.calendar.size == days + 1 and start.calendar[0].is_empty()
     invariant start.review_counts.size == course.marks.size
       and every count in start.review_counts { count == 0 }
-    invariant are_memories(start.memories, course.marks[..at])
-      and are_dates(start.dates, course.marks[..at])
+    invariant are_scheduled(start.scheduled, course.marks[..at])
       and is_calendar(start.calendar, course.marks[..at], 0)
 
     standing.card.id = at
-    start.memories.push(none)
-    start.dates.push(Dates {})
+    start.scheduled.push(Scheduled {})
     if standing.memory is some(memory) {
       start.remember(at, Memory(memory.stability, memory.last_day - today))
     }
@@ -142,11 +138,11 @@ pub fn Simulation.new(take progress: Progress, days: Size) -> Simulation {
 }
 
 fn State.remember(edit self, card: Int, memory: Memory) {
-  proved require 0 <= card < @memories.size
+  proved require 0 <= card < @scheduled.size
 
-  @memories[card] = memory
-  due_day = memory.due_day()
-  @dates[card] = Dates { halfway_day: memory.halfway_day(), due_day }
+  days = u16(interval(memory.stability))
+  due_day = memory.last_day + days
+  @scheduled[card] = Scheduled { stability: memory.stability, interval: days, due_day }
   if 0 < due_day < @calendar.size { @calendar[due_day].push(card) }
 }
 
@@ -222,7 +218,7 @@ fn Simulation.fall_due(
     and state.calendar.size == old state.calendar.size
 
   // A card that was early is now due on another day, or on this one for a second time.
-  state.calendar[day].retain(card => state.dates[card].due_day == day)
+  state.calendar[day].retain(card => state.scheduled[card].due_day == day)
   state.calendar[day].sort()
   state.calendar[day].dedup()
   spec fresh = state.calendar[day]
@@ -252,19 +248,17 @@ fn Simulation.wanted_early(
   away: Absences,
   marks: ProofOnly<List<Mark>>,
 ) -> List<Card> {
-  proved require are_cards(@cards, marks) and are_dates(state.dates, marks)
+  proved require are_cards(@cards, marks) and are_scheduled(state.scheduled, marks)
   claim is_queue(result, only_wanted(marks, day, away), endless)
 
   coming_up = away.coming_up(day)
   if coming_up.is_empty() { return [] }
   var wanted = List<Card>()
-  for card, dates in state.dates {
-    if is_wanted_early(dates.halfway_day, dates.due_day, day, coming_up) {
-      wanted.push(@cards[card])
-    }
+  for card, next in state.scheduled {
+    if is_wanted_early(next.due_day, next.interval, day, coming_up) { wanted.push(@cards[card]) }
   }
 
-  wanted.sort_by_int(card => state.dates[card.id].due_day)
+  wanted.sort_by_int(card => state.scheduled[card.id].due_day)
   wanted
 }
 
@@ -361,10 +355,11 @@ fn Simulation.review(
 
   draw = luck(trial, card, state.review_counts[card])
   state.review_counts[card] += 1
-  stability = if state.memories[card] is some(memory) {
-    gap = F32(day - memory.last_day)
-    recalled = draw < F64(chances(memory.stability, gap).recall)
-    @progress.model.next_stability(memory.stability, gap, recalled)
+  before = state.scheduled[card]
+  stability = if before.due_day != not_yet {
+    gap = F32(day - before.due_day + before.interval)
+    recalled = draw < F64(chances(before.stability, gap).recall)
+    @progress.model.next_stability(before.stability, gap, recalled)
   } else {
     @progress.model.first_stability(draw < @progress.first_recall)
   }

@@ -33,6 +33,7 @@ spec fn is_due_by(day: Int, card: Int, marks: [Mark]) -> Bool {
 spec fn can_see(card: Int, marks: [Mark], day: Int) -> Bool {
   mark = marks.get(card) else return false
   (mark.due_day == not_yet or mark.due_day - interval(mark.stability) <= day)
+    and mark.due_day >= long_ago
     and 0 <= mark.reviews <= day
 }
 
@@ -53,22 +54,11 @@ spec fn are_in_turn(due: [Card], marks: [Mark], day: Int) -> Bool {
     }
 }
 
-spec fn are_memories(memories: [Memory?], marks: [Mark]) -> Bool {
-  memories.size == marks.size and every card, mark in marks {
-    if memories[card] is some(memory) {
-      identical(memory.stability, mark.stability)
-        and memory.last_day + interval(memory.stability) == mark.due_day
-    } else {
-      mark.due_day == not_yet
-    }
-  }
-}
-
-spec fn are_dates(dates: [Dates], marks: [Mark]) -> Bool {
-  dates.size == marks.size and every card, mark in marks {
-    dates[card].due_day == mark.due_day
-      and (mark.due_day == not_yet
-        or dates[card].halfway_day == mark.due_day - interval(mark.stability) / 2)
+spec fn are_scheduled(scheduled: [Scheduled], marks: [Mark]) -> Bool {
+  scheduled.size == marks.size and every card, mark in marks {
+    identical(scheduled[card].stability, mark.stability)
+      and scheduled[card].interval == interval(mark.stability)
+      and scheduled[card].due_day == mark.due_day
   }
 }
 
@@ -81,8 +71,7 @@ spec fn is_calendar(calendar: [List<Int>], marks: [Mark], day: Size) -> Bool {
 }
 
 spec fn State.mirrors(self, marks: [Mark], day: Size) -> Bool {
-  are_memories(@memories, marks)
-    and are_dates(@dates, marks)
+  are_scheduled(@scheduled, marks)
     and is_calendar(@calendar, marks, day)
     and @calendar.size <= (1 << 56) + 1
     and @review_counts.size == marks.size
