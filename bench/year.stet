@@ -1,7 +1,8 @@
-// Lives through a year of plans with learners whose true memory the package isn't told, and then
-// plans for a very large history. The formulas here are written from README.md.
+// Lives through a year of plans with learners whose true memory the package isn't told, and
+// through a holiday, and then plans for a very large history. The formulas here are written from
+// README.md.
 
-import forecaster { Card, DatedModel, Day, Model, Plan, Review, Rides, Seconds }
+import forecaster { Break, Card, DatedModel, Day, Model, Plan, Review, Rides, Seconds, Session }
 import random
 
 const learner = Model {
@@ -47,15 +48,19 @@ fn Student.study(edit self, card: Int, day: Day) {
   @log.push(Review { card, day, recalled })
 }
 
+fn cards_of(session: Session) -> List<Card> {
+  session.reviews + session.early_reviews + session.new_cards
+}
+
 fn check_rules(plan: Plan, rides: [Seconds]) {
   check(plan.sessions.size == rides.size, "each ride has a session")
   var ids = plan.waiting.map(card => card.id)
   for at, session in plan.sessions {
-    seconds = session.reviews.sum(card => card.review_seconds)
+    seconds = (session.reviews + session.early_reviews).sum(card => card.review_seconds)
       + session.new_cards.sum(card => card.learning_seconds)
     check(seconds <= rides[at], "a session fits its ride")
     check(plan.waiting.is_empty() or session.new_cards.is_empty(), "due cards come first")
-    ids.extend((session.reviews + session.new_cards).map(card => card.id))
+    ids.extend(cards_of(session).map(card => card.id))
   }
 
   check(Set.of(ids).size == ids.size, "no card is listed twice")
@@ -77,7 +82,7 @@ fn live_a_year(edit student: Student, ride: Seconds) {
     check_rules(plan, rides.today)
     worst_backlog = max(worst_backlog, plan.waiting.sum(card => card.review_seconds))
     for session in plan.sessions {
-      for card in session.reviews + session.new_cards { student.study(card.id, day) }
+      for card in cards_of(session) { student.study(card.id, day) }
       busy += session.seconds
       riding += session.ride_seconds
     }
@@ -101,6 +106,35 @@ fn follow_a_learner_between_models() {
   var student = Student { truth, rng: random.new(2) }
   live_a_year(edit student, 1_200)
   check(student.models.any(entry => entry.from_day > 180), "her model changes late in the year")
+}
+
+// She's away on days 61 to 76. Returns the seconds left after her first day back, and what her plan
+// of three weeks before she left had forecast for them.
+fn come_back(breaks: [Break]) -> (Int, Int) {
+  deck = List.filled_by(6_000, id => Card { id })
+  var student = Student { truth: learner, rng: random.new(3) }, left = 0, expected = 0
+  for day in Day(0)..=77 {
+    if 61 <= day <= 76 { continue }
+    timetable = List.filled_by(7, ahead => weekday_rides(day + 1 + ahead, 1_200))
+    rides = Rides { today: weekday_rides(day, 1_200), timetable }
+    plan = forecaster.plan_with(learner, deck, student.log, day, rides, breaks: breaks)
+    check_rules(plan, rides.today)
+    for card in plan.sessions.flat_map(cards_of) { student.study(card.id, day) }
+    left = plan.waiting.sum(card => card.review_seconds)
+    if day == 40 {
+      expected = plan.forecast_with_breaks.backlog_seconds[77 - 41]
+    }
+  }
+
+  (left, expected)
+}
+
+fn take_a_holiday() {
+  (left, expected) = come_back([Break { first_day: 63, last_day: 74 }])
+  (unprepared, _) = come_back([])
+  Console.print("after a holiday: {left} s left, {expected} s forecast, {unprepared} s unprepared")
+  check(3 * left < 2 * unprepared, "giving her break takes a third or more off her backlog")
+  check((left - expected).abs() <= 1_200, "the forecast is right to within a ride")
 }
 
 fn plan_a_large_history() {
@@ -127,10 +161,20 @@ fn plan_a_large_history() {
   listed = forecaster.plan(deck, student.log, 3_550, rides, models: models)
   Console.print("with {models.size} models: in {Clock.monotonic() - again}")
   check(listed == Plan { ..plan, models }, "a list of one model changes nothing else")
+
+  // Every day of the forecast is in the run-up to the last of these.
+  var breaks = List.filled_by(100, at => Break { first_day: Day(30 * at), last_day: Day(31 * at) })
+  breaks.push(Break { first_day: 3_700, last_day: 200_000 })
+  last = Clock.monotonic()
+  leaving = forecaster.plan(deck, student.log, 3_550, rides, breaks: breaks)
+  Console.print("with {breaks.size} breaks: in {Clock.monotonic() - last}")
+  check_rules(leaving, rides.today)
+  check(leaving.outlook == plan.outlook, "breaks don't change the pace")
 }
 
 fn main() {
   follow_a_standard_learner()
   follow_a_learner_between_models()
+  take_a_holiday()
   plan_a_large_history()
 }

@@ -1,12 +1,16 @@
-// A made-up commuter follows her plan for ten weeks, and then we print the next day's.
+// A made-up commuter follows her plan for ten weeks, and then we print the next day's. It's
+// the week before her holiday.
 
-import forecaster { Card, DatedModel, Day, Plan, Review, Rides, Seconds }
+import forecaster { Break, Card, DatedModel, Day, Plan, Review, Rides, Seconds }
 import random
 
 // Day 0 is a Monday. She rides 12 minutes to work and 8 back, and stays at home on weekends.
 fn rides_on(day: Int) -> List<Seconds> {
   if day % 7 < 5 { [12 * 60, 8 * 60] } else { [] }
 }
+
+// Two working weeks, from a Monday to a Friday.
+const holiday = Break { first_day: 77, last_day: 88 }
 
 fn rides_from(today: Day) -> Rides {
   Rides {
@@ -24,6 +28,8 @@ fn print_plan(plan: Plan) {
   for at, session in plan.sessions {
     Console.print("Ride {at + 1}: {session.seconds} of {session.ride_seconds} seconds")
     Console.print("  {session.reviews.size} to review {first_ids(session.reviews)}".trim_end())
+    early = session.early_reviews
+    Console.print("  {early.size} to review early {first_ids(early)}".trim_end())
     Console.print("  {session.new_cards.size} new {first_ids(session.new_cards)}".trim_end())
   }
 
@@ -39,19 +45,29 @@ fn print_plan(plan: Plan) {
   }
 }
 
+fn print_return(plan: Plan, today: Day) {
+  forecast = plan.forecast_with_breaks
+  Console.print("With her holiday, she starts {forecast.new_cards} cards, and comes back to this:")
+
+  // A forecast starts tomorrow. These days go from the Sunday after her holiday to the Friday.
+  for day in holiday.last_day + 2..=holiday.last_day + 7 {
+    Console.print("  {forecast.backlog_seconds[day - today - 1]} s left after day {day}")
+  }
+}
+
 fn main() {
   deck = List.filled_by(3_000, id => Card { id, review_seconds: 6 + id % 5, learning_seconds: 25 })
   var reviews = List<Review>(), models = List<DatedModel>(), rng = random.new(1)
   today: Day = 72
   for day in 0..today {
-    plan = forecaster.plan(deck, reviews, day, rides_from(day), models: models)
+    plan = forecaster.plan(deck, reviews, day, rides_from(day), models: models, breaks: [holiday])
 
     // A real app would store this list with her reviews. It keeps each card's due day in place.
     models = plan.models
 
     // A real app would show each card here, and record her answer.
     for session in plan.sessions {
-      for card in session.reviews {
+      for card in session.reviews + session.early_reviews {
         reviews.push(Review { card: card.id, day, recalled: rng.chance(0.9) })
       }
 
@@ -61,7 +77,8 @@ fn main() {
     }
   }
 
-  plan = forecaster.plan(deck, reviews, today, rides_from(today), models: models)
+  plan = forecaster.plan(deck, reviews, today, rides_from(today), models: models, breaks: [holiday])
   Console.print("After {reviews.size} reviews, the best fit is {plan.model}")
   print_plan(plan)
+  print_return(plan, today)
 }

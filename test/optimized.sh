@@ -20,3 +20,7 @@ stet build bench/agree.stet --no-avx512 -o "$out/agree"
 stet build bench/mornings.stet -o "$out/mornings"
 "$out/mornings" 20 | grep 'digest 007e9eee3368457d$'
 STET_CORES=1 "$out/mornings" 20 | grep 'digest 007e9eee3368457d$'
+
+# Nor may it change the plans with three breaks ahead.
+"$out/mornings" 20 10 16 40 53 100 113 | grep 'digest 1ab8be66f6248c5d$'
+STET_CORES=1 "$out/mornings" 20 10 16 40 53 100 113 | grep 'digest 1ab8be66f6248c5d$'
