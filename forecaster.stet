@@ -18,8 +18,8 @@ import ./schedule/absences { Absences }
 import ./schedule/pace { forecast_with_breaks, has_true_forecasts, is_true_with_breaks, outlook }
 import ./schedule/progress { Progress, is_wanted_today, memory_in, memory_is_the_logs }
 import ./schedule/session {
-  are_all_early, are_among, fill, fits_rides, has_no_room, has_no_room_for_next, new_count,
-  starts_the_first, takes_from, times_early, times_in, times_new, times_reviewed,
+  are_all_early, are_among, are_early_if_room, fill, fits_rides, has_no_room, has_no_room_for_next,
+  new_count, starts_the_first, takes_from, times_early, times_in, times_new, times_reviewed,
 }
 import ./schedule/simulation
 
@@ -190,6 +190,12 @@ fn progress_of(
   }
 
   claim if succeeds { reads_the_log(result, deck, reviews, today) }
+  claim if succeeds {
+    every away: Absences {
+      result.wanted_cards(away) == wanted_in(deck, reviews, result.models, today, away)
+    }
+  }
+
   claim if succeeds { result.started_today == started_on(today, reviews) }
   claim if succeeds {
     every review in reviews { review.day <= today }
@@ -244,16 +250,16 @@ fn plan_from(
   options: Options,
   breaks: [Break],
 ) -> Plan fails Problem {
-  proved require current.cards() == deck and has_no_repeats(current, deck)
+  proved require current.cards() == deck and every id: CardId { times_in(deck, id) <= 1 }
   claim if succeeds {
     result.keeps_the_rules(deck, rides) and result.outlook.keeps_to(options, rides)
   }
 
+  claim if succeeds { result.has_the_due_cards(current) }
   claim if succeeds {
     absent = Absences(breaks, current.today, rides)
     wanted = current.wanted_cards(absent)
-    result.has_the_due_cards(current)
-      and result.has_the_early_cards(wanted)
+    result.has_the_early_cards(wanted)
       and result.has_the_next_new_cards(current.unseen_cards(), current.started_today, wanted)
       and result.outlook.is_the_fastest(
         options,
@@ -505,6 +511,10 @@ spec fn wanted_in(
   today: Day,
   away: Absences,
 ) -> [Card] {
+  claim every id: CardId {
+    if is_seen_on(today, id, reviews) { times_in(result, id) == 0 }
+  }
+
   deck.filter(card => is_wanted_today(memory_in(reviews, card.id, models), today, away))
 }
 
@@ -538,12 +548,7 @@ spec fn Plan.has_the_due_cards(self, current: Progress) -> Bool {
 spec fn Plan.has_the_early_cards(self, wanted: [Card]) -> Bool {
   (every id: CardId {
     times_early(@sessions, id) <= if @waiting.is_empty() { times_in(wanted, id) } else { 0 }
-  })
-    and if @waiting.is_empty() {
-      every card in wanted {
-        times_early(@sessions, card.id) > 0 or has_no_room(@sessions, card.review_seconds)
-      }
-    }
+  }) and if @waiting.is_empty() { are_early_if_room(@sessions, wanted) }
 }
 
 // She only gets new cards once the due and the wanted cards all have a place, and then until the
@@ -584,6 +589,10 @@ spec fn reads_the_log(current: Progress, deck: [Card], reviews: [Review], today:
 proof fn standings_decide(current: Progress, deck: [Card], reviews: [Review]) {
   require current.cards() == deck, has_no_repeats(current, deck), current.follows(reviews)
   claim reads_the_log(current, deck, reviews, current.today)
+  claim every away: Absences {
+    current.wanted_cards(away) == wanted_in(deck, reviews, current.models, current.today, away)
+  }
+
   claim every standing in current.standings {
     (standing.memory is none) == not is_seen(standing.card.id, reviews)
   }

@@ -27,6 +27,9 @@ pub data Absences {
 }
 
 pub fn Absences.new(breaks: [Break], today: Day, rides: Rides) -> Absences {
+  claim never panics
+  claim terminates
+
   var ahead = List<Span>(), widened = List<Span>()
   for given in breaks {
     if given.last_day <= today { continue }
@@ -50,6 +53,8 @@ fn first_day_off(first: DayAhead, rides: Rides) -> DayAhead {
 
 // Goes on from a break's last day in the same way.
 fn last_day_off(last: DayAhead, rides: Rides) -> DayAhead {
+  proved require last < 1 << 32
+
   for day in last..last + rides.timetable.size {
     if has_riding(day + 1, rides) { return day }
   }
@@ -57,7 +62,9 @@ fn last_day_off(last: DayAhead, rides: Rides) -> DayAhead {
   endless
 }
 
-fn has_riding(day: Size, rides: Rides) -> Bool { rides.on(day).any(seconds => seconds > 0) }
+fn has_riding(day: DayAhead, rides: Rides) -> Bool {
+  rides.timetable[(day - 1) % rides.timetable.size].any(seconds => seconds > 0)
+}
 
 // Joins the spans that overlap or touch.
 fn joined(take spans: List<Span>) -> List<Span> {
@@ -81,12 +88,16 @@ pub fn Absences.is_break(self, day: Int) -> Bool { @breaks.any(span => span.has(
 // The times away whose run-ups include a day. Each starts more than twice as far off as the one
 // before it, so there are only ever a few.
 pub fn Absences.coming_up(self, day: Size) -> List<Span> {
+  claim every due_day: Int { covers(result, due_day) == @is_run_up(day, due_day) }
+
   @times_away.filter(span => 0 < span.first - day <= span.last - span.first + 1)
 }
 
 // Both days are counted from today, and `coming_up` is for `day`. A simulation asks this of every
 // card, so it uses `&`, which needs no branch.
 pub fn is_wanted_early(due_day: Int, interval_days: u16, day: Size, coming_up: [Span]) -> Bool {
+  claim result == (2 * (due_day - day) <= interval_days and covers(coming_up, due_day))
+
   is_half_over = due_day <= day + interval_days / 2
   is_half_over & coming_up.any(span => span.has(due_day))
 }
@@ -100,7 +111,12 @@ pub spec fn covers(spans: [Span], day: Int) -> Bool {
 // The card falls due in a time away whose run-up has this day, and at most half its interval is
 // left.
 pub spec fn Absences.wants(self, day: Int, due_day: Int, stability: Stability) -> Bool {
-  2 * (due_day - day) <= interval(stability) and any span in @times_away {
+  2 * (due_day - day) <= interval(stability) and @is_run_up(day, due_day)
+}
+
+// The first day is in the run-up to a time away that includes the second.
+spec fn Absences.is_run_up(self, day: Int, due_day: Int) -> Bool {
+  any span in @times_away {
     day < span.first <= due_day <= span.last and span.first - day <= span.last - span.first + 1
   }
 }

@@ -1,4 +1,5 @@
-// The fast simulation, which has the same futures as the plain one in simulation.stet.
+// The fast simulation, which has the same futures as the plain one in simulation.stet when
+// there are no breaks.
 //
 // It keeps cards in a pile for each day that they fall due, and never sorts one. On most days there
 // is room for whole piles, and then the order makes no difference. A pile has two parts: the
@@ -132,6 +133,7 @@ fn Runner.live_day(
   proved require @is_set_up()
     and @is_morning(today, @start.todays_pile + day, baseline)
     and identical(run.rides, @rides)
+    and run.away.is_empty()
   proved require first == world.outcome.new_cards
     and first + offered <= @start.unseen.size
     and world.is_valid(run.course, day)
@@ -151,6 +153,7 @@ fn Runner.live_day(
   @day = day
   @fall_due(pile, baseline, proof_only(today))
   added = @ride(first, offered, baseline, proof_only(today))
+  proof run.without_absences(world, day)
   prove added == run.added(world, day)
 
   spec change = Change { course: run.course, day, before: today.marks, after }

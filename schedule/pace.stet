@@ -2,8 +2,6 @@
 
 part proofs/pace
 
-import parallel
-
 import ./absences { Absences, covers }
 import ./meaning { Course, Outcome, Run, course_of, total_grows, total_of }
 import ./progress { Progress }
@@ -271,7 +269,7 @@ fn forecast_at(
     decreases options.trials - done
 
     count = min(trials_at_once, options.trials - done)
-    futures = parallel.filled_by(count, at => simulation.run(rides, pace, done + at, away))
+    futures = simulation.run_trials(rides, pace, done, count, away) catch _ { sum_too_large() }
     for at, future in futures {
       invariant total_of(simulation.course, rides, pace, options.days, done + at, away)
         .matches(total)

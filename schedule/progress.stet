@@ -111,11 +111,24 @@ pub fn Progress.due(self) -> List<Card> {
 // The cards to review ahead of a time away. The soonest due come first, and ties go in the deck's
 // order.
 pub fn Progress.wanted_early(self, away: Absences) -> List<Card> {
-  claim is_permutation(result, @wanted_cards(away))
+  claim every id: CardId { times_in(result, id) == times_in(@wanted_cards(away), id) }
+  claim are_among(result, @cards()) and are_among(@wanted_cards(away), result)
+  claim every id: CardId {
+    @times_due(id) + times_in(result, id) + @times_unseen(id) <= times_in(@cards(), id)
+  }
 
+  proof @kinds_differ(away)
   coming_up = away.coming_up(0)
   if coming_up.is_empty() { return [] }
   var wanted = @standings.filter(standing => standing.is_wanted(@today, coming_up))
+  prove every standing in @standings {
+    standing.is_wanted(@today, coming_up) == is_wanted_today(standing.memory, @today, away)
+  }
+
+  prove identical(
+    wanted,
+    @standings.filter(standing => is_wanted_today(standing.memory, @today, away)),
+  )
   wanted.sort_by(standing => standing.memory?.due_day() else panic("a wanted card has a memory"))
   wanted.map(standing => standing.card)
 }
@@ -178,6 +191,13 @@ pub spec fn Progress.wanted_cards(self, away: Absences) -> [Card] {
   @standings
     .filter(standing => is_wanted_today(standing.memory, @today, away))
     .map(standing => standing.card)
+}
+
+// No card is more than one of due, wanted early and unseen.
+proof fn Progress.kinds_differ(self, away: Absences) {
+  claim every id: CardId {
+    @times_due(id) + times_in(@wanted_cards(away), id) + @times_unseen(id) <= times_in(@cards(), id)
+  }
 }
 
 pub spec fn is_wanted_today(memory: Memory?, today: Day, away: Absences) -> Bool {

@@ -50,6 +50,7 @@ pub fn fill(rides: [Seconds], due: [Card], early: [Card], offered: [Card]) -> Ag
 
   claim takes_from(result.sessions, due, early, offered) and are_among(result.waiting, due)
   claim starts_the_first(result.sessions, offered)
+  claim every id: CardId { times_new(result.sessions, id) <= times_in(offered, id) }
   claim result.waiting.is_empty() or new_count(result.sessions) == 0
 
   // A card is only left out if there's no room for it.
@@ -60,6 +61,17 @@ pub fn fill(rides: [Seconds], due: [Card], early: [Card], offered: [Card]) -> Ag
   spec learning_times = offered.map(card => Int(card.learning_seconds))
   spec spare = rooms_after(rides, review_times, due.size)
   claim result.waiting == left_out(rides, due, due.size)
+
+  // So do the early ones, in the time that's left.
+  spec unplaced = if result.waiting.is_empty() { left_out(spare, early, early.size) } else { early }
+  claim every id: CardId {
+    times_early(result.sessions, id) + times_in(unplaced, id) == times_in(early, id)
+  }
+
+  claim if result.waiting.is_empty() {
+    are_early_if_room(result.sessions, early)
+      and are_all_early(result.sessions, early) == unplaced.is_empty()
+  }
 
   // New cards get what the early ones leave.
   spec last_spare = rooms_after(spare, early.map(card => Int(card.review_seconds)), early.size)
@@ -81,7 +93,10 @@ pub fn fill(rides: [Seconds], due: [Card], early: [Card], offered: [Card]) -> Ag
   var waiting = List<Card>()
   for at, card in due {
     invariant fits_rides(sessions, rides) and new_count(sessions) == 0
-    invariant every id: CardId { times_new(sessions, id) == 0 }
+    invariant every id: CardId {
+      times_new(sessions, id) == 0 and times_early(sessions, id) == 0
+    }
+
     invariant every id: CardId {
       times_reviewed(sessions, id) + times_in(waiting, id) == times_in(due[..at], id)
     }
@@ -94,7 +109,7 @@ pub fn fill(rides: [Seconds], due: [Card], early: [Card], offered: [Card]) -> Ag
     if not place_review(edit sessions, card) { waiting.push(card) }
   }
 
-  if waiting.is_empty() and place_early(edit sessions, early) {
+  if waiting.is_empty() and place_early(edit sessions, early, proof_only(spare)) {
     start_new(edit sessions, offered, proof_only(last_spare))
   }
 
@@ -108,9 +123,31 @@ fn place_review(edit sessions: List<Session>, card: Card) -> Bool {
 }
 
 // Returns whether every card found a place.
-fn place_early(edit sessions: List<Session>, early: [Card]) -> Bool {
+fn place_early(edit sessions: List<Session>, early: [Card], rooms: ProofOnly<List<Int>>) -> Bool {
+  spec times = early.map(card => Int(card.review_seconds))
+  spec unplaced = left_out(rooms, early, early.size)
+  proved require have_rooms(sessions, rooms) and every id: CardId { times_early(sessions, id) == 0 }
+  claim have_rooms(sessions, rooms_after(rooms, times, early.size))
+    and result == unplaced.is_empty()
+  claim every at, session in sessions { session.adds_early((old sessions)[at], early) }
+  claim every id: CardId {
+    times_early(sessions, id) + times_in(unplaced, id) == times_in(early, id)
+  }
+
+  claim are_early_if_room(sessions, early) and result == are_all_early(sessions, early)
+
   var all_fit = true
-  for card in early {
+  for at, card in early {
+    invariant have_rooms(sessions, rooms_after(rooms, times, at))
+      and all_fit == left_out(rooms, early, at).is_empty()
+    invariant every i, session in sessions { session.adds_early((old sessions)[i], early) }
+    invariant every id: CardId {
+      times_early(sessions, id) + times_in(left_out(rooms, early, at), id)
+        == times_in(early[..at], id)
+    }
+
+    invariant are_early_if_room(sessions, early[..at])
+
     if sessions.find_where(session => session.has_room(card.review_seconds)) is some(ride) {
       sessions[ride].add_early(card)
     } else {
@@ -118,6 +155,7 @@ fn place_early(edit sessions: List<Session>, early: [Card]) -> Bool {
     }
   }
 
+  prove all_fit or times_early(sessions, unplaced[0].id) < times_in(early, unplaced[0].id)
   all_fit
 }
 
@@ -228,6 +266,12 @@ pub spec fn has_no_room(sessions: [Session], seconds: Int) -> Bool {
   every session in sessions { session.seconds + seconds > session.ride_seconds }
 }
 
+pub spec fn are_early_if_room(sessions: [Session], cards: [Card]) -> Bool {
+  every card in cards {
+    times_early(sessions, card.id) > 0 or has_no_room(sessions, card.review_seconds)
+  }
+}
+
 pub spec fn are_all_early(sessions: [Session], cards: [Card]) -> Bool {
   every id: CardId { times_early(sessions, id) == times_in(cards, id) }
 }
@@ -255,6 +299,14 @@ spec fn Session.extends(self, before: Session, offered: [Card]) -> Bool {
     and @reviews == before.reviews
     and @early_reviews == before.early_reviews
     and are_among(@new_cards, offered)
+}
+
+// Only its early reviews have changed, and those that it has gained are among these.
+spec fn Session.adds_early(self, before: Session, early: [Card]) -> Bool {
+  @ride_seconds == before.ride_seconds
+    and @reviews == before.reviews
+    and @new_cards == before.new_cards
+    and every card in @early_reviews { before.early_reviews.has(card) or early.has(card) }
 }
 
 // Those of the first `count` due cards that fit in no ride when their turn comes.

@@ -4,7 +4,9 @@
 
 part proofs/simulation
 
-import ../memory/model { Stability, chances, interval, min_stability }
+import parallel
+
+import ../memory/model { Gap, Stability, chances, interval, min_stability }
 import ./absences { Absences, endless, is_wanted_early }
 import ./meaning {
   Course, Mark, Run, World, all_have_places, backlog, course_of, has_place, is_before, long_ago,
@@ -62,6 +64,9 @@ pub fn Future.add(edit self, other: Future) {
 pub fn sum_too_large() -> never {
   panic("no real deck, timetable or forecast has a sum this large")
 }
+
+// A trial fails with this instead, since it has to be proved that a parallel loop never panics.
+pub data BacklogTooLarge {}
 
 pub spec fn Future.is_sum_of(self, a: Future, b: Future) -> Bool {
   @new_cards == a.new_cards + b.new_cards
@@ -146,6 +151,26 @@ fn State.remember(edit self, card: Int, memory: Memory) {
   if 0 < due_day < @calendar.size { @calendar[due_day].push(card) }
 }
 
+// Runs `count` trials from `first` on, on all cores.
+pub fn Simulation.run_trials(
+  self,
+  rides: Rides,
+  pace: Size,
+  first: Size,
+  count: Size,
+  away: Absences,
+) -> List<Future> fails BacklogTooLarge {
+  proved require first + count <= 1 << 56
+  claim if succeeds {
+    result.size == count and every at, future in result {
+      run = Run { course: @course, rides, pace, trial: first + at, away }
+      run.world(@days + 1).outcome.matches(future) and future.backlog_seconds.size == @days
+    }
+  }
+
+  parallel.filled_by(count, at => @run(rides, pace, first + at, away))
+}
+
 // Each trial is a different run of luck.
 pub fn Simulation.run(
   self,
@@ -153,9 +178,13 @@ pub fn Simulation.run(
   pace: Size,
   trial: Size,
   away: Absences = Absences {},
-) -> Future {
+) -> Future fails BacklogTooLarge {
   spec run = Run { course: @course, rides, pace, trial, away }
-  claim run.world(@days + 1).outcome.matches(result) and result.backlog_seconds.size == @days
+  claim if succeeds {
+    run.world(@days + 1).outcome.matches(result) and result.backlog_seconds.size == @days
+  }
+
+  claim never panics
 
   var state = copy @start, due = copy @due
   var future = Future {}
@@ -173,7 +202,7 @@ pub fn Simulation.run(
     offered = @unseen[future.new_cards..].first_items(quota)
     early = @wanted_early(state, day, away, proof_only(world.marks))
     agenda = fill(if away.is_break(day) { [] } else { rides.on(day) }, due, early, offered)
-    proof fill_follows(run, world, day, due, @unseen, offered, agenda)
+    proof fill_follows(run, world, day, due, early, @unseen, offered, agenda)
     @follow(
       agenda.sessions,
       edit state,
@@ -189,7 +218,7 @@ pub fn Simulation.run(
     proof queue_is_backlog(due, run.marks_after(world, day), day)
     if day > 0 {
       seconds = due.sum(card => i128(card.review_seconds))
-      future.backlog_seconds.push(Int.of(seconds) else sum_too_large())
+      future.backlog_seconds.push(Int.of(seconds) else fail BacklogTooLarge {})
       if 0 < added < offered.size {
         future.short_days += 1
       } else if added > 0 {
@@ -219,9 +248,15 @@ fn Simulation.fall_due(
 
   // A card that was early is now due on another day, or on this one for a second time.
   state.calendar[day].retain(card => state.scheduled[card].due_day == day)
+  prove every card: Int {
+    state.calendar[day].has(card) == (day > 0 and is_due_on(day, card, marks))
+  }
+
   state.calendar[day].sort()
   state.calendar[day].dedup()
   spec fresh = state.calendar[day]
+  prove every card: Int { fresh.has(card) == (day > 0 and is_due_on(day, card, marks)) }
+  proof no_repeats(fresh)
   prove every card: Int {
     fresh.count_of(card) == Int(day > 0 and is_due_on(day, card, marks))
   }
@@ -255,10 +290,16 @@ fn Simulation.wanted_early(
   if coming_up.is_empty() { return [] }
   var wanted = List<Card>()
   for card, next in state.scheduled {
+    invariant are_wanted_up_to(card, wanted, only_wanted(marks, day, away))
+
     if is_wanted_early(next.due_day, next.interval, day, coming_up) { wanted.push(@cards[card]) }
   }
 
   wanted.sort_by_int(card => state.scheduled[card.id].due_day)
+  prove every card in wanted {
+    state.scheduled[card.id].due_day == only_wanted(marks, day, away)[card.id].due_day
+  }
+
   wanted
 }
 
@@ -352,12 +393,13 @@ fn Simulation.review(
   proved require state.mirrors(marks, day) and can_see(card, marks, day)
   claim state.mirrors(marks.with_item_at(card, @course.seen_on(day, trial, card, marks[card])), day)
   claim state.calendar.size == old state.calendar.size
+  claim never panics
 
   draw = luck(trial, card, state.review_counts[card])
   state.review_counts[card] += 1
   before = state.scheduled[card]
   stability = if before.due_day != not_yet {
-    gap = F32(day - before.due_day + before.interval)
+    gap = gap_of(day - before.due_day + before.interval)
     recalled = draw < F64(chances(before.stability, gap).recall)
     @progress.model.next_stability(before.stability, gap, recalled)
   } else {
@@ -365,6 +407,13 @@ fn Simulation.review(
   }
 
   state.remember(card, Memory(stability, day))
+}
+
+fn gap_of(days: Int) -> Gap {
+  proved require 0 <= days <= 1 << 57
+  claim never panics
+
+  F32(days)
 }
 
 // A number from 0 up to 1. It's a hash and not a stream, so a card has the same luck at every pace,

@@ -447,7 +447,7 @@ proof fn new_cards_follow(run: Run, day: Size, start: Start) {
   spec after = run.marks_after(world, day)
   spec first = world.outcome.new_cards
 
-  require identical(run.course, start.course), world.is_valid(run.course, day)
+  require identical(run.course, start.course), world.is_valid(run.course, day), run.away.is_empty()
 
   claim agree_until(day, evening, after)
   claim every card, mark in evening {

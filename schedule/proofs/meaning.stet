@@ -113,6 +113,27 @@ pub proof fn skip_turns(
   }
 }
 
+// This is all that the fast simulation has to follow.
+pub proof fn Run.without_absences(self, world: World, day: Int) {
+  spec rides = rides_on(@rides, day)
+
+  require @away.is_empty()
+
+  claim @rides_of(day) == rides
+  claim every card: Int { not @is_early(world, day, card) }
+  claim @added(world, day)
+    == if all_have_places(world.marks, rides, day) {
+      count_fitting(
+        rooms_at(world.marks, rides, day + 1, 0),
+        @offered(world.outcome.new_cards, day),
+      )
+    } else {
+      0
+    }
+
+  skip_turns(only_wanted(world.marks, day, @away), @spare(world, day), long_ago, 0, endless + 1, 0)
+}
+
 pub proof fn total_grows(run: Run, days: Size, was: Future, added: Future, now: Future) {
   require run.trial < 1 << 56,
     total_of(run.course, run.rides, run.pace, days, run.trial, run.away).matches(was)

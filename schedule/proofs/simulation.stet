@@ -54,6 +54,21 @@ spec fn are_in_turn(due: [Card], marks: [Mark], day: Int) -> Bool {
     }
 }
 
+// The list has the wanted ones among the deck's first `count` cards, in the deck's order.
+spec fn are_wanted_up_to(count: Int, cards: [Card], wanted: [Mark]) -> Bool {
+  (every card in cards {
+    card.id < count
+      and is_due_by(endless, card.id, wanted)
+      and card.review_seconds == wanted[card.id].seconds
+  })
+    and (every id: Int {
+      times_in(cards, id) == Int(id < count and is_due_by(endless, id, wanted))
+    })
+    and every j in 0..cards.size {
+      every i in 0..j { cards[i].id < cards[j].id }
+    }
+}
+
 spec fn are_scheduled(scheduled: [Scheduled], marks: [Mark]) -> Bool {
   scheduled.size == marks.size and every card, mark in marks {
     identical(scheduled[card].stability, mark.stability)
@@ -85,6 +100,14 @@ spec fn is_numbered_up_to(count: Int, numbered: [Standing], given: [Standing]) -
       and standing.card.review_seconds == given[at].card.review_seconds
       and standing.card.learning_seconds == given[at].card.learning_seconds
   }
+}
+
+proof fn no_repeats(cards: [Int]) {
+  require every j in 0..cards.size {
+    every i in 0..j { cards[i] < cards[j] }
+  }
+
+  claim every card: Int { cards.count_of(card) == Int(cards.has(card)) }
 }
 
 proof fn first_queue(numbered: Progress, given: Progress, due: [Card]) {
@@ -210,6 +233,34 @@ proof fn waiting_follows(due: [Card], marks: [Mark], rides: [Int], day: Int, cou
   }
 }
 
+// What's left of the rides and of the queue, once every card has had its turn.
+proof fn queue_follows(due: [Card], marks: [Mark], rides: [Int], day: Int) {
+  require is_queue(due, marks, day),
+    0 <= day,
+    marks.size <= 1 << 56,
+    every mark in marks { mark.due_day >= long_ago }
+
+  spec waiting = left_out(rides, due, due.size)
+  claim rooms_after(rides, due.map(card => Int(card.review_seconds)), due.size)
+    == rooms_at(marks, rides, day + 1, 0)
+  claim are_in_turn(waiting, marks, day)
+  claim every id: Int {
+    times_in(waiting, id) == Int(is_due_by(day, id, marks) and not has_place(marks, rides, id))
+  }
+
+  claim every card in waiting {
+    times_in(waiting, card.id) > 0 and not has_place(marks, rides, card.id)
+  }
+
+  claim waiting.is_empty() == all_have_places(marks, rides, day)
+
+  turns_follow(due, marks, rides, day, due.size)
+  waiting_follows(due, marks, rides, day, due.size)
+  prove every id, mark in marks {
+    times_in(waiting, id) == Int(mark.due_day <= day and not has_place(marks, rides, id))
+  }
+}
+
 proof fn started_by_rank(unseen: [Card], course: Course, from: Int, to: Int) {
   require course.is_valid(), are_unseen(unseen, course), 0 <= from <= to <= unseen.size
   decreases to
@@ -226,16 +277,22 @@ proof fn fill_follows(
   world: World,
   day: Size,
   due: [Card],
+  early: [Card],
   unseen: [Card],
   offered: [Card],
   agenda: Agenda,
 ) {
-  spec rides = rides_on(run.rides, day)
+  spec rides = run.rides_of(day)
+  spec spare = rooms_after(rides, due.map(card => Int(card.review_seconds)), due.size)
+  spec wanted = only_wanted(world.marks, day, run.away)
+  spec unplaced = if agenda.waiting.is_empty() { left_out(spare, early, early.size) } else { early }
   spec started = world.outcome.new_cards
   spec added = new_count(agenda.sessions)
 
   require run.course.is_valid(), world.is_valid(run.course, day), world.marks.size <= 1 << 56
-  require is_queue(due, world.marks, day), are_unseen(unseen, run.course)
+  require is_queue(due, world.marks, day),
+    is_queue(early, wanted, endless),
+    are_unseen(unseen, run.course)
   require offered == unseen[started..started + run.offered(started, day).size]
   require agenda.waiting == left_out(rides, due, due.size), 0 <= added <= offered.size
   require every id: Int {
@@ -246,10 +303,14 @@ proof fn fill_follows(
     times_new(agenda.sessions, id) == times_in(offered[..added], id)
   }
 
+  require every id: Int {
+    times_early(agenda.sessions, id) + times_in(unplaced, id) == times_in(early, id)
+  }
+
   require added
-    == if agenda.waiting.is_empty() {
+    == if agenda.waiting.is_empty() and unplaced.is_empty() {
       count_fitting(
-        rooms_after(rides, due.map(card => Int(card.review_seconds)), due.size),
+        rooms_after(spare, early.map(card => Int(card.review_seconds)), early.size),
         offered.map(card => Int(card.learning_seconds)),
       )
     } else {
@@ -267,18 +328,13 @@ proof fn fill_follows(
   )
   claim is_queue(agenda.waiting, run.marks_after(world, day), day)
 
-  turns_follow(due, world.marks, rides, day, due.size)
-  waiting_follows(due, world.marks, rides, day, due.size)
-  prove every id, mark in world.marks {
-    times_in(agenda.waiting, id)
-      == Int(mark.due_day <= day and not has_place(world.marks, rides, id))
+  queue_follows(due, world.marks, rides, day)
+  queue_follows(early, wanted, spare, endless)
+  prove spare == run.spare(world, day)
+  prove every id: Int {
+    times_early(agenda.sessions, id) == Int(run.is_early(world, day, id))
   }
 
-  prove every card in agenda.waiting {
-    times_in(agenda.waiting, card.id) > 0 and not has_place(world.marks, rides, card.id)
-  }
-
-  prove agenda.waiting.is_empty() == all_have_places(world.marks, rides, day)
   prove offered.map(card => Int(card.learning_seconds)) == run.offered(started, day)
   prove added == run.added(world, day)
   started_by_rank(unseen, run.course, started, started + added)
