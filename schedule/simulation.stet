@@ -160,7 +160,7 @@ pub fn Simulation.run_trials(
   count: Size,
   away: Absences,
 ) -> List<Future> fails BacklogTooLarge {
-  proved require first + count <= 1 << 56
+  require first + count <= 1 << 56
   claim if succeeds {
     result.size == count and every at, future in result {
       run = Run { course: @course, rides, pace, trial: first + at, away }
