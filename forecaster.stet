@@ -116,6 +116,7 @@ pub fn plan(
   claim if succeeds { identical(result.model, fit(reviews)) }
   claim if succeeds { carries_on(result.models, models, result.model, today) }
   claim if succeeds { result.keeps_the_due_days(deck, reviews, today, models) }
+  claim if succeeds { Absences(breaks, today, rides).are_of(breaks, today, rides) }
 
   // It refuses an input exactly if it has one of the problems, and names a card, model or break
   // that has it.
@@ -163,6 +164,7 @@ pub fn plan_with(
   claim if succeeds { identical(result.model, fitted) }
   claim if succeeds { carries_on(result.models, models, result.model, today) }
   claim if succeeds { result.keeps_the_due_days(deck, reviews, today, models) }
+  claim if succeeds { Absences(breaks, today, rides).are_of(breaks, today, rides) }
   claim if fails problem { problem.is_in(deck, reviews, today, rides, models, breaks) }
   claim if succeeds {
     every problem: Problem {

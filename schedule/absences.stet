@@ -1,5 +1,7 @@
 // Her breaks, and the times away that they make with the timetable's days off.
 
+part proofs/absences
+
 import ../memory/history { Day }
 import ../memory/model { Stability, interval }
 import ./simulation { Rides }
@@ -27,38 +29,56 @@ pub data Absences {
 }
 
 pub fn Absences.new(breaks: [Break], today: Day, rides: Rides) -> Absences {
+  spec are_forward = every given in breaks { given.first_day <= given.last_day }
+  claim if are_forward { result.are_of(breaks, today, rides) }
   claim never panics
   claim terminates
 
   var ahead = List<Span>(), widened = List<Span>()
-  for given in breaks {
+  for at, given in breaks {
+    invariant are_ahead(ahead, breaks[..at], today) and widened.size == ahead.size
+    invariant if are_forward {
+      every i, wide in widened { is_widened(wide, ahead[i], rides) }
+    }
+
     if given.last_day <= today { continue }
     (first, last) = (max(1, Int(given.first_day) - today), Int(given.last_day) - today)
     ahead.push(Span { first, last })
     widened.push(Span { first: first_day_off(first, rides), last: last_day_off(last, rides) })
   }
 
-  Absences { breaks: ahead, times_away: joined(widened) }
+  spec spans = widened
+  times_away = joined(widened)
+  proof if are_forward { runs_are_times_away(times_away, spans, ahead, rides) }
+  Absences { breaks: ahead, times_away }
 }
 
 // Goes back from a break's first day, over the timetable's days off. The timetable repeats, so if
 // one turn of it has no riding, no day has.
 fn first_day_off(first: DayAhead, rides: Rides) -> DayAhead {
+  claim result <= first and are_days_off(result, first, rides) and not is_day_off(result - 1, rides)
+
   for day in reverse max(1, first - rides.timetable.size)..first {
     if has_riding(day, rides) { return day + 1 }
   }
 
+  proof if first > rides.timetable.size { one_turn_is_enough(first - rides.timetable.size, rides) }
   1
 }
 
 // Goes on from a break's last day in the same way.
 fn last_day_off(last: DayAhead, rides: Rides) -> DayAhead {
   proved require last < 1 << 32
+  claim result >= last and are_days_off(last + 1, result + 1, rides)
+  claim if result == endless { never_rides(rides) } else { not is_day_off(result + 1, rides) }
 
   for day in last..last + rides.timetable.size {
+    invariant are_days_off(last + 1, day + 1, rides)
+
     if has_riding(day + 1, rides) { return day }
   }
 
+  proof one_turn_is_enough(last + 1, rides)
   endless
 }
 
@@ -68,9 +88,14 @@ fn has_riding(day: DayAhead, rides: Rides) -> Bool {
 
 // Joins the spans that overlap or touch.
 fn joined(take spans: List<Span>) -> List<Span> {
+  claim are_joined(result, old spans)
+
   spans.sort_by(span => span.first)
+  prove every day: Int { covers(spans, day) == covers(old spans, day) }
   var runs = List<Span>()
-  for span in spans {
+  for at, span in spans {
+    invariant are_joined(runs, spans[..at])
+
     if runs.last() is some(run) and span.first <= run.last + 1 {
       runs[runs.size - 1].last = max(run.last, span.last)
     } else {
@@ -103,6 +128,55 @@ pub fn is_wanted_early(due_day: Int, interval_days: u16, day: Size, coming_up: [
 }
 
 // The terms that the claims use.
+
+// Each of the times away is one, and each day of a break after today is in one.
+pub spec fn Absences.are_of(self, breaks: [Break], today: Day, rides: Rides) -> Bool {
+  are_ahead(@breaks, breaks, today)
+    and (every span in @times_away { is_time_away(span, @breaks, rides) })
+    and (every day: Int { covers(@times_away, day) or not covers(@breaks, day) })
+    and @times_away.is_empty() == @breaks.is_empty()
+}
+
+spec fn are_ahead(spans: [Span], breaks: [Break], today: Day) -> Bool {
+  spans.is_empty() == (every given in breaks { given.last_day <= today }) and every day: Int {
+    covers(spans, day)
+      == (day >= 1 and any given in breaks { given.first_day <= today + day <= given.last_day })
+  }
+}
+
+// An unbroken run of days after today with no riding, taken as far as it goes, that includes a day
+// of a break.
+spec fn is_time_away(span: Span, breaks: [Span], rides: Rides) -> Bool {
+  (every day in span.first..span.last + 1 { is_off(day, breaks, rides) })
+    and (any day in span.first..span.last + 1 { covers(breaks, day) })
+    and not is_off(span.first - 1, breaks, rides)
+    and if span.last == endless {
+      never_rides(rides)
+    } else {
+      not is_off(span.last + 1, breaks, rides)
+    }
+}
+
+spec fn is_off(day: Int, breaks: [Span], rides: Rides) -> Bool {
+  covers(breaks, day) or is_day_off(day, rides)
+}
+
+// This goes by the timetable alone.
+spec fn is_day_off(day: Int, rides: Rides) -> Bool {
+  day >= 1 and is_rideless(rides.timetable[(day - 1) % rides.timetable.size])
+}
+
+spec fn are_days_off(from: Int, to: Int, rides: Rides) -> Bool {
+  every day in from..to { is_day_off(day, rides) }
+}
+
+spec fn never_rides(rides: Rides) -> Bool {
+  every day in rides.timetable { is_rideless(day) }
+}
+
+spec fn is_rideless(day: [Int]) -> Bool {
+  every seconds in day { seconds == 0 }
+}
 
 pub spec fn covers(spans: [Span], day: Int) -> Bool {
   any span in spans { span.first <= day <= span.last }
