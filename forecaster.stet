@@ -19,7 +19,8 @@ import ./schedule/pace { forecast_with_breaks, has_true_forecasts, is_true_with_
 import ./schedule/progress { Progress, is_wanted_today, memory_in, memory_is_the_logs }
 import ./schedule/session {
   are_all_early, are_among, are_early_if_room, fill, fits_rides, has_no_room, has_no_room_for_next,
-  new_count, starts_the_first, takes_from, times_early, times_in, times_new, times_reviewed,
+  have_placed, left_out, new_count, starts_the_first, takes_from, times_early, times_in, times_new,
+  times_reviewed,
 }
 import ./schedule/simulation
 
@@ -100,8 +101,9 @@ pub fn plan(
     result.keeps_the_rules(deck, rides) and result.outlook.keeps_to(options, rides)
   }
 
+  claim if succeeds { result.follows_the_log(deck, reviews, today, rides, options) }
   claim if succeeds {
-    result.follows_the_log(deck, reviews, today, rides, options, Absences(breaks, today, rides))
+    result.fills_the_spare_time(deck, reviews, today, Absences(breaks, today, rides))
   }
 
   claim if succeeds {
@@ -117,6 +119,14 @@ pub fn plan(
   claim if succeeds { carries_on(result.models, models, result.model, today) }
   claim if succeeds { result.keeps_the_due_days(deck, reviews, today, models) }
   claim if succeeds { Absences(breaks, today, rides).are_of(breaks, today, rides) }
+  claim if succeeds { result.is_never_too_early(reviews, today) }
+  claim if succeeds {
+    result.ignores_breaks(
+      Progress(deck, history_of(reviews), result.model, today, models),
+      rides,
+      options,
+    )
+  }
 
   // It refuses an input exactly if it has one of the problems, and names a card, model or break
   // that has it.
@@ -148,8 +158,9 @@ pub fn plan_with(
     result.keeps_the_rules(deck, rides) and result.outlook.keeps_to(options, rides)
   }
 
+  claim if succeeds { result.follows_the_log(deck, reviews, today, rides, options) }
   claim if succeeds {
-    result.follows_the_log(deck, reviews, today, rides, options, Absences(breaks, today, rides))
+    result.fills_the_spare_time(deck, reviews, today, Absences(breaks, today, rides))
   }
 
   claim if succeeds {
@@ -165,6 +176,15 @@ pub fn plan_with(
   claim if succeeds { carries_on(result.models, models, result.model, today) }
   claim if succeeds { result.keeps_the_due_days(deck, reviews, today, models) }
   claim if succeeds { Absences(breaks, today, rides).are_of(breaks, today, rides) }
+  claim if succeeds { result.is_never_too_early(reviews, today) }
+  claim if succeeds {
+    result.ignores_breaks(
+      Progress(deck, history_of(reviews), result.model, today, models),
+      rides,
+      options,
+    )
+  }
+
   claim if fails problem { problem.is_in(deck, reviews, today, rides, models, breaks) }
   claim if succeeds {
     every problem: Problem {
@@ -258,6 +278,7 @@ fn plan_from(
   }
 
   claim if succeeds { result.has_the_due_cards(current) }
+  claim if succeeds { result.ignores_breaks(current, rides, options) }
   claim if succeeds {
     absent = Absences(breaks, current.today, rides)
     wanted = current.wanted_cards(absent)
@@ -403,7 +424,7 @@ spec fn Plan.keeps_the_rules(self, deck: [Card], rides: Rides) -> Bool {
     and new_count(@sessions) <= @outlook.pace
 }
 
-// Which cards are due and which are new is worked out here from the log itself.
+// Which cards are due, wanted early or new is worked out in these two from the log itself.
 spec fn Plan.follows_the_log(
   self,
   deck: [Card],
@@ -411,9 +432,7 @@ spec fn Plan.follows_the_log(
   today: Day,
   rides: Rides,
   options: Options,
-  away: Absences,
 ) -> Bool {
-  wanted = wanted_in(deck, reviews, @models, today, away)
   unseen = deck.filter(card => not is_seen(card.id, reviews))
   started = started_on(today, reviews)
   (every card in deck {
@@ -422,9 +441,20 @@ spec fn Plan.follows_the_log(
     and (every card in deck {
       if is_seen_on(today, card.id, reviews) { @times_listed(card.id) == 0 }
     })
-    and @has_the_early_cards(wanted)
-    and @has_the_next_new_cards(unseen, started, wanted)
     and @outlook.is_the_fastest(options, rides, unseen.size + started)
+}
+
+spec fn Plan.fills_the_spare_time(
+  self,
+  deck: [Card],
+  reviews: [Review],
+  today: Day,
+  away: Absences,
+) -> Bool {
+  wanted = wanted_in(deck, reviews, @models, today, away)
+  unseen = deck.filter(card => not is_seen(card.id, reviews))
+  @has_the_early_cards(wanted)
+    and @has_the_next_new_cards(unseen, started_on(today, reviews), wanted)
 }
 
 spec fn Plan.has_its_forecasts(
@@ -436,6 +466,24 @@ spec fn Plan.has_its_forecasts(
 ) -> Bool {
   has_true_forecasts(@outlook, current, rides, options)
     and is_true_with_breaks(@forecast_with_breaks, @outlook, current, rides, options, away)
+}
+
+// Each ride's due cards, the waiting ones and the pace follow from inputs that have no breaks.
+spec fn Plan.ignores_breaks(self, current: Progress, rides: Rides, options: Options) -> Bool {
+  due = current.due()
+  have_placed(@sessions, rides.today, due, due.size)
+    and @waiting == left_out(rides.today, due, due.size)
+    and @outlook == outlook(current, rides, options)
+}
+
+// At least half of each early card's interval has passed since her last review of it.
+spec fn Plan.is_never_too_early(self, reviews: [Review], today: Day) -> Bool {
+  every session in @sessions {
+    every card in session.early_reviews {
+      memory_in(reviews, card.id, @models) is some(memory)
+        and 2 * (today - memory.last_day) >= model.interval(memory.stability)
+    }
+  }
 }
 
 // Whatever today's model is, a card that she hasn't seen today stays where the app's list had it,
@@ -548,9 +596,11 @@ spec fn Plan.has_the_due_cards(self, current: Progress) -> Bool {
 // Only wanted cards are early, and none is if a due card waits. Otherwise one is only left out if
 // no ride has time left for it.
 spec fn Plan.has_the_early_cards(self, wanted: [Card]) -> Bool {
-  (every id: CardId {
-    times_early(@sessions, id) <= if @waiting.is_empty() { times_in(wanted, id) } else { 0 }
-  }) and if @waiting.is_empty() { are_early_if_room(@sessions, wanted) }
+  (every session in @sessions { are_among(session.early_reviews, wanted) })
+    and (every id: CardId {
+      times_early(@sessions, id) <= if @waiting.is_empty() { times_in(wanted, id) } else { 0 }
+    })
+    and if @waiting.is_empty() { are_early_if_room(@sessions, wanted) }
 }
 
 // She only gets new cards once the due and the wanted cards all have a place, and then until the

@@ -112,7 +112,8 @@ pub fn Progress.due(self) -> List<Card> {
 // order.
 pub fn Progress.wanted_early(self, away: Absences) -> List<Card> {
   claim every id: CardId { times_in(result, id) == times_in(@wanted_cards(away), id) }
-  claim are_among(result, @cards()) and are_among(@wanted_cards(away), result)
+  claim are_among(result, @cards())
+  claim are_among(result, @wanted_cards(away)) and are_among(@wanted_cards(away), result)
   claim every id: CardId {
     @times_due(id) + times_in(result, id) + @times_unseen(id) <= times_in(@cards(), id)
   }

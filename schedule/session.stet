@@ -61,6 +61,7 @@ pub fn fill(rides: [Seconds], due: [Card], early: [Card], offered: [Card]) -> Ag
   spec learning_times = offered.map(card => Int(card.learning_seconds))
   spec spare = rooms_after(rides, review_times, due.size)
   claim result.waiting == left_out(rides, due, due.size)
+  claim have_placed(result.sessions, rides, due, due.size)
 
   // So do the early ones, in the time that's left.
   spec unplaced = if result.waiting.is_empty() { left_out(spare, early, early.size) } else { early }
@@ -104,7 +105,7 @@ pub fn fill(rides: [Seconds], due: [Card], early: [Card], offered: [Card]) -> Ag
     invariant takes_from(sessions, due, early, offered) and are_among(waiting, due)
     invariant every left in waiting { has_no_room(sessions, left.review_seconds) }
     invariant have_rooms(sessions, rooms_after(rides, review_times, at))
-    invariant waiting == left_out(rides, due, at)
+    invariant waiting == left_out(rides, due, at) and have_placed(sessions, rides, due, at)
 
     if not place_review(edit sessions, card) { waiting.push(card) }
   }
@@ -317,6 +318,21 @@ pub spec fn left_out(rides: [Int], due: [Card], count: Int) -> [Card] {
   card = due[count - 1]
   rooms = rooms_after(rides, due.map(each => Int(each.review_seconds)), count - 1)
   left_out(rides, due, count - 1) + if fits(rooms, card.review_seconds) { [] } else { [card] }
+}
+
+// Those of them that go in this ride.
+spec fn placed_in(ride: Int, rides: [Int], due: [Card], count: Int) -> [Card] {
+  decreases count
+
+  if not (0 < count <= due.size) { return [] }
+  card = due[count - 1]
+  rooms = rooms_after(rides, due.map(each => Int(each.review_seconds)), count - 1)
+  placed_in(ride, rides, due, count - 1)
+    + if first_fit(rooms, card.review_seconds) == ride { [card] } else { [] }
+}
+
+pub spec fn have_placed(sessions: [Session], rides: [Int], due: [Card], count: Int) -> Bool {
+  every ride, session in sessions { session.reviews == placed_in(ride, rides, due, count) }
 }
 
 spec fn have_rooms(sessions: [Session], rooms: [Int]) -> Bool {
