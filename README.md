@@ -10,7 +10,7 @@ It has no state and reads no clock or file, so the same input always gives the s
 Add it with `stet add PATH/TO/THIS/FOLDER study/forecaster`.
 
 ```stet
-import study/forecaster { Card, DatedModel, Review, Rides }
+import study/forecaster { Break, Card, DatedModel, Review, Rides }
 
 fn main() {
   // By default a review takes 10 seconds, and a new card 30.
@@ -28,11 +28,16 @@ fn main() {
   // Store this list with her reviews, and pass it to each plan. It's only empty the first time.
   var models = List<DatedModel>()
 
-  plan = forecaster.plan(deck, reviews, 101, rides, models: models)
+  // She has no rides from the first of these days to the last.
+  breaks = [Break { first_day: 112, last_day: 123 }]
+
+  plan = forecaster.plan(deck, reviews, 101, rides, models: models, breaks: breaks)
   models = plan.models
 
   for session in plan.sessions {
-    Console.print("review {session.reviews.map(card => card.id)}, learn {session.new_cards.size}")
+    // Show and log an early review like any other.
+    cards = session.reviews + session.early_reviews
+    Console.print("review {cards.map(card => card.id)}, learn {session.new_cards.size}")
   }
 
   Console.print("{plan.waiting.size} wait, and the pace is {plan.outlook.pace} new cards a day")
@@ -41,17 +46,17 @@ fn main() {
 
 | Call | What it does |
 |-|-|
-| `plan(deck, reviews, today, rides, options, models)` | Returns a session for each of today's rides, the due cards that have to wait, the pace with its forecasts, today's model, and the list of models to pass next time. |
+| `plan(deck, reviews, today, rides, options, models, breaks)` | Returns a session for each of today's rides, the due cards that have to wait, the pace with its forecasts, a forecast with her breaks, today's model, and the list of models to pass next time. |
 | `plan_with(model, deck, …)` | The same, with a model that you already have. |
 | `fit(reviews)` | Returns the best of the 4,096 `standard_candidates()`. |
 | `fit_among(reviews, candidates)` | Returns the best of your own. |
 
-`options` and `models` can be left out. Without `models`, every card uses today's model, so a new fit
-can make days of work fall due at once.
+`options`, `models` and `breaks` can be left out. Without `models`, every card uses today's model, so a
+new fit can make days of work fall due at once.
 
 Planning fails with a `Problem` if a card is in the deck twice, a review is dated after today, a card
-takes longer than every ride in the timetable, or a date in `models` is after today or earlier than
-the one before it.
+takes longer than every ride in the timetable, a date in `models` is after today or earlier than
+the one before it, or a break ends before it starts.
 
 | Option | Default | Meaning |
 |-|-|-|
@@ -60,7 +65,7 @@ the one before it.
 | `max_pace` | 50 | The most new cards a day to consider |
 | `backlog_limit_seconds` | Half of her longest day's riding, or 300 if that's more | The most work that may be left over after a day that counts |
 
-[demo/main.stet](demo/main.stet) follows a commuter for ten weeks. Run it with
+[demo/main.stet](demo/main.stet) follows a commuter for ten weeks, up to a holiday. Run it with
 `stet build demo/main.stet -o tmp/demo && tmp/demo`.
 
 ## How it decides
@@ -97,8 +102,26 @@ are held to the limit, or give a forecast its peak. She still studies on the oth
 of the pace on them.
 
 **Today's list** takes due cards first, longest overdue first, and puts each in the first ride with
-room. If they all have a place, new cards take the time that's left. She meets them in the deck's
-order, so each ride carries on where the one before it stopped.
+room. If they all have a place, any early reviews go next. If those all have one too, new cards take
+the time that's left. She meets them in the deck's order, so each ride carries on where the one before
+it stopped.
+
+**Breaks** are how she says that she'll be away, so leave holidays out of the timetable. They can be in
+any order, overlap, or be in the past. From tomorrow on, she has no rides on their days.
+
+- A *time away* is a whole run of days after today with no riding that includes a day of a break. So it
+  takes in the weekends on either side. If the timetable has no riding, it never ends.
+- Its *run-up* is the days just before it, as many as it lasts. A day can be in several run-ups.
+- In a run-up, a card is wanted early if it falls due during that time away, and at least half of its
+  interval has passed.
+- Those cards go in `early_reviews`, soonest due first and then in the deck's order, each in the first
+  ride with room. One that fits nowhere is left out, and isn't listed as waiting.
+
+The pace, its forecasts, the backlog limit and the refusal of long cards go by the timetable alone.
+`forecast_with_breaks` shows what she'll come back to. It's the chosen pace's forecast again, with her
+breaks and early reviews. Its peak is over the days that count and aren't in a break, and may be over
+the limit. For a beginner with 40 minutes each weekday and two weeks off, early reviews take that peak
+from 6,627 seconds to 1,803.
 
 ## Speed
 
@@ -107,14 +130,18 @@ These are typical times on a Xeon with AVX-512 and four cores. The programs in b
 | Load | Time |
 |-|-|
 | `plan` for a keen learner: 20,000 cards, 175,000 reviews, 80 minutes a day | 20 ms, or 55 ms on one core |
+| The same with three breaks ahead, four weeks in all | 30 ms, or 85 ms on one core |
+| The same in the run-up to a break of five centuries | 50 ms, or 170 ms on one core |
 | `plan` for 100,000 cards, a million reviews and 22 hours a day | 0.4 s |
 | `fit` on a million reviews, once they're grouped by card | 30 ms, where the plain replay takes 45 s |
 | `fit_among` with 4,096 candidates, on the same | 1.5 s, on one core |
 
 A list of a hundred models adds no time that can be measured, since each card is still replayed once.
+Nor do past breaks. A million breaks that are all still ahead add 1.5 s.
 
-The keen learner's whole process peaks at 16 MB, or 11 MB on one core. The package uses the cores
-that are free, `STET_CORES` limits them, and their number never changes an answer.
+The keen learner's whole process peaks at 16 MB, or 11 MB on one core. Breaks add about 4 MB. The
+package uses the cores that are free, `STET_CORES` limits them, and their number never changes an
+answer.
 
 Each fast part has a plain version beside it, which defines its answers.
 
@@ -126,11 +153,13 @@ Each fast part has a plain version beside it, which defines its answers.
 
 The fast simulation packs a card's position, count of reviews and seconds into 32 bits. At 120 days,
 that's enough for 131,072 cards of up to 255 seconds, or half as many of twice the length. Beyond
-that the plain simulation runs, and gives the same plan in about 20 times as long.
+that the plain simulation runs, and gives the same plan in about 20 times as much processor time. The
+forecast with breaks always uses the plain one, and is only simulated if there's a break after today.
 
 ## What's proved
 
-These hold for any input. The claims are in forecaster.stet, and NOTES.md has the rules that they keep.
+These hold for any input. The claims are in forecaster.stet and proved.stet, and NOTES.md has the rules
+that they keep.
 
 **Today's list,** from `plan` or `plan_with`:
 
@@ -139,9 +168,22 @@ These hold for any input. The claims are in forecaster.stet, and NOTES.md has th
 - Each ride has one session, and its cards' times add up to no more than the ride.
 - The cards that are reviewed or waiting are exactly those that her log and the list of models make
   due. A card only waits if no ride has time left for it.
-- There are no new cards if any due card is waiting. Otherwise she meets the deck's next unseen cards
-  in order, ride after ride. A ride's new cards only stop when they run out, when the next one doesn't
-  fit in that ride, or when she reaches the pace with those she started today.
+- There are no new cards if any due card is waiting, or any early review was left out. Otherwise she
+  meets the deck's next unseen cards in order, ride after ride. A ride's new cards only stop when they
+  run out, when the next one doesn't fit in that ride, or when she reaches the pace with those she
+  started today.
+
+**Breaks:**
+
+- With or without them, each ride has the same due cards, the same ones wait, and the pace, its
+  forecasts and the limit are the same.
+- No card is early before half of its interval has passed.
+- Her times away are the ones that "How it decides" describes, and only cards that are wanted ahead of
+  one are early. None is if a due card waits. Otherwise one is only left out if no ride has time left
+  for it.
+- The forecast with her breaks is the mean of the simulated futures at the chosen pace, as
+  schedule/meaning.stet defines them. Its peak is its largest backlog on a day that counts and isn't in
+  a break. With no break after today, it's the chosen pace's forecast.
 
 **The pace:**
 
@@ -173,8 +215,8 @@ These hold for any input. The claims are in forecaster.stet, and NOTES.md has th
 
 **Failures:**
 
-- Planning fails exactly when the input has one of the four problems, and names a card or an entry of
-  the list that has it.
+- Planning fails exactly when the input has one of the five problems, and names a card, a model or a
+  break that has it.
 - The four calls always end, with no index out of range and no overflow. They never panic, but for
   one check at run time: planning stops if a sum is too large to hold, which would take 800 billion
   rides in a day, or 100 trillion cards or days over all the trials.
@@ -188,8 +230,8 @@ The proofs trust Stet's standard library. They say nothing of time or memory, so
   round, and that a step doesn't enlarge an earlier error. Adding those up to `max_error`, over the
   work that cards and models share, is argued in memory/estimate.stet. The tests compare the
   estimates with exact replays, and include near ties that the estimates alone get wrong.
-- **The order of the due cards,** longest overdue first. It's proved of a forecast's days, but today's
-  list is only compared with a slow version.
+- **The order of the due cards and of the early ones,** by due day and then the deck. It's proved of a
+  forecast's days, but today's list is only compared with a slow version.
 - **What the claims take as given,** since they share it with the code: the model's formulas, the
   standard candidates and their weights, her chance of knowing a new card, and the simulation's luck.
   These are tested on examples. The plain replay is also compared with a sum of logarithms in F64,
@@ -198,7 +240,8 @@ The proofs trust Stet's standard library. They say nothing of time or memory, so
   their ride time, and are never more than a day's riding behind. One has a standard model, which is
   found. The other lies between them, so her fit keeps changing. A forecast supposes that the model
   stays the same, and doesn't foresee that a card's next real review has its whole past replayed under
-  the newer model. No real learner's data has been tried.
+  the newer model. A third learner takes two weeks off, and her backlog after her first day back is
+  within one ride of its forecast. No real learner's data has been tried.
 - **That a beginner with short rides gets a card.** It's tested for one ride each weekday, the default
   limit, and cards that take up to a minute to learn and half as long to review.
 - **The built code.** The proofs are about the source. test/optimized.sh compares the fast parts with
