@@ -231,7 +231,8 @@ The proofs trust Stet's standard library. They say nothing of time or memory, so
   work that cards and models share, is argued in memory/estimate.stet. The tests compare the
   estimates with exact replays, and include near ties that the estimates alone get wrong.
 - **The order of the due cards and of the early ones,** by due day and then the deck. It's proved of a
-  forecast's days, but today's list is only compared with a slow version.
+  forecast's days, but today's list is only compared with a slow version. Which of today's rides an
+  early card goes in is tested on examples.
 - **What the claims take as given,** since they share it with the code: the model's formulas, the
   standard candidates and their weights, her chance of knowing a new card, and the simulation's luck.
   These are tested on examples. The plain replay is also compared with a sum of logarithms in F64,
