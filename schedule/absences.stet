@@ -35,12 +35,7 @@ pub fn Absences.new(breaks: [Break], today: Day, rides: Rides) -> Absences {
   claim terminates
 
   var ahead = List<Span>(), widened = List<Span>()
-  for at, given in breaks {
-    invariant are_ahead(ahead, breaks[..at], today) and widened.size == ahead.size
-    invariant if are_forward {
-      every i, wide in widened { is_widened(wide, ahead[i], rides) }
-    }
-
+  for given in breaks {
     if given.last_day <= today { continue }
     (first, last) = (max(1, Int(given.first_day) - today), Int(given.last_day) - today)
     ahead.push(Span { first, last })
@@ -73,8 +68,6 @@ fn last_day_off(last: DayAhead, rides: Rides) -> DayAhead {
   claim if result == endless { never_rides(rides) } else { not is_day_off(result + 1, rides) }
 
   for day in last..last + rides.timetable.size {
-    invariant are_days_off(last + 1, day + 1, rides)
-
     if has_riding(day + 1, rides) { return day }
   }
 

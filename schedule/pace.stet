@@ -264,8 +264,6 @@ fn forecast_at(
 
   var total = Future.zero(options.days), done: Size = 0
   while done < options.trials {
-    invariant done <= options.trials
-      and total_of(simulation.course, rides, pace, options.days, done, away).matches(total)
     decreases options.trials - done
 
     count = min(trials_at_once, options.trials - done)

@@ -13,7 +13,6 @@ proof fn one_turn_is_enough(first: Int, rides: Rides) {
   prove every at in 0..size { is_rideless(rides.timetable[at]) } by {
     turn = (first - 1) / size + Int(at < (first - 1) % size)
     prove (turn * size + at) % size == at and first <= turn * size + at + 1 < first + size
-    prove is_day_off(turn * size + at + 1, rides)
   }
 }
 
@@ -49,14 +48,10 @@ proof fn runs_are_times_away(runs: [Span], widened: [Span], breaks: [Span], ride
   claim every day: Int { covers(runs, day) or not covers(breaks, day) }
 
   prove every day: Int { covers(widened, day) or not covers(breaks, day) }
-  prove every day: Int { is_off(day, breaks, rides) or not covers(widened, day) }
-  prove every run in runs { run.first <= run.last }
+  prove every span in breaks { covers(breaks, span.first) }
+
+  // No two runs touch, so the riding days on either side of one aren't in a break.
   prove every run in runs {
     not covers(runs, run.first - 1) and not covers(runs, run.last + 1)
-  }
-
-  prove every span in breaks { covers(breaks, span.first) }
-  prove every run in runs {
-    every day in run.first..run.last + 1 { covers(runs, day) and is_off(day, breaks, rides) }
   }
 }

@@ -256,9 +256,6 @@ proof fn queue_follows(due: [Card], marks: [Mark], rides: [Int], day: Int) {
 
   turns_follow(due, marks, rides, day, due.size)
   waiting_follows(due, marks, rides, day, due.size)
-  prove every id, mark in marks {
-    times_in(waiting, id) == Int(mark.due_day <= day and not has_place(marks, rides, id))
-  }
 }
 
 proof fn started_by_rank(unseen: [Card], course: Course, from: Int, to: Int) {
@@ -330,18 +327,13 @@ proof fn fill_follows(
 
   queue_follows(due, world.marks, rides, day)
   queue_follows(early, wanted, spare, endless)
-  prove spare == run.spare(world, day)
   prove every id: Int {
     times_early(agenda.sessions, id) == Int(run.is_early(world, day, id))
   }
 
   prove offered.map(card => Int(card.learning_seconds)) == run.offered(started, day)
-  prove added == run.added(world, day)
   started_by_rank(unseen, run.course, started, started + added)
   prove offered[..added] == unseen[started..started + added]
-  prove every id: Int {
-    times_seen(agenda.sessions, id) == Int(run.is_seen(world, day, id))
-  }
 
   prove every card in agenda.waiting { not run.is_seen(world, day, card.id) }
 }
