@@ -1,12 +1,16 @@
 # Notes
 
 ## Open questions about the spec
-None.
+- **May a pick take a due card's place?** The ticket on picks gives them first choice of today's rides.
+  That can leave a due card waiting on a day with a new card, which rule 3 and SPEC.md forbid. The
+  ticket doesn't name that rule, so it's kept. On just those days, each pick goes in the first ride
+  where it still leaves every due card a place, or else is left out. So she gets no picks while she's
+  behind. Should rule 3 make an exception for them?
 
 ## Rules that must always hold
 1. I never meet the same card twice in a session, or in two of a day's sessions.
 2. A session is never longer than the ride that it's for.
-3. I get no new card while a card that's due has no place today.
+3. I get no new card, even one that I pick, while a card that's due has no place today.
 4. A card that's due is never lost: it's in a session, or I'm told that it's waiting.
 5. The model chosen for me is the one that a plain replay, one model at a time, would pick.
 6. I'm only told to add cards at a pace whose forecast keeps within my backlog limit on every day
@@ -16,6 +20,9 @@ None.
 8. An early review never takes a due card's place: with or without my breaks, today's rides have the
    same due cards, and the same ones wait.
 9. I never get a card early before half of its interval has passed.
+10. A card that I pick, unless it's ignored, is in one of today's sessions, or I'm told that it was
+    left out.
+11. Picking cards never gets me more new cards in a day than my pace.
 
 ## Other rules that a user would notice
 - Only a card's first review on each day counts, and "first" goes by the order of the list passed in.
@@ -24,8 +31,8 @@ None.
   today don't come back, and those that she started today count against the pace.
 - Reviews of cards that have left the deck still inform the fit, but those cards aren't scheduled.
 - Cards that fell due on the same day go in the deck's order.
-- A due card that fits no ride today waits, and shorter due cards may go ahead of it. A new card that
-  doesn't fit a ride holds back the new cards after it, even if they'd have fitted that ride.
+- A due card that fits no ride today waits, and shorter due cards may go ahead of it. One of the deck's
+  new cards that doesn't fit a ride holds back those after it, even if they'd have fitted that ride.
 - Today's own backlog isn't held against a pace, and nor is falling short of the pace today. Today's
   rides have no part in her usual day.
 - Half of her usual day isn't rounded: if that's 2,401 seconds, a day of 1,200 doesn't count.
@@ -40,6 +47,8 @@ None.
   with a stability of 4.4, whose interval is 4, after 2.
 - A break that ends before it starts is refused even if it's in the past.
 - A day whose rides are all of 0 seconds can be part of a time away.
+- A pick that's left out uses none of the pace, so the deck's next new card can have its share.
+- A pick can push a due card to a later ride, or take the time that an early review would have had.
 
 The owner has settled these:
 - "All due cards have a place" is about the whole day. So a new card can fill a gap in the morning
