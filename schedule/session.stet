@@ -34,6 +34,12 @@ pub type Session {
 
 Session is Equal
 
+internal fn Session.new(ride_seconds: Seconds) -> Session {
+  Session { ride_seconds, seconds: 0, reviews: [], early_reviews: [], new_cards: [] }
+}
+
+internal fn Session.room(self) -> Seconds { @ride_seconds - @seconds }
+
 fn Session.has_room(self, seconds: Seconds) -> Bool { @seconds + seconds <= @ride_seconds }
 
 // A session for each of a day's rides, and the due cards that had no place in any.
@@ -83,14 +89,7 @@ pub fn fill(rides: [Seconds], due: [Card], early: [Card], offered: [Card]) -> Ag
     new_count(result.sessions) == 0
   }
 
-  var sessions = rides.map(ride_seconds => Session {
-    ride_seconds,
-    seconds: 0,
-    reviews: [],
-    early_reviews: [],
-    new_cards: [],
-  })
-
+  var sessions = rides.map(ride_seconds => Session(ride_seconds))
   var waiting = List<Card>()
   for at, card in due {
     invariant fits_rides(sessions, rides) and new_count(sessions) == 0
@@ -216,11 +215,24 @@ fn Session.add_early(edit self, card: Card) {
   @seconds += card.review_seconds
 }
 
-fn Session.add_new(edit self, card: Card) {
+internal fn Session.add_new(edit self, card: Card) {
   require @has_room(card.learning_seconds)
 
   @new_cards.push(card)
   @seconds += card.learning_seconds
+}
+
+// The whole ride's session, given one for the time that this one leaves.
+internal fn Session.followed_by(self, rest: Session) -> Session {
+  require rest.ride_seconds == @room()
+
+  Session {
+    ride_seconds: @ride_seconds,
+    seconds: @seconds + rest.seconds,
+    reviews: @reviews + rest.reviews,
+    early_reviews: @early_reviews + rest.early_reviews,
+    new_cards: @new_cards + rest.new_cards,
+  }
 }
 
 // The terms that the claims use.
