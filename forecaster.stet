@@ -16,9 +16,10 @@ import ./memory/standard { best_standard, is_ranked_truly, plain_best_standard }
 import ./memory/timeline { carries_on, first_misdated, is_misdated }
 import ./schedule/absences { Absences }
 import ./schedule/pace { forecast_with_breaks, has_true_forecasts, is_true_with_breaks, outlook }
+import ./schedule/picks { place_picks }
 import ./schedule/progress { Progress, is_wanted_today, memory_in, memory_is_the_logs }
 import ./schedule/session {
-  are_all_early, are_among, are_early_if_room, fill, fits_rides, has_no_room, has_no_room_for_next,
+  are_all_early, are_among, are_early_if_room, fits_rides, has_no_room, has_no_room_for_next,
   have_placed, left_out, new_count, starts_the_first, takes_from, times_early, times_in, times_new,
   times_reviewed,
 }
@@ -55,6 +56,8 @@ pub data Plan {
   sessions: List<Session>,
   // Cards that are due and have no place today, longest overdue first.
   waiting: List<Card>,
+  // Cards that she picked and that have no place today, in the order given.
+  left_out_picks: List<Card>,
   // The pace for new cards, and the forecasts behind it. These go by the timetable alone.
   outlook: Outlook,
   // What to expect at that pace, with her breaks and the early reviews ahead of them.
@@ -88,6 +91,7 @@ Problem is Shown {
 // Fits a model to the reviews, picks a pace, and fills today's rides. New cards are taken in the
 // deck's order. The reviews can be in any order, apart from one card's on one day. `models` is
 // the list that her last plan returned. `breaks` can be in any order, overlap, or be in the past.
+// `picks` are unseen cards that she wants to learn first, as early today as they can go.
 pub fn plan(
   deck: [Card],
   reviews: [Review],
@@ -96,6 +100,7 @@ pub fn plan(
   options: Options = Options {},
   models: [DatedModel] = [],
   breaks: [Break] = [],
+  picks: [CardId] = [],
 ) -> Plan fails Problem {
   claim if succeeds {
     result.keeps_the_rules(deck, rides) and result.outlook.keeps_to(options, rides)
@@ -140,7 +145,7 @@ pub fn plan(
   claim terminates
   claim never panics except [simulation.sum_too_large]
 
-  plan_from(progress_of(none, deck, reviews, today, models), deck, rides, options, breaks)
+  plan_from(progress_of(none, deck, reviews, today, models), deck, rides, options, breaks, picks)
 }
 
 // Does the same with a model that you already have, such as yesterday's.
@@ -153,6 +158,7 @@ pub fn plan_with(
   options: Options = Options {},
   models: [DatedModel] = [],
   breaks: [Break] = [],
+  picks: [CardId] = [],
 ) -> Plan fails Problem {
   claim if succeeds {
     result.keeps_the_rules(deck, rides) and result.outlook.keeps_to(options, rides)
@@ -195,7 +201,7 @@ pub fn plan_with(
   claim terminates
   claim never panics except [simulation.sum_too_large]
 
-  plan_from(progress_of(fitted, deck, reviews, today, models), deck, rides, options, breaks)
+  plan_from(progress_of(fitted, deck, reviews, today, models), deck, rides, options, breaks, picks)
 }
 
 // Fits a model if none is given. The history is freed here, before the simulation needs memory.
@@ -271,6 +277,7 @@ fn plan_from(
   rides: Rides,
   options: Options,
   breaks: [Break],
+  picks: [CardId],
 ) -> Plan fails Problem {
   proved require current.cards() == deck and every id: CardId { times_in(deck, id) <= 1 }
   claim if succeeds {
@@ -316,10 +323,14 @@ fn plan_from(
 
   ahead = outlook(current, rides, options)
   away = Absences(breaks, current.today, rides)
-  agenda = fill(rides.today, current.due(), current.wanted_early(away), current.offered(ahead.pace))
+  (due, quota) = (current.due(), current.quota_today(ahead.pace))
+  picking = place_picks(rides.today, current.picked(picks), quota, due)
+  offered = current.offered(quota - picking.count, picks)
+  agenda = picking.fill_rest(due, current.wanted_early(away), offered)
   Plan {
     sessions: agenda.sessions,
     waiting: agenda.waiting,
+    left_out_picks: picking.left_out,
     forecast_with_breaks: forecast_with_breaks(ahead, current, rides, options, away),
     outlook: ahead,
     model: current.model,

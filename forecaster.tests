@@ -371,8 +371,14 @@ test "a beginner on any weekday ride that holds a new card gets one" (
 
 fn away(first_day: Day, last_day: Day) -> Break { Break { first_day, last_day } }
 
-// Today is 10. Cards 1 to 4 are due on days 10, 12, 11 and 13, and cards 5 and 6 are unseen. `slow`
-// takes the place of the card with its id.
+// Under model A, these make cards 1 to 4 due on days 10, 12, 11 and 13.
+const four_seen: List<Review> = [(1, 6), (2, 8), (3, 7), (4, 9)].map(((card, day)) => Review {
+  card,
+  day: Day(day),
+  recalled: true,
+})
+
+// Today is 10, and cards 5 and 6 are unseen. `slow` takes the place of the card with its id.
 fn six_cards(
   breaks: [Break],
   today: [Seconds] = [600],
@@ -383,13 +389,15 @@ fn six_cards(
 ) -> Plan {
   var deck = List.filled_by(6, at => Card { id: at + 1 })
   if slow is some(card) { deck[card.id - 1] = card }
-  log = [(1, 6), (2, 8), (3, 7), (4, 9)].map(((card, day)) => Review {
-    card,
-    day: Day(day),
-    recalled: true,
-  })
-
-  plan_with(model_a, deck, log + later, 10, Rides { today, timetable }, options, breaks: breaks)
+  plan_with(
+    model_a,
+    deck,
+    four_seen + later,
+    10,
+    Rides { today, timetable },
+    options,
+    breaks: breaks,
+  )
 }
 
 // Each session's due, early and new cards, and its seconds.
@@ -509,4 +517,82 @@ test "a commuter who reviews ahead of two weeks off has caught up on her third d
   expect forecast is Forecast { pace: 49, new_cards: 2_426, full_days: 31, short_days: 27, .. }
   expect forecast.backlog_seconds[75..79] == [3_874, 1_803, 218, 0]
   expect forecast.peak_backlog_seconds == 1_803
+}
+
+// The same with cards 5 to 9 unseen, and a pace of up to 3.
+fn nine_cards(
+  picks: [CardId],
+  today: [Seconds] = [600],
+  timetable: Timetable = [[600]],
+  slow: Card? = none,
+  later: [Review] = [],
+  breaks: [Break] = [],
+) -> Plan {
+  var deck = List.filled_by(9, at => Card { id: at + 1 })
+  if slow is some(card) { deck[card.id - 1] = card }
+  (rides, options) = (Rides { today, timetable }, Options { max_pace: 3 })
+  plan_with(model_a, deck, four_seen + later, 10, rides, options, [], breaks, picks)
+}
+
+fn with_left_out(made: Plan) -> Text { "{listed(made)}, without {ids(made.left_out_picks)}" }
+
+test "picks come before the deck's next new cards, and change no forecast" {
+  usual = nine_cards([])
+  expect with_left_out(usual) == "[1] [] [5, 6, 7] 100, without []" and usual.outlook.pace == 3
+  expect with_left_out(nine_cards([9, 7])) == "[1] [] [9, 7, 5] 100, without []"
+  expect with_left_out(nine_cards([9, 5])) == "[1] [] [9, 5, 6] 100, without []"
+  for made in [nine_cards([9, 7]), nine_cards([9, 5])] {
+    expect made.outlook == usual.outlook and made.forecast_with_breaks == usual.forecast_with_breaks
+  }
+}
+
+test "a pick gets the first ride, ahead of a due card" {
+  expect with_left_out(nine_cards([9], [30, 100])) == "[] [] [9] 30; [1] [] [5, 6] 70, without []"
+}
+
+test "picks beyond the pace are left out" {
+  expect with_left_out(nine_cards([9, 8, 7, 6])) == "[1] [] [9, 8, 7] 100, without [6]"
+
+  no_rides = nine_cards([9], timetable: [[]])
+  expect with_left_out(no_rides) == "[1] [] [] 10, without [9]" and no_rides.outlook.pace == 0
+}
+
+test "a pick that she has seen, that isn't in the deck or that's repeated is ignored" {
+  expect with_left_out(nine_cards([2, 99, 1, 8, 8])) == "[1] [] [8, 5, 6] 100, without []"
+}
+
+test "a pick that fits nowhere holds back no other card" {
+  made = nine_cards([5, 9, 8], [40, 60], slow: Card { id: 5, learning_seconds: 70 })
+  expect with_left_out(made) == "[1] [] [9] 40; [] [] [8, 6] 60, without [5]"
+}
+
+test "an early review that's left out holds back no pick" {
+  breaks = [away(11, 13)]
+  expect with_left_out(nine_cards([9], [50], breaks: breaks)) == "[1] [3] [9] 50, without []"
+  expect with_left_out(nine_cards([], [50], breaks: breaks)) == "[1] [3, 2] [] 30, without []"
+
+  // It still holds back the deck's cards.
+  made = nine_cards([9], [90], slow: Card { id: 2, review_seconds: 41 }, breaks: breaks)
+  expect with_left_out(made) == "[1] [3] [9] 50, without []"
+}
+
+test "the same picks can be passed all day, and those that she has started count against the pace" {
+  later = [1, 9, 8].map(card => Review { card, day: 10, recalled: card == 1 })
+  expect with_left_out(nine_cards([9, 8, 7, 6], later: later)) == "[] [] [7] 30, without [6]"
+}
+
+test "a pick is left out if a due card would have to wait" {
+  tight = nine_cards([9, 8], [60])
+  expect with_left_out(tight) == "[1] [] [9] 40, without [8]" and tight.waiting == []
+
+  behind = nine_cards([9], [50], slow: Card { id: 1, review_seconds: 60 })
+  expect with_left_out(behind) == "[] [] [] 0, without [9]" and ids(behind.waiting) == [1]
+}
+
+test "a plan that fits its own model takes picks too, and refuses what it would without them" {
+  first = plan(deck_of(50), [], 0, daily([30, 600]), brief, picks: [40])
+  expect with_left_out(first) == "[] [] [40] 30; [] [] [0, 1] 60, without []"
+
+  slow = [Card { id: 4, learning_seconds: 61 }]
+  expect plan(slow, [], 0, daily([60]), picks: [4]) fails :card_too_long(4)
 }

@@ -2,8 +2,13 @@
 
 import ./session { Agenda, Card, Seconds, Session, fill }
 
-// A session for each of today's rides that has only picks, and the picks that had no place in any.
-pub data Picking { sessions: List<Session>, left_out: List<Card> }
+pub data Picking {
+  // One for each of today's rides, with only its picks.
+  sessions: List<Session>,
+  // How many picks went in.
+  count: Size,
+  left_out: List<Card>,
+}
 
 // Puts each pick in the first ride that has room for it, until `quota` have gone in. But she gets
 // no new card while a due one waits. So if one then would, the picks have to make way for them.
@@ -18,16 +23,17 @@ pub fn place_picks(rides: [Seconds], picked: [Card], quota: Size, due: [Card]) -
 // Each pick goes in the first ride where it has room, and leaves a place for all of `spared`.
 fn place_sparing(spared: [Card], rides: [Seconds], picked: [Card], quota: Size) -> Picking {
   var sessions = rides.map(ride_seconds => Session(ride_seconds)), left_out = List<Card>()
-  for at, card in picked {
-    if at - left_out.size < quota
-        and first_place(sessions, card.learning_seconds, spared) is some(ride) {
+  var count: Size = 0
+  for card in picked {
+    if count < quota and first_place(sessions, card.learning_seconds, spared) is some(ride) {
       sessions[ride].add_new(card)
+      count += 1
     } else {
       left_out.push(card)
     }
   }
 
-  Picking { sessions, left_out }
+  Picking { sessions, count, left_out }
 }
 
 fn first_place(sessions: [Session], seconds: Seconds, spared: [Card]) -> Size? {

@@ -143,14 +143,30 @@ pub fn Progress.unseen(self) -> List<Card> {
 
 pub fn Progress.unseen_count(self) -> Size { @standings.count(standing => standing.memory is none) }
 
-// The next unseen cards, as many as a pace still allows today.
-pub fn Progress.offered(self, pace: Size) -> List<Card> {
-  claim result == @next_unseen(pace)
-  claim every id: CardId { times_in(result, id) <= @times_unseen(id) }
+// The unseen cards with these ids, each once, in the order given. Any other id is ignored.
+pub fn Progress.picked(self, picks: [CardId]) -> List<Card> {
+  if picks.is_empty() { return [] }
+  var unpicked = Map.of(@unseen(), card => (card.id, card)), picked = List<Card>()
+  for id in picks {
+    if unpicked.swap_remove(id) is some(card) { picked.push(card) }
+  }
+
+  picked
+}
+
+// The first `count` unseen cards that she hasn't picked.
+pub fn Progress.offered(self, count: Size, picks: [CardId]) -> List<Card> {
+  claim result == @next_unseen(count, picks)
+  claim every id: CardId {
+    times_in(result, id) <= if picks.has(id) { 0 } else { @times_unseen(id) }
+  }
+
   claim are_among(result, @cards())
 
+  skipped = Set.of(picks)
   var cards = @unseen()
-  cards.truncate(@quota_today(pace))
+  cards.retain(card => not skipped.has(card.id))
+  cards.truncate(count)
   cards
 }
 
@@ -206,10 +222,9 @@ pub spec fn is_wanted_today(memory: Memory?, today: Day, away: Absences) -> Bool
     and away.wants(0, seen.last_day + interval(seen.stability) - today, seen.stability)
 }
 
-// As many of the first unseen cards as make up the pace, with those that she has started today.
-pub spec fn Progress.next_unseen(self, pace: Size) -> [Card] {
-  unseen = @unseen_cards()
-  unseen[..(pace - @started_today).clamp(0, unseen.size)]
+pub spec fn Progress.next_unseen(self, count: Size, picks: [CardId]) -> [Card] {
+  unpicked = @unseen_cards().filter(card => not picks.has(card.id))
+  unpicked[..min(count, unpicked.size)]
 }
 
 pub spec fn Progress.times_due(self, id: CardId) -> Int {
