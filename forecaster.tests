@@ -1,3 +1,5 @@
+import random
+
 import ./memory/learners { made_up_log }
 
 const brief = Options { days: 10, trials: 1, max_pace: 3 }
@@ -595,4 +597,142 @@ test "a plan that fits its own model takes picks too, and refuses what it would 
 
   slow = [Card { id: 4, learning_seconds: 61 }]
   expect plan(slow, [], 0, daily([60]), picks: [4]) fails :card_too_long(4)
+}
+
+data SlowRide {
+  left: Int,
+  reviews: List<Card> = [],
+  early: List<Card> = [],
+  new_cards: List<Card> = [],
+}
+
+data SlowDay { rides: List<SlowRide>, waiting: List<Card> = [], left_out: List<Card> = [] }
+
+fn SlowDay.first_with_room(self, seconds: Int) -> Size? {
+  @rides.find_where(ride => ride.left >= seconds)
+}
+
+fn SlowDay.learn(edit self, at: Size, card: Card) {
+  @rides[at].new_cards.push(card)
+  @rides[at].left -= card.learning_seconds
+}
+
+fn SlowDay.new_count(self) -> Int { @rides.sum(ride => ride.new_cards.size) }
+
+fn SlowDay.with_due(take self, due: [Card]) -> SlowDay {
+  var day = self
+  for card in due {
+    if day.first_with_room(card.review_seconds) is some(at) {
+      day.rides[at].reviews.push(card)
+      day.rides[at].left -= card.review_seconds
+    } else {
+      day.waiting.push(card)
+    }
+  }
+
+  day
+}
+
+// The ticket's rule for picks, or with cards to spare, the one in NOTES.md.
+fn slow_picks(today: [Seconds], picked: [Card], quota: Int, spared: [Card]) -> SlowDay {
+  var day = SlowDay { rides: today.map(left => SlowRide { left }) }
+  for card in picked {
+    choices = List.filled_by(today.size, at => {
+      var tried = copy day
+      tried.learn(at, card)
+      tried
+    })
+
+    if day.new_count() < quota
+        and choices.first_where(
+          tried => tried.rides.all(ride => ride.left >= 0) and tried.with_due(spared).waiting == []
+        ) is some(chosen) {
+      day = chosen
+    } else {
+      day.left_out.push(card)
+    }
+  }
+
+  day
+}
+
+fn SlowDay.fill_spare_time(edit self, wanted: [Card], next: [Card], quota: Int) {
+  if @waiting != [] { return }
+  for card in wanted {
+    at = @first_with_room(card.review_seconds) else continue
+    @rides[at].early.push(card)
+    @rides[at].left -= card.review_seconds
+  }
+
+  if @rides.sum(ride => ride.early.size) < wanted.size { return }
+  var at = 0
+  for card in next {
+    while at < @rides.size and @rides[at].left < card.learning_seconds { at += 1 }
+    if at == @rides.size or @new_count() >= quota { return }
+    @learn(at, card)
+  }
+}
+
+// The test draws its own days, since generated lists seldom make the rides just tight enough.
+test "today's list with picks is a slow version's, and keeps the rules" {
+  set_time_limit(120s)
+  var rng = random.new(1), clashes = 0
+  for _ in 0..600 {
+    var deck = List.filled_by(14, id => Card {
+      id,
+      review_seconds: 5 * rng.between(0, 6),
+      learning_seconds: 5 * rng.between(0, 10),
+    })
+
+    rng.shuffle(edit deck)
+    log = List.filled_by(rng.below(10), _ => Review {
+      card: rng.below(16),
+      day: Day(rng.between(4, 10)),
+      recalled: rng.chance(0.8),
+    })
+
+    today = List.filled_by(rng.below(4), _ => Seconds(5 * rng.below(18)))
+    picks = List.filled_by(rng.below(8), _ => CardId(rng.below(16)))
+    breaks = List.filled(rng.below(2), away(11, 13))
+    options = Options { days: 2, trials: 1, max_pace: rng.between(1, 6) }
+    (rides, roomy) = (Rides { today, timetable: [[600]] }, daily([9_000]))
+    made = plan_with(model_a, deck, log, 10, rides, options, [], breaks, picks)
+    usual = plan_with(model_a, deck, log, 10, rides, options, [], breaks)
+    expect made.outlook == usual.outlook and made.forecast_with_breaks == usual.forecast_with_breaks
+
+    unseen = deck.filter(card => not log.any(review => review.card == card.id))
+    picked = Set.of(picks).keys().flat_map(id => unseen.filter(card => card.id == id))
+    started = Set.of(log.map(review => review.card))
+      .count(id => log.all(review => review.card != id or review.day == 10))
+    quota = usual.outlook.pace - started
+
+    // A ride with room for everything shows the due and the wanted cards, in order.
+    every_card = plan_with(model_a, deck, log, 10, roomy, options, [], breaks).sessions[0]
+    due = every_card.reviews
+    var slow = slow_picks(today, picked, quota, []).with_due(due)
+    if slow.waiting != [] and slow.new_count() > 0 {
+      slow = slow_picks(today, picked, quota, due).with_due(due)
+      clashes += 1
+    }
+
+    slow.fill_spare_time(
+      every_card.early_reviews,
+      unseen.filter(card => not picked.has(card)),
+      quota,
+    )
+    expect made.waiting == slow.waiting and made.left_out_picks == slow.left_out
+    expect slow.rides == made.sessions.map(ride => SlowRide {
+      left: ride.ride_seconds - ride.seconds,
+      reviews: ride.reviews,
+      early: ride.early_reviews,
+      new_cards: ride.new_cards,
+    })
+
+    learned = made.sessions.flat_map(ride => ride.new_cards)
+    expect picked.all(card => (learned + made.left_out_picks).count(each => each == card) == 1)
+    expect learned.size <= max(0, quota)
+    expect made.waiting == [] or (learned == [] and made.waiting == usual.waiting)
+  }
+
+  expect clashes > 50
 }
