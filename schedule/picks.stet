@@ -24,12 +24,20 @@ pub fn place_picks(rides: [Seconds], picked: [Card], quota: Size, due: [Card]) -
 fn place_sparing(spared: [Card], rides: [Seconds], picked: [Card], quota: Size) -> Picking {
   var sessions = rides.map(ride_seconds => Session(ride_seconds)), left_out = List<Card>()
   var count: Size = 0
+
+  // A search goes through all of `spared`, so one that fails isn't repeated until a pick goes in.
+  var failed = Set<Seconds>()
   for card in picked {
-    if count < quota and first_place(sessions, card.learning_seconds, spared) is some(ride) {
+    seconds = card.learning_seconds
+    if count == quota or failed.has(seconds) {
+      left_out.push(card)
+    } else if first_place(sessions, seconds, spared) is some(ride) {
       sessions[ride].add_new(card)
       count += 1
+      failed.clear()
     } else {
       left_out.push(card)
+      failed.add(seconds)
     }
   }
 

@@ -41,6 +41,11 @@ test "picks keep their first choice if the due cards fit after them all, though 
   expect placed(rides, [30, 10], due) == "[[30, 10], [], []] []"
 }
 
+test "a time that had no place is tried again once another pick has gone in" {
+  // These due cards only fit if the first ride has 40 to 49 seconds left.
+  expect placed([80, 110, 80], [5, 35, 5, 80], due: [50, 80, 50, 40]) == "[[35, 5], [], []] [5, 80]"
+}
+
 test "the other cards fill the time that's left, and a session lists its picks first" {
   picking = place_picks([50, 100], cards([30, 25]), 9, cards([15]))
   agenda = picking.fill_rest(cards([15]), cards([10]), cards([5, 40, 41]))
