@@ -16,12 +16,13 @@ import ./memory/standard { best_standard, is_ranked_truly, plain_best_standard }
 import ./memory/timeline { carries_on, first_misdated, is_misdated }
 import ./schedule/absences { Absences }
 import ./schedule/pace { forecast_with_breaks, has_true_forecasts, is_true_with_breaks, outlook }
-import ./schedule/picks { place_picks }
-import ./schedule/progress { Progress, is_wanted_today, memory_in, memory_is_the_logs }
+import ./schedule/picks { choice_of, from_deck, go_through, place_picks, starts_with, unpicked }
+import ./schedule/progress {
+  Progress, is_wanted_today, memory_in, memory_is_the_logs, picked_among,
+}
 import ./schedule/session {
-  are_all_early, are_among, are_early_if_room, fits_rides, has_no_room, has_no_room_for_next,
-  have_placed, left_out, new_count, starts_the_first, takes_from, times_early, times_in, times_new,
-  times_reviewed,
+  are_all_early, are_among, are_early_if_room, fits_rides, has_no_room, have_placed, left_out,
+  new_count, takes_from, times_early, times_in, times_new, times_reviewed,
 }
 import ./schedule/simulation
 
@@ -108,8 +109,11 @@ pub fn plan(
 
   claim if succeeds { result.follows_the_log(deck, reviews, today, rides, options) }
   claim if succeeds {
-    result.fills_the_spare_time(deck, reviews, today, Absences(breaks, today, rides))
+    result.fills_the_spare_time(deck, reviews, today, Absences(breaks, today, rides), picks)
   }
+
+  claim if succeeds { result.loses_no_pick(deck, reviews, picks) }
+  claim if succeeds { result.keeps_to_the_pace(started_on(today, reviews)) }
 
   claim if succeeds {
     result.has_its_forecasts(
@@ -130,6 +134,7 @@ pub fn plan(
       Progress(deck, history_of(reviews), result.model, today, models),
       rides,
       options,
+      picks,
     )
   }
 
@@ -145,7 +150,19 @@ pub fn plan(
   claim terminates
   claim never panics except [simulation.sum_too_large]
 
-  plan_from(progress_of(none, deck, reviews, today, models), deck, rides, options, breaks, picks)
+  current = progress_of(none, deck, reviews, today, models)
+  made = plan_from(current, deck, rides, options, breaks, picks)
+  proof log_decides(
+    made,
+    current,
+    deck,
+    reviews,
+    rides,
+    options,
+    Absences(breaks, today, rides),
+    picks,
+  )
+  made
 }
 
 // Does the same with a model that you already have, such as yesterday's.
@@ -166,8 +183,11 @@ pub fn plan_with(
 
   claim if succeeds { result.follows_the_log(deck, reviews, today, rides, options) }
   claim if succeeds {
-    result.fills_the_spare_time(deck, reviews, today, Absences(breaks, today, rides))
+    result.fills_the_spare_time(deck, reviews, today, Absences(breaks, today, rides), picks)
   }
+
+  claim if succeeds { result.loses_no_pick(deck, reviews, picks) }
+  claim if succeeds { result.keeps_to_the_pace(started_on(today, reviews)) }
 
   claim if succeeds {
     result.has_its_forecasts(
@@ -188,6 +208,7 @@ pub fn plan_with(
       Progress(deck, history_of(reviews), result.model, today, models),
       rides,
       options,
+      picks,
     )
   }
 
@@ -201,7 +222,19 @@ pub fn plan_with(
   claim terminates
   claim never panics except [simulation.sum_too_large]
 
-  plan_from(progress_of(fitted, deck, reviews, today, models), deck, rides, options, breaks, picks)
+  current = progress_of(fitted, deck, reviews, today, models)
+  made = plan_from(current, deck, rides, options, breaks, picks)
+  proof log_decides(
+    made,
+    current,
+    deck,
+    reviews,
+    rides,
+    options,
+    Absences(breaks, today, rides),
+    picks,
+  )
+  made
 }
 
 // Fits a model if none is given. The history is freed here, before the simulation needs memory.
@@ -285,12 +318,22 @@ fn plan_from(
   }
 
   claim if succeeds { result.has_the_due_cards(current) }
-  claim if succeeds { result.ignores_breaks(current, rides, options) }
+  claim if succeeds {
+    result.has_the_picks(current, picks) and are_among(result.left_out_picks, deck)
+  }
+
+  claim if succeeds { result.keeps_to_the_pace(current.started_today) }
+  claim if succeeds { result.ignores_breaks(current, rides, options, picks) }
   claim if succeeds {
     absent = Absences(breaks, current.today, rides)
     wanted = current.wanted_cards(absent)
     result.has_the_early_cards(wanted)
-      and result.has_the_next_new_cards(current.unseen_cards(), current.started_today, wanted)
+      and result.has_the_next_new_cards(
+        current.unseen_cards(),
+        current.started_today,
+        wanted,
+        picks,
+      )
       and result.outlook.is_the_fastest(
         options,
         rides,
@@ -324,9 +367,23 @@ fn plan_from(
   ahead = outlook(current, rides, options)
   away = Absences(breaks, current.today, rides)
   (due, quota) = (current.due(), current.quota_today(ahead.pace))
-  picking = place_picks(rides.today, current.picked(picks), quota, due)
+  (picked, early) = (current.picked(picks), current.wanted_early(away))
+  picking = place_picks(rides.today, picked, quota, due)
   offered = current.offered(quota - picking.count, picks)
-  agenda = picking.fill_rest(due, current.wanted_early(away), offered)
+  agenda = picking.fill_rest(due, early, offered, proof_only(picks))
+  prove every session in picking.sessions { are_among(session.new_cards, deck) }
+  prove every session in agenda.sessions { are_among(session.new_cards, deck) }
+  prove every session in agenda.sessions {
+    are_among(session.reviews, deck) and are_among(session.early_reviews, deck)
+  }
+
+  prove every session in agenda.sessions {
+    are_among(session.early_reviews, current.wanted_cards(away))
+  }
+
+  prove are_among(agenda.waiting, deck) and are_among(picking.left_out, deck)
+  prove every id: CardId { 0 <= times_new(picking.sessions, id) }
+  prove every id: CardId { times_new(agenda.sessions, id) <= current.times_unseen(id) }
   Plan {
     sessions: agenda.sessions,
     waiting: agenda.waiting,
@@ -461,11 +518,28 @@ spec fn Plan.fills_the_spare_time(
   reviews: [Review],
   today: Day,
   away: Absences,
+  picks: [CardId],
 ) -> Bool {
   wanted = wanted_in(deck, reviews, @models, today, away)
   unseen = deck.filter(card => not is_seen(card.id, reviews))
   @has_the_early_cards(wanted)
-    and @has_the_next_new_cards(unseen, started_on(today, reviews), wanted)
+    and @has_the_next_new_cards(unseen, started_on(today, reviews), wanted, picks)
+}
+
+// A card that she picks is in a session or is listed as left out, unless she has seen it. No other
+// card is listed as left out.
+spec fn Plan.loses_no_pick(self, deck: [Card], reviews: [Review], picks: [CardId]) -> Bool {
+  are_among(@left_out_picks, deck) and every card in deck {
+    if picks.has(card.id) and not is_seen(card.id, reviews) {
+      times_new(@sessions, card.id) + times_in(@left_out_picks, card.id) == 1
+    } else {
+      times_in(@left_out_picks, card.id) == 0
+    }
+  }
+}
+
+spec fn Plan.keeps_to_the_pace(self, started_today: Int) -> Bool {
+  new_count(@sessions) == 0 or started_today + new_count(@sessions) <= @outlook.pace
 }
 
 spec fn Plan.has_its_forecasts(
@@ -479,11 +553,23 @@ spec fn Plan.has_its_forecasts(
     and is_true_with_breaks(@forecast_with_breaks, @outlook, current, rides, options, away)
 }
 
-// Each ride's due cards, the waiting ones and the pace follow from inputs that have no breaks.
-spec fn Plan.ignores_breaks(self, current: Progress, rides: Rides, options: Options) -> Bool {
+// The picks' places, each ride's due cards, the waiting ones and the pace follow from inputs that
+// have no breaks.
+spec fn Plan.ignores_breaks(
+  self,
+  current: Progress,
+  rides: Rides,
+  options: Options,
+  picks: [CardId],
+) -> Bool {
   due = current.due()
-  have_placed(@sessions, rides.today, due, due.size)
-    and @waiting == left_out(rides.today, due, due.size)
+  picked = picked_among(current.unseen_cards(), picks)
+  choice = choice_of(rides.today, picked, max(0, @outlook.pace - current.started_today), due)
+  @sessions.size == choice.by_ride.size
+    and (every ride, session in @sessions { starts_with(session, choice.by_ride[ride], picks) })
+    and @left_out_picks == choice.left_out
+    and have_placed(@sessions, choice.rooms, due, due.size)
+    and @waiting == left_out(choice.rooms, due, due.size)
     and @outlook == outlook(current, rides, options)
 }
 
@@ -604,6 +690,16 @@ spec fn Plan.has_the_due_cards(self, current: Progress) -> Bool {
   }
 }
 
+spec fn Plan.has_the_picks(self, current: Progress, picks: [CardId]) -> Bool {
+  every id: CardId {
+    if picks.has(id) {
+      times_new(@sessions, id) + times_in(@left_out_picks, id) == current.times_unseen(id)
+    } else {
+      times_in(@left_out_picks, id) == 0
+    }
+  }
+}
+
 // Only wanted cards are early, and none is if a due card waits. Otherwise one is only left out if
 // no ride has time left for it.
 spec fn Plan.has_the_early_cards(self, wanted: [Card]) -> Bool {
@@ -614,21 +710,23 @@ spec fn Plan.has_the_early_cards(self, wanted: [Card]) -> Bool {
     and if @waiting.is_empty() { are_early_if_room(@sessions, wanted) }
 }
 
-// She only gets new cards once the due and the wanted cards all have a place, and then until the
-// pace or the rides are used up.
+// She only gets the deck's new cards once the due and the wanted cards all have a place, and then
+// until the pace or the rides are used up. They skip her picks.
 spec fn Plan.has_the_next_new_cards(
   self,
   unseen: [Card],
   started_today: Int,
   wanted: [Card],
+  picks: [CardId],
 ) -> Bool {
-  allowed = unseen[..(@outlook.pace - started_today).clamp(0, unseen.size)]
-  starts_the_first(@sessions, allowed)
-    and if @waiting.is_empty() and are_all_early(@sessions, wanted) {
-      has_no_room_for_next(@sessions, allowed)
-    } else {
-      new_count(@sessions) == 0
-    }
+  (met, others) = (from_deck(@sessions, picks), unpicked(unseen, picks))
+  picks_in = new_count(@sessions) - met.size
+  allowed = others[..(@outlook.pace - started_today - picks_in).clamp(0, others.size)]
+  if @waiting.is_empty() and are_all_early(@sessions, wanted) {
+    go_through(@sessions, allowed, picks)
+  } else {
+    met.is_empty()
+  }
 }
 
 spec fn has_no_repeats(current: Progress, deck: [Card]) -> Bool {
@@ -642,10 +740,13 @@ spec fn reads_the_log(current: Progress, deck: [Card], reviews: [Review], today:
     and (every card in deck {
       current.times_due(card.id) == Int(is_due(card.id, reviews, current.models, today))
     })
-    and every card in deck {
+    and (every card in deck {
       if is_seen_on(today, card.id, reviews) {
         current.times_due(card.id) + current.times_unseen(card.id) == 0
       }
+    })
+    and every card in deck {
+      current.times_unseen(card.id) == Int(not is_seen(card.id, reviews))
     }
 }
 
@@ -670,4 +771,33 @@ proof fn standings_decide(current: Progress, deck: [Card], reviews: [Review]) {
     current.standings[at].card == card
       and current.times_due(card.id) == Int(is_due(card.id, reviews, current.models, current.today))
   }
+}
+
+// What a plan does by her standings, it does by the log that they came from.
+proof fn log_decides(
+  made: Plan,
+  current: Progress,
+  deck: [Card],
+  reviews: [Review],
+  rides: Rides,
+  options: Options,
+  away: Absences,
+  picks: [CardId],
+) {
+  spec today = current.today
+  spec wanted = current.wanted_cards(away)
+  spec unseen = current.unseen_cards()
+
+  require reads_the_log(current, deck, reviews, today), identical(made.models, current.models)
+  require wanted == wanted_in(deck, reviews, current.models, today, away)
+  require current.started_today == started_on(today, reviews)
+  require made.has_the_due_cards(current), made.has_the_early_cards(wanted)
+  require made.has_the_picks(current, picks), are_among(made.left_out_picks, deck)
+  require made.has_the_next_new_cards(unseen, current.started_today, wanted, picks)
+  require made.outlook.is_the_fastest(options, rides, unseen.size + current.started_today)
+
+  claim made.follows_the_log(deck, reviews, today, rides, options)
+  claim made.fills_the_spare_time(deck, reviews, today, away, picks)
+  claim made.loses_no_pick(deck, reviews, picks)
+  claim made.is_never_too_early(reviews, today)
 }

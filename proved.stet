@@ -1,7 +1,7 @@
 // Rules that compare two plans.
 
 import ./forecaster {
-  Break, Card, DatedModel, Day, Model, Options, Plan, Review, Rides, plan, plan_with,
+  Break, Card, CardId, DatedModel, Day, Model, Options, Plan, Review, Rides, plan, plan_with,
 }
 
 // An early review never takes a due card's place, and a break never changes the pace.
@@ -13,15 +13,18 @@ pub proof fn breaks_change_no_due_card(
   options: Options,
   models: [DatedModel],
   breaks: [Break],
+  picks: [CardId],
   fitted: Model,
 ) {
-  claim if plan(deck, reviews, today, rides, options, models, breaks) returns made
-      and plan(deck, reviews, today, rides, options, models, []) returns usual {
+  claim if plan(deck, reviews, today, rides, options, models, breaks, picks) returns made
+      and plan(deck, reviews, today, rides, options, models, [], picks) returns usual {
     have_same_due_cards_and_pace(made, usual)
   }
 
-  claim if plan_with(fitted, deck, reviews, today, rides, options, models, breaks) returns made
-      and plan_with(fitted, deck, reviews, today, rides, options, models, []) returns usual {
+  claim if plan_with(
+    fitted, deck, reviews, today, rides, options, models, breaks, picks,
+  ) returns made
+      and plan_with(fitted, deck, reviews, today, rides, options, models, [], picks) returns usual {
     have_same_due_cards_and_pace(made, usual)
   }
 }

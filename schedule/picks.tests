@@ -48,7 +48,7 @@ test "a time that had no place is tried again once another pick has gone in" {
 
 test "the other cards fill the time that's left, and a session lists its picks first" {
   picking = place_picks([50, 100], cards([30, 25]), 9, cards([15]))
-  agenda = picking.fill_rest(cards([15]), cards([10]), cards([5, 40, 41]))
+  agenda = picking.fill_rest(cards([15]), cards([10]), cards([5, 40, 41]), proof_only([30, 25]))
   expect agenda.sessions.map(session => session.reviews) == [cards([15]), cards([])]
   expect agenda.sessions.map(session => session.early_reviews) == [cards([]), cards([10])]
   expect agenda.sessions.map(session => session.new_cards) == [cards([30, 5]), cards([25, 40])]

@@ -8,6 +8,7 @@ import ../memory/timeline {
   DatedModel, Timeline, are_in_order, carries_on, model_in_use, model_on, up_to_date,
 }
 import ./absences { Absences, Span, is_wanted_early }
+import ./picks { unpicked }
 import ./session { Card, are_among, times_in }
 
 // A day of the calendar, or of a forecast, which may run past the calendar's end.
@@ -145,10 +146,29 @@ pub fn Progress.unseen_count(self) -> Size { @standings.count(standing => standi
 
 // The unseen cards with these ids, each once, in the order given. Any other id is ignored.
 pub fn Progress.picked(self, picks: [CardId]) -> List<Card> {
+  spec unseen = @unseen_cards()
+  proved require every id: CardId { times_in(@cards(), id) <= 1 }
+  claim result == picked_among(unseen, picks)
+  claim every id: CardId {
+    times_in(result, id) == if picks.has(id) { @times_unseen(id) } else { 0 }
+  }
+
+  claim are_among(result, @cards()) and every card in result { picks.has(card.id) }
+
+  prove every id: CardId {
+    times_in(unseen, id) == @times_unseen(id) <= times_in(@cards(), id)
+  }
+
   if picks.is_empty() { return [] }
-  var unpicked = Map.of(@unseen(), card => (card.id, card)), picked = List<Card>()
-  for id in picks {
-    if unpicked.swap_remove(id) is some(card) { picked.push(card) }
+  var by_id = Map.of(@unseen(), card => (card.id, card)), picked = List<Card>()
+  for at, id in picks {
+    invariant picked == picked_among(unseen, picks[..at])
+    invariant every other: CardId {
+      by_id.get(other)
+        == if picks[..at].has(other) { none } else { unseen.first_where(card => card.id == other) }
+    }
+
+    if by_id.swap_remove(id) is some(card) { picked.push(card) }
   }
 
   picked
@@ -161,7 +181,7 @@ pub fn Progress.offered(self, count: Size, picks: [CardId]) -> List<Card> {
     times_in(result, id) <= if picks.has(id) { 0 } else { @times_unseen(id) }
   }
 
-  claim are_among(result, @cards())
+  claim are_among(result, @cards()) and every card in result { not picks.has(card.id) }
 
   skipped = Set.of(picks)
   var cards = @unseen()
@@ -223,8 +243,27 @@ pub spec fn is_wanted_today(memory: Memory?, today: Day, away: Absences) -> Bool
 }
 
 pub spec fn Progress.next_unseen(self, count: Size, picks: [CardId]) -> [Card] {
-  unpicked = @unseen_cards().filter(card => not picks.has(card.id))
-  unpicked[..min(count, unpicked.size)]
+  others = unpicked(@unseen_cards(), picks)
+  others[..min(count, others.size)]
+}
+
+// The cards that these ids name, in the order given, and without repeats.
+pub spec fn picked_among(cards: [Card], picks: [CardId]) -> [Card] {
+  decreases picks.size
+  claim every id: CardId {
+    times_in(result, id) == Int(picks.has(id) and times_in(cards, id) > 0)
+  }
+
+  claim every card in result { cards.has(card) and picks.has(card.id) }
+
+  id = picks.last() else return []
+  earlier = picks[..picks.size - 1]
+  picked_among(cards, earlier)
+    + if not earlier.has(id) and cards.first_where(card => card.id == id) is some(card) {
+      [card]
+    } else {
+      []
+    }
 }
 
 pub spec fn Progress.times_due(self, id: CardId) -> Int {
