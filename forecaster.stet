@@ -570,6 +570,7 @@ spec fn Plan.ignores_breaks(
     and @left_out_picks == choice.left_out
     and have_placed(@sessions, choice.rooms, due, due.size)
     and @waiting == left_out(choice.rooms, due, due.size)
+    and (@waiting.is_empty() or choice.rooms == rides.today)
     and @outlook == outlook(current, rides, options)
 }
 

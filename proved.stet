@@ -29,6 +29,47 @@ pub proof fn breaks_change_no_due_card(
   }
 }
 
+// Picks change neither the pace nor a forecast, and never make a due card wait.
+pub proof fn picks_change_no_forecast(
+  deck: [Card],
+  reviews: [Review],
+  today: Day,
+  rides: Rides,
+  options: Options,
+  models: [DatedModel],
+  breaks: [Break],
+  picks: [CardId],
+  fitted: Model,
+) {
+  claim if plan(deck, reviews, today, rides, options, models, breaks, picks) returns made
+      and plan(deck, reviews, today, rides, options, models, breaks, []) returns usual {
+    is_no_further_behind(made, usual)
+  }
+
+  claim if plan_with(
+    fitted, deck, reviews, today, rides, options, models, breaks, picks,
+  ) returns made
+      and plan_with(
+        fitted,
+        deck,
+        reviews,
+        today,
+        rides,
+        options,
+        models,
+        breaks,
+        [],
+      ) returns usual {
+    is_no_further_behind(made, usual)
+  }
+}
+
+spec fn is_no_further_behind(made: Plan, usual: Plan) -> Bool {
+  made.outlook == usual.outlook
+    and made.forecast_with_breaks == usual.forecast_with_breaks
+    and (made.waiting.is_empty() or made.waiting == usual.waiting)
+}
+
 spec fn have_same_due_cards_and_pace(a: Plan, b: Plan) -> Bool {
   a.sessions.size == b.sessions.size
     and (every ride, session in a.sessions { session.reviews == b.sessions[ride].reviews })

@@ -23,6 +23,7 @@ pub fn place_picks(rides: [Seconds], picked: [Card], quota: Size, due: [Card]) -
   claim result.is_of(picked, rides) and result.count <= quota
   claim result.matches(choice_of(rides, picked, quota, due))
   claim result.count == 0 or have_a_place(due, rooms_of(result.sessions))
+  claim result.count > 0 or rooms_of(result.sessions) == rides
 
   // Sparing the due cards from the start wouldn't do, since they can fit after two picks and not
   // after one.
@@ -176,6 +177,7 @@ spec fn choice_after(
 ) -> Choice {
   decreases turns
   claim result.by_ride.size == result.rooms.size == rides.size
+  claim result.count > 0 or (result.count == 0 and result.rooms == rides)
 
   if not (0 < turns <= picked.size) {
     return Choice { by_ride: rides.map(_ => List<Card>()), rooms: rides, count: 0, left_out: [] }
@@ -225,6 +227,7 @@ pub spec fn Picking.matches(self, choice: Choice) -> Bool {
   @sessions.size == choice.by_ride.size
     and (every ride, session in @sessions { session.new_cards == choice.by_ride[ride] })
     and rooms_of(@sessions) == choice.rooms
+    and @count == choice.count
     and @left_out == choice.left_out
 }
 
