@@ -31,7 +31,10 @@ fn main() {
   // She has no rides from the first of these days to the last.
   breaks = [Break { first_day: 112, last_day: 123 }]
 
-  plan = forecaster.plan(deck, reviews, 101, rides, models: models, breaks: breaks)
+  // She needs these two cards today, though they're far down the deck.
+  picks = [412, 377]
+
+  plan = forecaster.plan(deck, reviews, 101, rides, models: models, breaks: breaks, picks: picks)
   models = plan.models
 
   for session in plan.sessions {
@@ -40,19 +43,20 @@ fn main() {
     Console.print("review {cards.map(card => card.id)}, learn {session.new_cards.size}")
   }
 
+  for card in plan.left_out_picks { Console.print("card {card.id} has no place today") }
   Console.print("{plan.waiting.size} wait, and the pace is {plan.outlook.pace} new cards a day")
 }
 ```
 
 | Call | What it does |
 |-|-|
-| `plan(deck, reviews, today, rides, options, models, breaks)` | Returns a session for each of today's rides, the due cards that have to wait, the pace with its forecasts, a forecast with her breaks, today's model, and the list of models to pass next time. |
+| `plan(deck, reviews, today, rides, options, models, breaks, picks)` | Returns a session for each of today's rides, the due cards that have to wait, the picks that were left out, the pace with its forecasts, a forecast with her breaks, today's model, and the list of models to pass next time. |
 | `plan_with(model, deck, …)` | The same, with a model that you already have. |
 | `fit(reviews)` | Returns the best of the 4,096 `standard_candidates()`. |
 | `fit_among(reviews, candidates)` | Returns the best of your own. |
 
-`options`, `models` and `breaks` can be left out. Without `models`, every card uses today's model, so a
-new fit can make days of work fall due at once.
+`options`, `models`, `breaks` and `picks` can be left out. Without `models`, every card uses today's
+model, so a new fit can make days of work fall due at once.
 
 Planning fails with a `Problem` if a card is in the deck twice, a review is dated after today, a card
 takes longer than every ride in the timetable, a date in `models` is after today or earlier than
@@ -101,10 +105,27 @@ timetable's riding days are sorted by total time, or the longer of the middle tw
 are held to the limit, or give a forecast its peak. She still studies on the others, and can fall short
 of the pace on them.
 
-**Today's list** takes due cards first, longest overdue first, and puts each in the first ride with
-room. If they all have a place, any early reviews go next. If those all have one too, new cards take
-the time that's left. She meets them in the deck's order, so each ride carries on where the one before
-it stopped.
+**Today's list** starts with any picks. Then it takes the due cards, longest overdue first, and puts
+each in the first ride with room. If they all have a place, any early reviews go next. If those all
+have one too, the deck's new cards take the time that's left. She meets them in the deck's order, so
+each ride carries on where the one before it stopped.
+
+**Picks** are the ids of cards that she wants to learn today, on the way in if they fit.
+
+- A pick is ignored if it isn't in the deck, if she has ever reviewed it, or if it repeats an earlier
+  one. So the app can pass the same list all day.
+- In the order given, each goes in the first ride with room for its learning time, at the front of that
+  session's `new_cards`. One that fits nowhere is left out, and later ones may still go in.
+- Those that go in count against today's pace, like the cards that she has already started today. Once
+  that's used up, the rest are left out.
+- **A pick never makes a due card wait,** though it can push one to a later ride. If the picks' first
+  choice would leave a due card waiting, they're placed again. This time each goes in the first ride
+  where the due cards all still have a place, or else is left out. So she gets none while she's behind.
+- A pick can take an early review's time, and an early review that's left out holds back no pick.
+- The deck's new cards skip every pick, even one that was left out.
+- `left_out_picks` has the cards that were left out, in the order given, and none that was ignored.
+
+The pace, all forecasts and the refusals are as if she had picked nothing.
 
 **Breaks** are how she says that she'll be away, so leave holidays out of the timetable. They can be in
 any order, overlap, or be in the past. From tomorrow on, she has no rides on their days.
@@ -137,7 +158,8 @@ These are typical times on a Xeon with AVX-512 and four cores. The programs in b
 | `fit_among` with 4,096 candidates, on the same | 1.5 s, on one core |
 
 A list of a hundred models adds no time that can be measured, since each card is still replayed once.
-Nor do past breaks. A million breaks that are all still ahead add 1.5 s.
+Nor do past breaks. A million breaks that are all still ahead add 1.5 s. On a deck of 200,000 cards,
+a few picks add about 4 ms, and a million add 50 ms.
 
 The keen learner's whole process peaks at 16 MB, or 11 MB on one core. Breaks add about 4 MB. The
 package uses the cores that are free, `STET_CORES` limits them, and their number never changes an
@@ -168,10 +190,20 @@ that they keep.
 - Each ride has one session, and its cards' times add up to no more than the ride.
 - The cards that are reviewed or waiting are exactly those that her log and the list of models make
   due. A card only waits if no ride has time left for it.
-- There are no new cards if any due card is waiting, or any early review was left out. Otherwise she
-  meets the deck's next unseen cards in order, ride after ride. A ride's new cards only stop when they
-  run out, when the next one doesn't fit in that ride, or when she reaches the pace with those she
-  started today.
+- There are no new cards, even picks, if any due card is waiting, and none but picks if any early
+  review was left out. Otherwise she meets the deck's next unseen cards that she didn't pick, in order,
+  ride after ride. In each ride, those only stop when they run out, when the next one doesn't fit, or
+  when she reaches the pace with her picks and the cards that she started today.
+
+**Picks:**
+
+- Each one that isn't ignored is either in one session or in `left_out_picks`, which has no other card.
+- If today's list has new cards, they and those that she has already started today come to no more
+  than the pace.
+- Each goes in the ride that "How it decides" gives it, or is left out, and both lists keep the order
+  given. A session's picks come before its other new cards.
+- With or without them, the pace and all forecasts are the same, and the same inputs are refused. If
+  any due cards wait, they're just the ones that would have with no picks.
 
 **Breaks:**
 
@@ -231,8 +263,8 @@ The proofs trust Stet's standard library. They say nothing of time or memory, so
   work that cards and models share, is argued in memory/estimate.stet. The tests compare the
   estimates with exact replays, and include near ties that the estimates alone get wrong.
 - **The order of the due cards and of the early ones,** by due day and then the deck. It's proved of a
-  forecast's days, but today's list is only compared with a slow version. Which of today's rides an
-  early card goes in is tested on examples.
+  forecast's days, but today's list is only compared with a slow version. So is which of today's rides
+  an early card goes in.
 - **What the claims take as given,** since they share it with the code: the model's formulas, the
   standard candidates and their weights, her chance of knowing a new card, and the simulation's luck.
   These are tested on examples. The plain replay is also compared with a sum of logarithms in F64,

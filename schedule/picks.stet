@@ -18,7 +18,7 @@ pub data Picking {
 }
 
 // Puts each pick in the first ride that has room for it, until `quota` have gone in. But she gets
-// no new card while a due one waits. So if one then would, the picks have to make way for them.
+// no new card while a due one waits. So if one then would, the picks make way for the due cards.
 pub fn place_picks(rides: [Seconds], picked: [Card], quota: Size, due: [Card]) -> Picking {
   claim result.is_of(picked, rides) and result.count <= quota
   claim result.matches(choice_of(rides, picked, quota, due))
@@ -270,8 +270,8 @@ pub spec fn from_deck(sessions: [Session], picks: [CardId]) -> [Card] {
   sessions.flat_map(session => unpicked(session.new_cards, picks))
 }
 
-// Apart from her picks, she meets the first few of these, in order and with none skipped. A ride's
-// only stop when they run out, or when the next one doesn't fit in it.
+// Apart from her picks, she meets the first few of these, in order and with none skipped. In each
+// ride, they only stop when they run out, or when the next one doesn't fit.
 pub spec fn go_through(sessions: [Session], cards: [Card], picks: [CardId]) -> Bool {
   met = from_deck(sessions, picks)
   met.size <= cards.size and met == cards[..met.size] and every at, session in sessions {
