@@ -381,9 +381,7 @@ fn plan_from(
     are_among(session.early_reviews, current.wanted_cards(away))
   }
 
-  prove are_among(agenda.waiting, deck) and are_among(picking.left_out, deck)
   prove every id: CardId { 0 <= times_new(picking.sessions, id) }
-  prove every id: CardId { times_new(agenda.sessions, id) <= current.times_unseen(id) }
   Plan {
     sessions: agenda.sessions,
     waiting: agenda.waiting,

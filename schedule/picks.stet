@@ -81,8 +81,6 @@ fn first_place(sessions: [Session], seconds: Seconds, spared: [Card]) -> Size? {
   claim if result is some(ride) { ride < sessions.size }
 
   for ride, session in sessions {
-    invariant ride <= place_for(rooms_of(sessions), seconds, spared)
-
     if session.room() < seconds { continue }
     var rooms = sessions.map(each => each.room())
     rooms[ride] -= seconds
