@@ -180,78 +180,91 @@ forecast with breaks always uses the plain one, and is only simulated if there's
 
 ## What's proved
 
-These hold for any input. The claims are in forecaster.stet and proved.stet, and NOTES.md has the rules
-that they keep.
+These hold for any input that the types allow, so times are from 0 to 86,400 seconds and a timetable
+has at least one day. The claims are in forecaster.stet and proved.stet, and NOTES.md has the rules that
+they keep.
 
 **Today's list,** from `plan` or `plan_with`:
 
-- Every listed card is the deck's own, with its own times. None is listed twice, in one session or
-  across the sessions and the waiting list, and none that she has already seen today is listed.
+- Every listed card is from her deck, with the deck's times.
+- No card is listed twice, whether in sessions or as waiting. None that she has seen today is listed.
 - Each ride has one session, and its cards' times add up to no more than the ride.
-- The cards that are reviewed or waiting are exactly those that her log and the list of models make
-  due. A card only waits if no ride has time left for it.
-- There are no new cards, even picks, if any due card is waiting, and none but picks if any early
-  review was left out. Otherwise she meets the deck's next unseen cards that she didn't pick, in order,
-  ride after ride. In each ride, those only stop when they run out, when the next one doesn't fit, or
-  when she reaches the pace with her picks and the cards that she started today.
+- Each card that's due is in a session's `reviews` or in `waiting`, and no other card is.
+- A due card only waits if no ride has time left for it.
+- While a due card waits, she gets no new card, even a pick.
+- If an early review is left out, her only new cards are picks.
+- Otherwise she gets the deck's next unseen cards in order, skipping her picks. In each ride, they only
+  stop when they run out, when the next one doesn't fit, or when she reaches the pace.
+- New cards, including picks, never take her past the pace, counting those that she has already started
+  today. That's this plan's pace. Planning again on the same day can raise or lower it.
 
 **Picks:**
 
-- Each one that isn't ignored is either in one session or in `left_out_picks`, which has no other card.
-- If today's list has new cards, they and those that she has already started today come to no more
-  than the pace.
-- Each goes in the ride that "How it decides" gives it, or is left out, and both lists keep the order
-  given. A session's picks come before its other new cards.
-- With or without them, the pace and all forecasts are the same, and the same inputs are refused. If
-  any due cards wait, they're just the ones that would have with no picks.
+- Each pick that isn't ignored is either in one session or in `left_out_picks`, which has no other card.
+- In the order given, each goes in the first ride with room, until the pace is used up. If a due card
+  would then wait, each goes instead in the first ride that still lets all the due cards in.
+- A session's picks come before its other new cards. They keep the order given, as do those left out.
+- Picks never make a due card wait. If any cards wait, the same ones would have with no picks.
+- Picks don't change the pace, any forecast, or which inputs are refused.
 
 **Breaks:**
 
-- With or without them, each ride has the same due cards, the same ones wait, and the pace, its
-  forecasts and the limit are the same.
-- No card is early before half of its interval has passed.
-- Her times away are the ones that "How it decides" describes, and only cards that are wanted ahead of
-  one are early. None is if a due card waits. Otherwise one is only left out if no ride has time left
-  for it.
-- The forecast with her breaks is the mean of the simulated futures at the chosen pace, as
-  schedule/meaning.stet defines them. Its peak is its largest backlog on a day that counts and isn't in
-  a break. With no break after today, it's the chosen pace's forecast.
+- Breaks don't change which due cards each ride has, or which wait. Nor do they change the pace, its
+  forecasts or the backlog limit.
+- A card is only early if it falls due during a time away, today is in that time's run-up, and at least
+  half of its interval has passed. "How it decides" defines those terms.
+- No card is early while a due card waits. Otherwise, a card that could be early is only left out if no
+  ride has time left for it.
+
+Cards are placed one at a time, so another arrangement may have room for one that waits or is left out.
+Which ones miss out depends on the order of the due and early cards, and that's only tested (see below).
 
 **The pace:**
 
-- Unless it's 0, its forecast and each slower pace's stay within the backlog limit on every day that
-  counts, and there is such a day. The limit is the caller's, or else half of her longest day's riding
-  or 300 seconds, whichever is more.
-- It's only held back by `max_pace`, the deck's end, having no day ahead that counts, or a forecast
-  that can't be kept, in the sense of "How it decides".
-- A forecast's peak is its largest backlog on a day that counts. A day off never counts, and if she
-  rides at all, her longest day does.
-- Each forecast is the mean of the simulated futures for her deck, log and rides, as
-  schedule/meaning.stet defines them. That's so of both the plain simulation and the fast one.
+- Unless the pace is 0, its forecast stays within the backlog limit on every day that counts, and has at
+  least one such day. The same goes for each slower pace.
+- The limit is the caller's. By default it's half of her longest day's riding, or 300 seconds if that's
+  more.
+- A day off never counts. If she rides at all, her longest day does.
+- The pace only stops rising at `max_pace`, at the deck's end, or just before the first pace that fails
+  a check in "How it decides". It's 0 if even 0 fails, or if no day in the forecast counts.
+
+**Forecasts:**
+
+- Each is the average of the simulated futures for her deck, log and rides, whether the plain or the
+  fast simulation ran. schedule/meaning.stet defines those futures.
+- `forecast_with_breaks` is the same at the chosen pace, with her breaks and early reviews. With no
+  break after today, it's just that pace's forecast.
+- A forecast's peak is its largest backlog on a day that counts. `forecast_with_breaks` also leaves out
+  the days of her breaks.
+
+So the limit is proved of an average that leaves out her picks and breaks. Her real backlog can be over
+it, and so can `forecast_with_breaks`.
 
 **The model:**
 
-- `fit_among` picks what the plain replay does: the likeliest candidate, and the first if there's a
-  tie. Each SIMD lane's likelihood is the plain one, bit for bit.
-- `fit` picks it too, **provided that** the estimates are close enough not to rule out the winner.
-  That's only tested (see below). `plan` uses `fit`'s model, and `plan_with` uses yours.
-- The fast grouping of the log gives exactly the plain one's history.
+- `fit_among` picks what the plain replay does. That's the candidate whose weight times its likelihood
+  is highest, and the first if there's a tie. The likelihoods are the plain ones, bit for bit.
+- `fit` picks what the plain replay does too, **provided that** the quick estimates that shorten its
+  search don't rule out the winner. That's only tested (see below).
+- `plan` uses `fit`'s model, and `plan_with` uses yours.
+- The fast way of grouping her reviews by card gives the same result as the plain one.
 - A success never weakens a card, and a lapse never strengthens it.
 
 **The list of models:**
 
 - It comes back as it was given, with today's model added unless that's the last one there.
-- Each card has the stability and due day that its reviews give, under the model of its last review.
-- If the app passes on the list, today's model changes neither for a card that she last reviewed
-  before today, in this plan or under the list that it returns.
+- A card's stability and due day come from its reviews, under the model in use at its last review.
+- If the app passes on the list, a new model never changes the stability or due day of a card that she
+  last reviewed before today.
 
 **Failures:**
 
-- Planning fails exactly when the input has one of the five problems, and names a card, a model or a
-  break that has it.
-- The four calls always end, with no index out of range and no overflow. They never panic, but for
-  one check at run time: planning stops if a sum is too large to hold, which would take 800 billion
-  rides in a day, or 100 trillion cards or days over all the trials.
+- Planning fails exactly when the input has one of the five problems in "Using it", and names a card, a
+  model or a break that has it.
+- `plan`, `plan_with`, `fit` and `fit_among` always end, with no index out of range and no overflow.
+- Their only panic is a check, made as planning runs, for a sum that's too large to hold. That would
+  take 800 billion rides in a day, or 100 trillion cards or days over all the trials.
 
 The proofs trust Stet's standard library. They say nothing of time or memory, so a huge `days` or
 `trials` can still use up either.
