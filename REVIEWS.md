@@ -1,5 +1,80 @@
 # Reviews
 
+## January 2027, at c409060: one bug
+
+This looked where the review below didn't. All of it was tried from separate apps that add the package
+as README.md says. They aren't committed.
+
+- **Using the package:** building and releasing README.md's example, and storing the list of models as
+  JSON between runs. Releasing fails, as below.
+- **Forecasts and the pace:** 3,400 random plans matched a separate simulation exactly, at every pace
+  that was tried and with breaks. They had extreme models and ids, lists of models, and timetables of
+  up to 60 days.
+- **The same input, given another way:** those plans didn't change with the log, the timetable or the
+  breaks given twice, the log's days in reverse, the returned models passed back, fewer cores, or a
+  development build. Nor did 3,000 of them without AVX-512, or the other 400 as JavaScript.
+- **Other lives:** shift work, one ride a week, school holidays, a year away, a shorter commute, and
+  learners who are beyond the standard models.
+- **Time,** with several large arguments at once. Ten years of forecasts for 140,000 cards, most of
+  them overdue, with 40 breaks, took 13 s. Only a deck that no one would have took over a minute:
+  20,000 cards, all but one of 0 seconds, with no top pace.
+
+### Bug: an app that calls `plan`, `plan_with` or `fit` can't be released
+
+**Input.** With stet 20270105-b000e3838, outside this project:
+
+```sh
+stet new app tool && cd app
+stet add PATH/TO/THIS/FOLDER study/forecaster
+rm src/main.tests
+# Replace src/main.stet with README.md's example, unchanged.
+stet release
+```
+
+**The right answer** is a release in out/main. SPEC.md asks for "a package that other programs import",
+these are README.md's own command and example, and `stet release` is how a Stet program is shipped.
+
+**What it did.** It exited with 1, and built nothing:
+
+```text
+release: FAILED: callers have yet to meet the `proved require` at deps/study.forecaster/memory/estimate.stet:105.
+```
+
+It also listed these lines of the package as not proved: forecaster.stet:798, schedule/progress.stet:98,
+schedule/trials.stet:162, and either schedule/proofs/baseline.stet:181 or schedule/trials.stet:92.
+
+- It fails with `--fresh`, `--thorough` or `--no-tests` too, and after `stet prove deps` has passed, or
+  this project's proofs/ has been copied in. The app's own `stet prove` fails in the same way.
+- An app that only calls `plan_with` fails too. One that only calls `fit` fails on estimate.stet:105
+  alone. One that only calls `fit_among` is released.
+- `stet build` works, and so does the program that it makes.
+- It doesn't show inside this project, where `stet prove --thorough`, `stet release` and a release of
+  the demo all pass. So check a fix from a separate app.
+
+### For the owner to decide
+
+These follow the written rules, but could hurt a user. The worst is first. Unless it says otherwise,
+she has two rides of 600 seconds each weekday, the default card times and options, and day 0 is a Monday.
+
+1. **A log that's newest first hides her lapses.** A commuter has a second look after each lapse, gets
+   it right, and the app logs both. After six months, 172 cards are due. With the list reversed, 28 are,
+   and the fit's known stability goes from 4 to 40, with no warning. NOTES.md and the comment on `plan`
+   say that the order within a day matters, but README.md doesn't.
+2. **One busy day, weeks ahead, empties her rides until then.** On day 0 she marks 200 of her 1,000
+   cards as known, and the app gives a model with a known stability of 20. On every riding day from 1
+   to 18, the pace is 0, both sessions are empty, and a pick is left out. That's because 800 seconds
+   would be left after day 21, and the limit is 600. A fitted model did much the same.
+3. **A longer holiday can look harmless.** A beginner has 4,000 cards. With a break on days 35 to 116,
+   the peak of `forecast_with_breaks` is 3,428 seconds. If it lasts a week longer, the peak is 155,
+   since the forecast ends before she's back. A forecast of 150 days gives 3,349.
+4. **A few hard cards slow her down, even once she has deleted them.** One card in 50 is one that she
+   only gets right 30% of the time. After a year, three such learners took those out of the deck, and
+   had paces of 8, 5 and 5. With those cards' reviews gone too, the paces were 19, 12 and 17.
+5. **A success can shorten a card's interval, and a lapse can lengthen it,** if the model has changed
+   since its last review. With `plan`, a weak learner's success took a card from 10 days to 5. With
+   `plan_with`, a lapse took one from 1 day to 2. README.md lists as proved that "a success never
+   weakens a card, and a lapse never strengthens it", which is only so under one model.
+
 ## January 2027, at 3217477: no bug found
 
 All of this was tried through built callers, which aren't committed.
