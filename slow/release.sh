@@ -28,4 +28,28 @@ release_app() {
 
 sed -n '/^```stet$/,/^```$/{/^```/!p}' "$package/README.md" | release_app readme
 
+# Prints a program that makes these calls.
+program_with() {
+  cat <<'END'
+import study/forecaster
+
+fn main() {
+  reviews = [0, 4].map(day => forecaster.Review { card: 0, day: i32(day), recalled: day == 0 })
+END
+  for call; do echo "  Console.print(\"{forecaster.$call}\")"; done
+  echo "}"
+}
+
+rest='[forecaster.Card { id: 0 }], reviews, 9, forecaster.Rides { today: [60], timetable: [[60]] }'
+plan="plan($rest).sessions[0].seconds"
+plan_with="plan_with(forecaster.Model {}, $rest).sessions[0].seconds"
+fit='fit(reviews)'
+fit_among='fit_among(reviews, forecaster.standard_candidates()) else forecaster.Model {}'
+
+# What a release proves depends on what the app calls. README.md's example only calls `plan`.
+program_with "$plan_with" | release_app plan_with
+program_with "$fit" | release_app fit
+program_with "$fit_among" | release_app fit_among
+program_with "$plan" "$plan_with" "$fit" "$fit_among" | release_app all_four
+
 echo "Every app was released."
