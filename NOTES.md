@@ -23,6 +23,7 @@
 10. A card that I pick, unless it's ignored, is in one of today's sessions, or I'm told that it was
     left out.
 11. Picking cards never gets me more new cards in a day than my pace.
+12. An app that adds the package as README.md says can be released.
 
 ## Other rules that a user would notice
 - Only a card's first review on each day counts, and "first" goes by the order of the list passed in.

@@ -787,6 +787,8 @@ proof fn log_decides(
   spec wanted = current.wanted_cards(away)
   spec unseen = current.unseen_cards()
 
+  // A lemma's lists have no limit, and an app's release needs one for `history_of`.
+  require reviews.size <= Size.max_items()
   require reads_the_log(current, deck, reviews, today), identical(made.models, current.models)
   require wanted == wanted_in(deck, reviews, current.models, today, away)
   require current.started_today == started_on(today, reviews)

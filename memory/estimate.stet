@@ -47,7 +47,9 @@ pub fn estimates(history: History) -> Estimates {
   proved require history.trails.size <= u32.max_value()
 
   parts = parts_of(history)
-  products = parallel.map(parts, trails => replay(history, trails))
+
+  // An app's release can't prove what `replay` requires through `parallel.map`.
+  products = parallel.filled_by(parts.size, at => replay(history, parts[at]))
   var known = Product<wide>.one(), unknown = Product<wide>.one()
   for at, product in products {
     if parts[at][0].first_recalled { known.include(product) } else { unknown.include(product) }

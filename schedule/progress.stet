@@ -99,6 +99,14 @@ pub fn Progress.due(self) -> List<Card> {
   claim are_among(result, @cards())
 
   var due = @standings.filter(standing => standing.is_due(@today))
+
+  // The sort is stable, so ties keep this order. An app's release needs the step.
+  prove if @is_numbered() {
+    every j in 0..due.size {
+      every i in 0..j { due[i].card.id < due[j].card.id }
+    }
+  }
+
   due.sort_by(standing => standing.memory?.due_day() else panic("a due card has a memory"))
   prove if @is_numbered() {
     every standing in due {

@@ -94,7 +94,9 @@ fn Trials.add_futures(
   claim every at, total in totals { @is_total(total, slowest + at, done + baselines.size) }
 
   jobs = jobs_for(baselines.size, totals.size)
-  results = parallel.map(jobs, job => @run_job(job, baselines, slowest, done))
+
+  // An app's release can't prove what `run_job` requires through `parallel.map`.
+  results = parallel.filled_by(jobs.size, at => @run_job(jobs[at], baselines, slowest, done))
   for at, futures in results {
     invariant every i, total in totals {
       @is_total(total, slowest + i, done + trials_before(at, i, jobs, baselines.size))

@@ -189,12 +189,25 @@ proof fn pile_in_deck(entries: [Entry], pile: Int, marks: [Mark], start: Start) 
     is_due_on(start.due_days[pile], layout.card_of(entry), marks)
   }
 
-  sum_by_card(
-    entries,
-    entry => layout.card_of(entry),
-    _ => 1,
-    marks.map(mark => Int(mark.due_day == start.due_days[pile])),
-  )
+  // The proof is spelled out, so that an app's release finds it every time.
+  pile_has_its_day(entries, start.due_days[pile], marks, layout)
+  count_with_day(marks, start.day_of(pile), start.day_of(pile + 1))
+}
+
+proof fn pile_has_its_day(entries: [Entry], day: Int, marks: [Mark], layout: Layout) {
+  require is_pile(entries, day, marks, layout), marks.size <= Size.largest()
+  require every entry in entries { is_due_on(day, layout.card_of(entry), marks) }
+  claim entries.size == marks.count(mark => mark.due_day == day)
+
+  amounts = marks.map(mark => Int(mark.due_day == day))
+  sum_by_card(entries, entry => layout.card_of(entry), _ => 1, amounts)
+}
+
+// If no card is due between two days, moving on to the second only adds those due on the first.
+proof fn count_with_day(marks: [Mark], day: Int, next: Int) {
+  require day < next, every mark in marks { not (day < mark.due_day < next) }
+  claim marks.count(mark => mark.due_day < next)
+    == marks.count(mark => mark.due_day < day) + marks.count(mark => mark.due_day == day)
 }
 
 // The rest is about a remainder.
