@@ -736,3 +736,57 @@ test "today's list with picks is a slow version's, and keeps the rules" {
 
   expect clashes > 50
 }
+
+fn right(card: CardId, day: Day) -> Review { Review { card, day, recalled: true } }
+fn wrong(card: CardId, day: Day) -> Review { Review { card, day, recalled: false } }
+
+// Two rides of 600 seconds each weekday. Day 0 is a Monday.
+fn commute_on(today: Day) -> Rides {
+  week = List.filled_by(7, day => List.filled(if day < 5 { 2 } else { 0 }, Seconds(600)))
+  Rides { today: week[today % 7], timetable: List.filled_by(7, at => week[(today + 1 + at) % 7]) }
+}
+
+// The first day from the log's last on which card 1 is due, if that's within three weeks.
+fn next_due_day(log: [Review], models: [DatedModel] = [a_from(0)]) -> Day? {
+  fitted = (try models.last()).model
+  for today in (try log.map(review => review.day).max())..21 {
+    made = plan_with(fitted, [Card { id: 1 }], log, today, commute_on(today), Options {}, models)
+    if reviewed(made) + ids(made.waiting) == [1] { return today }
+  }
+
+  none
+}
+
+test "a day with a lapse is a lapse, wherever its successes are" {
+  expect next_due_day([right(1, 0), right(1, 4), wrong(1, 4)]) == 5
+  expect next_due_day([right(1, 0), wrong(1, 4), right(1, 4)]) == 5
+  expect next_due_day([right(1, 0), right(1, 4), wrong(1, 4), right(1, 4)]) == 5
+  expect next_due_day([right(1, 0), right(1, 4), right(1, 4)]) == 14
+}
+
+test "so is a card's first day, and the card is only started once" {
+  log = [right(1, 0), wrong(1, 0)]
+  expect next_due_day(log) == 1
+
+  made = plan_with(model_a, deck_of(50), log, 0, commute_on(0), brief)
+  expect made.outlook.pace == 3 and ids(made.sessions[0].new_cards) == [0, 2]
+}
+
+test "a log that's newest first doesn't hide the lapses that she had a second look at" {
+  set_time_limit(120s)
+  deck = List.filled_by(100, at => Card { id: at + 1 })
+  var log = deck.map(card => right(card.id, 0))
+  for card in deck {
+    if card.id <= 30 { log.push(wrong(card.id, 4)) }
+    log.push(right(card.id, 4))
+  }
+
+  made = plan(deck, log, 7, commute_on(7))
+  expect made.model == Model { ..model_a, known_stability: 1.0 }
+  expect made.sessions[0].reviews == deck[..30]
+  expect plan(deck, log.reversed(), 7, commute_on(7)) == made
+
+  var rng = random.new(1)
+  rng.shuffle(edit log)
+  expect plan(deck, log, 7, commute_on(7)) == made
+}
