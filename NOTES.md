@@ -24,6 +24,7 @@
     left out.
 11. Picking cards never gets me more new cards in a day than my pace.
 12. An app that adds the package as README.md says can be released.
+13. The order of my reviews in the log never changes my model or my plan.
 
 ## Other rules that a user would notice
 - Only a card's first review on each day counts, and "first" goes by the order of the list passed in.

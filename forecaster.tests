@@ -790,3 +790,38 @@ test "a log that's newest first doesn't hide the lapses that she had a second lo
   rng.shuffle(edit log)
   expect plan(deck, log, 7, commute_on(7)) == made
 }
+
+type Lately = Int where -6 <= it <= 0
+
+test "in any order, a log gives the fit and plan of one that has each card's day once" (
+  days: List<(FewIds, Lately, Bool, List<Bool>)>,
+  seed: u8,
+) {
+  log = days.flat_map(
+    ((card, day, first, later)) => (later.first_items(3) + [first]).map(recalled => Review {
+      card,
+      day: Day(day),
+      recalled,
+    })
+  )
+
+  var merged = List<Review>()
+  for card in 0..12 {
+    for day in Day(-6)..1 {
+      if log.has(wrong(card, day)) {
+        merged.push(wrong(card, day))
+      } else if log.has(right(card, day)) {
+        merged.push(right(card, day))
+      }
+    }
+  }
+
+  var given = copy log, rng = random.new(seed)
+  rng.shuffle(edit given)
+  if each(true, false) { given.sort_by(review => review.day) }
+
+  choices = [model_a, model_b, Model { known_stability: 40.0 }].map(model => Candidate { model })
+  expect fit_among(given, choices) == fit_among(merged, choices)
+  expect plan_with(model_a, deck_of(20), given, 0, daily([40]), brief)
+    == plan_with(model_a, deck_of(20), merged, 0, daily([40]), brief)
+}

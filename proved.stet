@@ -1,7 +1,40 @@
 // Rules that compare two plans.
 
 import ./forecaster {
-  Break, Card, CardId, DatedModel, Day, Model, Options, Plan, Review, Rides, plan, plan_with,
+  Break, Candidate, Card, CardId, DatedModel, Day, Model, Options, Plan, Review, Rides, fit,
+  fit_among, plan, plan_with,
+}
+
+// The order of her reviews never changes her model or her plan. Nor does logging one twice.
+pub proof fn order_changes_nothing(
+  deck: [Card],
+  reviews: [Review],
+  reordered: [Review],
+  today: Day,
+  rides: Rides,
+  options: Options,
+  models: [DatedModel],
+  breaks: [Break],
+  picks: [CardId],
+  fitted: Model,
+  choices: [Candidate],
+) {
+  require every review in reviews { reordered.has(review) }
+  require every review in reordered { reviews.has(review) }
+
+  claim identical(fit(reviews), fit(reordered))
+  claim identical(fit_among(reviews, choices), fit_among(reordered, choices))
+  claim if plan(deck, reviews, today, rides, options, models, breaks, picks) returns made {
+    plan(deck, reordered, today, rides, options, models, breaks, picks) returns other
+      and identical(made, other)
+  }
+
+  claim if plan_with(
+    fitted, deck, reviews, today, rides, options, models, breaks, picks,
+  ) returns made {
+    plan_with(fitted, deck, reordered, today, rides, options, models, breaks, picks) returns other
+      and identical(made, other)
+  }
 }
 
 // An early review never takes a due card's place, and a break never changes the pace.
