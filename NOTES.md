@@ -27,7 +27,7 @@
 13. The order of my reviews in the log never changes my model or my plan.
 
 ## Other rules that a user would notice
-- Only a card's first review on each day counts, and "first" goes by the order of the list passed in.
+- If several reviews are dated after today, the refusal names the card of the first one in the log.
 - A card's interval is its stability rounded to the nearest day, and at least one day.
 - She can plan again partway through a day, with the rides that are left. Cards that she has seen
   today don't come back, and those that she started today count against the pace.

@@ -83,6 +83,11 @@ R = 1 / (1 + t / 9S). It's due after S days, when R is 90%. Four numbers describ
 
 S stays between an eighth of a day and a century.
 
+**The log** can be in any order. A review has no time of day, so a card's reviews on one day count as
+one review. It's a lapse if any of them is, and otherwise a success. So a second look that she gets
+right doesn't undo a lapse, and a success followed by a lapse on the same day counts as a lapse. That
+includes the card's first day, and goes for fitting and planning alike.
+
 **The fit** replays every card under every candidate, one to a SIMD lane. It picks the one that made
 her actual successes and lapses likeliest. Candidates are weighted toward a typical learner, which
 matters only while the history is short.
@@ -240,6 +245,12 @@ Which ones miss out depends on the order of the due and early cards, and that's 
 
 So the limit is proved of an average that leaves out her picks and breaks. Her real backlog can be over
 it, and so can `forecast_with_breaks`.
+
+**The log:**
+
+- A card's reviews on one day count as one, which is a lapse if any of them is.
+- Two logs with the same reviews, in any order and with any repeats, give the same model from `fit` or
+  `fit_among`. If both are planned for, the whole plan is the same.
 
 **The model:**
 

@@ -90,8 +90,9 @@ Problem is Shown {
 }
 
 // Fits a model to the reviews, picks a pace, and fills today's rides. New cards are taken in the
-// deck's order. The reviews can be in any order, apart from one card's on one day. `models` is
-// the list that her last plan returned. `breaks` can be in any order, overlap, or be in the past.
+// deck's order. The reviews can be in any order: a card's reviews on one day count as one, which is
+// a lapse if any of them is. `models` is the list that her last plan returned. `breaks` can be in
+// any order, overlap, or be in the past.
 // `picks` are unseen cards that she wants to learn first, as early today as they can go.
 pub fn plan(
   deck: [Card],

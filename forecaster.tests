@@ -166,10 +166,12 @@ fn slow_due_day(id: CardId, log: [Review], models: [DatedModel]) -> Int? {
 
   var last_day: Int? = none, stability: Stability = 1.0
   for day in -30..=0 {
-    review = log.first_where(review => review.card == id and review.day == day) else continue
+    that_day = log.filter(review => review.card == id and review.day == day)
+    if that_day.is_empty() { continue }
+    recalled = that_day.all(review => review.recalled)
     stability = if last_day is some(last) {
-      fitted.next_stability(stability, F32(day - last), review.recalled)
-    } else if review.recalled {
+      fitted.next_stability(stability, F32(day - last), recalled)
+    } else if recalled {
       fitted.known_stability
     } else {
       fitted.unknown_stability

@@ -4,6 +4,7 @@ import ./forecaster {
   Break, Candidate, Card, CardId, DatedModel, Day, Model, Options, Plan, Review, Rides, fit,
   fit_among, plan, plan_with,
 }
+import ./memory/grouping { order_changes_no_history }
 
 // The order of her reviews never changes her model or her plan. Nor does logging one twice.
 pub proof fn order_changes_nothing(
@@ -24,17 +25,21 @@ pub proof fn order_changes_nothing(
 
   claim identical(fit(reviews), fit(reordered))
   claim identical(fit_among(reviews, choices), fit_among(reordered, choices))
-  claim if plan(deck, reviews, today, rides, options, models, breaks, picks) returns made {
-    plan(deck, reordered, today, rides, options, models, breaks, picks) returns other
-      and identical(made, other)
+  claim if plan(deck, reviews, today, rides, options, models, breaks, picks) returns made
+      and plan(deck, reordered, today, rides, options, models, breaks, picks) returns other {
+    identical(made, other)
   }
 
   claim if plan_with(
     fitted, deck, reviews, today, rides, options, models, breaks, picks,
-  ) returns made {
-    plan_with(fitted, deck, reordered, today, rides, options, models, breaks, picks) returns other
-      and identical(made, other)
+  ) returns made
+      and plan_with(
+        fitted, deck, reordered, today, rides, options, models, breaks, picks,
+      ) returns other {
+    identical(made, other)
   }
+
+  order_changes_no_history(reviews, reordered)
 }
 
 // An early review never takes a due card's place, and a break never changes the pace.

@@ -28,7 +28,10 @@ fn any_log(edit rng: random.Rng, ids: [CardId]) -> List<Review> {
     var stability = learner.first_stability(recalled)
     while day <= 0 {
       log.push(Review { card, day: Day(day), recalled })
-      if rng.chance(0.03) { log.push(Review { card, day: Day(day), recalled: true }) }
+      if rng.chance(0.03) {
+        log.push(Review { card, day: Day(day), recalled: rng.chance(0.5) })
+      }
+
       gap = if is_punctual { interval(stability) } else { rng.between(1, 2 * interval(stability)) }
       recalled = rng.chance(F64(chances(stability, F32(gap)).recall))
       stability = learner.next_stability(stability, F32(gap), recalled)

@@ -4,9 +4,9 @@
 part proofs/grouping
 
 import ./history {
-  CardId, Day, History, Review, Step, Track, Trail, after_review, are_laid_out, has_trail,
-  have_same_firsts, histories_agree, hold_walks, holds, is_in_order, plain_history_of, walk,
-  walk_grows, walk_on, walks_are_tracks,
+  CardId, Day, History, Review, Step, Track, Trail, after_listed, are_laid_out, has_trail,
+  have_same_reviews, histories_agree, hold_walks, holds, is_in_order, order_is_ignored,
+  plain_history_of, walk, walk_grows, walk_on, walks_are_tracks,
 }
 
 pub fn history_of(reviews: [Review]) -> History {
@@ -37,7 +37,7 @@ fn group(reviews: [Review]) -> History? {
   slots = slots_for(reviews)
   tallies = try tally_up(reviews, slots)
   (trails, cursors, total) = lay_out(tallies, slots)
-  steps = place_steps(reviews, slots, cursors, total, proof_only(tallies))
+  steps = place_steps(reviews, slots, cursors, total, tallies)
   prove every at, review in reviews {
     tallies[slots.of_review(at, review)].is_seen and has_trail(trails, review.card)
   }
@@ -149,6 +149,7 @@ fn tally_up(reviews: [Review], slots: Slots) -> List<Tally>? {
       if review.day < tally.last_day { return none }
       tally.steps += u32(review.day > tally.last_day)
       tally.last_day = review.day
+      if review.day == tally.first_day and not review.recalled { tally.first_recalled = false }
     }
   }
 
@@ -189,7 +190,7 @@ fn place_steps(
   slots: Slots,
   take cursors: List<Cursor>,
   total: Size,
-  tallies: ProofOnly<List<Tally>>,
+  tallies: [Tally],
 ) -> List<Step> {
   proved require slots.are_in_order() and slots.cover(reviews) and is_in_order(reviews)
   proved require are_tallies(tallies, reviews, slots) and make_room(cursors, tallies, total)
@@ -214,7 +215,7 @@ fn place_steps(
       identical(
         walk(reviews[..at + 1], slots.id(slot)),
         if slots.id(slot) == review.card {
-          after_review(walk(reviews[..at], review.card), review)
+          after_listed(walk(reviews[..at], review.card), review)
         } else {
           walk(reviews[..at], slots.id(slot))
         },
@@ -230,10 +231,14 @@ fn place_steps(
     }
 
     proof walk_grows(reviews, at + 1, review.card)
-    edit cursor = cursors[slots.of_review(at, review)]
-    if review.day == cursor.last_day { continue }
-    steps[cursor.at] = Step(Int(review.day) - Int(cursor.last_day), review.recalled)
-    cursor = Cursor { last_day: review.day, at: cursor.at + 1 }
+    own = slots.of_review(at, review)
+    edit cursor = cursors[own]
+    if review.day != cursor.last_day {
+      steps[cursor.at] = Step(Int(review.day) - Int(cursor.last_day), review.recalled)
+      cursor = Cursor { last_day: review.day, at: cursor.at + 1 }
+    } else if not review.recalled and review.day != tallies[own].first_day {
+      steps[cursor.at - 1] = steps[cursor.at - 1].as_lapse()
+    }
   }
 
   steps

@@ -1,4 +1,5 @@
-// Turns a log of reviews into one trail for each card, which is what a replay reads.
+// Turns a log of reviews into one trail for each card, which is what a replay reads. A review has
+// no time of day, so a card's reviews on one day count as one. It's a lapse if any of them is.
 
 part proofs/history
 
@@ -26,6 +27,7 @@ pub inline fn Step.new(gap: Int, recalled: Bool) -> Step {
 
 pub inline fn Step.gap(self) -> Gap { @signed_gap.abs() }
 pub inline fn Step.recalled(self) -> Bool { @signed_gap > 0.0 }
+pub inline fn Step.as_lapse(self) -> Step { Step { signed_gap: -@gap() } }
 
 // Steps have the same key only if they're equal, and no key is 0.
 pub inline fn Step.key(self) -> u32 { @signed_gap.bits() }
@@ -89,18 +91,17 @@ pub fn History.stability(self, trail: Trail, model: Model) -> Stability {
 pub fn plain_history_of(reviews: [Review]) -> History {
   claim result.follows(reviews)
 
-  // The sorts are stable, so a card's reviews on one day stay in the order that they were given.
+  // The second sort is stable, so each card's reviews stay in order of day.
   var sorted = copy reviews
   sorted.sort_by_int(review => Int(review.day))
-  spec by_day = sorted
-  prove have_same_firsts(by_day, reviews)
   sorted.sort_by_int(review => review.card)
-  prove have_same_firsts(sorted, by_day)
+  prove have_same_reviews(sorted, reviews)
 
   var trails = List<Trail>(), steps = List<Step>()
   for at, review in sorted {
     invariant are_laid_out(trails, steps.size) and trails.size <= at and steps.size <= at
     invariant hold_walks(trails, steps, sorted[..at])
+    invariant every i in 0..trails.size - 1 { trails[i].end <= trails[trails.size - 1].start }
 
     // The last trail is the one that the review before this went into.
     invariant if at > 0 {
@@ -110,11 +111,17 @@ pub fn plain_history_of(reviews: [Review]) -> History {
     }
 
     if edit trails.last() is some(trail) and trail.card == review.card {
-      // A second try on the same day says little about what she'll remember tomorrow.
-      if review.day == trail.last_day { continue }
-      steps.push(Step(Int(review.day) - Int(trail.last_day), review.recalled))
-      trail.end = steps.size
-      trail.last_day = review.day
+      if review.day != trail.last_day {
+        steps.push(Step(Int(review.day) - Int(trail.last_day), review.recalled))
+        trail.end = steps.size
+        trail.last_day = review.day
+      } else if not review.recalled {
+        if trail.start == trail.end {
+          trail.first_recalled = false
+        } else {
+          steps[trail.end - 1] = steps[trail.end - 1].as_lapse()
+        }
+      }
     } else {
       trails.push(Trail {
         card: review.card,
@@ -135,7 +142,7 @@ pub fn plain_history_of(reviews: [Review]) -> History {
 // What a log says about one card.
 pub spec data Track { first_day: Day, last_day: Day, first_recalled: Bool, steps: List<Step> }
 
-// Goes through the calendar a day at a time, and takes the card's first review on each. So this
+// Goes through the calendar a day at a time, and takes one review of the card on each. So this
 // doesn't depend on any sorting or grouping. A card that she has never seen has no track.
 pub spec fn track_of(reviews: [Review], card: CardId) -> Track? {
   opaque
@@ -151,7 +158,7 @@ spec fn track_before(reviews: [Review], card: CardId, day: Int) -> Track? {
 
   if day <= Day.min_value() { return none }
   earlier = track_before(reviews, card, day - 1)
-  if first_on(reviews, card, day - 1) is some(review) {
+  if review_on(reviews, card, day - 1) is some(review) {
     after_review(earlier, review)
   } else {
     earlier
@@ -176,8 +183,10 @@ pub spec fn stability_after(steps: [Step], first_recalled: Bool, model: Model) -
   model.next_stability(before, last.gap(), last.recalled())
 }
 
-pub spec fn first_on(reviews: [Review], card: CardId, day: Int) -> Review? {
-  reviews.first_where(review => review.card == card and review.day == day)
+// The review that counts for a day is a lapse, if the card had one.
+spec fn review_on(reviews: [Review], card: CardId, day: Int) -> Review? {
+  reviews.first_where(review => review.card == card and review.day == day and not review.recalled)
+    else reviews.first_where(review => review.card == card and review.day == day)
 }
 
 pub spec fn after_review(track: Track?, review: Review) -> Track? {

@@ -15,8 +15,10 @@ test "an unsorted log becomes a trail for each card" {
 
 expect Step(7, false).gap() == 7.0 and not Step(7, false).recalled() and Step(1, true).recalled()
 
-test "only a card's first review on each day counts" {
+test "a card's reviews on one day count as one, which is a lapse if any of them is" {
   expect plain_history_of([wrong(1, 5), right(1, 5), right(1, 6), wrong(1, 6)])
+    == plain_history_of([wrong(1, 5), wrong(1, 6)])
+  expect plain_history_of([right(1, 5), wrong(1, 5), right(1, 6), right(1, 6)])
     == plain_history_of([wrong(1, 5), right(1, 6)])
 }
 

@@ -86,3 +86,11 @@ spec fn has_steps(steps: [Step], start: u32, track: Track?) -> Bool {
   start + own.steps.size <= steps.size
     and every k, step in own.steps { identical(steps[start + k], step) }
 }
+
+pub proof fn order_changes_no_history(a: [Review], b: [Review]) {
+  require a.size <= Size.max_items(), b.size <= Size.max_items(), have_same_reviews(a, b)
+  claim identical(history_of(a), history_of(b))
+
+  order_is_ignored(a, b)
+  histories_agree(history_of(a), history_of(b), a)
+}

@@ -9,11 +9,23 @@ pub spec fn walk(reviews: [Review], card: CardId) -> Track? {
     (every review in reviews { review.card != card or review.day <= track.last_day })
       and (any review in reviews { review.card == card and review.day == track.last_day })
       and track.steps.size < reviews.size
+      and track.first_day <= track.last_day
+      and (track.steps.size == 0) == (track.first_day == track.last_day)
   }
 
   last = reviews.last() else return none
   earlier = walk(reviews[..reviews.size - 1], card)
-  if last.card == card { after_review(earlier, last) } else { earlier }
+  if last.card == card { after_listed(earlier, last) } else { earlier }
+}
+
+// A lapse on a day that the track already ends with turns that day's review into one.
+pub spec fn after_listed(track: Track?, review: Review) -> Track? {
+  if track is some(own) and review.day == own.last_day and not review.recalled {
+    last = own.steps.last() else return Track { ..own, first_recalled: false }
+    Track { ..own, steps: own.steps.with_item_at(own.steps.size - 1, last.as_lapse()) }
+  } else {
+    after_review(track, review)
+  }
 }
 
 pub proof fn walk_on(reviews: [Review], at: Int, card: CardId) {
@@ -21,7 +33,7 @@ pub proof fn walk_on(reviews: [Review], at: Int, card: CardId) {
   claim identical(
     walk(reviews[..at + 1], card),
     if card == reviews[at].card {
-      after_review(walk(reviews[..at], card), reviews[at])
+      after_listed(walk(reviews[..at], card), reviews[at])
     } else {
       walk(reviews[..at], card)
     },
@@ -42,24 +54,34 @@ pub spec fn is_in_order(reviews: [Review]) -> Bool {
   }
 }
 
-pub spec fn have_same_firsts(a: [Review], b: [Review]) -> Bool {
-  every card: CardId {
-    every day: Day { first_on(a, card, day) == first_on(b, card, day) }
+pub spec fn have_same_reviews(a: [Review], b: [Review]) -> Bool {
+  (every review in a { b.has(review) }) and every review in b { a.has(review) }
+}
+
+// A card's track doesn't depend on the order of the log.
+pub proof fn order_is_ignored(a: [Review], b: [Review]) {
+  require have_same_reviews(a, b)
+  claim every card: CardId { identical(track_of(a, card), track_of(b, card)) } by {
+    tracks_agree(a, b, card, Day.max_value() + 1)
   }
 }
 
 pub proof fn walks_are_tracks(sorted: [Review], reviews: [Review]) {
-  require is_in_order(sorted), have_same_firsts(sorted, reviews)
+  require is_in_order(sorted), have_same_reviews(sorted, reviews)
   claim every card: CardId { identical(walk(sorted, card), track_of(reviews, card)) } by {
     walk_is_track(sorted, card, Day.max_value() + 1)
+    tracks_agree(sorted, reviews, card, Day.max_value() + 1)
   }
 }
 
-// Only the first review of each day matters.
+// Only the card's own reviews before the end matter, and not their order.
 proof fn tracks_agree(a: [Review], b: [Review], card: CardId, end: Int) {
-  require every day in Day.min_value()..end { first_on(a, card, day) == first_on(b, card, day) }
+  require every review in a { review.card != card or review.day >= end or b.has(review) }
+  require every review in b { review.card != card or review.day >= end or a.has(review) }
   decreases end - Day.min_value()
   claim identical(track_before(a, card, end), track_before(b, card, end))
+
+  prove review_on(a, card, end - 1) == review_on(b, card, end - 1)
 
   if end > Day.min_value() { tracks_agree(a, b, card, end - 1) }
 }
@@ -84,14 +106,36 @@ proof fn walk_is_track(reviews: [Review], card: CardId, end: Int) {
 
   rest = reviews[..reviews.size - 1]
   last = reviews[reviews.size - 1]
-  if last.card == card and first_on(rest, card, last.day) is none {
-    walk_is_track(rest, card, last.day)
+  if last.card == card {
+    walk_is_track(rest, card, last.day + 1)
     tracks_agree(reviews, rest, card, last.day)
-    prove first_on(reviews, card, last.day) == last
+    one_more_on_its_day(reviews, rest, last)
     quiet_days(reviews, card, last.day + 1, end)
   } else {
     walk_is_track(rest, card, end)
     tracks_agree(reviews, rest, card, end)
+  }
+}
+
+proof fn one_more_on_its_day(reviews: [Review], rest: [Review], last: Review) {
+  spec (card, day) = (last.card, last.day)
+  spec earlier = track_before(rest, card, day)
+
+  require reviews == rest + [last], identical(track_before(reviews, card, day), earlier)
+
+  claim identical(
+    track_before(reviews, card, day + 1),
+    after_listed(track_before(rest, card, day + 1), last),
+  )
+
+  if review_on(rest, card, day) is some(first) {
+    prove review_on(reviews, card, day) == if last.recalled { first } else { last }
+    prove identical(track_before(rest, card, day + 1), after_review(earlier, first))
+    if not last.recalled {
+      prove identical(after_listed(after_review(earlier, first), last), after_review(earlier, last))
+    }
+  } else {
+    prove review_on(reviews, card, day) == last
   }
 }
 
