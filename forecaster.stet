@@ -63,6 +63,9 @@ pub data Plan {
   outlook: Outlook,
   // What to expect at that pace, with her breaks and the early reviews ahead of them.
   forecast_with_breaks: Forecast,
+  // The breaks that she isn't back from when that forecast ends, as given. Its peak leaves out her
+  // return from them.
+  breaks_beyond_forecast: List<Break>,
   // Today's model.
   model: Model,
   // The models that have been in use, up to today's. Store this, and pass it to the next plan.
@@ -388,6 +391,7 @@ fn plan_from(
     waiting: agenda.waiting,
     left_out_picks: picking.left_out,
     forecast_with_breaks: forecast_with_breaks(ahead, current, rides, options, away),
+    breaks_beyond_forecast: [],
     outlook: ahead,
     model: current.model,
     models: current.models,

@@ -827,3 +827,51 @@ test "in any order, a log gives the fit and plan of one that has each card's day
   expect plan_with(model_a, deck_of(20), given, 0, daily([40]), brief)
     == plan_with(model_a, deck_of(20), merged, 0, daily([40]), brief)
 }
+
+// A beginner's plan for day 0.
+fn before_breaks(breaks: [Break], days: Positive = 120, rides: Rides = commute_on(0)) -> Plan {
+  plan(deck_of(4_000), [], 0, rides, Options { days }, breaks: breaks)
+}
+
+// Whether a break from day 35 on is listed, and the peak with it.
+fn holiday_until(last_day: Day, days: Positive) -> (Bool, Int) {
+  made = before_breaks([away(35, last_day)], days)
+  (
+    made.breaks_beyond_forecast == [away(35, last_day)],
+    made.forecast_with_breaks.peak_backlog_seconds,
+  )
+}
+
+test "she's told of a holiday that the forecast doesn't see her back from" {
+  set_time_limit(120s)
+  expect holiday_until(116, 120) == (false, 3_428)
+  expect holiday_until(119, 120) == (false, 3_428)
+  expect holiday_until(120, 120) == (true, 155)
+  expect holiday_until(123, 120) == (true, 155)
+  expect holiday_until(123, 150) == (false, 3_349)
+}
+
+fn beyond_with_saturday(saturday: [Seconds]) -> List<Break> {
+  var rides = commute_on(0)
+  rides.timetable[4] = copy saturday
+  before_breaks([away(35, 116)], 118, rides).breaks_beyond_forecast
+}
+
+test "she's only back on a day that counts" {
+  set_time_limit(120s)
+  expect beyond_with_saturday([]) == [away(35, 116)]
+  expect beyond_with_saturday([60]) == [away(35, 116)]
+  expect beyond_with_saturday([600]) == []
+}
+
+test "a break is beyond the forecast if another takes up the rest of it, but not if it's over" {
+  set_time_limit(120s)
+  breaks = [away(200, 210), away(-9, 0), away(10, 12), away(61, 130), away(35, 60)]
+  expect before_breaks(breaks).breaks_beyond_forecast
+    == [away(200, 210), away(61, 130), away(35, 60)]
+  expect before_breaks([]).breaks_beyond_forecast == []
+
+  no_rides = Rides { ..commute_on(0), timetable: [[]] }
+  expect before_breaks([away(-9, 0), away(0, 1)], rides: no_rides).breaks_beyond_forecast
+    == [away(0, 1)]
+}
