@@ -25,6 +25,7 @@
 11. Picking cards never gets me more new cards in a day than my pace.
 12. An app that adds the package as README.md says can be released.
 13. The order of my reviews in the log never changes my model or my plan.
+14. If the forecast ends before I'm back from a break, I'm told which break.
 
 ## Other rules that a user would notice
 - If several reviews are dated after today, the refusal names the card of the first one in the log.

@@ -15,7 +15,9 @@ import ./memory/plain
 import ./memory/standard { best_standard, is_ranked_truly, plain_best_standard }
 import ./memory/timeline { carries_on, first_misdated, is_misdated }
 import ./schedule/absences { Absences }
-import ./schedule/pace { forecast_with_breaks, has_true_forecasts, is_true_with_breaks, outlook }
+import ./schedule/pace {
+  forecast_with_breaks, has_true_forecasts, is_back_on, is_beyond, is_true_with_breaks, outlook,
+}
 import ./schedule/picks { choice_of, from_deck, go_through, place_picks, starts_with, unpicked }
 import ./schedule/progress {
   Progress, is_wanted_today, memory_in, memory_is_the_logs, picked_among,
@@ -132,6 +134,7 @@ pub fn plan(
   claim if succeeds { carries_on(result.models, models, result.model, today) }
   claim if succeeds { result.keeps_the_due_days(deck, reviews, today, models) }
   claim if succeeds { Absences(breaks, today, rides).are_of(breaks, today, rides) }
+  claim if succeeds { result.warns_of_late_returns(breaks, today, rides, options) }
   claim if succeeds { result.is_never_too_early(reviews, today) }
   claim if succeeds {
     result.ignores_breaks(
@@ -206,6 +209,7 @@ pub fn plan_with(
   claim if succeeds { carries_on(result.models, models, result.model, today) }
   claim if succeeds { result.keeps_the_due_days(deck, reviews, today, models) }
   claim if succeeds { Absences(breaks, today, rides).are_of(breaks, today, rides) }
+  claim if succeeds { result.warns_of_late_returns(breaks, today, rides, options) }
   claim if succeeds { result.is_never_too_early(reviews, today) }
   claim if succeeds {
     result.ignores_breaks(
@@ -328,6 +332,10 @@ fn plan_from(
 
   claim if succeeds { result.keeps_to_the_pace(current.started_today) }
   claim if succeeds { result.ignores_breaks(current, rides, options, picks) }
+  claim if succeeds {
+    result.warns_of_late_returns(breaks, current.today, rides, options)
+  }
+
   claim if succeeds {
     absent = Absences(breaks, current.today, rides)
     wanted = current.wanted_cards(absent)
@@ -554,6 +562,27 @@ spec fn Plan.has_its_forecasts(
 ) -> Bool {
   has_true_forecasts(@outlook, current, rides, options)
     and is_true_with_breaks(@forecast_with_breaks, @outlook, current, rides, options, away)
+}
+
+// It lists just the breaks that are beyond the forecast. So for any other that ends after today,
+// the peak allows for a day when she's back.
+spec fn Plan.warns_of_late_returns(
+  self,
+  breaks: [Break],
+  today: Day,
+  rides: Rides,
+  options: Options,
+) -> Bool {
+  forecast = @forecast_with_breaks
+  @breaks_beyond_forecast
+      == breaks.filter(given => is_beyond(options.days, given, breaks, today, rides))
+    and every given in breaks {
+      if given.last_day > today and not @breaks_beyond_forecast.has(given) {
+        any day, seconds in forecast.backlog_seconds {
+          is_back_on(day, given, breaks, today, rides) and seconds <= forecast.peak_backlog_seconds
+        }
+      }
+    }
 }
 
 // The picks' places, each ride's due cards, the waiting ones and the pace follow from inputs that

@@ -875,3 +875,45 @@ test "a break is beyond the forecast if another takes up the rest of it, but not
   expect before_breaks([away(-9, 0), away(0, 1)], rides: no_rides).breaks_beyond_forecast
     == [away(0, 1)]
 }
+
+type DayKind = off | short | usual
+
+test "the breaks beyond the forecast are those that going through its days finds no return from" (
+  trips: List<(Soon, Soon)>,
+  kinds: List<DayKind>,
+  today: Soon,
+) {
+  // Usual days are the most, so they count and short ones don't.
+  var timetable = kinds.first_items(4).map(kind => match kind {
+    :off => List<Seconds>()
+    :short => [60]
+    :usual => [600]
+  })
+
+  timetable.grow_by(timetable.count(day => day == [60]), [600])
+  if timetable.is_empty() { timetable.push([]) }
+  breaks =
+    trips.first_items(4).map(((a, b)) => away(Day(today + min(a, b)), Day(today + max(a, b))))
+  given = breaks + breaks.first_items(1)
+  days = each(1, 5, 12)
+  made = plan_with(
+    model_a,
+    [],
+    [],
+    Day(today),
+    Rides { today: [], timetable },
+    Options { days },
+    breaks: given,
+  )
+
+  var back = List<Int>()
+  for ahead in 1..=days {
+    is_break = given.any(trip => trip.first_day <= today + ahead <= trip.last_day)
+    if timetable[(ahead - 1) % timetable.size] == [600] and not is_break {
+      back.push(today + ahead)
+    }
+  }
+
+  expect made.breaks_beyond_forecast
+    == given.filter(trip => trip.last_day > today and back.all(day => day <= trip.last_day))
+}

@@ -2,7 +2,8 @@
 
 part proofs/pace
 
-import ./absences { Absences, covers }
+import ../memory/history { Day }
+import ./absences { Absences, Break, covers }
 import ./meaning { Course, Outcome, Run, course_of, total_grows, total_of }
 import ./progress { Progress }
 import ./session { Seconds }
@@ -383,6 +384,20 @@ pub spec fn is_true_with_breaks(
 ) -> Bool {
   forecast.is_at(ahead.pace, course_of(progress), rides, options, away)
     and if away.is_empty() { ahead.forecasts.get(ahead.pace) == forecast }
+}
+
+// The break ends after today, and she isn't back from it on any of a forecast's days.
+pub spec fn is_beyond(days: Int, given: Break, breaks: [Break], today: Day, rides: Rides) -> Bool {
+  given.last_day > today
+    and every day in 0..days { not is_back_on(day, given, breaks, today, rides) }
+}
+
+// This day of a forecast is after the break, counts, and isn't in any break. Day 0 is tomorrow.
+pub spec fn is_back_on(day: Int, given: Break, breaks: [Break], today: Day, rides: Rides) -> Bool {
+  date = today + 1 + day
+  date > given.last_day
+    and counts(day, rides)
+    and every other in breaks { not (other.first_day <= date <= other.last_day) }
 }
 
 spec fn is_limit(limit: Int, options: Options, rides: Rides) -> Bool {
