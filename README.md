@@ -50,7 +50,7 @@ fn main() {
 
 | Call | What it does |
 |-|-|
-| `plan(deck, reviews, today, rides, options, models, breaks, picks)` | Returns a session for each of today's rides, the due cards that have to wait, the picks that were left out, the pace with its forecasts, a forecast with her breaks, today's model, and the list of models to pass next time. |
+| `plan(deck, reviews, today, rides, options, models, breaks, picks)` | Returns a session for each of today's rides, the due cards that have to wait, the picks that were left out, the pace with its forecasts, a forecast with her breaks, the breaks that are beyond it, today's model, and the list of models to pass next time. |
 | `plan_with(model, deck, …)` | The same, with a model that you already have. |
 | `fit(reviews)` | Returns the best of the 4,096 `standard_candidates()`. |
 | `fit_among(reviews, candidates)` | Returns the best of your own. |
@@ -149,6 +149,12 @@ breaks and early reviews. Its peak is over the days that count and aren't in a b
 the limit. For a beginner with 40 minutes each weekday and two weeks off, early reviews take that peak
 from 6,627 seconds to 1,803.
 
+**The peak leaves out her return from a break that's in `breaks_beyond_forecast`,** so tell her about
+those. Such a break ends after today, and the forecast has no later day that counts and isn't in a
+break. They're listed as given, in the order given, repeats included. A longer forecast shows her
+return, if her timetable has any riding. For a beginner with 20 minutes each weekday, a break on days 35
+to 123 is listed, and the peak is only 155 seconds. With `days` at 150, it isn't, and the peak is 3,349.
+
 ## Speed
 
 These are typical times on a Xeon with AVX-512 and four cores. The programs in bench/ run the loads.
@@ -242,6 +248,8 @@ Which ones miss out depends on the order of the due and early cards, and that's 
   break after today, it's just that pace's forecast.
 - A forecast's peak is its largest backlog on a day that counts. `forecast_with_breaks` also leaves out
   the days of her breaks.
+- `breaks_beyond_forecast` has exactly the breaks that "How it decides" says, in the order given. For
+  any other break that ends after today, the peak allows for a day that counts once she's back.
 
 So the limit is proved of an average that leaves out her picks and breaks. Her real backlog can be over
 it, and so can `forecast_with_breaks`.

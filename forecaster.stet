@@ -16,7 +16,8 @@ import ./memory/standard { best_standard, is_ranked_truly, plain_best_standard }
 import ./memory/timeline { carries_on, first_misdated, is_misdated }
 import ./schedule/absences { Absences }
 import ./schedule/pace {
-  forecast_with_breaks, has_true_forecasts, is_back_on, is_beyond, is_true_with_breaks, outlook,
+  breaks_beyond, forecast_with_breaks, has_true_forecasts, is_back_on, is_beyond,
+  is_true_with_breaks, outlook,
 }
 import ./schedule/picks { choice_of, from_deck, go_through, place_picks, starts_with, unpicked }
 import ./schedule/progress {
@@ -399,7 +400,7 @@ fn plan_from(
     waiting: agenda.waiting,
     left_out_picks: picking.left_out,
     forecast_with_breaks: forecast_with_breaks(ahead, current, rides, options, away),
-    breaks_beyond_forecast: [],
+    breaks_beyond_forecast: breaks_beyond(options.days, breaks, current.today, rides, away),
     outlook: ahead,
     model: current.model,
     models: current.models,

@@ -917,3 +917,9 @@ test "the breaks beyond the forecast are those that going through its days finds
   expect made.breaks_beyond_forecast
     == given.filter(trip => trip.last_day > today and back.all(day => day <= trip.last_day))
 }
+
+test "a forecast that runs past the calendar's end sees her back from any break" {
+  (today, breaks) = (Day.max_value() - 5, [away(Day.min_value(), Day.max_value())])
+  expect plan([], [], today, daily([60]), brief, [], breaks).breaks_beyond_forecast == []
+  expect plan([], [], today - 5, daily([60]), brief, [], breaks).breaks_beyond_forecast == breaks
+}

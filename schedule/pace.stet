@@ -101,6 +101,41 @@ pub fn forecast_with_breaks(
   forecast_at(simulation, rides, ahead.pace, options, days_that_count(rides), away)
 }
 
+// The breaks that end after today, and that a forecast of this many days doesn't see her back from.
+pub fn breaks_beyond(
+  days: Size,
+  breaks: [Break],
+  today: Day,
+  rides: Rides,
+  away: Absences,
+) -> List<Break> {
+  proved require away.are_of(breaks, today, rides)
+  claim result == breaks.filter(given => is_beyond(days, given, breaks, today, rides))
+
+  if away.is_empty() { return [] }
+  last = today + last_day_in_peak(days, rides, away)
+  prove every given in breaks {
+    is_beyond(days, given, breaks, today, rides)
+      == (given.last_day > today and given.last_day >= last)
+  }
+
+  breaks.filter(given => given.last_day > today and given.last_day >= last)
+}
+
+// The forecast's last day that counts and isn't in a break. Tomorrow is 1, and with no such day
+// it's 0.
+fn last_day_in_peak(days: Size, rides: Rides, away: Absences) -> Size {
+  claim result <= days and (result == 0 or can_peak(result - 1, rides, away))
+  claim every day in result..days { not can_peak(day, rides, away) }
+
+  counted = days_that_count(rides)
+  for day in reverse 0..days {
+    if counted[day % counted.size] and not away.is_break(day + 1) { return day + 1 }
+  }
+
+  0
+}
+
 // Returns a forecast for each pace from 0, up to the first that isn't manageable.
 fn forecasts_up_to(
   fastest: Size,
