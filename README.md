@@ -97,6 +97,10 @@ the last one there. Each card's stability and due day come from all of its revie
 model of its last review's day: the last entry dated on or before it, or else the first. A forecast
 starts from those, and uses today's model for each simulated review.
 
+So a card's first review after a change of model has its whole past replayed under the new one. A
+success can then shorten its interval, and a lapse can lengthen it. If she knew a card at first, and
+`known_stability` goes from 12 to 1 and `growth` from 1.5 to 0.4, a success takes it from 12 days to 3.
+
 **The pace** is the most new cards to add in a day. Paces are tried from 0 up, until the expected
 backlog after a day that counts is over the limit, or she'd start no new card, or she'd fall short of
 the pace on most days that she starts some. The one before that is chosen. A forecast starts tomorrow,
@@ -268,7 +272,8 @@ it, and so can `forecast_with_breaks`.
   search don't rule out the winner. That's only tested (see below).
 - `plan` uses `fit`'s model, and `plan_with` uses yours.
 - The fast way of grouping her reviews by card gives the same result as the plain one.
-- A success never weakens a card, and a lapse never strengthens it.
+- Under one model, a success never weakens a card, and a lapse never strengthens it. Either can happen
+  when the model changes, as "How it decides" explains.
 
 **The list of models:**
 

@@ -923,3 +923,14 @@ test "a forecast that runs past the calendar's end sees her back from any break"
   expect plan([], [], today, daily([60]), brief, [], breaks).breaks_beyond_forecast == []
   expect plan([], [], today - 5, daily([60]), brief, [], breaks).breaks_beyond_forecast == breaks
 }
+
+test "after a change of model, a success can shorten an interval, and a lapse can lengthen one" {
+  strong = DatedModel { model: Model { ..model_a, known_stability: 12.0 }, from_day: 0 }
+  weak = DatedModel { model: Model { ..model_a, known_stability: 1.0, growth: 0.4 }, from_day: 12 }
+  expect next_due_day([right(1, 0)], [strong]) == 12
+  expect next_due_day([right(1, 0), right(1, 12)], [strong, weak]) == 15
+
+  improving = [DatedModel { ..weak, from_day: 0 }, DatedModel { ..strong, from_day: 1 }]
+  expect next_due_day([right(1, 0)], improving[..1]) == 1
+  expect next_due_day([right(1, 0), wrong(1, 1)], improving) == 3
+}

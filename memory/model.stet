@@ -46,7 +46,7 @@ pub fn Model.first_stability(self, recalled: Bool) -> Stability {
 
 // The closer a card was to being forgotten, the more a success strengthens it.
 pub fn Model.next_stability(self, stability: Stability, gap: Gap, recalled: Bool) -> Stability {
-  // A success never weakens a card, and a lapse never strengthens it.
+  // Under one model, a success never weakens a card, and a lapse never strengthens it.
   claim if recalled { result >= stability } else { result <= stability }
   claim never panics
 
