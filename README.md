@@ -173,8 +173,14 @@ These are typical times on a Xeon with AVX-512 and four cores. The programs in b
 | `fit_among` with 4,096 candidates, on the same | 1.5 s, on one core |
 
 A list of a hundred models adds no time that can be measured, since each card is still replayed once.
-Nor do past breaks. A million breaks that are all still ahead add 1.5 s. On a deck of 200,000 cards,
-a few picks add about 4 ms, and a million add 50 ms.
+Nor do past breaks. A million breaks that are all still ahead add 1.5 s.
+
+On a deck of 200,000 cards, a few picks add about 4 ms, and a million add 50 ms, if their first choice
+of the rides leaves every due card a place. **Picks are slow when it doesn't, and they have many
+different learning times.** Each time is then tried in each ride, and each try places all the due cards
+again. With 8,000 due cards that nearly fill 22 rides, 5,000 picks with about 2,400 different times
+take 3 to 5 s. With 100 different times they take about 0.15 s, so an app can pass fewer picks or round
+their times.
 
 The keen learner's whole process peaks at 16 MB, or 11 MB on one core. Breaks add about 4 MB. The
 package uses the cores that are free, `STET_CORES` limits them, and their number never changes an
