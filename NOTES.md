@@ -1,11 +1,7 @@
 # Notes
 
 ## Open questions about the spec
-- **May a pick take a due card's place?** The ticket on picks gives them first choice of today's rides.
-  That can leave a due card waiting on a day with a new card, which rule 3 and SPEC.md forbid. The
-  ticket doesn't name that rule, so it's kept. On just those days, each pick goes in the first ride
-  where it still leaves every due card a place, or else is left out. So she gets no picks while she's
-  behind. Should rule 3 make an exception for them?
+None.
 
 ## Rules that must always hold
 1. I never meet the same card twice in a session, or in two of a day's sessions.
@@ -32,10 +28,8 @@
 - A card's interval is its stability rounded to the nearest day, and at least one day.
 - She can plan again partway through a day, with the rides that are left. Cards that she has seen
   today don't come back, and those that she started today count against the pace.
-- Reviews of cards that have left the deck still inform the fit, but those cards aren't scheduled.
 - Cards that fell due on the same day go in the deck's order.
-- A due card that fits no ride today waits, and shorter due cards may go ahead of it. One of the deck's
-  new cards that doesn't fit a ride holds back those after it, even if they'd have fitted that ride.
+- A due card that fits no ride today waits, and shorter due cards may go ahead of it.
 - Today's own backlog isn't held against a pace, and nor is falling short of the pace today. Today's
   rides have no part in her usual day.
 - Half of her usual day isn't rounded: if that's 2,401 seconds, a day of 1,200 doesn't count.
@@ -44,7 +38,6 @@
 - A card that she has reviewed today follows the last model that's dated today, so planning again
   with another model can still move it.
 - An empty list of models is the same as none. Old entries are never dropped from it.
-- If she flies west after a plan has added a model, the list is refused until her calendar catches up.
 - If models tie, the first candidate wins. With no reviews, that leaves the typical learner's.
 - Half of an interval isn't rounded: a card with an interval of 5 days can be early after 3, and one
   with a stability of 4.4, whose interval is 4, after 2.
@@ -68,3 +61,16 @@ The owner has settled these:
 - Her usual day is the middle one by days, and not by riding time. So if most of her riding days are
   very short, they all count, and one more minute can cut her pace.
 - A day that doesn't count can still be a short day, so a longer ride on it can lower her pace.
+- A pick never takes a due card's place, so rule 3 has no exception. She gets no picks while she's
+  behind, which for a weekday commuter can be most Mondays.
+- A pick that she makes at lunch is left out if the morning's new cards have used up the pace.
+- Cards aren't rearranged to make room, so one can wait or be left out when another arrangement has it.
+- One busy day, weeks ahead, can make the pace 0 until then, unless the app raises the limit.
+- One of the deck's new cards that doesn't fit a ride holds back those after it, even if they'd have
+  fitted that ride. A long one can do so for weeks, unless the app moves it. The plan doesn't name it.
+- A beginner with very long cards can get a pace of 0, even where a shorter ride would give her 1.
+- The pace isn't steady. It can halve or double with a new model, and move within a day, even to less
+  than she has already started. So the pace in rule 11 is that of the plan in hand.
+- Reviews of cards that have left the deck still inform the fit, though those cards aren't scheduled.
+  So a few hard cards can slow her down even once she has deleted them.
+- If she flies west after a plan has added a model, the list is refused until her calendar catches up.

@@ -109,6 +109,11 @@ rides hold. If even 0 is over the limit, the pace is 0, and its forecast shows h
 It's also 0 if no day in the forecast counts. A tight limit or very long cards can still give a pace
 of 0, even to a beginner, who then gets no cards at all.
 
+**One busy day, weeks ahead, can make the pace 0 until then,** unless the app raises
+`backlog_limit_seconds`. If she marks hundreds of cards as known on one day, they fall due together, and
+that day can be over the limit at any pace. Until it's past, she gets no new cards or picks, even if her
+rides are empty.
+
 **A day counts** if its rides add up to at least half of her usual day. That's the middle one when the
 timetable's riding days are sorted by total time, or the longer of the middle two. Only days that count
 are held to the limit, or give a forecast its peak. She still studies on the others, and can fall short
@@ -118,6 +123,9 @@ of the pace on them.
 each in the first ride with room. If they all have a place, any early reviews go next. If those all
 have one too, the deck's new cards take the time that's left. She meets them in the deck's order, so
 each ride carries on where the one before it stopped.
+
+**One long new card can hold back the deck for weeks,** unless the app moves it further down. The cards
+after it wait until a ride has time left for it, whatever the pace is, and the plan doesn't name it.
 
 **Picks** are the ids of cards that she wants to learn today, on the way in if they fit.
 

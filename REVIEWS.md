@@ -1,5 +1,8 @@
 # Reviews
 
+These describe the package as it was at each commit. The bug has since been fixed, and the owner has
+decided every case. README.md and NOTES.md say what holds today.
+
 ## January 2027, at c409060: one bug
 
 This looked where the review below didn't. All of it was tried from separate apps that add the package

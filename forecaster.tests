@@ -635,7 +635,7 @@ fn SlowDay.with_due(take self, due: [Card]) -> SlowDay {
   day
 }
 
-// The ticket's rule for picks, or with cards to spare, the one in NOTES.md.
+// The picks' first choice of the rides, or with cards to spare, where they're placed again.
 fn slow_picks(today: [Seconds], picked: [Card], quota: Int, spared: [Card]) -> SlowDay {
   var day = SlowDay { rides: today.map(left => SlowRide { left }) }
   for card in picked {
