@@ -91,6 +91,7 @@ pub proof fn order_changes_no_history(a: [Review], b: [Review]) {
   require a.size <= Size.max_items(), b.size <= Size.max_items(), have_same_reviews(a, b)
   claim identical(history_of(a), history_of(b))
 
+  // Both logs have the same tracks, and only one history holds those.
   order_is_ignored(a, b)
   histories_agree(history_of(a), history_of(b), a)
 }

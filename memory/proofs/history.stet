@@ -130,12 +130,6 @@ proof fn one_more_on_its_day(reviews: [Review], rest: [Review], last: Review) {
 
   if review_on(rest, card, day) is some(first) {
     prove review_on(reviews, card, day) == if last.recalled { first } else { last }
-    prove identical(track_before(rest, card, day + 1), after_review(earlier, first))
-    if not last.recalled {
-      prove identical(after_listed(after_review(earlier, first), last), after_review(earlier, last))
-    }
-  } else {
-    prove review_on(reviews, card, day) == last
   }
 }
 

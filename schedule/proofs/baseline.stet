@@ -184,13 +184,13 @@ proof fn pile_in_deck(entries: [Entry], pile: Int, marks: [Mark], start: Start) 
     is_due_on(start.due_days[pile], layout.card_of(entry), marks)
   }
 
-  no_gaps(start, marks, pile)
-  prove every entry in entries {
-    is_due_on(start.due_days[pile], layout.card_of(entry), marks)
-  }
-
-  // The proof is spelled out, so that an app's release finds it every time.
+  // The pile has an entry for each card that's due on its day.
   pile_has_its_day(entries, start.due_days[pile], marks, layout)
+
+  // No card is due between that day and the next pile's.
+  no_gaps(start, marks, pile)
+
+  // So those are all that the count gains. An app's release needs these steps to find it quickly.
   count_with_day(marks, start.day_of(pile), start.day_of(pile + 1))
 }
 
