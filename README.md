@@ -7,7 +7,8 @@ It has no state and reads no clock or file, so the same input always gives the s
 
 ## Using it
 
-Add it with `stet add PATH/TO/THIS/FOLDER study/forecaster`.
+Add it with `stet add PATH/TO/THIS/FOLDER study/forecaster`. Your app's first `stet release` takes a
+few minutes, since it proves much of the package again.
 
 ```stet
 import study/forecaster { Break, Card, DatedModel, Review, Rides }
@@ -187,8 +188,7 @@ On a deck of 200,000 cards, a few picks add about 4 ms, and a million add 50 ms,
 of the rides leaves every due card a place. **Picks are slow when it doesn't, and they have many
 different learning times.** Each time is then tried in each ride, and each try places all the due cards
 again. With 8,000 due cards that nearly fill 22 rides, 5,000 picks with about 2,400 different times
-take 3 to 5 s. With 100 different times they take about 0.15 s, so an app can pass fewer picks or round
-their times.
+take 3 to 5 s. With 100 different times they take about 0.15 s.
 
 The keen learner's whole process peaks at 16 MB, or 11 MB on one core. Breaks add about 4 MB. The
 package uses the cores that are free, `STET_CORES` limits them, and their number never changes an
@@ -328,5 +328,7 @@ The proofs trust Stet's standard library. They say nothing of time or memory, so
   within one ride of its forecast. No real learner's data has been tried.
 - **That a beginner with short rides gets a card.** It's tested for one ride each weekday, the default
   limit, and cards that take up to a minute to learn and half as long to review.
+- **That an app can be released.** slow/release.sh releases the example above as a separate app, one for
+  each of the other calls, and one that makes all four.
 - **The built code.** The proofs are about the source. test/optimized.sh compares the fast parts with
   the plain ones again, with real vector instructions and threads.
