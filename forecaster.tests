@@ -934,3 +934,94 @@ test "after a change of model, a success can shorten an interval, and a lapse ca
   expect next_due_day([right(1, 0)], improving[..1]) == 1
   expect next_due_day([right(1, 0), wrong(1, 1)], improving) == 3
 }
+
+fn cards_up_to(last: Size) -> List<Card> { List.filled_by(last, at => Card { id: at + 1 }) }
+
+test "of several problems, the refusal is the first in a fixed order" {
+  var deck: List<Card> = [Card { id: 1 }, Card { id: 2, review_seconds: 601 }, Card { id: 1 }]
+  var log: List<Review> = [right(9, 1)], models: List<DatedModel> = [a_from(1)]
+  (rides, options, breaks) = (commute_on(0), Options {}, [away(5, 4)])
+  expect plan_with(model_a, deck, log, 0, rides, options, models, breaks) fails :duplicate_card(1)
+
+  deck.truncate(2)
+  expect plan_with(model_a, deck, log, 0, rides, options, models, breaks) fails :review_after_today(
+    9
+  )
+
+  log[0].day = 0
+  expect plan_with(model_a, deck, log, 0, rides, options, models, breaks) fails :misdated_model(0)
+
+  models[0].from_day = 0
+  expect plan_with(model_a, deck, log, 0, rides, options, models, breaks) fails :card_too_long(2)
+
+  deck[1].review_seconds = 600
+  expect plan_with(model_a, deck, log, 0, rides, options, models, breaks) fails :backward_break(0)
+  expect plan_with(model_a, deck, log, 0, rides, options, models, [away(4, 5)]) succeeds
+}
+
+test "one plan takes a list of models, breaks and picks together" {
+  log = [right(1, 6), right(2, 8), right(3, 9), right(4, 9), wrong(4, 9)]
+  (models, breaks) = ([a_from(0), b_from(9)], [away(11, 11), away(125, 140)])
+  (rides, options) = (Rides { ..commute_on(10), today: [40, 60] }, Options { max_pace: 3 })
+  made = plan_with(model_b, cards_up_to(9), log, 10, rides, options, models, breaks, [9, 2, 9])
+  expect listed(made) == "[1] [] [9] 40; [4] [3, 2] [5] 60"
+  expect made.waiting == [] and made.left_out_picks == []
+  expect made.outlook.pace == 3 and made.models == models
+  expect made.breaks_beyond_forecast == [away(125, 140)]
+}
+
+test "cards aren't rearranged to make room for a due card or a pick" {
+  deck = [Card { id: 1 }, Card { id: 2, review_seconds: 20 }, Card { id: 3 }]
+  log = [right(1, 0), right(2, 0)]
+  tight = plan_with(model_a, deck, log, 9, Rides { ..commute_on(9), today: [20, 10] }, picks: [3])
+  expect with_left_out(tight) == "[1] [] [] 10; [] [] [] 0, without [3]"
+  expect ids(tight.waiting) == [2]
+
+  roomy = plan_with(model_a, deck, log, 9, Rides { ..commute_on(9), today: [50, 10] }, picks: [3])
+  expect with_left_out(roomy) == "[1, 2] [] [] 30; [] [] [] 0, without [3]"
+  expect roomy.waiting == []
+}
+
+test "one busy day, weeks ahead, makes the pace 0 unless the app raises the limit" {
+  set_time_limit(120s)
+  (model, deck) = (Model { ..model_a, known_stability: 20.0 }, cards_up_to(1_000))
+  log = deck[..200].map(card => right(card.id, 0))
+  held = plan_with(model, deck, log, 1, commute_on(1), Options { max_pace: 5 }, picks: [500])
+  expect held.outlook.pace == 0 and held.outlook.backlog_limit_seconds == 600
+  expect held.outlook.forecasts[0].peak_backlog_seconds == 800
+  expect listed(held) == "[] [] [] 0; [] [] [] 0" and ids(held.left_out_picks) == [500]
+
+  raised = Options { max_pace: 5, backlog_limit_seconds: 2_000 }
+  freed = plan_with(model, deck, log, 1, commute_on(1), raised, picks: [500])
+  expect freed.outlook.pace == 5 and ids(freed.sessions[0].new_cards) == [500, 201, 202, 203, 204]
+}
+
+// A beginner's pace and new cards, with one ride each weekday.
+fn start_long_cards(ride: Seconds) -> (Int, List<CardId>) {
+  deck = cards_up_to(1_000).map(card => Card { ..card, review_seconds: 120, learning_seconds: 240 })
+  first = plan_with(model_a, deck, [], 0, commute([ride]))
+  (first.outlook.pace, ids(first.sessions[0].new_cards))
+}
+
+test "a beginner with very long cards can get none, where a shorter ride would give her one" {
+  expect start_long_cards(420) is (1, [1])
+  expect start_long_cards(600) is (0, [])
+  expect start_long_cards(900) is (1, [1])
+}
+
+test "reviews of cards that have left the deck inform the fit, but aren't scheduled" {
+  set_time_limit(120s)
+  log = cards_up_to(100).flat_map(card => [
+    right(card.id, 0),
+    if card.id <= 30 { wrong(card.id, 4) } else { right(card.id, 4) },
+  ])
+  made = plan([Card { id: 101 }], log, 7, commute_on(7))
+  expect made.model == Model { ..model_a, known_stability: 1.0 }
+  expect listed(made) == "[] [] [101] 30; [] [] [] 0"
+  expect made.waiting == [] and made.outlook.pace == 1
+}
+
+test "near the deck's end, the pace can be more than her rides hold" {
+  first = plan_with(model_a, cards_up_to(19), [], 0, daily([300]))
+  expect first.outlook.pace == 19 and first.sessions[0].new_cards == cards_up_to(10)
+}
