@@ -1,12 +1,10 @@
 import random
 
-import ./memory/learners { made_up_log }
-
-const brief = Options { days: 10, trials: 1, max_pace: 3 }
-
-fn deck_of(size: Size) -> List<Card> { List.filled_by(size, id => Card { id }) }
-fn daily(take lengths: List<Seconds>) -> Rides { Rides { today: lengths, timetable: [lengths] } }
-fn ids(cards: [Card]) -> List<CardId> { cards.map(card => card.id) }
+import ./memory/learners { made_up_log, right, wrong }
+import ./tests/helpers {
+  FewIds, NearToday, PastMonth, a_from, away, b_from, breaks_of, brief, commute, daily, day_ten,
+  deck_of, ids, listed, review_of, mixed_deck, model_a, model_b, models_of, reviewed,
+}
 
 test "a fit finds the learner's own model" {
   set_time_limit(120s)
@@ -35,7 +33,7 @@ test "a fit finds the learner's own model" {
 test "someone who has known every card isn't taken to be worse than usual at those she doesn't" {
   var log = List<Review>()
   for card in 0..12 {
-    for day in [i32(0), 9] { log.push(Review { card, day, recalled: true }) }
+    for day in [i32(0), 9] { log.push(right(card, day)) }
   }
 
   expect fit(log) == Model { known_stability: 7.0 }
@@ -57,19 +55,13 @@ test "a new card doesn't go in an earlier ride than the one before it" {
 }
 
 test "planning again after the morning ride repeats nothing, and keeps to the pace" {
-  log = [
-    Review { card: 0, day: 0, recalled: false },
-    Review { card: 1, day: 0, recalled: false },
-    Review { card: 0, day: 1, recalled: false },
-    Review { card: 2, day: 1, recalled: false },
-  ]
-
+  log = [wrong(0, 0), wrong(1, 0), wrong(0, 1), wrong(2, 1)]
   evening = plan(deck_of(50), log, 1, Rides { today: [600], timetable: [[600, 600]] }, brief)
   expect ids(evening.sessions[0].reviews) == [1] and ids(evening.sessions[0].new_cards) == [3, 4]
 }
 
 test "on a holiday the due cards wait" {
-  away = plan(deck_of(5), [Review { card: 3, day: 0, recalled: true }], 9, daily([]), brief)
+  away = plan(deck_of(5), [right(3, 0)], 9, daily([]), brief)
   expect away.sessions == [] and ids(away.waiting) == [3] and away.outlook.pace == 0
 }
 
@@ -82,26 +74,20 @@ test "the last ride before a holiday isn't filled with new cards that she can't 
 expect plan([], [], 0, daily([60]), brief).sessions.map(ride => ride.seconds) == [0]
 
 test "the first and last days of the calendar work" {
-  log = [
-    Review { card: 0, day: i32.min_value(), recalled: true },
-    Review { card: 1, day: i32.max_value(), recalled: true },
-  ]
-
+  log = [right(0, i32.min_value()), right(1, i32.max_value())]
   expect ids(plan(deck_of(2), log, i32.max_value(), daily([60]), brief).sessions[0].reviews) == [0]
 }
 
 test "input that can't be planned for is refused" {
   rides = daily([60])
   expect plan(deck_of(3) + [Card { id: 1 }], [], 0, rides) fails :duplicate_card(1)
-  expect plan([], [Review { card: 7, day: 1, recalled: true }], 0, rides) fails :review_after_today(
-    7
-  )
+  expect plan([], [right(7, 1)], 0, rides) fails :review_after_today(7)
   expect plan([Card { id: 4, review_seconds: 61 }], [], 0, rides) fails :card_too_long(4)
 
   // The time to learn a card only matters while it's new.
   slow = [Card { id: 4, review_seconds: 60, learning_seconds: 61 }]
   expect plan(slow, [], 0, rides) fails :card_too_long(4)
-  expect plan(slow, [Review { card: 4, day: 0, recalled: true }], 0, rides) succeeds
+  expect plan(slow, [right(4, 0)], 0, rides) succeeds
 }
 
 test "the first duplicate and the first late review are the ones that are named" {
@@ -109,7 +95,7 @@ test "the first duplicate and the first late review are the ones that are named"
   expect plan([5, 2, 9, 2, 5].map(id => Card { id }), [], 0, rides) fails :duplicate_card(2)
   expect plan([1, 2, 2, 3].map(id => Card { id }), [], 0, rides) fails :duplicate_card(2)
   expect plan([3, 2, 1].map(id => Card { id }), [], 0, rides, brief) succeeds
-  late = [8, 3].map(card => Review { card, day: 1, recalled: true })
+  late = [8, 3].map(card => right(card, 1))
   expect plan([], late, 0, rides) fails :review_after_today(8)
 }
 
@@ -119,13 +105,10 @@ test "a problem names its card" {
   expect "{problem}".starts_with("card 42 ")
 }
 
-type FewIds = Int where 0 <= it < 12
-type Recent = Int where -30 <= it <= 0
-
 test "any valid input gets a plan" (
   model: Model,
   times: List<(u8, u8)>,
-  past: List<(FewIds, Recent, Bool)>,
+  past: List<(FewIds, PastMonth, Bool)>,
   today: List<Seconds>,
   other_days: List<List<Seconds>>,
 ) {
@@ -135,7 +118,7 @@ test "any valid input gets a plan" (
     learning_seconds: times[id].1,
   })
 
-  log = past.map(((card, day, recalled)) => Review { card, day: i32(day), recalled })
+  log = past.map(drawn => review_of(drawn))
   var timetable = copy other_days
   timetable.push([255])
   made = plan_with(model, deck, log, 0, Rides { today, timetable }, brief)
@@ -148,12 +131,6 @@ test "any valid input gets a plan" (
       card => not log.any(review => review.card == card.id and review.day == 0)
     )
   }
-}
-
-fn in_date_order(changes: [(Recent, Model)]) -> List<DatedModel> {
-  changes
-    .map(((day, model)) => DatedModel { model, from_day: Day(day) })
-    .sorted_by(entry => entry.from_day)
 }
 
 // The day that a card is due, from its own reviews, a day at a time.
@@ -184,14 +161,14 @@ fn slow_due_day(id: CardId, log: [Review], models: [DatedModel]) -> Int? {
 }
 
 test "the longest overdue cards get the first places, whatever the order of the ids and the log" (
-  past: List<(FewIds, Recent, Bool)>,
+  past: List<(FewIds, PastMonth, Bool)>,
   rooms: List<u8>,
-  changes: List<(Recent, Model)>,
+  changes: List<(PastMonth, Model)>,
 ) {
-  deck = [7, 2, 11, 0, 5, 9, 3, 8].map(id => Card { id, review_seconds: 20 + 5 * (id % 4) })
-  log = past.map(((card, day, recalled)) => Review { card, day: i32(day), recalled })
+  deck = mixed_deck()
+  log = past.map(drawn => review_of(drawn))
   today = rooms.first_items(3).map(seconds => Seconds(seconds / 2))
-  earlier = in_date_order(changes)
+  earlier = models_of(changes)
   made = plan_with(Model {}, deck, log, 0, Rides { today, timetable: [[255]] }, brief, earlier)
 
   models = earlier + [DatedModel { model: Model {}, from_day: 0 }]
@@ -209,18 +186,6 @@ test "the longest overdue cards get the first places, whatever the order of the 
   expect made.sessions.map(ride => ride.reviews) == reviews and made.waiting == waiting
 }
 
-const model_a = Model {
-  known_stability: 4.0,
-  unknown_stability: 1.0,
-  growth: 1.5,
-  lapse_factor: 0.7,
-}
-
-const model_b = Model { ..model_a, known_stability: 2.0 }
-
-fn a_from(from_day: Day) -> DatedModel { DatedModel { model: model_a, from_day } }
-fn b_from(from_day: Day) -> DatedModel { DatedModel { model: model_b, from_day } }
-
 // She knew cards 1, 2 and 3 when she first saw them, on days 10, 11 and 12. Today's model is B.
 fn three_cards(
   today: Day,
@@ -229,8 +194,8 @@ fn three_cards(
   rides: Rides = daily([600]),
   options: Options = brief,
 ) -> Plan {
-  log = [1, 2, 3].map(card => Review { card, day: Day(9 + card), recalled: true }) + later
-  plan_with(model_b, [1, 2, 3].map(id => Card { id }), log, today, rides, options, models)
+  log = [1, 2, 3].map(card => right(card, Day(9 + card))) + later
+  plan_with(model_b, deck_of(3, first_id: 1), log, today, rides, options, models)
 }
 
 test "today's model is added to the list, unless it's the last one there" {
@@ -254,8 +219,6 @@ test "a model that's dated after today, or earlier than the one before it, is re
   expect "{Problem.misdated_model(1)}".starts_with("models[1] ")
 }
 
-fn reviewed(made: Plan) -> List<CardId> { ids(made.sessions.flat_map(ride => ride.reviews)) }
-
 test "cards keep their due days when the model changes" {
   expect reviewed(three_cards(13, [a_from(0)])) == []
   expect reviewed(three_cards(13, [])) == [1, 2]
@@ -266,7 +229,7 @@ test "a card moves to the new model at its next review" {
   expect reviewed(three_cards(14, models)) == [1]
 
   // Model B replays both of its reviews, to a stability of 7.45. Model A would have given 10.
-  later = [Review { card: 1, day: 14, recalled: true }]
+  later = [right(1, 14)]
   expect reviewed(three_cards(20, models, later)) == [2, 3]
   expect reviewed(three_cards(21, models, later)) == [2, 3, 1]
 }
@@ -289,14 +252,14 @@ test "the waiting cards and the forecasts go by the due days that were kept" {
 
 // With no rides, a card joins the backlog on its due day, and here each has its own bit of the sum.
 test "no run of new models moves a card that she hasn't reviewed since" (
-  past: List<(FewIds, Recent, Bool)>,
-  changes: List<(Recent, Model)>,
+  past: List<(FewIds, PastMonth, Bool)>,
+  changes: List<(PastMonth, Model)>,
   later_models: List<Model>,
 ) {
   deck = List.filled_by(12, id => Card { id, review_seconds: 1 << id })
-  log = past.map(((card, day, recalled)) => Review { card, day: i32(day), recalled })
+  log = past.map(drawn => review_of(drawn))
   options = Options { days: 40, trials: 1 }
-  first = plan_with(Model {}, deck, log, 0, daily([]), options, in_date_order(changes))
+  first = plan_with(Model {}, deck, log, 0, daily([]), options, models_of(changes))
   promised = first.outlook.forecasts[0].backlog_seconds
 
   var models = first.models
@@ -320,14 +283,9 @@ test "a forecast starts from the old model's stabilities, and goes on with today
   expect ahead != plan_with(model_a, deck, log, 5, rides, options).outlook
 }
 
-// Today is Monday, and the timetable starts tomorrow.
-fn commute(weekday: [Seconds], sunday: [Seconds] = []) -> Rides {
-  Rides { today: weekday, timetable: [weekday, weekday, weekday, weekday, [], sunday, weekday] }
-}
-
 // The forecast at the pace that a beginner gets, with 40 minutes each weekday.
 fn beginners_forecast(sunday: [Seconds]) -> Forecast {
-  ahead = plan(deck_of(6_000), [], 0, commute([1_200, 1_200], sunday)).outlook
+  ahead = plan(deck_of(6_000), [], 0, commute(0, [1_200, 1_200], sunday: sunday)).outlook
   ahead.forecasts[ahead.pace]
 }
 
@@ -352,11 +310,11 @@ test "the pace is 0 if no day in the forecast counts" {
 
 test "a beginner with two minutes a day gets a card, unless the app's own limit rules it out" {
   deck = List.filled_by(500, id => Card { id, review_seconds: 30, learning_seconds: 60 })
-  first = plan(deck, [], 0, commute([120]))
+  first = plan(deck, [], 0, commute(0, [120]))
   expect first.outlook.pace == 1 and ids(first.sessions[0].new_cards) == [0]
   expect first.outlook.backlog_limit_seconds == 300
 
-  tight = plan(deck, [], 0, commute([120]), Options { backlog_limit_seconds: 60 })
+  tight = plan(deck, [], 0, commute(0, [120]), Options { backlog_limit_seconds: 60 })
   expect tight.outlook.pace == 0 and tight.sessions[0].new_cards == []
   expect tight.outlook.backlog_limit_seconds == 60
 }
@@ -369,97 +327,59 @@ test "a beginner on any weekday ride that holds a new card gets one" (
 ) {
   review_seconds = learning_seconds / 2
   deck = List.filled_by(200, id => Card { id, review_seconds, learning_seconds })
-  first = plan(deck, [], 0, commute([learning_seconds + to_spare]), Options { max_pace: 1 })
+  first = plan(deck, [], 0, commute(0, [learning_seconds + to_spare]), Options { max_pace: 1 })
   expect ids(first.sessions[0].new_cards) == [0]
 }
 
-fn away(first_day: Day, last_day: Day) -> Break { Break { first_day, last_day } }
-
-// Under model A, these make cards 1 to 4 due on days 10, 12, 11 and 13.
-const four_seen: List<Review> = [(1, 6), (2, 8), (3, 7), (4, 9)].map(((card, day)) => Review {
-  card,
-  day: Day(day),
-  recalled: true,
-})
-
-// Today is 10, and cards 5 and 6 are unseen. `slow` takes the place of the card with its id.
-fn six_cards(
-  breaks: [Break],
-  today: [Seconds] = [600],
-  timetable: Timetable = [[600]],
-  slow: Card? = none,
-  later: [Review] = [],
-  options: Options = Options {},
-) -> Plan {
-  var deck = List.filled_by(6, at => Card { id: at + 1 })
-  if slow is some(card) { deck[card.id - 1] = card }
-  plan_with(
-    model_a,
-    deck,
-    four_seen + later,
-    10,
-    Rides { today, timetable },
-    options,
-    breaks: breaks,
-  )
-}
-
-// Each session's due, early and new cards, and its seconds.
-fn listed(made: Plan) -> Text {
-  made.sessions
-    .map(
-      ride => "{ids(ride.reviews)} {ids(ride.early_reviews)} {ids(ride.new_cards)} {ride.seconds}"
-    )
-    .join("; ")
-}
-
 test "a card that falls due in a break is early once half of its interval has passed" {
-  expect listed(six_cards([away(11, 13)])) == "[1] [3, 2] [5, 6] 90"
-  expect listed(six_cards([])) == "[1] [] [5, 6] 70"
-  expect six_cards([away(11, 13)]).outlook.pace == 2
+  expect listed(day_ten(6, breaks: [away(11, 13)])) == "[1] [3, 2] [5, 6] 90"
+  expect listed(day_ten(6)) == "[1] [] [5, 6] 70"
+  expect day_ten(6, breaks: [away(11, 13)]).outlook.pace == 2
 }
 
 test "early reviews come after the due cards, and before the new ones" {
   breaks = [away(11, 13)]
-  expect listed(six_cards(breaks, [20, 40])) == "[1] [3] [] 20; [] [2] [5] 40"
+  expect listed(day_ten(6, [20, 40], breaks: breaks)) == "[1] [3] [] 20; [] [2] [5] 40"
 
-  left_out = six_cards(breaks, [55], slow: Card { id: 2, review_seconds: 50 })
+  left_out = day_ten(6, [55], slow: Card { id: 2, review_seconds: 50 }, breaks: breaks)
   expect listed(left_out) == "[1] [3] [] 20" and left_out.waiting == []
 
-  behind = six_cards(breaks, [55], slow: Card { id: 1, review_seconds: 60 })
+  behind = day_ten(6, [55], slow: Card { id: 1, review_seconds: 60 }, breaks: breaks)
   expect listed(behind) == "[] [] [] 0" and ids(behind.waiting) == [1]
 }
 
 test "a run-up is as long as its time away" {
-  expect listed(six_cards([away(12, 12)])) == "[1] [] [5, 6] 70"
-  expect listed(six_cards([away(12, 13)])) == "[1] [2] [5, 6] 80"
-  expect six_cards([away(13, 13), away(12, 12)]) == six_cards([away(12, 13)])
+  expect listed(day_ten(6, breaks: [away(12, 12)])) == "[1] [] [5, 6] 70"
+  expect listed(day_ten(6, breaks: [away(12, 13)])) == "[1] [2] [5, 6] 80"
+  expect day_ten(6, breaks: [away(13, 13), away(12, 12)]) == day_ten(6, breaks: [away(12, 13)])
 }
 
 test "a time away takes in the days off around a break" {
   from_thursday: Timetable = [[600], [], [], [600], [600], [600], [600]]
-  expect ids(six_cards([away(14, 14)], timetable: from_thursday).sessions[0].early_reviews) == [2]
-  expect six_cards([], timetable: from_thursday).sessions[0].early_reviews == []
+  expect ids(day_ten(6, timetable: from_thursday, breaks: [away(14, 14)]).sessions[0].early_reviews)
+    == [2]
+  expect day_ten(6, timetable: from_thursday).sessions[0].early_reviews == []
 
-  for_good = six_cards([away(20, 20)], timetable: [[]])
+  for_good = day_ten(6, timetable: [[]], breaks: [away(20, 20)])
   expect for_good.outlook.pace == 0 and listed(for_good) == "[1] [3, 2] [] 30"
 }
 
 test "a card that she has reviewed today doesn't come back early" {
-  later = [1, 3].map(card => Review { card, day: 10, recalled: true })
-  expect listed(six_cards([away(11, 30)], later: later)) == "[] [2] [5, 6] 70"
+  later = [1, 3].map(card => right(card, 10))
+  expect listed(day_ten(6, later: later, breaks: [away(11, 30)])) == "[] [2] [5, 6] 70"
 }
 
 test "a break may be in the past or last for ages, but not end before it starts" {
-  expect six_cards([away(1, 10)]) == six_cards([])
-  expect six_cards([away(5, 2_000_000_000)]).sessions == six_cards([away(11, 13)]).sessions
-  expect six_cards([away(13, 12)]) fails :backward_break(0)
+  expect day_ten(6, breaks: [away(1, 10)]) == day_ten(6)
+  expect day_ten(6, breaks: [away(5, 2_000_000_000)]).sessions
+    == day_ten(6, breaks: [away(11, 13)]).sessions
+  expect day_ten(6, breaks: [away(13, 12)]) fails :backward_break(0)
   expect plan([], [], 10, daily([60]), breaks: [away(11, 11), away(3, 2)]) fails :backward_break(1)
   expect "{Problem.backward_break(1)}".starts_with("breaks[1] ")
 }
 
 fn is_early(known_stability: Stability, days_since: Day) -> Bool {
-  log = [Review { card: 0, day: -days_since, recalled: true }]
+  log = [right(0, -days_since)]
   made =
     plan_with(Model { known_stability }, deck_of(1), log, 0, daily([60]), brief, [], [away(1, 9)])
   not made.sessions[0].early_reviews.is_empty()
@@ -475,21 +395,21 @@ test is_early {
   4.6, 3 => true
 }
 
-type Soon = Int where -3 <= it <= 12
+type PastHalfMonth = Int where -15 <= it <= 0
 
 test "breaks change neither the due cards nor the pace" (
-  past: List<(FewIds, Soon, Bool)>,
+  past: List<(FewIds, PastHalfMonth, Bool)>,
   rooms: List<u8>,
-  trips: List<(Soon, Soon)>,
+  trips: List<(NearToday, NearToday)>,
 ) {
-  deck = [7, 2, 11, 0, 5, 9, 3, 8].map(id => Card { id, review_seconds: 20 + 5 * (id % 4) })
-  log = past.map(((card, day, recalled)) => Review { card, day: Day(day - 12), recalled })
+  deck = mixed_deck()
+  log = past.map(drawn => review_of(drawn))
   rides = Rides {
     today: rooms.first_items(3).map(seconds => Seconds(seconds)),
     timetable: [[90], []],
   }
 
-  breaks = trips.map(((a, b)) => away(Day(min(a, b)), Day(max(a, b))))
+  breaks = breaks_of(trips)
   usual = plan_with(Model {}, deck, log, 0, rides, brief)
   made = plan_with(Model {}, deck, log, 0, rides, brief, breaks: breaks)
   expect made.sessions.map(ride => ride.reviews) == usual.sessions.map(ride => ride.reviews)
@@ -497,7 +417,7 @@ test "breaks change neither the due cards nor the pace" (
 }
 
 test "the forecast with her breaks has no rides in them, and no peak there" {
-  made = six_cards([away(11, 13)], [], options: Options { days: 4 })
+  made = day_ten(6, [], options: Options { days: 4 }, breaks: [away(11, 13)])
   expect ids(made.waiting) == [1]
   expect made.forecast_with_breaks.backlog_seconds == [20, 30, 40, 0]
   expect made.forecast_with_breaks
@@ -507,13 +427,13 @@ test "the forecast with her breaks has no rides in them, and no peak there" {
 
 test "with no break ahead, or only one that's far off, it's the chosen pace's forecast" {
   breaks = List.filled_by(100, at => away(Day(-at), 10)) + List.filled(each(0, 1), away(900, 901))
-  made = plan(deck_of(200), [], 10, commute([300]), Options { days: 20, trials: 11 }, [], breaks)
+  made = plan(deck_of(200), [], 10, commute(0, [300]), Options { days: 20, trials: 11 }, [], breaks)
   expect made.forecast_with_breaks == made.outlook.forecasts[made.outlook.pace]
 }
 
 test "a commuter who reviews ahead of two weeks off has caught up on her third day back" {
   set_time_limit(120s)
-  made = plan(deck_of(6_000), [], 0, commute([1_200, 1_200]), breaks: [away(63, 74)])
+  made = plan(deck_of(6_000), [], 0, commute(0, [1_200, 1_200]), breaks: [away(63, 74)])
   expect made.outlook.pace == 49
   expect made.outlook.forecasts[49] is Forecast { new_cards: 2_734, peak_backlog_seconds: 833, .. }
 
@@ -523,73 +443,59 @@ test "a commuter who reviews ahead of two weeks off has caught up on her third d
   expect forecast.peak_backlog_seconds == 1_803
 }
 
-// The same with cards 5 to 9 unseen, and a pace of up to 3.
-fn nine_cards(
-  picks: [CardId],
-  today: [Seconds] = [600],
-  timetable: Timetable = [[600]],
-  slow: Card? = none,
-  later: [Review] = [],
-  breaks: [Break] = [],
-) -> Plan {
-  var deck = List.filled_by(9, at => Card { id: at + 1 })
-  if slow is some(card) { deck[card.id - 1] = card }
-  (rides, options) = (Rides { today, timetable }, Options { max_pace: 3 })
-  plan_with(model_a, deck, four_seen + later, 10, rides, options, [], breaks, picks)
-}
-
 fn with_left_out(made: Plan) -> Text { "{listed(made)}, without {ids(made.left_out_picks)}" }
 
 test "picks come before the deck's next new cards, and change no forecast" {
-  usual = nine_cards([])
+  usual = day_ten(9)
   expect with_left_out(usual) == "[1] [] [5, 6, 7] 100, without []" and usual.outlook.pace == 3
-  expect with_left_out(nine_cards([9, 7])) == "[1] [] [9, 7, 5] 100, without []"
-  expect with_left_out(nine_cards([9, 5])) == "[1] [] [9, 5, 6] 100, without []"
-  for made in [nine_cards([9, 7]), nine_cards([9, 5])] {
+  expect with_left_out(day_ten(9, picks: [9, 7])) == "[1] [] [9, 7, 5] 100, without []"
+  expect with_left_out(day_ten(9, picks: [9, 5])) == "[1] [] [9, 5, 6] 100, without []"
+  for made in [day_ten(9, picks: [9, 7]), day_ten(9, picks: [9, 5])] {
     expect made.outlook == usual.outlook and made.forecast_with_breaks == usual.forecast_with_breaks
   }
 }
 
 test "a pick gets the first ride, ahead of a due card" {
-  expect with_left_out(nine_cards([9], [30, 100])) == "[] [] [9] 30; [1] [] [5, 6] 70, without []"
+  expect with_left_out(day_ten(9, [30, 100], picks: [9]))
+    == "[] [] [9] 30; [1] [] [5, 6] 70, without []"
 }
 
 test "picks beyond the pace are left out" {
-  expect with_left_out(nine_cards([9, 8, 7, 6])) == "[1] [] [9, 8, 7] 100, without [6]"
+  expect with_left_out(day_ten(9, picks: [9, 8, 7, 6])) == "[1] [] [9, 8, 7] 100, without [6]"
 
-  no_rides = nine_cards([9], timetable: [[]])
+  no_rides = day_ten(9, timetable: [[]], picks: [9])
   expect with_left_out(no_rides) == "[1] [] [] 10, without [9]" and no_rides.outlook.pace == 0
 }
 
 test "a pick that she has seen, that isn't in the deck or that's repeated is ignored" {
-  expect with_left_out(nine_cards([2, 99, 1, 8, 8])) == "[1] [] [8, 5, 6] 100, without []"
+  expect with_left_out(day_ten(9, picks: [2, 99, 1, 8, 8])) == "[1] [] [8, 5, 6] 100, without []"
 }
 
 test "a pick that fits nowhere holds back no other card" {
-  made = nine_cards([5, 9, 8], [40, 60], slow: Card { id: 5, learning_seconds: 70 })
+  made = day_ten(9, [40, 60], slow: Card { id: 5, learning_seconds: 70 }, picks: [5, 9, 8])
   expect with_left_out(made) == "[1] [] [9] 40; [] [] [8, 6] 60, without [5]"
 }
 
 test "an early review that's left out holds back no pick" {
   breaks = [away(11, 13)]
-  expect with_left_out(nine_cards([9], [50], breaks: breaks)) == "[1] [3] [9] 50, without []"
-  expect with_left_out(nine_cards([], [50], breaks: breaks)) == "[1] [3, 2] [] 30, without []"
+  expect with_left_out(day_ten(9, [50], breaks: breaks, picks: [9])) == "[1] [3] [9] 50, without []"
+  expect with_left_out(day_ten(9, [50], breaks: breaks)) == "[1] [3, 2] [] 30, without []"
 
   // It still holds back the deck's cards.
-  made = nine_cards([9], [90], slow: Card { id: 2, review_seconds: 41 }, breaks: breaks)
+  made = day_ten(9, [90], slow: Card { id: 2, review_seconds: 41 }, breaks: breaks, picks: [9])
   expect with_left_out(made) == "[1] [3] [9] 50, without []"
 }
 
 test "the same picks can be passed all day, and those that she has started count against the pace" {
   later = [1, 9, 8].map(card => Review { card, day: 10, recalled: card == 1 })
-  expect with_left_out(nine_cards([9, 8, 7, 6], later: later)) == "[] [] [7] 30, without [6]"
+  expect with_left_out(day_ten(9, later: later, picks: [9, 8, 7, 6])) == "[] [] [7] 30, without [6]"
 }
 
 test "a pick is left out if a due card would have to wait" {
-  tight = nine_cards([9, 8], [60])
+  tight = day_ten(9, [60], picks: [9, 8])
   expect with_left_out(tight) == "[1] [] [9] 40, without [8]" and tight.waiting == []
 
-  behind = nine_cards([9], [50], slow: Card { id: 1, review_seconds: 60 })
+  behind = day_ten(9, [50], slow: Card { id: 1, review_seconds: 60 }, picks: [9])
   expect with_left_out(behind) == "[] [] [] 0, without [9]" and ids(behind.waiting) == [1]
 }
 
@@ -739,20 +645,11 @@ test "today's list with picks is a slow version's, and keeps the rules" {
   expect clashes > 50
 }
 
-fn right(card: CardId, day: Day) -> Review { Review { card, day, recalled: true } }
-fn wrong(card: CardId, day: Day) -> Review { Review { card, day, recalled: false } }
-
-// Two rides of 600 seconds each weekday. Day 0 is a Monday.
-fn commute_on(today: Day) -> Rides {
-  week = List.filled_by(7, day => List.filled(if day < 5 { 2 } else { 0 }, Seconds(600)))
-  Rides { today: week[today % 7], timetable: List.filled_by(7, at => week[(today + 1 + at) % 7]) }
-}
-
 // The first day from the log's last on which card 1 is due, if that's within three weeks.
 fn next_due_day(log: [Review], models: [DatedModel] = [a_from(0)]) -> Day? {
   fitted = (try models.last()).model
   for today in (try log.map(review => review.day).max())..21 {
-    made = plan_with(fitted, [Card { id: 1 }], log, today, commute_on(today), Options {}, models)
+    made = plan_with(fitted, [Card { id: 1 }], log, today, commute(today), Options {}, models)
     if reviewed(made) + ids(made.waiting) == [1] { return today }
   }
 
@@ -770,33 +667,33 @@ test "so is a card's first day, and the card is only started once" {
   log = [right(1, 0), wrong(1, 0)]
   expect next_due_day(log) == 1
 
-  made = plan_with(model_a, deck_of(50), log, 0, commute_on(0), brief)
+  made = plan_with(model_a, deck_of(50), log, 0, commute(0), brief)
   expect made.outlook.pace == 3 and ids(made.sessions[0].new_cards) == [0, 2]
 }
 
 test "a log that's newest first doesn't hide the lapses that she had a second look at" {
   set_time_limit(120s)
-  deck = List.filled_by(100, at => Card { id: at + 1 })
+  deck = deck_of(100, first_id: 1)
   var log = deck.map(card => right(card.id, 0))
   for card in deck {
     if card.id <= 30 { log.push(wrong(card.id, 4)) }
     log.push(right(card.id, 4))
   }
 
-  made = plan(deck, log, 7, commute_on(7))
+  made = plan(deck, log, 7, commute(7))
   expect made.model == Model { ..model_a, known_stability: 1.0 }
   expect made.sessions[0].reviews == deck[..30]
-  expect plan(deck, log.reversed(), 7, commute_on(7)) == made
+  expect plan(deck, log.reversed(), 7, commute(7)) == made
 
   var rng = random.new(1)
   rng.shuffle(edit log)
-  expect plan(deck, log, 7, commute_on(7)) == made
+  expect plan(deck, log, 7, commute(7)) == made
 }
 
-type Lately = Int where -6 <= it <= 0
+type PastWeek = Int where -6 <= it <= 0
 
 test "in any order, a log gives the fit and plan of one that has each card's day once" (
-  days: List<(FewIds, Lately, Bool, List<Bool>)>,
+  days: List<(FewIds, PastWeek, Bool, List<Bool>)>,
   seed: u8,
 ) {
   log = days.flat_map(
@@ -829,7 +726,7 @@ test "in any order, a log gives the fit and plan of one that has each card's day
 }
 
 // A beginner's plan for day 0.
-fn before_breaks(breaks: [Break], days: Positive = 120, rides: Rides = commute_on(0)) -> Plan {
+fn before_breaks(breaks: [Break], days: Positive = 120, rides: Rides = commute(0)) -> Plan {
   plan(deck_of(4_000), [], 0, rides, Options { days }, breaks: breaks)
 }
 
@@ -852,9 +749,7 @@ test "she's told of a holiday that the forecast doesn't see her back from" {
 }
 
 fn beyond_with_saturday(saturday: [Seconds]) -> List<Break> {
-  var rides = commute_on(0)
-  rides.timetable[4] = copy saturday
-  before_breaks([away(35, 116)], 118, rides).breaks_beyond_forecast
+  before_breaks([away(35, 116)], 118, commute(0, saturday: saturday)).breaks_beyond_forecast
 }
 
 test "she's only back on a day that counts" {
@@ -871,7 +766,7 @@ test "a break is beyond the forecast if another takes up the rest of it, but not
     == [away(200, 210), away(61, 130), away(35, 60)]
   expect before_breaks([]).breaks_beyond_forecast == []
 
-  no_rides = Rides { ..commute_on(0), timetable: [[]] }
+  no_rides = Rides { ..commute(0), timetable: [[]] }
   expect before_breaks([away(-9, 0), away(0, 1)], rides: no_rides).breaks_beyond_forecast
     == [away(0, 1)]
 }
@@ -879,9 +774,9 @@ test "a break is beyond the forecast if another takes up the rest of it, but not
 type DayKind = off | short | usual
 
 test "the breaks beyond the forecast are those that going through its days finds no return from" (
-  trips: List<(Soon, Soon)>,
+  trips: List<(NearToday, NearToday)>,
   kinds: List<DayKind>,
-  today: Soon,
+  today: NearToday,
 ) {
   // Usual days are the most, so they count and short ones don't.
   var timetable = kinds.first_items(4).map(kind => match kind {
@@ -892,8 +787,7 @@ test "the breaks beyond the forecast are those that going through its days finds
 
   timetable.grow_by(timetable.count(day => day == [60]), [600])
   if timetable.is_empty() { timetable.push([]) }
-  breaks =
-    trips.first_items(4).map(((a, b)) => away(Day(today + min(a, b)), Day(today + max(a, b))))
+  breaks = breaks_of(trips.first_items(4), today)
   given = breaks + breaks.first_items(1)
   days = each(1, 5, 12)
   made = plan_with(
@@ -935,12 +829,10 @@ test "after a change of model, a success can shorten an interval, and a lapse ca
   expect next_due_day([right(1, 0), wrong(1, 1)], improving) == 3
 }
 
-fn cards_up_to(last: Size) -> List<Card> { List.filled_by(last, at => Card { id: at + 1 }) }
-
 test "of several problems, the refusal is the first in a fixed order" {
   var deck: List<Card> = [Card { id: 1 }, Card { id: 2, review_seconds: 601 }, Card { id: 1 }]
   var log: List<Review> = [right(9, 1)], models: List<DatedModel> = [a_from(1)]
-  (rides, options, breaks) = (commute_on(0), Options {}, [away(5, 4)])
+  (rides, options, breaks) = (commute(0), Options {}, [away(5, 4)])
   expect plan_with(model_a, deck, log, 0, rides, options, models, breaks) fails :duplicate_card(1)
 
   deck.truncate(2)
@@ -962,8 +854,9 @@ test "of several problems, the refusal is the first in a fixed order" {
 test "one plan takes a list of models, breaks and picks together" {
   log = [right(1, 6), right(2, 8), right(3, 9), right(4, 9), wrong(4, 9)]
   (models, breaks) = ([a_from(0), b_from(9)], [away(11, 11), away(125, 140)])
-  (rides, options) = (Rides { ..commute_on(10), today: [40, 60] }, Options { max_pace: 3 })
-  made = plan_with(model_b, cards_up_to(9), log, 10, rides, options, models, breaks, [9, 2, 9])
+  (rides, options) = (Rides { ..commute(10), today: [40, 60] }, Options { max_pace: 3 })
+  made =
+    plan_with(model_b, deck_of(9, first_id: 1), log, 10, rides, options, models, breaks, [9, 2, 9])
   expect listed(made) == "[1] [] [9] 40; [4] [3, 2] [5] 60"
   expect made.waiting == [] and made.left_out_picks == []
   expect made.outlook.pace == 3 and made.models == models
@@ -973,33 +866,34 @@ test "one plan takes a list of models, breaks and picks together" {
 test "cards aren't rearranged to make room for a due card or a pick" {
   deck = [Card { id: 1 }, Card { id: 2, review_seconds: 20 }, Card { id: 3 }]
   log = [right(1, 0), right(2, 0)]
-  tight = plan_with(model_a, deck, log, 9, Rides { ..commute_on(9), today: [20, 10] }, picks: [3])
+  tight = plan_with(model_a, deck, log, 9, Rides { ..commute(9), today: [20, 10] }, picks: [3])
   expect with_left_out(tight) == "[1] [] [] 10; [] [] [] 0, without [3]"
   expect ids(tight.waiting) == [2]
 
-  roomy = plan_with(model_a, deck, log, 9, Rides { ..commute_on(9), today: [50, 10] }, picks: [3])
+  roomy = plan_with(model_a, deck, log, 9, Rides { ..commute(9), today: [50, 10] }, picks: [3])
   expect with_left_out(roomy) == "[1, 2] [] [] 30; [] [] [] 0, without [3]"
   expect roomy.waiting == []
 }
 
 test "one busy day, weeks ahead, makes the pace 0 unless the app raises the limit" {
   set_time_limit(120s)
-  (model, deck) = (Model { ..model_a, known_stability: 20.0 }, cards_up_to(1_000))
+  (model, deck) = (Model { ..model_a, known_stability: 20.0 }, deck_of(1_000, first_id: 1))
   log = deck[..200].map(card => right(card.id, 0))
-  held = plan_with(model, deck, log, 1, commute_on(1), Options { max_pace: 5 }, picks: [500])
+  held = plan_with(model, deck, log, 1, commute(1), Options { max_pace: 5 }, picks: [500])
   expect held.outlook.pace == 0 and held.outlook.backlog_limit_seconds == 600
   expect held.outlook.forecasts[0].peak_backlog_seconds == 800
   expect listed(held) == "[] [] [] 0; [] [] [] 0" and ids(held.left_out_picks) == [500]
 
   raised = Options { max_pace: 5, backlog_limit_seconds: 2_000 }
-  freed = plan_with(model, deck, log, 1, commute_on(1), raised, picks: [500])
+  freed = plan_with(model, deck, log, 1, commute(1), raised, picks: [500])
   expect freed.outlook.pace == 5 and ids(freed.sessions[0].new_cards) == [500, 201, 202, 203, 204]
 }
 
 // A beginner's pace and new cards, with one ride each weekday.
 fn start_long_cards(ride: Seconds) -> (Int, List<CardId>) {
-  deck = cards_up_to(1_000).map(card => Card { ..card, review_seconds: 120, learning_seconds: 240 })
-  first = plan_with(model_a, deck, [], 0, commute([ride]))
+  deck = deck_of(1_000, first_id: 1)
+    .map(card => Card { ..card, review_seconds: 120, learning_seconds: 240 })
+  first = plan_with(model_a, deck, [], 0, commute(0, [ride]))
   (first.outlook.pace, ids(first.sessions[0].new_cards))
 }
 
@@ -1011,17 +905,17 @@ test "a beginner with very long cards can get none, where a shorter ride would g
 
 test "reviews of cards that have left the deck inform the fit, but aren't scheduled" {
   set_time_limit(120s)
-  log = cards_up_to(100).flat_map(card => [
+  log = deck_of(100, first_id: 1).flat_map(card => [
     right(card.id, 0),
     if card.id <= 30 { wrong(card.id, 4) } else { right(card.id, 4) },
   ])
-  made = plan([Card { id: 101 }], log, 7, commute_on(7))
+  made = plan([Card { id: 101 }], log, 7, commute(7))
   expect made.model == Model { ..model_a, known_stability: 1.0 }
   expect listed(made) == "[] [] [101] 30; [] [] [] 0"
   expect made.waiting == [] and made.outlook.pace == 1
 }
 
 test "near the deck's end, the pace can be more than her rides hold" {
-  first = plan_with(model_a, cards_up_to(19), [], 0, daily([300]))
-  expect first.outlook.pace == 19 and first.sessions[0].new_cards == cards_up_to(10)
+  first = plan_with(model_a, deck_of(19, first_id: 1), [], 0, daily([300]))
+  expect first.outlook.pace == 19 and first.sessions[0].new_cards == deck_of(10, first_id: 1)
 }

@@ -1,5 +1,4 @@
-fn right(card: CardId, day: Day) -> Review { Review { card, day, recalled: true } }
-fn wrong(card: CardId, day: Day) -> Review { Review { card, day, recalled: false } }
+import ./learners { right, wrong }
 
 expect plain_history_of([]) == History {}
 

@@ -1,10 +1,13 @@
-// Made-up learners, for tests. The formulas are written out again from README.md, in F64, and use
-// nothing of the package's arithmetic.
+// Made-up reviews and learners, for tests. The formulas are written out again from README.md, in
+// F64, and use nothing of the package's arithmetic.
 
 import random
 
-import ./history { Review }
+import ./history { CardId, Day, Review }
 import ./model { Model }
+
+pub fn right(card: CardId, day: Day) -> Review { Review { card, day, recalled: true } }
+pub fn wrong(card: CardId, day: Day) -> Review { Review { card, day, recalled: false } }
 
 pub fn exact_recall(stability: F64, gap: Int) -> F64 { 1.0 / (1.0 + F64(gap) / (9.0 * stability)) }
 
