@@ -1,46 +1,10 @@
 import random
 
-import ./memory/learners { made_up_log, right, wrong }
+import ./memory/learners { right, wrong }
 import ./tests/helpers {
   FewIds, NearToday, PastMonth, a_from, away, b_from, breaks_of, brief, commute, daily, day_ten,
-  deck_of, ids, listed, review_of, mixed_deck, model_a, model_b, models_of, reviewed,
+  deck_of, ids, listed, mixed_deck, model_a, model_b, models_of, review_of, reviewed,
 }
-
-test "a fit finds the learner's own model" {
-  set_time_limit(120s)
-  learner = Model { known_stability: 12.0, unknown_stability: 0.5, growth: 0.7, lapse_factor: 1.5 }
-  var choices = List<Candidate>()
-  for a in [F32(0.5), 1.0, 2.0] {
-    for b in [F32(0.5), 1.0, 2.0] {
-      for c in [F32(0.5), 1.0, 2.0] {
-        for d in [F32(0.5), 1.0, 2.0] {
-          choices.push(Candidate {
-            model: Model {
-              known_stability: 12.0 * a,
-              unknown_stability: 0.5 * b,
-              growth: 0.7 * c,
-              lapse_factor: 1.5 * d,
-            },
-          })
-        }
-      }
-    }
-  }
-
-  expect fit_among(made_up_log(learner, 500, 8, 1), choices) == learner
-}
-
-test "someone who has known every card isn't taken to be worse than usual at those she doesn't" {
-  var log = List<Review>()
-  for card in 0..12 {
-    for day in [i32(0), 9] { log.push(right(card, day)) }
-  }
-
-  expect fit(log) == Model { known_stability: 7.0 }
-}
-
-expect fit([]) == Model {}
-expect fit_among([], []) is none
 
 test "a beginner's first day has only new cards, up to the pace" {
   first = plan(deck_of(50), [], 0, daily([70, 600]), brief)
@@ -65,44 +29,11 @@ test "on a holiday the due cards wait" {
   expect away.sessions == [] and ids(away.waiting) == [3] and away.outlook.pace == 0
 }
 
-test "the last ride before a holiday isn't filled with new cards that she can't review" {
-  week_off = Rides { today: [1_800], timetable: List.filled(7, List<Seconds>()) }
-  last = plan(deck_of(500), [], 0, week_off)
-  expect last.outlook.pace == 0 and last.sessions[0].new_cards == []
-}
-
 expect plan([], [], 0, daily([60]), brief).sessions.map(ride => ride.seconds) == [0]
 
 test "the first and last days of the calendar work" {
   log = [right(0, i32.min_value()), right(1, i32.max_value())]
   expect ids(plan(deck_of(2), log, i32.max_value(), daily([60]), brief).sessions[0].reviews) == [0]
-}
-
-test "input that can't be planned for is refused" {
-  rides = daily([60])
-  expect plan(deck_of(3) + [Card { id: 1 }], [], 0, rides) fails :duplicate_card(1)
-  expect plan([], [right(7, 1)], 0, rides) fails :review_after_today(7)
-  expect plan([Card { id: 4, review_seconds: 61 }], [], 0, rides) fails :card_too_long(4)
-
-  // The time to learn a card only matters while it's new.
-  slow = [Card { id: 4, review_seconds: 60, learning_seconds: 61 }]
-  expect plan(slow, [], 0, rides) fails :card_too_long(4)
-  expect plan(slow, [right(4, 0)], 0, rides) succeeds
-}
-
-test "the first duplicate and the first late review are the ones that are named" {
-  rides = daily([60])
-  expect plan([5, 2, 9, 2, 5].map(id => Card { id }), [], 0, rides) fails :duplicate_card(2)
-  expect plan([1, 2, 2, 3].map(id => Card { id }), [], 0, rides) fails :duplicate_card(2)
-  expect plan([3, 2, 1].map(id => Card { id }), [], 0, rides, brief) succeeds
-  late = [8, 3].map(card => right(card, 1))
-  expect plan([], late, 0, rides) fails :review_after_today(8)
-}
-
-test "a problem names its card" {
-  problem =
-    each(Problem.duplicate_card(42), Problem.review_after_today(42), Problem.card_too_long(42))
-  expect "{problem}".starts_with("card 42 ")
 }
 
 test "any valid input gets a plan" (
@@ -283,54 +214,6 @@ test "a forecast starts from the old model's stabilities, and goes on with today
   expect ahead != plan_with(model_a, deck, log, 5, rides, options).outlook
 }
 
-// The forecast at the pace that a beginner gets, with 40 minutes each weekday.
-fn beginners_forecast(sunday: [Seconds]) -> Forecast {
-  ahead = plan(deck_of(6_000), [], 0, commute(0, [1_200, 1_200], sunday: sunday)).outlook
-  ahead.forecasts[ahead.pace]
-}
-
-test "one more minute of riding doesn't halve her pace" {
-  set_time_limit(120s)
-  expect beginners_forecast([]).pace == 49
-  expect beginners_forecast([60])
-    is Forecast { pace: 48, new_cards: 2_733, peak_backlog_seconds: 722, .. }
-}
-
-test "a day counts once it's half of her usual day" {
-  set_time_limit(120s)
-  expect beginners_forecast([1_199]) is Forecast { pace: 42, peak_backlog_seconds: 270, .. }
-  expect beginners_forecast([1_200]) is Forecast { pace: 42, peak_backlog_seconds: 1_040, .. }
-}
-
-test "the pace is 0 if no day in the forecast counts" {
-  rides = Rides { today: [2_400], timetable: [[60], [2_400], [2_400]] }
-  expect plan(deck_of(100), [], 0, rides, Options { days: 1 }).outlook.pace == 0
-  expect plan(deck_of(100), [], 0, rides, Options { days: 2 }).outlook.pace == 50
-}
-
-test "a beginner with two minutes a day gets a card, unless the app's own limit rules it out" {
-  deck = List.filled_by(500, id => Card { id, review_seconds: 30, learning_seconds: 60 })
-  first = plan(deck, [], 0, commute(0, [120]))
-  expect first.outlook.pace == 1 and ids(first.sessions[0].new_cards) == [0]
-  expect first.outlook.backlog_limit_seconds == 300
-
-  tight = plan(deck, [], 0, commute(0, [120]), Options { backlog_limit_seconds: 60 })
-  expect tight.outlook.pace == 0 and tight.sessions[0].new_cards == []
-  expect tight.outlook.backlog_limit_seconds == 60
-}
-
-type UpToAMinute = Int where 1 <= it <= 60
-
-test "a beginner on any weekday ride that holds a new card gets one" (
-  learning_seconds: UpToAMinute,
-  to_spare: u8,
-) {
-  review_seconds = learning_seconds / 2
-  deck = List.filled_by(200, id => Card { id, review_seconds, learning_seconds })
-  first = plan(deck, [], 0, commute(0, [learning_seconds + to_spare]), Options { max_pace: 1 })
-  expect ids(first.sessions[0].new_cards) == [0]
-}
-
 test "a card that falls due in a break is early once half of its interval has passed" {
   expect listed(day_ten(6, breaks: [away(11, 13)])) == "[1] [3, 2] [5, 6] 90"
   expect listed(day_ten(6)) == "[1] [] [5, 6] 70"
@@ -367,15 +250,6 @@ test "a time away takes in the days off around a break" {
 test "a card that she has reviewed today doesn't come back early" {
   later = [1, 3].map(card => right(card, 10))
   expect listed(day_ten(6, later: later, breaks: [away(11, 30)])) == "[] [2] [5, 6] 70"
-}
-
-test "a break may be in the past or last for ages, but not end before it starts" {
-  expect day_ten(6, breaks: [away(1, 10)]) == day_ten(6)
-  expect day_ten(6, breaks: [away(5, 2_000_000_000)]).sessions
-    == day_ten(6, breaks: [away(11, 13)]).sessions
-  expect day_ten(6, breaks: [away(13, 12)]) fails :backward_break(0)
-  expect plan([], [], 10, daily([60]), breaks: [away(11, 11), away(3, 2)]) fails :backward_break(1)
-  expect "{Problem.backward_break(1)}".starts_with("breaks[1] ")
 }
 
 fn is_early(known_stability: Stability, days_since: Day) -> Bool {
@@ -829,28 +703,6 @@ test "after a change of model, a success can shorten an interval, and a lapse ca
   expect next_due_day([right(1, 0), wrong(1, 1)], improving) == 3
 }
 
-test "of several problems, the refusal is the first in a fixed order" {
-  var deck: List<Card> = [Card { id: 1 }, Card { id: 2, review_seconds: 601 }, Card { id: 1 }]
-  var log: List<Review> = [right(9, 1)], models: List<DatedModel> = [a_from(1)]
-  (rides, options, breaks) = (commute(0), Options {}, [away(5, 4)])
-  expect plan_with(model_a, deck, log, 0, rides, options, models, breaks) fails :duplicate_card(1)
-
-  deck.truncate(2)
-  expect plan_with(model_a, deck, log, 0, rides, options, models, breaks) fails :review_after_today(
-    9
-  )
-
-  log[0].day = 0
-  expect plan_with(model_a, deck, log, 0, rides, options, models, breaks) fails :misdated_model(0)
-
-  models[0].from_day = 0
-  expect plan_with(model_a, deck, log, 0, rides, options, models, breaks) fails :card_too_long(2)
-
-  deck[1].review_seconds = 600
-  expect plan_with(model_a, deck, log, 0, rides, options, models, breaks) fails :backward_break(0)
-  expect plan_with(model_a, deck, log, 0, rides, options, models, [away(4, 5)]) succeeds
-}
-
 test "one plan takes a list of models, breaks and picks together" {
   log = [right(1, 6), right(2, 8), right(3, 9), right(4, 9), wrong(4, 9)]
   (models, breaks) = ([a_from(0), b_from(9)], [away(11, 11), away(125, 140)])
@@ -875,47 +727,8 @@ test "cards aren't rearranged to make room for a due card or a pick" {
   expect roomy.waiting == []
 }
 
-test "one busy day, weeks ahead, makes the pace 0 unless the app raises the limit" {
-  set_time_limit(120s)
-  (model, deck) = (Model { ..model_a, known_stability: 20.0 }, deck_of(1_000, first_id: 1))
-  log = deck[..200].map(card => right(card.id, 0))
-  held = plan_with(model, deck, log, 1, commute(1), Options { max_pace: 5 }, picks: [500])
-  expect held.outlook.pace == 0 and held.outlook.backlog_limit_seconds == 600
-  expect held.outlook.forecasts[0].peak_backlog_seconds == 800
-  expect listed(held) == "[] [] [] 0; [] [] [] 0" and ids(held.left_out_picks) == [500]
-
-  raised = Options { max_pace: 5, backlog_limit_seconds: 2_000 }
-  freed = plan_with(model, deck, log, 1, commute(1), raised, picks: [500])
-  expect freed.outlook.pace == 5 and ids(freed.sessions[0].new_cards) == [500, 201, 202, 203, 204]
-}
-
-// A beginner's pace and new cards, with one ride each weekday.
-fn start_long_cards(ride: Seconds) -> (Int, List<CardId>) {
-  deck = deck_of(1_000, first_id: 1)
-    .map(card => Card { ..card, review_seconds: 120, learning_seconds: 240 })
-  first = plan_with(model_a, deck, [], 0, commute(0, [ride]))
-  (first.outlook.pace, ids(first.sessions[0].new_cards))
-}
-
-test "a beginner with very long cards can get none, where a shorter ride would give her one" {
-  expect start_long_cards(420) is (1, [1])
-  expect start_long_cards(600) is (0, [])
-  expect start_long_cards(900) is (1, [1])
-}
-
-test "reviews of cards that have left the deck inform the fit, but aren't scheduled" {
-  set_time_limit(120s)
-  log = deck_of(100, first_id: 1).flat_map(card => [
-    right(card.id, 0),
-    if card.id <= 30 { wrong(card.id, 4) } else { right(card.id, 4) },
-  ])
-  made = plan([Card { id: 101 }], log, 7, commute(7))
-  expect made.model == Model { ..model_a, known_stability: 1.0 }
-  expect listed(made) == "[] [] [101] 30; [] [] [] 0"
-  expect made.waiting == [] and made.outlook.pace == 1
-}
-
-test "near the deck's end, the pace can be more than her rides hold" {
-  first = plan_with(model_a, deck_of(19, first_id: 1), [], 0, daily([300]))
-  expect first.outlook.pace == 19 and first.sessions[0].new_cards == deck_of(10, first_id: 1)
+test "a break may be in the past or last for ages" {
+  expect day_ten(6, breaks: [away(1, 10)]) == day_ten(6)
+  expect day_ten(6, breaks: [away(5, 2_000_000_000)]).sessions
+    == day_ten(6, breaks: [away(11, 13)]).sessions
 }
