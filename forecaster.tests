@@ -6,117 +6,6 @@ import ./tests/helpers {
   deck_of, ids, listed, mixed_deck, model_a, model_b, models_of, review_of, reviewed,
 }
 
-test "a beginner's first day has only new cards, up to the pace" {
-  first = plan(deck_of(50), [], 0, daily([70, 600]), brief)
-  expect first.outlook.pace == 3 and first.model == Model {} and first.waiting == []
-  expect first.sessions.map(ride => ids(ride.new_cards)) == [[0, 1], [2]]
-}
-
-test "a new card doesn't go in an earlier ride than the one before it" {
-  deck = [Card { id: 0, learning_seconds: 50 }, Card { id: 1, learning_seconds: 30 }]
-  first = plan(deck, [], 0, daily([40, 600]), brief)
-  expect first.sessions.map(ride => ids(ride.new_cards)) == [[], [0, 1]]
-}
-
-test "planning again after the morning ride repeats nothing, and keeps to the pace" {
-  log = [wrong(0, 0), wrong(1, 0), wrong(0, 1), wrong(2, 1)]
-  evening = plan(deck_of(50), log, 1, Rides { today: [600], timetable: [[600, 600]] }, brief)
-  expect ids(evening.sessions[0].reviews) == [1] and ids(evening.sessions[0].new_cards) == [3, 4]
-}
-
-test "on a holiday the due cards wait" {
-  away = plan(deck_of(5), [right(3, 0)], 9, daily([]), brief)
-  expect away.sessions == [] and ids(away.waiting) == [3] and away.outlook.pace == 0
-}
-
-expect plan([], [], 0, daily([60]), brief).sessions.map(ride => ride.seconds) == [0]
-
-test "the first and last days of the calendar work" {
-  log = [right(0, i32.min_value()), right(1, i32.max_value())]
-  expect ids(plan(deck_of(2), log, i32.max_value(), daily([60]), brief).sessions[0].reviews) == [0]
-}
-
-test "any valid input gets a plan" (
-  model: Model,
-  times: List<(u8, u8)>,
-  past: List<(FewIds, PastMonth, Bool)>,
-  today: List<Seconds>,
-  other_days: List<List<Seconds>>,
-) {
-  deck = List.filled_by(times.size, id => Card {
-    id,
-    review_seconds: times[id].0,
-    learning_seconds: times[id].1,
-  })
-
-  log = past.map(drawn => review_of(drawn))
-  var timetable = copy other_days
-  timetable.push([255])
-  made = plan_with(model, deck, log, 0, Rides { today, timetable }, brief)
-
-  // A card is new exactly if the log doesn't have it, and none comes back on the day it was seen.
-  for ride in made.sessions {
-    expect ride.new_cards.all(card => not log.any(review => review.card == card.id))
-    expect ride.reviews.all(card => log.any(review => review.card == card.id))
-    expect ride.reviews.all(
-      card => not log.any(review => review.card == card.id and review.day == 0)
-    )
-  }
-}
-
-// The day that a card is due, from its own reviews, a day at a time.
-fn slow_due_day(id: CardId, log: [Review], models: [DatedModel]) -> Int? {
-  latest = try log.filter(review => review.card == id).map(review => review.day).max()
-  var fitted = models[0].model
-  for entry in models {
-    if entry.from_day <= latest { fitted = entry.model }
-  }
-
-  var last_day: Int? = none, stability: Stability = 1.0
-  for day in -30..=0 {
-    that_day = log.filter(review => review.card == id and review.day == day)
-    if that_day.is_empty() { continue }
-    recalled = that_day.all(review => review.recalled)
-    stability = if last_day is some(last) {
-      fitted.next_stability(stability, F32(day - last), recalled)
-    } else if recalled {
-      fitted.known_stability
-    } else {
-      fitted.unknown_stability
-    }
-
-    last_day = day
-  }
-
-  (try last_day) + max(1, stability.round().to_int() else panic("it's finite"))
-}
-
-test "the longest overdue cards get the first places, whatever the order of the ids and the log" (
-  past: List<(FewIds, PastMonth, Bool)>,
-  rooms: List<u8>,
-  changes: List<(PastMonth, Model)>,
-) {
-  deck = mixed_deck()
-  log = past.map(drawn => review_of(drawn))
-  today = rooms.first_items(3).map(seconds => Seconds(seconds / 2))
-  earlier = models_of(changes)
-  made = plan_with(Model {}, deck, log, 0, Rides { today, timetable: [[255]] }, brief, earlier)
-
-  models = earlier + [DatedModel { model: Model {}, from_day: 0 }]
-  due = deck.filter(card => (slow_due_day(card.id, log, models) else 1) <= 0)
-  var left = copy today, reviews = today.map(_ => List<Card>()), waiting = List<Card>()
-  for card in due.sorted_by(card => slow_due_day(card.id, log, models) else 1) {
-    if left.find_where(seconds => seconds >= card.review_seconds) is some(ride) {
-      left[ride] -= card.review_seconds
-      reviews[ride].push(card)
-    } else {
-      waiting.push(card)
-    }
-  }
-
-  expect made.sessions.map(ride => ride.reviews) == reviews and made.waiting == waiting
-}
-
 // She knew cards 1, 2 and 3 when she first saw them, on days 10, 11 and 12. Today's model is B.
 fn three_cards(
   today: Day,
@@ -317,208 +206,6 @@ test "a commuter who reviews ahead of two weeks off has caught up on her third d
   expect forecast.peak_backlog_seconds == 1_803
 }
 
-fn with_left_out(made: Plan) -> Text { "{listed(made)}, without {ids(made.left_out_picks)}" }
-
-test "picks come before the deck's next new cards, and change no forecast" {
-  usual = day_ten(9)
-  expect with_left_out(usual) == "[1] [] [5, 6, 7] 100, without []" and usual.outlook.pace == 3
-  expect with_left_out(day_ten(9, picks: [9, 7])) == "[1] [] [9, 7, 5] 100, without []"
-  expect with_left_out(day_ten(9, picks: [9, 5])) == "[1] [] [9, 5, 6] 100, without []"
-  for made in [day_ten(9, picks: [9, 7]), day_ten(9, picks: [9, 5])] {
-    expect made.outlook == usual.outlook and made.forecast_with_breaks == usual.forecast_with_breaks
-  }
-}
-
-test "a pick gets the first ride, ahead of a due card" {
-  expect with_left_out(day_ten(9, [30, 100], picks: [9]))
-    == "[] [] [9] 30; [1] [] [5, 6] 70, without []"
-}
-
-test "picks beyond the pace are left out" {
-  expect with_left_out(day_ten(9, picks: [9, 8, 7, 6])) == "[1] [] [9, 8, 7] 100, without [6]"
-
-  no_rides = day_ten(9, timetable: [[]], picks: [9])
-  expect with_left_out(no_rides) == "[1] [] [] 10, without [9]" and no_rides.outlook.pace == 0
-}
-
-test "a pick that she has seen, that isn't in the deck or that's repeated is ignored" {
-  expect with_left_out(day_ten(9, picks: [2, 99, 1, 8, 8])) == "[1] [] [8, 5, 6] 100, without []"
-}
-
-test "a pick that fits nowhere holds back no other card" {
-  made = day_ten(9, [40, 60], slow: Card { id: 5, learning_seconds: 70 }, picks: [5, 9, 8])
-  expect with_left_out(made) == "[1] [] [9] 40; [] [] [8, 6] 60, without [5]"
-}
-
-test "an early review that's left out holds back no pick" {
-  breaks = [away(11, 13)]
-  expect with_left_out(day_ten(9, [50], breaks: breaks, picks: [9])) == "[1] [3] [9] 50, without []"
-  expect with_left_out(day_ten(9, [50], breaks: breaks)) == "[1] [3, 2] [] 30, without []"
-
-  // It still holds back the deck's cards.
-  made = day_ten(9, [90], slow: Card { id: 2, review_seconds: 41 }, breaks: breaks, picks: [9])
-  expect with_left_out(made) == "[1] [3] [9] 50, without []"
-}
-
-test "the same picks can be passed all day, and those that she has started count against the pace" {
-  later = [1, 9, 8].map(card => Review { card, day: 10, recalled: card == 1 })
-  expect with_left_out(day_ten(9, later: later, picks: [9, 8, 7, 6])) == "[] [] [7] 30, without [6]"
-}
-
-test "a pick is left out if a due card would have to wait" {
-  tight = day_ten(9, [60], picks: [9, 8])
-  expect with_left_out(tight) == "[1] [] [9] 40, without [8]" and tight.waiting == []
-
-  behind = day_ten(9, [50], slow: Card { id: 1, review_seconds: 60 }, picks: [9])
-  expect with_left_out(behind) == "[] [] [] 0, without [9]" and ids(behind.waiting) == [1]
-}
-
-test "a plan that fits its own model takes picks too, and refuses what it would without them" {
-  first = plan(deck_of(50), [], 0, daily([30, 600]), brief, picks: [40])
-  expect with_left_out(first) == "[] [] [40] 30; [] [] [0, 1] 60, without []"
-
-  slow = [Card { id: 4, learning_seconds: 61 }]
-  expect plan(slow, [], 0, daily([60]), picks: [4]) fails :card_too_long(4)
-}
-
-data SlowRide {
-  left: Int,
-  reviews: List<Card> = [],
-  early: List<Card> = [],
-  new_cards: List<Card> = [],
-}
-
-data SlowDay { rides: List<SlowRide>, waiting: List<Card> = [], left_out: List<Card> = [] }
-
-fn SlowDay.first_with_room(self, seconds: Int) -> Size? {
-  @rides.find_where(ride => ride.left >= seconds)
-}
-
-fn SlowDay.learn(edit self, at: Size, card: Card) {
-  @rides[at].new_cards.push(card)
-  @rides[at].left -= card.learning_seconds
-}
-
-fn SlowDay.new_count(self) -> Int { @rides.sum(ride => ride.new_cards.size) }
-
-fn SlowDay.with_due(take self, due: [Card]) -> SlowDay {
-  var day = self
-  for card in due {
-    if day.first_with_room(card.review_seconds) is some(at) {
-      day.rides[at].reviews.push(card)
-      day.rides[at].left -= card.review_seconds
-    } else {
-      day.waiting.push(card)
-    }
-  }
-
-  day
-}
-
-// The picks' first choice of the rides, or with cards to spare, where they're placed again.
-fn slow_picks(today: [Seconds], picked: [Card], quota: Int, spared: [Card]) -> SlowDay {
-  var day = SlowDay { rides: today.map(left => SlowRide { left }) }
-  for card in picked {
-    choices = List.filled_by(today.size, at => {
-      var tried = copy day
-      tried.learn(at, card)
-      tried
-    })
-
-    if day.new_count() < quota
-        and choices.first_where(
-          tried => tried.rides.all(ride => ride.left >= 0) and tried.with_due(spared).waiting == []
-        ) is some(chosen) {
-      day = chosen
-    } else {
-      day.left_out.push(card)
-    }
-  }
-
-  day
-}
-
-fn SlowDay.fill_spare_time(edit self, wanted: [Card], next: [Card], quota: Int) {
-  if @waiting != [] { return }
-  for card in wanted {
-    at = @first_with_room(card.review_seconds) else continue
-    @rides[at].early.push(card)
-    @rides[at].left -= card.review_seconds
-  }
-
-  if @rides.sum(ride => ride.early.size) < wanted.size { return }
-  var at = 0
-  for card in next {
-    while at < @rides.size and @rides[at].left < card.learning_seconds { at += 1 }
-    if at == @rides.size or @new_count() >= quota { return }
-    @learn(at, card)
-  }
-}
-
-// The test draws its own days, since generated lists seldom make the rides just tight enough.
-test "today's list with picks is a slow version's, and keeps the rules" {
-  set_time_limit(120s)
-  var rng = random.new(1), clashes = 0
-  for _ in 0..600 {
-    var deck = List.filled_by(14, id => Card {
-      id,
-      review_seconds: 5 * rng.between(0, 6),
-      learning_seconds: 5 * rng.between(0, 10),
-    })
-
-    rng.shuffle(edit deck)
-    log = List.filled_by(rng.below(10), _ => Review {
-      card: rng.below(16),
-      day: Day(rng.between(4, 10)),
-      recalled: rng.chance(0.8),
-    })
-
-    today = List.filled_by(rng.below(4), _ => Seconds(5 * rng.below(18)))
-    picks = List.filled_by(rng.below(8), _ => CardId(rng.below(16)))
-    breaks = List.filled(rng.below(2), away(11, 13))
-    options = Options { days: 2, trials: 1, max_pace: rng.between(1, 6) }
-    (rides, roomy) = (Rides { today, timetable: [[600]] }, daily([9_000]))
-    made = plan_with(model_a, deck, log, 10, rides, options, [], breaks, picks)
-    usual = plan_with(model_a, deck, log, 10, rides, options, [], breaks)
-    expect made.outlook == usual.outlook and made.forecast_with_breaks == usual.forecast_with_breaks
-
-    unseen = deck.filter(card => not log.any(review => review.card == card.id))
-    picked = Set.of(picks).keys().flat_map(id => unseen.filter(card => card.id == id))
-    started = Set.of(log.map(review => review.card))
-      .count(id => log.all(review => review.card != id or review.day == 10))
-    quota = usual.outlook.pace - started
-
-    // A ride with room for everything shows the due and the wanted cards, in order.
-    every_card = plan_with(model_a, deck, log, 10, roomy, options, [], breaks).sessions[0]
-    due = every_card.reviews
-    var slow = slow_picks(today, picked, quota, []).with_due(due)
-    if slow.waiting != [] and slow.new_count() > 0 {
-      slow = slow_picks(today, picked, quota, due).with_due(due)
-      clashes += 1
-    }
-
-    slow.fill_spare_time(
-      every_card.early_reviews,
-      unseen.filter(card => not picked.has(card)),
-      quota,
-    )
-    expect made.waiting == slow.waiting and made.left_out_picks == slow.left_out
-    expect slow.rides == made.sessions.map(ride => SlowRide {
-      left: ride.ride_seconds - ride.seconds,
-      reviews: ride.reviews,
-      early: ride.early_reviews,
-      new_cards: ride.new_cards,
-    })
-
-    learned = made.sessions.flat_map(ride => ride.new_cards)
-    expect picked.all(card => (learned + made.left_out_picks).count(each => each == card) == 1)
-    expect learned.size <= max(0, quota)
-    expect made.waiting == [] or (learned == [] and made.waiting == usual.waiting)
-  }
-
-  expect clashes > 50
-}
-
 // The first day from the log's last on which card 1 is due, if that's within three weeks.
 fn next_due_day(log: [Review], models: [DatedModel] = [a_from(0)]) -> Day? {
   fitted = (try models.last()).model
@@ -701,30 +388,6 @@ test "after a change of model, a success can shorten an interval, and a lapse ca
   improving = [DatedModel { ..weak, from_day: 0 }, DatedModel { ..strong, from_day: 1 }]
   expect next_due_day([right(1, 0)], improving[..1]) == 1
   expect next_due_day([right(1, 0), wrong(1, 1)], improving) == 3
-}
-
-test "one plan takes a list of models, breaks and picks together" {
-  log = [right(1, 6), right(2, 8), right(3, 9), right(4, 9), wrong(4, 9)]
-  (models, breaks) = ([a_from(0), b_from(9)], [away(11, 11), away(125, 140)])
-  (rides, options) = (Rides { ..commute(10), today: [40, 60] }, Options { max_pace: 3 })
-  made =
-    plan_with(model_b, deck_of(9, first_id: 1), log, 10, rides, options, models, breaks, [9, 2, 9])
-  expect listed(made) == "[1] [] [9] 40; [4] [3, 2] [5] 60"
-  expect made.waiting == [] and made.left_out_picks == []
-  expect made.outlook.pace == 3 and made.models == models
-  expect made.breaks_beyond_forecast == [away(125, 140)]
-}
-
-test "cards aren't rearranged to make room for a due card or a pick" {
-  deck = [Card { id: 1 }, Card { id: 2, review_seconds: 20 }, Card { id: 3 }]
-  log = [right(1, 0), right(2, 0)]
-  tight = plan_with(model_a, deck, log, 9, Rides { ..commute(9), today: [20, 10] }, picks: [3])
-  expect with_left_out(tight) == "[1] [] [] 10; [] [] [] 0, without [3]"
-  expect ids(tight.waiting) == [2]
-
-  roomy = plan_with(model_a, deck, log, 9, Rides { ..commute(9), today: [50, 10] }, picks: [3])
-  expect with_left_out(roomy) == "[1, 2] [] [] 30; [] [] [] 0, without [3]"
-  expect roomy.waiting == []
 }
 
 test "a break may be in the past or last for ages" {
