@@ -2,8 +2,8 @@ import random
 
 import ./memory/learners { right, wrong }
 import ./tests/helpers {
-  FewIds, NearToday, PastMonth, a_from, away, b_from, breaks_of, brief, commute, daily, day_ten,
-  deck_of, ids, listed, mixed_deck, model_a, model_b, models_of, review_of, reviewed,
+  FewIds, PastMonth, a_from, b_from, brief, commute, daily, deck_of, ids, model_a, model_b,
+  models_of, review_of, reviewed,
 }
 
 // She knew cards 1, 2 and 3 when she first saw them, on days 10, 11 and 12. Today's model is B.
@@ -103,109 +103,6 @@ test "a forecast starts from the old model's stabilities, and goes on with today
   expect ahead != plan_with(model_a, deck, log, 5, rides, options).outlook
 }
 
-test "a card that falls due in a break is early once half of its interval has passed" {
-  expect listed(day_ten(6, breaks: [away(11, 13)])) == "[1] [3, 2] [5, 6] 90"
-  expect listed(day_ten(6)) == "[1] [] [5, 6] 70"
-  expect day_ten(6, breaks: [away(11, 13)]).outlook.pace == 2
-}
-
-test "early reviews come after the due cards, and before the new ones" {
-  breaks = [away(11, 13)]
-  expect listed(day_ten(6, [20, 40], breaks: breaks)) == "[1] [3] [] 20; [] [2] [5] 40"
-
-  left_out = day_ten(6, [55], slow: Card { id: 2, review_seconds: 50 }, breaks: breaks)
-  expect listed(left_out) == "[1] [3] [] 20" and left_out.waiting == []
-
-  behind = day_ten(6, [55], slow: Card { id: 1, review_seconds: 60 }, breaks: breaks)
-  expect listed(behind) == "[] [] [] 0" and ids(behind.waiting) == [1]
-}
-
-test "a run-up is as long as its time away" {
-  expect listed(day_ten(6, breaks: [away(12, 12)])) == "[1] [] [5, 6] 70"
-  expect listed(day_ten(6, breaks: [away(12, 13)])) == "[1] [2] [5, 6] 80"
-  expect day_ten(6, breaks: [away(13, 13), away(12, 12)]) == day_ten(6, breaks: [away(12, 13)])
-}
-
-test "a time away takes in the days off around a break" {
-  from_thursday: Timetable = [[600], [], [], [600], [600], [600], [600]]
-  expect ids(day_ten(6, timetable: from_thursday, breaks: [away(14, 14)]).sessions[0].early_reviews)
-    == [2]
-  expect day_ten(6, timetable: from_thursday).sessions[0].early_reviews == []
-
-  for_good = day_ten(6, timetable: [[]], breaks: [away(20, 20)])
-  expect for_good.outlook.pace == 0 and listed(for_good) == "[1] [3, 2] [] 30"
-}
-
-test "a card that she has reviewed today doesn't come back early" {
-  later = [1, 3].map(card => right(card, 10))
-  expect listed(day_ten(6, later: later, breaks: [away(11, 30)])) == "[] [2] [5, 6] 70"
-}
-
-fn is_early(known_stability: Stability, days_since: Day) -> Bool {
-  log = [right(0, -days_since)]
-  made =
-    plan_with(Model { known_stability }, deck_of(1), log, 0, daily([60]), brief, [], [away(1, 9)])
-  not made.sessions[0].early_reviews.is_empty()
-}
-
-// The interval is a whole number of days, and its half isn't rounded.
-test is_early {
-  1.0, 0 => false
-  2.0, 1 => true
-  3.0, 1 => false
-  4.4, 2 => true
-  4.6, 2 => false
-  4.6, 3 => true
-}
-
-type PastHalfMonth = Int where -15 <= it <= 0
-
-test "breaks change neither the due cards nor the pace" (
-  past: List<(FewIds, PastHalfMonth, Bool)>,
-  rooms: List<u8>,
-  trips: List<(NearToday, NearToday)>,
-) {
-  deck = mixed_deck()
-  log = past.map(drawn => review_of(drawn))
-  rides = Rides {
-    today: rooms.first_items(3).map(seconds => Seconds(seconds)),
-    timetable: [[90], []],
-  }
-
-  breaks = breaks_of(trips)
-  usual = plan_with(Model {}, deck, log, 0, rides, brief)
-  made = plan_with(Model {}, deck, log, 0, rides, brief, breaks: breaks)
-  expect made.sessions.map(ride => ride.reviews) == usual.sessions.map(ride => ride.reviews)
-  expect made.waiting == usual.waiting and made.outlook == usual.outlook
-}
-
-test "the forecast with her breaks has no rides in them, and no peak there" {
-  made = day_ten(6, [], options: Options { days: 4 }, breaks: [away(11, 13)])
-  expect ids(made.waiting) == [1]
-  expect made.forecast_with_breaks.backlog_seconds == [20, 30, 40, 0]
-  expect made.forecast_with_breaks
-    is Forecast { pace: 2, new_cards: 2, peak_backlog_seconds: 0, .. }
-  expect made.outlook.forecasts[2].backlog_seconds == [0, 0, 0, 0]
-}
-
-test "with no break ahead, or only one that's far off, it's the chosen pace's forecast" {
-  breaks = List.filled_by(100, at => away(Day(-at), 10)) + List.filled(each(0, 1), away(900, 901))
-  made = plan(deck_of(200), [], 10, commute(0, [300]), Options { days: 20, trials: 11 }, [], breaks)
-  expect made.forecast_with_breaks == made.outlook.forecasts[made.outlook.pace]
-}
-
-test "a commuter who reviews ahead of two weeks off has caught up on her third day back" {
-  set_time_limit(120s)
-  made = plan(deck_of(6_000), [], 0, commute(0, [1_200, 1_200]), breaks: [away(63, 74)])
-  expect made.outlook.pace == 49
-  expect made.outlook.forecasts[49] is Forecast { new_cards: 2_734, peak_backlog_seconds: 833, .. }
-
-  forecast = made.forecast_with_breaks
-  expect forecast is Forecast { pace: 49, new_cards: 2_426, full_days: 31, short_days: 27, .. }
-  expect forecast.backlog_seconds[75..79] == [3_874, 1_803, 218, 0]
-  expect forecast.peak_backlog_seconds == 1_803
-}
-
 // The first day from the log's last on which card 1 is due, if that's within three weeks.
 fn next_due_day(log: [Review], models: [DatedModel] = [a_from(0)]) -> Day? {
   fitted = (try models.last()).model
@@ -286,99 +183,6 @@ test "in any order, a log gives the fit and plan of one that has each card's day
     == plan_with(model_a, deck_of(20), merged, 0, daily([40]), brief)
 }
 
-// A beginner's plan for day 0.
-fn before_breaks(breaks: [Break], days: Positive = 120, rides: Rides = commute(0)) -> Plan {
-  plan(deck_of(4_000), [], 0, rides, Options { days }, breaks: breaks)
-}
-
-// Whether a break from day 35 on is listed, and the peak with it.
-fn holiday_until(last_day: Day, days: Positive) -> (Bool, Int) {
-  made = before_breaks([away(35, last_day)], days)
-  (
-    made.breaks_beyond_forecast == [away(35, last_day)],
-    made.forecast_with_breaks.peak_backlog_seconds,
-  )
-}
-
-test "she's told of a holiday that the forecast doesn't see her back from" {
-  set_time_limit(120s)
-  expect holiday_until(116, 120) == (false, 3_428)
-  expect holiday_until(119, 120) == (false, 3_428)
-  expect holiday_until(120, 120) == (true, 155)
-  expect holiday_until(123, 120) == (true, 155)
-  expect holiday_until(123, 150) == (false, 3_349)
-}
-
-fn beyond_with_saturday(saturday: [Seconds]) -> List<Break> {
-  before_breaks([away(35, 116)], 118, commute(0, saturday: saturday)).breaks_beyond_forecast
-}
-
-test "she's only back on a day that counts" {
-  set_time_limit(120s)
-  expect beyond_with_saturday([]) == [away(35, 116)]
-  expect beyond_with_saturday([60]) == [away(35, 116)]
-  expect beyond_with_saturday([600]) == []
-}
-
-test "a break is beyond the forecast if another takes up the rest of it, but not if it's over" {
-  set_time_limit(120s)
-  breaks = [away(200, 210), away(-9, 0), away(10, 12), away(61, 130), away(35, 60)]
-  expect before_breaks(breaks).breaks_beyond_forecast
-    == [away(200, 210), away(61, 130), away(35, 60)]
-  expect before_breaks([]).breaks_beyond_forecast == []
-
-  no_rides = Rides { ..commute(0), timetable: [[]] }
-  expect before_breaks([away(-9, 0), away(0, 1)], rides: no_rides).breaks_beyond_forecast
-    == [away(0, 1)]
-}
-
-type DayKind = off | short | usual
-
-test "the breaks beyond the forecast are those that going through its days finds no return from" (
-  trips: List<(NearToday, NearToday)>,
-  kinds: List<DayKind>,
-  today: NearToday,
-) {
-  // Usual days are the most, so they count and short ones don't.
-  var timetable = kinds.first_items(4).map(kind => match kind {
-    :off => List<Seconds>()
-    :short => [60]
-    :usual => [600]
-  })
-
-  timetable.grow_by(timetable.count(day => day == [60]), [600])
-  if timetable.is_empty() { timetable.push([]) }
-  breaks = breaks_of(trips.first_items(4), today)
-  given = breaks + breaks.first_items(1)
-  days = each(1, 5, 12)
-  made = plan_with(
-    model_a,
-    [],
-    [],
-    Day(today),
-    Rides { today: [], timetable },
-    Options { days },
-    breaks: given,
-  )
-
-  var back = List<Int>()
-  for ahead in 1..=days {
-    is_break = given.any(trip => trip.first_day <= today + ahead <= trip.last_day)
-    if timetable[(ahead - 1) % timetable.size] == [600] and not is_break {
-      back.push(today + ahead)
-    }
-  }
-
-  expect made.breaks_beyond_forecast
-    == given.filter(trip => trip.last_day > today and back.all(day => day <= trip.last_day))
-}
-
-test "a forecast that runs past the calendar's end sees her back from any break" {
-  (today, breaks) = (Day.max_value() - 5, [away(Day.min_value(), Day.max_value())])
-  expect plan([], [], today, daily([60]), brief, [], breaks).breaks_beyond_forecast == []
-  expect plan([], [], today - 5, daily([60]), brief, [], breaks).breaks_beyond_forecast == breaks
-}
-
 test "after a change of model, a success can shorten an interval, and a lapse can lengthen one" {
   strong = DatedModel { model: Model { ..model_a, known_stability: 12.0 }, from_day: 0 }
   weak = DatedModel { model: Model { ..model_a, known_stability: 1.0, growth: 0.4 }, from_day: 12 }
@@ -388,10 +192,4 @@ test "after a change of model, a success can shorten an interval, and a lapse ca
   improving = [DatedModel { ..weak, from_day: 0 }, DatedModel { ..strong, from_day: 1 }]
   expect next_due_day([right(1, 0)], improving[..1]) == 1
   expect next_due_day([right(1, 0), wrong(1, 1)], improving) == 3
-}
-
-test "a break may be in the past or last for ages" {
-  expect day_ten(6, breaks: [away(1, 10)]) == day_ten(6)
-  expect day_ten(6, breaks: [away(5, 2_000_000_000)]).sessions
-    == day_ten(6, breaks: [away(11, 13)]).sessions
 }
