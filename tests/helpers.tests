@@ -101,3 +101,14 @@ pub fn listed(made: Plan) -> Text {
     )
     .join("; ")
 }
+
+// The first day from the log's last on which card 1 is due, if that's within three weeks.
+pub fn next_due_day(log: [Review], models: [DatedModel] = [a_from(0)]) -> Day? {
+  fitted = (try models.last()).model
+  for today in (try log.map(review => review.day).max())..21 {
+    made = plan_with(fitted, [Card { id: 1 }], log, today, commute(today), Options {}, models)
+    if reviewed(made) + ids(made.waiting) == [1] { return today }
+  }
+
+  none
+}
