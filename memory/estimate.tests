@@ -23,13 +23,13 @@ test "estimates are within their error" {
   expect_close(log, each(0, 30))
 }
 
-test "they are on any log" (days: List<(Bool, Day, Bool)>, first: u8) {
+test "estimates are within their error on any log" (days: List<(Bool, Day, Bool)>, first: u8) {
   log = days.first_items(20)
     .map(((card, day, recalled)) => Review { card: Int(card), day, recalled })
   expect_close(log, first)
 }
 
-test "they are on long runs of the least likely outcomes, and at the ceiling" {
+test "estimates are within their error on long runs of the least likely outcomes, and at the ceiling" {
   gap = each(1, 20_000_000)
   lapse_every = each(1, 2, 1_000)
   log = List.filled_by(100, at => Review {
@@ -41,7 +41,7 @@ test "they are on long runs of the least likely outcomes, and at the ceiling" {
   expect_close(log, 0)
 }
 
-test "they are on the widest gaps" {
+test "estimates are within their error on the widest gaps" {
   recalled = each(true, false)
   log = List.filled_by(40, at => Review {
     card: at / 2,
@@ -52,7 +52,7 @@ test "they are on the widest gaps" {
   expect_close(log, 0)
 }
 
-test "they are on a log that's shared out in parts, and whose cards have much in common" {
+test "estimates are within their error on a log of similar cards that's shared out in parts" {
   set_time_limit(120s)
   var log = List<Review>()
   for card in 0..700 {

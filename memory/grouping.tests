@@ -16,7 +16,7 @@ test "any log is grouped as sorting would" (entries: List<(FewCards, FewDays, Bo
   expect history_of(log) == plain_history_of(log)
 }
 
-test "so is one with the widest gap" {
+test "a log with the widest gap is grouped as sorting would" {
   log = [
     Review { card: 1, day: i32.min_value(), recalled: false },
     Review { card: 1, day: i32.max_value(), recalled: false },

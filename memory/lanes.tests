@@ -16,12 +16,15 @@ test "every lane gets the plain replay's bits, however full the last block is" {
   expect_agreement(made_up_log(Model {}, 40, 10, 1), List.filled_by(count, at => standard[at * 10]))
 }
 
-test "they agree on any log and any models" (days: List<(Bool, Day, Bool)>, models: [Candidate]) {
+test "the lanes agree with the plain replay on any log and any models" (
+  days: List<(Bool, Day, Bool)>,
+  models: [Candidate],
+) {
   log = days.map(((card, day, recalled)) => Review { card: Int(card), day, recalled })
   expect_agreement(log, models)
 }
 
-test "they agree on long runs of the least likely outcomes" {
+test "the lanes agree with the plain replay on long runs of the least likely outcomes" {
   recalled = each(true, false)
   gap = each(1, 20_000_000)
   strong = Model { known_stability: max_stability, lapse_factor: max_stability }

@@ -22,7 +22,7 @@ test "an exact replay decides among models that the estimates can't tell apart" 
 
 // These are the only five of 2,000,000 made-up learners whose best estimate wasn't their best
 // model.
-test "it decides a near tie on an ordinary history, which the estimates get wrong" {
+test "an exact replay decides a near tie on an ordinary history, which the estimates get wrong" {
   set_time_limit(120s)
   seed = each(107_601, 150_720, 760_528, 971_403, 1_481_493)
   history = history_of(made_up_log(Model {}, 20, 8, seed))

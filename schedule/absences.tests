@@ -45,11 +45,11 @@ test coming_up {
   12 => []
 }
 
-type Soon = Int where -5 <= it <= 40
+type NearToday = Int where -5 <= it <= 40
 type Few = Int where 0 <= it <= 6
 
 test "the times away are those that going through the days finds" (
-  given: List<(Soon, Few)>,
+  given: List<(NearToday, Few)>,
   week: List<Bool>,
   riding_day: u8,
 ) {

@@ -32,11 +32,14 @@ test "any future is the plain simulation's" (deck_size: u8, days: u8, pace: u8, 
   expect_plain_futures(progress, any_rides(seed), days % 32, [pace % 20, pace % 7])
 }
 
-test "so is one with any model" (model: Model, seed: u16) {
+test "a future with any model is the plain simulation's" (model: Model, seed: u16) {
   expect_plain_futures(any_progress(model, 60, seed), any_rides(seed), 15, [5])
 }
 
-test "so is one whose baseline stops early" (baseline_reviews: u8, seed: u16) {
+test "a future whose baseline stops early is the plain simulation's" (
+  baseline_reviews: u8,
+  seed: u16,
+) {
   progress = any_progress(Model {}, 80, seed)
   expect_plain_futures(progress, any_rides(seed), 20, [3], ReviewLimit(baseline_reviews))
 }

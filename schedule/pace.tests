@@ -159,7 +159,7 @@ test "a deck that's too large for the fast simulation still gets its forecasts" 
   expect outlook(progress, Rides { today: [], timetable: [[86_400, 600]] }, options).pace == 2
 }
 
-test "they are with more trials, or more paces, than are run at once" {
+test "the fast forecasts are the plain ones with more trials, or more paces, than are run at once" {
   set_time_limit(120s)
   (trials, fastest) = each((19, 3), (1, 70))
   deck = List.filled_by(150, id => Card { id, review_seconds: 1 + id % 3, learning_seconds: 1 })

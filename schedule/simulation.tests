@@ -82,10 +82,16 @@ test "a simulation matches living through the days" (pace: Pace, a: u8, b: u8, s
   expect simulation.run(rides, pace, 7) == slow_future(deck, past, today, rides, pace)
 }
 
-type Soon = Int where -2 <= it <= 30
+type NearToday = Int where -2 <= it <= 30
 
 // A break may go on past the forecast's end, or only start after it.
-test "so does one with breaks" (pace: Pace, a: u8, b: u8, seed: u8, trips: List<(Soon, u8)>) {
+test "a simulation with breaks matches living through the days" (
+  pace: Pace,
+  a: u8,
+  b: u8,
+  seed: u8,
+  trips: List<(NearToday, u8)>,
+) {
   today: Day = 110
   past = made_up_log(Model {}, 25, 4, seed).filter(review => review.day <= today)
   rides = Rides { today: [b], timetable: [[a, 60], [], [b], [a, b, 15]] }
