@@ -23,6 +23,7 @@ import ./schedule/picks { choice_of, from_deck, go_through, place_picks, starts_
 import ./schedule/progress {
   Progress, is_wanted_today, memory_in, memory_is_the_logs, picked_among,
 }
+import ./schedule/rides as riding
 import ./schedule/session {
   are_all_early, are_among, are_early_if_room, fits_rides, has_no_room, have_placed, left_out,
   new_count, takes_from, times_early, times_in, times_new, times_reviewed,
@@ -48,8 +49,8 @@ pub type Candidate = candidates.Candidate
 pub type Seconds = session.Seconds
 pub type Card = session.Card
 pub type Session = session.Session
-pub type Timetable = simulation.Timetable
-pub type Rides = simulation.Rides
+pub type Timetable = riding.Timetable
+pub type Rides = riding.Rides
 pub type Break = absences.Break
 pub type Options = pace.Options
 pub type Forecast = pace.Forecast

@@ -11,8 +11,9 @@ import ../memory/lanes
 import ../memory/model { Model, chances, interval }
 import ../memory/standard { best_standard }
 import ../schedule/progress { Progress }
+import ../schedule/rides { Rides }
 import ../schedule/session { Card, Seconds }
-import ../schedule/simulation { Future, Rides, Simulation }
+import ../schedule/simulation { Future, Simulation }
 import ../schedule/start { Start }
 import ../schedule/trials { Trials }
 

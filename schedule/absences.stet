@@ -4,7 +4,7 @@ part proofs/absences
 
 import ../memory/history { Day }
 import ../memory/model { Stability, interval }
-import ./simulation { Rides }
+import ./rides { Rides }
 
 // She has no rides from the first day to the last, inclusive. Today's rides are still as given.
 pub data Break { first_day: Day, last_day: Day }

@@ -10,10 +10,10 @@ part proofs/baseline
 import ./calendar { Calendar, Change, max_days }
 import ./cut { Cut }
 import ./entry { Entry, Layout, no_card_twice, tag_of }
-import ./meaning { Course, Mark, long_ago, not_yet, rides_on }
+import ./meaning { Course, Mark, long_ago, not_yet }
 import ./new_cards { NewCards }
+import ./rides { Rides, rides_on }
 import ./rooms { sum_by_card }
-import ./simulation { Rides }
 import ./start { Start, card_count, have_piles, is_due_on, is_pile, no_gaps }
 
 pub data Load { cards: Int = 0, seconds: Int = 0 }

@@ -13,13 +13,12 @@ import ./baseline { Baseline, Remainder, is_in_cut, is_riding, left_waiting, mos
 import ./calendar { Calendar, Change }
 import ./cut { Cut, are_parts, is_waiting_entry }
 import ./entry { Entry, Layout, count_review, tag_of }
-import ./meaning {
-  Mark, Run, World, all_have_places, backlog, has_place, long_ago, not_yet, rides_on,
-}
+import ./meaning { Mark, Run, World, all_have_places, backlog, has_place, long_ago, not_yet }
+import ./rides { Rides, rides_on }
 import ./rooms {
   count_fitting, first_fit, ride_takes_all, ride_takes_none, stop_of, sum_by_card, total_of,
 }
-import ./simulation { Future, Rides }
+import ./simulation { Future }
 import ./start { Start, have_piles, is_due_on, no_gaps }
 import ./turns { Today, backlog_grows, has_none_due, rooms_shrink, seconds_due_on, seconds_in_deck }
 

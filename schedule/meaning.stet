@@ -6,9 +6,10 @@ part proofs/meaning
 import ../memory/model { Model, Stability, chances, interval, min_stability }
 import ./absences { Absences, covers, endless }
 import ./progress { Progress, Standing }
+import ./rides { Rides, rides_on }
 import ./rooms { after_fit, count_fitting, first_fit }
 import ./session { Seconds }
-import ./simulation { Future, Rides, luck }
+import ./simulation { Future, luck }
 
 // No card falls due before this.
 pub const long_ago = -(1 << 33)
@@ -214,10 +215,6 @@ pub spec fn Outcome.plus(self, other: Outcome) -> Outcome {
     full_days: @full_days + other.full_days,
     short_days: @short_days + other.short_days,
   }
-}
-
-pub spec fn rides_on(rides: Rides, day: Int) -> [Int] {
-  if day <= 0 { rides.today } else { rides.timetable[(day - 1) % rides.timetable.size] }
 }
 
 pub spec fn Run.rides_of(self, day: Int) -> [Int] {

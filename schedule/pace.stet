@@ -6,8 +6,9 @@ import ../memory/history { Day }
 import ./absences { Absences, Break, covers }
 import ./meaning { Course, Outcome, Run, course_of, total_grows, total_of }
 import ./progress { Progress }
+import ./rides { Rides }
 import ./session { Seconds }
-import ./simulation { Future, Rides, Simulation, sum_too_large }
+import ./simulation { Future, Simulation, sum_too_large }
 import ./start { Start }
 import ./trials { Trials, max_trials, trials_at_once }
 

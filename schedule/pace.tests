@@ -1,8 +1,8 @@
 import ../memory/grouping { history_of }
 import ../memory/history { Review }
 import ../memory/model { Model }
+import ./rides { Timetable }
 import ./session { Card, Seconds }
-import ./simulation { Timetable }
 import ./situations { any_progress, any_rides }
 
 const brief = Options { days: 40, trials: 2 }

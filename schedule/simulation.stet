@@ -10,29 +10,14 @@ import ../memory/model { Gap, Stability, chances, interval, min_stability }
 import ./absences { Absences, endless, is_wanted_early }
 import ./meaning {
   Course, Mark, Run, World, all_have_places, backlog, course_of, has_place, is_before, long_ago,
-  not_yet, only_wanted, rides_on, rooms_at, skip_turns, unseen_among,
+  not_yet, only_wanted, rooms_at, skip_turns, unseen_among,
 }
 import ./progress { Memory, Progress, Standing }
+import ./rides { Rides, rides_on }
 import ./rooms { count_fitting, rooms_after, sum_by_card }
 import ./session {
   Agenda, Card, Seconds, Session, fill, left_out, new_count, times_early, times_in, times_new,
   times_reviewed,
-}
-
-// The lengths of her rides.
-pub data Rides {
-  // The ones that are still ahead of her today.
-  today: List<Seconds>,
-  // Each day's, starting tomorrow. It repeats, so it's usually a week long.
-  timetable: Timetable,
-}
-
-pub type Timetable = List<List<Seconds>> where it.size > 0
-
-pub fn Rides.on(self, days_ahead: Size) -> [Seconds] {
-  claim result == rides_on(self, days_ahead)
-
-  if days_ahead == 0 { @today } else { @timetable[(days_ahead - 1) % @timetable.size] }
 }
 
 pub data Future {

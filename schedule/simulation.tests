@@ -119,11 +119,6 @@ test "a card that lapses early, and falls due on the same day as before, is only
   expect Simulation(progress, 3).run(rides, 0, unlucky, away).backlog_seconds == [0, 10, 10]
 }
 
-test "the timetable starts tomorrow, and repeats" {
-  rides = Rides { today: [1], timetable: [[2], [3, 4]] }
-  expect [0, 1, 2, 3].map(ahead => rides.on(ahead).sum()) == [1, 2, 7, 2]
-}
-
 test "luck is spread evenly along each of its arguments" {
   axis = each(0..3)
   var tenths = [0; 10]

@@ -5,8 +5,8 @@ import random
 import ../memory/model { Model, Stability }
 import ../memory/timeline { up_to_date }
 import ./progress { Memory, Progress, Standing }
+import ./rides { Rides }
 import ./session { Card, Seconds }
-import ./simulation { Rides }
 
 // Seen and unseen cards are mixed, some take no time, and some are long overdue.
 pub fn any_progress(model: Model, deck_size: Size, seed: Int) -> Progress {

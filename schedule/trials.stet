@@ -6,7 +6,8 @@ import ./absences { Absences }
 import ./baseline { Baseline, baselines_of, suits_slower }
 import ./fast { Runner, is_bounded }
 import ./meaning { Run, total_grows, total_of }
-import ./simulation { Future, Rides }
+import ./rides { Rides }
+import ./simulation { Future }
 import ./start { Start }
 
 // No number in a future is over 2^32, so the sum of this many fits in an Int.
