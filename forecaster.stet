@@ -25,7 +25,7 @@ import ./schedule/progress {
 }
 import ./schedule/rides as riding
 import ./schedule/session {
-  are_all_early, are_among, are_early_if_room, fits_rides, has_no_room, have_placed, left_out,
+  are_all_early, are_among, are_early_if_room, fits_rides, has_no_room, have_placed, turned_away,
   new_count, takes_from, times_early, times_in, times_new, times_reviewed,
 }
 import ./schedule/simulation
@@ -603,7 +603,7 @@ spec fn Plan.ignores_breaks(
     and (every ride, session in @sessions { starts_with(session, choice.by_ride[ride], picks) })
     and @left_out_picks == choice.left_out
     and have_placed(@sessions, choice.rooms, due, due.size)
-    and @waiting == left_out(choice.rooms, due, due.size)
+    and @waiting == turned_away(choice.rooms, due, due.size)
     and (@waiting.is_empty() or choice.rooms == rides.today)
     and @outlook == outlook(current, rides, options)
 }

@@ -24,36 +24,36 @@ pub fn branches_of(history: History, trails: [Trail]) -> List<Branch> {
 
   claim terminates
 
-  var cards = List.filled_by(trails.size, trail => card_of(0, trail))
-  sort_by_step(edit cards, 0, history, trails)
+  var keys = List.filled_by(trails.size, trail => key_of(0, trail))
+  sort_by_step(edit keys, 0, history, trails)
 
-  var branches = List<Branch>(), forks: List<Fork> = [Fork { end: cards.size, depth: 0 }]
+  var branches = List<Branch>(), forks: List<Fork> = [Fork { end: keys.size, depth: 0 }]
   var at: Size = 0
-  while at < cards.size {
-    invariant if at < cards.size {
-      forks.size > 0 and forks[0].end == cards.size and at < forks[forks.size - 1].end
+  while at < keys.size {
+    invariant if at < keys.size {
+      forks.size > 0 and forks[0].end == keys.size and at < forks[forks.size - 1].end
     }
 
     invariant are_nested(forks)
-      and every fork in forks { fork.end <= cards.size and fork.depth <= history.steps.size }
+      and every fork in forks { fork.end <= keys.size and fork.depth <= history.steps.size }
     invariant every fork in forks {
-      every i in at..fork.end { is_keyed_at(fork.depth, cards[i], trails) }
+      every i in at..fork.end { is_keyed_at(fork.depth, keys[i], trails) }
     }
 
     invariant forks.size <= level_before(branches.size, branches) + 1
 
-    decreases (cards.size - at, history.steps.size - (forks.last()?.depth else 0))
+    decreases (keys.size - at, history.steps.size - (forks.last()?.depth else 0))
 
     from = forks.size - 1
     fork = forks[from]
-    key = key_of(cards[at])
+    next_step = next_step_of(keys[at])
     var end = at + 1
-    while end < fork.end and key_of(cards[end]) == key { end += 1 }
+    while end < fork.end and next_step_of(keys[end]) == next_step { end += 1 }
 
     if end == fork.end { _ = forks.pop() }
 
-    steps = history.steps_of(trails[trail_of(cards[at])])[fork.depth..]
-    if key == no_step {
+    steps = history.steps_of(trails[trail_of(keys[at])])[fork.depth..]
+    if next_step == no_step {
       at = end
     } else if end == at + 1 {
       branches.push(Branch { steps, cards: 1, from, to: forks.size })
@@ -61,7 +61,7 @@ pub fn branches_of(history: History, trails: [Trail]) -> List<Branch> {
     } else {
       branches.push(Branch { steps: steps[..1], cards: end - at, from, to: forks.size })
       forks.push(Fork { end, depth: fork.depth + 1 })
-      sort_by_step(edit cards[at..end], fork.depth + 1, history, trails)
+      sort_by_step(edit keys[at..end], fork.depth + 1, history, trails)
     }
   }
 
@@ -69,31 +69,30 @@ pub fn branches_of(history: History, trails: [Trail]) -> List<Branch> {
 }
 
 // A card's next step and the position of its trail, in one word so that they sort quickly.
-type Card = u64
+type SortKey = u64
 
 const no_step: u32 = 0
 
-inline fn card_of(key: u32, trail: Int) -> Card {
-  claim key_of(result) == key and trail_of(result) == trail
+inline fn key_of(next_step: u32, trail: Int) -> SortKey {
+  claim next_step_of(result) == next_step and trail_of(result) == trail
 
-  (u64(key) << 32) | u64(u32(trail))
+  (u64(next_step) << 32) | u64(u32(trail))
 }
 
-inline fn key_of(card: Card) -> u32 { u32(card >> 32) }
-inline fn trail_of(card: Card) -> Size { Size(card & 0xffff_ffff) }
+inline fn next_step_of(key: SortKey) -> u32 { u32(key >> 32) }
+inline fn trail_of(key: SortKey) -> Size { Size(key & 0xffff_ffff) }
 
-fn sort_by_step(edit cards: [Card], depth: Size, history: History, trails: [Trail]) {
-  proved require are_within(trails, history)
-    and every card in cards { has_steps(depth, card, trails) }
-  claim cards.size == old cards.size and every card in cards { is_keyed_at(depth, card, trails) }
+fn sort_by_step(edit keys: [SortKey], depth: Size, history: History, trails: [Trail]) {
+  proved require are_within(trails, history) and every key in keys { has_steps(depth, key, trails) }
+  claim keys.size == old keys.size and every key in keys { is_keyed_at(depth, key, trails) }
 
-  for edit card in cards {
-    trail = trails[trail_of(card)]
+  for edit key in keys {
+    trail = trails[trail_of(key)]
     at = trail.start + depth
-    card = card_of(if at < trail.end { history.steps[at].key() } else { no_step }, trail_of(card))
+    key = key_of(if at < trail.end { history.steps[at].key() } else { no_step }, trail_of(key))
   }
 
-  cards.sort()
+  keys.sort()
 }
 
 // The terms that the claims use.
@@ -115,10 +114,10 @@ spec fn are_nested(forks: [Fork]) -> Bool {
   }
 }
 
-spec fn has_steps(count: Int, card: Card, trails: [Trail]) -> Bool {
-  trails.get(trail_of(card)) is some(trail) and trail.start + count <= trail.end
+spec fn has_steps(count: Int, key: SortKey, trails: [Trail]) -> Bool {
+  trails.get(trail_of(key)) is some(trail) and trail.start + count <= trail.end
 }
 
-spec fn is_keyed_at(depth: Int, card: Card, trails: [Trail]) -> Bool {
-  has_steps(depth + Int(key_of(card) != no_step), card, trails)
+spec fn is_keyed_at(depth: Int, key: SortKey, trails: [Trail]) -> Bool {
+  has_steps(depth + Int(next_step_of(key) != no_step), key, trails)
 }

@@ -6,7 +6,7 @@ part proofs/cut
 import cpu/simd512
 
 import ./entry { Entry, Layout, Tag, no_card_twice, tag_of }
-import ./rooms { absent, is_within, left_by, room_at, total_of }
+import ./rooms { absent, is_within, left_by, room_at, seconds_in_pile }
 
 const lanes = 16
 

@@ -16,7 +16,7 @@ import ./entry { Entry, Layout, count_review, tag_of }
 import ./meaning { Mark, Run, World, all_have_places, backlog, has_place, long_ago, not_yet }
 import ./rides { Rides, rides_on }
 import ./rooms {
-  count_fitting, first_fit, ride_takes_all, ride_takes_none, stop_of, sum_by_card, total_of,
+  count_fitting, first_fit, ride_takes_all, ride_takes_none, stop_of, sum_by_card, seconds_in_pile,
 }
 import ./simulation { Future }
 import ./start { Start, have_piles, is_due_on, no_gaps }
@@ -474,9 +474,10 @@ fn Runner.count_new(self, first: Size, offered: Size) -> Size {
 fn Runner.place_pile(edit self, due: Due, baseline: Baseline, today: ProofOnly<Today>) -> Int {
   spec day = old @start.day_of(due.pile)
   proved require due.pile <= @start.todays_pile + today.day and @is_at(day, today, baseline)
-  proved require @rooms == today.rooms(day) and due.seconds == total_of(today.waiting(day, 0))
+  proved require @rooms == today.rooms(day)
+    and due.seconds == seconds_in_pile(today.waiting(day, 0))
   claim @is_at(day + 1, today, baseline) and @rooms == today.rooms(day + 1)
-  claim result == total_of(today.waiting(day, today.rides.size))
+  claim result == seconds_in_pile(today.waiting(day, today.rides.size))
 
   pile = due.pile
   var seconds = due.seconds, is_cut = false
@@ -487,7 +488,7 @@ fn Runner.place_pile(edit self, due: Due, baseline: Baseline, today: ProofOnly<T
 
     invariant @is_set_up()
       and @rooms.size == today.rides.size
-      and seconds == total_of(times)
+      and seconds == seconds_in_pile(times)
       and 0 <= seconds <= due.seconds
     invariant every i, room in @rooms {
       room == if i < ride { today.rooms(day + 1)[i] } else { today.rooms(day)[i] }

@@ -186,7 +186,7 @@ pub spec fn Outcome.matches(self, future: Future) -> Bool {
 }
 
 // The sum of the first few trials' futures, each of which covers `days` days after today.
-pub spec fn total_of(
+pub spec fn sum_of_futures(
   course: Course,
   rides: Rides,
   pace: Size,
@@ -204,7 +204,7 @@ pub spec fn total_of(
   }
 
   last = Run { course, rides, pace, trial: trials - 1, away }.world(days + 1).outcome
-  total_of(course, rides, pace, days, trials - 1, away).plus(last)
+  sum_of_futures(course, rides, pace, days, trials - 1, away).plus(last)
 }
 
 pub spec fn Outcome.plus(self, other: Outcome) -> Outcome {

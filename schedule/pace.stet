@@ -4,7 +4,7 @@ part proofs/pace
 
 import ../memory/history { Day }
 import ./absences { Absences, Break, covers }
-import ./meaning { Course, Outcome, Run, course_of, total_grows, total_of }
+import ./meaning { Course, Outcome, Run, course_of, total_grows, sum_of_futures }
 import ./progress { Progress }
 import ./rides { Rides }
 import ./session { Seconds }
@@ -306,7 +306,7 @@ fn forecast_at(
     count = min(trials_at_once, options.trials - done)
     futures = simulation.run_trials(rides, pace, done, count, away) catch _ { sum_too_large() }
     for at, future in futures {
-      invariant total_of(simulation.course, rides, pace, options.days, done + at, away)
+      invariant sum_of_futures(simulation.course, rides, pace, options.days, done + at, away)
         .matches(total)
 
       total.add(future)
@@ -485,7 +485,7 @@ spec fn Forecast.is_at(
   @pace == pace
     and @has_its_peak(rides, away)
     and @is_mean_of(
-      total_of(course, rides, @pace, options.days, options.trials, away),
+      sum_of_futures(course, rides, @pace, options.days, options.trials, away),
       options.trials,
     )
 }

@@ -5,8 +5,8 @@ part proofs/picks
 import ../memory/history { CardId }
 import ./session {
   Agenda, Card, Seconds, Session, are_all_early, are_among, are_early_if_room, fill, fits_rides,
-  has_no_room, has_no_room_for_next, have_placed, left_out, new_count, starts_the_first, takes_from,
-  times_early, times_in, times_new, times_reviewed,
+  has_no_room, has_no_room_for_next, have_placed, turned_away, new_count, starts_the_first,
+  takes_from, times_early, times_in, times_new, times_reviewed,
 }
 
 pub data Picking {
@@ -14,6 +14,7 @@ pub data Picking {
   sessions: List<Session>,
   // How many picks went in.
   count: Size,
+  // The picks that have no place today, in the order given.
   left_out: List<Card>,
 }
 
@@ -38,7 +39,7 @@ fn place_sparing(spared: [Card], rides: [Seconds], picked: [Card], quota: Size) 
   claim result.matches(choice_after(picked.size, spared, rides, picked, quota))
   claim result.count == 0 or have_a_place(spared, rooms_of(result.sessions))
 
-  var sessions = rides.map(ride_seconds => Session(ride_seconds)), unplaced = List<Card>()
+  var sessions = rides.map(ride_seconds => Session(ride_seconds)), left_out = List<Card>()
   var count: Size = 0
 
   // A search goes through all of `spared`, so one that fails isn't repeated until a pick goes in.
@@ -48,11 +49,11 @@ fn place_sparing(spared: [Card], rides: [Seconds], picked: [Card], quota: Size) 
 
     invariant fits_rides(sessions, rides) and have_only_picks(sessions, picked)
     invariant count == new_count(sessions) == choice.count and count <= quota
-    invariant rooms_of(sessions) == choice.rooms and unplaced == choice.left_out
+    invariant rooms_of(sessions) == choice.rooms and left_out == choice.left_out
     invariant every ride, session in sessions { session.new_cards == choice.by_ride[ride] }
-    invariant are_among(unplaced, picked)
+    invariant are_among(left_out, picked)
     invariant every id: CardId {
-      times_new(sessions, id) + times_in(unplaced, id) == times_in(picked[..at], id)
+      times_new(sessions, id) + times_in(left_out, id) == times_in(picked[..at], id)
     }
 
     invariant count == 0 or have_a_place(spared, choice.rooms)
@@ -62,18 +63,18 @@ fn place_sparing(spared: [Card], rides: [Seconds], picked: [Card], quota: Size) 
 
     seconds = card.learning_seconds
     if count == quota or failed.has(seconds) {
-      unplaced.push(card)
+      left_out.push(card)
     } else if first_place(sessions, seconds, spared) is some(ride) {
       sessions[ride].add_new(card)
       count += 1
       failed.clear()
     } else {
-      unplaced.push(card)
+      left_out.push(card)
       failed.add(seconds)
     }
   }
 
-  Picking { sessions, count, left_out: unplaced }
+  Picking { sessions, count, left_out }
 }
 
 fn first_place(sessions: [Session], seconds: Seconds, spared: [Card]) -> Size? {
@@ -120,7 +121,7 @@ pub fn Picking.fill_rest(
 
   // Due cards are placed as `fill` would place them in what's left of the rides.
   claim have_placed(result.sessions, spare, due, due.size)
-  claim result.waiting == left_out(spare, due, due.size) and are_among(result.waiting, due)
+  claim result.waiting == turned_away(spare, due, due.size) and are_among(result.waiting, due)
   claim every card in result.waiting { has_no_room(result.sessions, card.review_seconds) }
   claim every id: CardId {
     times_reviewed(result.sessions, id) + times_in(result.waiting, id) == times_in(due, id)
@@ -214,7 +215,7 @@ spec fn is_place(ride: Int, rooms: [Int], seconds: Int, spared: [Card]) -> Bool 
 }
 
 pub spec fn have_a_place(due: [Card], rooms: [Int]) -> Bool {
-  left_out(rooms, due, due.size).is_empty()
+  turned_away(rooms, due, due.size).is_empty()
 }
 
 pub spec fn rooms_of(sessions: [Session]) -> [Int] {

@@ -114,26 +114,26 @@ pub spec fn left_by(times: [Int], room: Int) -> [Int] {
   })
 }
 
-pub spec fn total_of(times: [Int]) -> Int { times.sum(time => max(0, time)) }
+pub spec fn seconds_in_pile(times: [Int]) -> Int { times.sum(time => max(0, time)) }
 
 // What a ride uses up is what it takes from the pile.
 pub proof fn ride_takes(times: [Int], room: Int, end: Int) {
   require 0 <= end <= times.size
   decreases end
-  claim total_of(left_by(times, room)[..end])
-    == total_of(times[..end]) - (room - room_at(times, room, end))
+  claim seconds_in_pile(left_by(times, room)[..end])
+    == seconds_in_pile(times[..end]) - (room - room_at(times, room, end))
 
   if end > 0 { ride_takes(times, room, end - 1) }
 }
 
 // A ride with room for the whole pile takes it all.
 pub proof fn ride_takes_all(times: [Int], room: Int) {
-  require total_of(times) <= room
-  claim room_at(times, room, times.size) == room - total_of(times)
+  require seconds_in_pile(times) <= room
+  claim room_at(times, room, times.size) == room - seconds_in_pile(times)
   claim every time in left_by(times, room) { time < 0 }
 
   prove every end in 0..times.size + 1 {
-    room_at(times, room, end) == room - total_of(times[..end])
+    room_at(times, room, end) == room - seconds_in_pile(times[..end])
   }
 }
 

@@ -66,11 +66,16 @@ pub fn fill(rides: [Seconds], due: [Card], early: [Card], offered: [Card]) -> Ag
   spec review_times = due.map(card => Int(card.review_seconds))
   spec learning_times = offered.map(card => Int(card.learning_seconds))
   spec spare = rooms_after(rides, review_times, due.size)
-  claim result.waiting == left_out(rides, due, due.size)
+  claim result.waiting == turned_away(rides, due, due.size)
   claim have_placed(result.sessions, rides, due, due.size)
 
   // So do the early ones, in the time that's left.
-  spec unplaced = if result.waiting.is_empty() { left_out(spare, early, early.size) } else { early }
+  spec unplaced = if result.waiting.is_empty() {
+    turned_away(spare, early, early.size)
+  } else {
+    early
+  }
+
   claim every id: CardId {
     times_early(result.sessions, id) + times_in(unplaced, id) == times_in(early, id)
   }
@@ -82,7 +87,7 @@ pub fn fill(rides: [Seconds], due: [Card], early: [Card], offered: [Card]) -> Ag
 
   // New cards get what the early ones leave.
   spec last_spare = rooms_after(spare, early.map(card => Int(card.review_seconds)), early.size)
-  claim if result.waiting.is_empty() and left_out(spare, early, early.size).is_empty() {
+  claim if result.waiting.is_empty() and turned_away(spare, early, early.size).is_empty() {
     new_count(result.sessions) == count_fitting(last_spare, learning_times)
       and has_no_room_for_next(result.sessions, offered)
   } else {
@@ -104,7 +109,7 @@ pub fn fill(rides: [Seconds], due: [Card], early: [Card], offered: [Card]) -> Ag
     invariant takes_from(sessions, due, early, offered) and are_among(waiting, due)
     invariant every left in waiting { has_no_room(sessions, left.review_seconds) }
     invariant have_rooms(sessions, rooms_after(rides, review_times, at))
-    invariant waiting == left_out(rides, due, at) and have_placed(sessions, rides, due, at)
+    invariant waiting == turned_away(rides, due, at) and have_placed(sessions, rides, due, at)
 
     if not place_review(edit sessions, card) { waiting.push(card) }
   }
@@ -125,7 +130,7 @@ fn place_review(edit sessions: List<Session>, card: Card) -> Bool {
 // Returns whether every card found a place.
 fn place_early(edit sessions: List<Session>, early: [Card], rooms: ProofOnly<List<Int>>) -> Bool {
   spec times = early.map(card => Int(card.review_seconds))
-  spec unplaced = left_out(rooms, early, early.size)
+  spec unplaced = turned_away(rooms, early, early.size)
   proved require have_rooms(sessions, rooms) and every id: CardId { times_early(sessions, id) == 0 }
   claim have_rooms(sessions, rooms_after(rooms, times, early.size))
     and result == unplaced.is_empty()
@@ -139,10 +144,10 @@ fn place_early(edit sessions: List<Session>, early: [Card], rooms: ProofOnly<Lis
   var all_fit = true
   for at, card in early {
     invariant have_rooms(sessions, rooms_after(rooms, times, at))
-      and all_fit == left_out(rooms, early, at).is_empty()
+      and all_fit == turned_away(rooms, early, at).is_empty()
     invariant every i, session in sessions { session.adds_early((old sessions)[i], early) }
     invariant every id: CardId {
-      times_early(sessions, id) + times_in(left_out(rooms, early, at), id)
+      times_early(sessions, id) + times_in(turned_away(rooms, early, at), id)
         == times_in(early[..at], id)
     }
 
@@ -322,17 +327,18 @@ spec fn Session.adds_early(self, before: Session, early: [Card]) -> Bool {
     and every card in @early_reviews { before.early_reviews.has(card) or early.has(card) }
 }
 
-// Those of the first `count` due cards that fit in no ride when their turn comes.
-pub spec fn left_out(rides: [Int], due: [Card], count: Int) -> [Card] {
+// Those of the first `count` due cards that fit in no ride when their turn comes, and so wait.
+// Early cards are turned away by the same rule.
+pub spec fn turned_away(rides: [Int], due: [Card], count: Int) -> [Card] {
   decreases count
 
   if not (0 < count <= due.size) { return [] }
   card = due[count - 1]
   rooms = rooms_after(rides, due.map(each => Int(each.review_seconds)), count - 1)
-  left_out(rides, due, count - 1) + if fits(rooms, card.review_seconds) { [] } else { [card] }
+  turned_away(rides, due, count - 1) + if fits(rooms, card.review_seconds) { [] } else { [card] }
 }
 
-// Those of them that go in this ride.
+// Those of the first `count` due cards that go in this ride.
 spec fn placed_in(ride: Int, rides: [Int], due: [Card], count: Int) -> [Card] {
   decreases count
 

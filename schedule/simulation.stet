@@ -16,7 +16,7 @@ import ./progress { Memory, Progress, Standing }
 import ./rides { Rides, rides_on }
 import ./rooms { count_fitting, rooms_after, sum_by_card }
 import ./session {
-  Agenda, Card, Seconds, Session, fill, left_out, new_count, times_early, times_in, times_new,
+  Agenda, Card, Seconds, Session, fill, turned_away, new_count, times_early, times_in, times_new,
   times_reviewed,
 }
 

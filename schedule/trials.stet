@@ -5,7 +5,7 @@ import parallel
 import ./absences { Absences }
 import ./baseline { Baseline, baselines_of, suits_slower }
 import ./fast { Runner, is_bounded }
-import ./meaning { Run, total_grows, total_of }
+import ./meaning { Run, total_grows, sum_of_futures }
 import ./rides { Rides }
 import ./simulation { Future }
 import ./start { Start }
@@ -209,7 +209,8 @@ spec fn Trials.are_results(self, futures: [Future], job: Job, slowest: Size, don
 pub spec fn Trials.is_total(self, total: Future, pace: Int, trials: Int) -> Bool {
   most = trials << 32
   0 <= pace <= @fastest
-    and total_of(@start.course, @rides, pace, @start.days() - 1, trials, Absences {}).matches(total)
+    and sum_of_futures(@start.course, @rides, pace, @start.days() - 1, trials, Absences {})
+      .matches(total)
     and 0 <= total.new_cards <= most
     and 0 <= total.full_days <= most
     and 0 <= total.short_days <= most

@@ -6,7 +6,7 @@ import ./meaning {
 }
 import ./rooms {
   absent, count_fitting, fits, fits_somewhere, left_by, ride_takes, little_is_lost, room_at,
-  total_of,
+  seconds_in_pile,
 }
 
 // One day of one future. The marks are the morning's.
@@ -100,8 +100,8 @@ pub proof fn Today.ride_by_ride(self, due_day: Int, ride: Int) {
 
   claim @rooms(due_day + 1)[ride] == room_at(times, room, @marks.size)
   claim @waiting(due_day, ride + 1) == left_by(times, room)
-  claim total_of(@waiting(due_day, ride + 1))
-    == total_of(times) - (room - @rooms(due_day + 1)[ride])
+  claim seconds_in_pile(@waiting(due_day, ride + 1))
+    == seconds_in_pile(times) - (room - @rooms(due_day + 1)[ride])
 
   prove every card in 0..@marks.size + 1 {
     rooms_at(@marks, @rides, due_day, card)[ride] == room_at(times, room, card)
@@ -122,16 +122,16 @@ pub proof fn Today.rest_untouched(self, due_day: Int, first: Int) {
   }
 
   claim every card, mark in @marks { mark.due_day != due_day or has_place(@marks, @rides, card) }
-  claim total_of(@waiting(due_day, @rides.size)) == 0
+  claim seconds_in_pile(@waiting(due_day, @rides.size)) == 0
 }
 
 // A pile's turn changes the backlog by the cards that it places.
 pub proof fn Today.pile_totals(self, due_day: Int) {
-  spec left = total_of(@waiting(due_day, @rides.size))
+  spec left = seconds_in_pile(@waiting(due_day, @rides.size))
 
   require due_day <= @day
 
-  claim total_of(@waiting(due_day, 0)) == seconds_due_on(due_day, @marks)
+  claim seconds_in_pile(@waiting(due_day, 0)) == seconds_due_on(due_day, @marks)
   claim left == seconds_due_on(due_day, @partway(@day + 1))
   claim backlog(@partway(due_day + 1), @day)
     == backlog(@partway(due_day), @day) - seconds_due_on(due_day, @marks) + left
@@ -140,12 +140,12 @@ pub proof fn Today.pile_totals(self, due_day: Int) {
 }
 
 proof fn Today.pile_totals_up_to(self, due_day: Int, end: Int) {
-  spec left = total_of(@waiting(due_day, @rides.size)[..end])
+  spec left = seconds_in_pile(@waiting(due_day, @rides.size)[..end])
 
   require due_day <= @day, 0 <= end <= @marks.size
   decreases end
 
-  claim total_of(@waiting(due_day, 0)[..end]) == seconds_due_on(due_day, @marks[..end])
+  claim seconds_in_pile(@waiting(due_day, 0)[..end]) == seconds_due_on(due_day, @marks[..end])
   claim left == seconds_due_on(due_day, @partway(@day + 1)[..end])
   claim backlog(@partway(due_day + 1)[..end], @day)
     == backlog(@partway(due_day)[..end], @day) - seconds_due_on(due_day, @marks[..end]) + left

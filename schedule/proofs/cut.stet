@@ -28,7 +28,7 @@ spec fn are_times(times: [Int], deck_size: Int, shortest: Int, layout: Layout) -
   times.size == deck_size
     and deck_size <= layout.max_cards()
     and shortest <= 86_400
-    and total_of(times) <= u32.max_value()
+    and seconds_in_pile(times) <= u32.max_value()
     and every time in times { time == absent or (0 <= shortest <= time <= 86_400) }
 }
 
@@ -140,7 +140,7 @@ proof fn parts_are_listed(
 
 spec fn fitting_sum(times: [Int], room: Int, end: Int) -> Int {
   decreases end
-  claim 0 <= result <= total_of(times[..end.clamp(0, times.size)])
+  claim 0 <= result <= seconds_in_pile(times[..end.clamp(0, times.size)])
 
   if end <= 0 { return 0 }
   fitting_sum(times, room, end - 1)
@@ -198,7 +198,7 @@ proof fn sums_agree(
   require are_listed(tags, seconds, times, places, layout), room < placed, 0 <= end <= times.size
   require every tag in tags { (tag < end_tag) == (layout.card_in(tag) < end) }
   claim listed_sum(end_tag, tags, seconds, room, tags.size) == fitting_sum(times, room, end)
-  claim fitting_sum(times, room, end) <= total_of(times)
+  claim fitting_sum(times, room, end) <= seconds_in_pile(times)
 
   prove every count in 0..tags.size {
     sum_of_listed(times, places, room, end, count + 1)
@@ -252,7 +252,7 @@ spec fn have_same_end(times: [Int], room: Int, other: [Int], other_room: Int) ->
 spec fn without_first(times: [Int], room: Int, end: Int) -> [Int] {
   opaque
 
-  claim result.size == times.size and total_of(result) <= total_of(times)
+  claim result.size == times.size and seconds_in_pile(result) <= seconds_in_pile(times)
   claim every card, time in times {
     result[card] == if card < end and is_within(room, times, card) { absent } else { time }
   }

@@ -216,7 +216,7 @@ proof fn waiting_follows(due: [Card], marks: [Mark], rides: [Int], day: Int, cou
     every mark in marks { mark.due_day >= long_ago }
   decreases count
 
-  spec waiting = left_out(rides, due, count)
+  spec waiting = turned_away(rides, due, count)
   claim are_in_turn(waiting, marks, day)
   claim every card in waiting {
     any at in 0..count { due[at] == card }
@@ -240,7 +240,7 @@ proof fn queue_follows(due: [Card], marks: [Mark], rides: [Int], day: Int) {
     marks.size <= 1 << 56,
     every mark in marks { mark.due_day >= long_ago }
 
-  spec waiting = left_out(rides, due, due.size)
+  spec waiting = turned_away(rides, due, due.size)
   claim rooms_after(rides, due.map(card => Int(card.review_seconds)), due.size)
     == rooms_at(marks, rides, day + 1, 0)
   claim are_in_turn(waiting, marks, day)
@@ -282,7 +282,12 @@ proof fn fill_follows(
   spec rides = run.rides_of(day)
   spec spare = rooms_after(rides, due.map(card => Int(card.review_seconds)), due.size)
   spec wanted = only_wanted(world.marks, day, run.away)
-  spec unplaced = if agenda.waiting.is_empty() { left_out(spare, early, early.size) } else { early }
+  spec unplaced = if agenda.waiting.is_empty() {
+    turned_away(spare, early, early.size)
+  } else {
+    early
+  }
+
   spec started = world.outcome.new_cards
   spec added = new_count(agenda.sessions)
 
@@ -291,7 +296,7 @@ proof fn fill_follows(
     is_queue(early, wanted, endless),
     are_unseen(unseen, run.course)
   require offered == unseen[started..started + run.offered(started, day).size]
-  require agenda.waiting == left_out(rides, due, due.size), 0 <= added <= offered.size
+  require agenda.waiting == turned_away(rides, due, due.size), 0 <= added <= offered.size
   require every id: Int {
     times_reviewed(agenda.sessions, id) + times_in(agenda.waiting, id) == times_in(due, id)
   }
