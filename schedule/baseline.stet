@@ -10,7 +10,7 @@ part proofs/baseline
 import ./calendar { Calendar, Change, max_days }
 import ./cut { Cut }
 import ./entry { Entry, Layout, no_card_twice, tag_of }
-import ./meaning { Course, Mark, long_ago, not_yet }
+import ./meaning { Course, Mark, largest_size, long_ago, not_yet }
 import ./new_cards { NewCards }
 import ./rides { Rides, rides_on }
 import ./rooms { sum_by_card }
@@ -46,7 +46,7 @@ pub fn baselines_of(
   count: Size,
   fastest: Size,
 ) -> List<Baseline> {
-  proved require first + count <= 1 << 56
+  proved require first + count <= largest_size
   claim result.size == count
   claim every at, baseline in result {
     baseline.trial == first + at and baseline.suits(start, rides, fastest)

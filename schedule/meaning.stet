@@ -17,6 +17,10 @@ pub const long_ago = -(1 << 33)
 // The day that an unseen card is due.
 pub const not_yet = 1 << 60
 
+// The code holds a trial, a day or a card's position in a Size, but a proof's numbers and lists
+// have no limit. So a claim has to say that they're within this. It rules out no caller's input.
+pub const largest_size = Size.largest()
+
 // Where she stands with one card. `reviews` only counts the simulated ones.
 pub spec data Mark { stability: Stability, due_day: Int, reviews: Int, seconds: Seconds }
 
@@ -199,7 +203,7 @@ pub spec fn sum_of_futures(
   decreases trials
   claim result.backlog_seconds.size == days
 
-  if not (0 < trials <= 1 << 56) {
+  if not (0 < trials <= largest_size) {
     return Outcome { backlog_seconds: range_list(0, days).map(_ => 0) }
   }
 

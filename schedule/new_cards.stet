@@ -5,7 +5,7 @@ part proofs/new_cards
 import ../memory/model { interval }
 import ./calendar { Calendar, Change, first_outcomes }
 import ./entry { Entry, Layout, count_review, entry_of, stability_of, tag_of }
-import ./meaning { Course }
+import ./meaning { Course, largest_size }
 import ./simulation { luck }
 import ./start { Start }
 

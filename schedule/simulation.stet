@@ -9,8 +9,8 @@ import parallel
 import ../memory/model { Gap, Stability, chances, interval, min_stability }
 import ./absences { Absences, endless, is_wanted_early }
 import ./meaning {
-  Course, Mark, Run, World, all_have_places, backlog, course_of, has_place, is_before, long_ago,
-  not_yet, only_wanted, rooms_at, skip_turns, unseen_among,
+  Course, Mark, Run, World, all_have_places, backlog, course_of, has_place, is_before, largest_size,
+  long_ago, not_yet, only_wanted, rooms_at, skip_turns, unseen_among,
 }
 import ./progress { Memory, Progress, Standing }
 import ./rides { Rides, rides_on }
@@ -145,7 +145,7 @@ pub fn Simulation.run_trials(
   count: Size,
   away: Absences,
 ) -> List<Future> fails BacklogTooLarge {
-  require first + count <= 1 << 56
+  require first + count <= largest_size
   claim if succeeds {
     result.size == count and every at, future in result {
       run = Run { course: @course, rides, pace, trial: first + at, away }

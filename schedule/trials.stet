@@ -5,7 +5,7 @@ import parallel
 import ./absences { Absences }
 import ./baseline { Baseline, baselines_of, suits_slower }
 import ./fast { Runner, is_bounded }
-import ./meaning { Run, total_grows, sum_of_futures }
+import ./meaning { Run, largest_size, sum_of_futures, total_grows }
 import ./rides { Rides }
 import ./simulation { Future }
 import ./start { Start }
@@ -193,7 +193,7 @@ spec fn are_from(
 
 spec fn Trials.is_future(self, future: Future, pace: Int, trial: Int) -> Bool {
   0 <= pace <= @fastest
-    and 0 <= trial <= 1 << 56
+    and 0 <= trial <= largest_size
     and is_bounded(future, @start.days())
     and Run { course: @start.course, rides: @rides, pace, trial }.world(@start.days()).outcome
       .matches(future)

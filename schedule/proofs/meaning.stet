@@ -135,7 +135,7 @@ pub proof fn Run.without_absences(self, world: World, day: Int) {
 }
 
 pub proof fn total_grows(run: Run, days: Size, was: Future, added: Future, now: Future) {
-  require run.trial < 1 << 56,
+  require run.trial < largest_size,
     sum_of_futures(run.course, run.rides, run.pace, days, run.trial, run.away).matches(was)
   require run.world(days + 1).outcome.matches(added), now.is_sum_of(was, added)
   claim sum_of_futures(run.course, run.rides, run.pace, days, run.trial + 1, run.away).matches(now)

@@ -134,7 +134,7 @@ proof fn NewCards.stretches(
 
   require course.is_valid(),
     @are_of(course, trial, layout),
-    from <= to <= size <= 1 << 56,
+    from <= to <= size <= largest_size,
     starts(from, to, change, trial)
   decreases to
 

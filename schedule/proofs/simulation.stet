@@ -88,7 +88,7 @@ spec fn is_calendar(calendar: [List<Int>], marks: [Mark], day: Size) -> Bool {
 spec fn State.mirrors(self, marks: [Mark], day: Size) -> Bool {
   are_scheduled(@scheduled, marks)
     and is_calendar(@calendar, marks, day)
-    and @calendar.size <= (1 << 56) + 1
+    and @calendar.size <= largest_size + 1
     and @review_counts.size == marks.size
     and every card, mark in marks { @review_counts[card] == mark.reviews }
 }
@@ -181,7 +181,7 @@ proof fn turns_follow(due: [Card], marks: [Mark], rides: [Int], day: Int, count:
   require is_queue(due, marks, day),
     0 <= day,
     0 <= count <= due.size,
-    marks.size <= 1 << 56,
+    marks.size <= largest_size,
     every mark in marks { mark.due_day >= long_ago }
   decreases count
 
@@ -212,7 +212,7 @@ proof fn waiting_follows(due: [Card], marks: [Mark], rides: [Int], day: Int, cou
   require is_queue(due, marks, day),
     0 <= day,
     0 <= count <= due.size,
-    marks.size <= 1 << 56,
+    marks.size <= largest_size,
     every mark in marks { mark.due_day >= long_ago }
   decreases count
 
@@ -237,7 +237,7 @@ proof fn waiting_follows(due: [Card], marks: [Mark], rides: [Int], day: Int, cou
 proof fn queue_follows(due: [Card], marks: [Mark], rides: [Int], day: Int) {
   require is_queue(due, marks, day),
     0 <= day,
-    marks.size <= 1 << 56,
+    marks.size <= largest_size,
     every mark in marks { mark.due_day >= long_ago }
 
   spec waiting = turned_away(rides, due, due.size)
@@ -291,7 +291,7 @@ proof fn fill_follows(
   spec started = world.outcome.new_cards
   spec added = new_count(agenda.sessions)
 
-  require run.course.is_valid(), world.is_valid(run.course, day), world.marks.size <= 1 << 56
+  require run.course.is_valid(), world.is_valid(run.course, day), world.marks.size <= largest_size
   require is_queue(due, world.marks, day),
     is_queue(early, wanted, endless),
     are_unseen(unseen, run.course)
@@ -344,7 +344,7 @@ proof fn fill_follows(
 }
 
 proof fn queue_is_backlog(due: [Card], marks: [Mark], day: Int) {
-  require is_queue(due, marks, day), marks.size <= 1 << 56
+  require is_queue(due, marks, day), marks.size <= largest_size
   claim due.sum(card => card.review_seconds) == backlog(marks, day)
 
   amounts = marks.map(mark => if mark.due_day <= day { Int(mark.seconds) } else { 0 })
