@@ -474,7 +474,7 @@ fn has_rising_ids(deck: [Card]) -> Bool {
   true
 }
 
-// A timetable with no rides is a holiday, and says nothing about what could fit.
+// A timetable with no riding says nothing about what could fit.
 fn first_too_long(current: Progress, timetable: Timetable) -> CardId? {
   claim if result is some(id) {
     any standing in current.standings {

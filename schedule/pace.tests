@@ -112,7 +112,7 @@ test "the pace stops at the deck's end, and at the caller's maximum" {
   expect outlook_for(500, [[3_000]], Options { ..brief, max_pace: 2 }).pace == 2
 }
 
-test "after a long holiday the pace is 0, and the forecast shows the backlog draining" {
+test "when she's far behind the pace is 0, and the forecast shows the backlog draining" {
   log = List.filled_by(100, card => Review { card, day: 0, recalled: true })
   result = outlook_for(500, [[300]], brief, log)
   expect result.pace == 0 and result.forecasts.size == 1

@@ -1,4 +1,5 @@
-// Gives the cards that she has picked their places in today's rides, before any other card.
+// Makes today's list. The cards that she has picked get their places first, session.stet fills the
+// time that they leave, and then each ride's two parts are joined.
 
 part proofs/picks
 

@@ -1,4 +1,6 @@
-// Fits a day's cards into its rides. Today's list and the plain simulation's days are made here.
+// Fits a day's due, early and new cards into its rides. That's the whole of a day in the plain
+// simulation. Today's list is made in picks.stet, which asks this to fill the time that picks
+// leave.
 
 import ../memory/history { CardId }
 import ./rooms { after_fit, count_fitting, first_fit, fits, rooms_after, stop_of }
