@@ -15,10 +15,8 @@ import ./memory/plain
 import ./memory/standard { best_standard, is_ranked_truly, plain_best_standard }
 import ./memory/timeline { carries_on, first_misdated, is_misdated }
 import ./schedule/absences { Absences }
-import ./schedule/pace {
-  breaks_beyond, forecast_with_breaks, has_true_forecasts, is_back_on, is_beyond,
-  is_true_with_breaks, outlook,
-}
+import ./schedule/late_returns { breaks_beyond, is_back_on, is_beyond }
+import ./schedule/pace { forecast_with_breaks, has_true_forecasts, is_true_with_breaks, outlook }
 import ./schedule/picks { choice_of, from_deck, go_through, place_picks, starts_with, unpicked }
 import ./schedule/progress {
   Progress, is_wanted_today, memory_in, memory_is_the_logs, picked_among,

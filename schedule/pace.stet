@@ -1,13 +1,12 @@
 // Forecasts each rate of adding new cards, and picks the fastest that she can manage.
 
-part proofs/pace
-
-import ../memory/history { Day }
-import ./absences { Absences, Break, covers }
+import ./absences { Absences }
+import ./counted_days {
+  CountedDays, are_counted, can_peak, counts, days_that_count, has_day_that_counts, longest_day,
+}
 import ./meaning { Course, Outcome, Run, course_of, total_grows, sum_of_futures }
 import ./progress { Progress }
 import ./rides { Rides }
-import ./session { Seconds }
 import ./simulation { Future, Simulation, sum_too_large }
 import ./start { Start }
 import ./trials { Trials, max_trials, trials_at_once }
@@ -100,41 +99,6 @@ pub fn forecast_with_breaks(
   if away.is_empty() { return ahead.forecasts[ahead.pace] }
   simulation = Simulation(progress, options.days)
   forecast_at(simulation, rides, ahead.pace, options, days_that_count(rides), away)
-}
-
-// The breaks that end after today, and that a forecast of this many days doesn't see her back from.
-pub fn breaks_beyond(
-  days: Size,
-  breaks: [Break],
-  today: Day,
-  rides: Rides,
-  away: Absences,
-) -> List<Break> {
-  proved require away.are_of(breaks, today, rides)
-  claim result == breaks.filter(given => is_beyond(days, given, breaks, today, rides))
-
-  if away.is_empty() { return [] }
-  last = today + last_day_in_peak(days, rides, away)
-  prove every given in breaks {
-    is_beyond(days, given, breaks, today, rides)
-      == (given.last_day > today and given.last_day >= last)
-  }
-
-  breaks.filter(given => given.last_day > today and given.last_day >= last)
-}
-
-// The forecast's last day that counts and isn't in a break. Tomorrow is 1, and with no such day
-// it's 0.
-fn last_day_in_peak(days: Size, rides: Rides, away: Absences) -> Size {
-  claim result <= days and (result == 0 or can_peak(result - 1, rides, away))
-  claim every day in result..days { not can_peak(day, rides, away) }
-
-  counted = days_that_count(rides)
-  for day in reverse 0..days {
-    if counted[day % counted.size] and not away.is_break(day + 1) { return day + 1 }
-  }
-
-  0
 }
 
 // Returns a forecast for each pace from 0, up to the first that isn't manageable.
@@ -245,38 +209,6 @@ fn plain_forecasts_up_to(
   }
 
   forecasts
-}
-
-// Whether each day of the timetable is held to the backlog limit.
-type CountedDays = List<Bool> where it.size > 0
-
-// A day counts if it's at least half of her usual one. A shorter day can't be expected to clear
-// what has piled up, any more than a day off can.
-fn days_that_count(rides: Rides) -> CountedDays {
-  claim are_counted(result, rides)
-
-  totals = daily_totals(rides)
-  riding = totals.filter(seconds => seconds > 0).sorted()
-  usual = riding.get(riding.size / 2) else return totals.map(_ => false)
-  prove every day, seconds in totals { (2 * seconds >= usual) == counts(day, rides) } by {
-    rank_in_sorted(riding, riding.size / 2, 2 * seconds)
-    prove riding.size == rides.timetable.count(other => other.sum() > 0)
-    prove riding.count(other => other <= 2 * seconds)
-      == totals.count(other => 0 < other <= 2 * seconds)
-    count_of_totals(totals, rides.timetable, 2 * seconds)
-  }
-
-  totals.map(seconds => 2 * seconds >= usual)
-}
-
-fn daily_totals(rides: Rides) -> List<i128> {
-  rides.timetable.map(day => day.sum(ride => i128(ride)))
-}
-
-fn longest_day(rides: Rides) -> Size {
-  claim is_longest_day(result, rides)
-
-  Size.of(daily_totals(rides).max() else panic("a timetable has a day")) else sum_too_large()
 }
 
 // New cards stop whenever she's behind, so someone who rides every day has a small backlog at any
@@ -422,30 +354,11 @@ pub spec fn is_true_with_breaks(
     and if away.is_empty() { ahead.forecasts.get(ahead.pace) == forecast }
 }
 
-// The break ends after today, and she isn't back from it on any of a forecast's days.
-pub spec fn is_beyond(days: Int, given: Break, breaks: [Break], today: Day, rides: Rides) -> Bool {
-  given.last_day > today
-    and every day in 0..days { not is_back_on(day, given, breaks, today, rides) }
-}
-
-// This day of a forecast is after the break, counts, and isn't in any break. Day 0 is tomorrow.
-pub spec fn is_back_on(day: Int, given: Break, breaks: [Break], today: Day, rides: Rides) -> Bool {
-  date = today + 1 + day
-  date > given.last_day
-    and counts(day, rides)
-    and every other in breaks { not (other.first_day <= date <= other.last_day) }
-}
-
 spec fn is_limit(limit: Int, options: Options, rides: Rides) -> Bool {
   if options.backlog_limit_seconds is some(given) { return limit == given }
   limit >= 300
     and (every day in rides.timetable { day.sum() / 2 <= limit })
     and (limit == 300 or any day in rides.timetable { day.sum() / 2 == limit })
-}
-
-spec fn is_longest_day(seconds: Int, rides: Rides) -> Bool {
-  (every day in rides.timetable { day.sum() <= seconds })
-    and any day in rides.timetable { day.sum() == seconds }
 }
 
 spec fn Forecast.can_be_kept(self, limit: Int) -> Bool {
@@ -509,37 +422,8 @@ spec fn is_peak(peak: Int, backlog: [Int], rides: Rides, away: Absences) -> Bool
       or any day, seconds in backlog { can_peak(day, rides, away) and seconds == peak })
 }
 
-spec fn can_peak(day: Int, rides: Rides, away: Absences) -> Bool {
-  counts(day, rides) and not covers(away.breaks, day + 1)
-}
-
 spec fn stays_within(limit: Int, backlog: [Int], rides: Rides) -> Bool {
   every day, seconds in backlog {
     if counts(day, rides) { seconds <= limit }
   }
-}
-
-spec fn has_day_that_counts(days: Int, rides: Rides) -> Bool {
-  any day in 0..days { counts(day, rides) }
-}
-
-spec fn are_counted(counted: [Bool], rides: Rides) -> Bool {
-  counted.size == rides.timetable.size and every day, flag in counted { flag == counts(day, rides) }
-}
-
-// A day is at least half of her usual day exactly if most of her riding days are no more than twice
-// as long. So this needs no sorting, and no day counts if she never rides.
-spec fn counts(day: Int, rides: Rides) -> Bool {
-  seconds = rides.timetable[day.floor_mod(rides.timetable.size)].sum()
-  2 * rides.timetable.count(other => 0 < other.sum() <= 2 * seconds)
-    > rides.timetable.count(other => other.sum() > 0)
-}
-
-// The limit is never asked of a day off, and it's always asked of her longest day.
-pub proof fn the_right_days_count(day: Size, rides: Rides) {
-  require day < rides.timetable.size
-
-  spec seconds = rides.timetable[day].sum()
-  claim if seconds == 0 { not counts(day, rides) }
-  claim if seconds > 0 and is_longest_day(seconds, rides) { counts(day, rides) }
 }

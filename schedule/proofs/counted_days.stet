@@ -1,6 +1,6 @@
 // Lemmas for which days count.
 
-part of pace
+part of counted_days
 
 // An item is within a bound exactly if more items are than come before it.
 proof fn rank_in_sorted(sorted: [Int], at: Int, most: Int) {
