@@ -15,7 +15,9 @@ import ./memory/plain
 import ./memory/standard { best_standard, is_ranked_truly, plain_best_standard }
 import ./memory/timeline { carries_on, first_misdated, is_misdated }
 import ./schedule/absences { Absences }
+import ./schedule/forecast as averaging
 import ./schedule/late_returns { breaks_beyond, is_back_on, is_beyond }
+import ./schedule/options as settings
 import ./schedule/pace { forecast_with_breaks, has_true_forecasts, is_true_with_breaks, outlook }
 import ./schedule/picks { choice_of, from_deck, go_through, place_picks, starts_with, unpicked }
 import ./schedule/progress {
@@ -30,7 +32,7 @@ import ./schedule/simulation
 
 pub type Gap = model.Gap
 
-pub type Positive = pace.Positive
+pub type Positive = settings.Positive
 
 pub type Weight = candidates.Weight
 
@@ -50,8 +52,8 @@ pub type Session = session.Session
 pub type Timetable = riding.Timetable
 pub type Rides = riding.Rides
 pub type Break = absences.Break
-pub type Options = pace.Options
-pub type Forecast = pace.Forecast
+pub type Options = settings.Options
+pub type Forecast = averaging.Forecast
 pub type Outlook = pace.Outlook
 
 pub data Plan {

@@ -130,20 +130,6 @@ test "she's only given a pace if its forecast has a day when she can review" (
   expect (result.pace > 0) == long_rides.first_items(options.days).has(true)
 }
 
-test "a forecast is the mean of its trials" {
-  rides = Rides { today: [300], timetable: weekdays }
-  simulation =
-    Simulation(Progress(List.filled_by(500, id => Card { id }), history_of([]), Model {}, 0), 40)
-  (a, b) = (simulation.run(rides, 8, 0), simulation.run(rides, 8, 1))
-  forecast = forecast_at(simulation, rides, 8, brief, days_that_count(rides))
-  expect a != b
-  expect forecast.new_cards == (a.new_cards + b.new_cards + 1) / 2
-  expect forecast.full_days == (a.full_days + b.full_days + 1) / 2
-  expect forecast.short_days == (a.short_days + b.short_days + 1) / 2
-  expect forecast.backlog_seconds
-    == List.filled_by(40, day => (a.backlog_seconds[day] + b.backlog_seconds[day] + 1) / 2)
-}
-
 test "the fast forecasts are the plain ones" (deck_size: u8, limit: u8, seed: u16) {
   progress = any_progress(Model {}, deck_size / 2, seed)
   options = Options { days: 12, trials: 1 + seed % 3 }
