@@ -15,7 +15,7 @@ import ./memory/plain
 import ./memory/standard { best_standard, is_ranked_truly, plain_best_standard }
 import ./memory/timeline { carries_on, first_misdated, is_misdated }
 import ./schedule/absences { Absences }
-import ./schedule/forecast as averaging
+import ./schedule/forecast as averaging { left_after }
 import ./schedule/late_returns { breaks_beyond, is_back_on, is_beyond }
 import ./schedule/options as settings
 import ./schedule/pace { forecast_with_breaks, has_true_forecasts, is_true_with_breaks, outlook }
@@ -580,8 +580,9 @@ spec fn Plan.warns_of_late_returns(
       == breaks.filter(given => is_beyond(options.days, given, breaks, today, rides))
     and every given in breaks {
       if given.last_day > today and not @breaks_beyond_forecast.has(given) {
-        any day, seconds in forecast.backlog_seconds {
-          is_back_on(day, given, breaks, today, rides) and seconds <= forecast.peak_backlog_seconds
+        any day in 1..=forecast.backlog_seconds.size {
+          is_back_on(day, given, breaks, today, rides)
+            and left_after(day, forecast.backlog_seconds) <= forecast.peak_backlog_seconds
         }
       }
     }

@@ -1,7 +1,8 @@
 // Averages the trials at one pace into a forecast, and finds its peak.
+// Today is day 0, and tomorrow is day 1.
 
 import ./absences { Absences }
-import ./counted_days { CountedDays, are_counted, can_peak }
+import ./counted_days { CountedDays, are_counted, can_peak, is_in_peak }
 import ./meaning { Course, Outcome, sum_of_futures }
 import ./options { Options, Positive }
 import ./rides { Rides }
@@ -94,8 +95,8 @@ fn peak_of(backlog_seconds: [Int], counted: CountedDays, away: Absences) -> Int 
   }
 
   var peak = 0
-  for day, seconds in backlog_seconds {
-    if counted[day % counted.size] and not away.is_break(day + 1) { peak = max(peak, seconds) }
+  for day in 1..=backlog_seconds.size {
+    if is_in_peak(day, counted, away) { peak = max(peak, backlog_seconds[day - 1]) }
   }
 
   peak
@@ -131,10 +132,19 @@ internal spec fn Forecast.has_its_peak(self, rides: Rides, away: Absences) -> Bo
   is_peak(@peak_backlog_seconds, @backlog_seconds, rides, away)
 }
 
-// A backlog starts tomorrow, as the timetable does.
+// A forecast's list of backlogs starts tomorrow, as the timetable does.
+pub spec fn left_after(day: Int, backlog: [Int]) -> Int {
+  require 1 <= day <= backlog.size
+
+  backlog[day - 1]
+}
+
 spec fn is_peak(peak: Int, backlog: [Int], rides: Rides, away: Absences) -> Bool {
   peak >= 0
-    and (every day, seconds in backlog { seconds <= peak or not can_peak(day, rides, away) })
-    and (peak == 0
-      or any day, seconds in backlog { can_peak(day, rides, away) and seconds == peak })
+    and (every day in 1..=backlog.size {
+      left_after(day, backlog) <= peak or not can_peak(day, rides, away)
+    })
+    and (peak == 0 or any day in 1..=backlog.size {
+      can_peak(day, rides, away) and left_after(day, backlog) == peak
+    })
 }

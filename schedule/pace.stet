@@ -1,8 +1,10 @@
 // Searches the rates of adding new cards for the fastest that she can manage.
 
 import ./absences { Absences }
-import ./counted_days { CountedDays, counts, days_that_count, has_day_that_counts, longest_day }
-import ./forecast { Forecast, forecast_at, mean_of }
+import ./counted_days {
+  CountedDays, any_day_counts, counts, days_that_count, has_day_that_counts, longest_day,
+}
+import ./forecast { Forecast, forecast_at, left_after, mean_of }
 import ./meaning { Course, course_of }
 import ./options { Options }
 import ./progress { Progress }
@@ -32,7 +34,7 @@ pub fn outlook(progress: Progress, rides: Rides, options: Options) -> Outlook {
   limit = options.backlog_limit_seconds else max(longest_day(rides) / 2, min_default_limit)
 
   // A pace is judged on the days that count, so without one, any pace would pass.
-  fastest = if days_that_count(rides).first_items(options.days).has(true) {
+  fastest = if any_day_counts(options.days, rides) {
     min(options.max_pace, progress.unseen_count() + progress.started_today)
   } else {
     0
@@ -284,7 +286,7 @@ spec fn are_forecasts(
 }
 
 spec fn stays_within(limit: Int, backlog: [Int], rides: Rides) -> Bool {
-  every day, seconds in backlog {
-    if counts(day, rides) { seconds <= limit }
+  every day in 1..=backlog.size {
+    if counts(day, rides) { left_after(day, backlog) <= limit }
   }
 }

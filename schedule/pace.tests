@@ -72,12 +72,12 @@ test "a short ride on a day off doesn't put her pace over the backlog limit" (
   }
 }
 
-// Whether a day counts, in the words of README.md. Tomorrow is day 0.
+// Whether a day counts, in the words of README.md. Tomorrow is day 1.
 fn slow_counts(day: Int, timetable: Timetable) -> Bool {
   riding = timetable.map(rides => rides.sum()).filter(seconds => seconds > 0).sorted()
   if riding.is_empty() { return false }
   usual = max(riding[(riding.size - 1) / 2], riding[riding.size / 2])
-  F64(timetable[day % timetable.size].sum()) >= F64(usual) / 2.0
+  F64(timetable[(day - 1) % timetable.size].sum()) >= F64(usual) / 2.0
 }
 
 // With so few lengths, days often tie, or are within a second of half the usual one.
@@ -96,10 +96,10 @@ test "only the days that count give a peak, and without one the pace is 0" (
   progress = Progress(deck, history_of(log), Model { known_stability: 13.0 }, 100)
   result = outlook(progress, Rides { today: [300], timetable }, options)
 
-  counted = List.filled_by(options.days, day => day).filter(day => slow_counts(day, timetable))
+  counted = List.filled_by(options.days, at => at + 1).filter(day => slow_counts(day, timetable))
   expect (result.pace > 0) == not counted.is_empty()
   for forecast in result.forecasts {
-    peak = counted.map(day => forecast.backlog_seconds[day]).max() else 0
+    peak = counted.map(day => forecast.backlog_seconds[day - 1]).max() else 0
     expect forecast.peak_backlog_seconds == peak
   }
 }
