@@ -1,0 +1,228 @@
+// The rules that every plan is proved to keep. Those that compare two plans are in proved.stet.
+
+part of forecaster
+
+import ../memory/timeline { carries_on }
+import ../schedule/forecast { left_after }
+import ../schedule/late_returns { is_back_on, is_beyond }
+import ../schedule/pace { has_true_forecasts, is_true_with_breaks }
+import ../schedule/picks { choice_of, from_deck, go_through, starts_with, unpicked }
+import ../schedule/progress { is_wanted_today, memory_in, picked_among }
+import ../schedule/session {
+  are_all_early, are_among, are_early_if_room, fits_rides, has_no_room, have_placed, new_count,
+  takes_from, times_early, times_in, times_new, times_reviewed, turned_away,
+}
+
+spec fn Plan.keeps_the_rules(self, deck: [Card], rides: Rides) -> Bool {
+  fits_rides(@sessions, rides.today)
+    and takes_from(@sessions, deck, deck, deck)
+    and are_among(@waiting, deck)
+    and (every id: CardId { @times_listed(id) <= min(1, times_in(deck, id)) })
+    and (@waiting.is_empty() or new_count(@sessions) == 0)
+    and (every card in @waiting { has_no_room(@sessions, card.review_seconds) })
+    and new_count(@sessions) <= @outlook.pace
+}
+
+// Which cards are due, wanted early or new is worked out in these two from the log itself.
+spec fn Plan.follows_the_log(
+  self,
+  deck: [Card],
+  reviews: [Review],
+  today: Day,
+  rides: Rides,
+  options: Options,
+) -> Bool {
+  unseen = deck.filter(card => not is_seen(card.id, reviews))
+  started = started_on(today, reviews)
+  (every card in deck {
+    @times_due(card.id) == Int(is_due(card.id, reviews, @models, today))
+  })
+    and (every card in deck {
+      if is_seen_on(today, card.id, reviews) { @times_listed(card.id) == 0 }
+    })
+    and @outlook.is_the_fastest(options, rides, unseen.size + started)
+}
+
+spec fn Plan.fills_the_spare_time(
+  self,
+  deck: [Card],
+  reviews: [Review],
+  today: Day,
+  away: Absences,
+  picks: [CardId],
+) -> Bool {
+  wanted = wanted_in(deck, reviews, @models, today, away)
+  unseen = deck.filter(card => not is_seen(card.id, reviews))
+  @has_the_early_cards(wanted)
+    and @has_the_next_new_cards(unseen, started_on(today, reviews), wanted, picks)
+}
+
+// A card that she picks is in a session or is listed as left out, unless she has seen it. No other
+// card is listed as left out.
+spec fn Plan.loses_no_pick(self, deck: [Card], reviews: [Review], picks: [CardId]) -> Bool {
+  are_among(@left_out_picks, deck) and every card in deck {
+    if picks.has(card.id) and not is_seen(card.id, reviews) {
+      times_new(@sessions, card.id) + times_in(@left_out_picks, card.id) == 1
+    } else {
+      times_in(@left_out_picks, card.id) == 0
+    }
+  }
+}
+
+spec fn Plan.keeps_to_the_pace(self, started_today: Int) -> Bool {
+  new_count(@sessions) == 0 or started_today + new_count(@sessions) <= @outlook.pace
+}
+
+spec fn Plan.has_its_forecasts(
+  self,
+  current: Progress,
+  rides: Rides,
+  options: Options,
+  away: Absences,
+) -> Bool {
+  has_true_forecasts(@outlook, current, rides, options)
+    and is_true_with_breaks(@forecast_with_breaks, @outlook, current, rides, options, away)
+}
+
+// It lists just the breaks that are beyond the forecast. So for any other that ends after today,
+// the peak allows for a day when she's back.
+spec fn Plan.warns_of_late_returns(
+  self,
+  breaks: [Break],
+  today: Day,
+  rides: Rides,
+  options: Options,
+) -> Bool {
+  forecast = @forecast_with_breaks
+  @breaks_beyond_forecast
+      == breaks.filter(given => is_beyond(options.days, given, breaks, today, rides))
+    and every given in breaks {
+      if given.last_day > today and not @breaks_beyond_forecast.has(given) {
+        any day in 1..=forecast.backlog_seconds.size {
+          is_back_on(day, given, breaks, today, rides)
+            and left_after(day, forecast.backlog_seconds) <= forecast.peak_backlog_seconds
+        }
+      }
+    }
+}
+
+// The picks' places, each ride's due cards, the waiting ones and the pace follow from inputs that
+// have no breaks.
+spec fn Plan.ignores_breaks(
+  self,
+  current: Progress,
+  rides: Rides,
+  options: Options,
+  picks: [CardId],
+) -> Bool {
+  due = current.due()
+  picked = picked_among(current.unseen_cards(), picks)
+  choice = choice_of(rides.today, picked, max(0, @outlook.pace - current.started_today), due)
+  @sessions.size == choice.by_ride.size
+    and (every ride, session in @sessions { starts_with(session, choice.by_ride[ride], picks) })
+    and @left_out_picks == choice.left_out
+    and have_placed(@sessions, choice.rooms, due, due.size)
+    and @waiting == turned_away(choice.rooms, due, due.size)
+    and (@waiting.is_empty() or choice.rooms == rides.today)
+    and @outlook == outlook(current, rides, options)
+}
+
+// At least half of each early card's interval has passed since her last review of it.
+spec fn Plan.is_never_too_early(self, reviews: [Review], today: Day) -> Bool {
+  every session in @sessions {
+    every card in session.early_reviews {
+      memory_in(reviews, card.id, @models) is some(memory)
+        and 2 * (today - memory.last_day) >= model.interval(memory.stability)
+    }
+  }
+}
+
+// Whatever today's model is, a card that she hasn't seen today stays where the app's list had it,
+// both in this plan and under the list that it returns.
+spec fn Plan.keeps_the_due_days(
+  self,
+  deck: [Card],
+  reviews: [Review],
+  today: Day,
+  earlier: [DatedModel],
+) -> Bool {
+  earlier.is_empty() or every card in deck {
+    if not is_seen_on(today, card.id, reviews) {
+      @times_due(card.id) == Int(is_due(card.id, reviews, earlier, today))
+        and identical(memory_in(reviews, card.id, @models), memory_in(reviews, card.id, earlier))
+    }
+  }
+}
+
+spec fn is_seen(id: CardId, reviews: [Review]) -> Bool {
+  any review in reviews { review.card == id }
+}
+
+spec fn is_seen_on(day: Day, id: CardId, reviews: [Review]) -> Bool {
+  any review in reviews { review.card == id and review.day == day }
+}
+
+spec fn is_due(id: CardId, reviews: [Review], models: [DatedModel], today: Day) -> Bool {
+  memory_in(reviews, id, models) is some(memory)
+    and memory.last_day + model.interval(memory.stability) <= today
+}
+
+spec fn wanted_in(
+  deck: [Card],
+  reviews: [Review],
+  models: [DatedModel],
+  today: Day,
+  away: Absences,
+) -> [Card] {
+  claim every id: CardId {
+    if is_seen_on(today, id, reviews) { times_in(result, id) == 0 }
+  }
+
+  deck.filter(card => is_wanted_today(memory_in(reviews, card.id, models), today, away))
+}
+
+// The number of cards whose reviews are all on this day. The history has one trail for each card.
+spec fn started_on(day: Day, reviews: [Review]) -> Int {
+  history_of(reviews).trails
+    .count(trail => every review in reviews { review.card != trail.card or review.day == day })
+}
+
+spec fn Plan.times_due(self, id: CardId) -> Int {
+  times_reviewed(@sessions, id) + times_in(@waiting, id)
+}
+
+spec fn Plan.times_listed(self, id: CardId) -> Int {
+  times_reviewed(@sessions, id)
+    + times_early(@sessions, id)
+    + times_new(@sessions, id)
+    + times_in(@waiting, id)
+}
+
+// Only wanted cards are early, and none is if a due card waits. Otherwise one is only left out if
+// no ride has time left for it.
+spec fn Plan.has_the_early_cards(self, wanted: [Card]) -> Bool {
+  (every session in @sessions { are_among(session.early_reviews, wanted) })
+    and (every id: CardId {
+      times_early(@sessions, id) <= if @waiting.is_empty() { times_in(wanted, id) } else { 0 }
+    })
+    and if @waiting.is_empty() { are_early_if_room(@sessions, wanted) }
+}
+
+// She only gets the deck's new cards once the due and the wanted cards all have a place, and then
+// until the pace or the rides are used up. They skip her picks.
+spec fn Plan.has_the_next_new_cards(
+  self,
+  unseen: [Card],
+  started_today: Int,
+  wanted: [Card],
+  picks: [CardId],
+) -> Bool {
+  (met, others) = (from_deck(@sessions, picks), unpicked(unseen, picks))
+  picks_in = new_count(@sessions) - met.size
+  allowed = others[..(@outlook.pace - started_today - picks_in).clamp(0, others.size)]
+  if @waiting.is_empty() and are_all_early(@sessions, wanted) {
+    go_through(@sessions, allowed, picks)
+  } else {
+    met.is_empty()
+  }
+}

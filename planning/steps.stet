@@ -1,0 +1,170 @@
+// The steps that make a plan, for both `plan` and `plan_with`.
+
+part of forecaster
+
+import ../schedule/absences { Absences }
+import ../schedule/late_returns { breaks_beyond }
+import ../schedule/pace { forecast_with_breaks, outlook }
+import ../schedule/picks { place_picks }
+import ../schedule/progress { Progress, memory_is_the_logs }
+
+// Fits a model if none is given. The history is freed here, before the simulation needs memory.
+fn progress_of(
+  fitted: Model?,
+  deck: [Card],
+  reviews: [Review],
+  today: Day,
+  models: [DatedModel],
+) -> Progress fails Problem {
+  claim if succeeds { result.cards() == deck and has_no_repeats(result, deck) }
+  claim if succeeds {
+    identical(result, Progress(deck, history_of(reviews), result.model, today, models))
+  }
+
+  claim if succeeds { reads_the_log(result, deck, reviews, today) }
+  claim if succeeds {
+    every away: Absences {
+      result.wanted_cards(away) == wanted_in(deck, reviews, result.models, today, away)
+    }
+  }
+
+  claim if succeeds { result.started_today == started_on(today, reviews) }
+  claim if succeeds {
+    every review in reviews { review.day <= today }
+  }
+
+  claim if succeeds {
+    every id: CardId { times_in(deck, id) <= 1 }
+  }
+
+  claim if succeeds {
+    every standing in result.standings {
+      (standing.memory is none) == not is_seen(standing.card.id, reviews)
+    }
+  }
+
+  claim if fails problem {
+    problem is not :card_too_long(_)
+      and every rides: Rides { problem.is_in(deck, reviews, today, rides, models, []) }
+  }
+
+  claim if succeeds { identical(result.model, fitted else fit(reviews)) }
+  claim if succeeds { carries_on(result.models, models, result.model, today) }
+  claim if succeeds {
+    every at in 0..models.size { not is_misdated(at, models, today) }
+  }
+
+  if first_duplicate(deck) is some(id) { fail :duplicate_card(id) }
+
+  // A wrong clock could otherwise hide a card for years.
+  past = history_of(reviews)
+  if past.trails.any(trail => trail.last_day > today) {
+    review = reviews.first_where(review => review.day > today) else panic("its trail has one")
+    fail :review_after_today(review.card)
+  }
+
+  prove every review in reviews {
+    history.track_of(reviews, review.card) is some(track) and review.day <= track.last_day <= today
+  }
+
+  if first_misdated(models, today) is some(at) { fail :misdated_model(at) }
+
+  current = Progress(deck, past, fitted else best_standard(past), today, models)
+  proof memory_is_the_logs(past, reviews, current.models)
+  proof standings_decide(current, deck, reviews)
+  current
+}
+
+fn plan_from(
+  current: Progress,
+  deck: [Card],
+  rides: Rides,
+  options: Options,
+  breaks: [Break],
+  picks: [CardId],
+) -> Plan fails Problem {
+  proved require current.cards() == deck and every id: CardId { times_in(deck, id) <= 1 }
+  claim if succeeds {
+    result.keeps_the_rules(deck, rides) and result.outlook.keeps_to(options, rides)
+  }
+
+  claim if succeeds { result.has_the_due_cards(current) }
+  claim if succeeds {
+    result.has_the_picks(current, picks) and are_among(result.left_out_picks, deck)
+  }
+
+  claim if succeeds { result.keeps_to_the_pace(current.started_today) }
+  claim if succeeds { result.ignores_breaks(current, rides, options, picks) }
+  claim if succeeds {
+    result.warns_of_late_returns(breaks, current.today, rides, options)
+  }
+
+  claim if succeeds {
+    absent = Absences(breaks, current.today, rides)
+    wanted = current.wanted_cards(absent)
+    result.has_the_early_cards(wanted)
+      and result.has_the_next_new_cards(
+        current.unseen_cards(),
+        current.started_today,
+        wanted,
+        picks,
+      )
+      and result.outlook.is_the_fastest(
+        options,
+        rides,
+        current.unseen_cards().size + current.started_today,
+      )
+      and result.has_its_forecasts(current, rides, options, absent)
+      and identical(result.model, current.model)
+      and identical(result.models, current.models)
+  }
+
+  claim fails
+    == ((any at in 0..breaks.size { is_backward(at, breaks) })
+      or any standing in current.standings {
+        is_too_long(standing.card, standing.memory is none, rides.timetable)
+      })
+
+  claim if fails problem {
+    (problem is :backward_break(at) and is_backward(at, breaks))
+      or any standing in current.standings {
+        problem == :card_too_long(standing.card.id)
+          and is_too_long(standing.card, standing.memory is none, rides.timetable)
+      }
+  }
+
+  // A card that never gets a place would hold back the new cards for good.
+  if first_too_long(current, rides.timetable) is some(id) { fail :card_too_long(id) }
+  if breaks.find_where(given => given.last_day < given.first_day) is some(at) {
+    fail :backward_break(at)
+  }
+
+  ahead = outlook(current, rides, options)
+  away = Absences(breaks, current.today, rides)
+  (due, quota) = (current.due(), current.quota_today(ahead.pace))
+  (picked, early) = (current.picked(picks), current.wanted_early(away))
+  picking = place_picks(rides.today, picked, quota, due)
+  offered = current.offered(quota - picking.count, picks)
+  agenda = picking.fill_rest(due, early, offered, proof_only(picks))
+  prove every session in picking.sessions { are_among(session.new_cards, deck) }
+  prove every session in agenda.sessions { are_among(session.new_cards, deck) }
+  prove every session in agenda.sessions {
+    are_among(session.reviews, deck) and are_among(session.early_reviews, deck)
+  }
+
+  prove every session in agenda.sessions {
+    are_among(session.early_reviews, current.wanted_cards(away))
+  }
+
+  prove every id: CardId { 0 <= times_new(picking.sessions, id) }
+  Plan {
+    sessions: agenda.sessions,
+    waiting: agenda.waiting,
+    left_out_picks: picking.left_out,
+    forecast_with_breaks: forecast_with_breaks(ahead, current, rides, options, away),
+    breaks_beyond_forecast: breaks_beyond(options.days, breaks, current.today, rides, away),
+    outlook: ahead,
+    model: current.model,
+    models: current.models,
+  }
+}
