@@ -105,67 +105,21 @@ pub fn plan(
   breaks: [Break] = [],
   picks: [CardId] = [],
 ) -> Plan fails Problem {
-  claim if succeeds {
-    result.keeps_the_rules(deck, rides) and result.outlook.keeps_to(options, rides)
-  }
-
-  claim if succeeds { result.follows_the_log(deck, reviews, today, rides, options) }
-  claim if succeeds {
-    result.fills_the_spare_time(deck, reviews, today, Absences(breaks, today, rides), picks)
-  }
-
-  claim if succeeds { result.loses_no_pick(deck, reviews, picks) }
-  claim if succeeds { result.keeps_to_the_pace(started_on(today, reviews)) }
-
-  claim if succeeds {
-    result.has_its_forecasts(
-      Progress(deck, history_of(reviews), result.model, today, models),
-      rides,
-      options,
-      Absences(breaks, today, rides),
-    )
-  }
-
   claim if succeeds { identical(result.model, fit(reviews)) }
-  claim if succeeds { carries_on(result.models, models, result.model, today) }
-  claim if succeeds { result.keeps_the_due_days(deck, reviews, today, models) }
-  claim if succeeds { Absences(breaks, today, rides).are_of(breaks, today, rides) }
-  claim if succeeds { result.warns_of_late_returns(breaks, today, rides, options) }
-  claim if succeeds { result.is_never_too_early(reviews, today) }
   claim if succeeds {
-    result.ignores_breaks(
-      Progress(deck, history_of(reviews), result.model, today, models),
-      rides,
-      options,
-      picks,
-    )
+    result.keeps_its_promises(deck, reviews, today, rides, options, models, breaks, picks)
   }
 
-  // It refuses an input exactly if it has one of the problems, and names a card, model or break
-  // that has it.
+  claim if succeeds {
+    result.is_worked_out_from(deck, reviews, today, rides, options, models, breaks, picks)
+  }
+
+  claim if succeeds { has_no_problem(deck, reviews, today, rides, models, breaks) }
   claim if fails problem { problem.is_in(deck, reviews, today, rides, models, breaks) }
-  claim if succeeds {
-    every problem: Problem {
-      not problem.is_in(deck, reviews, today, rides, models, breaks)
-    }
-  }
-
   claim terminates
   claim never panics except [simulation.sum_too_large]
 
-  current = progress_of(none, deck, reviews, today, models)
-  made = plan_from(current, deck, rides, options, breaks, picks)
-  proof log_decides(
-    made,
-    current,
-    deck,
-    reviews,
-    rides,
-    options,
-    Absences(breaks, today, rides),
-    picks,
-  )
-  made
+  make_plan(none, deck, reviews, today, rides, options, models, breaks, picks)
 }
 
 // Does the same with a model that you already have, such as yesterday's.
@@ -180,65 +134,21 @@ pub fn plan_with(
   breaks: [Break] = [],
   picks: [CardId] = [],
 ) -> Plan fails Problem {
-  claim if succeeds {
-    result.keeps_the_rules(deck, rides) and result.outlook.keeps_to(options, rides)
-  }
-
-  claim if succeeds { result.follows_the_log(deck, reviews, today, rides, options) }
-  claim if succeeds {
-    result.fills_the_spare_time(deck, reviews, today, Absences(breaks, today, rides), picks)
-  }
-
-  claim if succeeds { result.loses_no_pick(deck, reviews, picks) }
-  claim if succeeds { result.keeps_to_the_pace(started_on(today, reviews)) }
-
-  claim if succeeds {
-    result.has_its_forecasts(
-      Progress(deck, history_of(reviews), result.model, today, models),
-      rides,
-      options,
-      Absences(breaks, today, rides),
-    )
-  }
-
   claim if succeeds { identical(result.model, fitted) }
-  claim if succeeds { carries_on(result.models, models, result.model, today) }
-  claim if succeeds { result.keeps_the_due_days(deck, reviews, today, models) }
-  claim if succeeds { Absences(breaks, today, rides).are_of(breaks, today, rides) }
-  claim if succeeds { result.warns_of_late_returns(breaks, today, rides, options) }
-  claim if succeeds { result.is_never_too_early(reviews, today) }
   claim if succeeds {
-    result.ignores_breaks(
-      Progress(deck, history_of(reviews), result.model, today, models),
-      rides,
-      options,
-      picks,
-    )
+    result.keeps_its_promises(deck, reviews, today, rides, options, models, breaks, picks)
   }
 
+  claim if succeeds {
+    result.is_worked_out_from(deck, reviews, today, rides, options, models, breaks, picks)
+  }
+
+  claim if succeeds { has_no_problem(deck, reviews, today, rides, models, breaks) }
   claim if fails problem { problem.is_in(deck, reviews, today, rides, models, breaks) }
-  claim if succeeds {
-    every problem: Problem {
-      not problem.is_in(deck, reviews, today, rides, models, breaks)
-    }
-  }
-
   claim terminates
   claim never panics except [simulation.sum_too_large]
 
-  current = progress_of(fitted, deck, reviews, today, models)
-  made = plan_from(current, deck, rides, options, breaks, picks)
-  proof log_decides(
-    made,
-    current,
-    deck,
-    reviews,
-    rides,
-    options,
-    Absences(breaks, today, rides),
-    picks,
-  )
-  made
+  make_plan(fitted, deck, reviews, today, rides, options, models, breaks, picks)
 }
 
 // Returns the best of the 4,096 standard models.

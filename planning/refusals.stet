@@ -83,6 +83,19 @@ spec fn Problem.is_in(
   }
 }
 
+spec fn has_no_problem(
+  deck: [Card],
+  reviews: [Review],
+  today: Day,
+  rides: Rides,
+  models: [DatedModel],
+  breaks: [Break],
+) -> Bool {
+  every problem: Problem {
+    not problem.is_in(deck, reviews, today, rides, models, breaks)
+  }
+}
+
 spec fn is_backward(at: Int, breaks: [Break]) -> Bool {
   breaks.get(at) is some(given) and given.first_day > given.last_day
 }

@@ -13,6 +13,52 @@ import ../schedule/session {
   takes_from, times_early, times_in, times_new, times_reviewed, turned_away,
 }
 
+// The rules that can be checked against the app's input alone.
+spec fn Plan.keeps_its_promises(
+  self,
+  deck: [Card],
+  reviews: [Review],
+  today: Day,
+  rides: Rides,
+  options: Options,
+  models: [DatedModel],
+  breaks: [Break],
+  picks: [CardId],
+) -> Bool {
+  away = Absences(breaks, today, rides)
+  @keeps_the_rules(deck, rides)
+    and @outlook.keeps_to(options, rides)
+    and @follows_the_log(deck, reviews, today, rides, options)
+    and @fills_the_spare_time(deck, reviews, today, away, picks)
+    and @loses_no_pick(deck, reviews, picks)
+    and @keeps_to_the_pace(started_on(today, reviews))
+    and carries_on(@models, models, @model, today)
+    and @keeps_the_due_days(deck, reviews, today, models)
+    and away.are_of(breaks, today, rides)
+    and @warns_of_late_returns(breaks, today, rides, options)
+    and @is_never_too_early(reviews, today)
+}
+
+// The rules that say exactly what a part of the plan is. They call the code that works out her
+// progress, so their proof supposes that it returns. They're kept apart so that the promises'
+// doesn't.
+spec fn Plan.is_worked_out_from(
+  self,
+  deck: [Card],
+  reviews: [Review],
+  today: Day,
+  rides: Rides,
+  options: Options,
+  models: [DatedModel],
+  breaks: [Break],
+  picks: [CardId],
+) -> Bool {
+  current = Progress(deck, history_of(reviews), @model, today, models)
+  away = Absences(breaks, today, rides)
+  @has_its_forecasts(current, rides, options, away)
+    and @ignores_breaks(current, rides, options, picks)
+}
+
 spec fn Plan.keeps_the_rules(self, deck: [Card], rides: Rides) -> Bool {
   fits_rides(@sessions, rides.today)
     and takes_from(@sessions, deck, deck, deck)

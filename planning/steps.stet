@@ -8,7 +8,38 @@ import ../schedule/pace { forecast_with_breaks, outlook }
 import ../schedule/picks { place_picks }
 import ../schedule/progress { Progress, memory_is_the_logs }
 
-// Fits a model if none is given. The history is freed here, before the simulation needs memory.
+// Fits a model if none is given.
+fn make_plan(
+  fitted: Model?,
+  deck: [Card],
+  reviews: [Review],
+  today: Day,
+  rides: Rides,
+  options: Options,
+  models: [DatedModel],
+  breaks: [Break],
+  picks: [CardId],
+) -> Plan fails Problem {
+  claim if succeeds { identical(result.model, fitted else fit(reviews)) }
+  claim if succeeds {
+    result.keeps_its_promises(deck, reviews, today, rides, options, models, breaks, picks)
+  }
+
+  claim if succeeds {
+    result.is_worked_out_from(deck, reviews, today, rides, options, models, breaks, picks)
+  }
+
+  claim if succeeds { has_no_problem(deck, reviews, today, rides, models, breaks) }
+  claim if fails problem { problem.is_in(deck, reviews, today, rides, models, breaks) }
+
+  current = progress_of(fitted, deck, reviews, today, models)
+  made = plan_from(current, deck, rides, options, breaks, picks)
+  spec away = Absences(breaks, today, rides)
+  proof log_decides(made, current, deck, reviews, rides, options, away, picks)
+  made
+}
+
+// The history is freed here, before the simulation needs memory.
 fn progress_of(
   fitted: Model?,
   deck: [Card],
