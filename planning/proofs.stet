@@ -42,6 +42,11 @@ spec fn reads_the_log(current: Progress, deck: [Card], reviews: [Review], today:
     }
 }
 
+proof fn trails_are_the_seen_cards(past: History, reviews: [Review]) {
+  require past.follows(reviews)
+  claim every id: CardId { (past.trail_of(id) is none) == not is_seen(id, reviews) }
+}
+
 proof fn standings_decide(current: Progress, deck: [Card], reviews: [Review]) {
   require current.cards() == deck, has_no_repeats(current, deck), current.follows(reviews)
   claim reads_the_log(current, deck, reviews, current.today)

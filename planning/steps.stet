@@ -32,7 +32,7 @@ fn make_plan(
   claim if succeeds { has_no_problem(deck, reviews, today, rides, models, breaks) }
   claim if fails problem { problem.is_in(deck, reviews, today, rides, models, breaks) }
 
-  current = progress_of(fitted, deck, reviews, today, models)
+  current = progress_of(fitted, deck, reviews, today, rides, models, breaks)
   made = plan_from(current, deck, rides, options, breaks, picks)
   spec away = Absences(breaks, today, rides)
   proof log_decides(made, current, deck, reviews, rides, options, away, picks)
@@ -45,7 +45,9 @@ fn progress_of(
   deck: [Card],
   reviews: [Review],
   today: Day,
+  rides: Rides,
   models: [DatedModel],
+  breaks: [Break],
 ) -> Progress fails Problem {
   claim if succeeds { result.cards() == deck and has_no_repeats(result, deck) }
   claim if succeeds {
@@ -60,46 +62,12 @@ fn progress_of(
   }
 
   claim if succeeds { result.started_today == started_on(today, reviews) }
-  claim if succeeds {
-    every review in reviews { review.day <= today }
-  }
-
-  claim if succeeds {
-    every id: CardId { times_in(deck, id) <= 1 }
-  }
-
-  claim if succeeds {
-    every standing in result.standings {
-      (standing.memory is none) == not is_seen(standing.card.id, reviews)
-    }
-  }
-
-  claim if fails problem {
-    problem is not :card_too_long(_)
-      and every rides: Rides { problem.is_in(deck, reviews, today, rides, models, []) }
-  }
-
   claim if succeeds { identical(result.model, fitted else fit(reviews)) }
   claim if succeeds { carries_on(result.models, models, result.model, today) }
-  claim if succeeds {
-    every at in 0..models.size { not is_misdated(at, models, today) }
-  }
+  claim if succeeds { has_no_problem(deck, reviews, today, rides, models, breaks) }
+  claim if fails problem { problem.is_in(deck, reviews, today, rides, models, breaks) }
 
-  if first_duplicate(deck) is some(id) { fail :duplicate_card(id) }
-
-  // A wrong clock could otherwise hide a card for years.
-  past = history_of(reviews)
-  if past.trails.any(trail => trail.last_day > today) {
-    review = reviews.first_where(review => review.day > today) else panic("its trail has one")
-    fail :review_after_today(review.card)
-  }
-
-  prove every review in reviews {
-    history.track_of(reviews, review.card) is some(track) and review.day <= track.last_day <= today
-  }
-
-  if first_misdated(models, today) is some(at) { fail :misdated_model(at) }
-
+  past = history_unless_refused(deck, reviews, today, rides, models, breaks)
   current = Progress(deck, past, fitted else best_standard(past), today, models)
   proof memory_is_the_logs(past, reviews, current.models)
   proof standings_decide(current, deck, reviews)
@@ -113,62 +81,24 @@ fn plan_from(
   options: Options,
   breaks: [Break],
   picks: [CardId],
-) -> Plan fails Problem {
+) -> Plan {
+  spec absent = Absences(breaks, current.today, rides)
+  spec wanted = current.wanted_cards(absent)
+  spec unseen = current.unseen_cards()
+
   proved require current.cards() == deck and every id: CardId { times_in(deck, id) <= 1 }
-  claim if succeeds {
-    result.keeps_the_rules(deck, rides) and result.outlook.keeps_to(options, rides)
-  }
+  proved require every at in 0..breaks.size { not is_backward(at, breaks) }
 
-  claim if succeeds { result.has_the_due_cards(current) }
-  claim if succeeds {
-    result.has_the_picks(current, picks) and are_among(result.left_out_picks, deck)
-  }
-
-  claim if succeeds { result.keeps_to_the_pace(current.started_today) }
-  claim if succeeds { result.ignores_breaks(current, rides, options, picks) }
-  claim if succeeds {
-    result.warns_of_late_returns(breaks, current.today, rides, options)
-  }
-
-  claim if succeeds {
-    absent = Absences(breaks, current.today, rides)
-    wanted = current.wanted_cards(absent)
-    result.has_the_early_cards(wanted)
-      and result.has_the_next_new_cards(
-        current.unseen_cards(),
-        current.started_today,
-        wanted,
-        picks,
-      )
-      and result.outlook.is_the_fastest(
-        options,
-        rides,
-        current.unseen_cards().size + current.started_today,
-      )
-      and result.has_its_forecasts(current, rides, options, absent)
-      and identical(result.model, current.model)
-      and identical(result.models, current.models)
-  }
-
-  claim fails
-    == ((any at in 0..breaks.size { is_backward(at, breaks) })
-      or any standing in current.standings {
-        is_too_long(standing.card, standing.memory is none, rides.timetable)
-      })
-
-  claim if fails problem {
-    (problem is :backward_break(at) and is_backward(at, breaks))
-      or any standing in current.standings {
-        problem == :card_too_long(standing.card.id)
-          and is_too_long(standing.card, standing.memory is none, rides.timetable)
-      }
-  }
-
-  // A card that never gets a place would hold back the new cards for good.
-  if first_too_long(current, rides.timetable) is some(id) { fail :card_too_long(id) }
-  if breaks.find_where(given => given.last_day < given.first_day) is some(at) {
-    fail :backward_break(at)
-  }
+  claim result.keeps_the_rules(deck, rides) and result.outlook.keeps_to(options, rides)
+  claim result.has_the_due_cards(current) and result.has_the_early_cards(wanted)
+  claim result.has_the_picks(current, picks) and are_among(result.left_out_picks, deck)
+  claim result.has_the_next_new_cards(unseen, current.started_today, wanted, picks)
+  claim result.keeps_to_the_pace(current.started_today)
+  claim result.ignores_breaks(current, rides, options, picks)
+  claim result.outlook.is_the_fastest(options, rides, unseen.size + current.started_today)
+  claim result.has_its_forecasts(current, rides, options, absent)
+  claim result.warns_of_late_returns(breaks, current.today, rides, options)
+  claim identical(result.model, current.model) and identical(result.models, current.models)
 
   ahead = outlook(current, rides, options)
   away = Absences(breaks, current.today, rides)
