@@ -42,7 +42,7 @@ pub proof fn order_changes_nothing(
   order_changes_no_history(reviews, reordered)
 }
 
-// An early review never takes a due card's place, and a break never changes the pace.
+// An early review never takes a due card's place.
 pub proof fn breaks_change_no_due_card(
   deck: [Card],
   reviews: [Review],
@@ -56,19 +56,79 @@ pub proof fn breaks_change_no_due_card(
 ) {
   claim if plan(deck, reviews, today, rides, options, models, breaks, picks) returns made
       and plan(deck, reviews, today, rides, options, models, [], picks) returns usual {
-    have_same_due_cards_and_pace(made, usual)
+    have_same_due_cards(made, usual)
   }
 
   claim if plan_with(
     fitted, deck, reviews, today, rides, options, models, breaks, picks,
   ) returns made
       and plan_with(fitted, deck, reviews, today, rides, options, models, [], picks) returns usual {
-    have_same_due_cards_and_pace(made, usual)
+    have_same_due_cards(made, usual)
   }
 }
 
-// Picks change neither the pace nor a forecast, and never make a due card wait.
-pub proof fn picks_change_no_forecast(
+// Breaks change neither the pace, its forecasts nor the backlog limit.
+pub proof fn breaks_change_no_pace(
+  deck: [Card],
+  reviews: [Review],
+  today: Day,
+  rides: Rides,
+  options: Options,
+  models: [DatedModel],
+  breaks: [Break],
+  picks: [CardId],
+  fitted: Model,
+) {
+  claim if plan(deck, reviews, today, rides, options, models, breaks, picks) returns made
+      and plan(deck, reviews, today, rides, options, models, [], picks) returns usual {
+    made.outlook == usual.outlook
+  }
+
+  claim if plan_with(
+    fitted, deck, reviews, today, rides, options, models, breaks, picks,
+  ) returns made
+      and plan_with(fitted, deck, reviews, today, rides, options, models, [], picks) returns usual {
+    made.outlook == usual.outlook
+  }
+}
+
+// Picks change neither the pace nor any forecast.
+pub proof fn picks_change_no_pace_or_forecast(
+  deck: [Card],
+  reviews: [Review],
+  today: Day,
+  rides: Rides,
+  options: Options,
+  models: [DatedModel],
+  breaks: [Break],
+  picks: [CardId],
+  fitted: Model,
+) {
+  claim if plan(deck, reviews, today, rides, options, models, breaks, picks) returns made
+      and plan(deck, reviews, today, rides, options, models, breaks, []) returns usual {
+    have_same_pace_and_forecasts(made, usual)
+  }
+
+  claim if plan_with(
+    fitted, deck, reviews, today, rides, options, models, breaks, picks,
+  ) returns made
+      and plan_with(
+        fitted,
+        deck,
+        reviews,
+        today,
+        rides,
+        options,
+        models,
+        breaks,
+        [],
+      ) returns usual {
+    have_same_pace_and_forecasts(made, usual)
+  }
+}
+
+// If any cards wait, the same ones would have with no picks.
+pub proof fn picks_make_no_due_card_wait(
   deck: [Card],
   reviews: [Review],
   today: Day,
@@ -102,15 +162,16 @@ pub proof fn picks_change_no_forecast(
   }
 }
 
-spec fn is_no_further_behind(made: Plan, usual: Plan) -> Bool {
-  made.outlook == usual.outlook
-    and made.forecast_with_breaks == usual.forecast_with_breaks
-    and (made.waiting.is_empty() or made.waiting == usual.waiting)
-}
-
-spec fn have_same_due_cards_and_pace(a: Plan, b: Plan) -> Bool {
+spec fn have_same_due_cards(a: Plan, b: Plan) -> Bool {
   a.sessions.size == b.sessions.size
     and (every ride, session in a.sessions { session.reviews == b.sessions[ride].reviews })
     and a.waiting == b.waiting
-    and a.outlook == b.outlook
+}
+
+spec fn have_same_pace_and_forecasts(a: Plan, b: Plan) -> Bool {
+  a.outlook == b.outlook and a.forecast_with_breaks == b.forecast_with_breaks
+}
+
+spec fn is_no_further_behind(made: Plan, usual: Plan) -> Bool {
+  made.waiting.is_empty() or made.waiting == usual.waiting
 }

@@ -28,7 +28,7 @@ spec fn has_no_repeats(current: Progress, deck: [Card]) -> Bool {
 }
 
 spec fn reads_the_log(current: Progress, deck: [Card], reviews: [Review], today: Day) -> Bool {
-  current.unseen_cards() == deck.filter(card => not is_seen(card.id, reviews))
+  current.unseen_cards() == unseen_in(deck, reviews)
     and (every card in deck {
       current.times_due(card.id) == Int(is_due(card.id, reviews, current.models, today))
     })
@@ -76,27 +76,19 @@ proof fn log_decides(
   current: Progress,
   deck: [Card],
   reviews: [Review],
-  rides: Rides,
-  options: Options,
   away: Absences,
   picks: [CardId],
 ) {
   spec today = current.today
   spec wanted = current.wanted_cards(away)
-  spec unseen = current.unseen_cards()
 
-  // A lemma's lists have no limit, and an app's release needs one for `history_of`.
-  require reviews.size <= Size.max_items()
   require reads_the_log(current, deck, reviews, today), identical(made.models, current.models)
   require wanted == wanted_in(deck, reviews, current.models, today, away)
-  require current.started_today == started_on(today, reviews)
-  require made.has_the_due_cards(current), made.has_the_early_cards(wanted)
+  require made.has_the_due_cards(current), made.reviews_the_wanted_cards_early(wanted)
   require made.has_the_picks(current, picks), are_among(made.left_out_picks, deck)
-  require made.has_the_next_new_cards(unseen, current.started_today, wanted, picks)
-  require made.outlook.is_the_fastest(options, rides, unseen.size + current.started_today)
 
-  claim made.follows_the_log(deck, reviews, today, rides, options)
-  claim made.fills_the_spare_time(deck, reviews, today, away, picks)
+  claim made.lists_just_the_due_cards(deck, reviews, today)
+  claim made.lists_no_card_seen_today(deck, reviews, today)
   claim made.loses_no_pick(deck, reviews, picks)
   claim made.is_never_too_early(reviews, today)
 }

@@ -35,11 +35,11 @@ fn make_plan(
   current = progress_of(fitted, deck, reviews, today, rides, models, breaks)
   made = plan_from(current, deck, rides, options, breaks, picks)
   spec away = Absences(breaks, today, rides)
-  proof log_decides(made, current, deck, reviews, rides, options, away, picks)
+  proof log_decides(made, current, deck, reviews, away, picks)
   made
 }
 
-// The history is freed here, before the simulation needs memory.
+// Where she stands with each card. The history is freed here, before the simulation needs memory.
 fn progress_of(
   fitted: Model?,
   deck: [Card],
@@ -54,7 +54,10 @@ fn progress_of(
     identical(result, Progress(deck, history_of(reviews), result.model, today, models))
   }
 
-  claim if succeeds { reads_the_log(result, deck, reviews, today) }
+  claim if succeeds {
+    result.today == today and reads_the_log(result, deck, reviews, today)
+  }
+
   claim if succeeds {
     every away: Absences {
       result.wanted_cards(away) == wanted_in(deck, reviews, result.models, today, away)
@@ -74,6 +77,7 @@ fn progress_of(
   current
 }
 
+// Picks the pace, and then fills today's rides.
 fn plan_from(
   current: Progress,
   deck: [Card],
@@ -89,12 +93,19 @@ fn plan_from(
   proved require current.cards() == deck and every id: CardId { times_in(deck, id) <= 1 }
   proved require every at in 0..breaks.size { not is_backward(at, breaks) }
 
-  claim result.keeps_the_rules(deck, rides) and result.outlook.keeps_to(options, rides)
-  claim result.has_the_due_cards(current) and result.has_the_early_cards(wanted)
+  claim result.fits_the_rides(rides)
+  claim result.lists_only_cards_of(deck) and result.lists_no_card_twice(deck)
+  claim result.lets_no_card_wait_if_there_is_room() and result.starts_no_card_while_one_waits()
+  claim result.has_the_due_cards(current) and result.reviews_the_wanted_cards_early(wanted)
   claim result.has_the_picks(current, picks) and are_among(result.left_out_picks, deck)
-  claim result.has_the_next_new_cards(unseen, current.started_today, wanted, picks)
-  claim result.keeps_to_the_pace(current.started_today)
-  claim result.ignores_breaks(current, rides, options, picks)
+  claim result.starts_the_next_new_cards(unseen, current.started_today, wanted, picks)
+  claim result.starts_no_more_than_the_pace(current.started_today)
+  claim result.places_the_picks(current, rides, picks)
+  claim result.places_the_due_cards(current, rides, picks)
+  claim result.gives_picks_no_time_while_a_card_waits(current, rides, picks)
+
+  claim result.paces_without_breaks_or_picks(current, rides, options)
+  claim result.outlook.keeps_to_the_limits(options, rides)
   claim result.outlook.is_the_fastest(options, rides, unseen.size + current.started_today)
   claim result.has_its_forecasts(current, rides, options, absent)
   claim result.warns_of_late_returns(breaks, current.today, rides, options)

@@ -27,7 +27,7 @@ pub data Outlook {
 // Tries faster and faster paces, and stops at the first that's too fast. If her backlog is over the
 // limit even with no new cards, or none of the days ahead counts, the pace is 0.
 pub fn outlook(progress: Progress, rides: Rides, options: Options) -> Outlook {
-  claim result.keeps_to(options, rides)
+  claim result.keeps_to_the_limits(options, rides)
     and result.is_the_fastest(options, rides, progress.unseen_cards().size + progress.started_today)
   claim has_true_forecasts(result, progress, rides, options)
 
@@ -196,7 +196,7 @@ fn is_manageable(forecast: Forecast, backlog_limit_seconds: Size) -> Bool {
 
 // The chosen pace and each slower one has a forecast. Unless the pace is 0, they can all be kept,
 // and none leaves more than the limit after any day that counts, of which there's at least one.
-pub spec fn Outlook.keeps_to(self, options: Options, rides: Rides) -> Bool {
+pub spec fn Outlook.keeps_to_the_limits(self, options: Options, rides: Rides) -> Bool {
   is_limit(@backlog_limit_seconds, options, rides)
     and @pace <= options.max_pace
     and @pace < @forecasts.size
