@@ -2,8 +2,10 @@
 // The first argument is the number of mornings. Each pair after it is a break's first and last day,
 // counted from each morning. It prints a digest of the plans, to compare two builds.
 
-import forecaster { Break, Card, Day, Model, Plan, Review, Rides, Seconds }
+import forecaster { Break, Card, Day, Model, Plan }
 import random
+
+import ./student { Student, cards_of, commute }
 
 const learner = Model {
   known_stability: 4.0,
@@ -15,59 +17,30 @@ const learner = Model {
 // Day 0 is a Monday, and so is this.
 const first_morning = 7 * 152
 
-fn rides_on(day: Int) -> List<Seconds> {
-  if day % 7 < 5 { [40 * 60, 40 * 60] } else { [] }
-}
-
-data Memory { stability: F64, last_day: Day }
-
-fn Memory.due_day(self) -> Int { @last_day + @stability.round().to_int_clamped(1, 36_500) }
-
-// A card's id is its position in `memories`, since she starts them in order.
-type Student { rng: random.Rng, memories: List<Memory> = [], log: List<Review> = [] }
-
-fn Student.learn(edit self, day: Day) {
-  recalled = @rng.chance(0.35)
-  stability = F64(if recalled { learner.known_stability } else { learner.unknown_stability })
-  @log.push(Review { card: @memories.size, day, recalled })
-  @memories.push(Memory { stability, last_day: day })
-}
-
-fn Student.review(edit self, card: Int, day: Day) {
-  before = @memories[card]
-  recall = 1.0 / (1.0 + F64(day - before.last_day) / (9.0 * before.stability))
-  recalled = @rng.chance(recall)
-  stability = if recalled {
-    before.stability * (1.0 + 10.0 * F64(learner.growth) * (1.0 - recall))
-  } else {
-    min(before.stability, F64(learner.lapse_factor) * before.stability.sqrt())
-  }
-
-  @log.push(Review { card, day, recalled })
-  @memories[card] = Memory { stability: stability.clamp(0.125, 36_500.0), last_day: day }
-}
+const ride = 40 * 60
 
 // Each riding day she reviewed what was due, as far as her time went, and started 20 cards.
-fn Student.live_three_years(edit self, deck: [Card]) {
+fn live_three_years(edit student: Student, deck: [Card]) {
   var calendar = List.filled(first_morning, List<Int>()), due = Deque<Int>()
   for day in Day(0)..first_morning {
     for card in replace(edit calendar[day], []) { due.push_back(card) }
-    var seconds = rides_on(day).sum()
+    var seconds = commute(day, ride).today.sum()
     if seconds == 0 { continue }
 
-    start = @log.size
+    start = student.log.size
     for _ in 0..20 {
-      seconds -= deck[@memories.size].learning_seconds
-      @learn(day)
+      next = deck[student.memories.size]
+      seconds -= next.learning_seconds
+      student.learn(next.id, day)
     }
 
     while seconds >= 12 and due.pop_front() is some(card) {
       seconds -= deck[card].review_seconds
-      @review(card, day)
+      student.review(card, day)
     }
 
-    for review in @log[start..] {
-      if edit calendar.get(@memories[review.card].due_day()) is some(cards) {
+    for review in student.log[start..] {
+      if edit calendar.get(student.memories[review.card].due_day()) is some(cards) {
         cards.push(review.card)
       }
     }
@@ -82,10 +55,7 @@ fn digest(start: u64, plan: Plan, has_breaks: Bool) -> u64 {
   }
 
   for session in plan.sessions {
-    for card in session.reviews + session.early_reviews + session.new_cards {
-      numbers.push(card.id)
-    }
-
+    for card in cards_of(session) { numbers.push(card.id) }
     numbers.push(session.seconds)
   }
 
@@ -111,20 +81,19 @@ fn main() -> u8 {
   }
 
   mornings = numbers[0]
-  var student = Student { rng: random.new(1) }
+  var student = Student { truth: learner, rng: random.new(1), first_recall: 0.35 }
   deck = List.filled_by(20_000, id => Card {
     id,
     review_seconds: student.rng.between(5, 12),
     learning_seconds: student.rng.between(20, 40),
   })
 
-  student.live_three_years(deck)
+  live_three_years(edit student, deck)
   Console.print("{student.log.size} reviews of {student.memories.size} cards")
 
   var day: Day = first_morning, hash: u64 = 0, planning = 0s, paces = List<Int>()
   while paces.size < mornings {
-    timetable = List.filled_by(7, ahead => rides_on(day + 1 + ahead))
-    rides = Rides { today: rides_on(day), timetable }
+    rides = commute(day, ride)
     if not rides.today.is_empty() {
       breaks = numbers[1..].chunks(2)
         .map(ends => Break { first_day: Day(day + ends[0]), last_day: Day(day + ends[1]) })
@@ -136,7 +105,7 @@ fn main() -> u8 {
       paces.push(plan.outlook.pace)
       for session in plan.sessions {
         for card in session.reviews + session.early_reviews { student.review(card.id, day) }
-        for _ in session.new_cards { student.learn(day) }
+        for card in session.new_cards { student.learn(card.id, day) }
       }
     }
 

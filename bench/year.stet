@@ -1,18 +1,11 @@
 // Lives through a year of plans with learners whose true memory the package isn't told, and
-// through a holiday, and then plans for a very large history and a very long list of picks. The
-// formulas here are written from README.md.
+// through a holiday, and then plans for a very large history and a very long list of picks.
 
-import forecaster { Break, Card, DatedModel, Day, Model, Plan, Review, Rides, Seconds, Session }
+import forecaster { Break, Card, DatedModel, Day, Model, Plan, Review, Rides, Seconds }
 import random
 
-const learner = Model {
-  known_stability: 7.0,
-  unknown_stability: 0.5,
-  growth: 1.1,
-  lapse_factor: 0.5,
-}
+import ./student { Student, cards_of, commute, standard_learner }
 
-data Memory { stability: F64, last_day: Int }
 data Broken { rule: Text }
 
 Broken is Shown {
@@ -21,35 +14,6 @@ Broken is Shown {
 
 fn check(holds: Bool, rule: Str) {
   if not holds { fail Broken { rule } }
-}
-
-type Student {
-  truth: Model,
-  rng: random.Rng,
-  memories: Map<Int, Memory> = Map(),
-  log: List<Review> = [],
-  models: List<DatedModel> = [],
-}
-
-fn Student.study(edit self, card: Int, day: Day) {
-  var recalled = @rng.chance(0.4)
-  var stability = F64(if recalled { @truth.known_stability } else { @truth.unknown_stability })
-  if @memories.get(card) is some(memory) {
-    recall = 1.0 / (1.0 + F64(day - memory.last_day) / (9.0 * memory.stability))
-    recalled = @rng.chance(recall)
-    stability = if recalled {
-      memory.stability * (1.0 + 10.0 * F64(@truth.growth) * (1.0 - recall))
-    } else {
-      min(memory.stability, F64(@truth.lapse_factor) * memory.stability.sqrt())
-    }
-  }
-
-  @memories[card] = Memory { stability: stability.clamp(0.125, 36_500.0), last_day: day }
-  @log.push(Review { card, day, recalled })
-}
-
-fn cards_of(session: Session) -> List<Card> {
-  session.reviews + session.early_reviews + session.new_cards
 }
 
 fn check_rules(plan: Plan, rides: [Seconds]) {
@@ -66,19 +30,15 @@ fn check_rules(plan: Plan, rides: [Seconds]) {
   check(Set.of(ids).size == ids.size, "no card is listed twice")
 }
 
-fn weekday_rides(day: Int, ride: Seconds) -> List<Seconds> {
-  if day % 7 < 5 { [ride, ride] } else { [] }
-}
-
-fn live_a_year(edit student: Student, ride: Seconds) {
+// Returns the list of models that her app has stored by the end.
+fn live_a_year(edit student: Student, ride: Seconds) -> List<DatedModel> {
   deck = List.filled_by(10_000, id => Card { id })
-  var worst_backlog = 0, busy = 0, riding = 0
+  var models = List<DatedModel>(), worst_backlog = 0, busy = 0, riding = 0
   for day in Day(0)..365 {
-    timetable = List.filled_by(7, ahead => weekday_rides(day + 1 + ahead, ride))
-    rides = Rides { today: weekday_rides(day, ride), timetable }
+    rides = commute(day, ride)
     if rides.today.is_empty() { continue }
-    plan = forecaster.plan(deck, student.log, day, rides, models: student.models)
-    student.models = plan.models
+    plan = forecaster.plan(deck, student.log, day, rides, models: models)
+    models = plan.models
     check_rules(plan, rides.today)
     worst_backlog = max(worst_backlog, plan.waiting.sum(card => card.review_seconds))
     for session in plan.sessions {
@@ -92,32 +52,32 @@ fn live_a_year(edit student: Student, ride: Seconds) {
   Console.print("worst backlog {worst_backlog} s, {100 * busy / riding}% of the ride time used")
   check(worst_backlog <= 2 * ride, "she's never more than a day's riding behind")
   check(2 * busy > riding, "the pace isn't so timid that most of her time goes unused")
+  models
 }
 
 fn follow_a_standard_learner() {
-  var student = Student { truth: learner, rng: random.new(1) }
-  live_a_year(edit student, 900)
-  check(forecaster.fit(student.log) == learner, "the fit finds her true model")
+  var student = Student { truth: standard_learner, rng: random.new(1) }
+  _ = live_a_year(edit student, 900)
+  check(forecaster.fit(student.log) == standard_learner, "the fit finds her true model")
 }
 
 // No standard model is hers, so the fit goes on changing after she has thousands of cards.
 fn follow_a_learner_between_models() {
   truth = Model { known_stability: 5.5, growth: 1.3, lapse_factor: 0.6 }
   var student = Student { truth, rng: random.new(2) }
-  live_a_year(edit student, 1_200)
-  check(student.models.any(entry => entry.from_day > 180), "her model changes late in the year")
+  models = live_a_year(edit student, 1_200)
+  check(models.any(entry => entry.from_day > 180), "her model changes late in the year")
 }
 
 // She's away on days 61 to 76. Returns the seconds left after her first day back, and what her plan
 // of three weeks before she left had forecast for them.
 fn come_back(breaks: [Break]) -> (Int, Int) {
   deck = List.filled_by(6_000, id => Card { id })
-  var student = Student { truth: learner, rng: random.new(3) }, left = 0, expected = 0
+  var student = Student { truth: standard_learner, rng: random.new(3) }, left = 0, expected = 0
   for day in Day(0)..=77 {
     if 61 <= day <= 76 { continue }
-    timetable = List.filled_by(7, ahead => weekday_rides(day + 1 + ahead, 1_200))
-    rides = Rides { today: weekday_rides(day, 1_200), timetable }
-    plan = forecaster.plan_with(learner, deck, student.log, day, rides, breaks: breaks)
+    rides = commute(day, 1_200)
+    plan = forecaster.plan_with(standard_learner, deck, student.log, day, rides, breaks: breaks)
     check_rules(plan, rides.today)
     for card in plan.sessions.flat_map(cards_of) { student.study(card.id, day) }
     left = plan.waiting.sum(card => card.review_seconds)
@@ -139,7 +99,7 @@ fn take_a_holiday() {
 
 fn plan_a_large_history() {
   deck = List.filled_by(100_000, id => Card { id, review_seconds: 3 })
-  var student = Student { truth: learner, rng: random.new(2) }
+  var student = Student { truth: standard_learner, rng: random.new(2) }
   for card in 0..50_000 {
     for turn in 0..20 { student.study(card, Day(9 * turn * turn + card % 300)) }
   }
@@ -152,11 +112,12 @@ fn plan_a_large_history() {
     "{student.log.size} reviews: pace {plan.outlook.pace} in {Clock.monotonic() - start}"
   )
   check_rules(plan, rides.today)
-  check(plan.model == learner, "the fit finds her true model")
+  check(plan.model == standard_learner, "the fit finds her true model")
 
   // The cards' last reviews are spread over these days. Every entry is the same model, so the plan
   // takes the same work, but for finding each card's entry.
-  models = List.filled_by(100, at => DatedModel { model: learner, from_day: Day(3_250 + 3 * at) })
+  models =
+    List.filled_by(100, at => DatedModel { model: standard_learner, from_day: Day(3_250 + 3 * at) })
   again = Clock.monotonic()
   listed = forecaster.plan(deck, student.log, 3_550, rides, models: models)
   Console.print("with {models.size} models: in {Clock.monotonic() - again}")
@@ -179,7 +140,7 @@ fn pick_a_whole_deck() {
   rides = Rides { today: List.filled(22, Seconds(3_600)), timetable: [[40_000, 40_000]] }
   picks = List.filled_by(1_000_000, at => at % 125_000)
   start = Clock.monotonic()
-  plan = forecaster.plan_with(learner, deck, log, 10, rides, picks: picks)
+  plan = forecaster.plan_with(standard_learner, deck, log, 10, rides, picks: picks)
   Console.print("with {picks.size} picks: in {Clock.monotonic() - start}")
   check_rules(plan, rides.today)
 
