@@ -8,8 +8,10 @@ trap 'rm -rf "$out"' EXIT
 stet build bench/fit.stet -o "$out/fit"
 "$out/fit" 2000
 
-stet build bench/year.stet -o "$out/year"
-"$out/year"
+for program in year holiday large_history many_picks; do
+  stet build "bench/$program.stet" -o "$out/$program"
+  "$out/$program"
+done
 
 stet build bench/agree.stet -o "$out/agree"
 "$out/agree" 200
