@@ -27,6 +27,39 @@ release_app() {
 }
 
 sed -n '/^```stet$/,/^```$/{/^```/!p}' "$package/README.md" | release_app readme
+sed -n '/^```text$/,/^```$/{/^```/!p}' "$package/README.md" | diff - "$apps/readme/released.txt"
+
+release_app models_breaks_and_picks <<'END'
+import study/forecaster { Break, Card, DatedModel, Review, Rides }
+
+fn main() {
+  deck = List.filled_by(500, id => Card { id })
+
+  reviews = [
+    Review { card: 0, day: 100, recalled: true },
+    Review { card: 1, day: 100, recalled: false },
+  ]
+
+  rides = Rides { today: [300, 240], timetable: [[300, 240], [], [], [300], [300], [300], [300, 240]] }
+
+  var models = List<DatedModel>()
+
+  breaks = [Break { first_day: 112, last_day: 123 }]
+
+  picks = [412, 377]
+
+  plan = forecaster.plan(deck, reviews, 101, rides, models: models, breaks: breaks, picks: picks)
+  models = plan.models
+
+  for session in plan.sessions {
+    cards = session.reviews + session.early_reviews
+    Console.print("review {cards.map(card => card.id)}, learn {session.new_cards.size}")
+  }
+
+  for card in plan.left_out_picks { Console.print("card {card.id} has no place today") }
+  Console.print("{plan.waiting.size} wait, and the pace is {plan.outlook.pace} new cards a day")
+}
+END
 
 # Prints a program that makes these calls.
 program_with() {
