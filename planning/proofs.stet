@@ -47,6 +47,14 @@ proof fn trails_are_the_seen_cards(past: History, reviews: [Review]) {
   claim every id: CardId { (past.trail_of(id) is none) == not is_seen(id, reviews) }
 }
 
+proof fn new_cards_have_no_steps(past: History, reviews: [Review], day: Day) {
+  require past.follows(reviews)
+  claim every trail in past.trails {
+    (trail.start == trail.end and trail.last_day == day)
+      == every review in reviews { review.card != trail.card or review.day == day }
+  }
+}
+
 proof fn standings_decide(current: Progress, deck: [Card], reviews: [Review]) {
   require current.cards() == deck, has_no_repeats(current, deck), current.follows(reviews)
   claim reads_the_log(current, deck, reviews, current.today)

@@ -49,7 +49,8 @@ spec fn Plan.keeps_its_promises(
 }
 
 // The rules that say exactly what a part of the plan is. They call the code that works out her
-// progress, so their proof supposes that it returns. Keeping them apart spares the promises that.
+// progress, so their proof assumes that this code returns. They're kept apart so that the proof of
+// the promises doesn't have to.
 spec fn Plan.is_worked_out_from(
   self,
   deck: [Card],

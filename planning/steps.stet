@@ -74,6 +74,9 @@ fn progress_of(
   current = Progress(deck, past, fitted else best_standard(past), today, models)
   proof memory_is_the_logs(past, reviews, current.models)
   proof standings_decide(current, deck, reviews)
+
+  // Without this, only a long search proves which cards she started today.
+  proof new_cards_have_no_steps(past, reviews, today)
   current
 }
 
